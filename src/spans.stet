@@ -1,0 +1,83 @@
+// Stretches of time, and the few operations on them that a timetable needs.
+import json { Json }
+
+// The time from `start` up to, but not including, `end`.
+pub data Span { start: Moment, end: Moment } where start < end, "must end after it starts"
+
+pub Span is Json
+
+// Returns none if there is no time between the two.
+pub fn between(start: Moment, end: Moment) -> Span? {
+  if start < end { Span { start, end } } else { none }
+}
+
+pub fn Span.length(self) -> Duration { @end - @start }
+
+pub fn Span.covers(self, other: Span) -> Bool { @start <= other.start and other.end <= @end }
+
+// Returns the parts of the spans that lie within the window.
+pub fn clip(spans: [Span], window: Span) -> List<Span> {
+  spans.filter_map(span => between(max(span.start, window.start), min(span.end, window.end)))
+}
+
+// Returns the same time in order, with spans that overlap or touch joined into one.
+pub fn merge(spans: [Span]) -> List<Span> {
+  claim are_apart(result)
+
+  var merged = List<Span>()
+  for span in spans.sorted_by(each => each.start) {
+    invariant are_apart(merged)
+
+    if merged.last() is some(last) and span.start <= last.end {
+      merged[merged.size - 1] = Span { start: last.start, end: max(last.end, span.end) }
+    } else {
+      merged.push(span)
+    }
+  }
+
+  merged
+}
+
+// Returns the parts of the spans that lie outside the gap.
+pub fn without(spans: [Span], gap: Span) -> List<Span> {
+  var parts = List<Span>()
+  for span in spans {
+    if between(span.start, min(span.end, gap.start)) is some(early) { parts.push(early) }
+    if between(max(span.start, gap.end), span.end) is some(late) { parts.push(late) }
+  }
+
+  parts
+}
+
+// True if each span ends before any later one starts, so that no moment is in two of them.
+pub spec fn are_apart(spans: [Span]) -> Bool {
+  every j in 0..spans.size {
+    every i in 0..j { spans[i].end <= spans[j].start }
+  }
+}
+
+// Cuts the time that the spans cover into blocks, from the start of each unbroken stretch. What's
+// left at the end of a stretch is too short to be useful, and is in no block.
+pub fn cut_into_blocks(spans: [Span], length: Duration) -> List<Span> {
+  require length > 0s
+  claim are_apart(result)
+  claim every block in result { block.length() == length }
+
+  var blocks = List<Span>()
+  stretches = merge(spans)
+  for at, stretch in stretches {
+    invariant are_apart(blocks)
+    invariant every block in blocks { at > 0 and block.end <= stretches[at - 1].end }
+
+    var start = stretch.start
+    while stretch.end - start >= length {
+      invariant are_apart(blocks) and start <= stretch.end
+      invariant every block in blocks { block.end <= start }
+
+      blocks.push(Span { start, end: start + length })
+      start += length
+    }
+  }
+
+  blocks
+}
