@@ -1,0 +1,103 @@
+// A client's prepaid minutes, and what becomes of them at the end of a week.
+import json { Json }
+import time { Date }
+
+// The upper limit is over 8,000 years. It's only there so that totals fit in an Int.
+pub type Minutes = Int where 0 <= it < 1 << 32
+
+pub type Kind = guaranteed | rollover
+
+// Prepaid minutes that share a last day. `is_extended` marks those that an earlier week extended.
+pub data Lot { kind: Kind, minutes: Minutes, expires: Date, is_extended: Bool = false }
+
+pub Lot is Json
+
+// The days of the week that's being settled, and the last day of minutes that it extends.
+pub data Term { first_day: Date, last_day: Date, extended_until: Date }
+  where last_day < extended_until
+
+pub data Statement {
+  spent: List<Lot> = [],
+  expired: List<Lot> = [],
+  balance: List<Lot> = [],   // Next week starts from this.
+  extended: List<Lot> = [],  // The part of `balance` that this week extended.
+}
+
+pub Statement is Json
+
+// A week is planned as a whole, so minutes that expire during it are good for all of it.
+pub fn Lot.usable_minutes(self, term: Term) -> Minutes {
+  if @expires >= term.first_day { @minutes } else { 0 }
+}
+
+pub spec fn total(lots: [Lot]) -> Int { lots.sum(lot => lot.minutes) }
+
+pub spec fn total_good_on(lots: [Lot], day: Date) -> Int {
+  lots.sum(lot => if lot.expires >= day { lot.minutes } else { 0 })
+}
+
+pub spec fn Statement.accounted_for(self) -> Int {
+  total(@spent) + total(@expired) + total(@balance)
+}
+
+// Takes `used` minutes from the lots, and extends as many of the rest as the agency `owed` the
+// client and didn't serve. The extended minutes are the ones that would have paid for that work.
+pub fn settle(lots: [Lot], used: Int, owed: Int, term: Term) -> Statement {
+  require 0 <= used <= lots.sum(lot => lot.usable_minutes(term)), owed >= 0
+  claim total(result.spent) == used
+  claim result.accounted_for() == total(lots)
+  claim total(result.extended) == min(owed, total_good_on(lots, term.first_day) - used)
+
+  // The harm: minutes that the client asked for are gone, or are gone before their day.
+  claim used + total_good_on(result.balance, term.extended_until)
+    >= min(used + owed, total_good_on(lots, term.first_day))
+  claim every lot in result.expired { lot.expires <= term.last_day }
+
+  var statement = Statement {}, to_spend = used, to_extend = owed
+  ordered = in_paying_order(lots)
+  for at, lot in ordered {
+    invariant to_spend == max(used - total_good_on(ordered[..at], term.first_day), 0)
+    invariant to_extend
+      == owed - min(owed, total_good_on(ordered[..at], term.first_day) - (used - to_spend))
+    invariant total(statement.spent) == used - to_spend
+    invariant total(statement.extended) == owed - to_extend
+    invariant total_good_on(statement.balance, term.extended_until) >= owed - to_extend
+    invariant statement.accounted_for() == total(ordered[..at])
+
+    spent = min(lot.usable_minutes(term), to_spend)
+    extended = min(lot.usable_minutes(term) - spent, to_extend)
+    statement.add(lot, spent, extended, term)
+    to_spend -= spent
+    to_extend -= extended
+  }
+
+  statement
+}
+
+// Extended minutes pay first, or they would run out unused behind the next month's guarantee.
+fn in_paying_order(lots: [Lot]) -> List<Lot> {
+  lots.sorted_by(lot => (not lot.is_extended, Int(lot.kind), lot.expires.day_number()))
+}
+
+// Records what became of each minute of one lot.
+fn Statement.add(edit self, lot: Lot, spent: Minutes, extended: Minutes, term: Term) {
+  require spent + extended <= lot.minutes
+  claim total(@spent) == total(old @spent) + spent
+  claim total(@extended) == total(old @extended) + extended
+  claim @accounted_for() == (old self).accounted_for() + lot.minutes
+  claim total_good_on(@balance, term.extended_until)
+    >= total_good_on(old @balance, term.extended_until) + extended
+
+  if spent > 0 { @spent.push(Lot { ..lot, minutes: spent }) }
+
+  if extended > 0 {
+    expires = if lot.expires > term.extended_until { lot.expires } else { term.extended_until }
+    renewed = Lot { kind: lot.kind, minutes: extended, expires, is_extended: true }
+    @extended.push(renewed)
+    @balance.push(renewed)
+  }
+
+  rest = Lot { ..lot, minutes: lot.minutes - spent - extended }
+  if rest.minutes == 0 { return }
+  if rest.expires > term.last_day { @balance.push(rest) } else { @expired.push(rest) }
+}
