@@ -1,0 +1,217 @@
+// Gives blocks to requests, both known only by number. A request that finds all of its blocks taken
+// still gets one if the others can move over, so an early choice never costs a later request.
+
+pub type Matching {
+  pub readonly options: List<List<Size>>,  // The blocks that each request can use, best first.
+  pub readonly holders: List<Size?>,       // The request that has each block.
+  // For each request, how many of its first options are known to be taken.
+  scanned: List<Size>,
+  // The requests that no moves can help. Remembering them keeps a crowded week fast.
+  is_stuck: List<Bool>,
+}
+  claim @scanned.size == @options.size and @is_stuck.size == @options.size
+  claim are_within_options(@holders, @options)
+  claim every request in 0..@options.size {
+    are_taken(@options[request], @scanned[request], @holders)
+  }
+  // Stuck requests already hold, between them, every block that any of them can use.
+  claim every request in 0..@options.size {
+    if @is_stuck[request] {
+      every block in @options[request] { is_held_by(@is_stuck, block, @holders) }
+    }
+  }
+
+spec fn are_within_options(holders: [Size?], options: [List<Size>]) -> Bool {
+  every block in 0..holders.size {
+    if holders[block] is some(request) { request < options.size and options[request].has(block) }
+  }
+}
+
+spec fn are_taken(blocks: [Size], count: Int, holders: [Size?]) -> Bool {
+  count <= blocks.size and every at in 0..count {
+    blocks[at] < holders.size and holders[blocks[at]] is not none
+  }
+}
+
+spec fn is_held_by(group: [Bool], block: Size, holders: [Size?]) -> Bool {
+  block < holders.size
+    and holders[block] is some(request)
+    and request < group.size
+    and group[request]
+}
+
+pub spec fn count_held(holders: [Size?], request: Size) -> Int {
+  holders.count(holder => holder == request)
+}
+
+pub fn Matching.new(take options: List<List<Size>>, block_count: Size) -> Matching {
+  holders = List<Size?>.filled(block_count, none)
+  scanned = List<Size>.filled(options.size, 0)
+  is_stuck = List.filled(options.size, false)
+  Matching { options, holders, scanned, is_stuck }
+}
+
+// In a search, `request` could give `block` to the request of the step at `parent`. The first step
+// is the request that asked, and has no use for the other fields.
+type Step { request: Size, block: Size = 0, parent: Size = 0 }
+
+spec fn is_search(steps: [Step], holders: [Size?], options: [List<Size>]) -> Bool {
+  steps.size > 0
+    and (every at in 0..steps.size { steps[at].request < options.size })
+    and (every at in 0..steps.size {
+      every before in 0..at { steps[before].request != steps[at].request }
+    })
+    and every at in 1..steps.size {
+      steps[at].parent < at
+        and steps[at].block < holders.size
+        and holders[steps[at].block] == steps[at].request
+        and options[steps[steps[at].parent].request].has(steps[at].block)
+    }
+}
+
+// True if the block's holder is known to be stuck, or has been reached by the search.
+spec fn Matching.is_covered(self, block: Size, seen: Set<Size>) -> Bool {
+  block < @holders.size
+    and @holders[block] is some(holder)
+    and (is_held_by(@is_stuck, block, @holders) or seen.has(holder))
+}
+
+// Gives the request one more block, and returns it. Others may be moved, but keep as many as they
+// had. Returns none if no moves make room.
+pub fn Matching.add(edit self, request: Size) -> Size? {
+  require request < @options.size
+  claim @options == old @options
+  claim every other in 0..@options.size {
+    count_held(@holders, other)
+      == count_held(old @holders, other)
+        + if other == request and result is not none { 1 } else { 0 }
+  }
+
+  claim if result is none { @is_stuck[request] and @holders == old @holders }
+
+  if @is_stuck[request] { return none }
+  var steps: List<Step> = [Step { request }]
+  if @free_option(request) is some(free) { return @move_along(steps, free) }
+
+  // The search is breadth first, so that as few blocks as possible change hands.
+  var seen = Set.of([request]), parent = 0
+  while parent < steps.size {
+    invariant @options == old @options and @holders == old @holders and @is_stuck == old @is_stuck
+    invariant is_search(steps, @holders, @options) and steps[0].request == request
+    invariant every step in steps { seen.has(step.request) and not @is_stuck[step.request] }
+    invariant every other in seen {
+      any step in steps { step.request == other }
+    }
+
+    invariant every done in 0..parent {
+      every block in @options[steps[done].request] { @is_covered(block, seen) }
+    }
+
+    invariant 0 <= parent <= steps.size
+
+    asker = steps[parent].request
+    for at in 0..@options[asker].size {
+      invariant @options == old @options and @holders == old @holders and @is_stuck == old @is_stuck
+      invariant is_search(steps, @holders, @options) and steps[0].request == request
+      invariant every step in steps { seen.has(step.request) and not @is_stuck[step.request] }
+      invariant every other in seen {
+        any step in steps { step.request == other }
+      }
+
+      invariant every done in 0..parent {
+        every block in @options[steps[done].request] { @is_covered(block, seen) }
+      }
+
+      invariant parent < steps.size and steps[parent].request == asker
+      invariant every done in 0..at { @is_covered(@options[asker][done], seen) }
+
+      block = @options[asker][at]
+      holder = @holders[block] else panic("a step with a free option ends the search")
+      if @is_stuck[holder] or seen.has(holder) { continue }
+      seen.add(holder)
+      steps.push(Step { request: holder, block, parent })
+      if @free_option(holder) is some(free) { return @move_along(steps, free) }
+    }
+
+    parent += 1
+  }
+
+  for at, step in steps {
+    invariant @is_stuck.size == @options.size
+    invariant every done in 0..at { @is_stuck[steps[done].request] }
+    invariant every other in 0..@options.size {
+      if (old @is_stuck)[other] { @is_stuck[other] }
+    }
+
+    invariant every other in 0..@options.size {
+      if @is_stuck[other] { (old @is_stuck)[other] or seen.has(other) }
+    }
+
+    @is_stuck[step.request] = true
+  }
+
+  none
+}
+
+// A block that's taken is never free again, so each scan goes on from where the last one stopped.
+fn Matching.free_option(edit self, request: Size) -> Size? {
+  claim @options == old @options and @holders == old @holders and @is_stuck == old @is_stuck
+  claim if result is some(block) {
+    block < @holders.size
+      and @holders[block] is none
+      and request < @options.size
+      and @options[request].has(block)
+  }
+
+  while @options[request].get(@scanned[request]) is some(block) {
+    if @holders[block] is none { return block }
+    @scanned[request] += 1
+  }
+
+  none
+}
+
+// The last step's request takes the free block and gives one to its parent, and so on back to the
+// first step. Returns the block that the first step gets.
+fn Matching.move_along(edit self, steps: [Step], free: Size) -> Size {
+  proved require is_search(steps, @holders, @options)
+  proved require every step in steps { not @is_stuck[step.request] }
+  proved require free < @holders.size
+    and @holders[free] is none
+    and @options[steps[steps.size - 1].request].has(free)
+  claim @options == old @options
+  claim every other in 0..@options.size {
+    count_held(@holders, other)
+      == count_held(old @holders, other) + if other == steps[0].request { 1 } else { 0 }
+  }
+
+  var at = steps.size - 1, block = free
+  while at > 0 {
+    invariant 0 <= at < steps.size
+      and block < @holders.size
+      and @options[steps[at].request].has(block)
+    invariant @holders.size == (old @holders).size and are_within_options(@holders, @options)
+    invariant every each in 0..@holders.size {
+      if (old @holders)[each] is some(holder) {
+        @holders[each] is not none and (not @is_stuck[holder] or @holders[each] == holder)
+      }
+    }
+
+    invariant not is_held_by(@is_stuck, block, old @holders)
+    invariant every earlier in 1..at + 1 {
+      steps[earlier].block != block and @holders[steps[earlier].block] == steps[earlier].request
+    }
+
+    invariant every other in 0..@options.size {
+      count_held(@holders, other)
+        == count_held(old @holders, other) + if @holders[block] == other { 1 } else { 0 }
+    }
+
+    @holders[block] = steps[at].request
+    block = steps[at].block
+    at = steps[at].parent
+  }
+
+  @holders[block] = steps[0].request
+  block
+}
