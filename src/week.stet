@@ -1,0 +1,154 @@
+// What the agency knows at the start of a week: its assistants, its clients and their requests.
+import json { Json }
+import time { Date }
+import tzdata
+import zone { Zone }
+import ./hours { Hours }
+import ./ledger { Lot, Minutes, Term }
+import ./spans { Span }
+
+pub type Name = Text where not it.is_blank(), "can't be blank"
+pub type Positive = Int where 1 <= it < 1 << 32
+
+pub data Week {
+  starts: Date,  // The week is seven days from the start of this date, on the agency's clock.
+  zone: Text,  // Every zone is an IANA name, such as Europe/London.
+  cutoff: Moment,  // A request that was asked by then is in time.
+  block_minutes: Positive = 30,  // The shortest stretch of work that's useful.
+  extension_days: Positive = 28,
+  assistants: List<Assistant>,
+  clients: List<Client>,
+  requests: List<Request>,
+}
+
+pub data Assistant {
+  name: Name,
+  zone: Text,
+  hours: List<Hours>,
+  time_off: List<Span> = [],
+  trained_on: List<Name>,
+}
+
+pub data Client {
+  name: Name,
+  zone: Text,
+  hours: List<Hours>,
+  balance: List<Lot> = [],
+  buys_extras: Bool = false,
+}
+
+pub data Request {
+  id: Name,
+  client: Name,
+  minutes: Positive,
+  asked_at: Moment,
+  not_before: Moment? = none,
+  due: Moment? = none,
+  is_rush: Bool = false,
+}
+
+pub Week is Json
+
+pub type InvalidWeek =
+  | duplicate_assistant(Text)
+  | duplicate_client(Text)
+  | duplicate_request(Text)
+  | unknown_client(Text)
+  | unknown_zone(Text)
+  | outside_calendar
+
+pub InvalidWeek is Shown {
+  fn text(self) -> LogLine {
+    match self {
+      :duplicate_assistant(name) => "two assistants are named {name}"
+      :duplicate_client(name) => "two clients are named {name}"
+      :duplicate_request(id) => "two requests have the id {id}"
+      :unknown_client(name) => "no client is named {name}"
+      :unknown_zone(name) => "no time zone is named {name}"
+      :outside_calendar => "the week and its extensions must be within the years 1 to 9998"
+    }
+  }
+}
+
+// Fails unless each name stands for exactly one thing. An assistant who was listed twice would be
+// booked twice, and a misspelled account would leave its client with nobody.
+pub fn Week.check_names(self) {
+  claim if succeeds {
+    every j in 0..@assistants.size {
+      every i in 0..j { @assistants[i].name != @assistants[j].name }
+    }
+  }
+
+  if repeated(@assistants.map(assistant => assistant.name)) is some(name) {
+    fail InvalidWeek.duplicate_assistant(name)
+  }
+
+  clients = @clients.map(client => client.name)
+  if repeated(clients) is some(name) { fail InvalidWeek.duplicate_client(name) }
+  if repeated(@requests.map(request => request.id)) is some(id) {
+    fail InvalidWeek.duplicate_request(id)
+  }
+
+  known = Set.of(clients)
+  for request in @requests {
+    if not known.has(request.client) { fail InvalidWeek.unknown_client(request.client) }
+  }
+
+  for assistant in @assistants {
+    for name in assistant.trained_on {
+      if not known.has(name) { fail InvalidWeek.unknown_client(name) }
+    }
+  }
+}
+
+fn repeated(names: [Name]) -> Text? {
+  claim if result is none {
+    every j in 0..names.size {
+      every i in 0..j { names[i] != names[j] }
+    }
+  }
+
+  var seen = Set<Text>()
+  for name in names {
+    if seen.has(name) { return name }
+    seen.add(name)
+  }
+
+  none
+}
+
+// The years 0 and 9999 are refused, so that every zone has a date for the days around the week.
+pub fn Week.term(self) -> Term {
+  last_day = @starts.plus_days(6) else fail InvalidWeek.outside_calendar
+  extended_until = last_day.plus_days(@extension_days) else fail InvalidWeek.outside_calendar
+  if @starts.year == 0 or extended_until.year == 9999 { fail InvalidWeek.outside_calendar }
+  Term { first_day: @starts, last_day, extended_until }
+}
+
+pub fn Week.span(self) -> Span {
+  clocks = find_zone(@zone)
+  next_week = @term().last_day.plus_days(1) else panic("an extension ends after the week does")
+  Span { start: clocks.start_of_day(@starts), end: clocks.start_of_day(next_week) }
+}
+
+pub fn Week.block_length(self) -> Duration { @block_minutes * 1m }
+
+pub fn Week.is_in_time(self, request: Request) -> Bool { request.asked_at <= @cutoff }
+
+pub fn Assistant.at_work(self, week: Span) -> List<Span> {
+  var left = hours.occurrences(@hours, find_zone(@zone), week)
+  for gap in @time_off { left = spans.without(left, gap) }
+  left
+}
+
+pub fn Client.open_for_business(self, week: Span) -> List<Span> {
+  hours.occurrences(@hours, find_zone(@zone), week)
+}
+
+// Returns the part of the week in which the work may be done, if there is any.
+pub fn Request.window(self, week: Span) -> Span? {
+  opens = max(@asked_at, @not_before else week.start)
+  spans.between(max(opens, week.start), min(@due else week.end, week.end))
+}
+
+fn find_zone(name: Str) -> Zone { tzdata.load(name) else fail InvalidWeek.unknown_zone(name) }
