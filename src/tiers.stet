@@ -1,0 +1,92 @@
+// Which tier a client's minutes fall in: guaranteed first, then rollover, then paid extras.
+import json { Json }
+import time { Date }
+import ./ledger { Lot, Term }
+import ./week { Client }
+
+pub type Tier = guaranteed | rollover | extra
+
+pub data Served { guaranteed: Int = 0, rollover: Int = 0, extra: Int = 0 }
+
+pub Served is Json
+
+pub fn Served.prepaid(self) -> Int { @guaranteed + @rollover }
+
+pub fn Served.total(self) -> Int { @prepaid() + @extra }
+
+pub fn Served.plus(self, more: Served) -> Served {
+  Served {
+    guaranteed: @guaranteed + more.guaranteed,
+    rollover: @rollover + more.rollover,
+    extra: @extra + more.extra,
+  }
+}
+
+// What a client may be served this week, and has been so far.
+pub type Allowance {
+  pub readonly guaranteed: Int,
+  pub readonly rollover: Int,
+  pub readonly buys_extras: Bool,
+  pub readonly used: Served = Served {},
+  rollover_lots: List<Lot>,  // Those that expire soonest are first.
+}
+  claim 0 <= @used.guaranteed <= @guaranteed and 0 <= @used.rollover <= @rollover
+  claim @used.rollover == 0 or @used.guaranteed == @guaranteed
+  // Nobody pays for extras without agreeing to, or while they have prepaid minutes.
+  claim @used.extra == 0
+    or (@buys_extras and @used.guaranteed == @guaranteed and @used.rollover == @rollover)
+
+pub fn Allowance.new(client: Client, term: Term) -> Allowance {
+  claim result.buys_extras == client.buys_extras
+
+  usable = client.balance.filter(lot => lot.usable_minutes(term) > 0)
+  rollover_lots = usable.filter(lot => lot.kind is :rollover)
+  Allowance {
+    guaranteed: usable.filter(lot => lot.kind is :guaranteed).sum(lot => Int(lot.minutes)),
+    rollover: rollover_lots.sum(lot => Int(lot.minutes)),
+    buys_extras: client.buys_extras,
+    rollover_lots: rollover_lots.sorted_by(lot => lot.expires),
+  }
+}
+
+// Returns the tier of the client's next minute, and how many minutes up to `limit` are left in that
+// tier. Returns none if the client can't pay for any more.
+pub fn Allowance.next_tier(self, limit: Int) -> (Tier, Int)? {
+  claim (result is some((:guaranteed, _))) == (@used.guaranteed < @guaranteed)
+
+  if @used.guaranteed < @guaranteed {
+    (:guaranteed, min(limit, @guaranteed - @used.guaranteed))
+  } else if @used.rollover < @rollover {
+    (:rollover, min(limit, @rollover - @used.rollover))
+  } else if @buys_extras {
+    (:extra, limit)
+  } else {
+    none
+  }
+}
+
+// Returns the last day of the next rollover minute, if one is left.
+pub fn Allowance.next_expiry(self) -> Date? {
+  var passed = 0
+  for lot in @rollover_lots {
+    passed += lot.minutes
+    if passed > @used.rollover { return lot.expires }
+  }
+
+  none
+}
+
+// Uses as many of the wanted minutes as the client can pay for.
+pub fn Allowance.draw(edit self, wanted: Int) -> Served {
+  require wanted >= 0
+  claim result.total() <= wanted
+  claim result.total() == wanted or @used.prepaid() == @guaranteed + @rollover and not @buys_extras
+  claim identical(self, Allowance { ..old self, used: (old @used).plus(result) })
+
+  guaranteed = min(wanted, @guaranteed - @used.guaranteed)
+  rollover = min(wanted - guaranteed, @rollover - @used.rollover)
+  extra = if @buys_extras { wanted - guaranteed - rollover } else { 0 }
+  drawn = Served { guaranteed, rollover, extra }
+  @used = @used.plus(drawn)
+  drawn
+}
