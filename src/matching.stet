@@ -77,8 +77,8 @@ spec fn Matching.is_covered(self, block: Size, seen: Set<Size>) -> Bool {
 }
 
 // Gives the request one more block, and returns it. Others may be moved, but keep as many as they
-// had. Returns none if no moves make room.
-pub fn Matching.add(edit self, request: Size) -> Size? {
+// had. Returns none if no moves make room. `preferred` is chosen if it's a free option.
+pub fn Matching.add(edit self, request: Size, preferred: Size? = none) -> Size? {
   require request < @options.size
   claim @options == old @options
   claim every other in 0..@options.size {
@@ -91,6 +91,10 @@ pub fn Matching.add(edit self, request: Size) -> Size? {
 
   if @is_stuck[request] { return none }
   var steps: List<Step> = [Step { request }]
+  if preferred is some(wish) and @holders[wish] is none and @options[request].has(wish) {
+    return @move_along(steps, wish)
+  }
+
   if @free_option(request) is some(free) { return @move_along(steps, free) }
 
   // The search is breadth first, so that as few blocks as possible change hands.

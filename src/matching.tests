@@ -11,6 +11,11 @@ test "a request that can't be helped changes nothing, and doesn't stop the other
   expect matching.holders == [0, 2]
 }
 
+test "a preferred block is only given if it's free and an option" {
+  var matching = Matching.new([[0, 1, 2]], 4)
+  expect matching.add(0, 2) == 2 and matching.add(0, 2) == 0 and matching.add(0, 3) == 1
+}
+
 // Tries every way to give each entry of `wanted` a block of its own.
 fn can_all_fit(wanted: [Size], options: [List<Size>], taken: [Size]) -> Bool {
   request = wanted.first() else return true

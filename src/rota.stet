@@ -1,0 +1,73 @@
+// Lays out the blocks that each request won, and lists them for each assistant.
+import json { Json }
+import ./matching { Matching }
+import ./spans { Span }
+import ./timetable { Diary }
+import ./week { Request }
+
+// One or more blocks in a row.
+pub data Assignment { start: Moment, end: Moment, client: Text, request: Text }
+
+pub type Rota { pub readonly assistant: Text, pub readonly assignments: List<Assignment> }
+  // No assistant's minute is given to two clients.
+  // allow(slow-guard): a rota holds one assistant's week, and this program only writes them.
+  claim are_apart(@assignments)
+
+pub Rota is Json
+
+pub spec fn are_apart(assignments: [Assignment]) -> Bool {
+  every j in 0..assignments.size {
+    every i in 0..j { assignments[i].end <= assignments[j].start }
+  }
+}
+
+// Taking turns leaves each request's blocks scattered among the others'. This returns new holders
+// that give each request just as many, but in a row where it can. Rush requests choose first, so
+// they tend to be earliest, and then those with the least choice.
+pub fn lay_out(take won: Matching, requests: [Request], blocks: [Span]) -> List<Size?> {
+  var counts = List.filled(requests.size, 0)
+  for holder in won.holders {
+    if holder is some(request) { counts[request] += 1 }
+  }
+
+  var order = List<Size>.filled_by(requests.size, at => at)
+  order.sort_by(at => (not requests[at].is_rush, won.options[at].size))
+
+  var laid = Matching(won.options, blocks.size)
+  for request in order {
+    var next: Size? = none
+    for _ in 0..counts[request] {
+      block = laid.add(request, next) else panic("these blocks have fitted together before")
+      is_followed = blocks.get(block + 1) is some(after) and after.start == blocks[block].end
+      next = if is_followed { block + 1 } else { none }
+    }
+  }
+
+  laid.holders
+}
+
+// `holders` has the number of the request, if any, that has each of the diary's blocks.
+pub fn Rota.new(diary: Diary, holders: [Size?], requests: [Request]) -> Rota {
+  require holders.size == diary.blocks.size
+  claim result.assistant == diary.assistant
+
+  var assignments = List<Assignment>()
+  for at, block in diary.blocks {
+    invariant are_apart(assignments)
+    invariant every made in assignments { at > 0 and made.end <= diary.blocks[at - 1].end }
+
+    request = requests[holders[at] else continue]
+    if assignments.last() is some(last) and last.request == request.id and last.end == block.start {
+      assignments[assignments.size - 1].end = block.end
+    } else {
+      assignments.push(Assignment {
+        start: block.start,
+        end: block.end,
+        client: request.client,
+        request: request.id,
+      })
+    }
+  }
+
+  Rota { assistant: diary.assistant, assignments }
+}
