@@ -1,0 +1,67 @@
+import ./ledger { Lot }
+import ./rota { Assignment }
+import ./samples { assistant, client, date, hour, lot, request, week_of }
+
+fn extended(kind: ledger.Kind, minutes: ledger.Minutes) -> Lot {
+  Lot { kind, minutes, expires: date("2027-02-14"), is_extended: true }
+}
+
+// Ann has three hours. Acme's guarantee takes two, which leaves one for Birch's rollover.
+fn crowded_week(from_birch: Request) -> Week {
+  clients = [client("acme", [lot(:guaranteed, 120)]), client("birch", [lot(:rollover, 240)])]
+  week_of([assistant("ann", 9, 12, ["acme", "birch"])], clients, [request("acme", 120), from_birch])
+}
+
+test "rollover that the agency was too full to serve is extended" {
+  made = plan(crowded_week(request("birch", 180)))
+  expect made.rotas[0].assignments == [
+    Assignment { start: hour(9), end: hour(11), client: "acme", request: "acme" },
+    Assignment { start: hour(11), end: hour(12), client: "birch", request: "birch" },
+  ]
+  expect made.outcomes.map(outcome => outcome.reason) == [none, :agency_full]
+  expect made.accounts[1].statement == Statement {
+    spent: [lot(:rollover, 60)],
+    expired: [lot(:rollover, 60)],
+    balance: [extended(:rollover, 120)],
+    extended: [extended(:rollover, 120)],
+  }
+}
+
+test "a request at the cutoff is in time, and one just after it earns no extension" {
+  on_time = plan(crowded_week(Request { ..request("birch", 180), asked_at: hour(-24) }))
+  expect on_time.accounts[1].statement.extended == [extended(:rollover, 120)]
+  late = plan(crowded_week(Request { ..request("birch", 180), asked_at: hour(-24) + 1s }))
+  expect late.accounts[1].statement.extended.is_empty() and not late.outcomes[1].is_in_time
+}
+
+test "the agency owes for having nobody at work, but not for the client's being closed" {
+  afternoon = plan(crowded_week(Request { ..request("birch", 180), not_before: hour(14) }))
+  expect afternoon.outcomes[1].reason == :no_assistant
+  expect afternoon.accounts[1].statement.extended == [extended(:rollover, 180)]
+  evening = plan(crowded_week(Request { ..request("birch", 180), not_before: hour(17) }))
+  expect evening.outcomes[1].reason == :no_business_hours
+  expect evening.accounts[1].statement.extended.is_empty()
+}
+
+test "work beyond the balance is only done for a client who buys extras" {
+  clients = [client("acme", [lot(:guaranteed, 50)]), client("birch", [lot(:guaranteed, 50)], true)]
+  ann = assistant("ann", 9, 17, ["acme", "birch"])
+  made = plan(week_of([ann], clients, [request("acme", 90), request("birch", 90)]))
+  expect made.outcomes.map(outcome => (outcome.unserved, outcome.reason))
+    == [(40, :no_balance), (0, none)]
+  expect made.accounts.map(account => account.extra_minutes) == [0, 40]
+}
+
+test "extended minutes pay for the same work next week, ahead of a new guarantee" {
+  first = crowded_week(request("birch", 180))
+  february = lot(:guaranteed, 600, "2027-02-28")
+  birch = client("birch", [february] + plan(first).accounts[1].statement.balance)
+  clients = [client("acme"), birch]
+  next = Week { ..first, starts: date("2027-01-18"), clients, requests: [request("birch", 120)] }
+  expect plan(next).accounts[1].statement
+    == Statement { spent: [extended(:rollover, 120)], balance: [february] }
+}
+
+test "an empty week has an empty plan" {
+  expect plan(week_of([], [], [])) == Plan { rotas: [], outcomes: [], accounts: [] }
+}
