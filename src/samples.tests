@@ -21,7 +21,7 @@ pub fn lot(kind: Kind, minutes: Minutes, expires: Str = "2027-01-17") -> Lot {
   Lot { kind, minutes, expires: date(expires) }
 }
 
-pub fn assistant(name: Name, from: Int, to: Int, trained_on: List<Name>) -> Assistant {
+pub fn assistant(name: Name, from: Int, to: Int, trained_on: List<Text>) -> Assistant {
   Assistant { name, zone: "UTC", hours: [on_monday(from, to)], trained_on }
 }
 

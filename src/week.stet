@@ -26,7 +26,7 @@ pub data Assistant {
   zone: Text,
   hours: List<Hours>,
   time_off: List<Span> = [],
-  trained_on: List<Name>,
+  trained_on: List<Text>,
 }
 
 pub data Client {
@@ -39,7 +39,7 @@ pub data Client {
 
 pub data Request {
   id: Name,
-  client: Name,
+  client: Text,
   minutes: Positive,
   asked_at: Moment,
   not_before: Moment? = none,
