@@ -151,4 +151,4 @@ pub fn Request.window(self, week: Span) -> Span? {
   spans.between(max(opens, week.start), min(@due else week.end, week.end))
 }
 
-fn find_zone(name: Str) -> Zone { tzdata.load(name) else fail InvalidWeek.unknown_zone(name) }
+pub fn find_zone(name: Str) -> Zone { tzdata.load(name) else fail InvalidWeek.unknown_zone(name) }

@@ -1,0 +1,49 @@
+// These tests run the real main on a simulated machine.
+import server/scenarios { CommandResult, run_command }
+import ./planner { Plan }
+
+const example: Str = embed "../examples/crowded-week.json"
+const example_report: Str = embed "../examples/crowded-week.txt"
+
+fn with_tool(scene: fn()) {
+  scenarios.run(main, autostart: false, files: [("week.json", example)], scene)
+}
+
+fn refusal(exit_code: u8, message: Str) -> CommandResult {
+  CommandResult { exit_code, stderr: "retainers: {message}\n" }
+}
+
+test "the example is planned from a file or from standard input" with scenarios {
+  with_tool(() => {
+    expect run_command("week.json") == CommandResult { stdout: example_report }
+    expect run_command("", input: example) == CommandResult { stdout: example_report }
+  })
+}
+
+test "--json prints the library's plan" with scenarios {
+  with_tool(() => {
+    printed = json.decode_strict<Plan>(run_command("--json week.json").stdout)
+    expect json.encode(printed) == json.encode(planner.plan(json.decode<Week>(example)))
+  })
+}
+
+test "a late request that isn't served says so" with scenarios {
+  with_tool(() => {
+    late = example.replace("2027-01-21T08:00", "2027-01-23T08:00")
+    expect run_command("", input: late).stdout.contains("210  agency full (asked late)\n")
+  })
+}
+
+test "a bad week or a missing file is reported, and nothing is printed" with scenarios {
+  with_tool(() => {
+    expect run_command("", input: example.replace("Bayani", "Ann"))
+      == refusal(1, "two assistants are named Ann")
+    expect run_command("", input: example.replace("Asia/Manila", "Manila"))
+      == refusal(1, "no time zone is named Manila")
+    expect run_command("", input: example.replace(`"due"`, `"deu"`))
+      == refusal(1, `"requests[1]": line 51: deu isn't allowed here. Did you mean due?`)
+    expect run_command("", input: example.replace(": 600", ": -600"))
+      == refusal(1, `"clients[0].balance[0].minutes": must be 0 to 4294967295`)
+    expect run_command("x") == refusal(2, `"x": no such file or folder`)
+  })
+}
