@@ -1,0 +1,136 @@
+#!/usr/bin/env python3
+"""Plans a large, crowded week with the built program, and checks the spec's three rules on it.
+
+usage: large_week.py [ASSISTANTS CLIENTS REQUESTS TRAINED_PER_CLIENT]
+"""
+import json
+import os
+import random
+import subprocess
+import sys
+import time
+from collections import Counter, defaultdict
+from datetime import datetime, timedelta, timezone
+
+MONDAY = datetime(2027, 1, 25, tzinfo=timezone.utc)
+BLOCK = 30
+# Each zone's offset in minutes during that week.
+ZONES = {"Europe/London": 0, "Europe/Berlin": 60, "Asia/Kolkata": 330, "America/New_York": -300}
+HOURS = [{"days": ["mon", "tue", "wed", "thu", "fri"], "from": "09:00", "to": "17:00"}]
+
+
+def moment(minute):
+    return (MONDAY + timedelta(minutes=minute)).isoformat()
+
+
+def minute_of(text):
+    return (datetime.fromisoformat(text.replace("Z", "+00:00")) - MONDAY) // timedelta(minutes=1)
+
+
+def block_starts(zone):
+    return {day * 1440 + at - ZONES[zone] for day in range(5) for at in range(540, 1020, BLOCK)}
+
+
+def make_week(assistant_count, client_count, request_count, trained_per_client):
+    rng = random.Random(1)
+    zones = list(ZONES)
+    assistants = [
+        {"name": f"a{n}", "zone": rng.choice(zones), "hours": HOURS, "trained_on": []}
+        for n in range(assistant_count)
+    ]
+    clients = []
+    for n in range(client_count):
+        balance = [
+            {"kind": kind, "minutes": rng.randrange(500), "expires": "2027-01-31"}
+            for kind in ("guaranteed", "rollover")
+        ]
+        clients.append({"name": f"c{n}", "zone": rng.choice(zones), "hours": HOURS,
+                        "balance": balance, "buys_extras": rng.random() < 0.5})
+        for assistant in rng.sample(assistants, trained_per_client):
+            assistant["trained_on"].append(f"c{n}")
+    requests = []
+    for n in range(request_count):
+        opens = rng.randrange(4 * 1440)
+        requests.append({
+            "id": f"r{n}", "client": rng.choice(clients)["name"], "minutes": rng.randrange(10, 240),
+            "asked_at": moment(-rng.randrange(5 * 1440)), "not_before": moment(opens),
+            "due": moment(opens + rng.randrange(120, 4 * 1440)), "is_rush": rng.random() < 0.1,
+        })
+    return {"starts": "2027-01-25", "zone": "UTC", "cutoff": moment(-1440),
+            "assistants": assistants, "clients": clients, "requests": requests}
+
+
+def check(week, plan):
+    requests = {request["id"]: request for request in week["requests"]}
+    outcomes = {outcome["request"]: outcome for outcome in plan["outcomes"]}
+    is_open = {client["name"]: block_starts(client["zone"]) for client in week["clients"]}
+    at_work = {each["name"]: block_starts(each["zone"]) for each in week["assistants"]}
+    trained = defaultdict(set)
+    for assistant in week["assistants"]:
+        for name in assistant["trained_on"]:
+            trained[name].add(assistant["name"])
+    allowed = {}
+    for name, request in requests.items():
+        opens, due = minute_of(request["not_before"]), minute_of(request["due"])
+        allowed[name] = {at for at in is_open[request["client"]] if opens <= at <= due - BLOCK}
+
+    # No assistant's minute is given to two clients.
+    holders = {}
+    for rota in plan["rotas"]:
+        assistant = rota["assistant"]
+        for each in rota["assignments"]:
+            assert assistant in trained[each["client"]], each
+            for at in range(minute_of(each["start"]), minute_of(each["end"]), BLOCK):
+                assert at in at_work[assistant] and at in allowed[each["request"]], each
+                assert (assistant, at) not in holders, each
+                holders[assistant, at] = each["request"]
+    held = Counter(holders.values())
+
+    guaranteed_left, would_serve = Counter(), Counter()
+    for client in week["clients"]:
+        guaranteed_left[client["name"]] = client["balance"][0]["minutes"]
+    for name, outcome in outcomes.items():
+        request, served = requests[name], sum(outcome["served"].values())
+        assert held[name] == -(-served // BLOCK), outcome
+        guaranteed_left[request["client"]] -= outcome["served"]["guaranteed"]
+        is_owed = minute_of(request["asked_at"]) <= minute_of(week["cutoff"]) and allowed[name]
+        would_serve[request["client"]] += request["minutes"] if is_owed else served
+
+    # No chain of moves leads from unserved guaranteed work to a free block, or to one of a lower tier.
+    waiting = [name for name, outcome in outcomes.items()
+               if outcome["unserved"] and guaranteed_left[outcome["client"]]]
+    assert waiting, "the week should be crowded"
+    reached = set(waiting)
+    while waiting:
+        name = waiting.pop()
+        assert held[name] == -(-outcomes[name]["served"]["guaranteed"] // BLOCK), name
+        for assistant in trained[requests[name]["client"]]:
+            for at in allowed[name] & at_work[assistant]:
+                holder = holders.get((assistant, at))
+                assert holder, f"{name} could use {assistant} at {moment(at)}"
+                if holder not in reached:
+                    reached.add(holder)
+                    waiting.append(holder)
+
+    # A client loses only the minutes that an agency with endless staff wouldn't have used.
+    for client, account in zip(week["clients"], plan["accounts"]):
+        prepaid = sum(lot["minutes"] for lot in client["balance"])
+        totals = {key: sum(lot["minutes"] for lot in lots)
+                  for key, lots in account["statement"].items()}
+        assert totals["expired"] == max(prepaid - would_serve[client["name"]], 0), account
+        assert totals["spent"] + totals["balance"] + totals["expired"] == prepaid, account
+
+
+def main():
+    week = make_week(*([int(word) for word in sys.argv[1:]] or [200, 2000, 10000, 5]))
+    began = time.monotonic()
+    printed = subprocess.run([os.environ["PROGRAM"], "--json"], input=json.dumps(week).encode(),
+                             stdout=subprocess.PIPE, check=True).stdout
+    seconds = time.monotonic() - began
+    plan = json.loads(printed)
+    check(week, plan)
+    count = sum(len(rota["assignments"]) for rota in plan["rotas"])
+    print(f"{count} assignments in {seconds:.2f} s")
+
+
+main()
