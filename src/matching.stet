@@ -69,11 +69,20 @@ spec fn is_search(steps: [Step], holders: [Size?], options: [List<Size>]) -> Boo
     }
 }
 
-// True if the block's holder is known to be stuck, or has been reached by the search.
-spec fn Matching.is_covered(self, block: Size, seen: Set<Size>) -> Bool {
-  block < @holders.size
-    and @holders[block] is some(holder)
-    and (is_held_by(@is_stuck, block, @holders) or seen.has(holder))
+// `seen` marks just the stuck requests and those that the search has reached.
+spec fn marks_search(seen: [Bool], steps: [Step], is_stuck: [Bool]) -> Bool {
+  seen.size == is_stuck.size
+    and (every step in steps {
+      step.request < seen.size and seen[step.request] and not is_stuck[step.request]
+    })
+    and (every other in 0..seen.size {
+      if is_stuck[other] { seen[other] }
+    })
+    and every other in 0..seen.size {
+      if seen[other] {
+        is_stuck[other] or any step in steps { step.request == other }
+      }
+    }
 }
 
 // Gives the request one more block, and returns it. Others may be moved, but keep as many as they
@@ -98,17 +107,14 @@ pub fn Matching.add(edit self, request: Size, preferred: Size? = none) -> Size? 
   if @free_option(request) is some(free) { return @move_along(steps, free) }
 
   // The search is breadth first, so that as few blocks as possible change hands.
-  var seen = Set.of([request]), parent = 0
+  var seen = copy @is_stuck, parent = 0
+  seen[request] = true
   while parent < steps.size {
     invariant @options == old @options and @holders == old @holders and @is_stuck == old @is_stuck
     invariant is_search(steps, @holders, @options) and steps[0].request == request
-    invariant every step in steps { seen.has(step.request) and not @is_stuck[step.request] }
-    invariant every other in seen {
-      any step in steps { step.request == other }
-    }
-
+    invariant marks_search(seen, steps, @is_stuck)
     invariant every done in 0..parent {
-      every block in @options[steps[done].request] { @is_covered(block, seen) }
+      every block in @options[steps[done].request] { is_held_by(seen, block, @holders) }
     }
 
     invariant 0 <= parent <= steps.size
@@ -117,22 +123,18 @@ pub fn Matching.add(edit self, request: Size, preferred: Size? = none) -> Size? 
     for at in 0..@options[asker].size {
       invariant @options == old @options and @holders == old @holders and @is_stuck == old @is_stuck
       invariant is_search(steps, @holders, @options) and steps[0].request == request
-      invariant every step in steps { seen.has(step.request) and not @is_stuck[step.request] }
-      invariant every other in seen {
-        any step in steps { step.request == other }
-      }
-
+      invariant marks_search(seen, steps, @is_stuck)
       invariant every done in 0..parent {
-        every block in @options[steps[done].request] { @is_covered(block, seen) }
+        every block in @options[steps[done].request] { is_held_by(seen, block, @holders) }
       }
 
       invariant parent < steps.size and steps[parent].request == asker
-      invariant every done in 0..at { @is_covered(@options[asker][done], seen) }
+      invariant every done in 0..at { is_held_by(seen, @options[asker][done], @holders) }
 
       block = @options[asker][at]
       holder = @holders[block] else panic("a step with a free option ends the search")
-      if @is_stuck[holder] or seen.has(holder) { continue }
-      seen.add(holder)
+      if seen[holder] { continue }
+      seen[holder] = true
       steps.push(Step { request: holder, block, parent })
       if @free_option(holder) is some(free) { return @move_along(steps, free) }
     }
@@ -140,20 +142,7 @@ pub fn Matching.add(edit self, request: Size, preferred: Size? = none) -> Size? 
     parent += 1
   }
 
-  for at, step in steps {
-    invariant @is_stuck.size == @options.size
-    invariant every done in 0..at { @is_stuck[steps[done].request] }
-    invariant every other in 0..@options.size {
-      if (old @is_stuck)[other] { @is_stuck[other] }
-    }
-
-    invariant every other in 0..@options.size {
-      if @is_stuck[other] { (old @is_stuck)[other] or seen.has(other) }
-    }
-
-    @is_stuck[step.request] = true
-  }
-
+  @is_stuck = seen
   none
 }
 
