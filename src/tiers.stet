@@ -1,7 +1,7 @@
 // Which tier a client's minutes fall in: guaranteed first, then rollover, then paid extras.
 import json { Json }
 import time { Date }
-import ./ledger { Lot, Term }
+import ./ledger { Kind, Lot, Term }
 import ./week { Client }
 
 pub type Tier = guaranteed | rollover | extra
@@ -38,15 +38,20 @@ pub type Allowance {
 
 pub fn Allowance.new(client: Client, term: Term) -> Allowance {
   claim result.buys_extras == client.buys_extras
+  claim result.guaranteed + result.rollover == ledger.total_good_on(client.balance, term.first_day)
 
-  usable = client.balance.filter(lot => lot.usable_minutes(term) > 0)
-  rollover_lots = usable.filter(lot => lot.kind is :rollover)
+  rollover_lots =
+    client.balance.filter(lot => lot.kind is :rollover and lot.usable_minutes(term) > 0)
   Allowance {
-    guaranteed: usable.filter(lot => lot.kind is :guaranteed).sum(lot => Int(lot.minutes)),
-    rollover: rollover_lots.sum(lot => Int(lot.minutes)),
+    guaranteed: usable_of_kind(client.balance, :guaranteed, term),
+    rollover: usable_of_kind(client.balance, :rollover, term),
     buys_extras: client.buys_extras,
     rollover_lots: rollover_lots.sorted_by(lot => lot.expires),
   }
+}
+
+fn usable_of_kind(lots: [Lot], kind: Kind, term: Term) -> Int {
+  lots.sum(lot => if lot.kind == kind { Int(lot.usable_minutes(term)) } else { 0 })
 }
 
 // Returns the tier of the client's next minute, and how many minutes up to `limit` are left in that
