@@ -1,5 +1,5 @@
 // These tests run the real main on a simulated machine.
-import server/scenarios { CommandResult, run_command }
+import server/scenarios { CommandResult, run_command, start_command }
 import ./planner { Plan }
 
 const example: Str = embed "../examples/crowded-week.json"
@@ -44,6 +44,17 @@ test "a bad week or a missing file is reported, and nothing is printed" with sce
       == refusal(1, `"requests[1]": line 51: deu isn't allowed here. Did you mean due?`)
     expect run_command("", input: example.replace(": 600", ": -600"))
       == refusal(1, `"clients[0].balance[0].minutes": must be 0 to 4294967295`)
+    expect run_command("", input: example.replace(`"2027-01-25"`, `"9999-12-30"`))
+      == refusal(1, "the week and its extensions must be within the years 1 to 9998")
+    expect run_command("--jsno").exit_code == 2
     expect run_command("x") == refusal(2, `"x": no such file or folder`)
+  })
+}
+
+test "output that's lost ends the command with 3" with scenarios {
+  with_tool(() => {
+    process = start_command("week.json")
+    process.close_output()
+    expect process.wait_for_exit(1m) == 3
   })
 }

@@ -24,7 +24,7 @@ pub data Outcome {
 pub table Reason    | description: Str {
   no_business_hours | "no block fits the client's hours"
   no_balance        | "no prepaid minutes left"
-  no_assistant      | "no trained assistant at work"
+  no_assistant      | "no trained assistant's block fits"
   agency_full       | "agency full"
 }
 

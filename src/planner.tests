@@ -1,6 +1,8 @@
+import ./hours { Hours, Weekday }
 import ./ledger { Lot }
 import ./rota { Assignment }
-import ./samples { assistant, client, date, hour, lot, request, week_of }
+import ./samples { assistant, client, date, hour, lot, on_monday, request, week_of }
+import ./week { Assistant }
 
 fn extended(kind: ledger.Kind, minutes: ledger.Minutes) -> Lot {
   Lot { kind, minutes, expires: date("2027-02-14"), is_extended: true }
@@ -64,4 +66,29 @@ test "extended minutes pay for the same work next week, ahead of a new guarantee
 
 test "an empty week has an empty plan" {
   expect plan(week_of([], [], [])) == Plan { rotas: [], outcomes: [], accounts: [] }
+}
+
+test "work that fits none of an assistant's blocks isn't served, and is extended" {
+  odd = Request { ..request("birch", 60), not_before: hour(9) + 30m, due: hour(10) + 30m }
+  made = plan(crowded_week(odd))
+  expect made.outcomes[1].reason == :no_assistant
+  expect made.accounts[1].statement.extended == [extended(:rollover, 60)]
+}
+
+test "the largest amounts and smallest blocks work at both ends of the calendar" {
+  starts = date(each("0001-01-01", "9998-11-27"))
+  zone = each("Etc/GMT+12", "Etc/GMT-14")
+  most = (1 << 32) - 1
+  all_week = [Hours { ..on_monday(0, 0), days: Weekday.all }]
+  balance = [lot(:guaranteed, most, "9999-12-31"), lot(:rollover, most, "9999-12-31")]
+  asked_at = date("0000-01-01").start_of_day()
+  week = week_of(
+    [Assistant { name: "ann", zone, hours: all_week, trained_on: ["acme"] }],
+    [Client { name: "acme", zone, hours: all_week, balance }],
+    ["1", "2"].map(id => Request { ..request("acme", most), id, asked_at }),
+  )
+  made = plan(Week { ..week, starts, block_minutes: 1 })
+  expect made.outcomes.map(outcome => outcome.served.guaranteed) == [7 * 24 * 60, 0]
+  expect made.accounts[0].statement.extended.map(each_lot => Int(each_lot.minutes))
+    == [most - 7 * 24 * 60, most]
 }
