@@ -3,6 +3,10 @@
 ## Open questions about the spec
 - **What is "in time"?** The spec gives no notice period, so each week has a `cutoff` that the
   agency sets. A request is in time if it was asked at or before it.
+- **What is a useful block, and what could an assistant serve?** Each unbroken stretch of an
+  assistant's work is cut into blocks of `block_minutes`, from its start, and only whole blocks are
+  booked. So with blocks on the hour, a request for exactly 09:30 to 10:30 can't be served, and those
+  blocks may go to extras. Its minutes are extended. Shorter blocks make this rarer.
 - **How long is an extension?** Until 28 days after the planned week's last day, unless the week
   gives another `extension_days`.
 - **Are guaranteed minutes extended too?** The spec extends rollover, but also says that no prepaid
@@ -24,3 +28,29 @@
 5. I'm never charged for more than I asked for, or for extras that I didn't agree to, or for extras
    while I have prepaid minutes.
 6. Every minute of my balance is accounted for: it's spent, kept, extended or expired.
+
+## Other rules
+- Minutes that expire during the week are good for all of it. A lot has no first day, so list only
+  those that may be used now.
+- Unused guaranteed minutes don't become rollover by themselves. They are listed as expired, for the
+  agency's contracts to roll over.
+- The last minutes of a request, or of a balance, take a whole block of the assistant's time, but
+  only those minutes are charged. Requests never share a block.
+- A tier's last minutes that don't fill a block wait for that tier's whole blocks. Their block is
+  then topped up from the client's lower tiers.
+- A client's own requests are served rush first and late last, and otherwise by deadline. A tie
+  goes to the request that was asked first, and then to the lowest id.
+- A request may be served in part, and by several assistants, even at the same time. No work begins
+  before `asked_at`.
+- Rush requests choose their times first, but may be moved later, within their deadline, to make
+  room for others. A rush that's asked after the cutoff earns no extension.
+- Having no trained assistant at work counts as the agency being full. A request whose dates leave
+  no block's length of the client's business hours in this week earns no extension.
+- Minutes can be extended again, and an extension never brings a date forward.
+- Work that's paid for by extended minutes still has the tier that the client's balance gives it.
+  So a request can count as guaranteed while the statement spends extended rollover.
+- A local time that the clocks show twice counts the first time, and one that they skip counts at
+  the jump.
+- Names are compared exactly. A repeated name, or a request or training for an unknown client, makes
+  the whole week invalid. So does an amount of 2^32 minutes or more, or a week or extension outside
+  the years 1 to 9998.
