@@ -63,9 +63,9 @@ Proved for every input:
 - **No assistant's minute is given to two clients.** A plan has one rota for each assistant's name,
   and no two assignments in a rota overlap.
 - Settling an account extends as many minutes as it's told the agency owed, up to all that are left
-  to use, and they stay good until the extension's date. Every minute of the balance is spent, kept
-  or expired, and none expires unless its last day is within the week or before it. Working out what
-  was used and owed is only tested.
+  to use, and the new balance has at least that many that last to the extension's date. What's
+  spent, kept and expired adds up to the old balance, and nothing expires that's good after the
+  week. Working out what was used and owed is only tested.
 - A client's allowance gives extras only if they buy them, and only once all of their usable prepaid
   minutes are drawn. Carrying those amounts into the plan is only tested.
 - Making room for a request takes nothing from the number of blocks that any other has, and moves

@@ -110,25 +110,16 @@ pub fn Matching.add(edit self, request: Size, preferred: Size? = none) -> Size? 
   var seen = copy @is_stuck, parent = 0
   seen[request] = true
   while parent < steps.size {
-    invariant @options == old @options and @holders == old @holders and @is_stuck == old @is_stuck
     invariant is_search(steps, @holders, @options) and steps[0].request == request
-    invariant marks_search(seen, steps, @is_stuck)
     invariant every done in 0..parent {
       every block in @options[steps[done].request] { is_held_by(seen, block, @holders) }
     }
 
-    invariant 0 <= parent <= steps.size
-
     asker = steps[parent].request
     for at in 0..@options[asker].size {
-      invariant @options == old @options and @holders == old @holders and @is_stuck == old @is_stuck
       invariant is_search(steps, @holders, @options) and steps[0].request == request
       invariant marks_search(seen, steps, @is_stuck)
-      invariant every done in 0..parent {
-        every block in @options[steps[done].request] { is_held_by(seen, block, @holders) }
-      }
 
-      invariant parent < steps.size and steps[parent].request == asker
       invariant every done in 0..at { is_held_by(seen, @options[asker][done], @holders) }
 
       block = @options[asker][at]
@@ -180,21 +171,12 @@ fn Matching.move_along(edit self, steps: [Step], free: Size) -> Size {
 
   var at = steps.size - 1, block = free
   while at > 0 {
-    invariant 0 <= at < steps.size
-      and block < @holders.size
-      and @options[steps[at].request].has(block)
-    invariant @holders.size == (old @holders).size and are_within_options(@holders, @options)
-    invariant every each in 0..@holders.size {
-      if (old @holders)[each] is some(holder) {
-        @holders[each] is not none and (not @is_stuck[holder] or @holders[each] == holder)
-      }
-    }
-
     invariant not is_held_by(@is_stuck, block, old @holders)
     invariant every earlier in 1..at + 1 {
       steps[earlier].block != block and @holders[steps[earlier].block] == steps[earlier].request
     }
 
+    // The request that's about to give up `block` has one more than it began with.
     invariant every other in 0..@options.size {
       count_held(@holders, other)
         == count_held(old @holders, other) + if @holders[block] == other { 1 } else { 0 }

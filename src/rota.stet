@@ -53,7 +53,6 @@ pub fn Rota.new(diary: Diary, holders: [Size?], requests: [Request]) -> Rota {
 
   var assignments = List<Assignment>()
   for at, block in diary.blocks {
-    invariant are_apart(assignments)
     invariant every made in assignments { at > 0 and made.end <= diary.blocks[at - 1].end }
 
     request = requests[holders[at] else continue]

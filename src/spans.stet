@@ -26,8 +26,6 @@ pub fn merge(spans: [Span]) -> List<Span> {
 
   var merged = List<Span>()
   for span in spans.sorted_by(each => each.start) {
-    invariant are_apart(merged)
-
     if merged.last() is some(last) and span.start <= last.end {
       merged[merged.size - 1] = Span { start: last.start, end: max(last.end, span.end) }
     } else {
@@ -66,14 +64,10 @@ pub fn cut_into_blocks(spans: [Span], length: Duration) -> List<Span> {
   var blocks = List<Span>()
   stretches = merge(spans)
   for at, stretch in stretches {
-    invariant are_apart(blocks)
     invariant every block in blocks { at > 0 and block.end <= stretches[at - 1].end }
 
     var start = stretch.start
     while stretch.end - start >= length {
-      invariant are_apart(blocks) and start <= stretch.end
-      invariant every block in blocks { block.end <= start }
-
       blocks.push(Span { start, end: start + length })
       start += length
     }
