@@ -64,6 +64,43 @@ test "extended minutes pay for the same work next week, ahead of a new guarantee
     == Statement { spent: [extended(:rollover, 120)], balance: [february] }
 }
 
+// Ann works from 09:00 until `to` on Monday 25 January, for Acme alone.
+fn last_week_of_january(to: Int, balance: List<Lot>, minutes: week.Positive) -> Statement {
+  ann = assistant("ann", 9, to, ["acme"])
+  given = week_of([ann], [client("acme", balance)], [request("acme", minutes)])
+  plan(Week { ..given, starts: date("2027-01-25"), block_minutes: 30 }).accounts[0].statement
+}
+
+fn extended_until(expires: Str, kind: ledger.Kind, minutes: ledger.Minutes) -> Lot {
+  Lot { ..lot(kind, minutes, expires), is_extended: true }
+}
+
+test "an extension isn't spent while minutes that run out sooner are left" {
+  kept = extended_until("2027-02-21", :guaranteed, 120)
+  january = lot(:guaranteed, 480, "2027-01-31")
+  expect last_week_of_january(17, [kept, january], 480)
+    == Statement { spent: [january], balance: [kept] }
+}
+
+test "rollover doesn't lapse while a guarantee that lasts longer is spent or extended" {
+  february = lot(:guaranteed, 600, "2027-02-28")
+  kept = extended_until("2027-02-28", :rollover, 240)
+  expect last_week_of_january(10, [february, lot(:rollover, 300, "2027-01-31")], 300) == Statement {
+    spent: [lot(:rollover, 60, "2027-01-31")],
+    balance: [kept, february],
+    extended: [kept],
+  }
+}
+
+test "on the same last day, extended minutes pay first, and then guaranteed before rollover" {
+  rollover = lot(:rollover, 60, "2027-02-21")
+  renewed = extended_until("2027-02-21", :rollover, 30)
+  january = lot(:guaranteed, 30, "2027-01-31")
+  half = lot(:guaranteed, 30, "2027-02-21")
+  expect last_week_of_january(17, [rollover, Lot { ..half, minutes: 60 }, renewed, january], 90)
+    == Statement { spent: [january, renewed, half], balance: [half, rollover] }
+}
+
 test "an empty week has an empty plan" {
   expect plan(week_of([], [], [])) == Plan { rotas: [], outcomes: [], accounts: [] }
 }
