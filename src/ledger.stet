@@ -36,6 +36,11 @@ pub spec fn total_good_on(lots: [Lot], day: Date) -> Int {
   lots.sum(lot => if lot.expires >= day { lot.minutes } else { 0 })
 }
 
+// The minutes that are good in this week, but not after `day`.
+spec fn total_ending(lots: [Lot], term: Term, day: Date) -> Int {
+  lots.sum(lot => if term.first_day <= lot.expires <= day { lot.minutes } else { 0 })
+}
+
 pub spec fn Statement.accounted_for(self) -> Int {
   total(@spent) + total(@expired) + total(@balance)
 }
@@ -52,6 +57,15 @@ pub fn settle(lots: [Lot], used: Int, owed: Int, term: Term) -> Statement {
   claim used + total_good_on(result.balance, term.extended_until)
     >= min(used + owed, total_good_on(lots, term.first_day))
   claim every lot in result.expired { lot.expires <= term.last_day }
+
+  // Until the extension ends, as few minutes are left to run out by any day as if all the work had
+  // been done, and paid for in the best way.
+  claim every day: Date {
+    if term.last_day <= day < term.extended_until {
+      total_ending(result.expired, term, day) + total_ending(result.balance, term, day)
+        == max(total_ending(lots, term, day) - used - owed, 0)
+    }
+  }
 
   var statement = Statement {}, to_spend = used, to_extend = owed
   ordered = in_paying_order(lots)
