@@ -1,23 +1,13 @@
 # Notes
 
 ## Open questions about the spec
-- **What is "in time"?** The spec gives no notice period, so each week has a `cutoff` that the
-  agency sets. A request is in time if it was asked at or before it.
 - **What is a useful block, and what could an assistant serve?** Each unbroken stretch of an
   assistant's work is cut into blocks of `block_minutes`, from its start, and only whole blocks are
   booked. So with blocks on the hour, a request for exactly 09:30 to 10:30 can't be served, and those
   blocks may go to extras. Its minutes are extended. Shorter blocks make this rarer.
-- **How long is an extension?** Until 28 days after the planned week's last day, unless the week
-  gives another `extension_days`.
-- **Are guaranteed minutes extended too?** The spec extends rollover, but also says that no prepaid
-  minutes are lost. So guaranteed minutes that the agency couldn't serve are extended as well.
-- **Which minutes pay?** Guaranteed before rollover, in the spec's order of serving. So a client
-  who asks for less than their guarantee lets their rollover run out. The exception is minutes that
-  were extended, which pay first, or they would run out behind next month's guarantee.
-- **Does a rush request jump the tiers?** No. It goes first among guaranteed work, among rollover
-  or among extras, so that a rush extra can't displace anybody's guarantee.
-- **Can a client game an extension?** One who asks in time for their whole balance, due within an
-  hour, gets the unserved part extended. The spec's promise has no exception, so there's none here.
+- **Should minutes that were already extended use up a new extension?** The owner's order says so:
+  they're extended again if they are next to pay. So a client who is refused week after week can
+  lose other minutes, though not before the week in which their first extension would have ended.
 
 ## Rules that must always hold
 1. No assistant's minute is given to two clients.
@@ -28,8 +18,21 @@
 5. I'm never charged for more than I asked for, or for extras that I didn't agree to, or for extras
    while I have prepaid minutes.
 6. Every minute of my balance is accounted for: it's spent, kept, extended or expired.
+7. With my balance carried from week to week, and everything asked in time, I lose no more minutes
+   than I would with endless staff, for as long as my extensions last.
 
 ## Other rules
+The owner has settled these:
+- A request is in time if it was asked at or before the week's `cutoff`.
+- An extension lasts until 28 days after the planned week's last day, unless the week gives another
+  `extension_days`. Guaranteed minutes are extended, as well as rollover.
+- A rush goes first within its tier, and never jumps to a higher one.
+- A tight deadline is no exception: whatever was asked in time and not served is extended.
+- The minutes that run out soonest pay first, whatever their kind. On the same last day, extended
+  minutes pay first, and then guaranteed before rollover. The minutes that are extended are the next
+  in that order, and each list in a statement is in that order.
+
+These are our own choices:
 - Minutes that expire during the week are good for all of it. A lot has no first day, so list only
   those that may be used now.
 - Unused guaranteed minutes don't become rollover by themselves. They are listed as expired, for the
@@ -47,8 +50,8 @@
 - Having no trained assistant at work counts as the agency being full. A request whose dates leave
   no block's length of the client's business hours in this week earns no extension.
 - Minutes can be extended again, and an extension never brings a date forward.
-- Work that's paid for by extended minutes still has the tier that the client's balance gives it.
-  So a request can count as guaranteed while the statement spends extended rollover.
+- Work has the tier that the client's balance gives it, whichever minutes pay for it. So a request
+  can count as guaranteed while the statement spends rollover.
 - A local time that the clocks show twice counts the first time, and one that they skip counts at
   the jump.
 - Names are compared exactly. A repeated name, or a request or training for an unknown client, makes

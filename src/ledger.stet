@@ -41,6 +41,10 @@ spec fn total_ending(lots: [Lot], term: Term, day: Date) -> Int {
   lots.sum(lot => if term.first_day <= lot.expires <= day { lot.minutes } else { 0 })
 }
 
+spec fn Statement.left_to_end(self, term: Term, day: Date) -> Int {
+  total_ending(@expired, term, day) + total_ending(@balance, term, day)
+}
+
 pub spec fn Statement.accounted_for(self) -> Int {
   total(@spent) + total(@expired) + total(@balance)
 }
@@ -62,8 +66,7 @@ pub fn settle(lots: [Lot], used: Int, owed: Int, term: Term) -> Statement {
   // been done, and paid for in the best way.
   claim every day: Date {
     if term.last_day <= day < term.extended_until {
-      total_ending(result.expired, term, day) + total_ending(result.balance, term, day)
-        == max(total_ending(lots, term, day) - used - owed, 0)
+      result.left_to_end(term, day) == max(total_ending(lots, term, day) - used - owed, 0)
     }
   }
 
@@ -77,6 +80,18 @@ pub fn settle(lots: [Lot], used: Int, owed: Int, term: Term) -> Statement {
     invariant total(statement.extended) == owed - to_extend
     invariant total_good_on(statement.balance, term.extended_until) >= owed - to_extend
     invariant statement.accounted_for() == total(ordered[..at])
+    invariant every day: Date {
+      if at == 0 or ordered[at - 1].expires <= day {
+        total_ending(ordered[..at], term, day) == total_good_on(ordered[..at], term.first_day)
+      }
+    }
+
+    invariant every day: Date {
+      if day < term.extended_until {
+        statement.left_to_end(term, day)
+          == max(total_ending(ordered[..at], term, day) - used - owed, 0)
+      }
+    }
 
     spent = min(lot.usable_minutes(term), to_spend)
     extended = min(lot.usable_minutes(term) - spent, to_extend)
@@ -85,12 +100,17 @@ pub fn settle(lots: [Lot], used: Int, owed: Int, term: Term) -> Statement {
     to_extend -= extended
   }
 
-  statement
+  // An extension can move a lot past others.
+  Statement {
+    ..statement,
+    balance: in_paying_order(statement.balance),
+    extended: in_paying_order(statement.extended),
+  }
 }
 
-// Extended minutes pay first, or they would run out unused behind the next month's guarantee.
+// The minutes that run out soonest pay first, whatever their kind.
 fn in_paying_order(lots: [Lot]) -> List<Lot> {
-  lots.sorted_by(lot => (not lot.is_extended, Int(lot.kind), lot.expires.day_number()))
+  lots.sorted_by(lot => (lot.expires, not lot.is_extended, Int(lot.kind)))
 }
 
 // Records what became of each minute of one lot.
@@ -101,6 +121,13 @@ fn Statement.add(edit self, lot: Lot, spent: Minutes, extended: Minutes, term: T
   claim @accounted_for() == (old self).accounted_for() + lot.minutes
   claim total_good_on(@balance, term.extended_until)
     >= total_good_on(old @balance, term.extended_until) + extended
+  claim every day: Date {
+    if day < term.extended_until {
+      @left_to_end(term, day)
+        == (old self).left_to_end(term, day)
+          + if term.first_day <= lot.expires <= day { lot.minutes - spent - extended } else { 0 }
+    }
+  }
 
   if spent > 0 { @spent.push(Lot { ..lot, minutes: spent }) }
 

@@ -8,10 +8,10 @@ fn lot(kind: Kind, minutes: Minutes, expires: Str, is_extended: Bool = false) ->
   Lot { kind, minutes, expires: day(expires), is_extended }
 }
 
-test "the guarantee pays first, and only the rollover that was asked for is extended" {
-  lots = [lot(:rollover, 120, "01-15"), lot(:guaranteed, 60, "01-31")]
+test "on one last day the guarantee pays first, and only what was asked for is extended" {
+  lots = [lot(:rollover, 120, "01-15"), lot(:guaranteed, 60, "01-15")]
   expect settle(lots, 90, 50, term()) == Statement {
-    spent: [lot(:guaranteed, 60, "01-31"), lot(:rollover, 30, "01-15")],
+    spent: [lot(:guaranteed, 60, "01-15"), lot(:rollover, 30, "01-15")],
     expired: [lot(:rollover, 40, "01-15")],
     balance: [lot(:rollover, 50, "02-14", true)],
     extended: [lot(:rollover, 50, "02-14", true)],
@@ -23,13 +23,20 @@ test "guaranteed minutes that weren't served outlive their month" {
   expect statement.balance == [lot(:guaranteed, 60, "02-14", true)]
 }
 
-test "extended minutes pay first, and then those that expire soonest" {
+test "the minutes that expire soonest pay first, even before extended ones" {
   lots = [
     lot(:guaranteed, 30, "02-28"),
     lot(:guaranteed, 30, "01-31"),
     lot(:rollover, 30, "03-01", true),
   ]
-  expect settle(lots, 60, 0, term()).balance == [lot(:guaranteed, 30, "02-28")]
+  expect settle(lots, 60, 0, term()).balance == [lot(:rollover, 30, "03-01", true)]
+}
+
+test "lots are listed by the last day that they have after the extension" {
+  lots = [lot(:rollover, 10, "01-15"), lot(:guaranteed, 30, "01-31")]
+  renewed = [lot(:guaranteed, 10, "02-14", true), lot(:rollover, 10, "02-14", true)]
+  expect settle(lots, 0, 20, term())
+    == Statement { balance: [lot(:guaranteed, 20, "01-31")] + renewed, extended: renewed }
 }
 
 test "an extension never brings a date forward" {
