@@ -1,0 +1,80 @@
+// Work that starts between an assistant's usual blocks. Times are on Monday, with 915 for 09:15,
+// and blocks are half an hour.
+import ./planner { Plan }
+import ./samples { assistant, client, hour, lot, request, week_of }
+import ./spans { Span }
+import ./week { Assistant, Client, Name, Positive, Request, Week }
+
+fn at(clock: Int) -> Moment { hour(clock / 100) + clock % 100 * 1m }
+
+fn clock_of(moment: Moment) -> Int {
+  minutes = (moment - hour(0)) / 1m
+  minutes / 60 * 100 + minutes % 60
+}
+
+// The assistant is trained on every account, and takes the rest of the day off.
+fn works(name: Name, shifts: [(Int, Int)]) -> Assistant {
+  var time_off: List<Span> = [Span { start: at(0), end: at(2400) }]
+  for (from, to) in shifts {
+    time_off = spans.without(time_off, Span { start: at(from), end: at(to) })
+  }
+
+  Assistant { ..assistant(name, 0, 0, ["acme", "birch", "cedar"]), time_off }
+}
+
+fn call(client_name: Name, minutes: Positive, from: Int, to: Int) -> Request {
+  Request { ..request(client_name, minutes), not_before: at(from), due: at(to) }
+}
+
+fn guaranteed(name: Name, minutes: Positive) -> Client { client(name, [lot(:guaranteed, minutes)]) }
+
+// Birch buys extras, and has nothing prepaid.
+fn planned(assistants: List<Assistant>, others: List<Client>, requests: List<Request>) -> Plan {
+  given = week_of(assistants, others + [client("birch", [], true)], requests)
+  planner.plan(Week { ..given, block_minutes: 30 })
+}
+
+fn listed(made: Plan) -> List<Text> {
+  made.rotas.flat_map(rota => {
+    rota.assignments.map(
+      work => "{rota.assistant} {clock_of(work.start)}-{clock_of(work.end)} {work.request}"
+    )
+  })
+}
+
+test "a guaranteed call gets time that extras would have had" {
+  clients = [guaranteed("acme", 30), client("cedar")]
+  requests = [call("acme", 30, 1100, 1130), request("birch", 120)]
+  made = planned([works("ann", [(910, 1130)])], clients, requests)
+  expect listed(made) == ["ann 910-1040 birch", "ann 1100-1130 acme"]
+  expect made.outcomes.map(outcome => outcome.reason) == [none, :agency_full]
+}
+
+test "a call's own block moves, so that the whole hour fits" {
+  clients = [client("acme", [lot(:rollover, 60)]), client("cedar")]
+  requests = [call("acme", 60, 915, 1015), request("birch", 90)]
+  expect listed(planned([works("ann", [(900, 1030)])], clients, requests)) == ["ann 915-1015 acme"]
+}
+
+test "work of the same tier moves elsewhere for a call" {
+  clients = [guaranteed("acme", 60), guaranteed("cedar", 90)]
+  travel = Request { ..request("cedar", 90), asked_at: hour(-99) }
+  requests = [call("acme", 60, 915, 1015), request("birch", 90), travel]
+  expect listed(planned([works("ann", [(900, 1030), (1400, 1530)])], clients, requests))
+    == ["ann 915-1015 acme", "ann 1400-1530 cedar"]
+}
+
+test "work of the same tier that can't move keeps its minutes" {
+  clients = [guaranteed("acme", 60), guaranteed("cedar", 90)]
+  requests = [call("acme", 60, 915, 1015), Request { ..request("cedar", 90), asked_at: hour(-99) }]
+  expect listed(planned([works("ann", [(900, 1030)])], clients, requests))
+    == ["ann 900-930 cedar", "ann 930-1000 acme", "ann 1000-1030 cedar"]
+}
+
+test "a call that an assistant could serve, but for a higher tier's work, finds the agency full" {
+  clients = [client("acme"), guaranteed("cedar", 60)]
+  requests = [Request { ..call("birch", 30, 915, 945), is_rush: true }, request("cedar", 60)]
+  made = planned([works("ann", [(900, 1000)])], clients, requests)
+  expect listed(made) == ["ann 900-1000 cedar"]
+  expect made.outcomes[0].reason == :agency_full
+}
