@@ -1,0 +1,141 @@
+// Checks plans of small generated weeks whose hours and dates fall anywhere in a block. The checks
+// use only the drawn numbers and the plan, and none of the library's own helpers.
+import ./planner { Plan }
+import ./samples { assistant, client, hour, lot, request, week_of }
+import ./spans { Span }
+import ./week { Assistant, Request, Week }
+
+// Time is counted in ticks of ten minutes, and a block is three. Clients open at tick 2.
+const day_ticks = 24
+
+type Tick = Int where 0 <= it <= 11
+type Length = Int where 3 <= it <= 12
+type Quarters = Int where 0 <= it <= 6
+type Who = Int where 0 <= it < 3
+
+data Worker { from: Tick, length: Length, tick_off: Tick, untrained: Who? }
+data Buyer { guaranteed: Quarters, rollover: Quarters, buys_extras: Bool }
+data Ask { who: Who, quarters: Quarters, from: Tick, length: Length, is_rush: Bool }
+data World { workers: [Worker; 2], buyers: [Buyer; 3], asks: [Ask; 5] }
+
+fn moment_of(tick: Int) -> Moment { hour(9) + (tick - 2) * 10m }
+
+fn ticks(from: Int, to: Int) -> Span { Span { start: moment_of(from), end: moment_of(to) } }
+
+fn World.week(self) -> Week {
+  assistants = List.filled_by(2, at => {
+    worker = @workers[at]
+    trained = [0, 1, 2].filter(who => worker.untrained != who).map(who => "{who}")
+    time_off: List<Span> = [
+      ticks(-9, worker.from),
+      ticks(worker.tick_off, worker.tick_off + 1),
+      ticks(worker.from + worker.length, 99),
+    ]
+    Assistant { ..assistant("{at}", 8, 17, trained), time_off }
+  })
+
+  clients = List.filled_by(3, at => {
+    buyer = @buyers[at]
+    balance = [lot(:guaranteed, 15 * buyer.guaranteed), lot(:rollover, 15 * buyer.rollover)]
+    client("{at}", balance, buyer.buys_extras)
+  })
+
+  requests = List.filled_by(5, at => {
+    ask = @asks[at]
+    Request {
+      ..request("{ask.who}", 15 + 15 * ask.quarters),
+      id: "{at}",
+      not_before: moment_of(ask.from),
+      due: moment_of(ask.from + ask.length),
+      is_rush: ask.is_rush,
+    }
+  })
+
+  Week { ..week_of(assistants, clients, requests), block_minutes: 30 }
+}
+
+fn Worker.may_serve(self, ask: Ask, tick: Int) -> Bool {
+  @untrained != ask.who
+    and @from <= tick < @from + @length
+    and tick != @tick_off
+    and max(ask.from, 2) <= tick < ask.from + ask.length
+}
+
+// The most whole blocks that fit into the ticks that are usable.
+fn count_blocks(is_usable: fn(Int) -> Bool) -> Int {
+  var blocks = 0, in_a_row = 0
+  for tick in 0..day_ticks {
+    in_a_row = if is_usable(tick) { in_a_row + 1 } else { 0 }
+    if in_a_row > 0 and in_a_row % 3 == 0 { blocks += 1 }
+  }
+
+  blocks
+}
+
+// Returns the ask that has each tick of each worker's day, and expects that to be allowed.
+fn World.days_of(self, made: Plan) -> List<List<Int?>> {
+  List.filled_by(2, at => {
+    var day = List<Int?>.filled(day_ticks, none)
+    for work in made.rotas[at].assignments {
+      number = work.request.to_int() else panic("an id is a number")
+      from = (work.start - moment_of(0)) / 10m
+      to = (work.end - moment_of(0)) / 10m
+      expect work.start == moment_of(from) and work.end == moment_of(to) and (to - from) % 3 == 0
+      for tick in from..to {
+        expect day[tick] is none and @workers[at].may_serve(@asks[number], tick)
+        day[tick] = number
+      }
+    }
+
+    day
+  })
+}
+
+// The minutes that an ask was served in this tier and the higher ones, with 0 for guaranteed.
+fn served_down_to(made: Plan, number: Int, tier: Int) -> Int {
+  served = made.outcomes[number].served
+  [served.guaranteed, served.rollover, served.extra][..tier + 1].sum()
+}
+
+fn World.can_pay(self, made: Plan, who: Int, tier: Int) -> Bool {
+  buyer = @buyers[who]
+  used =
+    [0, 1, 2, 3, 4].filter(at => @asks[at].who == who).sum(at => served_down_to(made, at, tier))
+  used < 15 * (buyer.guaranteed + if tier > 0 { buyer.rollover } else { 0 })
+    or tier == 2 and buyer.buys_extras
+}
+
+test "nobody goes short while an assistant who could serve them is idle or on a lower tier" (
+  world: World,
+) {
+  made = planner.plan(world.week())
+  days = world.days_of(made)
+  for number, ask in world.asks {
+    minutes = served_down_to(made, number, 2)
+    expect days.sum(day => day.count(holder => holder == number)) == 3 * minutes.ceil_div(30)
+    if minutes == 15 + 15 * ask.quarters { continue }
+
+    for tier in 0..3 {
+      if not world.can_pay(made, ask.who, tier) { continue }
+      for at, worker in world.workers {
+        room = count_blocks(tick => {
+          is_kept = days[at][tick] is some(other)
+            and other != number
+            and served_down_to(made, other, tier) > 0
+          worker.may_serve(ask, tick) and not is_kept
+        })
+
+        expect 3 * room == days[at].count(holder => holder == number)
+      }
+    }
+  }
+}
+
+test "a request is told that no assistant fits only if none could serve it" (world: World) {
+  for number, outcome in planner.plan(world.week()).outcomes {
+    could_serve = world.workers.any(
+      worker => count_blocks(tick => worker.may_serve(world.asks[number], tick)) > 0
+    )
+    expect outcome.reason != if could_serve { :no_assistant } else { :agency_full }
+  }
+}
