@@ -122,5 +122,9 @@ fn outcomes_of(
 fn reason_for(opening: Opening, usage: Usage) -> Reason {
   if not opening.is_feasible { return :no_business_hours }
   if not usage.can_pay_for_more() { return :no_balance }
-  if opening.blocks.is_empty() { :no_assistant } else { :agency_full }
+  if opening.blocks.is_empty() and opening.stretches.is_empty() {
+    :no_assistant
+  } else {
+    :agency_full
+  }
 }

@@ -105,10 +105,10 @@ test "an empty week has an empty plan" {
   expect plan(week_of([], [], [])) == Plan { rotas: [], outcomes: [], accounts: [] }
 }
 
-test "work that fits none of an assistant's blocks isn't served, and is extended" {
+test "work between blocks that a higher tier needs isn't served, and is extended" {
   odd = Request { ..request("birch", 60), not_before: hour(9) + 30m, due: hour(10) + 30m }
   made = plan(crowded_week(odd))
-  expect made.outcomes[1].reason == :no_assistant
+  expect made.outcomes[1].reason == :agency_full
   expect made.accounts[1].statement.extended == [extended(:rollover, 60)]
 }
 

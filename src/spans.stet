@@ -15,9 +15,23 @@ pub fn Span.length(self) -> Duration { @end - @start }
 
 pub fn Span.covers(self, other: Span) -> Bool { @start <= other.start and other.end <= @end }
 
+// Returns the time that's in both spans, if there is any.
+pub fn Span.shared_with(self, other: Span) -> Span? {
+  between(max(@start, other.start), min(@end, other.end))
+}
+
+// Returns the part of the span that's whole minutes on the clock, if there is any.
+pub fn Span.whole_minutes(self) -> Span? {
+  minute = (1m).micros()
+  between(
+    Moment.from_seconds(@start.micros().ceil_div(minute) * 60),
+    Moment.from_seconds(@end.micros().floor_div(minute) * 60),
+  )
+}
+
 // Returns the parts of the spans that lie within the window.
 pub fn clip(spans: [Span], window: Span) -> List<Span> {
-  spans.filter_map(span => between(max(span.start, window.start), min(span.end, window.end)))
+  spans.filter_map(span => span.shared_with(window))
 }
 
 // Returns the same time in order, with spans that overlap or touch joined into one.

@@ -14,11 +14,16 @@ pub fn Diary.new(assistant: Assistant, whole_week: Span, block_length: Duration)
   Diary { assistant: assistant.name, blocks }
 }
 
+// Unbroken time in which the assistant of this number could serve a request.
+pub data Stretch { assistant: Size, span: Span }
+
 // Where a request could be served, if nobody else asked for anything.
 pub data Opening {
   // The blocks of trained assistants that lie within both the client's business hours and the
   // request's window, earliest first.
   blocks: List<Size>,
+  // The same time, for blocks that may start at any minute. Each is at least a block long.
+  stretches: List<Stretch>,
   // Whether the client left room for a block at all. If so, not serving it is down to the agency.
   is_feasible: Bool,
 }
@@ -31,18 +36,22 @@ pub fn Timetable.new(week: Week) -> Timetable {
   diaries = week.assistants.map(assistant => Diary(assistant, whole_week, week.block_length()))
   blocks = diaries.flat_map(diary => diary.blocks)
   trained = trained_diaries(week, diaries)
+  at_work = week.assistants.map(assistant => spans.merge(assistant.at_work(whole_week)))
 
   var accounts = Map<Text, Account>()
   for client in week.clients {
     open = client.open_for_business(whole_week)
-    accounts[client.name] = Account(open, trained.get(client.name) else [], blocks)
+    accounts[client.name] = Account(open, trained.get(client.name) else [], blocks, at_work)
   }
 
   openings = week.requests.map(request => {
     account = accounts.get(request.client) else panic("check_names found every client")
-    window = request.window(whole_week) else return Opening { blocks: [], is_feasible: false }
+    window = request.window(whole_week)
+      else return Opening { blocks: [], stretches: [], is_feasible: false }
+
     Opening {
       blocks: account.blocks.filter(block => window.covers(blocks[block])),
+      stretches: account.stretches_in(window, week.block_length()),
       is_feasible: spans.clip(account.open, window)
         .any(span => span.length() >= week.block_length()),
     }
@@ -51,8 +60,8 @@ pub fn Timetable.new(week: Week) -> Timetable {
   Timetable { diaries, blocks, openings }
 }
 
-// The block numbers of one diary.
-type Numbers { first: Size, end: Size }
+// The number of one diary, and those of its blocks.
+type Numbers { assistant: Size, first: Size, end: Size }
 
 // Returns, for each client that has any, the diaries of the assistants who are trained on it.
 fn trained_diaries(week: Week, diaries: [Diary]) -> Map<Text, List<Numbers>> {
@@ -60,7 +69,7 @@ fn trained_diaries(week: Week, diaries: [Diary]) -> Map<Text, List<Numbers>> {
   for at, assistant in week.assistants {
     end = first + diaries[at].blocks.size
     for name in Set.of(assistant.trained_on) {
-      trained.get_or_insert(name, []).push(Numbers { first, end })
+      trained.get_or_insert(name, []).push(Numbers { assistant: at, first, end })
     }
 
     first = end
@@ -70,16 +79,39 @@ fn trained_diaries(week: Week, diaries: [Diary]) -> Map<Text, List<Numbers>> {
 }
 
 // What a client's requests have in common.
-type Account { open: List<Span>, blocks: List<Size> }
+type Account { open: List<Span>, blocks: List<Size>, stretches: List<Stretch> }
 
-fn Account.new(take open: List<Span>, trained: [Numbers], blocks: [Span]) -> Account {
-  var usable = List<Size>()
+fn Account.new(
+  take open: List<Span>,
+  trained: [Numbers],
+  blocks: [Span],
+  at_work: [List<Span>],
+) -> Account {
+  var usable = List<Size>(), stretches = List<Stretch>()
   for numbers in trained {
     for block in numbers.first..numbers.end {
       if open.any(span => span.covers(blocks[block])) { usable.push(block) }
     }
+
+    for shift in at_work[numbers.assistant] {
+      for span in spans.clip(open, shift) {
+        stretches.push(Stretch {
+          assistant: numbers.assistant,
+          span: span.whole_minutes() else continue,
+        })
+      }
+    }
   }
 
   usable.sort_by_int(block => blocks[block].start.micros())
-  Account { open, blocks: usable }
+  stretches.sort_by_int(stretch => stretch.span.start.micros())
+  Account { open, blocks: usable, stretches }
+}
+
+fn Account.stretches_in(self, window: Span, block_length: Duration) -> List<Stretch> {
+  minutes = window.whole_minutes() else return []
+  @stretches.filter_map(stretch => {
+    span = try stretch.span.shared_with(minutes)
+    if span.length() >= block_length { Stretch { ..stretch, span } } else { none }
+  })
 }

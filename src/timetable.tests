@@ -8,7 +8,11 @@ test "a request can use trained assistants' blocks in business hours, earliest f
     assistant("cy", 8, 10, ["acme"]),
   ]
   timetable = Timetable(week_of(assistants, [client("acme")], [request("acme", 60)]))
-  expect timetable.openings == [Opening { blocks: [7, 0, 1], is_feasible: true }]
+  stretches: List<Stretch> = [
+    Stretch { assistant: 2, span: span_of(9, 10) },
+    Stretch { assistant: 0, span: span_of(15, 17) },
+  ]
+  expect timetable.openings == [Opening { blocks: [7, 0, 1], stretches, is_feasible: true }]
   expect timetable.blocks[7] == span_of(9, 10)
 }
 
@@ -16,6 +20,19 @@ test "a block has to fit within the request's window" {
   urgent = Request { ..request("acme", 60), not_before: hour(10) + 1m, due: hour(13) }
   timetable = Timetable(week_of([assistant("ann", 9, 17, ["acme"])], [client("acme")], [urgent]))
   expect timetable.openings[0].blocks == [2, 3]
+}
+
+test "a stretch is the whole minutes of the window, if they are enough for a block" {
+  requests = [hour(11) + 16m + 30s, hour(11) + 16m - 1s].map(due => Request {
+    ..request("acme", 60),
+    asked_at: hour(10) + 15m + 1s,
+    due,
+  })
+
+  openings =
+    Timetable(week_of([assistant("ann", 9, 17, ["acme"])], [client("acme")], requests)).openings
+  span = Span { start: hour(10) + 16m, end: hour(11) + 16m }
+  expect openings.map(opening => opening.stretches) == [[Stretch { assistant: 0, span }], []]
 }
 
 test "business hours are those of the client's zone" {
