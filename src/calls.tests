@@ -78,3 +78,36 @@ test "a call that an assistant could serve, but for a higher tier's work, finds 
   expect listed(made) == ["ann 900-1000 cedar"]
   expect made.outcomes[0].reason == :agency_full
 }
+
+test "even a rush doesn't take time that the usual blocks give to its own tier" {
+  clients = [guaranteed("acme", 30), guaranteed("cedar", each(20, 60))]
+  requests = [Request { ..call("acme", 30, 915, 945), is_rush: true }, request("cedar", 60)]
+  made = planned([works("ann", [(900, 1000)])], clients, requests)
+  expect made.outcomes[0].unserved == 30 and made.accounts[1].statement.balance.is_empty()
+}
+
+test "a few guaranteed minutes don't carry extras past somebody's guaranteed call" {
+  clients = [guaranteed("acme", 30), client("cedar", [lot(:guaranteed, 5)], true)]
+  requests = [call("acme", 30, 915, 945), request("cedar", 60)]
+  expect listed(planned([works("ann", [(900, 1000)])], clients, requests)) == ["ann 915-945 acme"]
+}
+
+test "calls follow each other with no gap" {
+  clients = [guaranteed("acme", 30), guaranteed("cedar", 30)]
+  requests = [call("acme", 30, 945, 1015), call("cedar", 30, 915, 945)]
+  expect listed(planned([works("ann", [(900, 1030)])], clients, requests))
+    == ["ann 915-945 cedar", "ann 945-1015 acme"]
+}
+
+test "a client's urgent call is served before their other work, whose block goes to the same tier" {
+  clients = [guaranteed("acme", 30), guaranteed("cedar", 30)]
+  requests = [
+    Request { ..call("acme", 30, 1015, 1045), is_rush: true },
+    Request { ..call("acme", 30, 900, 930), id: "inbox", asked_at: hour(-99) },
+    call("birch", 30, 900, 930),
+    call("cedar", 30, 900, 930),
+  ]
+  made = planned([works("ann", [(900, 1100)])], clients, requests)
+  expect listed(made) == ["ann 900-930 cedar", "ann 1015-1045 acme"]
+  expect made.outcomes[1].reason == :no_balance
+}

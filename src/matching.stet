@@ -2,8 +2,9 @@
 // still gets one if the others can move over, so an early choice never costs a later request.
 
 pub type Matching {
-  pub readonly options: List<List<Size>>,  // The blocks that each request can use, best first.
-  pub readonly holders: List<Size?>,       // The request that has each block.
+  // The blocks that each request can use, best first. Copies of a Matching share them.
+  pub readonly options: Frozen<List<List<Size>>>,
+  pub readonly holders: List<Size?>,  // The request that has each block.
   // For each request, how many of its first options are known to be taken.
   scanned: List<Size>,
   // The requests that no moves can help. Remembering them keeps a crowded week fast.
@@ -48,7 +49,19 @@ pub fn Matching.new(take options: List<List<Size>>, block_count: Size) -> Matchi
   holders = List<Size?>.filled(block_count, none)
   scanned = List<Size>.filled(options.size, 0)
   is_stuck = List.filled(options.size, false)
-  Matching { options, holders, scanned, is_stuck }
+  Matching { options: Frozen.of(options), holders, scanned, is_stuck }
+}
+
+// Frees the blocks, so that a request that was refused may now find room.
+pub fn Matching.release(edit self, blocks: [Size]) {
+  @scanned = List<Size>.filled(@options.size, 0)
+  @is_stuck = List.filled(@options.size, false)
+  for block in blocks { @holders[block] = none }
+}
+
+// True if a search has already shown that no moves can free the block.
+pub fn Matching.is_tight(self, block: Size) -> Bool {
+  @holders[block] is some(request) and @is_stuck[request]
 }
 
 // In a search, `request` could give `block` to the request of the step at `parent`. The first step
@@ -137,7 +150,8 @@ pub fn Matching.add(edit self, request: Size, preferred: Size? = none) -> Size? 
   none
 }
 
-// A block that's taken is never free again, so each scan goes on from where the last one stopped.
+// A block that's taken stays so until a release, so each scan goes on from where the last one
+// stopped.
 fn Matching.free_option(edit self, request: Size) -> Size? {
   claim @options == old @options and @holders == old @holders and @is_stuck == old @is_stuck
   claim if result is some(block) {

@@ -1,12 +1,12 @@
 // The library's entry point: `plan` takes a Week and returns its Plan. It uses no ports.
 import json { Json }
+import ./board { Board }
 import ./ledger { Statement, Term }
-import ./matching { Matching }
 import ./rota { Rota }
 import ./sharing
 import ./tiers { Served }
-import ./timetable { Diary, Opening, Timetable }
-import ./week { Client, Request, Week }
+import ./timetable { Opening, Timetable }
+import ./week { Client, Week }
 
 // The lists are in the order of the week's assistants, requests and clients.
 pub data Plan { rotas: List<Rota>, outcomes: List<Outcome>, accounts: List<Account> }
@@ -44,12 +44,12 @@ pub fn plan(week: Week) -> Plan uses nothing {
   week.check_names()
   term = week.term()
   table = Timetable(week)
-  var won = Matching(table.openings.map(opening => opening.blocks), table.blocks.size)
-  served = sharing.share(week, edit won)
-  holders = rota.lay_out(won, week.requests, table.blocks)
+  var booked = Board(table, week.block_length())
+  served = sharing.share(week, edit booked)
+  holders = rota.lay_out(booked.matching, week.requests, table.blocks)
   usage = usage_by_client(week, table.openings, served)
   Plan {
-    rotas: rotas_of(table.diaries, holders, week.requests),
+    rotas: rotas_of(week, booked, holders),
     outcomes: outcomes_of(week, table.openings, served, usage),
     accounts: week.clients.map(client => usage[client.name].settle(client, term)),
   }
@@ -85,15 +85,14 @@ fn Usage.settle(self, client: Client, term: Term) -> Account {
   Account { client: client.name, extra_minutes: @served.extra, statement }
 }
 
-fn rotas_of(diaries: [Diary], holders: [Size?], requests: [Request]) -> List<Rota> {
-  claim result.size == diaries.size
-  claim every at in 0..result.size { result[at].assistant == diaries[at].assistant }
+fn rotas_of(week: Week, booked: Board, usual_holders: [Size?]) -> List<Rota> {
+  claim result.size == week.assistants.size
+  claim every at in 0..result.size { result[at].assistant == week.assistants[at].name }
 
-  var rotas = List<Rota>(), first = 0
-  for diary in diaries {
-    end = first + diary.blocks.size
-    rotas.push(Rota(diary, holders[first..end], requests))
-    first = end
+  var rotas = List<Rota>()
+  for at, assistant in week.assistants {
+    holders = booked.holders_for(at, usual_holders)
+    rotas.push(Rota(assistant.name, booked.diaries[at], holders, week.requests))
   }
 
   rotas

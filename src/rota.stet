@@ -23,17 +23,22 @@ pub spec fn are_apart(assignments: [Assignment]) -> Bool {
 
 // Taking turns leaves each request's blocks scattered among the others'. This returns new holders
 // that give each request just as many, but in a row where it can. Rush requests choose first, so
-// they tend to be earliest, and then those with the least choice.
-pub fn lay_out(take won: Matching, requests: [Request], blocks: [Span]) -> List<Size?> {
-  var counts = List.filled(requests.size, 0)
-  for holder in won.holders {
-    if holder is some(request) { counts[request] += 1 }
+// they tend to be earliest, and then those with the least choice. A block whose holder is numbered
+// after the requests is closed, and stays so.
+pub fn lay_out(won: Matching, requests: [Request], blocks: [Span]) -> List<Size?> {
+  var counts = List.filled(requests.size, 0), taken = List<Size>()
+  for block, holder in won.holders {
+    if holder is some(request) and request < requests.size {
+      counts[request] += 1
+      taken.push(block)
+    }
   }
 
   var order = List<Size>.filled_by(requests.size, at => at)
   order.sort_by(at => (not requests[at].is_rush, won.options[at].size))
 
-  var laid = Matching(won.options, blocks.size)
+  var laid = copy won
+  laid.release(taken)
   for request in order {
     var next: Size? = none
     for _ in 0..counts[request] {
@@ -47,9 +52,9 @@ pub fn lay_out(take won: Matching, requests: [Request], blocks: [Span]) -> List<
 }
 
 // `holders` has the number of the request, if any, that has each of the diary's blocks.
-pub fn Rota.new(diary: Diary, holders: [Size?], requests: [Request]) -> Rota {
+pub fn Rota.new(assistant: Str, diary: Diary, holders: [Size?], requests: [Request]) -> Rota {
   require holders.size == diary.blocks.size
-  claim result.assistant == diary.assistant
+  claim result.assistant == assistant
 
   var assignments = List<Assignment>()
   for at, block in diary.blocks {
@@ -68,5 +73,5 @@ pub fn Rota.new(diary: Diary, holders: [Size?], requests: [Request]) -> Rota {
     }
   }
 
-  Rota { assistant: diary.assistant, assignments }
+  Rota { assistant, assignments }
 }

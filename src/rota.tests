@@ -27,9 +27,10 @@ test "work stays with one assistant when two are free" {
 test "a request's blocks in a row are one assignment, but not across a break" {
   ann = Assistant { ..assistant("ann", 9, 15, []), time_off: [span_of(11, 12)] }
   diary = Diary(ann, span_of(0, 168), 1h)
-  expect Rota(diary, [0, 0, 0, 1, none], [request("a", 180), request("b", 60)]).assignments == [
-    Assignment { start: hour(9), end: hour(11), client: "a", request: "a" },
-    Assignment { start: hour(12), end: hour(13), client: "a", request: "a" },
-    Assignment { start: hour(13), end: hour(14), client: "b", request: "b" },
-  ]
+  expect Rota("ann", diary, [0, 0, 0, 1, none], [request("a", 180), request("b", 60)]).assignments
+    == [
+      Assignment { start: hour(9), end: hour(11), client: "a", request: "a" },
+      Assignment { start: hour(12), end: hour(13), client: "a", request: "a" },
+      Assignment { start: hour(13), end: hour(14), client: "b", request: "b" },
+    ]
 }

@@ -1,32 +1,91 @@
-// Decides how much each request gets. Clients take turns for one block at a time. The matching may
-// move a block that was won but never takes it away, so no turn is hurt by a later one.
-import ./matching { Matching }
+// Decides how much each request gets. Clients take turns for one block at a time, and a tier is
+// finished before the next begins. A block that was won may move but is never taken away, so no
+// turn is hurt by a later one.
+import ./board { Board }
 import ./tiers { Allowance, Served, Tier }
 import ./week { Client, Request, Week }
 
-// Returns the minutes that each request is served. `matching` ends up with the blocks for them.
-pub fn share(week: Week, edit matching: Matching) -> List<Served> {
-  var served = List.filled(week.requests.size, Served {})
-  var queues = client_queues(week), turns = Heap<Turn>()
-  for at, queue in queues {
+// Returns the minutes that each request is served. `booked` ends up with the blocks for them.
+pub fn share(week: Week, edit booked: Board) -> List<Served> {
+  var shares = Shares {
+    served: List.filled(week.requests.size, Served {}),
+    queues: client_queues(week),
+  }
+
+  for tier in Tier.all {
+    // A cut can leave room for a request that was refused before it, so those try again.
+    while shares.play_round(week, tier, edit booked) {
+      for edit queue in shares.queues {
+        while queue.refused.pop() is some(request) { queue.requests.push_front(request) }
+      }
+    }
+
+    // Lower tiers only make the week fuller, so the refused needn't try in those.
+    for edit queue in shares.queues { queue.refused.clear() }
+  }
+
+  shares.served
+}
+
+// What each request has been served so far, and what each client still wants.
+type Shares { served: List<Served>, queues: List<Queue> }
+
+fn Shares.blocks_paid_for(self, week: Week) -> List<Int> {
+  @served.map(minutes => minutes.total().ceil_div(week.block_minutes))
+}
+
+// Serves as much of the tier as has room. Returns true if that cut a block between the usual ones.
+fn Shares.play_round(edit self, week: Week, tier: Tier, edit booked: Board) -> Bool {
+  // A rehearsal books what the usual blocks give this tier, so that no cut can take that time. A
+  // block that's topped up from a lower tier gets no such protection.
+  var rehearsal = copy self
+  topped_up = rehearsal.take_turns(week, tier, edit booked, may_cut: false)
+  var protected = rehearsal.blocks_paid_for(week)
+  for request in topped_up { protected[request] -= 1 }
+  booked.keep_only(protected)
+
+  earlier_cuts = booked.cut_count
+  _ = @take_turns(week, tier, edit booked, may_cut: true)
+
+  // A client's call may have used the minutes that the rehearsal spent on their less urgent work.
+  booked.keep_only(@blocks_paid_for(week))
+  booked.cut_count > earlier_cuts
+}
+
+// Takes all of the tier's turns, and returns the requests whose block was topped up from a lower
+// one.
+fn Shares.take_turns(
+  edit self,
+  week: Week,
+  tier: Tier,
+  edit booked: Board,
+  may_cut: Bool,
+) -> List<Size> {
+  var turns = Heap<Turn>(), topped_up = List<Size>()
+  for at, queue in @queues {
     if queue.next_turn(week, at) is some(turn) { turns.push(turn, comes_first) }
   }
 
-  while turns.pop(comes_first) is some(turn) {
-    edit queue = queues[turn.client]
+  while turns.pop(comes_first) is some(turn) and turn.tier == Int(tier) {
+    edit queue = @queues[turn.client]
     asked = week.requests[turn.request].minutes
-    edit so_far = served[turn.request]
-    has_block = matching.add(turn.request) is not none
+    edit so_far = @served[turn.request]
+    has_block = so_far.total() < booked.held[turn.request] * week.block_minutes
+      or booked.add_usual(turn.request)
+      or may_cut and booked.add_between(turn.request)
     if has_block {
-      so_far = so_far.plus(queue.allowance.draw(min(week.block_minutes, asked - so_far.total())))
+      drawn = queue.allowance.draw(min(week.block_minutes, asked - so_far.total()))
+      so_far = so_far.plus(drawn)
+      if drawn.total() > week.block_minutes - turn.shortfall { topped_up.push(turn.request) }
+    } else {
+      queue.refused.push(turn.request)
     }
 
-    // Later turns only make the week fuller, so a request that found no room needn't try again.
     if not has_block or so_far.total() == asked { queue.requests.pop_front() }
     if queue.next_turn(week, turn.client) is some(next) { turns.push(next, comes_first) }
   }
 
-  served
+  topped_up
 }
 
 // A client's bid for one block. Turns are compared field by field, and the least goes first.
@@ -60,7 +119,7 @@ fn urgency_of(request: Request, week: Week) -> Urgency {
 }
 
 // A client's allowance, and their requests that may still get a block, most urgent first.
-type Queue { allowance: Allowance, requests: Deque<Size> }
+type Queue { allowance: Allowance, requests: Deque<Size>, refused: List<Size> = [] }
 
 fn client_queues(week: Week) -> List<Queue> {
   term = week.term()

@@ -6,8 +6,8 @@ fn share_hours(count: Int, clients: List<Client>, requests: List<Request>) -> Li
   ann = assistant("ann", 9, 9 + count, clients.map(each_client => each_client.name))
   week = week_of([ann], clients, requests)
   table = Timetable(week)
-  var matching = Matching(table.openings.map(opening => opening.blocks), table.blocks.size)
-  share(week, edit matching)
+  var booked = Board(table, week.block_length())
+  share(week, edit booked)
 }
 
 fn totals(served: [Served]) -> List<Int> { served.map(minutes => minutes.total()) }

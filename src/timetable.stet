@@ -3,15 +3,28 @@ import ./spans { Span }
 import ./week { Assistant, Week }
 
 // One assistant's blocks, in order.
-pub type Diary { pub readonly assistant: Text, pub readonly blocks: List<Span> }
+pub type Diary { pub readonly blocks: List<Span> }
   claim spans.are_apart(@blocks)
 
 pub fn Diary.new(assistant: Assistant, whole_week: Span, block_length: Duration) -> Diary {
   require block_length > 0s
-  claim if succeeds { result.assistant == assistant.name }
 
-  blocks = spans.cut_into_blocks(assistant.at_work(whole_week), block_length)
-  Diary { assistant: assistant.name, blocks }
+  Diary { blocks: spans.cut_into_blocks(assistant.at_work(whole_week), block_length) }
+}
+
+// Returns the position of the first block that overlaps the span, and the one after the last.
+pub fn Diary.overlapping(self, span: Span) -> (Size, Size) {
+  from = @blocks.partition_point(block => block.end <= span.start)
+  var to = from
+  while to < @blocks.size and @blocks[to].start < span.end { to += 1 }
+  (from, to)
+}
+
+// Makes the span a block, in place of those that it overlaps.
+pub fn Diary.cut(edit self, span: Span) {
+  (from, to) = @overlapping(span)
+  @blocks.remove_range(from, to)
+  @blocks.insert(from, span)
 }
 
 // Unbroken time in which the assistant of this number could serve a request.
