@@ -3,7 +3,7 @@
 // that it overlaps are closed for good.
 import ./matching { Matching }
 import ./spans { Span }
-import ./timetable { Diary, Opening, Timetable }
+import ./timetable { Diary, Opening, Stretch, Timetable }
 
 // A block in a diary is the usual block of that number, or was cut for that request.
 type Use = usual(Size) | cut(Size)
@@ -17,6 +17,7 @@ pub type Board {
   pub readonly diaries: List<Diary>,
   uses: List<List<Use>>,         // For each block of each diary.
   pub readonly held: List<Int>,  // How many blocks each request has, of either kind.
+  disputed: List<List<Span>>,    // For each assistant, the time that a higher tier was refused.
   pub readonly cut_count: Int = 0,
 }
 
@@ -35,6 +36,7 @@ pub fn Board.new(table: Timetable, block_length: Duration) -> Board {
     diaries: table.diaries,
     uses,
     held: List.filled(table.openings.size, 0),
+    disputed: List.filled(table.diaries.size, []),
   }
 }
 
@@ -53,14 +55,12 @@ pub fn Board.add_usual(edit self, request: Size) -> Bool {
   true
 }
 
-// Gives the request one more block, at the first start that has room. Nobody else loses one.
+// Gives the request one more block, at the first start that has room. Its own blocks may shift,
+// and nobody else loses one. `add_usual` has to have refused it.
 pub fn Board.add_between(edit self, request: Size) -> Bool {
   for stretch in @openings[request].stretches {
     for start in @starts_in(stretch.assistant, stretch.span) {
-      span = Span { start, end: start + @block_length }
-      if @may_clear(stretch.assistant, span) and @try_cut(request, stretch.assistant, span) {
-        return true
-      }
+      if @run_from(request, stretch, start) is some(run) and @try_run(run) { return true }
     }
   }
 
@@ -74,35 +74,85 @@ fn Board.starts_in(self, assistant: Size, span: Span) -> List<Moment> {
   (from, to) = diary.overlapping(span)
   var starts: List<Moment> = [span.start]
   for block in diary.blocks[from..to] { starts.push(block.end) }
-  starts.retain(start => start + @block_length <= span.end)
   starts
 }
 
-// False if the span has work that's known to be unable to move to another usual block.
-fn Board.may_clear(self, assistant: Size, span: Span) -> Bool {
-  (from, to) = @diaries[assistant].overlapping(span)
-  @uses[assistant][from..to].all(use => use is :usual(block) and not @matching.is_tight(block))
+// Blocks in a row for one request. They are one more than it has to give up for them.
+type Run { request: Size, assistant: Size, span: Span }
+
+// Returns the shortest run from this start, unless something is known to be in its way.
+fn Board.run_from(self, request: Size, stretch: Stretch, start: Moment) -> Run? {
+  blocks = @diaries[stretch.assistant].blocks
+  var at = @diaries[stretch.assistant].first_after(start), end = start, gained = 0, given_up = 0
+  while gained <= given_up {
+    gained += 1
+    end += @block_length
+    if end > stretch.span.end { return none }
+    while at < blocks.size and blocks[at].start < end {
+      block = blocks[at]
+      use = @uses[stretch.assistant][at]
+      at += 1
+      if @obstacle(use) is none { continue }
+
+      // Another request in a usual block may be able to swap it for one of this request's.
+      is_own = use is :usual(_) or use == :cut(request)
+      given_up += 1
+      if not is_own
+          or block.start <= start
+          or given_up > @held[request]
+          or @is_disputed(stretch.assistant, block) {
+        return none
+      }
+    }
+  }
+
+  Run { request, assistant: stretch.assistant, span: Span { start, end } }
 }
 
-// Cuts a block for the request, or else changes nothing.
-fn Board.try_cut(edit self, request: Size, assistant: Size, span: Span) -> Bool {
-  (from, to) = @diaries[assistant].overlapping(span)
+// Returns the request in the block, if it's known that no moves among the usual blocks can free it.
+fn Board.obstacle(self, use: Use) -> Size? {
+  match use {
+    :usual(block) => if @matching.is_tight(block) { @matching.holders[block] } else { none }
+    :cut(request) => request
+  }
+}
+
+// Books the run, or else changes nothing.
+fn Board.try_run(edit self, run: Run) -> Bool {
+  (from, to) = @diaries[run.assistant].overlapping(run.span)
   before = copy @matching
   for at in from..to {
-    if @uses[assistant][at] is :usual(block) and @matching.add(@openings.size + block) is not none {
-      continue
-    }
-
+    :usual(block) = @uses[run.assistant][at] else continue
+    closer = @openings.size + block
+    if @matching.add(closer) is not none { continue }
+    if before.is_tight(block) and @matching.take_from(closer, run.request) { continue }
     @matching = before
     return false
   }
 
-  @diaries[assistant].cut(span)
-  @uses[assistant].remove_range(from, to)
-  @uses[assistant].insert(from, :cut(request))
-  @held[request] += 1
+  @uses[run.assistant].remove_range(from, to)
+  for at, block in spans.cut_into_blocks([run.span], @block_length) {
+    @diaries[run.assistant].cut(block)
+    @uses[run.assistant].insert(from + at, :cut(run.request))
+  }
+
+  @held[run.request] += 1
   @cut_count += 1
   true
+}
+
+// Marks the time that these refused requests could use. Work in it no longer shifts, or a lower
+// tier could shift it piece by piece, and end up in time that would have served them.
+pub fn Board.dispute(edit self, refused: [Size]) {
+  for request in refused {
+    for stretch in @openings[request].stretches { @disputed[stretch.assistant].push(stretch.span) }
+  }
+
+  for edit wanted in @disputed { wanted = spans.merge(wanted) }
+}
+
+fn Board.is_disputed(self, assistant: Size, block: Span) -> Bool {
+  @disputed[assistant].any(span => span.shared_with(block) is not none)
 }
 
 // Takes blocks back, until each request has no more than its count.

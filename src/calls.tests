@@ -111,3 +111,20 @@ test "a client's urgent call is served before their other work, whose block goes
   expect listed(made) == ["ann 900-930 cedar", "ann 1015-1045 acme"]
   expect made.outcomes[1].reason == :no_balance
 }
+
+test "all of a request's blocks shift at once, but only if that serves more" {
+  ann = works("ann", [(900, 1700)])
+  clients = [guaranteed("acme", 600), client("cedar")]
+  expect listed(planned([ann], clients, [call("acme", 120, 915, 1115)])) == ["ann 915-1115 acme"]
+  expect listed(planned([ann], clients, [call("acme", 120, 915, 1114)])) == ["ann 930-1100 acme"]
+  expect listed(planned([ann], clients, [call("acme", 90, 915, 1115)])) == ["ann 930-1100 acme"]
+}
+
+test "a call swaps assistants with other work, to get the one who has the whole hour" {
+  var assistants: List<Assistant> = [works("ann", [(900, 1030)]), works("bo", [(930, 1000)])]
+  if each(false, true) { assistants.reverse() }
+  clients = [guaranteed("acme", 60), guaranteed("cedar", 30)]
+  requests = [call("acme", 60, 915, 1015), call("cedar", 30, 930, 1000), request("birch", 90)]
+  expect listed(planned(assistants, clients, requests)).sorted()
+    == ["ann 915-1015 acme", "bo 930-1000 cedar"]
+}

@@ -150,6 +150,41 @@ pub fn Matching.add(edit self, request: Size, preferred: Size? = none) -> Size? 
   none
 }
 
+// Gives a stuck request one more block, and the giver one fewer. Others may be moved, but keep as
+// many as they had. Returns false if no moves lead to one of the giver's blocks.
+pub fn Matching.take_from(edit self, request: Size, giver: Size) -> Bool {
+  require request < @options.size and @is_stuck[request] and request != giver
+  claim @options == old @options
+  claim every other in 0..@options.size {
+    count_held(@holders, other)
+      == count_held(old @holders, other)
+        + (if result and other == request { 1 } else { 0 })
+        - (if result and other == giver { 1 } else { 0 })
+  }
+
+  var steps: List<Step> = [Step { request }]
+  var seen = List.filled(@options.size, false), parent = 0
+  seen[request] = true
+  while parent < steps.size {
+    for block in @options[steps[parent].request] {
+      holder = @holders[block] else panic("stuck requests hold all of their options")
+      if holder == giver {
+        steps.truncate(parent + 1)
+        _ = @move_along(steps, block)
+        return true
+      }
+
+      if seen[holder] { continue }
+      seen[holder] = true
+      steps.push(Step { request: holder, block, parent })
+    }
+
+    parent += 1
+  }
+
+  false
+}
+
 // A block that's taken stays so until a release, so each scan goes on from where the last one
 // stopped.
 fn Matching.free_option(edit self, request: Size) -> Size? {

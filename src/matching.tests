@@ -24,6 +24,13 @@ test "a release makes room for a request that was refused" {
   expect matching.add(1) == 0 and matching.holders == [1, 0]
 }
 
+test "a stuck request takes a block at the giver's expense, if moves lead there" {
+  var matching = Matching.new([[0, 1], [1], [0], [2]], 3)
+  expect matching.add(0) == 0 and matching.add(1) == 1 and matching.add(3) == 2
+  expect matching.add(2) is none and not matching.take_from(2, 3)
+  expect matching.take_from(2, 1) and matching.holders == [2, 0, 3]
+}
+
 // Tries every way to give each entry of `wanted` a block of its own.
 fn can_all_fit(wanted: [Size], options: [List<Size>], taken: [Size]) -> Bool {
   request = wanted.first() else return true

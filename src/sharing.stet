@@ -21,6 +21,7 @@ pub fn share(week: Week, edit booked: Board) -> List<Served> {
     }
 
     // Lower tiers only make the week fuller, so the refused needn't try in those.
+    booked.dispute(shares.queues.flat_map(queue => queue.refused))
     for edit queue in shares.queues { queue.refused.clear() }
   }
 

@@ -12,9 +12,14 @@ pub fn Diary.new(assistant: Assistant, whole_week: Span, block_length: Duration)
   Diary { blocks: spans.cut_into_blocks(assistant.at_work(whole_week), block_length) }
 }
 
+// Returns the position of the first block that ends after the moment.
+pub fn Diary.first_after(self, moment: Moment) -> Size {
+  @blocks.partition_point(block => block.end <= moment)
+}
+
 // Returns the position of the first block that overlaps the span, and the one after the last.
 pub fn Diary.overlapping(self, span: Span) -> (Size, Size) {
-  from = @blocks.partition_point(block => block.end <= span.start)
+  from = @first_after(span.start)
   var to = from
   while to < @blocks.size and @blocks[to].start < span.end { to += 1 }
   (from, to)
