@@ -105,6 +105,21 @@ fn World.can_pay(self, made: Plan, who: Int, tier: Int) -> Bool {
     or tier == 2 and buyer.buys_extras
 }
 
+// README.md's limit: a lower tier doesn't shift blocks in time that other prepaid work went
+// without.
+fn World.is_disputed(self, made: Plan, day: [Int?], worker: Worker, number: Int) -> Bool {
+  for other, ask in @asks {
+    buyer = @buyers[ask.who]
+    if other == number or made.outcomes[other].unserved == 0 { continue }
+    if buyer.guaranteed + buyer.rollover == 0 { continue }
+    for tick, holder in day {
+      if holder == number and worker.may_serve(ask, tick) { return true }
+    }
+  }
+
+  false
+}
+
 test "nobody goes short while an assistant who could serve them is idle or on a lower tier" (
   world: World,
 ) {
@@ -118,14 +133,14 @@ test "nobody goes short while an assistant who could serve them is idle or on a 
     for tier in 0..3 {
       if not world.can_pay(made, ask.who, tier) { continue }
       for at, worker in world.workers {
+        may_shift = tier == 0 or not world.is_disputed(made, days[at], worker, number)
         room = count_blocks(tick => {
           is_kept = days[at][tick] is some(other)
-            and other != number
-            and served_down_to(made, other, tier) > 0
+            and if other == number { not may_shift } else { served_down_to(made, other, tier) > 0 }
           worker.may_serve(ask, tick) and not is_kept
         })
 
-        expect 3 * room == days[at].count(holder => holder == number)
+        expect 3 * room == if may_shift { days[at].count(holder => holder == number) } else { 0 }
       }
     }
   }

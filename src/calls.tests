@@ -128,3 +128,40 @@ test "a call swaps assistants with other work, to get the one who has the whole 
   expect listed(planned(assistants, clients, requests)).sorted()
     == ["ann 915-1015 acme", "bo 930-1000 cedar"]
 }
+
+test "other work shifts either way for a call, if that's the only room for both" {
+  ann = works("ann", [(900, 1100)])
+  clients = [guaranteed("acme", 30), guaranteed("cedar", 30)]
+  later = [call("acme", 30, 915, 945), call("cedar", 30, 915, 1015), request("birch", 120)]
+  expect listed(planned([ann], clients, later))
+    == ["ann 915-945 acme", "ann 945-1015 cedar", "ann 1030-1100 birch"]
+  earlier = [call("acme", 30, 940, 1020), call("cedar", 30, 915, 1000)]
+  expect listed(planned([ann], clients, earlier)) == ["ann 915-945 cedar", "ann 950-1020 acme"]
+}
+
+test "a call moves to another assistant, for work that only the first can do" {
+  bo = Assistant { ..works("bo", [(900, 1000)]), trained_on: ["acme"] }
+  clients = [guaranteed("acme", 30), client("cedar", [lot(:rollover, 60)])]
+  requests = [call("acme", 30, 915, 945), request("cedar", 60)]
+  expect listed(planned([works("ann", [(900, 1000)]), bo], clients, requests))
+    == ["ann 900-1000 cedar", "bo 915-945 acme"]
+}
+
+test "work moves into the end of a shift, when a call needs both of its blocks" {
+  clients = [guaranteed("acme", 30), guaranteed("cedar", 30)]
+  requests = [call("acme", 30, 910, 940), request("cedar", 30)]
+  expect listed(planned([works("ann", [(900, 1010)])], clients, requests))
+    == ["ann 910-940 acme", "ann 940-1010 cedar"]
+}
+
+// The last call would need both of the others to shift at once, which is beyond the search.
+test "extras don't shift guaranteed work out of time that a guaranteed call was refused" {
+  clients = [client("acme", [lot(:guaranteed, 30)], true), guaranteed("cedar", 60)]
+  requests = [
+    call("acme", 60, 915, 1015),
+    call("cedar", 30, 1000, 1045),
+    Request { ..call("cedar", 30, 945, 1015), id: "last" },
+  ]
+  expect listed(planned([works("ann", [(900, 1100)])], clients, requests))
+    == ["ann 930-1000 acme", "ann 1000-1030 cedar"]
+}

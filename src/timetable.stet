@@ -32,6 +32,8 @@ pub fn Diary.cut(edit self, span: Span) {
   @blocks.insert(from, span)
 }
 
+pub fn Diary.remove(edit self, at: Size) { _ = @blocks.remove(at) }
+
 // Unbroken time in which the assistant of this number could serve a request.
 pub data Stretch { assistant: Size, span: Span }
 
