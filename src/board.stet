@@ -18,10 +18,15 @@ pub type Board {
   uses: List<List<Use>>,         // For each block of each diary.
   pub readonly held: List<Int>,  // How many blocks each request has, of either kind.
   disputed: List<List<Span>>,    // For each assistant, the time that a higher tier was refused.
-  // Usual blocks with the same number here can't both be closed, as their work has one spare block.
-  rivalries: List<Size?>,
-  is_boxed_in: List<Bool>,  // For each request, whether it was displaced and found no other time.
   pub readonly cut_count: Int = 0,
+  // Every stretch starts with a usual block, so any work that fits between them also fits in them.
+  pub readonly is_aligned: Bool,
+
+  // The rest is what failed searches have shown in this round, which keeps a crowded week fast.
+  // Two usual blocks with the same number here can't both be closed.
+  rivalries: List<Size?>,
+  is_scarce: List<Bool>,  // For each usual block, whether its work was left no move in some trial.
+  is_boxed_in: List<Bool>,  // For each request, whether it has found no other time to move to.
 }
 
 pub fn Board.new(table: Timetable, block_length: Duration) -> Board {
@@ -40,7 +45,13 @@ pub fn Board.new(table: Timetable, block_length: Duration) -> Board {
     uses,
     held: List.filled(table.openings.size, 0),
     disputed: List.filled(table.diaries.size, []),
+    is_aligned: table.openings.all(opening => {
+      opening.stretches.all(
+        stretch => table.diaries[stretch.assistant].has_start(stretch.span.start)
+      )
+    }),
     rivalries: List<Size?>.filled(table.blocks.size, none),
+    is_scarce: List.filled(table.blocks.size, false),
     is_boxed_in: List.filled(table.openings.size, false),
   }
 }
@@ -63,7 +74,7 @@ pub fn Board.add_usual(edit self, request: Size) -> Bool {
 // Gives one more block to a request that `add_usual` has refused, and takes none from anybody else.
 // Its own blocks may shift, and so may one block of another request if nothing else makes room.
 pub fn Board.add_between(edit self, request: Size) -> Bool {
-  @add_run(request, may_displace: false) or @add_run(request, may_displace: true)
+  @add_run(request, :plain) or @add_run(request, :displacing)
 }
 
 // Blocks in a row for one request. They are one more than it has to give up for them.
@@ -74,12 +85,33 @@ type Run {
   displaced: Size?,  // The position in the diary of a block whose work has to find other time.
 }
 
-fn Board.add_run(edit self, request: Size, may_displace: Bool) -> Bool {
+// A `rebooking` search is for displaced work, and is part of a trial that may yet be undone.
+type Search = plain | displacing | rebooking
+
+fn Board.add_run(edit self, request: Size, search: Search) -> Bool {
   for stretch in @openings[request].stretches {
+    if not @has_give(stretch, search) { continue }
     for start in @starts_in(stretch) {
-      run = @run_from(request, stretch, start, may_displace) else continue
-      if @try_run(run) { return true }
+      run = @run_from(request, stretch, start, search) else continue
+      if @is_worth_trying(run) and @try_run(run, search) { return true }
     }
+  }
+
+  false
+}
+
+// False if the stretch is known to be solid with work that stays put, as most of a crowded week is.
+fn Board.has_give(self, stretch: Stretch, search: Search) -> Bool {
+  blocks = @diaries[stretch.assistant].blocks
+  var at = @diaries[stretch.assistant].first_after(stretch.span.start)
+  var solid_to = stretch.span.start
+  while solid_to < stretch.span.end {
+    if at == blocks.size or blocks[at].start > solid_to { return true }
+    holder = @obstacle(@uses[stretch.assistant][at], search) else return true
+    is_at_edge = not stretch.span.covers(blocks[at])
+    if search is :displacing and (is_at_edge or not @is_boxed_in[holder]) { return true }
+    solid_to = blocks[at].end
+    at += 1
   }
 
   false
@@ -100,13 +132,7 @@ fn Board.starts_in(self, stretch: Stretch) -> List<Moment> {
 }
 
 // Returns the shortest run from this start, unless something is known to be in its way.
-fn Board.run_from(
-  self,
-  request: Size,
-  stretch: Stretch,
-  start: Moment,
-  may_displace: Bool,
-) -> Run? {
+fn Board.run_from(self, request: Size, stretch: Stretch, start: Moment, search: Search) -> Run? {
   assistant = stretch.assistant
   blocks = @diaries[assistant].blocks
   uses = @uses[assistant]
@@ -117,10 +143,8 @@ fn Board.run_from(
     end += @block_length
     if end > stretch.span.end { return none }
     while at < blocks.size and blocks[at].start < end {
-      rival = if at > first { @rival(uses[first], uses[at]) } else { none }
-      if (@obstacle(uses[at]) else rival) is some(holder) {
-        if @is_disputed(assistant, blocks[at]) { return none }
-        if may_displace and displaced is none and holder != request {
+      if @obstacle(uses[at], search) is some(holder) {
+        if search is :displacing and displaced is none and holder != request {
           displaced = at
         } else {
           // Other work in a usual block may be able to move into one that the request gives up.
@@ -131,79 +155,76 @@ fn Board.run_from(
             return none
           }
         }
+
+        if @is_disputed(assistant, blocks[at]) { return none }
+      } else if search is :plain and at > first and @are_rivals(uses[first], uses[at]) {
+        return none
       }
 
       at += 1
     }
   }
 
-  run = Run { request, assistant, span: Span { start, end }, displaced }
-  if @is_worth_trying(run) { run } else { none }
+  Run { request, assistant, span: Span { start, end }, displaced }
 }
 
-// Returns the request in the block, if it's known that no moves among the usual blocks can free it.
-fn Board.obstacle(self, use: Use) -> Size? {
+// Returns the request in the block, if the search doesn't expect it to move to another usual block.
+fn Board.obstacle(self, use: Use, search: Search) -> Size? {
   match use {
-    :usual(block) => if @matching.is_tight(block) { @matching.holders[block] } else { none }
+    :usual(block) if @matching.is_tight(block) or search != :plain and @is_scarce[block] =>
+      @matching.holders[block]
+    :usual(_) => none
     :cut(request) => request
   }
 }
 
-// Returns a request in one of two blocks, if it's known that no moves can free both.
-fn Board.rival(self, one: Use, other: Use) -> Size? {
-  (:usual(first), :usual(second)) = (one, other) else return none
-  if @rivalries[first] is none or @rivalries[first] != @rivalries[second] { return none }
-  @matching.holders[second] else @matching.holders[first]
+fn Board.are_rivals(self, one: Use, other: Use) -> Bool {
+  (:usual(first), :usual(second)) = (one, other) else return false
+  @rivalries[first] is not none and @rivalries[first] == @rivalries[second]
 }
 
-// Work that has found no other time once is displaced again only if there's room beside the run.
-fn Board.is_worth_trying(self, run: Run) -> Bool {
+// A trial is slow, so work is displaced only if it seems to have room elsewhere, or beside the run.
+fn Board.is_worth_trying(edit self, run: Run) -> Bool {
   at = run.displaced else return true
-  diary = @diaries[run.assistant]
-  uses = @uses[run.assistant]
-  holder = @obstacle(uses[at]) else @rival(uses[diary.first_after(run.span.start)], uses[at])
-  if holder is some(other) and not @is_boxed_in[other] { return true }
-  [run.span.start - @block_length, run.span.end].any(start => {
-    (from, to) = diary.overlapping(Span { start, end: start + @block_length })
-    for other in from..to {
-      if other != at and @obstacle(uses[other]) is not none { return false }
-    }
+  mover = @obstacle(@uses[run.assistant][at], :displacing) else panic("an obstacle was displaced")
+  stretches = @openings[mover].stretches
+  @is_boxed_in[mover] = @is_boxed_in[mover] or not stretches.any(stretch => {
+    @has_give(stretch, :rebooking)
+      and @starts_in(stretch).any(start => @run_from(mover, stretch, start, :rebooking) is not none)
+  })
 
-    from <= at < to
+  if not @is_boxed_in[mover] { return true }
+  [run.span.start - @block_length, run.span.end].any(start => {
+    beside = Span { start, end: start + @block_length }
+    if beside.shared_with(@diaries[run.assistant].blocks[at]) is none { return false }
+    (from, to) = @diaries[run.assistant].overlapping(beside)
+    @uses[run.assistant][from..to].count(use => @obstacle(use, :rebooking) is not none) == 1
+      and stretches.any(
+        stretch => stretch.assistant == run.assistant and stretch.span.covers(beside)
+      )
   })
 }
 
 // Books the run, and other time for any work that it displaces. If it can't, every block stays as
 // it was.
-fn Board.try_run(edit self, run: Run) -> Bool {
+fn Board.try_run(edit self, run: Run, search: Search) -> Bool {
   before = copy @matching
-  var mover: Size? = none
   (from, to) = @diaries[run.assistant].overlapping(run.span)
   for at in from..to {
-    use = @uses[run.assistant][at]
-    if use is :usual(block) and @matching.add(@closer(block)) is not none { continue }
-    if run.displaced == at { mover = @obstacle(use) }
-    :usual(block) = use else continue
-    giver = if run.displaced == at {
-      mover
-    } else if before.is_tight(block) {
-      run.request
-    } else {
-      none
-    }
-
-    if giver is some(request) and @matching.take_from(@closer(block), request) { continue }
-
-    failed = replace(edit @matching, before)
-    if giver is none { @learn_from(failed, block) }
+    :usual(block) = @uses[run.assistant][at] else continue
+    if run.displaced == at or @matching.add(@closer(block)) is not none { continue }
+    if before.is_tight(block) and @matching.take_from(@closer(block), run.request) { continue }
+    trial = @undo(before)
+    if search is :plain { @learn_from(trial, block) }
     return false
   }
 
   diary = copy @diaries[run.assistant]
   uses = copy @uses[run.assistant]
+  mover = if run.displaced is some(at) { @displace(uses[at]) } else { none }
   @cut(run)
   if mover is some(request) and not @rebook(request) {
-    @matching = before
+    _ = @undo(before)
     @diaries[run.assistant] = diary
     @uses[run.assistant] = uses
     return false
@@ -216,17 +237,13 @@ fn Board.try_run(edit self, run: Run) -> Bool {
 
 fn Board.closer(self, block: Size) -> Size { @openings.size + block }
 
-// Records why a block couldn't be closed in a trial, so that it isn't searched for again.
-fn Board.learn_from(edit self, trial: Matching, block: Size) {
-  var alone = copy @matching
-  if alone.add(@closer(block)) is none {
-    @matching = alone
-    return
-  }
-
-  for other in 0..@rivalries.size {
-    if trial.is_tight(other) { @rivalries[other] = block }
-  }
+// Clears a block, and returns the request that's left short by that, if any is.
+fn Board.displace(edit self, use: Use) -> Size? {
+  :usual(block) = use else return @obstacle(use, :displacing)
+  if @matching.add(@closer(block)) is not none { return none }
+  holder = @matching.holders[block] else panic("a free block can be closed")
+  if not @matching.take_from(@closer(block), holder) { panic("it holds the closer's one option") }
+  holder
 }
 
 fn Board.cut(edit self, run: Run) {
@@ -240,13 +257,37 @@ fn Board.cut(edit self, run: Run) {
 
 // Finds other time for a request that has just lost a block.
 fn Board.rebook(edit self, request: Size) -> Bool {
-  rivalries = copy @rivalries
   @held[request] -= 1
-  if @add_usual(request) or @add_run(request, may_displace: false) { return true }
+  if @add_usual(request) or @add_run(request, :rebooking) { return true }
   @held[request] += 1
-  @rivalries = rivalries
   @is_boxed_in[request] = true
   false
+}
+
+// Puts the matching back as it was before a trial, and returns the trial's.
+fn Board.undo(edit self, take before: Matching) -> Matching {
+  for block, holder in @matching.holders {
+    is_work = holder is some(request) and request < @openings.size
+    if is_work and @matching.is_tight(block) { @is_scarce[block] = true }
+  }
+
+  replace(edit @matching, before)
+}
+
+// Records why a block couldn't be closed in a trial, so that it isn't searched for again.
+fn Board.learn_from(edit self, trial: Matching, block: Size) {
+  var alone = copy @matching
+  if alone.add(@closer(block)) is none {
+    @matching = alone
+    return
+  }
+
+  for other in 0..@rivalries.size {
+    if trial.is_tight(other) {
+      @rivalries[other] = block
+      @is_scarce[other] = true
+    }
+  }
 }
 
 // Marks the time that these refused requests could use. Work in it no longer shifts, or a lower
@@ -278,6 +319,7 @@ pub fn Board.keep_only(edit self, counts: [Int]) {
   if not spare.is_empty() { @matching.release(spare) }
   @drop_spare_cuts(counts, even_disputed: true)
   @rivalries.fill(none)
+  @is_scarce.fill(false)
   @is_boxed_in.fill(false)
 }
 

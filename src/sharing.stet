@@ -13,6 +13,11 @@ pub fn share(week: Week, edit booked: Board) -> List<Served> {
   }
 
   for tier in Tier.all {
+    if booked.is_aligned {
+      _ = shares.take_turns(week, tier, edit booked, may_cut: false)
+      continue
+    }
+
     // A cut can leave room for a request that was refused before it, so those try again.
     while shares.play_round(week, tier, edit booked) {
       for edit queue in shares.queues {
@@ -37,8 +42,8 @@ fn Shares.blocks_paid_for(self, week: Week) -> List<Int> {
 
 // Serves as much of the tier as has room. Returns true if that cut a block between the usual ones.
 fn Shares.play_round(edit self, week: Week, tier: Tier, edit booked: Board) -> Bool {
-  // A rehearsal books what the usual blocks give this tier, so that no cut can take that time. A
-  // block that's topped up from a lower tier gets no such protection.
+  // A rehearsal books what the usual blocks give this tier, so that no cut can take that time. The
+  // exception is a few guaranteed minutes topped up with extras, which mustn't keep out a call.
   var rehearsal = copy self
   topped_up = rehearsal.take_turns(week, tier, edit booked, may_cut: false)
   var protected = rehearsal.blocks_paid_for(week)
@@ -53,8 +58,8 @@ fn Shares.play_round(edit self, week: Week, tier: Tier, edit booked: Board) -> B
   booked.cut_count > earlier_cuts
 }
 
-// Takes all of the tier's turns, and returns the requests whose block was topped up from a lower
-// one.
+// Takes all of the tier's turns, and returns the requests whose guarantee was topped up with
+// extras.
 fn Shares.take_turns(
   edit self,
   week: Week,
@@ -77,7 +82,7 @@ fn Shares.take_turns(
     if has_block {
       drawn = queue.allowance.draw(min(week.block_minutes, asked - so_far.total()))
       so_far = so_far.plus(drawn)
-      if drawn.total() > week.block_minutes - turn.shortfall { topped_up.push(turn.request) }
+      if drawn.guaranteed > 0 and drawn.extra > 0 { topped_up.push(turn.request) }
     } else {
       queue.refused.push(turn.request)
     }

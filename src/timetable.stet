@@ -17,6 +17,10 @@ pub fn Diary.first_after(self, moment: Moment) -> Size {
   @blocks.partition_point(block => block.end <= moment)
 }
 
+pub fn Diary.has_start(self, moment: Moment) -> Bool {
+  @blocks.get(@first_after(moment)) is some(block) and block.start == moment
+}
+
 // Returns the position of the first block that overlaps the span, and the one after the last.
 pub fn Diary.overlapping(self, span: Span) -> (Size, Size) {
   from = @first_after(span.start)
