@@ -1,5 +1,8 @@
 #!/usr/bin/env python3
-"""Plans a large, crowded week with the built program, and checks the spec's three rules on it.
+"""Plans large, crowded weeks with the built program, and checks the spec's three rules on them.
+
+One keeps to the usual blocks. In the other, dates fall on any minute, and a tenth of the requests
+are calls with no time to spare.
 
 usage: large_week.py [ASSISTANTS CLIENTS REQUESTS TRAINED_PER_CLIENT]
 """
@@ -31,7 +34,20 @@ def block_starts(zone):
     return {day * 1440 + at - ZONES[zone] for day in range(5) for at in range(540, 1020, BLOCK)}
 
 
-def make_week(assistant_count, client_count, request_count, trained_per_client):
+# A set of the week's minutes is a number, with a bit for each.
+def minutes(start, end):
+    return (1 << end) - (1 << start) if start < end else 0
+
+
+def office_hours(zone):
+    return sum(minutes(at, at + BLOCK) for at in block_starts(zone))
+
+
+def has_block(time):
+    return "1" * BLOCK in bin(time)
+
+
+def make_week(has_calls, assistant_count, client_count, request_count, trained_per_client):
     rng = random.Random(1)
     zones = list(ZONES)
     assistants = [
@@ -56,15 +72,25 @@ def make_week(assistant_count, client_count, request_count, trained_per_client):
             "asked_at": moment(-rng.randrange(5 * 1440)), "not_before": moment(opens),
             "due": moment(opens + rng.randrange(120, 4 * 1440)), "is_rush": rng.random() < 0.1,
         })
+    zone_of = {client["name"]: client["zone"] for client in clients}
+    for n, request in enumerate(requests):
+        opens, due = minute_of(request["not_before"]), minute_of(request["due"])
+        if not has_calls:
+            opens, due = opens + -opens % BLOCK, due - due % BLOCK
+        elif n % 10 == 0:
+            request["minutes"] = rng.choice([30, 60, 90])
+            opens = rng.randrange(5) * 1440 + rng.randrange(540, 930) - ZONES[zone_of[request["client"]]]
+            due = opens + request["minutes"]
+        request.update(not_before=moment(opens), due=moment(due))
     return {"starts": "2027-01-25", "zone": "UTC", "cutoff": moment(-1440),
             "assistants": assistants, "clients": clients, "requests": requests}
 
 
-def check(week, plan):
+def check(week, plan, has_calls):
     requests = {request["id"]: request for request in week["requests"]}
     outcomes = {outcome["request"]: outcome for outcome in plan["outcomes"]}
-    is_open = {client["name"]: block_starts(client["zone"]) for client in week["clients"]}
-    at_work = {each["name"]: block_starts(each["zone"]) for each in week["assistants"]}
+    is_open = {client["name"]: office_hours(client["zone"]) for client in week["clients"]}
+    at_work = {each["name"]: office_hours(each["zone"]) for each in week["assistants"]}
     trained = defaultdict(set)
     for assistant in week["assistants"]:
         for name in assistant["trained_on"]:
@@ -72,17 +98,22 @@ def check(week, plan):
     allowed = {}
     for name, request in requests.items():
         opens, due = minute_of(request["not_before"]), minute_of(request["due"])
-        allowed[name] = {at for at in is_open[request["client"]] if opens <= at <= due - BLOCK}
+        allowed[name] = is_open[request["client"]] & minutes(opens, due)
 
     # No assistant's minute is given to two clients.
-    holders = {}
+    holders, booked, guaranteed_work = {}, Counter(), Counter()
     for rota in plan["rotas"]:
         assistant = rota["assistant"]
         for each in rota["assignments"]:
             assert assistant in trained[each["client"]], each
             for at in range(minute_of(each["start"]), minute_of(each["end"]), BLOCK):
-                assert at in at_work[assistant] and at in allowed[each["request"]], each
-                assert (assistant, at) not in holders, each
+                block = minutes(at, at + BLOCK)
+                assert at + BLOCK <= minute_of(each["end"]) and (has_calls or at % BLOCK == 0), each
+                assert block & at_work[assistant] & allowed[each["request"]] == block, each
+                assert not block & booked[assistant], each
+                booked[assistant] |= block
+                if outcomes[each["request"]]["served"]["guaranteed"]:
+                    guaranteed_work[assistant] |= block
                 holders[assistant, at] = each["request"]
     held = Counter(holders.values())
 
@@ -93,19 +124,26 @@ def check(week, plan):
         request, served = requests[name], sum(outcome["served"].values())
         assert held[name] == -(-served // BLOCK), outcome
         guaranteed_left[request["client"]] -= outcome["served"]["guaranteed"]
-        is_owed = minute_of(request["asked_at"]) <= minute_of(week["cutoff"]) and allowed[name]
+        is_owed = minute_of(request["asked_at"]) <= minute_of(week["cutoff"]) and has_block(allowed[name])
         would_serve[request["client"]] += request["minutes"] if is_owed else served
 
-    # No chain of moves leads from unserved guaranteed work to a free block, or to one of a lower tier.
+    # Unserved guaranteed work fits in no time that's idle or a lower tier's, at any minute.
     waiting = [name for name, outcome in outcomes.items()
                if outcome["unserved"] and guaranteed_left[outcome["client"]]]
     assert waiting, "the week should be crowded"
+    for name in waiting:
+        for assistant in trained[requests[name]["client"]]:
+            spare = allowed[name] & at_work[assistant] & ~guaranteed_work[assistant]
+            assert not has_block(spare), f"{name} could use {assistant}"
+
+    # With only the usual blocks, no chain of moves leads it to such a block either.
     reached = set(waiting)
-    while waiting:
+    while waiting and not has_calls:
         name = waiting.pop()
         assert held[name] == -(-outcomes[name]["served"]["guaranteed"] // BLOCK), name
         for assistant in trained[requests[name]["client"]]:
-            for at in allowed[name] & at_work[assistant]:
+            usable = allowed[name] & at_work[assistant]
+            for at in (at for at in range(0, usable.bit_length(), BLOCK) if usable >> at & 1):
                 holder = holders.get((assistant, at))
                 assert holder, f"{name} could use {assistant} at {moment(at)}"
                 if holder not in reached:
@@ -121,16 +159,17 @@ def check(week, plan):
         assert totals["spent"] + totals["balance"] + totals["expired"] == prepaid, account
 
 
-def main():
-    week = make_week(*([int(word) for word in sys.argv[1:]] or [200, 2000, 10000, 5]))
+def plan_and_check(has_calls):
+    week = make_week(has_calls, *([int(word) for word in sys.argv[1:]] or [200, 2000, 10000, 5]))
     began = time.monotonic()
     printed = subprocess.run([os.environ["PROGRAM"], "--json"], input=json.dumps(week).encode(),
                              stdout=subprocess.PIPE, check=True).stdout
     seconds = time.monotonic() - began
     plan = json.loads(printed)
-    check(week, plan)
+    check(week, plan, has_calls)
     count = sum(len(rota["assignments"]) for rota in plan["rotas"])
     print(f"{count} assignments in {seconds:.2f} s")
 
 
-main()
+plan_and_check(has_calls=False)
+plan_and_check(has_calls=True)
