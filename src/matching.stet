@@ -166,7 +166,20 @@ pub fn Matching.take_from(edit self, request: Size, giver: Size) -> Bool {
   var seen = List.filled(@options.size, false), parent = 0
   seen[request] = true
   while parent < steps.size {
-    for block in @options[steps[parent].request] {
+    invariant is_search(steps, @holders, @options) and steps[0].request == request
+    invariant every step in steps {
+      seen[step.request] and @is_stuck[step.request] and step.request != giver
+    }
+
+    asker = steps[parent].request
+    for block in @options[asker] {
+      invariant is_search(steps, @holders, @options) and steps[0].request == request
+      invariant every step in steps {
+        seen[step.request] and @is_stuck[step.request] and step.request != giver
+      }
+
+      invariant parent < steps.size and steps[parent].request == asker
+
       holder = @holders[block] else panic("stuck requests hold all of their options")
       if holder == giver {
         steps.truncate(parent + 1)
@@ -204,23 +217,28 @@ fn Matching.free_option(edit self, request: Size) -> Size? {
   none
 }
 
-// The last step's request takes the free block and gives one to its parent, and so on back to the
+// The last step's request takes the `last` block and gives one to its parent, and so on back to the
 // first step. Returns the block that the first step gets.
-fn Matching.move_along(edit self, steps: [Step], free: Size) -> Size {
+fn Matching.move_along(edit self, steps: [Step], last: Size) -> Size {
   proved require is_search(steps, @holders, @options)
-  proved require every step in steps { not @is_stuck[step.request] }
-  proved require free < @holders.size
-    and @holders[free] is none
-    and @options[steps[steps.size - 1].request].has(free)
+  proved require last < @holders.size and @options[steps[steps.size - 1].request].has(last)
+
+  // The block is free, or else stuck requests take it from one that isn't among them.
+  proved require every step in steps {
+    @is_stuck[step.request] == (@holders[last] is not none) and @holders[last] != step.request
+  }
+
   claim @options == old @options
   claim every other in 0..@options.size {
     count_held(@holders, other)
-      == count_held(old @holders, other) + if other == steps[0].request { 1 } else { 0 }
+      == count_held(old @holders, other)
+        + (if other == steps[0].request { 1 } else { 0 })
+        - (if (old @holders)[last] == other { 1 } else { 0 })
   }
 
-  var at = steps.size - 1, block = free
+  var at = steps.size - 1, block = last
   while at > 0 {
-    invariant not is_held_by(@is_stuck, block, old @holders)
+    invariant (old @holders)[last] is not none or not is_held_by(@is_stuck, block, old @holders)
     invariant every earlier in 1..at + 1 {
       steps[earlier].block != block and @holders[steps[earlier].block] == steps[earlier].request
     }
@@ -228,7 +246,9 @@ fn Matching.move_along(edit self, steps: [Step], free: Size) -> Size {
     // The request that's about to give up `block` has one more than it began with.
     invariant every other in 0..@options.size {
       count_held(@holders, other)
-        == count_held(old @holders, other) + if @holders[block] == other { 1 } else { 0 }
+        == count_held(old @holders, other)
+          + (if @holders[block] == other { 1 } else { 0 })
+          - (if (old @holders)[last] == other { 1 } else { 0 })
     }
 
     @holders[block] = steps[at].request
