@@ -304,10 +304,18 @@ fn Board.is_disputed(self, assistant: Size, block: Span) -> Bool {
   @disputed[assistant].any(span => span.shared_with(block) is not none)
 }
 
-// Takes blocks back, until each request has no more than its count. Cut blocks go first, since a
-// spare one that was displaced mustn't stand in for a usual block that a higher tier won.
+// Takes blocks back, cut ones first, until each request has no more than its count.
 pub fn Board.keep_only(edit self, counts: [Int]) {
-  @drop_spare_cuts(counts, even_disputed: false)
+  for assistant in 0..@uses.size {
+    for at in reverse 0..@uses[assistant].size {
+      if @uses[assistant][at] is :cut(request) and @held[request] > counts[request] {
+        @held[request] -= 1
+        @diaries[assistant].remove(at)
+        _ = @uses[assistant].remove(at)
+      }
+    }
+  }
+
   var spare = List<Size>()
   for block, holder in @matching.holders {
     if holder is some(request) and request < counts.size and @held[request] > counts[request] {
@@ -317,21 +325,9 @@ pub fn Board.keep_only(edit self, counts: [Int]) {
   }
 
   if not spare.is_empty() { @matching.release(spare) }
-  @drop_spare_cuts(counts, even_disputed: true)
+
+  // There may be room now where searches found none.
   @rivalries.fill(none)
   @is_scarce.fill(false)
   @is_boxed_in.fill(false)
-}
-
-fn Board.drop_spare_cuts(edit self, counts: [Int], even_disputed: Bool) {
-  for assistant in 0..@uses.size {
-    for at in reverse 0..@uses[assistant].size {
-      :cut(request) = @uses[assistant][at] else continue
-      if @held[request] <= counts[request] { continue }
-      if not even_disputed and @is_disputed(assistant, @diaries[assistant].blocks[at]) { continue }
-      @diaries[assistant].remove(at)
-      _ = @uses[assistant].remove(at)
-      @held[request] -= 1
-    }
-  }
 }

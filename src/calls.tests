@@ -92,6 +92,18 @@ test "a few guaranteed minutes don't carry extras past somebody's guaranteed cal
   expect listed(planned([works("ann", [(900, 1000)])], clients, requests)) == ["ann 915-945 acme"]
 }
 
+test "last guaranteed minutes that are topped up with rollover keep their block" {
+  clients = [guaranteed("acme", 30), client("cedar", [lot(:guaranteed, 20), lot(:rollover, 10)])]
+  requests = [call("acme", 30, 915, 945), request("cedar", 60)]
+  expect listed(planned([works("ann", [(900, 1000)])], clients, requests)) == ["ann 900-930 cedar"]
+}
+
+test "work that shifted for its own client's call is dropped if the call used up the balance" {
+  clients = [guaranteed("acme", 30), client("cedar")]
+  requests = [call("acme", 30, 915, 945), Request { ..call("acme", 30, 915, 1015), id: "later" }]
+  expect listed(planned([works("ann", [(900, 1100)])], clients, requests)) == ["ann 915-945 acme"]
+}
+
 test "calls follow each other with no gap" {
   clients = [guaranteed("acme", 30), guaranteed("cedar", 30)]
   requests = [call("acme", 30, 945, 1015), call("cedar", 30, 915, 945)]

@@ -13,6 +13,7 @@ pub fn share(week: Week, edit booked: Board) -> List<Served> {
   }
 
   for tier in Tier.all {
+    // If no cut could help anybody, there's nothing to rehearse or to try again.
     if booked.is_aligned {
       _ = shares.take_turns(week, tier, edit booked, may_cut: false)
       continue
