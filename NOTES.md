@@ -1,17 +1,21 @@
 # Notes
 
 ## Open questions about the spec
-- **What is a useful block, and what could an assistant serve?** Each unbroken stretch of an
-  assistant's work is cut into blocks of `block_minutes`, from its start, and only whole blocks are
-  booked. So with blocks on the hour, a request for exactly 09:30 to 10:30 can't be served, and those
-  blocks may go to extras. Its minutes are extended. Shorter blocks make this rarer.
+- **May a call take a block that has a client's last guaranteed minutes, topped up with extras?**
+  Work of the same tier keeps its minutes, but rule 2 outranks that, so a guaranteed call may. Any
+  other part-filled block is kept.
+- **Must extras stay out of a refused call's time even if that wouldn't help it?** We take rule 2 to
+  mean a whole block's length. If other guaranteed work has part of it, extras may have the rest.
+- **Does a call go before its client's less urgent work, if the balance can't pay for both?** Yes,
+  as it would on the usual blocks, provided that it has room while that work is still booked.
 - **Should minutes that were already extended use up a new extension?** The owner's order says so:
   they're extended again if they are next to pay. So a client who is refused week after week can
   lose other minutes, though not before the week in which their first extension would have ended.
 
 ## Rules that must always hold
 1. No assistant's minute is given to two clients.
-2. Paid extras never displace guaranteed hours that the same assistant could serve.
+2. Paid extras never displace guaranteed hours that the same assistant could serve, wherever in the
+   hour they would start.
 3. A client who asked in time never loses prepaid minutes because the agency was full.
 4. I only get whole blocks, in my business day, before my deadline, from an assistant who is at
    work and trained on my account.
@@ -31,6 +35,9 @@ The owner has settled these:
 - The minutes that run out soonest pay first, whatever their kind. On the same last day, extended
   minutes pay first, and then guaranteed before rollover. The minutes that are extended are the next
   in that order, and each list in a statement is in that order.
+- An assistant could serve a request if they're trained on the account, and at work for a block's
+  length within the request's dates and the client's business day, starting at any minute. "No
+  trained assistant's block fits" is given only if none could.
 
 These are our own choices:
 - Minutes that expire during the week are good for all of it. A lot has no first day, so list only
@@ -39,8 +46,10 @@ These are our own choices:
   agency's contracts to roll over.
 - The last minutes of a request, or of a balance, take a whole block of the assistant's time, but
   only those minutes are charged. Requests never share a block.
-- A tier's last minutes that don't fill a block wait for that tier's whole blocks. Their block is
-  then topped up from the client's lower tiers.
+- A tier's last minutes that don't fill a block wait for that tier's whole usual blocks. Their block
+  is then topped up from the client's lower tiers.
+- For a block between the usual ones, dates and hours that have seconds are narrowed to whole
+  minutes.
 - A client's own requests are served rush first and late last, and otherwise by deadline. A tie
   goes to the request that was asked first, and then to the lowest id.
 - A request may be served in part, and by several assistants, even at the same time. No work begins
