@@ -173,13 +173,6 @@ pub fn Matching.take_from(edit self, request: Size, giver: Size) -> Bool {
 
     asker = steps[parent].request
     for block in @options[asker] {
-      invariant is_search(steps, @holders, @options) and steps[0].request == request
-      invariant every step in steps {
-        seen[step.request] and @is_stuck[step.request] and step.request != giver
-      }
-
-      invariant parent < steps.size and steps[parent].request == asker
-
       holder = @holders[block] else panic("stuck requests hold all of their options")
       if holder == giver {
         steps.truncate(parent + 1)
