@@ -96,10 +96,10 @@ Proved for every input:
 
 Only tested, by brute force on small generated weeks (src/model.tests, src/any_minute.tests) and by
 a separate checker on large ones (test/large_week.py):
-- **Paid extras never displace guaranteed hours.** A guaranteed block that went unserved fits, at any
-  start, in no time that's idle or held by requests with only lower tiers' minutes. In a week that
-  keeps to the usual blocks, no rearrangement has room for it, even with all rollover and extras
-  dropped.
+- **Paid extras never displace guaranteed hours.** A guaranteed block that went unserved fits, at
+  any start, in no time that's idle or held by requests with only lower tiers' minutes. In a week
+  that keeps to the usual blocks, no rearrangement has room for it, even with all rollover and
+  extras dropped.
 - **A client who asked in time never loses prepaid minutes because the agency was full.** They lose
   just what they would have lost at an agency with endless staff. Over a generated month
   (src/month.tests), with the balance carried forward, they lose no more.
