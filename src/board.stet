@@ -1,23 +1,13 @@
-// The blocks that are booked so far. Work in the usual blocks is held by a Matching, which moves it
-// freely. A block that starts between them is cut into its assistant's diary, and the usual blocks
-// that it overlaps are closed for good.
-import ./matching { Matching }
+// Searches for room for one more block, among the usual ones or between them. Bookings keeps the
+// record of what it finds.
+import ./bookings { Bookings }
+import ./diary { Use }
 import ./spans { Span }
-import ./timetable { Diary, Opening, Stretch, Timetable }
-
-// A block in a diary is the usual block of that number, or was cut for that request.
-type Use = usual(Size) | cut(Size)
+import ./timetable { Stretch, Timetable }
 
 pub type Board {
-  openings: [Opening],
-  block_length: Duration,
-  // After the week's requests it has a closer for each block, which can use just that one. So
-  // closing a block moves the work in it elsewhere, or is refused.
-  pub readonly matching: Matching,
-  pub readonly diaries: List<Diary>,
-  uses: List<List<Use>>,         // For each block of each diary.
-  pub readonly held: List<Int>,  // How many blocks each request has, of either kind.
-  disputed: List<List<Span>>,    // For each assistant, the time that a higher tier was refused.
+  pub readonly booked: Bookings,
+  disputed: List<List<Span>>,  // For each assistant, the time that a higher tier was refused.
   pub readonly cut_count: Int = 0,
   // Every stretch starts with a usual block, so any work that fits between them also fits in them.
   pub readonly is_aligned: Bool,
@@ -29,21 +19,8 @@ pub type Board {
   is_boxed_in: List<Bool>,  // For each request, whether it has found no other time to move to.
 }
 
-pub fn Board.new(table: Timetable, block_length: Duration) -> Board {
-  var options = table.openings.map(opening => opening.blocks), uses = List<List<Use>>(), first = 0
-  for block in 0..table.blocks.size { options.push([block]) }
-  for diary in table.diaries {
-    uses.push(List.filled_by(diary.blocks.size, at => Use.usual(first + at)))
-    first += diary.blocks.size
-  }
-
+pub fn Board.new(take table: Timetable) -> Board {
   Board {
-    openings: table.openings,
-    block_length,
-    matching: Matching(options, table.blocks.size),
-    diaries: table.diaries,
-    uses,
-    held: List.filled(table.openings.size, 0),
     disputed: List.filled(table.diaries.size, []),
     is_aligned: table.openings.all(opening => {
       opening.stretches.all(
@@ -53,23 +30,13 @@ pub fn Board.new(table: Timetable, block_length: Duration) -> Board {
     rivalries: List<Size?>.filled(table.blocks.size, none),
     is_scarce: List.filled(table.blocks.size, false),
     is_boxed_in: List.filled(table.openings.size, false),
+    booked: Bookings(table),
   }
 }
 
-// Returns the request in each block of the assistant's diary, given the one in each usual block.
-pub fn Board.holders_for(self, assistant: Size, usual_holders: [Size?]) -> List<Size?> {
-  @uses[assistant].map(use => match use {
-    :usual(block) => usual_holders[block]
-    :cut(request) => request
-  })
-}
+fn Board.block_length(self) -> Duration { @booked.table.block_length }
 
-// Gives the request one more of the usual blocks, if others can move over among those.
-pub fn Board.add_usual(edit self, request: Size) -> Bool {
-  if @matching.add(request) is none { return false }
-  @held[request] += 1
-  true
-}
+pub fn Board.add_usual(edit self, request: Size) -> Bool { @booked.add_usual(request) }
 
 // Gives one more block to a request that `add_usual` has refused, and takes none from anybody else.
 // Its own blocks may shift, and so may one block of another request if nothing else makes room.
@@ -89,7 +56,8 @@ type Run {
 type Search = plain | displacing | rebooking
 
 fn Board.add_run(edit self, request: Size, search: Search) -> Bool {
-  for stretch in @openings[request].stretches {
+  table = copy @booked.table
+  for stretch in table.openings[request].stretches {
     if not @has_give(stretch, search) { continue }
     for start in @starts_in(stretch) {
       run = @run_from(request, stretch, start, search) else continue
@@ -102,15 +70,15 @@ fn Board.add_run(edit self, request: Size, search: Search) -> Bool {
 
 // False if the stretch is known to be solid with work that stays put, as most of a crowded week is.
 fn Board.has_give(self, stretch: Stretch, search: Search) -> Bool {
-  blocks = @diaries[stretch.assistant].blocks
-  var at = @diaries[stretch.assistant].first_after(stretch.span.start)
+  blocks = @booked.diaries[stretch.assistant].blocks
+  var at = @booked.diaries[stretch.assistant].first_after(stretch.span.start)
   var solid_to = stretch.span.start
   while solid_to < stretch.span.end {
-    if at == blocks.size or blocks[at].start > solid_to { return true }
-    holder = @obstacle(@uses[stretch.assistant][at], search) else return true
-    is_at_edge = not stretch.span.covers(blocks[at])
+    if at == blocks.size or blocks[at].span.start > solid_to { return true }
+    holder = @obstacle(blocks[at].use, search) else return true
+    is_at_edge = not stretch.span.covers(blocks[at].span)
     if search is :displacing and (is_at_edge or not @is_boxed_in[holder]) { return true }
-    solid_to = blocks[at].end
+    solid_to = blocks[at].span.end
     at += 1
   }
 
@@ -120,11 +88,14 @@ fn Board.has_give(self, stretch: Stretch, search: Search) -> Bool {
 // A block that fits anywhere in the stretch also fits at one of these, since it can slide either
 // way to one without overlapping anything new. Sliding away is what leaves room for displaced work.
 fn Board.starts_in(self, stretch: Stretch) -> List<Moment> {
-  diary = @diaries[stretch.assistant]
+  diary = @booked.diaries[stretch.assistant]
   (from, to) = diary.overlapping(stretch.span)
-  last = stretch.span.end - @block_length
+  last = stretch.span.end - @block_length()
   var starts: List<Moment> = [stretch.span.start, last]
-  for block in diary.blocks[from..to] { starts.extend([block.start - @block_length, block.end]) }
+  for block in diary.blocks[from..to] {
+    starts.extend([block.span.start - @block_length(), block.span.end])
+  }
+
   starts.retain(start => stretch.span.start <= start <= last)
   starts.sort()
   starts.dedup()
@@ -134,30 +105,30 @@ fn Board.starts_in(self, stretch: Stretch) -> List<Moment> {
 // Returns the shortest run from this start, unless something is known to be in its way.
 fn Board.run_from(self, request: Size, stretch: Stretch, start: Moment, search: Search) -> Run? {
   assistant = stretch.assistant
-  blocks = @diaries[assistant].blocks
-  uses = @uses[assistant]
-  first = @diaries[assistant].first_after(start)
+  blocks = @booked.diaries[assistant].blocks
+  first = @booked.diaries[assistant].first_after(start)
   var at = first, end = start, gained = 0, given_up = 0, displaced: Size? = none
   while gained <= given_up {
     gained += 1
-    end += @block_length
+    end += @block_length()
     if end > stretch.span.end { return none }
-    while at < blocks.size and blocks[at].start < end {
-      if @obstacle(uses[at], search) is some(holder) {
+    while at < blocks.size and blocks[at].span.start < end {
+      if @obstacle(blocks[at].use, search) is some(holder) {
         if search is :displacing and displaced is none and holder != request {
           displaced = at
         } else {
           // Other work in a usual block may be able to move into one that the request gives up.
           // Nothing is gained by starting in such a block.
           given_up += 1
-          may_give_up = holder == request or uses[at] is :usual(block) and @matching.is_tight(block)
-          if not may_give_up or given_up > @held[request] or blocks[at].start <= start {
+          may_give_up = holder == request
+            or blocks[at].use is :usual(block) and @booked.matching.is_tight(block)
+          if not may_give_up or given_up > @booked.held[request] or blocks[at].span.start <= start {
             return none
           }
         }
 
-        if @is_disputed(assistant, blocks[at]) { return none }
-      } else if search is :plain and at > first and @are_rivals(uses[first], uses[at]) {
+        if @is_disputed(assistant, blocks[at].span) { return none }
+      } else if search is :plain and at > first and @are_rivals(blocks[first].use, blocks[at].use) {
         return none
       }
 
@@ -171,8 +142,8 @@ fn Board.run_from(self, request: Size, stretch: Stretch, start: Moment, search: 
 // Returns the request in the block, if the search doesn't expect it to move to another usual block.
 fn Board.obstacle(self, use: Use, search: Search) -> Size? {
   match use {
-    :usual(block) if @matching.is_tight(block) or search != :plain and @is_scarce[block] =>
-      @matching.holders[block]
+    :usual(block) if @booked.matching.is_tight(block) or search != :plain and @is_scarce[block] =>
+      @booked.matching.holders[block]
     :usual(_) => none
     :cut(request) => request
   }
@@ -186,19 +157,20 @@ fn Board.are_rivals(self, one: Use, other: Use) -> Bool {
 // A trial is slow, so work is displaced only if it seems to have room elsewhere, or beside the run.
 fn Board.is_worth_trying(edit self, run: Run) -> Bool {
   at = run.displaced else return true
-  mover = @obstacle(@uses[run.assistant][at], :displacing) else panic("an obstacle was displaced")
-  stretches = @openings[mover].stretches
+  diary = @booked.diaries[run.assistant]
+  mover = @obstacle(diary.blocks[at].use, :displacing) else panic("an obstacle was displaced")
+  stretches = @booked.table.openings[mover].stretches
   @is_boxed_in[mover] = @is_boxed_in[mover] or not stretches.any(stretch => {
     @has_give(stretch, :rebooking)
       and @starts_in(stretch).any(start => @run_from(mover, stretch, start, :rebooking) is not none)
   })
 
   if not @is_boxed_in[mover] { return true }
-  [run.span.start - @block_length, run.span.end].any(start => {
-    beside = Span { start, end: start + @block_length }
-    if beside.shared_with(@diaries[run.assistant].blocks[at]) is none { return false }
-    (from, to) = @diaries[run.assistant].overlapping(beside)
-    @uses[run.assistant][from..to].count(use => @obstacle(use, :rebooking) is not none) == 1
+  [run.span.start - @block_length(), run.span.end].any(start => {
+    beside = Span { start, end: start + @block_length() }
+    if beside.shared_with(diary.blocks[at].span) is none { return false }
+    (from, to) = diary.overlapping(beside)
+    diary.blocks[from..to].count(block => @obstacle(block.use, :rebooking) is not none) == 1
       and stretches.any(
         stretch => stretch.assistant == run.assistant and stretch.span.covers(beside)
       )
@@ -208,82 +180,65 @@ fn Board.is_worth_trying(edit self, run: Run) -> Bool {
 // Books the run, and other time for any work that it displaces. If it can't, every block stays as
 // it was.
 fn Board.try_run(edit self, run: Run, search: Search) -> Bool {
-  before = copy @matching
-  (from, to) = @diaries[run.assistant].overlapping(run.span)
+  before = copy @booked
+  diary = before.diaries[run.assistant]
+  (from, to) = diary.overlapping(run.span)
   for at in from..to {
-    :usual(block) = @uses[run.assistant][at] else continue
-    if run.displaced == at or @matching.add(@closer(block)) is not none { continue }
-    if before.is_tight(block) and @matching.take_from(@closer(block), run.request) { continue }
+    :usual(block) = diary.blocks[at].use else continue
+    if run.displaced == at or @booked.close(block) { continue }
+    if before.matching.is_tight(block) and @booked.close_at_cost(block, run.request) { continue }
     trial = @undo(before)
     if search is :plain { @learn_from(trial, block) }
     return false
   }
 
-  diary = copy @diaries[run.assistant]
-  uses = copy @uses[run.assistant]
-  mover = if run.displaced is some(at) { @displace(uses[at]) } else { none }
-  @cut(run)
+  mover = if run.displaced is some(at) { @displace(diary.blocks[at].use) } else { none }
+  @booked.cut(run.request, run.assistant, run.span)
   if mover is some(request) and not @rebook(request) {
     _ = @undo(before)
-    @diaries[run.assistant] = diary
-    @uses[run.assistant] = uses
     return false
   }
 
-  @held[run.request] += 1
   @cut_count += 1
   true
 }
 
-fn Board.closer(self, block: Size) -> Size { @openings.size + block }
-
 // Clears a block, and returns the request that's left short by that, if any is.
 fn Board.displace(edit self, use: Use) -> Size? {
   :usual(block) = use else return @obstacle(use, :displacing)
-  if @matching.add(@closer(block)) is not none { return none }
-  holder = @matching.holders[block] else panic("a free block can be closed")
-  if not @matching.take_from(@closer(block), holder) { panic("it holds the closer's one option") }
+  if @booked.close(block) { return none }
+  holder = @booked.matching.holders[block] else panic("a free block can be closed")
+  if not @booked.close_at_cost(block, holder) { panic("it holds the closer's one option") }
   holder
-}
-
-fn Board.cut(edit self, run: Run) {
-  (from, to) = @diaries[run.assistant].overlapping(run.span)
-  @uses[run.assistant].remove_range(from, to)
-  for at, block in spans.cut_into_blocks([run.span], @block_length) {
-    @diaries[run.assistant].cut(block)
-    @uses[run.assistant].insert(from + at, :cut(run.request))
-  }
 }
 
 // Finds other time for a request that has just lost a block.
 fn Board.rebook(edit self, request: Size) -> Bool {
-  @held[request] -= 1
   if @add_usual(request) or @add_run(request, :rebooking) { return true }
-  @held[request] += 1
   @is_boxed_in[request] = true
   false
 }
 
-// Puts the matching back as it was before a trial, and returns the trial's.
-fn Board.undo(edit self, take before: Matching) -> Matching {
-  for block, holder in @matching.holders {
-    is_work = holder is some(request) and request < @openings.size
-    if is_work and @matching.is_tight(block) { @is_scarce[block] = true }
+// Puts the bookings back as they were before a trial, and returns the trial's.
+fn Board.undo(edit self, take before: Bookings) -> Bookings {
+  for block, holder in @booked.matching.holders {
+    is_work = holder is some(request) and request < @booked.held.size
+    if is_work and @booked.matching.is_tight(block) { @is_scarce[block] = true }
   }
 
-  replace(edit @matching, before)
+  replace(edit @booked, before)
 }
 
 // Records why a block couldn't be closed in a trial, so that it isn't searched for again.
-fn Board.learn_from(edit self, trial: Matching, block: Size) {
-  var alone = copy @matching
-  if alone.add(@closer(block)) is none {
-    @matching = alone
+fn Board.learn_from(edit self, trial: Bookings, block: Size) {
+  var alone = copy @booked
+  if not alone.close(block) {
+    @booked = alone
     return
   }
 
   for other in 0..@rivalries.size {
-    if trial.is_tight(other) {
+    if trial.matching.is_tight(other) {
       @rivalries[other] = block
       @is_scarce[other] = true
     }
@@ -294,7 +249,9 @@ fn Board.learn_from(edit self, trial: Matching, block: Size) {
 // tier could shift it piece by piece, and end up in time that would have served them.
 pub fn Board.dispute(edit self, refused: [Size]) {
   for request in refused {
-    for stretch in @openings[request].stretches { @disputed[stretch.assistant].push(stretch.span) }
+    for stretch in @booked.table.openings[request].stretches {
+      @disputed[stretch.assistant].push(stretch.span)
+    }
   }
 
   for edit wanted in @disputed { wanted = spans.merge(wanted) }
@@ -304,27 +261,8 @@ fn Board.is_disputed(self, assistant: Size, block: Span) -> Bool {
   @disputed[assistant].any(span => span.shared_with(block) is not none)
 }
 
-// Takes blocks back, cut ones first, until each request has no more than its count.
 pub fn Board.keep_only(edit self, counts: [Int]) {
-  for assistant in 0..@uses.size {
-    for at in reverse 0..@uses[assistant].size {
-      if @uses[assistant][at] is :cut(request) and @held[request] > counts[request] {
-        @held[request] -= 1
-        @diaries[assistant].remove(at)
-        _ = @uses[assistant].remove(at)
-      }
-    }
-  }
-
-  var spare = List<Size>()
-  for block, holder in @matching.holders {
-    if holder is some(request) and request < counts.size and @held[request] > counts[request] {
-      spare.push(block)
-      @held[request] -= 1
-    }
-  }
-
-  if not spare.is_empty() { @matching.release(spare) }
+  @booked.keep_only(counts)
 
   // There may be room now where searches found none.
   @rivalries.fill(none)

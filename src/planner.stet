@@ -1,6 +1,7 @@
 // The library's entry point: `plan` takes a Week and returns its Plan. It uses no ports.
 import json { Json }
 import ./board { Board }
+import ./bookings { Bookings }
 import ./ledger { Statement, Term }
 import ./rota { Rota }
 import ./sharing
@@ -43,9 +44,10 @@ pub fn plan(week: Week) -> Plan uses nothing {
 
   week.check_names()
   term = week.term()
-  table = Timetable(week)
-  var booked = Board(table, week.block_length())
-  served = sharing.share(week, edit booked)
+  var board = Board(Timetable(week))
+  served = sharing.share(week, edit board)
+  booked = board.booked
+  table = booked.table
   holders = rota.lay_out(booked.matching, week.requests, table.blocks)
   usage = usage_by_client(week, table.openings, served)
   Plan {
@@ -85,13 +87,12 @@ fn Usage.settle(self, client: Client, term: Term) -> Account {
   Account { client: client.name, extra_minutes: @served.extra, statement }
 }
 
-fn rotas_of(week: Week, booked: Board, usual_holders: [Size?]) -> List<Rota> {
+fn rotas_of(week: Week, booked: Bookings, holders: [Size?]) -> List<Rota> {
   claim result.size == week.assistants.size
   claim every at in 0..result.size { result[at].assistant == week.assistants[at].name }
 
   var rotas = List<Rota>()
   for at, assistant in week.assistants {
-    holders = booked.holders_for(at, usual_holders)
     rotas.push(Rota(assistant.name, booked.diaries[at], holders, week.requests))
   }
 

@@ -1,8 +1,8 @@
 // Lays out the blocks that each request won, and lists them for each assistant.
 import json { Json }
+import ./diary { Diary }
 import ./matching { Matching }
 import ./spans { Span }
-import ./timetable { Diary }
 import ./week { Request }
 
 // One or more blocks in a row.
@@ -51,22 +51,23 @@ pub fn lay_out(won: Matching, requests: [Request], blocks: [Span]) -> List<Size?
   laid.holders
 }
 
-// `holders` has the number of the request, if any, that has each of the diary's blocks.
+// `holders` has the number of the request, if any, that has each usual block.
 pub fn Rota.new(assistant: Str, diary: Diary, holders: [Size?], requests: [Request]) -> Rota {
-  require holders.size == diary.blocks.size
   claim result.assistant == assistant
 
   var assignments = List<Assignment>()
   for at, block in diary.blocks {
-    invariant every made in assignments { at > 0 and made.end <= diary.blocks[at - 1].end }
+    invariant every made in assignments { at > 0 and made.end <= diary.blocks[at - 1].span.end }
 
-    request = requests[holders[at] else continue]
-    if assignments.last() is some(last) and last.request == request.id and last.end == block.start {
-      assignments[assignments.size - 1].end = block.end
+    request = requests[block.holder(holders) else continue]
+    if assignments.last() is some(last)
+        and last.request == request.id
+        and last.end == block.span.start {
+      assignments[assignments.size - 1].end = block.span.end
     } else {
       assignments.push(Assignment {
-        start: block.start,
-        end: block.end,
+        start: block.span.start,
+        end: block.span.end,
         client: request.client,
         request: request.id,
       })

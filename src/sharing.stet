@@ -5,8 +5,8 @@ import ./board { Board }
 import ./tiers { Allowance, Served, Tier }
 import ./week { Client, Request, Week }
 
-// Returns the minutes that each request is served. `booked` ends up with the blocks for them.
-pub fn share(week: Week, edit booked: Board) -> List<Served> {
+// Returns the minutes that each request is served. `board` ends up with the blocks for them.
+pub fn share(week: Week, edit board: Board) -> List<Served> {
   var shares = Shares {
     served: List.filled(week.requests.size, Served {}),
     queues: client_queues(week),
@@ -14,20 +14,20 @@ pub fn share(week: Week, edit booked: Board) -> List<Served> {
 
   for tier in Tier.all {
     // If no cut could help anybody, there's nothing to rehearse or to try again.
-    if booked.is_aligned {
-      _ = shares.take_turns(week, tier, edit booked, may_cut: false)
+    if board.is_aligned {
+      _ = shares.take_turns(week, tier, edit board, may_cut: false)
       continue
     }
 
     // A cut can leave room for a request that was refused before it, so those try again.
-    while shares.play_round(week, tier, edit booked) {
+    while shares.play_round(week, tier, edit board) {
       for edit queue in shares.queues {
         while queue.refused.pop() is some(request) { queue.requests.push_front(request) }
       }
     }
 
     // Lower tiers only make the week fuller, so the refused needn't try in those.
-    booked.dispute(shares.queues.flat_map(queue => queue.refused))
+    board.dispute(shares.queues.flat_map(queue => queue.refused))
     for edit queue in shares.queues { queue.refused.clear() }
   }
 
@@ -42,21 +42,21 @@ fn Shares.blocks_paid_for(self, week: Week) -> List<Int> {
 }
 
 // Serves as much of the tier as has room. Returns true if that cut a block between the usual ones.
-fn Shares.play_round(edit self, week: Week, tier: Tier, edit booked: Board) -> Bool {
+fn Shares.play_round(edit self, week: Week, tier: Tier, edit board: Board) -> Bool {
   // A rehearsal books what the usual blocks give this tier, so that no cut can take that time. The
   // exception is a few guaranteed minutes topped up with extras, which mustn't keep out a call.
   var rehearsal = copy self
-  topped_up = rehearsal.take_turns(week, tier, edit booked, may_cut: false)
+  topped_up = rehearsal.take_turns(week, tier, edit board, may_cut: false)
   var protected = rehearsal.blocks_paid_for(week)
   for request in topped_up { protected[request] -= 1 }
-  booked.keep_only(protected)
+  board.keep_only(protected)
 
-  earlier_cuts = booked.cut_count
-  _ = @take_turns(week, tier, edit booked, may_cut: true)
+  earlier_cuts = board.cut_count
+  _ = @take_turns(week, tier, edit board, may_cut: true)
 
   // A client's call may have used the minutes that the rehearsal spent on their less urgent work.
-  booked.keep_only(@blocks_paid_for(week))
-  booked.cut_count > earlier_cuts
+  board.keep_only(@blocks_paid_for(week))
+  board.cut_count > earlier_cuts
 }
 
 // Takes all of the tier's turns, and returns the requests whose guarantee was topped up with
@@ -65,7 +65,7 @@ fn Shares.take_turns(
   edit self,
   week: Week,
   tier: Tier,
-  edit booked: Board,
+  edit board: Board,
   may_cut: Bool,
 ) -> List<Size> {
   var turns = Heap<Turn>(), topped_up = List<Size>()
@@ -77,9 +77,9 @@ fn Shares.take_turns(
     edit queue = @queues[turn.client]
     asked = week.requests[turn.request].minutes
     edit so_far = @served[turn.request]
-    has_block = so_far.total() < booked.held[turn.request] * week.block_minutes
-      or booked.add_usual(turn.request)
-      or may_cut and booked.add_between(turn.request)
+    has_block = so_far.total() < board.booked.held[turn.request] * week.block_minutes
+      or board.add_usual(turn.request)
+      or may_cut and board.add_between(turn.request)
     if has_block {
       drawn = queue.allowance.draw(min(week.block_minutes, asked - so_far.total()))
       so_far = so_far.plus(drawn)

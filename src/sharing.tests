@@ -5,9 +5,8 @@ import ./timetable { Timetable }
 fn share_hours(count: Int, clients: List<Client>, requests: List<Request>) -> List<Served> {
   ann = assistant("ann", 9, 9 + count, clients.map(each_client => each_client.name))
   week = week_of([ann], clients, requests)
-  table = Timetable(week)
-  var booked = Board(table, week.block_length())
-  share(week, edit booked)
+  var board = Board(Timetable(week))
+  share(week, edit board)
 }
 
 fn totals(served: [Served]) -> List<Int> { served.map(minutes => minutes.total()) }

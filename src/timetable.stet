@@ -1,42 +1,7 @@
 // The week's blocks of working time, and which of them each request can use.
+import ./diary { Diary }
 import ./spans { Span }
-import ./week { Assistant, Week }
-
-// One assistant's blocks, in order.
-pub type Diary { pub readonly blocks: List<Span> }
-  claim spans.are_apart(@blocks)
-
-pub fn Diary.new(assistant: Assistant, whole_week: Span, block_length: Duration) -> Diary {
-  require block_length > 0s
-
-  Diary { blocks: spans.cut_into_blocks(assistant.at_work(whole_week), block_length) }
-}
-
-// Returns the position of the first block that ends after the moment.
-pub fn Diary.first_after(self, moment: Moment) -> Size {
-  @blocks.partition_point(block => block.end <= moment)
-}
-
-pub fn Diary.has_start(self, moment: Moment) -> Bool {
-  @blocks.get(@first_after(moment)) is some(block) and block.start == moment
-}
-
-// Returns the position of the first block that overlaps the span, and the one after the last.
-pub fn Diary.overlapping(self, span: Span) -> (Size, Size) {
-  from = @first_after(span.start)
-  var to = from
-  while to < @blocks.size and @blocks[to].start < span.end { to += 1 }
-  (from, to)
-}
-
-// Makes the span a block, in place of those that it overlaps.
-pub fn Diary.cut(edit self, span: Span) {
-  (from, to) = @overlapping(span)
-  @blocks.remove_range(from, to)
-  @blocks.insert(from, span)
-}
-
-pub fn Diary.remove(edit self, at: Size) { _ = @blocks.remove(at) }
+import ./week { Week }
 
 // Unbroken time in which the assistant of this number could serve a request.
 pub data Stretch { assistant: Size, span: Span }
@@ -53,15 +18,24 @@ pub data Opening {
 }
 
 // Blocks are numbered from 0 through all of the diaries, in order.
-pub data Timetable { diaries: List<Diary>, blocks: List<Span>, openings: List<Opening> }
+pub data Timetable {
+  block_length: Duration,
+  diaries: List<Diary>,
+  blocks: List<Span>,
+  openings: List<Opening>,
+}
 
 pub fn Timetable.new(week: Week) -> Timetable {
   whole_week = week.span()
-  diaries = week.assistants.map(assistant => Diary(assistant, whole_week, week.block_length()))
-  blocks = diaries.flat_map(diary => diary.blocks)
-  trained = trained_diaries(week, diaries)
   at_work = week.assistants.map(assistant => spans.merge(assistant.at_work(whole_week)))
+  var diaries = List<Diary>(), blocks = List<Span>()
+  for shifts in at_work {
+    usual = Diary(shifts, week.block_length(), blocks.size)
+    blocks.append(usual.blocks.map(block => block.span))
+    diaries.push(usual)
+  }
 
+  trained = trained_diaries(week, diaries)
   var accounts = Map<Text, Account>()
   for client in week.clients {
     open = client.open_for_business(whole_week)
@@ -81,7 +55,7 @@ pub fn Timetable.new(week: Week) -> Timetable {
     }
   })
 
-  Timetable { diaries, blocks, openings }
+  Timetable { block_length: week.block_length(), diaries, blocks, openings }
 }
 
 // The number of one diary, and those of its blocks.
