@@ -2,12 +2,13 @@
 import json { Json }
 import ./board { Board }
 import ./bookings { Bookings }
+import ./charges { Charges }
 import ./ledger { Statement, Term }
 import ./rota { Rota }
 import ./sharing
-import ./tiers { Served }
+import ./tiers { Allowance, Served }
 import ./timetable { Opening, Timetable }
-import ./week { Client, Week }
+import ./week { Week }
 
 // The lists are in the order of the week's assistants, requests and clients.
 pub data Plan { rotas: List<Rota>, outcomes: List<Outcome>, accounts: List<Account> }
@@ -45,46 +46,13 @@ pub fn plan(week: Week) -> Plan uses nothing {
   week.check_names()
   term = week.term()
   var board = Board(Timetable(week))
-  served = sharing.share(week, edit board)
+  charges = sharing.share(week, edit board)
   booked = board.booked
   table = booked.table
   holders = rota.lay_out(booked.matching, week.requests, table.blocks)
-  usage = usage_by_client(week, table.openings, served)
-  Plan {
-    rotas: rotas_of(week, booked, holders),
-    outcomes: outcomes_of(week, table.openings, served, usage),
-    accounts: week.clients.map(client => usage[client.name].settle(client, term)),
-  }
-}
-
-// A client's week in total. `owed` is the minutes that they asked for in time, and that the agency
-// didn't serve although their hours had room.
-type Usage { prepaid: Int, buys_extras: Bool, served: Served = Served {}, owed: Int = 0 }
-
-fn usage_by_client(week: Week, openings: [Opening], served: [Served]) -> Map<Text, Usage> {
-  term = week.term()
-  var by_client = Map<Text, Usage>()
-  for client in week.clients {
-    prepaid = client.balance.sum(lot => Int(lot.usable_minutes(term)))
-    by_client[client.name] = Usage { prepaid, buys_extras: client.buys_extras }
-  }
-
-  for at, request in week.requests {
-    edit usage = by_client[request.client]
-    usage.served = usage.served.plus(served[at])
-    if week.is_in_time(request) and openings[at].is_feasible {
-      usage.owed += request.minutes - served[at].total()
-    }
-  }
-
-  by_client
-}
-
-fn Usage.can_pay_for_more(self) -> Bool { @buys_extras or @served.prepaid() < @prepaid }
-
-fn Usage.settle(self, client: Client, term: Term) -> Account {
-  statement = ledger.settle(client.balance, @served.prepaid(), @owed, term)
-  Account { client: client.name, extra_minutes: @served.extra, statement }
+  outcomes = List.filled_by(week.requests.size, at => outcome_of(charges, at, table.openings[at]))
+  accounts = accounts_of(charges, outcomes, term)
+  Plan { rotas: rotas_of(week, booked, holders), outcomes, accounts }
 }
 
 fn rotas_of(week: Week, booked: Bookings, holders: [Size?]) -> List<Rota> {
@@ -99,32 +67,41 @@ fn rotas_of(week: Week, booked: Bookings, holders: [Size?]) -> List<Rota> {
   rotas
 }
 
-fn outcomes_of(
-  week: Week,
-  openings: [Opening],
-  served: [Served],
-  usage: Map<Text, Usage>,
-) -> List<Outcome> {
-  List.filled_by(week.requests.size, at => {
-    request = week.requests[at]
-    unserved = request.minutes - served[at].total()
-    Outcome {
-      request: request.id,
-      client: request.client,
-      is_in_time: week.is_in_time(request),
-      served: served[at],
-      unserved,
-      reason: if unserved > 0 { reason_for(openings[at], usage[request.client]) } else { none },
-    }
-  })
+fn outcome_of(charges: Charges, at: Size, opening: Opening) -> Outcome {
+  request = charges.week.requests[at]
+  unserved = charges.unserved(at)
+  Outcome {
+    request: request.id,
+    client: request.client,
+    is_in_time: charges.week.is_in_time(request),
+    served: charges.served[at],
+    unserved,
+    reason: if unserved > 0 { reason_for(opening, charges.allowance_for(at)) } else { none },
+  }
 }
 
-fn reason_for(opening: Opening, usage: Usage) -> Reason {
+fn reason_for(opening: Opening, allowance: Allowance) -> Reason {
   if not opening.is_feasible { return :no_business_hours }
-  if not usage.can_pay_for_more() { return :no_balance }
+  if allowance.next_tier(1) is none { return :no_balance }
   if opening.blocks.is_empty() and opening.stretches.is_empty() {
     :no_assistant
   } else {
     :agency_full
   }
+}
+
+// The minutes that were asked for in time, and not served although the client's hours had room.
+fn Outcome.owed(self) -> Int {
+  if @is_in_time and @reason != :no_business_hours { @unserved } else { 0 }
+}
+
+fn accounts_of(charges: Charges, outcomes: [Outcome], term: Term) -> List<Account> {
+  var owed = Map<Text, Int>()
+  for outcome in outcomes { owed.get_or_insert(outcome.client, 0) += outcome.owed() }
+
+  charges.week.clients.map(client => {
+    used = charges.allowances[client.name].used
+    statement = ledger.settle(client.balance, used.prepaid(), owed.get(client.name) else 0, term)
+    Account { client: client.name, extra_minutes: used.extra, statement }
+  })
 }

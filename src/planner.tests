@@ -2,7 +2,7 @@ import ./hours { Hours, Weekday }
 import ./ledger { Lot }
 import ./rota { Assignment }
 import ./samples { assistant, client, date, hour, lot, on_monday, request, week_of }
-import ./week { Assistant, Request }
+import ./week { Assistant, Client, Request }
 
 fn extended(kind: ledger.Kind, minutes: ledger.Minutes) -> Lot {
   Lot { kind, minutes, expires: date("2027-02-14"), is_extended: true }

@@ -2,25 +2,22 @@
 // finished before the next begins. A block that was won may move but is never taken away, so no
 // turn is hurt by a later one.
 import ./board { Board }
-import ./tiers { Allowance, Served, Tier }
-import ./week { Client, Request, Week }
+import ./charges { Charges }
+import ./tiers { Tier }
+import ./week { Request, Week }
 
 // Returns the minutes that each request is served. `board` ends up with the blocks for them.
-pub fn share(week: Week, edit board: Board) -> List<Served> {
-  var shares = Shares {
-    served: List.filled(week.requests.size, Served {}),
-    queues: client_queues(week),
-  }
-
+pub fn share(week: Week, edit board: Board) -> Charges {
+  var shares = Shares { charges: Charges(week, week.term()), queues: client_queues(week) }
   for tier in Tier.all {
     // If no cut could help anybody, there's nothing to rehearse or to try again.
     if board.is_aligned {
-      _ = shares.take_turns(week, tier, edit board, may_cut: false)
+      _ = shares.take_turns(tier, edit board, may_cut: false)
       continue
     }
 
     // A cut can leave room for a request that was refused before it, so those try again.
-    while shares.play_round(week, tier, edit board) {
+    while shares.play_round(tier, edit board) {
       for edit queue in shares.queues {
         while queue.refused.pop() is some(request) { queue.requests.push_front(request) }
       }
@@ -31,65 +28,54 @@ pub fn share(week: Week, edit board: Board) -> List<Served> {
     for edit queue in shares.queues { queue.refused.clear() }
   }
 
-  shares.served
+  shares.charges
 }
 
 // What each request has been served so far, and what each client still wants.
-type Shares { served: List<Served>, queues: List<Queue> }
-
-fn Shares.blocks_paid_for(self, week: Week) -> List<Int> {
-  @served.map(minutes => minutes.total().ceil_div(week.block_minutes))
-}
+type Shares { charges: Charges, queues: List<Queue> }
 
 // Serves as much of the tier as has room. Returns true if that cut a block between the usual ones.
-fn Shares.play_round(edit self, week: Week, tier: Tier, edit board: Board) -> Bool {
+fn Shares.play_round(edit self, tier: Tier, edit board: Board) -> Bool {
   // A rehearsal books what the usual blocks give this tier, so that no cut can take that time. The
   // exception is a few guaranteed minutes topped up with extras, which mustn't keep out a call.
   var rehearsal = copy self
-  topped_up = rehearsal.take_turns(week, tier, edit board, may_cut: false)
-  var protected = rehearsal.blocks_paid_for(week)
+  topped_up = rehearsal.take_turns(tier, edit board, may_cut: false)
+  var protected = rehearsal.charges.blocks_paid_for()
   for request in topped_up { protected[request] -= 1 }
   board.keep_only(protected)
 
   earlier_cuts = board.cut_count
-  _ = @take_turns(week, tier, edit board, may_cut: true)
+  _ = @take_turns(tier, edit board, may_cut: true)
 
   // A client's call may have used the minutes that the rehearsal spent on their less urgent work.
-  board.keep_only(@blocks_paid_for(week))
+  board.keep_only(@charges.blocks_paid_for())
   board.cut_count > earlier_cuts
 }
 
 // Takes all of the tier's turns, and returns the requests whose guarantee was topped up with
 // extras.
-fn Shares.take_turns(
-  edit self,
-  week: Week,
-  tier: Tier,
-  edit board: Board,
-  may_cut: Bool,
-) -> List<Size> {
+fn Shares.take_turns(edit self, tier: Tier, edit board: Board, may_cut: Bool) -> List<Size> {
   var turns = Heap<Turn>(), topped_up = List<Size>()
   for at, queue in @queues {
-    if queue.next_turn(week, at) is some(turn) { turns.push(turn, comes_first) }
+    if queue.next_turn(@charges, at) is some(turn) { turns.push(turn, comes_first) }
   }
 
   while turns.pop(comes_first) is some(turn) and turn.tier == Int(tier) {
     edit queue = @queues[turn.client]
-    asked = week.requests[turn.request].minutes
-    edit so_far = @served[turn.request]
-    has_block = so_far.total() < board.booked.held[turn.request] * week.block_minutes
+    block_minutes = @charges.week.block_minutes
+    has_block = @charges.served[turn.request].total()
+        < board.booked.held[turn.request] * block_minutes
       or board.add_usual(turn.request)
       or may_cut and board.add_between(turn.request)
     if has_block {
-      drawn = queue.allowance.draw(min(week.block_minutes, asked - so_far.total()))
-      so_far = so_far.plus(drawn)
+      drawn = @charges.serve(turn.request, block_minutes)
       if drawn.guaranteed > 0 and drawn.extra > 0 { topped_up.push(turn.request) }
     } else {
       queue.refused.push(turn.request)
     }
 
-    if not has_block or so_far.total() == asked { queue.requests.pop_front() }
-    if queue.next_turn(week, turn.client) is some(next) { turns.push(next, comes_first) }
+    if not has_block or @charges.unserved(turn.request) == 0 { queue.requests.pop_front() }
+    if queue.next_turn(@charges, turn.client) is some(next) { turns.push(next, comes_first) }
   }
 
   topped_up
@@ -125,11 +111,10 @@ fn urgency_of(request: Request, week: Week) -> Urgency {
   if request.is_rush { :rush } else if week.is_in_time(request) { :in_time } else { :late }
 }
 
-// A client's allowance, and their requests that may still get a block, most urgent first.
-type Queue { allowance: Allowance, requests: Deque<Size>, refused: List<Size> = [] }
+// A client's requests that may still get a block, most urgent first.
+type Queue { requests: Deque<Size> = Deque(), refused: List<Size> = [] }
 
 fn client_queues(week: Week) -> List<Queue> {
-  term = week.term()
   week_end = week.span().end
   var order = List<Size>.filled_by(week.requests.size, at => at)
   order.sort_by(at => {
@@ -137,10 +122,7 @@ fn client_queues(week: Week) -> List<Queue> {
     (Int(urgency_of(request, week)), request.due else week_end, request.asked_at, request.id[..])
   })
 
-  var queues = Map.of(
-    week.clients,
-    client => (client.name, Queue { allowance: Allowance(client, term), requests: Deque() }),
-  )
+  var queues = Map.of(week.clients, client => (client.name, Queue {}))
   for at in order {
     edit queue = queues.get(week.requests[at].client) else panic("check_names found every client")
     queue.requests.push_back(at)
@@ -150,20 +132,22 @@ fn client_queues(week: Week) -> List<Queue> {
 }
 
 // Returns none if the client has nothing more to ask for, or nothing more to pay with.
-fn Queue.next_turn(self, week: Week, client: Size) -> Turn? {
+fn Queue.next_turn(self, charges: Charges, client: Size) -> Turn? {
   at = try @requests.first()
-  (tier, minutes) = try @allowance.next_tier(week.block_minutes)
+  week = charges.week
+  allowance = charges.allowance_for(at)
+  (tier, minutes) = try allowance.next_tier(week.block_minutes)
   request = week.requests[at]
   Turn {
     tier: Int(tier),
     shortfall: week.block_minutes - minutes,
     urgency: Int(urgency_of(request, week)),
-    expiry: if tier is :rollover and @allowance.next_expiry() is some(day) {
+    expiry: if tier is :rollover and allowance.next_expiry() is some(day) {
       day.day_number()
     } else {
       0
     },
-    minutes_so_far: @allowance.used.total(),
+    minutes_so_far: allowance.used.total(),
     asked_at: request.asked_at,
     id: request.id,
     client,

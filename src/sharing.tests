@@ -1,12 +1,14 @@
 import ./samples { assistant, client, hour, lot, request, week_of }
+import ./tiers { Served }
 import ./timetable { Timetable }
+import ./week { Client }
 
 // Shares the hours of one assistant, who works from 09:00 and is trained on every account.
 fn share_hours(count: Int, clients: List<Client>, requests: List<Request>) -> List<Served> {
   ann = assistant("ann", 9, 9 + count, clients.map(each_client => each_client.name))
   week = week_of([ann], clients, requests)
   var board = Board(Timetable(week))
-  share(week, edit board)
+  share(week, edit board).served
 }
 
 fn totals(served: [Served]) -> List<Int> { served.map(minutes => minutes.total()) }

@@ -1,0 +1,38 @@
+// The minutes that each request has been served so far, and what that leaves each client.
+import ./ledger { Term }
+import ./tiers { Allowance, Served, Tier }
+import ./week { Week }
+
+pub type Charges {
+  pub readonly week: read Week,
+  pub readonly served: List<Served>,              // For each request.
+  pub readonly allowances: Map<Text, Allowance>,  // By the client's name.
+}
+
+pub fn Charges.new(week: Week, term: Term) -> Charges {
+  var allowances = Map<Text, Allowance>()
+  for client in week.clients { allowances[client.name] = Allowance(client, term) }
+  Charges { week, served: List.filled(week.requests.size, Served {}), allowances }
+}
+
+pub fn Charges.allowance_for(self, request: Size) -> read Allowance {
+  @allowances[@week.requests[request].client]
+}
+
+pub fn Charges.unserved(self, request: Size) -> Int {
+  @week.requests[request].minutes - @served[request].total()
+}
+
+pub fn Charges.blocks_paid_for(self) -> List<Int> {
+  @served.map(minutes => minutes.total().ceil_div(@week.block_minutes))
+}
+
+// Serves up to `limit` more minutes of the request, as far as its client can pay.
+pub fn Charges.serve(edit self, request: Size, limit: Int) -> Served {
+  require limit >= 0
+
+  wanted = min(limit, @unserved(request))
+  drawn = @allowances[@week.requests[request].client].draw(wanted)
+  @served[request] = @served[request].plus(drawn)
+  drawn
+}
