@@ -105,15 +105,38 @@ fn World.can_pay(self, made: Plan, who: Int, tier: Int) -> Bool {
     or tier == 2 and buyer.buys_extras
 }
 
-// README.md's limit: a lower tier doesn't shift blocks in time that other prepaid work went
-// without.
-fn World.is_disputed(self, made: Plan, day: [Int?], worker: Worker, number: Int) -> Bool {
-  for other, ask in @asks {
-    buyer = @buyers[ask.who]
-    if other == number or made.outcomes[other].unserved == 0 { continue }
-    if buyer.guaranteed + buyer.rollover == 0 { continue }
-    for tick, holder in day {
-      if holder == number and worker.may_serve(ask, tick) { return true }
+// Returns each way that the day could look if others gave up blocks that they don't need for this
+// tier and the higher ones. A request's blocks are alike, so any of them may be its lower tier's.
+fn thinned(made: Plan, day: [Int?], number: Int, tier: Int) -> List<List<Int?>> {
+  var ways: List<List<Int?>> = [copy day], tick = 0
+  while tick < day_ticks {
+    if day[tick] is some(other) and other != number {
+      spare =
+        served_down_to(made, other, 2).ceil_div(30) - served_down_to(made, other, tier).ceil_div(30)
+      least = day.count(holder => holder == other) - 3 * spare
+      var thinner = ways.filter(way => way.count(holder => holder == other) > least)
+      for edit way in thinner { way[tick..tick + 3].fill(none) }
+      ways.append(thinner)
+    }
+
+    tick += if day[tick] is none { 1 } else { 3 }
+  }
+
+  ways
+}
+
+fn World.is_passed_over(self, made: Plan, days: [List<Int?>], number: Int, tier: Int) -> Bool {
+  ask = @asks[number]
+  if served_down_to(made, number, 2) == 15 + 15 * ask.quarters { return false }
+  if not @can_pay(made, ask.who, tier) { return false }
+  for at, worker in @workers {
+    had = days[at].count(holder => holder == number)
+    for day in thinned(made, days[at], number, tier) {
+      room = count_blocks(tick => {
+        worker.may_serve(ask, tick) and (day[tick] is none or day[tick] == number)
+      })
+
+      if 3 * room != had { return true }
     }
   }
 
@@ -125,24 +148,10 @@ test "nobody goes short while an assistant who could serve them is idle or on a 
 ) {
   made = planner.plan(world.week())
   days = world.days_of(made)
-  for number, ask in world.asks {
+  for number in 0..world.asks.size {
     minutes = served_down_to(made, number, 2)
     expect days.sum(day => day.count(holder => holder == number)) == 3 * minutes.ceil_div(30)
-    if minutes == 15 + 15 * ask.quarters { continue }
-
-    for tier in 0..3 {
-      if not world.can_pay(made, ask.who, tier) { continue }
-      for at, worker in world.workers {
-        may_shift = tier == 0 or not world.is_disputed(made, days[at], worker, number)
-        room = count_blocks(tick => {
-          is_kept = days[at][tick] is some(other)
-            and if other == number { not may_shift } else { served_down_to(made, other, tier) > 0 }
-          worker.may_serve(ask, tick) and not is_kept
-        })
-
-        expect 3 * room == if may_shift { days[at].count(holder => holder == number) } else { 0 }
-      }
-    }
+    for tier in 0..3 { expect not world.is_passed_over(made, days, number, tier) }
   }
 }
 

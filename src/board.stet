@@ -6,7 +6,7 @@ import ./spans { Span }
 import ./timetable { Stretch, Timetable }
 
 pub type Board {
-  pub readonly booked: Bookings,
+  pub booked: Bookings,
   disputed: List<List<Span>>,  // For each assistant, the time that a higher tier was refused.
   pub readonly cut_count: Int = 0,
   // Every stretch starts with a usual block, so any work that fits between them also fits in them.
@@ -35,8 +35,6 @@ pub fn Board.new(take table: Timetable) -> Board {
 }
 
 fn Board.block_length(self) -> Duration { @booked.table.block_length }
-
-pub fn Board.add_usual(edit self, request: Size) -> Bool { @booked.add_usual(request) }
 
 // Gives one more block to a request that `add_usual` has refused, and takes none from anybody else.
 // Its own blocks may shift, and so may one block of another request if nothing else makes room.
@@ -214,7 +212,7 @@ fn Board.displace(edit self, use: Use) -> Size? {
 
 // Finds other time for a request that has just lost a block.
 fn Board.rebook(edit self, request: Size) -> Bool {
-  if @add_usual(request) or @add_run(request, :rebooking) { return true }
+  if @booked.add_usual(request) or @add_run(request, :rebooking) { return true }
   @is_boxed_in[request] = true
   false
 }

@@ -1,10 +1,12 @@
 // The blocks that are booked so far. Work in the usual blocks is held by a Matching, which moves it
 // freely. A block that starts between them is cut into its assistant's diary, and the usual blocks
 // that it overlaps are closed for good.
-import ./diary { Diary }
+import ./diary { Block, Diary }
 import ./matching { Matching }
+import ./rota
 import ./spans { Span }
 import ./timetable { Timetable }
+import ./week { Request }
 
 pub type Bookings {
   pub readonly table: Frozen<Timetable>,
@@ -29,6 +31,11 @@ pub fn Bookings.new(take table: Timetable) -> Bookings {
 
 fn Bookings.closer(self, block: Size) -> Size { @held.size + block }
 
+pub fn Bookings.request_in(self, block: Block) -> Size? {
+  holder = try block.holder(@matching.holders)
+  if holder < @held.size { holder } else { none }
+}
+
 // Gives the request one more of the usual blocks, if others can move over among those.
 pub fn Bookings.add_usual(edit self, request: Size) -> Bool {
   if @matching.add(request) is none { return false }
@@ -46,12 +53,15 @@ pub fn Bookings.close_at_cost(edit self, block: Size, giver: Size) -> Bool {
   true
 }
 
-// Gives the request the blocks that fit in the span. Whoever had a cut block there loses it.
+// Gives the request the blocks that fit in the span. Whoever had a block there loses it.
 pub fn Bookings.cut(edit self, request: Size, assistant: Size, span: Span) {
   var diary: Diary = copy @diaries[assistant]
   (from, to) = diary.overlapping(span)
   for block in diary.blocks[from..to] {
-    if block.use is :cut(loser) { @held[loser] -= 1 }
+    if @request_in(block) is some(loser) { @held[loser] -= 1 }
+    if block.use is :usual(number) and @matching.holders[number] != @closer(number) {
+      @matching.give(number, @closer(number))
+    }
   }
 
   kept = diary.blocks.size - (to - from)
@@ -80,4 +90,9 @@ pub fn Bookings.keep_only(edit self, counts: [Int]) {
   }
 
   if not spare.is_empty() { @matching.release(spare) }
+}
+
+// Rearranges the usual blocks, so that each request's are in a row where they can be.
+pub fn Bookings.lay_out(edit self, requests: [Request]) {
+  @matching = rota.lay_out(@matching, requests, @table.blocks)
 }

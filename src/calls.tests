@@ -177,3 +177,49 @@ test "extras don't shift guaranteed work out of time that a guaranteed call was 
   expect listed(planned([works("ann", [(900, 1100)])], clients, requests))
     == ["ann 930-1000 acme", "ann 1000-1030 cedar"]
 }
+
+// Cedar's extra block is with Bo, which leaves Cedar's guarantee with no need of the one with Ann.
+test "a request that has both guaranteed and extra blocks gives up the one that a call needs" {
+  assistants: List<Assistant> = [works("ann", [(850, 1020)]), works("bo", [(850, 1000)])]
+  clients = [guaranteed("acme", 45), client("cedar", [lot(:guaranteed, 30)], true)]
+  requests = [
+    call("cedar", 60, 930, 1130),
+    Request { ..call("acme", 30, 940, 1020), id: "phone" },
+    Request { ..call("acme", 15, 900, 1050), id: "inbox" },
+  ]
+  made = planned(assistants, clients, requests)
+  expect listed(made) == ["ann 920-950 inbox", "ann 950-1020 phone", "bo 930-1000 cedar"]
+  expect made.accounts[1].extra_minutes == 0
+}
+
+test "rollover whose block a guaranteed call takes back is extended, and not spent" {
+  assistants: List<Assistant> = [works("ann", [(900, 1040)]), works("bo", [(910, 1050)])]
+  clients = [guaranteed("acme", 90), client("cedar", [lot(:guaranteed, 30), lot(:rollover, 30)])]
+  requests = [
+    Request { ..call("acme", 60, 940, 1030), is_rush: true },
+    call("cedar", 60, 1010, 1100),
+    Request { ..call("acme", 30, 1020, 1200), id: "phone" },
+  ]
+  made = planned(assistants, clients, requests)
+  expect listed(made)
+    == ["ann 940-1010 acme", "ann 1010-1040 cedar", "bo 940-1010 acme", "bo 1020-1050 phone"]
+  expect made.accounts[1].statement.spent == [lot(:guaranteed, 30)]
+  expect made.accounts[1].statement.extended.map(kept => Int(kept.minutes)) == [30]
+}
+
+test "a call that has one block gets its second from another request's extras" {
+  ann = Assistant { ..works("ann", [(850, 1040)]), trained_on: ["cedar", "dune"] }
+  bo = Assistant { ..works("bo", [(900, 1100)]), trained_on: ["acme", "cedar", "dune"] }
+  clients = [
+    guaranteed("acme", 45),
+    client("cedar", [lot(:guaranteed, 45)], true),
+    guaranteed("dune", 60),
+  ]
+  requests = [
+    call("acme", 45, 940, 1100),
+    call("dune", 60, 910, 1000),
+    Request { ..call("cedar", 90, 940, 1100), is_rush: true },
+  ]
+  expect planned([ann, bo], clients, requests).outcomes.map(outcome => outcome.unserved)
+    == [0, 0, 30]
+}

@@ -23,6 +23,12 @@ pub fn Charges.unserved(self, request: Size) -> Int {
   @week.requests[request].minutes - @served[request].total()
 }
 
+// Returns the tier of the request's next minute, if it wants one and its client can pay.
+pub fn Charges.waits_in(self, request: Size) -> Tier? {
+  if @unserved(request) == 0 { return none }
+  (try @allowance_for(request).next_tier(1)).0
+}
+
 pub fn Charges.blocks_paid_for(self) -> List<Int> {
   @served.map(minutes => minutes.total().ceil_div(@week.block_minutes))
 }
@@ -35,4 +41,9 @@ pub fn Charges.serve(edit self, request: Size, limit: Int) -> Served {
   drawn = @allowances[@week.requests[request].client].draw(wanted)
   @served[request] = @served[request].plus(drawn)
   drawn
+}
+
+pub fn Charges.refund_below(edit self, tier: Tier) {
+  for edit minutes in @served { minutes = minutes.down_to(tier) }
+  for _, edit allowance in @allowances { allowance.refund_below(tier) }
 }

@@ -59,6 +59,14 @@ pub fn Matching.release(edit self, blocks: [Size]) {
   for block in blocks { @holders[block] = none }
 }
 
+// Gives a request its only option. Whoever had it is left with one fewer.
+pub fn Matching.give(edit self, block: Size, request: Size) {
+  require request < @options.size and @options[request] == [block]
+
+  @release([block])
+  @holders[block] = request
+}
+
 // True if a search has already shown that no moves can free the block.
 pub fn Matching.is_tight(self, block: Size) -> Bool {
   @holders[block] is some(request) and @is_stuck[request]

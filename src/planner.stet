@@ -49,19 +49,18 @@ pub fn plan(week: Week) -> Plan uses nothing {
   charges = sharing.share(week, edit board)
   booked = board.booked
   table = booked.table
-  holders = rota.lay_out(booked.matching, week.requests, table.blocks)
   outcomes = List.filled_by(week.requests.size, at => outcome_of(charges, at, table.openings[at]))
   accounts = accounts_of(charges, outcomes, term)
-  Plan { rotas: rotas_of(week, booked, holders), outcomes, accounts }
+  Plan { rotas: rotas_of(week, booked), outcomes, accounts }
 }
 
-fn rotas_of(week: Week, booked: Bookings, holders: [Size?]) -> List<Rota> {
+fn rotas_of(week: Week, booked: Bookings) -> List<Rota> {
   claim result.size == week.assistants.size
   claim every at in 0..result.size { result[at].assistant == week.assistants[at].name }
 
   var rotas = List<Rota>()
   for at, assistant in week.assistants {
-    rotas.push(Rota(assistant.name, booked.diaries[at], holders, week.requests))
+    rotas.push(Rota(assistant.name, booked.diaries[at], booked.matching.holders, week.requests))
   }
 
   rotas

@@ -21,11 +21,11 @@ pub spec fn are_apart(assignments: [Assignment]) -> Bool {
   }
 }
 
-// Taking turns leaves each request's blocks scattered among the others'. This returns new holders
-// that give each request just as many, but in a row where it can. Rush requests choose first, so
+// Taking turns leaves each request's blocks scattered among the others'. This returns a matching
+// that gives each request just as many, but in a row where it can. Rush requests choose first, so
 // they tend to be earliest, and then those with the least choice. A block whose holder is numbered
 // after the requests is closed, and stays so.
-pub fn lay_out(won: Matching, requests: [Request], blocks: [Span]) -> List<Size?> {
+pub fn lay_out(won: Matching, requests: [Request], blocks: [Span]) -> Matching {
   var counts = List.filled(requests.size, 0), taken = List<Size>()
   for block, holder in won.holders {
     if holder is some(request) and request < requests.size {
@@ -48,7 +48,7 @@ pub fn lay_out(won: Matching, requests: [Request], blocks: [Span]) -> List<Size?
     }
   }
 
-  laid.holders
+  laid
 }
 
 // `holders` has the number of the request, if any, that has each usual block.

@@ -13,15 +13,15 @@ test "blocks that were won in turns are put in a row, with a rush first" {
   calm = request("a", 120)
   rush = Request { ..request("b", 120), is_rush: true }
   expect taken_in_turns().holders == [0, 1, 0, 1]
-  expect lay_out(taken_in_turns(), [calm, request("b", 120)], blocks) == [0, 0, 1, 1]
-  expect lay_out(taken_in_turns(), [calm, rush], blocks) == [1, 1, 0, 0]
+  expect lay_out(taken_in_turns(), [calm, request("b", 120)], blocks).holders == [0, 0, 1, 1]
+  expect lay_out(taken_in_turns(), [calm, rush], blocks).holders == [1, 1, 0, 0]
 }
 
 test "work stays with one assistant when two are free" {
   blocks = [9, 10, 9, 10].map(from => span_of(from, from + 1))
   var won = Matching([[0, 2, 1, 3]], 4)
   expect won.add(0) == 0 and won.add(0) == 2
-  expect lay_out(won, [request("a", 120)], blocks) == [0, 0, none, none]
+  expect lay_out(won, [request("a", 120)], blocks).holders == [0, 0, none, none]
 }
 
 test "a request's blocks in a row are one assignment, but not across a break" {

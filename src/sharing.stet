@@ -1,38 +1,61 @@
 // Decides how much each request gets. Clients take turns for one block at a time, and a tier is
-// finished before the next begins. A block that was won may move but is never taken away, so no
-// turn is hurt by a later one.
+// finished before the next begins. A block that was won may move, but only a higher tier can take
+// it away.
 import ./board { Board }
 import ./charges { Charges }
+import ./reclaim { reclaim }
 import ./tiers { Tier }
 import ./week { Request, Week }
 
 // Returns the minutes that each request is served. `board` ends up with the blocks for them.
 pub fn share(week: Week, edit board: Board) -> Charges {
-  var shares = Shares { charges: Charges(week, week.term()), queues: client_queues(week) }
+  order = most_urgent_first(week)
+  var charges = Charges(week, week.term()), highest = Tier.guaranteed
+
+  // Each pass after the first serves more in one tier, and keeps all that the higher ones have.
+  loop {
+    var shares = Shares { queues: client_queues(charges, order, highest), charges }
+    for tier in Tier.all[Int(highest)..] { shares.serve_tier(tier, edit board) }
+    charges = take shares.charges
+    board.keep_only(charges.blocks_paid_for())
+    board.booked.lay_out(week.requests)
+
+    highest = reclaim_highest(edit charges, edit board, order) else return charges
+    charges.refund_below(highest)
+    board.keep_only(charges.blocks_paid_for())
+  }
+}
+
+// Returns the highest tier that had any time to reclaim.
+fn reclaim_highest(edit charges: Charges, edit board: Board, order: [Size]) -> Tier? {
   for tier in Tier.all {
-    // If no cut could help anybody, there's nothing to rehearse or to try again.
-    if board.is_aligned {
-      _ = shares.take_turns(tier, edit board, may_cut: false)
-      continue
-    }
-
-    // A cut can leave room for a request that was refused before it, so those try again.
-    while shares.play_round(tier, edit board) {
-      for edit queue in shares.queues {
-        while queue.refused.pop() is some(request) { queue.requests.push_front(request) }
-      }
-    }
-
-    // Lower tiers only make the week fuller, so the refused needn't try in those.
-    board.dispute(shares.queues.flat_map(queue => queue.refused))
-    for edit queue in shares.queues { queue.refused.clear() }
+    if reclaim(edit charges, edit board.booked, tier, order) { return tier }
   }
 
-  shares.charges
+  none
 }
 
 // What each request has been served so far, and what each client still wants.
 type Shares { charges: Charges, queues: List<Queue> }
+
+fn Shares.serve_tier(edit self, tier: Tier, edit board: Board) {
+  // If no cut could help anybody, there's nothing to rehearse or to try again.
+  if board.is_aligned {
+    _ = @take_turns(tier, edit board, may_cut: false)
+    return
+  }
+
+  // A cut can leave room for a request that was refused before it, so those try again.
+  while @play_round(tier, edit board) {
+    for edit queue in @queues {
+      while queue.refused.pop() is some(request) { queue.requests.push_front(request) }
+    }
+  }
+
+  // Lower tiers only make the week fuller, so the refused needn't try in those.
+  board.dispute(@queues.flat_map(queue => queue.refused))
+  for edit queue in @queues { queue.refused.clear() }
+}
 
 // Serves as much of the tier as has room. Returns true if that cut a block between the usual ones.
 fn Shares.play_round(edit self, tier: Tier, edit board: Board) -> Bool {
@@ -63,12 +86,13 @@ fn Shares.take_turns(edit self, tier: Tier, edit board: Board, may_cut: Bool) ->
   while turns.pop(comes_first) is some(turn) and turn.tier == Int(tier) {
     edit queue = @queues[turn.client]
     block_minutes = @charges.week.block_minutes
-    has_block = @charges.served[turn.request].total()
-        < board.booked.held[turn.request] * block_minutes
-      or board.add_usual(turn.request)
+    so_far = @charges.served[turn.request].total()
+    has_block = so_far < board.booked.held[turn.request] * block_minutes
+      or board.booked.add_usual(turn.request)
       or may_cut and board.add_between(turn.request)
     if has_block {
-      drawn = @charges.serve(turn.request, block_minutes)
+      // A refund can leave a block part filled.
+      drawn = @charges.serve(turn.request, block_minutes - so_far % block_minutes)
       if drawn.guaranteed > 0 and drawn.extra > 0 { topped_up.push(turn.request) }
     } else {
       queue.refused.push(turn.request)
@@ -114,7 +138,7 @@ fn urgency_of(request: Request, week: Week) -> Urgency {
 // A client's requests that may still get a block, most urgent first.
 type Queue { requests: Deque<Size> = Deque(), refused: List<Size> = [] }
 
-fn client_queues(week: Week) -> List<Queue> {
+fn most_urgent_first(week: Week) -> List<Size> {
   week_end = week.span().end
   var order = List<Size>.filled_by(week.requests.size, at => at)
   order.sort_by(at => {
@@ -122,8 +146,16 @@ fn client_queues(week: Week) -> List<Queue> {
     (Int(urgency_of(request, week)), request.due else week_end, request.asked_at, request.id[..])
   })
 
+  order
+}
+
+// Queues the requests that wait in this tier or a lower one.
+fn client_queues(charges: Charges, order: [Size], highest: Tier) -> List<Queue> {
+  week = charges.week
   var queues = Map.of(week.clients, client => (client.name, Queue {}))
   for at in order {
+    tier = charges.waits_in(at) else continue
+    if Int(tier) < Int(highest) { continue }
     edit queue = queues.get(week.requests[at].client) else panic("check_names found every client")
     queue.requests.push_back(at)
   }

@@ -14,6 +14,15 @@ pub fn Served.prepaid(self) -> Int { @guaranteed + @rollover }
 
 pub fn Served.total(self) -> Int { @prepaid() + @extra }
 
+// Returns the minutes of this tier and the higher ones.
+pub fn Served.down_to(self, tier: Tier) -> Served {
+  match tier {
+    :guaranteed => Served { guaranteed: @guaranteed }
+    :rollover => Served { ..self, extra: 0 }
+    :extra => self
+  }
+}
+
 pub fn Served.plus(self, more: Served) -> Served {
   Served {
     guaranteed: @guaranteed + more.guaranteed,
@@ -95,3 +104,5 @@ pub fn Allowance.draw(edit self, wanted: Int) -> Served {
   @used = @used.plus(drawn)
   drawn
 }
+
+pub fn Allowance.refund_below(edit self, tier: Tier) { @used = @used.down_to(tier) }

@@ -1,0 +1,77 @@
+// The last word on the order of the tiers. A request's blocks are alike, so once a lower tier has
+// given it another, it may no longer need the one for which somebody was refused. This search looks
+// at the finished week for such time. It moves no other work, and remembers nothing.
+import ./bookings { Bookings }
+import ./charges { Charges }
+import ./spans { Span }
+import ./tiers { Tier }
+import ./timetable { Stretch }
+
+// Gives a block to each request that's short in this tier, if there's time that is idle or that
+// only lower tiers need. Returns true if any got one, and the lower tiers then have to be redone.
+pub fn reclaim(edit charges: Charges, edit booked: Bookings, tier: Tier, order: [Size]) -> Bool {
+  var has_reclaimed = false
+  for request in order {
+    if charges.waits_in(request) != tier { continue }
+    room = Claimant { charges, booked, request, tier }.find_room() else continue
+    booked.cut(request, room.assistant, room.span)
+    _ = charges.serve(request, charges.week.block_minutes)
+    has_reclaimed = true
+  }
+
+  has_reclaimed
+}
+
+// A request that's short in a tier, and the week as it stands.
+type Claimant { charges: read Charges, booked: read Bookings, request: Size, tier: Tier }
+
+// A block that has room anywhere also has it at the start of its stretch or at the end of another
+// block, since it can slide back to there without overlapping anything new.
+fn Claimant.find_room(self) -> Stretch? {
+  for stretch in @booked.table.openings[@request].stretches {
+    diary = @booked.diaries[stretch.assistant]
+    var start = stretch.span.start, at = diary.first_after(start)
+    while start < stretch.span.end {
+      is_taken = diary.blocks.get(at) is some(block)
+        and block.span.start <= start
+        and @booked.request_in(block) is some(holder)
+        and not @can_spare(holder, 1)
+      if not is_taken and @run_from(stretch, start) is some(span) {
+        return Stretch { ..stretch, span }
+      }
+
+      if at == diary.blocks.size { break }
+      start = diary.blocks[at].span.end
+      at += 1
+    }
+  }
+
+  none
+}
+
+// Returns the shortest run of blocks from this start that has more than the request's own there.
+fn Claimant.run_from(self, stretch: Stretch, start: Moment) -> Span? {
+  diary = @booked.diaries[stretch.assistant]
+  var end = start, gained = 0
+  while stretch.span.end - end >= @booked.table.block_length {
+    end += @booked.table.block_length
+    gained += 1
+    (from, to) = diary.overlapping(Span { start, end })
+    losers = diary.blocks[from..to].filter_map(block => @booked.request_in(block))
+    if losers.any(
+      loser => loser != @request and not @can_spare(loser, losers.count(other => other == loser))
+    ) {
+      return none
+    }
+
+    if losers.count(loser => loser == @request) < gained { return Span { start, end } }
+  }
+
+  none
+}
+
+// True if the request would still have blocks for all its minutes of this tier and the higher ones.
+fn Claimant.can_spare(self, request: Size, count: Int) -> Bool {
+  @charges.served[request].down_to(@tier).total()
+    <= (@booked.held[request] - count) * @charges.week.block_minutes
+}

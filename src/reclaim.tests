@@ -1,0 +1,24 @@
+import ./samples { assistant, client, hour, lot, request, span_of, week_of }
+import ./timetable { Timetable }
+import ./week { Request }
+
+// Ann's three hours are booked for Birch, Acme and Birch, and Acme wants the two from 09:30.
+test "a request's own block shifts, but only if the other can spare both of those beside it" {
+  birch_guarantee = each(0, 1)
+  clients = [
+    client("acme", [lot(:guaranteed, 120)]),
+    client("birch", [lot(:guaranteed, birch_guarantee)], true),
+  ]
+  call = Request { ..request("acme", 120), not_before: hour(9) + 30m, due: hour(11) + 30m }
+  given =
+    week_of([assistant("ann", 9, 12, ["acme", "birch"])], clients, [call, request("birch", 120)])
+  var charges = Charges(given, given.term()), booked = Bookings(Timetable(given))
+  for at, holder in [1, 0, 1] {
+    booked.cut(holder, 0, span_of(9 + at, 10 + at))
+    _ = charges.serve(holder, 60)
+  }
+
+  expect reclaim(edit charges, edit booked, :guaranteed, [0, 1]) == (birch_guarantee == 0)
+  expect booked.held == if birch_guarantee == 0 { [2, 0] } else { [1, 2] }
+  expect charges.served[0].guaranteed == 60 * booked.held[0]
+}
