@@ -1,8 +1,8 @@
 #!/usr/bin/env python3
 """Plans large, crowded weeks with the built program, and checks the spec's three rules on them.
 
-One keeps to the usual blocks. In the other, dates fall on any minute, and a tenth of the requests
-are calls with no time to spare.
+One keeps to the usual blocks. In the second, dates fall on any minute, and a tenth of the requests
+are calls with no time to spare. In the third, a thousand calls have to take time back from extras.
 
 usage: large_week.py [ASSISTANTS CLIENTS REQUESTS TRAINED_PER_CLIENT]
 """
@@ -43,8 +43,14 @@ def office_hours(zone):
     return sum(minutes(at, at + BLOCK) for at in block_starts(zone))
 
 
-def has_block(time):
-    return "1" * BLOCK in bin(time)
+def starts_in(time):
+    """Returns the minutes at which a whole block of this time begins."""
+    length = 1
+    while length < BLOCK:
+        step = min(length, BLOCK - length)
+        time &= time >> step
+        length += step
+    return time
 
 
 def make_week(has_calls, assistant_count, client_count, request_count, trained_per_client):
@@ -86,6 +92,26 @@ def make_week(has_calls, assistant_count, client_count, request_count, trained_p
             "assistants": assistants, "clients": clients, "requests": requests}
 
 
+def make_reclaimed_week(count):
+    """Returns copies of a morning in which extras are booked after a guaranteed call was refused."""
+    week = make_week(True, 0, 0, 0, 0)
+    for n in range(count):
+        for name, to in ("ann", "10:20"), ("bo", "10:00"):
+            week["assistants"].append({
+                "name": f"{name}{n}", "zone": "Europe/London", "trained_on": [f"acme{n}", f"cedar{n}"],
+                "hours": [{"days": ["mon"], "from": "08:50", "to": to}]})
+        for name, prepaid in ("acme", 45), ("cedar", 30):
+            week["clients"].append({
+                "name": f"{name}{n}", "zone": "Europe/London", "hours": HOURS, "buys_extras": True,
+                "balance": [{"kind": "guaranteed", "minutes": prepaid, "expires": "2027-01-31"}]})
+        asks = [("cedar", 60, 570, 690), ("acme", 30, 580, 620), ("acme", 15, 540, 650)]
+        for at, (name, wanted, opens, due) in enumerate(asks):
+            week["requests"].append({
+                "id": f"{name}{n}-{at}", "client": f"{name}{n}", "minutes": wanted,
+                "asked_at": moment(at - 2000), "not_before": moment(opens), "due": moment(due)})
+    return week
+
+
 def check(week, plan, has_calls):
     requests = {request["id"]: request for request in week["requests"]}
     outcomes = {outcome["request"]: outcome for outcome in plan["outcomes"]}
@@ -101,7 +127,7 @@ def check(week, plan, has_calls):
         allowed[name] = is_open[request["client"]] & minutes(opens, due)
 
     # No assistant's minute is given to two clients.
-    holders, booked, guaranteed_work = {}, Counter(), Counter()
+    holders, booked = {}, Counter()
     for rota in plan["rotas"]:
         assistant = rota["assistant"]
         for each in rota["assignments"]:
@@ -112,8 +138,6 @@ def check(week, plan, has_calls):
                 assert block & at_work[assistant] & allowed[each["request"]] == block, each
                 assert not block & booked[assistant], each
                 booked[assistant] |= block
-                if outcomes[each["request"]]["served"]["guaranteed"]:
-                    guaranteed_work[assistant] |= block
                 holders[assistant, at] = each["request"]
     held = Counter(holders.values())
 
@@ -124,8 +148,19 @@ def check(week, plan, has_calls):
         request, served = requests[name], sum(outcome["served"].values())
         assert held[name] == -(-served // BLOCK), outcome
         guaranteed_left[request["client"]] -= outcome["served"]["guaranteed"]
-        is_owed = minute_of(request["asked_at"]) <= minute_of(week["cutoff"]) and has_block(allowed[name])
+        is_owed = minute_of(request["asked_at"]) <= minute_of(week["cutoff"]) and starts_in(allowed[name])
         would_serve[request["client"]] += request["minutes"] if is_owed else served
+
+    # A request's blocks are alike, so it can give up any of those beyond its guarantee's number.
+    # These are the starts at which a new block would cost somebody more than that.
+    costly_starts, previous = Counter(), {}
+    for (assistant, at), name in holders.items():
+        can_spare = held[name] + outcomes[name]["served"]["guaranteed"] // -BLOCK
+        if can_spare == 0:
+            costly_starts[assistant] |= minutes(at - BLOCK + 1, at + BLOCK)
+        elif can_spare == 1 and (assistant, name) in previous:
+            costly_starts[assistant] |= minutes(at - BLOCK + 1, previous[assistant, name] + BLOCK)
+        previous[assistant, name] = at
 
     # Unserved guaranteed work fits in no time that's idle or a lower tier's, at any minute.
     waiting = [name for name, outcome in outcomes.items()
@@ -133,8 +168,8 @@ def check(week, plan, has_calls):
     assert waiting, "the week should be crowded"
     for name in waiting:
         for assistant in trained[requests[name]["client"]]:
-            spare = allowed[name] & at_work[assistant] & ~guaranteed_work[assistant]
-            assert not has_block(spare), f"{name} could use {assistant}"
+            starts = starts_in(allowed[name] & at_work[assistant])
+            assert not starts & ~costly_starts[assistant], f"{name} could use {assistant}"
 
     # With only the usual blocks, no chain of moves leads it to such a block either.
     reached = set(waiting)
@@ -159,17 +194,20 @@ def check(week, plan, has_calls):
         assert totals["spent"] + totals["balance"] + totals["expired"] == prepaid, account
 
 
-def plan_and_check(has_calls):
-    week = make_week(has_calls, *([int(word) for word in sys.argv[1:]] or [200, 2000, 10000, 5]))
+def run(week):
     began = time.monotonic()
     printed = subprocess.run([os.environ["PROGRAM"], "--json"], input=json.dumps(week).encode(),
                              stdout=subprocess.PIPE, check=True).stdout
     seconds = time.monotonic() - began
     plan = json.loads(printed)
-    check(week, plan, has_calls)
     count = sum(len(rota["assignments"]) for rota in plan["rotas"])
     print(f"{count} assignments in {seconds:.2f} s")
+    return plan
 
 
-plan_and_check(has_calls=False)
-plan_and_check(has_calls=True)
+for has_calls in False, True:
+    week = make_week(has_calls, *([int(word) for word in sys.argv[1:]] or [200, 2000, 10000, 5]))
+    check(week, run(week), has_calls)
+
+served = [outcome["served"] for outcome in run(make_reclaimed_week(1000))["outcomes"]]
+assert served == [{"guaranteed": each, "rollover": 0, "extra": 0} for each in (30, 30, 15)] * 1000
