@@ -259,7 +259,7 @@ fn Board.is_disputed(self, assistant: Size, block: Span) -> Bool {
   @disputed[assistant].any(span => span.shared_with(block) is not none)
 }
 
-pub fn Board.keep_only(edit self, counts: [Int]) {
+pub fn Board.keep_only(edit self, counts: [Size]) {
   @booked.keep_only(counts)
 
   // There may be room now where searches found none.

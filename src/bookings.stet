@@ -1,8 +1,8 @@
 // The blocks that are booked so far. Work in the usual blocks is held by a Matching, which moves it
 // freely. A block that starts between them is cut into its assistant's diary, and the usual blocks
 // that it overlaps are closed for good.
-import ./diary { Block, Diary }
-import ./matching { Matching }
+import ./diary { Block, Diary, Use, times_used }
+import ./matching { Matching, count_held }
 import ./rota
 import ./spans { Span }
 import ./timetable { Timetable }
@@ -17,13 +17,82 @@ pub type Bookings {
   pub readonly diaries: List<Frozen<Diary>>,
   pub readonly held: List<Int>,  // How many blocks each request has, of either kind.
 }
+  claim @held.size == @table.openings.size and @diaries.size == @table.diaries.size
+  claim has_options(@matching, @table)
+  claim every assistant, diary in @diaries {
+    every block in diary.blocks { is_allowed(block, assistant, @table) }
+  }
+  claim every request, count in @held {
+    count == count_held(@matching.holders, request) + times_used(@diaries, :cut(request))
+  }
+  // No work is left in a usual block that a cut has replaced.
+  claim every number, holder in @matching.holders {
+    times_used(@diaries, :usual(number)) == 1 or is_closer(holder, @held.size)
+  }
+
+spec fn has_options(matching: Matching, table: Timetable) -> Bool {
+  requests = table.openings.size
+  matching.holders.size == table.blocks.size
+    and matching.options.size == requests + table.blocks.size
+    and every at, options in matching.options.value {
+      if at < requests {
+        options == table.openings[at].blocks
+      } else {
+        options.size == 1 and options[0] == at - requests
+      }
+    }
+}
+
+// A block is one of the assistant's usual ones, or a whole one in time that suits its request.
+spec fn is_allowed(block: Block, assistant: Size, table: Timetable) -> Bool {
+  match block.use {
+    :usual(_) => assistant < table.diaries.size and table.diaries[assistant].blocks.has(block)
+    :cut(request) => block.span.length() == table.block_length
+      and table.has_stretch(request, assistant, block.span)
+  }
+}
+
+spec fn is_closer(holder: Size?, requests: Int) -> Bool {
+  holder is some(number) and number >= requests
+}
+
+pub spec fn Bookings.is_closed(self, block: Size) -> Bool {
+  block < @matching.holders.size and is_closer(@matching.holders[block], @held.size)
+}
+
+// A closer has just one option, so it stays there for as long as it keeps its count.
+proof fn closers_stay(before: Matching, after: Matching, table: Timetable) {
+  require has_options(before, table), has_options(after, table)
+  require every closer in table.openings.size..before.options.size {
+    count_held(after.holders, closer) >= count_held(before.holders, closer)
+  }
+
+  claim every block, holder in before.holders {
+    if is_closer(holder, table.openings.size) { after.holders[block] == holder }
+  }
+
+  prove every block, holder in before.holders {
+    if holder is some(closer) and closer >= table.openings.size { after.holders[block] == holder }
+  } by {
+    prove count_held(before.holders, table.openings.size + block) > 0
+    closer_is_home(after, table, block)
+  }
+}
+
+proof fn closer_is_home(matching: Matching, table: Timetable, block: Size) {
+  require has_options(matching, table), block < table.blocks.size
+  require count_held(matching.holders, table.openings.size + block) > 0
+  claim matching.holders[block] == table.openings.size + block
+}
 
 pub fn Bookings.new(take table: Timetable) -> Bookings {
+  claim result.table.value == table and result.held.all(count => count == 0)
+
   var options = table.openings.map(opening => opening.blocks)
   for block in 0..table.blocks.size { options.push([block]) }
   Bookings {
     matching: Matching(options, table.blocks.size),
-    diaries: table.diaries.map(diary => Frozen.of(diary)),
+    diaries: table.diaries,
     held: List.filled(table.openings.size, 0),
     table: Frozen.of(table),
   }
@@ -38,61 +107,199 @@ pub fn Bookings.request_in(self, block: Block) -> Size? {
 
 // Gives the request one more of the usual blocks, if others can move over among those.
 pub fn Bookings.add_usual(edit self, request: Size) -> Bool {
+  claim @table == old @table
+  claim every other, count in @held {
+    count == (old @held)[other] + Int(result and other == request)
+  }
+
   if @matching.add(request) is none { return false }
+  proof closers_stay(old @matching, @matching, @table)
   @held[request] += 1
   true
 }
 
 // Closes a usual block, if any work in it can move to another.
-pub fn Bookings.close(edit self, block: Size) -> Bool { @matching.add(@closer(block)) is not none }
+pub fn Bookings.close(edit self, block: Size) -> Bool {
+  claim @only_closes(old self) and @held == old @held
+  claim if result { @is_closed(block) }
+
+  if @matching.add(@closer(block)) is none { return false }
+  proof closers_stay(old @matching, @matching, @table)
+  proof closer_is_home(@matching, @table, block)
+  true
+}
 
 // Closes a block that `close` has refused, if that's possible with one fewer for the giver.
 pub fn Bookings.close_at_cost(edit self, block: Size, giver: Size) -> Bool {
-  if not @matching.take_from(@closer(block), giver) { return false }
+  require giver < @held.size
+  claim @only_closes(old self)
+  claim every other, count in @held { count == (old @held)[other] - Int(result and other == giver) }
+  claim if result { @is_closed(block) }
+
+  has_closed = @matching.take_from(@closer(block), giver)
+  proof closers_stay(old @matching, @matching, @table)
+  if not has_closed { return false }
+  proof closer_is_home(@matching, @table, block)
   @held[giver] -= 1
   true
 }
 
+// Nothing has been cut, and no block has been opened again.
+pub spec fn Bookings.only_closes(self, before: Bookings) -> Bool {
+  @table == before.table and @diaries == before.diaries and every block: Size {
+    if before.is_closed(block) { @is_closed(block) }
+  }
+}
+
+// How many blocks the request would lose to a cut of the span.
+pub spec fn Bookings.count_in(self, assistant: Size, span: Span, request: Size) -> Int {
+  if assistant < @diaries.size {
+    @diaries[assistant].count_in(span, request, @matching.holders)
+  } else {
+    0
+  }
+}
+
 // Gives the request the blocks that fit in the span. Whoever had a block there loses it.
 pub fn Bookings.cut(edit self, request: Size, assistant: Size, span: Span) {
-  var diary: Diary = copy @diaries[assistant]
-  (from, to) = diary.overlapping(span)
-  for block in diary.blocks[from..to] {
-    if @request_in(block) is some(loser) { @held[loser] -= 1 }
-    if block.use is :usual(number) and @matching.holders[number] != @closer(number) {
-      @matching.give(number, @closer(number))
-    }
+  proved require @table.has_stretch(request, assistant, span)
+  claim @table == old @table
+  claim every other, count in @held {
+    count
+      >= (old @held)[other]
+        - (old self).count_in(assistant, span, other)
+        + if other == request {
+          spans.blocks_between(span.start, span.end, @table.block_length)
+        } else {
+          0
+        }
   }
 
-  kept = diary.blocks.size - (to - from)
-  diary.cut(span, @table.block_length, request)
-  @held[request] += diary.blocks.size - kept
+  var diary: Diary = copy @diaries[assistant]
+  replaced = diary.cut(span, @table.block_length, request)
+  for at, block in replaced {
+    invariant has_options(@matching, @table) and @held.size == old @held.size
+    invariant every number, holder in @matching.holders {
+      holder == (old @matching).holders[number] or is_closer(holder, @held.size)
+    }
+
+    invariant every number, holder in @matching.holders {
+      replaced[..at].count(done => done.use == :usual(number)) == 0 or is_closer(holder, @held.size)
+    }
+
+    invariant every other, count in @held {
+      count
+        == count_held(@matching.holders, other)
+          + times_used(@diaries, :cut(other))
+          - replaced[..at].count(done => done.use == :cut(other))
+    }
+
+    invariant every other, count in @held {
+      count
+        >= (old @held)[other]
+          - replaced[..at].count(done => done.is_held_by(other, (old @matching).holders))
+    }
+
+    holder = block.holder(@matching.holders)
+    if holder is some(loser) {
+      if loser >= @held.size { continue }  // The block is closed already.
+      @held[loser] -= 1
+    }
+
+    if block.use is :usual(number) { @matching.give(number, @held.size + number) }
+  }
+
+  prove every other in 0..@held.size {
+    replaced.count(done => done.is_held_by(other, (old @matching).holders))
+      == (old self).count_in(assistant, span, other)
+  }
+
+  gained = span.length() / @table.block_length
+  prove gained == spans.blocks_between(span.start, span.end, @table.block_length)
+  @held[request] += gained
   @diaries[assistant] = Frozen.of(diary)
+  prove every use: Use {
+    times_used(@diaries, use)
+      == times_used(old @diaries, use)
+        - replaced.count(done => done.use == use)
+        + if use == :cut(request) { gained } else { 0 }
+  }
 }
 
 // Takes blocks back, cut ones first, until each request has no more than its count.
-pub fn Bookings.keep_only(edit self, counts: [Int]) {
+pub fn Bookings.keep_only(edit self, counts: [Size]) {
+  require counts.size == @held.size
+  claim @table == old @table
+  claim every request, count in @held { count == min((old @held)[request], counts[request]) }
+
   for assistant in 0..@diaries.size {
-    for at in reverse 0..@diaries[assistant].blocks.size {
-      if @diaries[assistant].blocks[at].use is :cut(request) and @held[request] > counts[request] {
-        @held[request] -= 1
-        @diaries[assistant].edit_value(diary => diary.remove(at))
+    invariant @table == old @table
+    invariant every request, count in @held {
+      min((old @held)[request], counts[request]) <= count <= (old @held)[request]
+    }
+
+    invariant every request, count in @held {
+      count <= counts[request]
+        or every done in 0..assistant { @diaries[done].count_of(:cut(request)) == 0 }
+    }
+
+    @drop_spare_cuts(assistant, counts)
+  }
+
+  prove every request, count in @held {
+    count <= counts[request] or times_used(@diaries, :cut(request)) == 0
+  }
+
+  spare = List.filled_by(counts.size, request => max(@held[request] - counts[request], 0))
+  spec before = @matching
+  @matching.take_back(spare)
+  proof closers_stay(before, @matching, @table)
+  @held = List.filled_by(counts.size, request => @held[request] - spare[request])
+}
+
+fn Bookings.drop_spare_cuts(edit self, assistant: Size, counts: [Size]) {
+  require counts.size == @held.size, assistant < @diaries.size
+  claim @table == old @table
+  claim every other, diary in @diaries { other == assistant or diary == (old @diaries)[other] }
+  claim every request, count in @held {
+    min((old @held)[request], counts[request]) <= count <= (old @held)[request]
+      and (count <= counts[request] or @diaries[assistant].count_of(:cut(request)) == 0)
+  }
+
+  var diary: Diary = copy @diaries[assistant]
+  for at in reverse 0..diary.blocks.size {
+    invariant at <= diary.blocks.size and @held.size == counts.size
+    invariant every block in diary.blocks { is_allowed(block, assistant, @table) }
+    invariant every number: Size {
+      diary.count_of(:usual(number)) == @diaries[assistant].count_of(:usual(number))
+    }
+
+    invariant every request, count in @held {
+      min((old @held)[request], counts[request]) <= count <= (old @held)[request]
+        and count - diary.count_of(:cut(request))
+          == (old @held)[request] - @diaries[assistant].count_of(:cut(request))
+    }
+
+    invariant every kept in at..diary.blocks.size {
+      if diary.blocks[kept].use is :cut(request) and request < counts.size {
+        @held[request] <= counts[request]
       }
     }
-  }
 
-  var spare = List<Size>()
-  for block, holder in @matching.holders {
-    if holder is some(request) and request < counts.size and @held[request] > counts[request] {
-      spare.push(block)
+    if diary.blocks[at].use is :cut(request) and @held[request] > counts[request] {
       @held[request] -= 1
+      diary.remove(at)
     }
   }
 
-  if not spare.is_empty() { @matching.release(spare) }
+  @diaries[assistant] = Frozen.of(diary)
 }
 
 // Rearranges the usual blocks, so that each request's are in a row where they can be.
 pub fn Bookings.lay_out(edit self, requests: [Request]) {
+  require requests.size == @held.size
+  claim @table == old @table and @held == old @held
+
   @matching = rota.lay_out(@matching, requests, @table.blocks)
+  proof closers_stay(old @matching, @matching, @table)
 }

@@ -29,8 +29,8 @@ pub fn Charges.waits_in(self, request: Size) -> Tier? {
   (try @allowance_for(request).next_tier(1)).0
 }
 
-pub fn Charges.blocks_paid_for(self) -> List<Int> {
-  @served.map(minutes => minutes.total().ceil_div(@week.block_minutes))
+pub fn Charges.blocks_paid_for(self) -> List<Size> {
+  @served.map(minutes => Size(minutes.total().ceil_div(@week.block_minutes)))
 }
 
 // Serves up to `limit` more minutes of the request, as far as its client can pay.

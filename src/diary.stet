@@ -14,14 +14,43 @@ pub fn Block.holder(self, usual_holders: [Size?]) -> Size? {
   }
 }
 
-pub type Diary { pub readonly blocks: List<Block> }
-  claim every j in 0..@blocks.size {
-    every i in 0..j { @blocks[i].span.end <= @blocks[j].span.start }
+pub spec fn Block.is_held_by(self, request: Size, usual_holders: [Size?]) -> Bool {
+  match @use {
+    :usual(number) => number < usual_holders.size and usual_holders[number] == request
+    :cut(holder) => holder == request
   }
+}
+
+pub type Diary { pub readonly blocks: List<Block> }
+  claim are_apart(@blocks)
+
+spec fn are_apart(blocks: [Block]) -> Bool {
+  every j in 0..blocks.size {
+    every i in 0..j { blocks[i].span.end <= blocks[j].span.start }
+  }
+}
+
+pub spec fn Diary.count_of(self, use: Use) -> Int { @blocks.count(block => block.use == use) }
+
+pub spec fn times_used(diaries: [Frozen<Diary>], use: Use) -> Int {
+  diaries.sum(diary => diary.count_of(use))
+}
+
+// How many of the request's blocks overlap the span.
+pub spec fn Diary.count_in(self, span: Span, request: Size, usual_holders: [Size?]) -> Int {
+  @blocks.count(block => block.span.overlaps(span) and block.is_held_by(request, usual_holders))
+}
 
 // Cuts the working time into the usual blocks, which are numbered from `first`.
 pub fn Diary.new(at_work: [Span], block_length: Duration, first: Size) -> Diary {
   require block_length > 0s
+  claim every at, block in result.blocks {
+    block.use is :usual(number) and number == first + at and block.span.length() == block_length
+  }
+
+  claim every number: Size {
+    result.count_of(:usual(number)) == Int(first <= number < first + result.blocks.size)
+  }
 
   usual = spans.cut_into_blocks(at_work, block_length)
   Diary {
@@ -31,6 +60,9 @@ pub fn Diary.new(at_work: [Span], block_length: Duration, first: Size) -> Diary 
 
 // Returns the position of the first block that ends after the moment.
 pub fn Diary.first_after(self, moment: Moment) -> Size {
+  claim result <= @blocks.size
+  claim every at, block in @blocks { (at < result) == (block.span.end <= moment) }
+
   @blocks.partition_point(block => block.span.end <= moment)
 }
 
@@ -40,20 +72,63 @@ pub fn Diary.has_start(self, moment: Moment) -> Bool {
 
 // Returns the position of the first block that overlaps the span, and the one after the last.
 pub fn Diary.overlapping(self, span: Span) -> (Size, Size) {
+  claim result.0 <= result.1 <= @blocks.size
+  claim every at, block in @blocks { (result.0 <= at < result.1) == block.span.overlaps(span) }
+
   from = @first_after(span.start)
   var to = from
   while to < @blocks.size and @blocks[to].span.start < span.end { to += 1 }
   (from, to)
 }
 
-// Cuts the span into blocks for the request, in place of those that it overlaps.
-pub fn Diary.cut(edit self, span: Span, block_length: Duration, request: Size) {
-  require block_length > 0s
+pub fn Diary.blocks_in(self, span: Span) -> [Block] {
+  claim result == @blocks.filter(block => block.span.overlaps(span))
 
   (from, to) = @overlapping(span)
-  run = spans.cut_into_blocks([span], block_length)
-    .map(piece => Block { span: piece, use: :cut(request) })
-  @blocks = @blocks[..from] + run + @blocks[to..]
+  prove @blocks == @blocks[..from] + @blocks[from..to] + @blocks[to..]
+  prove @blocks[..from].filter(block => block.span.overlaps(span)) == []
+  prove @blocks[to..].filter(block => block.span.overlaps(span)) == []
+  prove @blocks[from..to].filter(block => block.span.overlaps(span)) == @blocks[from..to]
+  @blocks[from..to]
 }
 
-pub fn Diary.remove(edit self, at: Size) { _ = @blocks.remove(at) }
+// Cuts the span into blocks for the request, and returns those that they replace.
+pub fn Diary.cut(edit self, span: Span, block_length: Duration, request: Size) -> List<Block> {
+  require block_length > 0s
+  claim every block in @blocks {
+    (old @blocks).has(block)
+      or block.use == :cut(request)
+        and block.span.length() == block_length
+        and span.covers(block.span)
+  }
+
+  claim every use: Use {
+    @count_of(use)
+      == (old self).count_of(use)
+        - result.count(block => block.use == use)
+        + if use == :cut(request) {
+          spans.blocks_between(span.start, span.end, block_length)
+        } else {
+          0
+        }
+  }
+
+  claim result == (old self).blocks_in(span)
+
+  (from, to) = @overlapping(span)
+  run = span.blocks(block_length).map(piece => Block { span: piece, use: :cut(request) })
+  replaced = copy @blocks[from..to]
+  prove @blocks == @blocks[..from] + replaced + @blocks[to..]
+  @blocks = @blocks[..from] + run + @blocks[to..]
+  replaced
+}
+
+pub fn Diary.remove(edit self, at: Size) {
+  require at < @blocks.size
+  claim every block in @blocks { (old @blocks).has(block) }
+  claim every use: Use {
+    @count_of(use) == (old self).count_of(use) - Int((old @blocks)[at].use == use)
+  }
+
+  _ = @blocks.remove(at)
+}

@@ -52,18 +52,50 @@ pub fn Matching.new(take options: List<List<Size>>, block_count: Size) -> Matchi
   Matching { options: Frozen.of(options), holders, scanned, is_stuck }
 }
 
-// Frees the blocks, so that a request that was refused may now find room.
-pub fn Matching.release(edit self, blocks: [Size]) {
+// This comes before a block is freed, so that a request that was refused may then find room.
+fn Matching.forget_searches(edit self) {
   @scanned = List<Size>.filled(@options.size, 0)
   @is_stuck = List.filled(@options.size, false)
-  for block in blocks { @holders[block] = none }
+}
+
+// Frees that many of the blocks of each request that has a count.
+pub fn Matching.take_back(edit self, counts: [Int]) {
+  proved require every request, count in counts { 0 <= count <= count_held(@holders, request) }
+  claim @options == old @options and @holders.size == old @holders.size
+  claim every request: Size {
+    count_held(@holders, request)
+      == count_held(old @holders, request) - (counts.get(request) else 0)
+  }
+
+  if counts.all(count => count == 0) { return }
+  @forget_searches()
+  var left = copy counts
+  for block in 0..@holders.size {
+    invariant @holders.size == old @holders.size and @holders[block..] == (old @holders)[block..]
+    invariant every request, count in left {
+      count == max(counts[request] - count_held((old @holders)[..block], request), 0)
+    }
+
+    invariant every request: Size {
+      count_held(@holders, request) - (left.get(request) else 0)
+        == count_held(old @holders, request) - (counts.get(request) else 0)
+    }
+
+    if @holders[block] is some(request) and request < left.size and left[request] > 0 {
+      @holders[block] = none
+      left[request] -= 1
+    }
+  }
 }
 
 // Gives a request its only option. Whoever had it is left with one fewer.
 pub fn Matching.give(edit self, block: Size, request: Size) {
   require request < @options.size and @options[request] == [block]
+  claim @options == old @options
+    and block < old @holders.size
+    and @holders == (old @holders).with_item_at(block, request)
 
-  @release([block])
+  @forget_searches()
   @holders[block] = request
 }
 
@@ -110,7 +142,7 @@ spec fn marks_search(seen: [Bool], steps: [Step], is_stuck: [Bool]) -> Bool {
 // had. Returns none if no moves make room. `preferred` is chosen if it's a free option.
 pub fn Matching.add(edit self, request: Size, preferred: Size? = none) -> Size? {
   require request < @options.size
-  claim @options == old @options
+  claim @options == old @options and @holders.size == old @holders.size
   claim every other in 0..@options.size {
     count_held(@holders, other)
       == count_held(old @holders, other)
@@ -162,7 +194,7 @@ pub fn Matching.add(edit self, request: Size, preferred: Size? = none) -> Size? 
 // many as they had. Returns false if no moves lead to one of the giver's blocks.
 pub fn Matching.take_from(edit self, request: Size, giver: Size) -> Bool {
   require request < @options.size and @is_stuck[request] and request != giver
-  claim @options == old @options
+  claim @options == old @options and @holders.size == old @holders.size
   claim every other in 0..@options.size {
     count_held(@holders, other)
       == count_held(old @holders, other)
@@ -199,8 +231,8 @@ pub fn Matching.take_from(edit self, request: Size, giver: Size) -> Bool {
   false
 }
 
-// A block that's taken stays so until a release, so each scan goes on from where the last one
-// stopped.
+// A block that's taken stays so until searches are forgotten, so each scan goes on from where the
+// last one stopped.
 fn Matching.free_option(edit self, request: Size) -> Size? {
   claim @options == old @options and @holders == old @holders and @is_stuck == old @is_stuck
   claim if result is some(block) {
@@ -229,7 +261,7 @@ fn Matching.move_along(edit self, steps: [Step], last: Size) -> Size {
     @is_stuck[step.request] == (@holders[last] is not none) and @holders[last] != step.request
   }
 
-  claim @options == old @options
+  claim @options == old @options and @holders.size == old @holders.size
   claim every other in 0..@options.size {
     count_held(@holders, other)
       == count_held(old @holders, other)

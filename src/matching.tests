@@ -16,11 +16,11 @@ test "a preferred block is only given if it's free and an option" {
   expect matching.add(0, 2) == 2 and matching.add(0, 2) == 0 and matching.add(0, 3) == 1
 }
 
-test "a release makes room for a request that was refused" {
+test "taking a block back makes room for a request that was refused" {
   var matching = Matching.new([[0, 1], [0], [1]], 2)
   expect matching.add(0) == 0 and matching.add(2) == 1 and not matching.is_tight(0)
   expect matching.add(1) is none and matching.is_tight(0)
-  matching.release([1])
+  matching.take_back([0, 0, 1])
   expect matching.add(1) == 0 and matching.holders == [1, 0]
 }
 

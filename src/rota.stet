@@ -1,7 +1,7 @@
 // Lays out the blocks that each request won, and lists them for each assistant.
 import json { Json }
 import ./diary { Diary }
-import ./matching { Matching }
+import ./matching { Matching, count_held }
 import ./spans { Span }
 import ./week { Request }
 
@@ -26,22 +26,49 @@ pub spec fn are_apart(assignments: [Assignment]) -> Bool {
 // they tend to be earliest, and then those with the least choice. A block whose holder is numbered
 // after the requests is closed, and stays so.
 pub fn lay_out(won: Matching, requests: [Request], blocks: [Span]) -> Matching {
-  var counts = List.filled(requests.size, 0), taken = List<Size>()
+  require requests.size <= won.options.size
+  claim result.options == won.options and result.holders.size == won.holders.size
+  claim every request in 0..won.options.size {
+    count_held(result.holders, request) == count_held(won.holders, request)
+  }
+
+  var counts = List.filled(requests.size, 0)
   for block, holder in won.holders {
-    if holder is some(request) and request < requests.size {
-      counts[request] += 1
-      taken.push(block)
-    }
+    invariant every request, count in counts { count == count_held(won.holders[..block], request) }
+
+    if holder is some(request) and request < requests.size { counts[request] += 1 }
   }
 
   var order = List<Size>.filled_by(requests.size, at => at)
+  prove every request: Size {
+    order.count(each => each == request) == Int(request < requests.size)
+  }
+
   order.sort_by(at => (not requests[at].is_rush, won.options[at].size))
+  prove every request: Size {
+    order.count(each => each == request) == Int(request < requests.size)
+  }
 
   var laid = copy won
-  laid.release(taken)
-  for request in order {
+  laid.take_back(counts)
+  for done, request in order {
+    invariant laid.options == won.options and laid.holders.size == won.holders.size
+    invariant every other in 0..won.options.size {
+      is_laid = other >= requests.size or order[..done].count(each => each == other) > 0
+      count_held(laid.holders, other) == if is_laid { count_held(won.holders, other) } else { 0 }
+    }
+
+    prove order == order[..done] + [request] + order[done + 1..]
+    prove order[..done].count(each => each == request) == 0
+    spec before = laid.holders
     var next: Size? = none
-    for _ in 0..counts[request] {
+    for added in 0..counts[request] {
+      invariant laid.options == won.options and laid.holders.size == won.holders.size
+      invariant every other in 0..won.options.size {
+        count_held(laid.holders, other)
+          == count_held(before, other) + if other == request { added } else { 0 }
+      }
+
       block = laid.add(request, next) else panic("these blocks have fitted together before")
       is_followed = blocks.get(block + 1) is some(after) and after.start == blocks[block].end
       next = if is_followed { block + 1 } else { none }

@@ -15,6 +15,8 @@ pub fn Span.length(self) -> Duration { @end - @start }
 
 pub fn Span.covers(self, other: Span) -> Bool { @start <= other.start and other.end <= @end }
 
+pub fn Span.overlaps(self, other: Span) -> Bool { @start < other.end and other.start < @end }
+
 // Returns the time that's in both spans, if there is any.
 pub fn Span.shared_with(self, other: Span) -> Span? {
   between(max(@start, other.start), min(@end, other.end))
@@ -80,11 +82,29 @@ pub fn cut_into_blocks(spans: [Span], length: Duration) -> List<Span> {
   for at, stretch in stretches {
     invariant every block in blocks { at > 0 and block.end <= stretches[at - 1].end }
 
-    var start = stretch.start
-    while stretch.end - start >= length {
-      blocks.push(Span { start, end: start + length })
-      start += length
-    }
+    blocks.append(stretch.blocks(length))
+  }
+
+  blocks
+}
+
+// How many whole blocks fit between the two moments.
+pub spec fn blocks_between(start: Moment, end: Moment, length: Duration) -> Int {
+  if length > 0s { (end.micros() - start.micros()) / length.micros() } else { 0 }
+}
+
+// Cuts as many blocks as fit, from the span's start.
+pub fn Span.blocks(self, length: Duration) -> List<Span> {
+  require length > 0s
+  claim are_apart(result) and result.size == blocks_between(@start, @end, length)
+  claim every block in result { block.length() == length and @covers(block) }
+
+  var blocks = List<Span>(), start = @start
+  while @end - start >= length {
+    invariant start <= @end and start.micros() == @start.micros() + blocks.size * length.micros()
+
+    blocks.push(Span { start, end: start + length })
+    start += length
   }
 
   blocks

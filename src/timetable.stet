@@ -1,5 +1,5 @@
 // The week's blocks of working time, and which of them each request can use.
-import ./diary { Diary }
+import ./diary { Diary, times_used }
 import ./spans { Span }
 import ./week { Week }
 
@@ -18,23 +18,40 @@ pub data Opening {
 }
 
 // Blocks are numbered from 0 through all of the diaries, in order.
-pub data Timetable {
-  block_length: Duration,
-  diaries: List<Diary>,
-  blocks: List<Span>,
-  openings: List<Opening>,
+pub type Timetable {
+  pub readonly block_length: Duration,
+  pub readonly diaries: List<Frozen<Diary>>,
+  pub readonly blocks: List<Span>,
+  pub readonly openings: List<Opening>,
+}
+  claim @block_length > 0s and are_numbered(@diaries, @blocks, @block_length)
+
+// The diaries have each of the usual blocks once, and nothing else.
+spec fn are_numbered(diaries: [Frozen<Diary>], usual: [Span], length: Duration) -> Bool {
+  (every number: Size {
+    times_used(diaries, :usual(number)) == Int(number < usual.size)
+  })
+    and every diary in diaries {
+      every block in diary.blocks {
+        block.use is :usual(number)
+          and usual.get(number) == block.span
+          and block.span.length() == length
+      }
+    }
+}
+
+pub spec fn Timetable.has_stretch(self, request: Size, assistant: Size, span: Span) -> Bool {
+  request < @openings.size
+    and assistant < @diaries.size
+    and any stretch in @openings[request].stretches {
+      stretch.assistant == assistant and stretch.span.covers(span)
+    }
 }
 
 pub fn Timetable.new(week: Week) -> Timetable {
   whole_week = week.span()
   at_work = week.assistants.map(assistant => spans.merge(assistant.at_work(whole_week)))
-  var diaries = List<Diary>(), blocks = List<Span>()
-  for shifts in at_work {
-    usual = Diary(shifts, week.block_length(), blocks.size)
-    blocks.append(usual.blocks.map(block => block.span))
-    diaries.push(usual)
-  }
-
+  (diaries, blocks) = usual_blocks(at_work, week.block_length())
   trained = trained_diaries(week, diaries)
   var accounts = Map<Text, Account>()
   for client in week.clients {
@@ -58,11 +75,28 @@ pub fn Timetable.new(week: Week) -> Timetable {
   Timetable { block_length: week.block_length(), diaries, blocks, openings }
 }
 
+// Returns a diary for each assistant's working time, and all of their blocks by number.
+fn usual_blocks(at_work: [List<Span>], length: Duration) -> (List<Frozen<Diary>>, List<Span>) {
+  require length > 0s
+  claim result.0.size == at_work.size and are_numbered(result.0, result.1, length)
+
+  var diaries = List<Frozen<Diary>>(), blocks = List<Span>()
+  for shifts in at_work {
+    invariant are_numbered(diaries, blocks, length)
+
+    usual = Diary(shifts, length, blocks.size)
+    blocks.append(usual.blocks.map(block => block.span))
+    diaries.push(Frozen.of(usual))
+  }
+
+  (diaries, blocks)
+}
+
 // The number of one diary, and those of its blocks.
 type Numbers { assistant: Size, first: Size, end: Size }
 
 // Returns, for each client that has any, the diaries of the assistants who are trained on it.
-fn trained_diaries(week: Week, diaries: [Diary]) -> Map<Text, List<Numbers>> {
+fn trained_diaries(week: Week, diaries: [Frozen<Diary>]) -> Map<Text, List<Numbers>> {
   var trained = Map<Text, List<Numbers>>(), first = 0
   for at, assistant in week.assistants {
     end = first + diaries[at].blocks.size
