@@ -1,7 +1,8 @@
 // Searches for room for one more block, among the usual ones or between them. Bookings keeps the
 // record of what it finds.
 import ./bookings { Bookings }
-import ./diary { Use }
+import ./diary { Block, Use, counts_in_slice }
+import ./matching { Matching }
 import ./spans { Span }
 import ./timetable { Stretch, Timetable }
 
@@ -36,9 +37,25 @@ pub fn Board.new(take table: Timetable) -> Board {
 
 fn Board.block_length(self) -> Duration { @booked.table.block_length }
 
+// After a success the request has more blocks, and nobody has fewer. After a failure, whatever was
+// tried and undone, everybody has just as many as before.
+pub spec fn has_gained(after: Bookings, before: Bookings, request: Size, is_success: Bool) -> Bool {
+  after.table == before.table
+    and after.held.size == before.held.size
+    and every other, count in after.held {
+      if is_success {
+        count >= before.held[other] + Int(other == request)
+      } else {
+        count == before.held[other]
+      }
+    }
+}
+
 // Gives one more block to a request that `add_usual` has refused, and takes none from anybody else.
 // Its own blocks may shift, and so may one block of another request if nothing else makes room.
 pub fn Board.add_between(edit self, request: Size) -> Bool {
+  claim has_gained(@booked, old @booked, request, result)
+
   @add_run(request, :plain) or @add_run(request, :displacing)
 }
 
@@ -47,17 +64,68 @@ type Run {
   request: Size,
   assistant: Size,
   span: Span,
+  from: Size,  // The positions in the diary of the blocks that it overlaps.
+  to: Size,
   displaced: Size?,  // The position in the diary of a block whose work has to find other time.
+}
+
+// The run is in time that suits its request, and replaces no other's cut block but the displaced
+// one.
+spec fn Run.is_fair(self, booked: Bookings) -> Bool {
+  if @assistant >= booked.diaries.size { return false }
+  blocks = booked.diaries[@assistant].blocks
+  booked.table.has_stretch(@request, @assistant, @span)
+    and @from <= @to <= blocks.size
+    and (every at, block in blocks { (@from <= at < @to) == block.span.overlaps(@span) })
+    and spares_others(blocks, @from, @to, @request, @displaced)
+    and at_stake(blocks, @from, @to, @displaced, booked.matching)
+      < spans.blocks_between(@span.start, @span.end, booked.table.block_length)
+}
+
+spec fn spares_others(
+  blocks: [Block],
+  from: Int,
+  to: Int,
+  request: Size,
+  displaced: Size?,
+) -> Bool {
+  0 <= from <= to <= blocks.size
+    and (if displaced is some(at) { from <= at < to })
+    and every at in from..to {
+      if blocks[at].use is :cut(holder) {
+        (holder != request) == (displaced is some(moved) and moved == at)
+      }
+    }
+}
+
+// The most blocks at these positions that a run's own request could have to give up.
+spec fn at_stake(blocks: [Block], from: Int, to: Int, displaced: Size?, matching: Matching) -> Int {
+  decreases max(to, 0)
+
+  if not (0 <= from < to <= blocks.size) { return 0 }
+  is_fixed = match blocks[to - 1].use {
+    :usual(number) => number < matching.holders.size and matching.is_tight(number)
+    :cut(_) => true
+  }
+
+  at_stake(blocks, from, to - 1, displaced, matching)
+    + Int(is_fixed and not (displaced is some(moved) and moved == to - 1))
 }
 
 // A `rebooking` search is for displaced work, and is part of a trial that may yet be undone.
 type Search = plain | displacing | rebooking
 
 fn Board.add_run(edit self, request: Size, search: Search) -> Bool {
+  claim has_gained(@booked, old @booked, request, result)
+
   table = copy @booked.table
   for stretch in table.openings[request].stretches {
+    invariant has_gained(@booked, old @booked, request, false)
+
     if not @has_give(stretch, search) { continue }
     for start in @starts_in(stretch) {
+      invariant has_gained(@booked, old @booked, request, false)
+
       run = @run_from(request, stretch, start, search) else continue
       if @is_worth_trying(run) and @try_run(run, search) { return true }
     }
@@ -86,6 +154,8 @@ fn Board.has_give(self, stretch: Stretch, search: Search) -> Bool {
 // A block that fits anywhere in the stretch also fits at one of these, since it can slide either
 // way to one without overlapping anything new. Sliding away is what leaves room for displaced work.
 fn Board.starts_in(self, stretch: Stretch) -> List<Moment> {
+  claim every start in result { stretch.span.start <= start }
+
   diary = @booked.diaries[stretch.assistant]
   (from, to) = diary.overlapping(stretch.span)
   last = stretch.span.end - @block_length()
@@ -102,17 +172,43 @@ fn Board.starts_in(self, stretch: Stretch) -> List<Moment> {
 
 // Returns the shortest run from this start, unless something is known to be in its way.
 fn Board.run_from(self, request: Size, stretch: Stretch, start: Moment, search: Search) -> Run? {
+  claim if result is some(run) {
+    run.request == request
+      and if stretch.span.start <= start
+          and @booked.table.has_stretch(request, stretch.assistant, stretch.span) {
+            run.is_fair(@booked)
+          }
+  }
+
   assistant = stretch.assistant
   blocks = @booked.diaries[assistant].blocks
   first = @booked.diaries[assistant].first_after(start)
   var at = first, end = start, gained = 0, given_up = 0, displaced: Size? = none
   while gained <= given_up {
+    invariant spares_others(blocks, first, at, request, displaced)
+    invariant at_stake(blocks, first, at, displaced, @booked.matching) <= given_up
+    invariant every passed in first..at { blocks[passed].span.start < end }
+    invariant gained >= 0
+      and given_up >= 0
+      and end.micros() == start.micros() + gained * @booked.table.block_length.micros()
+    invariant gained == 0
+      or end <= stretch.span.end and (at == blocks.size or blocks[at].span.start >= end)
+
+    if stretch.span.end - end < @block_length() { return none }
     gained += 1
     end += @block_length()
-    if end > stretch.span.end { return none }
     while at < blocks.size and blocks[at].span.start < end {
+      invariant spares_others(blocks, first, at, request, displaced)
+      invariant at_stake(blocks, first, at, displaced, @booked.matching) <= given_up
+      invariant every passed in first..at { blocks[passed].span.start < end }
+
       if @obstacle(blocks[at].use, search) is some(holder) {
         if search is :displacing and displaced is none and holder != request {
+          prove every to in first..at + 1 {
+            at_stake(blocks, first, to, at, @booked.matching)
+              == at_stake(blocks, first, to, none, @booked.matching)
+          }
+
           displaced = at
         } else {
           // Other work in a usual block may be able to move into one that the request gives up.
@@ -134,7 +230,7 @@ fn Board.run_from(self, request: Size, stretch: Stretch, start: Moment, search: 
     }
   }
 
-  Run { request, assistant, span: Span { start, end }, displaced }
+  Run { request, assistant, span: Span { start, end }, from: first, to: at, displaced }
 }
 
 // Returns the request in the block, if the search doesn't expect it to move to another usual block.
@@ -154,6 +250,8 @@ fn Board.are_rivals(self, one: Use, other: Use) -> Bool {
 
 // A trial is slow, so work is displaced only if it seems to have room elsewhere, or beside the run.
 fn Board.is_worth_trying(edit self, run: Run) -> Bool {
+  claim @booked == old @booked
+
   at = run.displaced else return true
   diary = @booked.diaries[run.assistant]
   mover = @obstacle(diary.blocks[at].use, :displacing) else panic("an obstacle was displaced")
@@ -178,10 +276,31 @@ fn Board.is_worth_trying(edit self, run: Run) -> Bool {
 // Books the run, and other time for any work that it displaces. If it can't, every block stays as
 // it was.
 fn Board.try_run(edit self, run: Run, search: Search) -> Bool {
+  proved require run.is_fair(@booked)
+  claim has_gained(@booked, old @booked, run.request, result)
+
   before = copy @booked
   diary = before.diaries[run.assistant]
-  (from, to) = diary.overlapping(run.span)
-  for at in from..to {
+  for at in run.from..run.to {
+    invariant @booked.only_closes(before) and @booked.held.size == before.held.size
+    invariant every done in run.from..at {
+      if diary.blocks[done].use is :usual(block) and run.displaced != done {
+        @booked.is_closed(block)
+      }
+    }
+
+    invariant every request, count in @booked.held {
+      is_displaced =
+        run.displaced is some(moved) and moved < at and diary.blocks[moved].use == :cut(request)
+      count - diary.blocks[run.from..at].count(done => done.use == :cut(request))
+        >= before.held[request]
+          - if request == run.request {
+            at_stake(diary.blocks, run.from, at, run.displaced, before.matching)
+          } else {
+            Int(is_displaced)
+          }
+    }
+
     :usual(block) = diary.blocks[at].use else continue
     if run.displaced == at or @booked.close(block) { continue }
     if before.matching.is_tight(block) and @booked.close_at_cost(block, run.request) { continue }
@@ -191,6 +310,13 @@ fn Board.try_run(edit self, run: Run, search: Search) -> Bool {
   }
 
   mover = if run.displaced is some(at) { @displace(diary.blocks[at].use) } else { none }
+  prove every request in 0..@booked.held.size {
+    @booked.count_in(run.assistant, run.span, request)
+      == diary.blocks[run.from..run.to].count(done => done.use == :cut(request))
+  } by {
+    only_cuts_are_lost(@booked, run, request)
+  }
+
   @booked.cut(run.request, run.assistant, run.span)
   if mover is some(request) and not @rebook(request) {
     _ = @undo(before)
@@ -201,8 +327,42 @@ fn Board.try_run(edit self, run: Run, search: Search) -> Bool {
   true
 }
 
+proof fn only_cuts_are_lost(booked: Bookings, run: Run, request: Size) {
+  require run.assistant < booked.diaries.size, request < booked.held.size
+
+  spec blocks = booked.diaries[run.assistant].blocks
+
+  require run.from <= run.to <= blocks.size
+  require every at, block in blocks { (run.from <= at < run.to) == block.span.overlaps(run.span) }
+  require every at in run.from..run.to {
+    if blocks[at].use is :usual(block) { booked.is_closed(block) }
+  }
+
+  claim booked.count_in(run.assistant, run.span, request)
+    == blocks[run.from..run.to].count(done => done.use == :cut(request))
+
+  counts_in_slice(
+    booked.diaries[run.assistant],
+    run.span,
+    run.from,
+    run.to,
+    request,
+    booked.matching.holders,
+  )
+}
+
 // Clears a block, and returns the request that's left short by that, if any is.
 fn Board.displace(edit self, use: Use) -> Size? {
+  claim @booked.only_closes(old @booked) and @booked.held.size == old @booked.held.size
+  claim match use {
+    :usual(block) => @booked.is_closed(block)
+    :cut(request) => result == request
+  }
+
+  claim every request, count in @booked.held {
+    count == (old @booked).held[request] - Int(use is :usual(_) and result == request)
+  }
+
   :usual(block) = use else return @obstacle(use, :displacing)
   if @booked.close(block) { return none }
   holder = @booked.matching.holders[block] else panic("a free block can be closed")
@@ -212,6 +372,8 @@ fn Board.displace(edit self, use: Use) -> Size? {
 
 // Finds other time for a request that has just lost a block.
 fn Board.rebook(edit self, request: Size) -> Bool {
+  claim has_gained(@booked, old @booked, request, result)
+
   if @booked.add_usual(request) or @add_run(request, :rebooking) { return true }
   @is_boxed_in[request] = true
   false
@@ -219,6 +381,8 @@ fn Board.rebook(edit self, request: Size) -> Bool {
 
 // Puts the bookings back as they were before a trial, and returns the trial's.
 fn Board.undo(edit self, take before: Bookings) -> Bookings {
+  claim @booked == old before
+
   for block, holder in @booked.matching.holders {
     is_work = holder is some(request) and request < @booked.held.size
     if is_work and @booked.matching.is_tight(block) { @is_scarce[block] = true }
@@ -229,6 +393,8 @@ fn Board.undo(edit self, take before: Bookings) -> Bookings {
 
 // Records why a block couldn't be closed in a trial, so that it isn't searched for again.
 fn Board.learn_from(edit self, trial: Bookings, block: Size) {
+  claim @booked.table == old @booked.table and @booked.held == old @booked.held
+
   var alone = copy @booked
   if not alone.close(block) {
     @booked = alone

@@ -41,6 +41,28 @@ pub spec fn Diary.count_in(self, span: Span, request: Size, usual_holders: [Size
   @blocks.count(block => block.span.overlaps(span) and block.is_held_by(request, usual_holders))
 }
 
+pub proof fn counts_in_slice(
+  diary: Diary,
+  span: Span,
+  from: Size,
+  to: Size,
+  request: Size,
+  holders: [Size?],
+) {
+  require from <= to <= diary.blocks.size
+  require every at, block in diary.blocks { (from <= at < to) == block.span.overlaps(span) }
+  claim diary.count_in(span, request, holders)
+    == diary.blocks[from..to].count(block => block.is_held_by(request, holders))
+
+  prove diary.blocks == diary.blocks[..from] + diary.blocks[from..to] + diary.blocks[to..]
+  prove diary.blocks[..from].count(
+    block => block.span.overlaps(span) and block.is_held_by(request, holders)
+  ) == 0
+  prove diary.blocks[to..].count(
+    block => block.span.overlaps(span) and block.is_held_by(request, holders)
+  ) == 0
+}
+
 // Cuts the working time into the usual blocks, which are numbered from `first`.
 pub fn Diary.new(at_work: [Span], block_length: Duration, first: Size) -> Diary {
   require block_length > 0s

@@ -28,10 +28,17 @@ type Claimant { charges: read Charges, booked: read Bookings, request: Size, tie
 // A block that has room anywhere also has it at the start of its stretch or at the end of another
 // block, since it can slide back to there without overlapping anything new.
 fn Claimant.find_room(self) -> Stretch? {
+  claim if result is some(room) {
+    @booked.table.has_stretch(@request, room.assistant, room.span)
+  }
+
   for stretch in @booked.table.openings[@request].stretches {
     diary = @booked.diaries[stretch.assistant]
     var start = stretch.span.start, at = diary.first_after(start)
     while start < stretch.span.end {
+      invariant stretch.span.start <= start
+        and every later in at..diary.blocks.size { start < diary.blocks[later].span.end }
+
       is_taken = diary.blocks.get(at) is some(block)
         and block.span.start <= start
         and @booked.request_in(block) is some(holder)
@@ -51,6 +58,8 @@ fn Claimant.find_room(self) -> Stretch? {
 
 // Returns the shortest run of blocks from this start that has more than the request's own there.
 fn Claimant.run_from(self, stretch: Stretch, start: Moment) -> Span? {
+  claim if result is some(span) { span.start == start and span.end <= stretch.span.end }
+
   diary = @booked.diaries[stretch.assistant]
   var end = start, gained = 0
   while stretch.span.end - end >= @booked.table.block_length {
