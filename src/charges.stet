@@ -1,18 +1,118 @@
 // The minutes that each request has been served so far, and what that leaves each client.
 import ./ledger { Term }
 import ./tiers { Allowance, Served, Tier }
-import ./week { Week }
+import ./week { Request, Week }
 
 pub type Charges {
   pub readonly week: read Week,
+  pub readonly term: Term,
   pub readonly served: List<Served>,              // For each request.
   pub readonly allowances: Map<Text, Allowance>,  // By the client's name.
 }
+  claim @served.size == @week.requests.size
+  claim every at, minutes in @served {
+    minutes.has_no_negatives()
+      and at < @week.requests.size
+      and minutes.minutes_down_to(:extra) <= @week.requests[at].minutes
+  }
+  claim every client in @week.clients {
+    @allowances.get(client.name) is some(allowance) and allowance.is_for(client, @term)
+  }
+  // What a client has used is just what their requests were served.
+  claim every name: Text {
+    if @allowances.get(name) is some(allowance) {
+      every tier: Tier {
+        allowance.used.minutes_down_to(tier) == total_for(name, tier, @week.requests, @served)
+      }
+    }
+  }
+
+// The minutes of this tier and the higher ones that the client's requests were served.
+pub spec fn total_for(client: Str, tier: Tier, requests: [Request], served: [Served]) -> Int {
+  last = served.last() else return 0
+  is_theirs = requests.get(served.size - 1) is some(request) and request.client == client
+  total_for(client, tier, requests, served[..served.size - 1])
+    + if is_theirs { last.minutes_down_to(tier) } else { 0 }
+}
+
+proof fn total_of_nothing(client: Str, tier: Tier, requests: [Request], served: [Served]) {
+  require every minutes in served { minutes.minutes_down_to(tier) == 0 }
+  claim total_for(client, tier, requests, served) == 0
+}
+
+proof fn total_after_change(
+  client: Str,
+  tier: Tier,
+  requests: [Request],
+  before: [Served],
+  after: [Served],
+  at: Size,
+) {
+  require at < before.size and before.size == after.size and at < requests.size
+  require every other, minutes in after { other == at or minutes == before[other] }
+  claim total_for(client, tier, requests, after)
+    == total_for(client, tier, requests, before)
+      + if requests[at].client == client {
+        after[at].minutes_down_to(tier) - before[at].minutes_down_to(tier)
+      } else {
+        0
+      }
+
+  last = before.size - 1
+  if at < last {
+    total_after_change(client, tier, requests, before[..last], after[..last], at)
+  } else {
+    prove before[..last] == after[..last]
+  }
+}
+
+proof fn same_totals(
+  client: Str,
+  requests: [Request],
+  one: [Served],
+  tier: Tier,
+  other: [Served],
+  other_tier: Tier,
+) {
+  require one.size == other.size
+  require every at, minutes in one {
+    minutes.minutes_down_to(tier) == other[at].minutes_down_to(other_tier)
+  }
+
+  claim total_for(client, tier, requests, one) == total_for(client, other_tier, requests, other)
+
+  if one.size > 0 {
+    same_totals(client, requests, one[..one.size - 1], tier, other[..one.size - 1], other_tier)
+  }
+}
 
 pub fn Charges.new(week: Week, term: Term) -> Charges {
+  proved require week.has_distinct_names()
+  claim result.week == week and result.term == term
+  claim every minutes in result.served { minutes == Served {} }
+
   var allowances = Map<Text, Allowance>()
-  for client in week.clients { allowances[client.name] = Allowance(client, term) }
-  Charges { week, served: List.filled(week.requests.size, Served {}), allowances }
+  for at, client in week.clients {
+    invariant every done in 0..at {
+      allowances.get(week.clients[done].name) is some(allowance)
+        and allowance.is_for(week.clients[done], term)
+    }
+
+    invariant every name: Text {
+      if allowances.get(name) is some(allowance) { allowance.used == Served {} }
+    }
+
+    allowances[client.name] = Allowance(client, term)
+  }
+
+  served = List.filled(week.requests.size, Served {})
+  prove every name: Text {
+    every tier: Tier { total_for(name, tier, week.requests, served) == 0 }
+  } by {
+    total_of_nothing(name, tier, week.requests, served)
+  }
+
+  Charges { week, term, served, allowances }
 }
 
 pub fn Charges.allowance_for(self, request: Size) -> read Allowance {
@@ -36,14 +136,44 @@ pub fn Charges.blocks_paid_for(self) -> List<Size> {
 // Serves up to `limit` more minutes of the request, as far as its client can pay.
 pub fn Charges.serve(edit self, request: Size, limit: Int) -> Served {
   require limit >= 0
+  claim @week == old @week and @term == old @term
+  claim every other, minutes in @served { other == request or minutes == (old @served)[other] }
+  claim request < @served.size and every tier: Tier {
+    @served[request].minutes_down_to(tier) <= (old @served)[request].minutes_down_to(tier) + limit
+  }
 
   wanted = min(limit, @unserved(request))
   drawn = @allowances[@week.requests[request].client].draw(wanted)
   @served[request] = @served[request].plus(drawn)
+  prove every name: Text {
+    every tier: Tier {
+      total_for(name, tier, @week.requests, @served)
+        == total_for(name, tier, @week.requests, old @served)
+          + if @week.requests[request].client == name { drawn.minutes_down_to(tier) } else { 0 }
+    }
+  } by {
+    total_after_change(name, tier, @week.requests, old @served, @served, request)
+  }
+
   drawn
 }
 
 pub fn Charges.refund_below(edit self, tier: Tier) {
+  claim @week == old @week and @term == old @term
+  claim every at, minutes in @served { minutes == (old @served)[at].down_to(tier) }
+
   for edit minutes in @served { minutes = minutes.down_to(tier) }
   for _, edit allowance in @allowances { allowance.refund_below(tier) }
+  prove every name: Text {
+    every asked: Tier {
+      total_for(name, asked, @week.requests, @served)
+        == total_for(name, higher_of(tier, asked), @week.requests, old @served)
+    }
+  } by {
+    same_totals(name, @week.requests, @served, asked, old @served, higher_of(tier, asked))
+  }
+}
+
+spec fn higher_of(one: Tier, other: Tier) -> Tier {
+  if Int(one) < Int(other) { one } else { other }
 }

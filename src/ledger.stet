@@ -37,11 +37,11 @@ pub spec fn total_good_on(lots: [Lot], day: Date) -> Int {
 }
 
 // The minutes that are good in this week, but not after `day`.
-spec fn total_ending(lots: [Lot], term: Term, day: Date) -> Int {
+pub spec fn total_ending(lots: [Lot], term: Term, day: Date) -> Int {
   lots.sum(lot => if term.first_day <= lot.expires <= day { lot.minutes } else { 0 })
 }
 
-spec fn Statement.left_to_end(self, term: Term, day: Date) -> Int {
+pub spec fn Statement.left_to_end(self, term: Term, day: Date) -> Int {
   total_ending(@expired, term, day) + total_ending(@balance, term, day)
 }
 

@@ -2,13 +2,14 @@
 import json { Json }
 import ./board { Board }
 import ./bookings { Bookings }
-import ./charges { Charges }
+import ./charges { Charges, total_for }
 import ./ledger { Statement, Term }
+import ./promises
 import ./rota { Rota }
 import ./sharing
-import ./tiers { Allowance, Served }
+import ./tiers { Allowance, Served, Tier }
 import ./timetable { Opening, Timetable }
-import ./week { Week }
+import ./week { Client, Request, Week }
 
 // The lists are in the order of the week's assistants, requests and clients.
 pub data Plan { rotas: List<Rota>, outcomes: List<Outcome>, accounts: List<Account> }
@@ -43,14 +44,22 @@ pub fn plan(week: Week) -> Plan uses nothing {
     }
   }
 
+  claim if succeeds { promises.lists_everybody(week, result) }
+  claim if succeeds {
+    week.term() returns term and every at, client in week.clients {
+      promises.loses_nothing(client, result.accounts[at], result.outcomes, term)
+        and promises.is_charged_fairly(client, result.accounts[at], result.outcomes, term)
+    }
+  }
+
   week.check_names()
   term = week.term()
   var board = Board(Timetable(week))
   charges = sharing.share(week, edit board)
   booked = board.booked
   table = booked.table
-  outcomes = List.filled_by(week.requests.size, at => outcome_of(charges, at, table.openings[at]))
-  accounts = accounts_of(charges, outcomes, term)
+  outcomes = outcomes_of(charges, table.openings)
+  accounts = accounts_of(charges, outcomes)
   Plan { rotas: rotas_of(week, booked), outcomes, accounts }
 }
 
@@ -64,6 +73,19 @@ fn rotas_of(week: Week, booked: Bookings) -> List<Rota> {
   }
 
   rotas
+}
+
+spec fn are_outcomes_of(outcomes: [Outcome], charges: Charges) -> Bool {
+  outcomes.size == charges.served.size and every at, outcome in outcomes {
+    outcome.served == charges.served[at]
+      and promises.reports_on(outcome, charges.week.requests[at], charges.week.cutoff)
+  }
+}
+
+fn outcomes_of(charges: Charges, openings: [Opening]) -> List<Outcome> {
+  claim are_outcomes_of(result, charges)
+
+  List.filled_by(charges.served.size, at => outcome_of(charges, at, openings[at]))
 }
 
 fn outcome_of(charges: Charges, at: Size, opening: Opening) -> Outcome {
@@ -94,13 +116,67 @@ fn Outcome.owed(self) -> Int {
   if @is_in_time and @reason != :no_business_hours { @unserved } else { 0 }
 }
 
-fn accounts_of(charges: Charges, outcomes: [Outcome], term: Term) -> List<Account> {
-  var owed = Map<Text, Int>()
-  for outcome in outcomes { owed.get_or_insert(outcome.client, 0) += outcome.owed() }
+fn accounts_of(charges: Charges, outcomes: [Outcome]) -> List<Account> {
+  proved require are_outcomes_of(outcomes, charges)
+  claim result.size == charges.week.clients.size
+  claim every at, account in result {
+    is_settled(charges.week.clients[at], account, outcomes, charges.term)
+  }
 
-  charges.week.clients.map(client => {
+  var owed = Map<Text, Int>()
+  for at, outcome in outcomes {
+    invariant every name: Text {
+      (owed.get(name) else 0) == promises.denied_to(name, outcomes[..at])
+    }
+
+    owed.get_or_insert(outcome.client, 0) += outcome.owed()
+  }
+
+  var accounts = List<Account>()
+  for client in charges.week.clients {
+    invariant every at, account in accounts {
+      is_settled(charges.week.clients[at], account, outcomes, charges.term)
+    }
+
     used = charges.allowances[client.name].used
-    statement = ledger.settle(client.balance, used.prepaid(), owed.get(client.name) else 0, term)
-    Account { client: client.name, extra_minutes: used.extra, statement }
-  })
+    prove every tier: Tier {
+      used.minutes_down_to(tier) == promises.served_to(client.name, tier, outcomes)
+    } by {
+      outcomes_add_up(client.name, tier, charges.week.requests, charges.served, outcomes)
+    }
+
+    statement =
+      ledger.settle(client.balance, used.prepaid(), owed.get(client.name) else 0, charges.term)
+    account = Account { client: client.name, extra_minutes: used.extra, statement }
+    prove promises.loses_nothing(client, account, outcomes, charges.term)
+    prove promises.is_charged_fairly(client, account, outcomes, charges.term)
+    accounts.push(account)
+  }
+
+  accounts
+}
+
+spec fn is_settled(client: Client, account: Account, outcomes: [Outcome], term: Term) -> Bool {
+  account.client == client.name
+    and promises.loses_nothing(client, account, outcomes, term)
+    and promises.is_charged_fairly(client, account, outcomes, term)
+}
+
+proof fn outcomes_add_up(
+  client: Str,
+  tier: Tier,
+  requests: [Request],
+  served: [Served],
+  outcomes: [Outcome],
+) {
+  require outcomes.size == served.size and served.size <= requests.size
+  require every at, outcome in outcomes {
+    outcome.served == served[at] and outcome.client == requests[at].client
+  }
+
+  claim promises.served_to(client, tier, outcomes) == total_for(client, tier, requests, served)
+
+  if served.size > 0 {
+    outcomes_add_up(client, tier, requests, served[..served.size - 1], outcomes[..served.size - 1])
+  }
 }

@@ -9,6 +9,11 @@ import ./week { Request, Week }
 
 // Returns the minutes that each request is served. `board` ends up with the blocks for them.
 pub fn share(week: Week, edit board: Board) -> Charges {
+  proved require week.has_distinct_names()
+  claim if succeeds {
+    result.week == week and week.term() returns term and result.term == term
+  }
+
   order = most_urgent_first(week)
   var charges = Charges(week, week.term()), highest = Tier.guaranteed
 

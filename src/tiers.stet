@@ -23,6 +23,18 @@ pub fn Served.down_to(self, tier: Tier) -> Served {
   }
 }
 
+pub spec fn Served.minutes_down_to(self, tier: Tier) -> Int {
+  match tier {
+    :guaranteed => @guaranteed
+    :rollover => @guaranteed + @rollover
+    :extra => @guaranteed + @rollover + @extra
+  }
+}
+
+pub spec fn Served.has_no_negatives(self) -> Bool {
+  @guaranteed >= 0 and @rollover >= 0 and @extra >= 0
+}
+
 pub fn Served.plus(self, more: Served) -> Served {
   Served {
     guaranteed: @guaranteed + more.guaranteed,
@@ -39,15 +51,30 @@ pub type Allowance {
   pub readonly used: Served = Served {},
   rollover_lots: List<Lot>,  // Those that expire soonest are first.
 }
-  claim 0 <= @used.guaranteed <= @guaranteed and 0 <= @used.rollover <= @rollover
+  claim 0 <= @used.guaranteed <= @guaranteed
+    and 0 <= @used.rollover <= @rollover
+    and @used.extra >= 0
   claim @used.rollover == 0 or @used.guaranteed == @guaranteed
   // Nobody pays for extras without agreeing to, or while they have prepaid minutes.
   claim @used.extra == 0
     or (@buys_extras and @used.guaranteed == @guaranteed and @used.rollover == @rollover)
 
+pub spec fn guarantee_of(client: Client, term: Term) -> Int {
+  client.balance.sum(lot => if lot.kind is :guaranteed and lot.expires >= term.first_day {
+    lot.minutes
+  } else {
+    0
+  })
+}
+
+pub spec fn Allowance.is_for(self, client: Client, term: Term) -> Bool {
+  @buys_extras == client.buys_extras
+    and @guaranteed == guarantee_of(client, term)
+    and @guaranteed + @rollover == ledger.total_good_on(client.balance, term.first_day)
+}
+
 pub fn Allowance.new(client: Client, term: Term) -> Allowance {
-  claim result.buys_extras == client.buys_extras
-  claim result.guaranteed + result.rollover == ledger.total_good_on(client.balance, term.first_day)
+  claim result.is_for(client, term) and result.used == Served {}
 
   rollover_lots =
     client.balance.filter(lot => lot.kind is :rollover and lot.usable_minutes(term) > 0)
@@ -93,8 +120,9 @@ pub fn Allowance.next_expiry(self) -> Date? {
 // Uses as many of the wanted minutes as the client can pay for.
 pub fn Allowance.draw(edit self, wanted: Int) -> Served {
   require wanted >= 0
-  claim result.total() <= wanted
-  claim result.total() == wanted or @used.prepaid() == @guaranteed + @rollover and not @buys_extras
+  claim result.has_no_negatives() and result.minutes_down_to(:extra) <= wanted
+  claim result.minutes_down_to(:extra) == wanted
+    or @used.minutes_down_to(:rollover) == @guaranteed + @rollover and not @buys_extras
   claim identical(self, Allowance { ..old self, used: (old @used).plus(result) })
 
   guaranteed = min(wanted, @guaranteed - @used.guaranteed)

@@ -70,14 +70,22 @@ pub InvalidWeek is Shown {
   }
 }
 
+pub spec fn Week.has_distinct_names(self) -> Bool {
+  (every j in 0..@assistants.size {
+    every i in 0..j { @assistants[i].name != @assistants[j].name }
+  })
+    and (every j in 0..@clients.size {
+      every i in 0..j { @clients[i].name != @clients[j].name }
+    })
+    and every j in 0..@requests.size {
+      every i in 0..j { @requests[i].id != @requests[j].id }
+    }
+}
+
 // Fails unless each name stands for exactly one thing. An assistant who was listed twice would be
 // booked twice, and a misspelled account would leave its client with nobody.
 pub fn Week.check_names(self) {
-  claim if succeeds {
-    every j in 0..@assistants.size {
-      every i in 0..j { @assistants[i].name != @assistants[j].name }
-    }
-  }
+  claim if succeeds { @has_distinct_names() }
 
   if repeated(@assistants.map(assistant => assistant.name)) is some(name) {
     fail InvalidWeek.duplicate_assistant(name)
@@ -119,6 +127,12 @@ fn repeated(names: [Name]) -> Text? {
 
 // The years 0 and 9999 are refused, so that every zone has a date for the days around the week.
 pub fn Week.term(self) -> Term {
+  claim if succeeds {
+    result.first_day == @starts
+      and result.last_day.day_number() == @starts.day_number() + 6
+      and result.extended_until.day_number() == result.last_day.day_number() + @extension_days
+  }
+
   last_day = @starts.plus_days(6) else fail InvalidWeek.outside_calendar
   extended_until = last_day.plus_days(@extension_days) else fail InvalidWeek.outside_calendar
   if @starts.year == 0 or extended_until.year == 9999 { fail InvalidWeek.outside_calendar }

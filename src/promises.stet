@@ -1,0 +1,82 @@
+// The rules in NOTES.md, stated of a week and its plan. `plan` claims each of them. Nothing here is
+// built, and nothing here calls the code that shares, books or settles.
+import time { Date }
+import ./ledger { Term, total, total_ending, total_good_on }
+import ./planner { Account, Outcome, Plan }
+import ./tiers { Tier, guarantee_of }
+import ./week { Client, Request, Week }
+
+// Each request and client is listed in order, and a request's minutes add up to what it asked for.
+// The other promises read their amounts from these lists.
+pub spec fn lists_everybody(week: Week, plan: Plan) -> Bool {
+  plan.outcomes.size == week.requests.size
+    and plan.accounts.size == week.clients.size
+    and (every at, account in plan.accounts { account.client == week.clients[at].name })
+    and every at, outcome in plan.outcomes { reports_on(outcome, week.requests[at], week.cutoff) }
+}
+
+pub spec fn reports_on(outcome: Outcome, request: Request, cutoff: Moment) -> Bool {
+  outcome.request == request.id
+    and outcome.client == request.client
+    and outcome.is_in_time == (request.asked_at <= cutoff)
+    and outcome.served.has_no_negatives()
+    and outcome.unserved >= 0
+    and outcome.served.minutes_down_to(:extra) + outcome.unserved == request.minutes
+}
+
+// The minutes that the client was served in this tier and the higher ones.
+pub spec fn served_to(client: Str, tier: Tier, outcomes: [Outcome]) -> Int {
+  outcomes.sum(outcome => if outcome.client == client {
+    outcome.served.minutes_down_to(tier)
+  } else {
+    0
+  })
+}
+
+// The minutes that the client asked for in time, with room in their own hours, and didn't get.
+pub spec fn denied_to(client: Str, outcomes: [Outcome]) -> Int {
+  outcomes.sum(outcome => {
+    is_owed = outcome.is_in_time and outcome.reason != :no_business_hours
+    if outcome.client == client and is_owed { outcome.unserved } else { 0 }
+  })
+}
+
+// Rule 3. Whatever would have paid for the work that was denied lasts to the extension's date, and
+// until then no more minutes run out than if all of that work had been done.
+pub spec fn loses_nothing(
+  client: Client,
+  account: Account,
+  outcomes: [Outcome],
+  term: Term,
+) -> Bool {
+  statement = account.statement
+  left = total_good_on(client.balance, term.first_day) - total(statement.spent)
+  denied = denied_to(client.name, outcomes)
+  total(statement.extended) == min(denied, left)
+    and total_good_on(statement.balance, term.extended_until) >= min(denied, left)
+    and every day: Date {
+      if term.last_day <= day < term.extended_until {
+        statement.left_to_end(term, day)
+          == max(total_ending(client.balance, term, day) - total(statement.spent) - denied, 0)
+      }
+    }
+}
+
+// Rules 5 and 6. The client pays for just what they were served, for extras only by agreement and
+// with no prepaid minutes left, and the rest of their balance is kept until it expires.
+pub spec fn is_charged_fairly(
+  client: Client,
+  account: Account,
+  outcomes: [Outcome],
+  term: Term,
+) -> Bool {
+  statement = account.statement
+  served = served_to(client.name, :extra, outcomes)
+  total(statement.spent) == min(served, total_good_on(client.balance, term.first_day))
+    and total(statement.spent) == served_to(client.name, :rollover, outcomes)
+    and served_to(client.name, :guaranteed, outcomes) == min(served, guarantee_of(client, term))
+    and account.extra_minutes == served - total(statement.spent)
+    and (account.extra_minutes == 0 or client.buys_extras)
+    and statement.accounted_for() == total(client.balance)
+    and every lot in statement.expired { lot.expires <= term.last_day }
+}
