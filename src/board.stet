@@ -426,6 +426,11 @@ fn Board.is_disputed(self, assistant: Size, block: Span) -> Bool {
 }
 
 pub fn Board.keep_only(edit self, counts: [Size]) {
+  claim @booked.table == old @booked.table and counts.size == @booked.held.size
+  claim every request, count in @booked.held {
+    count == min((old @booked).held[request], counts[request])
+  }
+
   @booked.keep_only(counts)
 
   // There may be room now where searches found none.

@@ -160,6 +160,27 @@ pub spec fn Bookings.count_in(self, assistant: Size, span: Span, request: Size) 
   }
 }
 
+// Returns the request in each block that overlaps the span.
+pub fn Bookings.requests_in(self, assistant: Size, span: Span) -> List<Size> {
+  claim every request in result { request < @held.size }
+  claim every request in 0..@held.size {
+    result.count(each => each == request) == @count_in(assistant, span, request)
+  }
+
+  var requests = List<Size>()
+  blocks = @diaries[assistant].blocks_in(span)
+  for at, block in blocks {
+    invariant every request in 0..@held.size {
+      requests.count(each => each == request)
+        == blocks[..at].count(done => done.is_held_by(request, @matching.holders))
+    }
+
+    if @request_in(block) is some(request) { requests.push(request) }
+  }
+
+  requests
+}
+
 // Gives the request the blocks that fit in the span. Whoever had a block there loses it.
 pub fn Bookings.cut(edit self, request: Size, assistant: Size, span: Span) {
   proved require @table.has_stretch(request, assistant, span)

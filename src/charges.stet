@@ -129,7 +129,30 @@ pub fn Charges.waits_in(self, request: Size) -> Tier? {
   (try @allowance_for(request).next_tier(1)).0
 }
 
+// Each request has enough blocks for its minutes of this tier and the higher ones.
+pub spec fn Charges.fit_in(self, blocks: [Int], tier: Tier) -> Bool {
+  blocks.size == @served.size and every at, minutes in @served {
+    minutes.minutes_down_to(tier) <= blocks[at] * @week.block_minutes
+  }
+}
+
+pub spec fn Charges.blocks_for(self, request: Size) -> Int {
+  if request < @served.size {
+    @served[request].minutes_down_to(:extra).ceil_div(@week.block_minutes)
+  } else {
+    0
+  }
+}
+
+pub proof fn enough_blocks(charges: Charges, blocks: [Int]) {
+  require blocks.size == charges.served.size
+  require every at, count in blocks { count >= charges.blocks_for(at) }
+  claim charges.fit_in(blocks, :extra)
+}
+
 pub fn Charges.blocks_paid_for(self) -> List<Size> {
+  claim result.size == @served.size and every at, count in result { count == @blocks_for(at) }
+
   @served.map(minutes => Size(minutes.total().ceil_div(@week.block_minutes)))
 }
 

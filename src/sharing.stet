@@ -2,39 +2,70 @@
 // finished before the next begins. A block that was won may move, but only a higher tier can take
 // it away.
 import ./board { Board }
-import ./charges { Charges }
+import ./bookings { Bookings }
+import ./charges { Charges, enough_blocks }
 import ./reclaim { reclaim }
 import ./tiers { Tier }
 import ./week { Request, Week }
 
 // Returns the minutes that each request is served. `board` ends up with the blocks for them.
 pub fn share(week: Week, edit board: Board) -> Charges {
-  proved require week.has_distinct_names()
+  proved require week.has_distinct_names() and board.booked.held.size == week.requests.size
   claim if succeeds {
     result.week == week and week.term() returns term and result.term == term
   }
 
+  claim board.booked.table == old board.booked.table
+  claim if succeeds { agree(result, board.booked) }
+
   order = most_urgent_first(week)
-  var charges = Charges(week, week.term()), highest = Tier.guaranteed
+  term = week.term()
+  var charges = Charges(week, term), highest = Tier.guaranteed
 
   // Each pass after the first serves more in one tier, and keeps all that the higher ones have.
   loop {
+    invariant charges.week == week and charges.term == term
+    invariant board.booked.table == old board.booked.table
+      and charges.fit_in(board.booked.held, :extra)
+
     var shares = Shares { queues: client_queues(charges, order, highest), charges }
     for tier in Tier.all[Int(highest)..] { shares.serve_tier(tier, edit board) }
     charges = take shares.charges
-    board.keep_only(charges.blocks_paid_for())
+    drop_unpaid(charges, edit board)
     board.booked.lay_out(week.requests)
 
-    highest = reclaim_highest(edit charges, edit board, order) else return charges
+    highest = reclaim_highest(edit charges, edit board.booked, order) else return charges
     charges.refund_below(highest)
-    board.keep_only(charges.blocks_paid_for())
+    drop_unpaid(charges, edit board)
   }
 }
 
+// Each request has just the blocks that its minutes take.
+pub spec fn agree(charges: Charges, booked: Bookings) -> Bool {
+  charges.fit_in(booked.held, :extra)
+    and every request, count in booked.held { count == charges.blocks_for(request) }
+}
+
+fn drop_unpaid(charges: Charges, edit board: Board) {
+  proved require charges.fit_in(board.booked.held, :extra)
+  claim board.booked.table == old board.booked.table and agree(charges, board.booked)
+
+  board.keep_only(charges.blocks_paid_for())
+}
+
 // Returns the highest tier that had any time to reclaim.
-fn reclaim_highest(edit charges: Charges, edit board: Board, order: [Size]) -> Tier? {
+fn reclaim_highest(edit charges: Charges, edit booked: Bookings, order: [Size]) -> Tier? {
+  proved require charges.fit_in(booked.held, :extra)
+  claim charges.week == old charges.week and charges.term == old charges.term
+  claim booked.table == old booked.table
+  claim if result is some(tier) {
+    charges.fit_in(booked.held, tier)
+  } else {
+    identical(charges, old charges) and booked == old booked
+  }
+
   for tier in Tier.all {
-    if reclaim(edit charges, edit board.booked, tier, order) { return tier }
+    if reclaim(edit charges, edit booked, tier, order) { return tier }
   }
 
   none
@@ -43,7 +74,18 @@ fn reclaim_highest(edit charges: Charges, edit board: Board, order: [Size]) -> T
 // What each request has been served so far, and what each client still wants.
 type Shares { charges: Charges, queues: List<Queue> }
 
+// It's still the same week, and every minute that's served has a block.
+spec fn carries_on(charges: Charges, booked: Bookings, earlier: Charges, before: Bookings) -> Bool {
+  charges.week == earlier.week
+    and charges.term == earlier.term
+    and booked.table == before.table
+    and charges.fit_in(booked.held, :extra)
+}
+
 fn Shares.serve_tier(edit self, tier: Tier, edit board: Board) {
+  proved require @charges.fit_in(board.booked.held, :extra)
+  claim carries_on(@charges, board.booked, old @charges, old board.booked)
+
   // If no cut could help anybody, there's nothing to rehearse or to try again.
   if board.is_aligned {
     _ = @take_turns(tier, edit board, may_cut: false)
@@ -52,6 +94,8 @@ fn Shares.serve_tier(edit self, tier: Tier, edit board: Board) {
 
   // A cut can leave room for a request that was refused before it, so those try again.
   while @play_round(tier, edit board) {
+    invariant carries_on(@charges, board.booked, old @charges, old board.booked)
+
     for edit queue in @queues {
       while queue.refused.pop() is some(request) { queue.requests.push_front(request) }
     }
@@ -64,31 +108,45 @@ fn Shares.serve_tier(edit self, tier: Tier, edit board: Board) {
 
 // Serves as much of the tier as has room. Returns true if that cut a block between the usual ones.
 fn Shares.play_round(edit self, tier: Tier, edit board: Board) -> Bool {
+  proved require @charges.fit_in(board.booked.held, :extra)
+  claim carries_on(@charges, board.booked, old @charges, old board.booked)
+
   // A rehearsal books what the usual blocks give this tier, so that no cut can take that time. The
   // exception is a few guaranteed minutes topped up with extras, which mustn't keep out a call.
   var rehearsal = copy self
   topped_up = rehearsal.take_turns(tier, edit board, may_cut: false)
   var protected = rehearsal.charges.blocks_paid_for()
   for request in topped_up { protected[request] -= 1 }
-  board.keep_only(protected)
+
+  // Whatever the rehearsal did, the blocks that are already paid for stay.
+  paid = @charges.blocks_paid_for()
+  prove every at, count in paid { count <= board.booked.held[at] }
+  board.keep_only(List.filled_by(paid.size, at => max(protected[at], paid[at])))
+  prove every at, count in board.booked.held { count >= @charges.blocks_for(at) }
+  proof enough_blocks(@charges, board.booked.held)
 
   earlier_cuts = board.cut_count
   _ = @take_turns(tier, edit board, may_cut: true)
 
   // A client's call may have used the minutes that the rehearsal spent on their less urgent work.
-  board.keep_only(@charges.blocks_paid_for())
+  drop_unpaid(@charges, edit board)
   board.cut_count > earlier_cuts
 }
 
 // Takes all of the tier's turns, and returns the requests whose guarantee was topped up with
 // extras.
 fn Shares.take_turns(edit self, tier: Tier, edit board: Board, may_cut: Bool) -> List<Size> {
+  proved require @charges.fit_in(board.booked.held, :extra)
+  claim carries_on(@charges, board.booked, old @charges, old board.booked)
+
   var turns = Heap<Turn>(), topped_up = List<Size>()
   for at, queue in @queues {
     if queue.next_turn(@charges, at) is some(turn) { turns.push(turn, comes_first) }
   }
 
   while turns.pop(comes_first) is some(turn) and turn.tier == Int(tier) {
+    invariant carries_on(@charges, board.booked, old @charges, old board.booked)
+
     edit queue = @queues[turn.client]
     block_minutes = @charges.week.block_minutes
     so_far = @charges.served[turn.request].total()
