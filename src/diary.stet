@@ -66,6 +66,8 @@ pub proof fn counts_in_slice(
 // Cuts the working time into the usual blocks, which are numbered from `first`.
 pub fn Diary.new(at_work: [Span], block_length: Duration, first: Size) -> Diary {
   require block_length > 0s
+  proved require spans.are_apart(at_work)
+  claim every block in result.blocks { spans.any_covers(at_work, block.span) }
   claim every at, block in result.blocks {
     block.use is :usual(number) and number == first + at and block.span.length() == block_length
   }

@@ -15,6 +15,8 @@ pub Hours is Json
 // Returns the times within the window at which the zone's clocks are within any of the hours. They
 // are in order, and hours that overlap or touch are joined.
 pub fn occurrences(weekly: [Hours], clocks: Zone, window: Span) -> List<Span> {
+  claim spans.are_apart(result)
+
   first_day = clocks.to_local(window.start).date
   last_day = clocks.to_local(window.end).date
 

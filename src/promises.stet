@@ -3,8 +3,9 @@
 import time { Date }
 import ./ledger { Term, total, total_ending, total_good_on }
 import ./planner { Account, Outcome, Plan }
+import ./spans { Span }
 import ./tiers { Tier, guarantee_of }
-import ./week { Client, Request, Week }
+import ./week { Calendar, Client, Request, Week }
 
 // Each request and client is listed in order, and a request's minutes add up to what it asked for.
 // The other promises read their amounts from these lists.
@@ -79,4 +80,38 @@ pub spec fn is_charged_fairly(
     and (account.extra_minutes == 0 or client.buys_extras)
     and statement.accounted_for() == total(client.balance)
     and every lot in statement.expired { lot.expires <= term.last_day }
+}
+
+// The span is within the week, the request's dates and its client's business hours.
+pub spec fn suits(request: Request, span: Span, calendar: Calendar) -> Bool {
+  calendar.whole_week.covers(span)
+    and request.asked_at <= span.start
+    and (if request.not_before is some(ready) { ready <= span.start })
+    and (if request.due is some(due) { span.end <= due })
+    and calendar.open.get(request.client) is some(open)
+    and spans.any_covers(open, span)
+}
+
+// The span suits the request, and the assistant of this number is trained for it and at work.
+pub spec fn could_serve(
+  assistant: Size,
+  request: Request,
+  span: Span,
+  week: Week,
+  calendar: Calendar,
+) -> Bool {
+  suits(request, span, calendar) and is_available(assistant, request.client, span, week, calendar)
+}
+
+pub spec fn is_available(
+  assistant: Size,
+  client: Text,
+  span: Span,
+  week: Week,
+  calendar: Calendar,
+) -> Bool {
+  assistant < week.assistants.size
+    and assistant < calendar.shifts.size
+    and week.assistants[assistant].trained_on.has(client)
+    and week.assistants[assistant].is_at_work(calendar.shifts[assistant], span)
 }

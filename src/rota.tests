@@ -26,7 +26,7 @@ test "work stays with one assistant when two are free" {
 
 test "a request's blocks in a row are one assignment, but not across a break" {
   ann = Assistant { ..assistant("ann", 9, 15, []), time_off: [span_of(11, 12)] }
-  diary = Diary(ann.at_work(span_of(0, 168)), 1h, 0)
+  diary = Diary(ann.at_work([span_of(9, 15)]), 1h, 0)
   expect Rota("ann", diary, [0, 0, 0, 1, none], [request("a", 180), request("b", 60)]).assignments
     == [
       Assignment { start: hour(9), end: hour(11), client: "a", request: "a" },

@@ -17,6 +17,14 @@ pub fn Span.covers(self, other: Span) -> Bool { @start <= other.start and other.
 
 pub fn Span.overlaps(self, other: Span) -> Bool { @start < other.end and other.start < @end }
 
+pub spec fn any_covers(spans: [Span], inner: Span) -> Bool {
+  any span in spans { span.covers(inner) }
+}
+
+pub spec fn Span.is_whole_minutes(self) -> Bool {
+  @start.micros().floor_mod(60_000_000) == 0 and @end.micros().floor_mod(60_000_000) == 0
+}
+
 // Returns the time that's in both spans, if there is any.
 pub fn Span.shared_with(self, other: Span) -> Span? {
   between(max(@start, other.start), min(@end, other.end))
@@ -24,6 +32,11 @@ pub fn Span.shared_with(self, other: Span) -> Span? {
 
 // Returns the part of the span that's whole minutes on the clock, if there is any.
 pub fn Span.whole_minutes(self) -> Span? {
+  claim if result is some(whole) { @covers(whole) }
+  claim every inner: Span {
+    if inner.is_whole_minutes() and @covers(inner) { result is some(whole) and whole.covers(inner) }
+  }
+
   minute = (1m).micros()
   between(
     Moment.from_seconds(@start.micros().ceil_div(minute) * 60),
@@ -33,6 +46,10 @@ pub fn Span.whole_minutes(self) -> Span? {
 
 // Returns the parts of the spans that lie within the window.
 pub fn clip(spans: [Span], window: Span) -> List<Span> {
+  claim every inner: Span {
+    any_covers(result, inner) == (any_covers(spans, inner) and window.covers(inner))
+  }
+
   spans.filter_map(span => span.shared_with(window))
 }
 
@@ -54,8 +71,21 @@ pub fn merge(spans: [Span]) -> List<Span> {
 
 // Returns the parts of the spans that lie outside the gap.
 pub fn without(spans: [Span], gap: Span) -> List<Span> {
+  claim if are_apart(spans) { are_apart(result) }
+  claim every inner: Span {
+    any_covers(result, inner) == (any_covers(spans, inner) and not gap.overlaps(inner))
+  }
+
   var parts = List<Span>()
-  for span in spans {
+  for at, span in spans {
+    invariant if are_apart(spans) {
+      are_apart(parts) and every part in parts { at > 0 and part.end <= spans[at - 1].end }
+    }
+
+    invariant every inner: Span {
+      any_covers(parts, inner) == (any_covers(spans[..at], inner) and not gap.overlaps(inner))
+    }
+
     if between(span.start, min(span.end, gap.start)) is some(early) { parts.push(early) }
     if between(max(span.start, gap.end), span.end) is some(late) { parts.push(late) }
   }
@@ -70,15 +100,15 @@ pub spec fn are_apart(spans: [Span]) -> Bool {
   }
 }
 
-// Cuts the time that the spans cover into blocks, from the start of each unbroken stretch. What's
-// left at the end of a stretch is too short to be useful, and is in no block.
-pub fn cut_into_blocks(spans: [Span], length: Duration) -> List<Span> {
+// Cuts unbroken stretches of time into blocks, from the start of each. What's left at the end of a
+// stretch is too short to be useful, and is in no block.
+pub fn cut_into_blocks(stretches: [Span], length: Duration) -> List<Span> {
   require length > 0s
+  proved require are_apart(stretches)
   claim are_apart(result)
-  claim every block in result { block.length() == length }
+  claim every block in result { block.length() == length and any_covers(stretches, block) }
 
   var blocks = List<Span>()
-  stretches = merge(spans)
   for at, stretch in stretches {
     invariant every block in blocks { at > 0 and block.end <= stretches[at - 1].end }
 

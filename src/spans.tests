@@ -32,6 +32,6 @@ test "a window splits the minutes between clip and without" (pairs: [(Minute, Mi
 }
 
 test "overlapping spans are cut only once, and a short end is left out" {
-  blocks = cut_into_blocks(spans_of([(14, 18), (3, 10), (0, 5), (11, 13)]), 4m)
+  blocks = cut_into_blocks(merge(spans_of([(14, 18), (3, 10), (0, 5), (11, 13)])), 4m)
   expect blocks == spans_of([(0, 4), (4, 8), (14, 18)])
 }

@@ -147,16 +147,55 @@ pub fn Week.span(self) -> Span {
 
 pub fn Week.block_length(self) -> Duration { @block_minutes * 1m }
 
+pub spec fn Week.is_block(self, span: Span) -> Bool { span.end - span.start == @block_minutes * 1m }
+
 pub fn Week.is_in_time(self, request: Request) -> Bool { request.asked_at <= @cutoff }
 
-pub fn Assistant.at_work(self, week: Span) -> List<Span> {
-  var left = hours.occurrences(@hours, find_zone(@zone), week)
-  for gap in @time_off { left = spans.without(left, gap) }
-  left
+// The week, and everybody's weekly hours within it, as moments.
+pub type Calendar {
+  pub readonly whole_week: Span,
+  pub readonly shifts: List<List<Span>>,     // For each assistant.
+  pub readonly open: Map<Text, List<Span>>,  // Each client's business hours, by name.
+}
+  claim every worked in @shifts { spans.are_apart(worked) }
+
+pub fn Week.calendar(self) -> Calendar {
+  claim if succeeds { result.shifts.size == @assistants.size }
+
+  whole_week = @span()
+  var shifts = List<List<Span>>(), open = Map<Text, List<Span>>()
+  for assistant in @assistants {
+    shifts.push(hours.occurrences(assistant.hours, find_zone(assistant.zone), whole_week))
+  }
+
+  for client in @clients {
+    open[client.name] = hours.occurrences(client.hours, find_zone(client.zone), whole_week)
+  }
+
+  Calendar { whole_week, shifts, open }
 }
 
-pub fn Client.open_for_business(self, week: Span) -> List<Span> {
-  hours.occurrences(@hours, find_zone(@zone), week)
+pub spec fn Assistant.is_at_work(self, shifts: [Span], span: Span) -> Bool {
+  spans.any_covers(shifts, span) and every gap in @time_off { not gap.overlaps(span) }
+}
+
+pub fn Assistant.at_work(self, shifts: [Span]) -> List<Span> {
+  claim if spans.are_apart(shifts) { spans.are_apart(result) }
+  claim every span: Span { spans.any_covers(result, span) == @is_at_work(shifts, span) }
+
+  var left = copy shifts
+  for at, gap in @time_off {
+    invariant if spans.are_apart(shifts) { spans.are_apart(left) }
+    invariant every span: Span {
+      spans.any_covers(left, span)
+        == (spans.any_covers(shifts, span)
+          and every done in 0..at { not @time_off[done].overlaps(span) })
+    }
+
+    left = spans.without(left, gap)
+  }
+
+  left
 }
 
 // Returns the part of the week in which the work may be done, if there is any.

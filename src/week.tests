@@ -29,7 +29,8 @@ test "dates at the ends of the calendar are refused" {
 
 test "time off is taken out of working hours" {
   ann = Assistant { ..assistant("ann", 9, 17, []), time_off: [span_of(12, 13), span_of(16, 99)] }
-  expect ann.at_work(span_of(0, 168)) == [span_of(9, 12), span_of(13, 16)]
+  expect ann.at_work(week_of([ann], [], []).calendar().shifts[0])
+    == [span_of(9, 12), span_of(13, 16)]
 }
 
 test "work waits until it's asked for and ready, and ends when it's due" {
