@@ -1,7 +1,7 @@
 // The blocks that are booked so far. Work in the usual blocks is held by a Matching, which moves it
 // freely. A block that starts between them is cut into its assistant's diary, and the usual blocks
 // that it overlaps are closed for good.
-import ./diary { Block, Diary, Use, times_used }
+import ./diary { Block, Diary, Use, spans_held, times_used }
 import ./matching { Matching, count_held }
 import ./rota
 import ./spans { Span }
@@ -323,4 +323,90 @@ pub fn Bookings.lay_out(edit self, requests: [Request]) {
 
   @matching = rota.lay_out(@matching, requests, @table.blocks)
   proof closers_stay(old @matching, @matching, @table)
+}
+
+// The request's blocks with the assistant of this number.
+pub spec fn Bookings.blocks_for(self, request: Size, assistant: Size) -> [Span] {
+  if assistant < @diaries.size {
+    spans_held(@diaries[assistant].blocks, request, @matching.holders)
+  } else {
+    []
+  }
+}
+
+// Every block is whole, and is in time that the timetable offers to the request that has it.
+pub proof fn blocks_are_offered(booked: Bookings, assistant: Size) {
+  require assistant < booked.diaries.size
+  claim every block in booked.diaries[assistant].blocks {
+    block.span.length() == booked.table.block_length
+  }
+
+  claim every request, opening in booked.table.openings {
+    every span in booked.blocks_for(request, assistant) {
+      opening.offers(assistant, span, booked.table.diaries)
+    }
+  }
+
+  prove every request, opening in booked.table.openings {
+    every block in booked.diaries[assistant].blocks {
+      if block.is_held_by(request, booked.matching.holders) {
+        opening.offers(assistant, block.span, booked.table.diaries)
+      }
+    }
+  }
+}
+
+// The diaries have just as many blocks for a request as `held` says.
+pub proof fn diaries_have_all_held(booked: Bookings, request: Size) {
+  require request < booked.held.size
+  claim booked.diaries.sum(each => spans_held(each.blocks, request, booked.matching.holders).size)
+    == booked.held[request]
+
+  holders = booked.matching.holders
+  diaries_have_first_held(booked, request, holders.size)
+  sum_same(
+    booked.diaries,
+    each => spans_held(each.blocks, request, holders).size,
+    each => held_in(each.blocks, request, holders),
+  )
+}
+
+spec fn held_in(blocks: [Block], request: Size, holders: [Size?]) -> Int {
+  blocks.count(block => block.is_held_by(request, holders))
+}
+
+// The same, counting only the cut blocks and that many of the usual ones.
+proof fn diaries_have_first_held(booked: Bookings, request: Size, count: Size) {
+  spec holders = booked.matching.holders
+
+  require request < booked.held.size, count <= holders.size
+  decreases count
+
+  claim booked.diaries.sum(each => held_in(each.blocks, request, holders[..count]))
+    == count_held(holders[..count], request) + times_used(booked.diaries, :cut(request))
+
+  if count == 0 {
+    sum_same(
+      booked.diaries,
+      each => held_in(each.blocks, request, holders[..count]),
+      each => each.count_of(:cut(request)),
+    )
+  } else {
+    diaries_have_first_held(booked, request, count - 1)
+    one_more_holder(booked.diaries, request, holders, count - 1)
+  }
+}
+
+proof fn one_more_holder(diaries: [Frozen<Diary>], request: Size, holders: [Size?], next: Size) {
+  require next < holders.size
+  claim diaries.sum(each => held_in(each.blocks, request, holders[..next + 1]))
+    == diaries.sum(each => held_in(each.blocks, request, holders[..next]))
+      + if holders[next] == request { times_used(diaries, :usual(next)) } else { 0 }
+
+  if diaries.last() is some(last) {
+    one_more_holder(diaries[..diaries.size - 1], request, holders, next)
+    prove held_in(last.blocks, request, holders[..next + 1])
+      == held_in(last.blocks, request, holders[..next])
+        + if holders[next] == request { last.count_of(:usual(next)) } else { 0 }
+  }
 }

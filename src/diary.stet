@@ -21,6 +21,10 @@ pub spec fn Block.is_held_by(self, request: Size, usual_holders: [Size?]) -> Boo
   }
 }
 
+pub spec fn spans_held(blocks: [Block], request: Size, usual_holders: [Size?]) -> [Span] {
+  blocks.filter(block => block.is_held_by(request, usual_holders)).map(block => block.span)
+}
+
 pub type Diary { pub readonly blocks: List<Block> }
   claim are_apart(@blocks)
 

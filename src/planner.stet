@@ -3,13 +3,14 @@ import json { Json }
 import ./board { Board }
 import ./bookings { Bookings }
 import ./charges { Charges, total_for }
+import ./diary { spans_held }
 import ./ledger { Statement, Term }
 import ./promises
 import ./rota { Rota }
 import ./sharing
 import ./tiers { Allowance, Served, Tier }
 import ./timetable { Opening, Timetable }
-import ./week { Client, Request, Week }
+import ./week { Calendar, Client, Request, Week }
 
 // The lists are in the order of the week's assistants, requests and clients.
 pub data Plan { rotas: List<Rota>, outcomes: List<Outcome>, accounts: List<Account> }
@@ -52,6 +53,13 @@ pub fn plan(week: Week) -> Plan uses nothing {
     }
   }
 
+  claim if succeeds { promises.books_what_it_charges(week, result) }
+  claim if succeeds {
+    week.calendar() returns calendar
+      and promises.keeps_to_hours(week, result.rotas, calendar)
+      and promises.blames_truly(week, result.outcomes, calendar)
+  }
+
   week.check_names()
   term = week.term()
   var board = Board(Timetable(week))
@@ -60,16 +68,78 @@ pub fn plan(week: Week) -> Plan uses nothing {
   table = booked.table
   outcomes = outcomes_of(charges, table.openings)
   accounts = accounts_of(charges, outcomes)
-  Plan { rotas: rotas_of(week, booked), outcomes, accounts }
+  rotas = rotas_of(week, booked)
+  prove every at, request in week.requests {
+    promises.block_count(request, week, rotas) == booked.held[at]
+  } by {
+    rotas_have_all_held(week, booked, rotas, at)
+  }
+
+  prove every calendar: Calendar {
+    if table.is_for(week, calendar) { promises.keeps_to_hours(week, rotas, calendar) }
+  } by {
+    rotas_keep_to_hours(week, booked, rotas, calendar)
+  }
+
+  prove every calendar: Calendar {
+    if table.is_for(week, calendar) { promises.blames_truly(week, outcomes, calendar) }
+  }
+
+  Plan { rotas, outcomes, accounts }
+}
+
+// The rotas so far show just the blocks that are booked.
+spec fn are_rotas_of(rotas: [Rota], week: Week, booked: Bookings) -> Bool {
+  every assistant, each in rotas {
+    (every assignment in each.assignments { assignment.is_for(week) })
+      and every at, request in week.requests {
+        each.blocks_for(request, week) == booked.blocks_for(at, assistant)
+      }
+  }
+}
+
+proof fn rotas_have_all_held(week: Week, booked: Bookings, rotas: [Rota], at: Size) {
+  require are_rotas_of(rotas, week, booked), rotas.size == booked.diaries.size
+  require at < week.requests.size, at < booked.held.size
+  claim promises.block_count(week.requests[at], week, rotas) == booked.held[at]
+
+  bookings.diaries_have_all_held(booked, at)
+  prove every count in 0..rotas.size + 1 {
+    promises.block_count(week.requests[at], week, rotas[..count]) == booked.diaries[..count].sum(
+      each => spans_held(each.blocks, at, booked.matching.holders).size
+    )
+  }
+}
+
+proof fn rotas_keep_to_hours(week: Week, booked: Bookings, rotas: [Rota], calendar: Calendar) {
+  require are_rotas_of(rotas, week, booked), rotas.size == booked.diaries.size
+  require booked.table.is_for(week, calendar)
+  claim promises.keeps_to_hours(week, rotas, calendar)
+
+  prove every assistant in 0..rotas.size {
+    every at, request in week.requests {
+      every span in booked.blocks_for(at, assistant) {
+        promises.could_serve(assistant, request, span, week, calendar)
+      }
+    }
+  } by {
+    bookings.blocks_are_offered(booked, assistant)
+  }
 }
 
 fn rotas_of(week: Week, booked: Bookings) -> List<Rota> {
+  proved require week.has_distinct_names() and booked.table.block_length == week.block_length()
+  proved require booked.diaries.size == week.assistants.size
+  claim are_rotas_of(result, week, booked)
   claim result.size == week.assistants.size
   claim every at in 0..result.size { result[at].assistant == week.assistants[at].name }
 
   var rotas = List<Rota>()
   for at, assistant in week.assistants {
-    rotas.push(Rota(assistant.name, booked.diaries[at], booked.matching.holders, week.requests))
+    invariant rotas.size == at and are_rotas_of(rotas, week, booked)
+
+    proof bookings.blocks_are_offered(booked, at)
+    rotas.push(Rota(assistant.name, booked.diaries[at], booked.matching.holders, week))
   }
 
   rotas
@@ -84,6 +154,9 @@ spec fn are_outcomes_of(outcomes: [Outcome], charges: Charges) -> Bool {
 
 fn outcomes_of(charges: Charges, openings: [Opening]) -> List<Outcome> {
   claim are_outcomes_of(result, charges)
+  claim every at, outcome in result {
+    if at < openings.size and openings[at].is_feasible { outcome.reason != :no_business_hours }
+  }
 
   List.filled_by(charges.served.size, at => outcome_of(charges, at, openings[at]))
 }

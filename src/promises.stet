@@ -3,6 +3,7 @@
 import time { Date }
 import ./ledger { Term, total, total_ending, total_good_on }
 import ./planner { Account, Outcome, Plan }
+import ./rota { Rota }
 import ./spans { Span }
 import ./tiers { Tier, guarantee_of }
 import ./week { Calendar, Client, Request, Week }
@@ -114,4 +115,39 @@ pub spec fn is_available(
     and assistant < calendar.shifts.size
     and week.assistants[assistant].trained_on.has(client)
     and week.assistants[assistant].is_at_work(calendar.shifts[assistant], span)
+}
+
+// Rule 4. Every assignment is whole blocks, each in time in which its assistant could serve it.
+pub spec fn keeps_to_hours(week: Week, rotas: [Rota], calendar: Calendar) -> Bool {
+  every assistant, each in rotas {
+    (every assignment in each.assignments { assignment.is_for(week) })
+      and every request in week.requests {
+        every block in each.blocks_for(request, week) {
+          could_serve(assistant, request, block, week, calendar)
+        }
+      }
+  }
+}
+
+pub spec fn block_count(request: Request, week: Week, rotas: [Rota]) -> Int {
+  rotas.sum(each => each.blocks_for(request, week).size)
+}
+
+// Each request has just the blocks that the minutes it's charged for take.
+pub spec fn books_what_it_charges(week: Week, plan: Plan) -> Bool {
+  plan.outcomes.size == week.requests.size and every at, request in week.requests {
+    block_count(request, week, plan.rotas)
+      == plan.outcomes[at].served.minutes_down_to(:extra).ceil_div(week.block_minutes)
+  }
+}
+
+// A request is told that its client's hours had no room, and so earns no extension, only if so.
+pub spec fn blames_truly(week: Week, outcomes: [Outcome], calendar: Calendar) -> Bool {
+  outcomes.size == week.requests.size and every at, outcome in outcomes {
+    every span: Span {
+      if week.is_block(span) and suits(week.requests[at], span, calendar) {
+        outcome.reason != :no_business_hours
+      }
+    }
+  }
 }

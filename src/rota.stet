@@ -1,9 +1,9 @@
 // Lays out the blocks that each request won, and lists them for each assistant.
 import json { Json }
-import ./diary { Diary }
+import ./diary { Diary, spans_held }
 import ./matching { Matching, count_held }
 import ./spans { Span }
-import ./week { Request }
+import ./week { Request, Week }
 
 // One or more blocks in a row.
 pub data Assignment { start: Moment, end: Moment, client: Text, request: Text }
@@ -18,6 +18,42 @@ pub Rota is Json
 pub spec fn are_apart(assignments: [Assignment]) -> Bool {
   every j in 0..assignments.size {
     every i in 0..j { assignments[i].end <= assignments[j].start }
+  }
+}
+
+// The blocks that make up the time between two moments.
+spec fn split(start: Moment, end: Moment, length: Duration) -> [Span] {
+  decreases max(end.micros() - start.micros(), 0)
+
+  if length <= 0s or end - start < length { return [] }
+  split(start, end - length, length) + [Span { start: end - length, end }]
+}
+
+// The blocks in which the assistant works on the request.
+pub spec fn Rota.blocks_for(self, request: Request, week: Week) -> [Span] {
+  blocks_for(@assignments, request.id, week.block_length())
+}
+
+spec fn blocks_for(assignments: [Assignment], id: Str, length: Duration) -> [Span] {
+  last = assignments.last() else return []
+  earlier = blocks_for(assignments[..assignments.size - 1], id, length)
+  if last.request == id { earlier + split(last.start, last.end, length) } else { earlier }
+}
+
+// The assignment is a whole number of blocks, and names one of the week's requests and its client.
+pub spec fn Assignment.is_for(self, week: Week) -> Bool {
+  @start < @end
+    and is_whole(@start, @end, week.block_length())
+    and any request in week.requests { request.id == @request and request.client == @client }
+}
+
+spec fn is_whole(start: Moment, end: Moment, length: Duration) -> Bool {
+  decreases max(end.micros() - start.micros(), 0)
+
+  if length <= 0s or end - start < length {
+    start == end
+  } else {
+    is_whole(start, end - length, length)
   }
 }
 
@@ -79,14 +115,28 @@ pub fn lay_out(won: Matching, requests: [Request], blocks: [Span]) -> Matching {
 }
 
 // `holders` has the number of the request, if any, that has each usual block.
-pub fn Rota.new(assistant: Str, diary: Diary, holders: [Size?], requests: [Request]) -> Rota {
+pub fn Rota.new(assistant: Str, diary: Diary, holders: [Size?], week: Week) -> Rota {
+  proved require week.has_distinct_names()
+  proved require every block in diary.blocks { block.span.length() == week.block_length() }
+  claim every made in result.assignments { made.is_for(week) }
+  claim every number, request in week.requests {
+    result.blocks_for(request, week) == spans_held(diary.blocks, number, holders)
+  }
+
   claim result.assistant == assistant
 
   var assignments = List<Assignment>()
   for at, block in diary.blocks {
+    invariant every made in assignments { made.is_for(week) }
+    invariant every number, asked in week.requests {
+      blocks_for(assignments, asked.id, week.block_length())
+        == spans_held(diary.blocks[..at], number, holders)
+    }
+
     invariant every made in assignments { at > 0 and made.end <= diary.blocks[at - 1].span.end }
 
-    request = requests[block.holder(holders) else continue]
+    spec before = assignments
+    request = week.requests[block.holder(holders) else continue]
     if assignments.last() is some(last)
         and last.request == request.id
         and last.end == block.span.start {
@@ -98,6 +148,12 @@ pub fn Rota.new(assistant: Str, diary: Diary, holders: [Size?], requests: [Reque
         client: request.client,
         request: request.id,
       })
+    }
+
+    prove every asked in week.requests {
+      blocks_for(assignments, asked.id, week.block_length())
+        == blocks_for(before, asked.id, week.block_length())
+          + if asked.id == request.id { [block.span] } else { [] }
     }
   }
 

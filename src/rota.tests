@@ -1,4 +1,4 @@
-import ./samples { assistant, hour, request, span_of }
+import ./samples { assistant, hour, request, span_of, week_of }
 import ./week { Assistant }
 
 // Two requests that have taken turns for four blocks in a row.
@@ -27,10 +27,10 @@ test "work stays with one assistant when two are free" {
 test "a request's blocks in a row are one assignment, but not across a break" {
   ann = Assistant { ..assistant("ann", 9, 15, []), time_off: [span_of(11, 12)] }
   diary = Diary(ann.at_work([span_of(9, 15)]), 1h, 0)
-  expect Rota("ann", diary, [0, 0, 0, 1, none], [request("a", 180), request("b", 60)]).assignments
-    == [
-      Assignment { start: hour(9), end: hour(11), client: "a", request: "a" },
-      Assignment { start: hour(12), end: hour(13), client: "a", request: "a" },
-      Assignment { start: hour(13), end: hour(14), client: "b", request: "b" },
-    ]
+  given = week_of([], [], [request("a", 180), request("b", 60)])
+  expect Rota("ann", diary, [0, 0, 0, 1, none], given).assignments == [
+    Assignment { start: hour(9), end: hour(11), client: "a", request: "a" },
+    Assignment { start: hour(12), end: hour(13), client: "a", request: "a" },
+    Assignment { start: hour(13), end: hour(14), client: "b", request: "b" },
+  ]
 }
