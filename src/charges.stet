@@ -123,8 +123,18 @@ pub fn Charges.unserved(self, request: Size) -> Int {
   @week.requests[request].minutes - @served[request].total()
 }
 
+pub spec fn Charges.is_waiting(self, request: Size, tier: Tier) -> Bool {
+  request < @served.size
+    and @served[request].minutes_down_to(:extra) < @week.requests[request].minutes
+    and @allowances.get(@week.requests[request].client) is some(allowance)
+    and allowance.next_tier(1) is some((next, _))
+    and next == tier
+}
+
 // Returns the tier of the request's next minute, if it wants one and its client can pay.
 pub fn Charges.waits_in(self, request: Size) -> Tier? {
+  claim every tier: Tier { (result == tier) == @is_waiting(request, tier) }
+
   if @unserved(request) == 0 { return none }
   (try @allowance_for(request).next_tier(1)).0
 }

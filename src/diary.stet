@@ -45,6 +45,15 @@ pub spec fn Diary.count_in(self, span: Span, request: Size, usual_holders: [Size
   @blocks.count(block => block.span.overlaps(span) and block.is_held_by(request, usual_holders))
 }
 
+pub proof fn counts_spans_held(blocks: [Block], span: Span, request: Size, holders: [Size?]) {
+  claim spans_held(blocks, request, holders).count(block => block.overlaps(span))
+    == blocks.count(block => block.span.overlaps(span) and block.is_held_by(request, holders))
+
+  if blocks.size > 0 {
+    counts_spans_held(blocks[..blocks.size - 1], span, request, holders)
+  }
+}
+
 pub proof fn counts_in_slice(
   diary: Diary,
   span: Span,

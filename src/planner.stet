@@ -6,8 +6,10 @@ import ./charges { Charges, total_for }
 import ./diary { spans_held }
 import ./ledger { Statement, Term }
 import ./promises
+import ./reclaim { has_no_room }
 import ./rota { Rota }
 import ./sharing
+import ./spans { Span }
 import ./tiers { Allowance, Served, Tier }
 import ./timetable { Opening, Timetable }
 import ./week { Calendar, Client, Request, Week }
@@ -60,6 +62,12 @@ pub fn plan(week: Week) -> Plan uses nothing {
       and promises.blames_truly(week, result.outcomes, calendar)
   }
 
+  claim if succeeds {
+    week.term() returns term
+      and week.calendar() returns calendar
+      and promises.passes_nobody_over(week, result, term, calendar)
+  }
+
   week.check_names()
   term = week.term()
   var board = Board(Timetable(week))
@@ -85,7 +93,87 @@ pub fn plan(week: Week) -> Plan uses nothing {
     if table.is_for(week, calendar) { promises.blames_truly(week, outcomes, calendar) }
   }
 
-  Plan { rotas, outcomes, accounts }
+  made = Plan { rotas, outcomes, accounts }
+  prove every calendar: Calendar {
+    if table.is_for(week, calendar) { promises.passes_nobody_over(week, made, term, calendar) }
+  } by {
+    nobody_is_passed_over(charges, booked, made, calendar)
+  }
+
+  made
+}
+
+spec fn shows(made: Plan, charges: Charges, booked: Bookings, calendar: Calendar) -> Bool {
+  week = charges.week
+  booked.table.is_for(week, calendar)
+    and are_outcomes_of(made.outcomes, charges)
+    and are_rotas_of(made.rotas, week, booked)
+    and made.rotas.size == booked.diaries.size
+    and every at, request in week.requests {
+      promises.block_count(request, week, made.rotas) == booked.held[at]
+    }
+}
+
+proof fn nobody_is_passed_over(charges: Charges, booked: Bookings, made: Plan, calendar: Calendar) {
+  spec week = charges.week
+
+  require shows(made, charges, booked, calendar), sharing.is_full(charges, booked)
+
+  claim promises.passes_nobody_over(week, made, charges.term, calendar)
+
+  prove every client in week.clients {
+    every at, request in week.requests {
+      if request.client == client.name
+          and made.outcomes[at].unserved > 0
+          and promises.next_tier(client, made.outcomes, charges.term) is some(tier) {
+        promises.fits_nowhere(at, tier, week, made, calendar)
+      }
+    }
+  } by {
+    outcomes_add_up(client.name, :extra, week.requests, charges.served, made.outcomes)
+    if promises.next_tier(client, made.outcomes, charges.term) is some(next) {
+      rotas_have_no_room(charges, booked, made, calendar, at, next)
+    }
+  }
+}
+
+proof fn rotas_have_no_room(
+  charges: Charges,
+  booked: Bookings,
+  made: Plan,
+  calendar: Calendar,
+  at: Size,
+  tier: Tier,
+) {
+  spec week = charges.week
+
+  require shows(made, charges, booked, calendar)
+  require charges.is_waiting(at, tier), has_no_room(charges, booked, at, tier)
+
+  claim promises.fits_nowhere(at, tier, week, made, calendar)
+
+  prove every assistant, each in made.rotas {
+    every span: Span {
+      if week.is_block(span)
+          and span.is_whole_minutes()
+          and promises.could_serve(assistant, week.requests[at], span, week, calendar) {
+        promises.is_taken(each, span, at, tier, week, made)
+      }
+    }
+  } by {
+    prove booked.table.has_stretch(at, assistant, span)
+    prove every other, request in week.requests {
+      each.blocks_for(request, week).count(block => block.overlaps(span))
+        == booked.count_in(assistant, span, other)
+    } by {
+      diary.counts_spans_held(
+        booked.diaries[assistant].blocks,
+        span,
+        other,
+        booked.matching.holders,
+      )
+    }
+  }
 }
 
 // The rotas so far show just the blocks that are booked.

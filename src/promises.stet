@@ -151,3 +151,54 @@ pub spec fn blames_truly(week: Week, outcomes: [Outcome], calendar: Calendar) ->
     }
   }
 }
+
+// The tier that the client's next minute would be in, if they could pay for one.
+pub spec fn next_tier(client: Client, outcomes: [Outcome], term: Term) -> Tier? {
+  served = served_to(client.name, :extra, outcomes)
+  if served < guarantee_of(client, term) { return :guaranteed }
+  if served < total_good_on(client.balance, term.first_day) { return :rollover }
+  if client.buys_extras { :extra } else { none }
+}
+
+// Rule 2, and the same for rollover. A request that's short while its client has minutes in a tier
+// fits no block, at any whole minute, into time that's idle or that only lower tiers need.
+pub spec fn passes_nobody_over(week: Week, plan: Plan, term: Term, calendar: Calendar) -> Bool {
+  plan.outcomes.size == week.requests.size and every client in week.clients {
+    every at, request in week.requests {
+      if request.client == client.name
+          and plan.outcomes[at].unserved > 0
+          and next_tier(client, plan.outcomes, term) is some(tier) {
+        fits_nowhere(at, tier, week, plan, calendar)
+      }
+    }
+  }
+}
+
+pub spec fn fits_nowhere(at: Size, tier: Tier, week: Week, plan: Plan, calendar: Calendar) -> Bool {
+  at < week.requests.size and every assistant, each in plan.rotas {
+    every span: Span {
+      if week.is_block(span)
+          and span.is_whole_minutes()
+          and could_serve(assistant, week.requests[at], span, week, calendar) {
+        is_taken(each, span, at, tier, week, plan)
+      }
+    }
+  }
+}
+
+// Clearing the span would cost the request one of its own blocks, or leave another with too few for
+// its minutes of this tier and the higher ones.
+pub spec fn is_taken(
+  worked: Rota,
+  span: Span,
+  at: Size,
+  tier: Tier,
+  week: Week,
+  plan: Plan,
+) -> Bool {
+  plan.outcomes.size == week.requests.size and any other, request in week.requests {
+    lost = worked.blocks_for(request, week).count(block => block.overlaps(span))
+    minutes_left = (block_count(request, week, plan.rotas) - lost) * week.block_minutes
+    lost > 0 and (other == at or minutes_left < plan.outcomes[other].served.minutes_down_to(tier))
+  }
+}

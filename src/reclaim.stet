@@ -14,9 +14,12 @@ pub fn reclaim(edit charges: Charges, edit booked: Bookings, tier: Tier, order: 
   claim charges.week == old charges.week and charges.term == old charges.term
   claim booked.table == old booked.table and charges.fit_in(booked.held, tier)
   claim result or identical(charges, old charges) and booked == old booked
+  claim result or every request in order { has_no_room(charges, booked, request, tier) }
 
   var has_reclaimed = false
-  for request in order {
+  for at, request in order {
+    invariant has_reclaimed
+      or every done in 0..at { has_no_room(old charges, old booked, order[done], tier) }
     invariant charges.week == old charges.week and charges.term == old charges.term
     invariant booked.table == old booked.table and charges.fit_in(booked.held, tier)
     invariant has_reclaimed or identical(charges, old charges) and booked == old booked
@@ -32,6 +35,18 @@ pub fn reclaim(edit charges: Charges, edit booked: Bookings, tier: Tier, order: 
   }
 
   has_reclaimed
+}
+
+// If the request waits in this tier, any block in its stretches would overlap one that's needed.
+pub spec fn has_no_room(charges: Charges, booked: Bookings, request: Size, tier: Tier) -> Bool {
+  not charges.is_waiting(request, tier) or every assistant: Size {
+    every span: Span {
+      if span.length() == booked.table.block_length
+          and booked.table.has_stretch(request, assistant, span) {
+        Claimant { charges, booked, request, tier }.is_blocked(assistant, span)
+      }
+    }
+  }
 }
 
 // A request that's short in a tier, and the week as it stands.
@@ -56,44 +71,142 @@ spec fn Claimant.needs(self, request: Size, count: Int) -> Bool {
       > (@booked.held[request] - count) * @charges.week.block_minutes
 }
 
-// A block that has room anywhere also has it at the start of its stretch or at the end of another
-// block, since it can slide back to there without overlapping anything new.
-fn Claimant.find_room(self) -> Stretch? {
-  claim if result is some(room) { @may_take(room.assistant, room.span) }
+// The span overlaps one of the request's own blocks, or blocks that another can't spare.
+spec fn Claimant.is_blocked(self, assistant: Size, span: Span) -> Bool {
+  any other in 0..@booked.held.size {
+    lost = @booked.count_in(assistant, span, other)
+    if other == @request { lost > 0 } else { @needs(other, lost) }
+  }
+}
 
-  for stretch in @booked.table.openings[@request].stretches {
-    diary = @booked.diaries[stretch.assistant]
-    var start = stretch.span.start, at = diary.first_after(start)
-    while start < stretch.span.end {
-      invariant stretch.span.start <= start
-        and every later in at..diary.blocks.size { start < diary.blocks[later].span.end }
-
-      is_taken = diary.blocks.get(at) is some(block)
-        and block.span.start <= start
-        and @booked.request_in(block) is some(holder)
-        and not @can_spare(holder, 1)
-      if not is_taken and @run_from(stretch, start) is some(span) {
-        return Stretch { ..stretch, span }
-      }
-
-      if at == diary.blocks.size { break }
-      start = diary.blocks[at].span.end
-      at += 1
+// No block of the stretch that starts before the moment has room.
+spec fn Claimant.is_blocked_until(self, stretch: Stretch, moment: Moment) -> Bool {
+  every span: Span {
+    if span.start < moment
+        and span.length() == @booked.table.block_length
+        and stretch.span.covers(span) {
+      @is_blocked(stretch.assistant, span)
     }
+  }
+}
+
+fn Claimant.find_room(self) -> Stretch? {
+  claim if result is some(room) {
+    @may_take(room.assistant, room.span)
+  } else {
+    has_no_room(@charges, @booked, @request, @tier)
+  }
+
+  stretches = @booked.table.openings[@request].stretches
+  for at, stretch in stretches {
+    invariant every done in 0..at { @is_blocked_until(stretches[done], stretches[done].span.end) }
+
+    if @room_in(stretch) is some(span) { return Stretch { ..stretch, span } }
   }
 
   none
+}
+
+// A block that has room anywhere also has it at the start of its stretch or at the end of another
+// block, since it can slide back to there without overlapping anything new.
+fn Claimant.room_in(self, stretch: Stretch) -> Span? {
+  proved require @request < @booked.held.size
+    and @booked.table.openings[@request].stretches.has(stretch)
+  claim if result is some(span) {
+    @may_take(stretch.assistant, span)
+  } else {
+    @is_blocked_until(stretch, stretch.span.end)
+  }
+
+  diary = @booked.diaries[stretch.assistant]
+  var start = stretch.span.start, at = diary.first_after(start)
+  while start < stretch.span.end {
+    invariant stretch.span.start <= start and @is_blocked_until(stretch, start)
+    invariant start == stretch.span.end
+      or every other, block in diary.blocks { (other < at) == (block.span.end <= start) }
+
+    if not @starts_in_needed(stretch.assistant, at, start)
+        and @run_from(stretch, start) is some(span) {
+      return span
+    }
+
+    next = diary.blocks.get(at)?.span.end else stretch.span.end
+    proof stays_blocked(self, stretch, start, next)
+    start = next
+    at += 1
+  }
+
+  none
+}
+
+// A quick test that spares most starts in a crowded week from a search.
+fn Claimant.starts_in_needed(self, assistant: Size, at: Size, start: Moment) -> Bool {
+  claim every span: Span {
+    if result and span.start == start { @is_blocked(assistant, span) }
+  }
+
+  block = @booked.diaries[assistant].blocks.get(at) else return false
+  holder = @booked.request_in(block) else return false
+  prove every span: Span {
+    if block.span.overlaps(span) { @booked.count_in(assistant, span, holder) >= 1 }
+  }
+
+  block.span.start <= start < block.span.end and not @can_spare(holder, 1)
+}
+
+// Until the next block ends, a later start overlaps all that this one does.
+proof fn stays_blocked(claimant: Claimant, stretch: Stretch, start: Moment, next: Moment) {
+  spec booked = claimant.booked
+  spec length = booked.table.block_length
+
+  require stretch.assistant < booked.diaries.size, claimant.is_blocked_until(stretch, start)
+  require every block in booked.diaries[stretch.assistant].blocks {
+    block.span.end <= start or next <= block.span.end
+  }
+
+  require claimant.is_blocked_at(stretch, start)
+
+  claim claimant.is_blocked_until(stretch, next)
+
+  prove every span: Span {
+    if start <= span.start < next and span.length() == length and stretch.span.covers(span) {
+      claimant.is_blocked(stretch.assistant, span)
+    }
+  } by {
+    first = Span { start, end: start + length }
+    prove claimant.is_blocked(stretch.assistant, first)
+    prove every other: Size {
+      booked.count_in(stretch.assistant, first, other)
+        <= booked.count_in(stretch.assistant, span, other)
+    }
+  }
+}
+
+spec fn Claimant.is_blocked_at(self, stretch: Stretch, start: Moment) -> Bool {
+  every span: Span {
+    if span.start == start
+        and span.length() == @booked.table.block_length
+        and span.end <= stretch.span.end {
+      @is_blocked(stretch.assistant, span)
+    }
+  }
 }
 
 // Returns the shortest run of blocks from this start that has more than the request's own there.
 fn Claimant.run_from(self, stretch: Stretch, start: Moment) -> Span? {
   proved require @booked.table.has_stretch(@request, stretch.assistant, stretch.span)
   proved require stretch.span.start <= start
-  claim if result is some(span) { @may_take(stretch.assistant, span) }
+  claim if result is some(span) {
+    @may_take(stretch.assistant, span)
+  } else {
+    @is_blocked_at(stretch, start)
+  }
 
   length = @booked.table.block_length
   var end = start
   while stretch.span.end - end >= length {
+    invariant start <= end and (end == start or @is_blocked_at(stretch, start))
+
     end += length
     span = Span { start, end }
     losers = @booked.requests_in(stretch.assistant, span)
@@ -104,6 +217,9 @@ fn Claimant.run_from(self, stretch: Stretch, start: Moment) -> Span? {
     }
 
     if losers.count(loser => loser == @request) < span.length() / length { return span }
+    prove if span.length() == length { span.length() / length == 1 }
+    prove if span.length() == length { @booked.count_in(stretch.assistant, span, @request) > 0 }
+    prove if span.length() == length { @is_blocked(stretch.assistant, span) }
   }
 
   none

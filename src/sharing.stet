@@ -4,7 +4,7 @@
 import ./board { Board }
 import ./bookings { Bookings }
 import ./charges { Charges, enough_blocks }
-import ./reclaim { reclaim }
+import ./reclaim { has_no_room, reclaim }
 import ./tiers { Tier }
 import ./week { Request, Week }
 
@@ -16,7 +16,9 @@ pub fn share(week: Week, edit board: Board) -> Charges {
   }
 
   claim board.booked.table == old board.booked.table
-  claim if succeeds { agree(result, board.booked) }
+  claim if succeeds {
+    agree(result, board.booked) and is_full(result, board.booked)
+  }
 
   order = most_urgent_first(week)
   term = week.term()
@@ -46,6 +48,13 @@ pub spec fn agree(charges: Charges, booked: Bookings) -> Bool {
     and every request, count in booked.held { count == charges.blocks_for(request) }
 }
 
+// No request that waits in a tier has room in time that's idle, or that only lower tiers need.
+pub spec fn is_full(charges: Charges, booked: Bookings) -> Bool {
+  every tier: Tier {
+    every request in 0..charges.served.size { has_no_room(charges, booked, request, tier) }
+  }
+}
+
 fn drop_unpaid(charges: Charges, edit board: Board) {
   proved require charges.fit_in(board.booked.held, :extra)
   claim board.booked.table == old board.booked.table and agree(charges, board.booked)
@@ -55,16 +64,24 @@ fn drop_unpaid(charges: Charges, edit board: Board) {
 
 // Returns the highest tier that had any time to reclaim.
 fn reclaim_highest(edit charges: Charges, edit booked: Bookings, order: [Size]) -> Tier? {
+  proved require every request in 0..charges.served.size { order.has(request) }
   proved require charges.fit_in(booked.held, :extra)
   claim charges.week == old charges.week and charges.term == old charges.term
   claim booked.table == old booked.table
   claim if result is some(tier) {
     charges.fit_in(booked.held, tier)
   } else {
-    identical(charges, old charges) and booked == old booked
+    identical(charges, old charges) and booked == old booked and is_full(charges, booked)
   }
 
-  for tier in Tier.all {
+  for at, tier in Tier.all {
+    invariant identical(charges, old charges) and booked == old booked
+    invariant every higher: Tier {
+      every request in 0..charges.served.size {
+        Int(higher) >= at or has_no_room(charges, booked, request, higher)
+      }
+    }
+
     if reclaim(edit charges, edit booked, tier, order) { return tier }
   }
 
@@ -202,6 +219,10 @@ fn urgency_of(request: Request, week: Week) -> Urgency {
 type Queue { requests: Deque<Size> = Deque(), refused: List<Size> = [] }
 
 fn most_urgent_first(week: Week) -> List<Size> {
+  claim if succeeds {
+    every request in 0..week.requests.size { result.has(request) }
+  }
+
   week_end = week.span().end
   var order = List<Size>.filled_by(week.requests.size, at => at)
   order.sort_by(at => {
