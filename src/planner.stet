@@ -40,6 +40,11 @@ pub Plan is Json
 
 // Fails with an InvalidWeek if a name, a zone or a date can't be used.
 pub fn plan(week: Week) -> Plan uses nothing {
+  // A week is refused only for its names, its dates or its zones.
+  claim if week.check_names() succeeds and week.term() succeeds {
+    if week.span() succeeds and week.calendar() succeeds { succeeds }
+  }
+
   // Each assistant has just one rota, and a Rota never gives a minute twice.
   claim if succeeds {
     result.rotas.size == week.assistants.size and every j in 0..result.rotas.size {

@@ -8,11 +8,13 @@ import ./spans { Span }
 import ./tiers { Tier, guarantee_of }
 import ./week { Calendar, Client, Request, Week }
 
-// Each request and client is listed in order, and a request's minutes add up to what it asked for.
-// The other promises read their amounts from these lists.
+// Each assistant, request and client is listed in order, and a request's minutes add up to what it
+// asked for. The other promises read their amounts from these lists.
 pub spec fn lists_everybody(week: Week, plan: Plan) -> Bool {
   plan.outcomes.size == week.requests.size
     and plan.accounts.size == week.clients.size
+    and plan.rotas.size == week.assistants.size
+    and (every at, each in plan.rotas { each.assistant == week.assistants[at].name })
     and (every at, account in plan.accounts { account.client == week.clients[at].name })
     and every at, outcome in plan.outcomes { reports_on(outcome, week.requests[at], week.cutoff) }
 }

@@ -15,6 +15,7 @@ pub fn share(week: Week, edit board: Board) -> Charges {
     result.week == week and week.term() returns term and result.term == term
   }
 
+  claim if week.term() succeeds and week.span() succeeds { succeeds }
   claim board.booked.table == old board.booked.table
   claim if succeeds {
     agree(result, board.booked) and is_full(result, board.booked)
@@ -219,6 +220,7 @@ fn urgency_of(request: Request, week: Week) -> Urgency {
 type Queue { requests: Deque<Size> = Deque(), refused: List<Size> = [] }
 
 fn most_urgent_first(week: Week) -> List<Size> {
+  claim if week.span() succeeds { succeeds }
   claim if succeeds {
     every request in 0..week.requests.size { result.has(request) }
   }

@@ -17,6 +17,20 @@ pub fn Span.covers(self, other: Span) -> Bool { @start <= other.start and other.
 
 pub fn Span.overlaps(self, other: Span) -> Bool { @start < other.end and other.start < @end }
 
+// The promises share these two tests with the code, so this says what each of them means.
+pub proof fn spans_compare_by_moments(one: Span, other: Span) {
+  claim one.covers(other) == every moment: Moment { not other.has(moment) or one.has(moment) }
+  claim one.overlaps(other) == any moment: Moment { one.has(moment) and other.has(moment) }
+
+  prove other.has(other.start) and other.has(other.end - 1us)
+  prove one.covers(other) == (one.has(other.start) and one.has(other.end - 1us))
+
+  first = max(one.start, other.start)
+  prove one.overlaps(other) == (one.has(first) and other.has(first))
+}
+
+spec fn Span.has(self, moment: Moment) -> Bool { @start <= moment < @end }
+
 pub spec fn any_covers(spans: [Span], inner: Span) -> Bool {
   any span in spans { span.covers(inner) }
 }
@@ -55,7 +69,7 @@ pub fn clip(spans: [Span], window: Span) -> List<Span> {
 
 // Returns the same time in order, with spans that overlap or touch joined into one.
 pub fn merge(spans: [Span]) -> List<Span> {
-  claim are_apart(result)
+  claim are_apart(result) and every at in 1..result.size { result[at - 1].end < result[at].start }
 
   var merged = List<Span>()
   for span in spans.sorted_by(each => each.start) {

@@ -99,6 +99,7 @@ pub spec fn Timetable.is_for(self, week: Week, calendar: Calendar) -> Bool {
 }
 
 pub fn Timetable.new(week: Week) -> Timetable {
+  claim if week.calendar() succeeds { succeeds }
   claim if succeeds {
     week.calendar() returns calendar and result.is_for(week, calendar)
   }

@@ -82,10 +82,20 @@ pub spec fn Week.has_distinct_names(self) -> Bool {
     }
 }
 
+spec fn Week.names_only_clients(self) -> Bool {
+  (every request in @requests { @has_client(request.client) }) and every assistant in @assistants {
+    every name in assistant.trained_on { @has_client(name) }
+  }
+}
+
+spec fn Week.has_client(self, name: Str) -> Bool {
+  any client in @clients { client.name == name }
+}
+
 // Fails unless each name stands for exactly one thing. An assistant who was listed twice would be
 // booked twice, and a misspelled account would leave its client with nobody.
 pub fn Week.check_names(self) {
-  claim if succeeds { @has_distinct_names() }
+  claim succeeds == (@has_distinct_names() and @names_only_clients())
 
   if repeated(@assistants.map(assistant => assistant.name)) is some(name) {
     fail InvalidWeek.duplicate_assistant(name)
@@ -110,14 +120,16 @@ pub fn Week.check_names(self) {
 }
 
 fn repeated(names: [Name]) -> Text? {
-  claim if result is none {
-    every j in 0..names.size {
-      every i in 0..j { names[i] != names[j] }
-    }
+  claim (result is none) == every j in 0..names.size {
+    every i in 0..j { names[i] != names[j] }
   }
 
   var seen = Set<Text>()
-  for name in names {
+  for at, name in names {
+    invariant every other: Text {
+      seen.has(other) == any before in 0..at { names[before] == other }
+    }
+
     if seen.has(name) { return name }
     seen.add(name)
   }
@@ -145,7 +157,11 @@ pub fn Week.span(self) -> Span {
   Span { start: clocks.start_of_day(@starts), end: clocks.start_of_day(next_week) }
 }
 
-pub fn Week.block_length(self) -> Duration { @block_minutes * 1m }
+pub fn Week.block_length(self) -> Duration {
+  claim result.micros() == @block_minutes * 60_000_000
+
+  @block_minutes * 1m
+}
 
 pub spec fn Week.is_block(self, span: Span) -> Bool { span.end - span.start == @block_minutes * 1m }
 
