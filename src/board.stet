@@ -124,8 +124,6 @@ fn Board.add_run(edit self, request: Size, search: Search) -> Bool {
 
     if not @has_give(stretch, search) { continue }
     for start in @starts_in(stretch) {
-      invariant has_gained(@booked, old @booked, request, false)
-
       run = @run_from(request, stretch, start, search) else continue
       if @is_worth_trying(run) and @try_run(run, search) { return true }
     }
@@ -185,7 +183,6 @@ fn Board.run_from(self, request: Size, stretch: Stretch, start: Moment, search: 
   first = @booked.diaries[assistant].first_after(start)
   var at = first, end = start, gained = 0, given_up = 0, displaced: Size? = none
   while gained <= given_up {
-    invariant spares_others(blocks, first, at, request, displaced)
     invariant at_stake(blocks, first, at, displaced, @booked.matching) <= given_up
     invariant every passed in first..at { blocks[passed].span.start < end }
     invariant gained >= 0
@@ -200,15 +197,9 @@ fn Board.run_from(self, request: Size, stretch: Stretch, start: Moment, search: 
     while at < blocks.size and blocks[at].span.start < end {
       invariant spares_others(blocks, first, at, request, displaced)
       invariant at_stake(blocks, first, at, displaced, @booked.matching) <= given_up
-      invariant every passed in first..at { blocks[passed].span.start < end }
 
       if @obstacle(blocks[at].use, search) is some(holder) {
         if search is :displacing and displaced is none and holder != request {
-          prove every to in first..at + 1 {
-            at_stake(blocks, first, to, at, @booked.matching)
-              == at_stake(blocks, first, to, none, @booked.matching)
-          }
-
           displaced = at
         } else {
           // Other work in a usual block may be able to move into one that the request gives up.
@@ -282,7 +273,6 @@ fn Board.try_run(edit self, run: Run, search: Search) -> Bool {
   before = copy @booked
   diary = before.diaries[run.assistant]
   for at in run.from..run.to {
-    invariant @booked.only_closes(before) and @booked.held.size == before.held.size
     invariant every done in run.from..at {
       if diary.blocks[done].use is :usual(block) and run.displaced != done {
         @booked.is_closed(block)

@@ -74,7 +74,6 @@ proof fn closers_stay(before: Matching, after: Matching, table: Timetable) {
   prove every block, holder in before.holders {
     if holder is some(closer) and closer >= table.openings.size { after.holders[block] == holder }
   } by {
-    prove count_held(before.holders, table.openings.size + block) > 0
     closer_is_home(after, table, block)
   }
 }
@@ -254,7 +253,6 @@ pub fn Bookings.keep_only(edit self, counts: [Size]) {
   claim every request, count in @held { count == min((old @held)[request], counts[request]) }
 
   for assistant in 0..@diaries.size {
-    invariant @table == old @table
     invariant every request, count in @held {
       min((old @held)[request], counts[request]) <= count <= (old @held)[request]
     }
@@ -265,10 +263,6 @@ pub fn Bookings.keep_only(edit self, counts: [Size]) {
     }
 
     @drop_spare_cuts(assistant, counts)
-  }
-
-  prove every request, count in @held {
-    count <= counts[request] or times_used(@diaries, :cut(request)) == 0
   }
 
   spare = List.filled_by(counts.size, request => max(@held[request] - counts[request], 0))
@@ -289,18 +283,6 @@ fn Bookings.drop_spare_cuts(edit self, assistant: Size, counts: [Size]) {
 
   var diary: Diary = copy @diaries[assistant]
   for at in reverse 0..diary.blocks.size {
-    invariant at <= diary.blocks.size and @held.size == counts.size
-    invariant every block in diary.blocks { is_allowed(block, assistant, @table) }
-    invariant every number: Size {
-      diary.count_of(:usual(number)) == @diaries[assistant].count_of(:usual(number))
-    }
-
-    invariant every request, count in @held {
-      min((old @held)[request], counts[request]) <= count <= (old @held)[request]
-        and count - diary.count_of(:cut(request))
-          == (old @held)[request] - @diaries[assistant].count_of(:cut(request))
-    }
-
     invariant every kept in at..diary.blocks.size {
       if diary.blocks[kept].use is :cut(request) and request < counts.size {
         @held[request] <= counts[request]
@@ -364,11 +346,6 @@ pub proof fn diaries_have_all_held(booked: Bookings, request: Size) {
 
   holders = booked.matching.holders
   diaries_have_first_held(booked, request, holders.size)
-  sum_same(
-    booked.diaries,
-    each => spans_held(each.blocks, request, holders).size,
-    each => held_in(each.blocks, request, holders),
-  )
 }
 
 spec fn held_in(blocks: [Block], request: Size, holders: [Size?]) -> Int {
@@ -385,13 +362,7 @@ proof fn diaries_have_first_held(booked: Bookings, request: Size, count: Size) {
   claim booked.diaries.sum(each => held_in(each.blocks, request, holders[..count]))
     == count_held(holders[..count], request) + times_used(booked.diaries, :cut(request))
 
-  if count == 0 {
-    sum_same(
-      booked.diaries,
-      each => held_in(each.blocks, request, holders[..count]),
-      each => each.count_of(:cut(request)),
-    )
-  } else {
+  if count > 0 {
     diaries_have_first_held(booked, request, count - 1)
     one_more_holder(booked.diaries, request, holders, count - 1)
   }

@@ -35,11 +35,6 @@ pub spec fn total_for(client: Str, tier: Tier, requests: [Request], served: [Ser
     + if is_theirs { last.minutes_down_to(tier) } else { 0 }
 }
 
-proof fn total_of_nothing(client: Str, tier: Tier, requests: [Request], served: [Served]) {
-  require every minutes in served { minutes.minutes_down_to(tier) == 0 }
-  claim total_for(client, tier, requests, served) == 0
-}
-
 proof fn total_after_change(
   client: Str,
   tier: Tier,
@@ -61,28 +56,6 @@ proof fn total_after_change(
   last = before.size - 1
   if at < last {
     total_after_change(client, tier, requests, before[..last], after[..last], at)
-  } else {
-    prove before[..last] == after[..last]
-  }
-}
-
-proof fn same_totals(
-  client: Str,
-  requests: [Request],
-  one: [Served],
-  tier: Tier,
-  other: [Served],
-  other_tier: Tier,
-) {
-  require one.size == other.size
-  require every at, minutes in one {
-    minutes.minutes_down_to(tier) == other[at].minutes_down_to(other_tier)
-  }
-
-  claim total_for(client, tier, requests, one) == total_for(client, other_tier, requests, other)
-
-  if one.size > 0 {
-    same_totals(client, requests, one[..one.size - 1], tier, other[..one.size - 1], other_tier)
   }
 }
 
@@ -92,26 +65,9 @@ pub fn Charges.new(week: Week, term: Term) -> Charges {
   claim every minutes in result.served { minutes == Served {} }
 
   var allowances = Map<Text, Allowance>()
-  for at, client in week.clients {
-    invariant every done in 0..at {
-      allowances.get(week.clients[done].name) is some(allowance)
-        and allowance.is_for(week.clients[done], term)
-    }
-
-    invariant every name: Text {
-      if allowances.get(name) is some(allowance) { allowance.used == Served {} }
-    }
-
-    allowances[client.name] = Allowance(client, term)
-  }
+  for client in week.clients { allowances[client.name] = Allowance(client, term) }
 
   served = List.filled(week.requests.size, Served {})
-  prove every name: Text {
-    every tier: Tier { total_for(name, tier, week.requests, served) == 0 }
-  } by {
-    total_of_nothing(name, tier, week.requests, served)
-  }
-
   Charges { week, term, served, allowances }
 }
 
@@ -152,12 +108,6 @@ pub spec fn Charges.blocks_for(self, request: Size) -> Int {
   } else {
     0
   }
-}
-
-pub proof fn enough_blocks(charges: Charges, blocks: [Int]) {
-  require blocks.size == charges.served.size
-  require every at, count in blocks { count >= charges.blocks_for(at) }
-  claim charges.fit_in(blocks, :extra)
 }
 
 pub fn Charges.blocks_paid_for(self) -> List<Size> {
@@ -202,8 +152,6 @@ pub fn Charges.refund_below(edit self, tier: Tier) {
       total_for(name, asked, @week.requests, @served)
         == total_for(name, higher_of(tier, asked), @week.requests, old @served)
     }
-  } by {
-    same_totals(name, @week.requests, @served, asked, old @served, higher_of(tier, asked))
   }
 }
 

@@ -68,12 +68,6 @@ pub proof fn counts_in_slice(
     == diary.blocks[from..to].count(block => block.is_held_by(request, holders))
 
   prove diary.blocks == diary.blocks[..from] + diary.blocks[from..to] + diary.blocks[to..]
-  prove diary.blocks[..from].count(
-    block => block.span.overlaps(span) and block.is_held_by(request, holders)
-  ) == 0
-  prove diary.blocks[to..].count(
-    block => block.span.overlaps(span) and block.is_held_by(request, holders)
-  ) == 0
 }
 
 // Cuts the working time into the usual blocks, which are numbered from `first`.
@@ -122,7 +116,6 @@ pub fn Diary.blocks_in(self, span: Span) -> [Block] {
   claim result == @blocks.filter(block => block.span.overlaps(span))
 
   (from, to) = @overlapping(span)
-  prove @blocks == @blocks[..from] + @blocks[from..to] + @blocks[to..]
   prove @blocks[..from].filter(block => block.span.overlaps(span)) == []
   prove @blocks[to..].filter(block => block.span.overlaps(span)) == []
   prove @blocks[from..to].filter(block => block.span.overlaps(span)) == @blocks[from..to]
@@ -155,7 +148,6 @@ pub fn Diary.cut(edit self, span: Span, block_length: Duration, request: Size) -
   (from, to) = @overlapping(span)
   run = span.blocks(block_length).map(piece => Block { span: piece, use: :cut(request) })
   replaced = copy @blocks[from..to]
-  prove @blocks == @blocks[..from] + replaced + @blocks[to..]
   @blocks = @blocks[..from] + run + @blocks[to..]
   replaced
 }

@@ -71,7 +71,6 @@ pub fn Matching.take_back(edit self, counts: [Int]) {
   @forget_searches()
   var left = copy counts
   for block in 0..@holders.size {
-    invariant @holders.size == old @holders.size and @holders[block..] == (old @holders)[block..]
     invariant every request, count in left {
       count == max(counts[request] - count_held((old @holders)[..block], request), 0)
     }

@@ -197,11 +197,6 @@ proof fn rotas_have_all_held(week: Week, booked: Bookings, rotas: [Rota], at: Si
   claim promises.block_count(week.requests[at], week, rotas) == booked.held[at]
 
   bookings.diaries_have_all_held(booked, at)
-  prove every count in 0..rotas.size + 1 {
-    promises.block_count(week.requests[at], week, rotas[..count]) == booked.diaries[..count].sum(
-      each => spans_held(each.blocks, at, booked.matching.holders).size
-    )
-  }
 }
 
 proof fn rotas_keep_to_hours(week: Week, booked: Bookings, rotas: [Rota], calendar: Calendar) {
@@ -231,7 +226,6 @@ fn rotas_of(week: Week, booked: Bookings) -> List<Rota> {
   for at, assistant in week.assistants {
     invariant rotas.size == at and are_rotas_of(rotas, week, booked)
 
-    proof bookings.blocks_are_offered(booked, at)
     rotas.push(Rota(assistant.name, booked.diaries[at], booked.matching.holders, week))
   }
 

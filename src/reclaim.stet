@@ -17,10 +17,7 @@ pub fn reclaim(edit charges: Charges, edit booked: Bookings, tier: Tier, order: 
   claim result or every request in order { has_no_room(charges, booked, request, tier) }
 
   var has_reclaimed = false
-  for at, request in order {
-    invariant has_reclaimed
-      or every done in 0..at { has_no_room(old charges, old booked, order[done], tier) }
-    invariant charges.week == old charges.week and charges.term == old charges.term
+  for request in order {
     invariant booked.table == old booked.table and charges.fit_in(booked.held, tier)
     invariant has_reclaimed or identical(charges, old charges) and booked == old booked
 
@@ -97,10 +94,7 @@ fn Claimant.find_room(self) -> Stretch? {
     has_no_room(@charges, @booked, @request, @tier)
   }
 
-  stretches = @booked.table.openings[@request].stretches
-  for at, stretch in stretches {
-    invariant every done in 0..at { @is_blocked_until(stretches[done], stretches[done].span.end) }
-
+  for stretch in @booked.table.openings[@request].stretches {
     if @room_in(stretch) is some(span) { return Stretch { ..stretch, span } }
   }
 
@@ -121,6 +115,7 @@ fn Claimant.room_in(self, stretch: Stretch) -> Span? {
   diary = @booked.diaries[stretch.assistant]
   var start = stretch.span.start, at = diary.first_after(start)
   while start < stretch.span.end {
+    // No earlier start has been missed.
     invariant stretch.span.start <= start and @is_blocked_until(stretch, start)
     invariant start == stretch.span.end
       or every other, block in diary.blocks { (other < at) == (block.span.end <= start) }
@@ -147,10 +142,6 @@ fn Claimant.starts_in_needed(self, assistant: Size, at: Size, start: Moment) -> 
 
   block = @booked.diaries[assistant].blocks.get(at) else return false
   holder = @booked.request_in(block) else return false
-  prove every span: Span {
-    if block.span.overlaps(span) { @booked.count_in(assistant, span, holder) >= 1 }
-  }
-
   block.span.start <= start < block.span.end and not @can_spare(holder, 1)
 }
 

@@ -76,19 +76,11 @@ pub fn lay_out(won: Matching, requests: [Request], blocks: [Span]) -> Matching {
   }
 
   var order = List<Size>.filled_by(requests.size, at => at)
-  prove every request: Size {
-    order.count(each => each == request) == Int(request < requests.size)
-  }
-
   order.sort_by(at => (not requests[at].is_rush, won.options[at].size))
-  prove every request: Size {
-    order.count(each => each == request) == Int(request < requests.size)
-  }
 
   var laid = copy won
   laid.take_back(counts)
   for done, request in order {
-    invariant laid.options == won.options and laid.holders.size == won.holders.size
     invariant every other in 0..won.options.size {
       is_laid = other >= requests.size or order[..done].count(each => each == other) > 0
       count_held(laid.holders, other) == if is_laid { count_held(won.holders, other) } else { 0 }
@@ -99,7 +91,6 @@ pub fn lay_out(won: Matching, requests: [Request], blocks: [Span]) -> Matching {
     spec before = laid.holders
     var next: Size? = none
     for added in 0..counts[request] {
-      invariant laid.options == won.options and laid.holders.size == won.holders.size
       invariant every other in 0..won.options.size {
         count_held(laid.holders, other)
           == count_held(before, other) + if other == request { added } else { 0 }

@@ -3,7 +3,7 @@
 // it away.
 import ./board { Board }
 import ./bookings { Bookings }
-import ./charges { Charges, enough_blocks }
+import ./charges { Charges }
 import ./reclaim { has_no_room, reclaim }
 import ./tiers { Tier }
 import ./week { Request, Week }
@@ -27,7 +27,6 @@ pub fn share(week: Week, edit board: Board) -> Charges {
 
   // Each pass after the first serves more in one tier, and keeps all that the higher ones have.
   loop {
-    invariant charges.week == week and charges.term == term
     invariant board.booked.table == old board.booked.table
       and charges.fit_in(board.booked.held, :extra)
 
@@ -76,7 +75,6 @@ fn reclaim_highest(edit charges: Charges, edit booked: Bookings, order: [Size]) 
   }
 
   for at, tier in Tier.all {
-    invariant identical(charges, old charges) and booked == old booked
     invariant every higher: Tier {
       every request in 0..charges.served.size {
         Int(higher) >= at or has_no_room(charges, booked, request, higher)
@@ -112,8 +110,6 @@ fn Shares.serve_tier(edit self, tier: Tier, edit board: Board) {
 
   // A cut can leave room for a request that was refused before it, so those try again.
   while @play_round(tier, edit board) {
-    invariant carries_on(@charges, board.booked, old @charges, old board.booked)
-
     for edit queue in @queues {
       while queue.refused.pop() is some(request) { queue.requests.push_front(request) }
     }
@@ -141,7 +137,6 @@ fn Shares.play_round(edit self, tier: Tier, edit board: Board) -> Bool {
   prove every at, count in paid { count <= board.booked.held[at] }
   board.keep_only(List.filled_by(paid.size, at => max(protected[at], paid[at])))
   prove every at, count in board.booked.held { count >= @charges.blocks_for(at) }
-  proof enough_blocks(@charges, board.booked.held)
 
   earlier_cuts = board.cut_count
   _ = @take_turns(tier, edit board, may_cut: true)

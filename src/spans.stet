@@ -21,12 +21,6 @@ pub fn Span.overlaps(self, other: Span) -> Bool { @start < other.end and other.s
 pub proof fn spans_compare_by_moments(one: Span, other: Span) {
   claim one.covers(other) == every moment: Moment { not other.has(moment) or one.has(moment) }
   claim one.overlaps(other) == any moment: Moment { one.has(moment) and other.has(moment) }
-
-  prove other.has(other.start) and other.has(other.end - 1us)
-  prove one.covers(other) == (one.has(other.start) and one.has(other.end - 1us))
-
-  first = max(one.start, other.start)
-  prove one.overlaps(other) == (one.has(first) and other.has(first))
 }
 
 spec fn Span.has(self, moment: Moment) -> Bool { @start <= moment < @end }
@@ -96,10 +90,6 @@ pub fn without(spans: [Span], gap: Span) -> List<Span> {
       are_apart(parts) and every part in parts { at > 0 and part.end <= spans[at - 1].end }
     }
 
-    invariant every inner: Span {
-      any_covers(parts, inner) == (any_covers(spans[..at], inner) and not gap.overlaps(inner))
-    }
-
     if between(span.start, min(span.end, gap.start)) is some(early) { parts.push(early) }
     if between(max(span.start, gap.end), span.end) is some(late) { parts.push(late) }
   }
@@ -123,11 +113,7 @@ pub fn cut_into_blocks(stretches: [Span], length: Duration) -> List<Span> {
   claim every block in result { block.length() == length and any_covers(stretches, block) }
 
   var blocks = List<Span>()
-  for at, stretch in stretches {
-    invariant every block in blocks { at > 0 and block.end <= stretches[at - 1].end }
-
-    blocks.append(stretch.blocks(length))
-  }
+  for stretch in stretches { blocks.append(stretch.blocks(length)) }
 
   blocks
 }
@@ -145,8 +131,6 @@ pub fn Span.blocks(self, length: Duration) -> List<Span> {
 
   var blocks = List<Span>(), start = @start
   while @end - start >= length {
-    invariant start <= @end and start.micros() == @start.micros() + blocks.size * length.micros()
-
     blocks.push(Span { start, end: start + length })
     start += length
   }

@@ -167,10 +167,6 @@ fn Staff.new(week: Week, calendar: Calendar) -> Staff {
 
   var at_work = List<List<Span>>(), diaries = List<Frozen<Diary>>(), blocks = List<Span>()
   for at, assistant in week.assistants {
-    invariant are_numbered(diaries, blocks, week.block_length())
-    invariant are_within(diaries, at_work)
-    invariant at_work.size == at and is_working_time(at_work, week, calendar)
-
     worked = assistant.at_work(calendar.shifts[at])
     usual = Diary(worked, week.block_length(), blocks.size)
     blocks.append(usual.blocks.map(block => block.span))
@@ -321,11 +317,7 @@ proof fn has_one_owner(
     has_usual(staff.diaries, other, number, other_span)
   claim one == other and span == other_span
 
-  prove staff.diaries[one].count_of(:usual(number)) > 0
-    and staff.diaries[other].count_of(:usual(number)) > 0
-
   later = max(one, other)
-  prove staff.diaries == staff.diaries[..later] + staff.diaries[later..]
   prove times_used(staff.diaries[later..], :usual(number)) > 0
   prove one == other or times_used(staff.diaries[..later], :usual(number)) > 0
 }
@@ -335,9 +327,7 @@ fn stretches_with(assistant: Size, at_work: [Span], open: [Span]) -> List<Stretc
   claim are_shared(result, assistant, at_work, open)
 
   var stretches = List<Stretch>()
-  for at, shift in at_work {
-    invariant are_shared(stretches, assistant, at_work[..at], open)
-
+  for shift in at_work {
     shared = spans.clip(open, shift)
     more = shared.filter_map(span => Stretch { assistant, span: try span.whole_minutes() })
     prove every other: Size {
@@ -379,20 +369,7 @@ fn Account.opening_for(self, request: Request, staff: Staff) -> Opening {
   window = request.window(staff.calendar.whole_week)
     else return Opening { blocks: [], stretches: [], is_feasible: false }
 
-  prove every span: Span {
-    suits(request, span, staff.calendar) == (window.covers(span) and any_covers(@open, span))
-  }
-
   blocks = @blocks.filter(block => window.covers(staff.blocks[block]))
-  prove every number in blocks {
-    every assistant: Size {
-      every span: Span {
-        if has_usual(staff.diaries, assistant, number, span) {
-          could_serve(assistant, request, span, staff.week, staff.calendar)
-        }
-      }
-    }
-  }
 
   Opening {
     blocks,

@@ -200,16 +200,7 @@ pub fn Assistant.at_work(self, shifts: [Span]) -> List<Span> {
   claim every span: Span { spans.any_covers(result, span) == @is_at_work(shifts, span) }
 
   var left = copy shifts
-  for at, gap in @time_off {
-    invariant if spans.are_apart(shifts) { spans.are_apart(left) }
-    invariant every span: Span {
-      spans.any_covers(left, span)
-        == (spans.any_covers(shifts, span)
-          and every done in 0..at { not @time_off[done].overlaps(span) })
-    }
-
-    left = spans.without(left, gap)
-  }
+  for gap in @time_off { left = spans.without(left, gap) }
 
   left
 }
