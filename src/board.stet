@@ -1,5 +1,7 @@
 // Searches for room for one more block, among the usual ones or between them. Bookings keeps the
 // record of what it finds.
+part lemmas/board
+
 import ./bookings { Bookings }
 import ./diary { Block, Use, counts_in_slice }
 import ./matching { Matching }
@@ -67,49 +69,6 @@ type Run {
   from: Size,  // The positions in the diary of the blocks that it overlaps.
   to: Size,
   displaced: Size?,  // The position in the diary of a block whose work has to find other time.
-}
-
-// The run is in time that suits its request, and replaces no other's cut block but the displaced
-// one.
-spec fn Run.is_fair(self, booked: Bookings) -> Bool {
-  if @assistant >= booked.diaries.size { return false }
-  blocks = booked.diaries[@assistant].blocks
-  booked.table.has_stretch(@request, @assistant, @span)
-    and @from <= @to <= blocks.size
-    and (every at, block in blocks { (@from <= at < @to) == block.span.overlaps(@span) })
-    and spares_others(blocks, @from, @to, @request, @displaced)
-    and at_stake(blocks, @from, @to, @displaced, booked.matching)
-      < spans.blocks_between(@span.start, @span.end, booked.table.block_length)
-}
-
-spec fn spares_others(
-  blocks: [Block],
-  from: Int,
-  to: Int,
-  request: Size,
-  displaced: Size?,
-) -> Bool {
-  0 <= from <= to <= blocks.size
-    and (if displaced is some(at) { from <= at < to })
-    and every at in from..to {
-      if blocks[at].use is :cut(holder) {
-        (holder != request) == (displaced is some(moved) and moved == at)
-      }
-    }
-}
-
-// The most blocks at these positions that a run's own request could have to give up.
-spec fn at_stake(blocks: [Block], from: Int, to: Int, displaced: Size?, matching: Matching) -> Int {
-  decreases max(to, 0)
-
-  if not (0 <= from < to <= blocks.size) { return 0 }
-  is_fixed = match blocks[to - 1].use {
-    :usual(number) => number < matching.holders.size and matching.is_tight(number)
-    :cut(_) => true
-  }
-
-  at_stake(blocks, from, to - 1, displaced, matching)
-    + Int(is_fixed and not (displaced is some(moved) and moved == to - 1))
 }
 
 // A `rebooking` search is for displaced work, and is part of a trial that may yet be undone.
@@ -317,30 +276,6 @@ fn Board.try_run(edit self, run: Run, search: Search) -> Bool {
   true
 }
 
-proof fn only_cuts_are_lost(booked: Bookings, run: Run, request: Size) {
-  require run.assistant < booked.diaries.size, request < booked.held.size
-
-  spec blocks = booked.diaries[run.assistant].blocks
-
-  require run.from <= run.to <= blocks.size
-  require every at, block in blocks { (run.from <= at < run.to) == block.span.overlaps(run.span) }
-  require every at in run.from..run.to {
-    if blocks[at].use is :usual(block) { booked.is_closed(block) }
-  }
-
-  claim booked.count_in(run.assistant, run.span, request)
-    == blocks[run.from..run.to].count(done => done.use == :cut(request))
-
-  counts_in_slice(
-    booked.diaries[run.assistant],
-    run.span,
-    run.from,
-    run.to,
-    request,
-    booked.matching.holders,
-  )
-}
-
 // Clears a block, and returns the request that's left short by that, if any is.
 fn Board.displace(edit self, use: Use) -> Size? {
   claim @booked.only_closes(old @booked) and @booked.held.size == old @booked.held.size
@@ -399,8 +334,8 @@ fn Board.learn_from(edit self, trial: Bookings, block: Size) {
   }
 }
 
-// Marks the time that these refused requests could use. Work in it no longer shifts, or a lower
-// tier could shift it piece by piece, and end up in time that would have served them.
+// Marks the time that these refused requests could use. This search no longer shifts work in it, or
+// a lower tier could shift it piece by piece into time that would then have to be reclaimed.
 pub fn Board.dispute(edit self, refused: [Size]) {
   for request in refused {
     for stretch in @booked.table.openings[request].stretches {

@@ -1,0 +1,142 @@
+// Carries what's proved of the charges and the bookings over to the plan's own lists.
+part of planner
+
+spec fn are_outcomes_of(outcomes: [Outcome], charges: Charges) -> Bool {
+  outcomes.size == charges.served.size and every at, outcome in outcomes {
+    outcome.served == charges.served[at]
+      and promises.reports_on(outcome, charges.week.requests[at], charges.week.cutoff)
+  }
+}
+
+// The rotas so far show just the blocks that are booked.
+spec fn are_rotas_of(rotas: [Rota], week: Week, booked: Bookings) -> Bool {
+  every assistant, each in rotas {
+    (every assignment in each.assignments { assignment.is_for(week) })
+      and every at, request in week.requests {
+        each.blocks_for(request, week) == booked.blocks_for(at, assistant)
+      }
+  }
+}
+
+spec fn is_settled(client: Client, account: Account, outcomes: [Outcome], term: Term) -> Bool {
+  account.client == client.name
+    and promises.loses_nothing(client, account, outcomes, term)
+    and promises.is_charged_fairly(client, account, outcomes, term)
+}
+
+proof fn outcomes_add_up(
+  client: Str,
+  tier: Tier,
+  requests: [Request],
+  served: [Served],
+  outcomes: [Outcome],
+) {
+  require outcomes.size == served.size and served.size <= requests.size
+  require every at, outcome in outcomes {
+    outcome.served == served[at] and outcome.client == requests[at].client
+  }
+
+  claim promises.served_to(client, tier, outcomes) == total_for(client, tier, requests, served)
+
+  if served.size > 0 {
+    outcomes_add_up(client, tier, requests, served[..served.size - 1], outcomes[..served.size - 1])
+  }
+}
+
+proof fn rotas_have_all_held(week: Week, booked: Bookings, rotas: [Rota], at: Size) {
+  require are_rotas_of(rotas, week, booked), rotas.size == booked.diaries.size
+  require at < week.requests.size, at < booked.held.size
+  claim promises.block_count(week.requests[at], week, rotas) == booked.held[at]
+
+  bookings.diaries_have_all_held(booked, at)
+}
+
+proof fn rotas_keep_to_hours(week: Week, booked: Bookings, rotas: [Rota], calendar: Calendar) {
+  require are_rotas_of(rotas, week, booked), rotas.size == booked.diaries.size
+  require booked.table.is_for(week, calendar)
+  claim promises.keeps_to_hours(week, rotas, calendar)
+
+  prove every assistant in 0..rotas.size {
+    every at, request in week.requests {
+      every span in booked.blocks_for(at, assistant) {
+        promises.could_serve(assistant, request, span, week, calendar)
+      }
+    }
+  } by {
+    bookings.blocks_are_offered(booked, assistant)
+  }
+}
+
+// The plan's lists are those of these charges and bookings.
+spec fn shows(made: Plan, charges: Charges, booked: Bookings, calendar: Calendar) -> Bool {
+  week = charges.week
+  booked.table.is_for(week, calendar)
+    and are_outcomes_of(made.outcomes, charges)
+    and are_rotas_of(made.rotas, week, booked)
+    and made.rotas.size == booked.diaries.size
+    and every at, request in week.requests {
+      promises.block_count(request, week, made.rotas) == booked.held[at]
+    }
+}
+
+proof fn nobody_is_passed_over(charges: Charges, booked: Bookings, made: Plan, calendar: Calendar) {
+  spec week = charges.week
+
+  require shows(made, charges, booked, calendar), sharing.is_full(charges, booked)
+
+  claim promises.passes_nobody_over(week, made, charges.term, calendar)
+
+  prove every client in week.clients {
+    every at, request in week.requests {
+      if request.client == client.name
+          and made.outcomes[at].unserved > 0
+          and promises.next_tier(client, made.outcomes, charges.term) is some(tier) {
+        promises.fits_nowhere(at, tier, week, made, calendar)
+      }
+    }
+  } by {
+    outcomes_add_up(client.name, :extra, week.requests, charges.served, made.outcomes)
+    if promises.next_tier(client, made.outcomes, charges.term) is some(next) {
+      rotas_have_no_room(charges, booked, made, calendar, at, next)
+    }
+  }
+}
+
+proof fn rotas_have_no_room(
+  charges: Charges,
+  booked: Bookings,
+  made: Plan,
+  calendar: Calendar,
+  at: Size,
+  tier: Tier,
+) {
+  spec week = charges.week
+
+  require shows(made, charges, booked, calendar)
+  require charges.is_waiting(at, tier), has_no_room(charges, booked, at, tier)
+
+  claim promises.fits_nowhere(at, tier, week, made, calendar)
+
+  prove every assistant, each in made.rotas {
+    every span: Span {
+      if week.is_block(span)
+          and span.is_whole_minutes()
+          and promises.could_serve(assistant, week.requests[at], span, week, calendar) {
+        promises.is_taken(each, span, at, tier, week, made)
+      }
+    }
+  } by {
+    prove booked.table.has_stretch(at, assistant, span)
+    prove every other, request in week.requests {
+      each.blocks_for(request, week).count(block => block.overlaps(span))
+        == booked.count_in(assistant, span, other)
+    } by {
+      diary.counts_spans_held(
+        booked.diaries[assistant].blocks,
+        span,
+        other,
+        booked.matching.holders,
+      )
+    }
+  }
+}
