@@ -151,6 +151,7 @@ test "nobody goes short while an assistant who could serve them is idle or on a 
   for number in 0..world.asks.size {
     minutes = served_down_to(made, number, 2)
     expect days.sum(day => day.count(holder => holder == number)) == 3 * minutes.ceil_div(30)
+    expect minutes % 30 == 0 or made.outcomes[number].reason is none | some(:no_balance)
     for tier in 0..3 { expect not world.is_passed_over(made, days, number, tier) }
   }
 }
