@@ -4,6 +4,7 @@ import ./planner { Plan }
 import ./samples { assistant, client, hour, lot, request, week_of }
 import ./spans { Span }
 import ./week { Assistant, Client, Name, Positive, Request, Week }
+import ./ledger
 
 fn at(clock: Int) -> Moment { hour(clock / 100) + clock % 100 * 1m }
 
@@ -222,4 +223,28 @@ test "a call that has one block gets its second from another request's extras" {
   ]
   expect planned([ann, bo], clients, requests).outcomes.map(outcome => outcome.unserved)
     == [0, 0, 30]
+}
+
+// Dune and Elm compete for the afternoon in the next tier down. Fir's guarantee can't be served.
+test "after a call takes time back, the lower tiers are shared again in their turns" {
+  kind = each(ledger.Kind.all)
+  lower: List<ledger.Lot> = if kind is :guaranteed { [lot(:rollover, 90)] } else { [] }
+  cy = Assistant { ..works("cy", [(1400, 1600)]), trained_on: ["dune", "elm"] }
+  clients = [
+    client("acme", [lot(kind, 45)]),
+    client("cedar", [lot(kind, 30)], true),
+    client("dune", lower, true),
+    client("elm", lower, true),
+    guaranteed("fir", 30),
+  ]
+  requests = [
+    call("cedar", 60, 930, 1130),
+    Request { ..call("acme", 30, 940, 1020), id: "phone" },
+    Request { ..call("acme", 15, 900, 1050), id: "inbox" },
+    request("dune", 90),
+    Request { ..request("elm", 90), is_rush: true },
+    request("fir", 30),
+  ]
+  made = planned([works("ann", [(850, 1020)]), works("bo", [(850, 1000)]), cy], clients, requests)
+  expect made.outcomes.map(outcome => outcome.unserved) == [30, 0, 0, 60, 0, 30]
 }

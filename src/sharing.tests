@@ -67,3 +67,15 @@ test "flexible work moves over for a deadline, and doesn't leave its place to ex
   requests = [request("a", 60), Request { ..request("b", 60), due: hour(10) }, request("c", 60)]
   expect totals(share_hours(2, clients, requests)) == [60, 60, 0]
 }
+
+test "a client's own requests go by deadline, then by when they were asked, and then by id" {
+  requests: List<Request> = [
+    Request { ..request("a", 60), id: "2" },
+    Request { ..request("a", 60), id: "1" },
+    Request { ..request("a", 60), id: "3", asked_at: hour(-99) },
+    Request { ..request("a", 60), id: "4", due: hour(17) },
+  ]
+  expect totals(share_hours(1, [retained("a")], requests)) == [0, 0, 0, 60]
+  expect totals(share_hours(2, [retained("a")], requests)) == [0, 0, 60, 60]
+  expect totals(share_hours(3, [retained("a")], requests)) == [0, 60, 60, 60]
+}
