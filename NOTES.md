@@ -2,8 +2,11 @@
 
 ## Open questions about the spec
 - **May a call take a block that has a client's last guaranteed minutes, topped up with extras?**
-  Work of the same tier keeps its minutes, but rule 2 outranks that, so a guaranteed call may. Any
-  other part-filled block is kept.
+  Work of the same tier keeps its minutes, but rule 2 outranks that, so a guaranteed call may,
+  in its turn. Once such a block is paid for it's kept, as any other part-filled block is.
+- **Which of a request's blocks are its extras, if it has guaranteed ones too?** Whichever would let
+  somebody's guarantee be served. So a request, even a rush, can lose its earlier block and keep the
+  one that it got for extras. The same goes for rollover.
 - **Must extras stay out of a refused call's time even if that wouldn't help it?** We take rule 2 to
   mean a whole block's length. If other guaranteed work has part of it, extras may have the rest.
 - **Does a call go before its client's less urgent work, if the balance can't pay for both?** Yes,
@@ -52,6 +55,8 @@ These are our own choices:
   minutes.
 - A client's own requests are served rush first and late last, and otherwise by deadline. A tie
   goes to the request that was asked first, and then to the lowest id.
+- Time that's taken back from a lower tier goes a block at a time to the requests that are short, in
+  that same order, whichever client has had more.
 - A request may be served in part, and by several assistants, even at the same time. No work begins
   before `asked_at`.
 - Rush requests choose their times first, but may be moved later, within their deadline, to make

@@ -68,42 +68,70 @@ room, work in usual blocks moves to other usual blocks, and the request's own bl
 fails, one block of one other request may be moved to any time that has room for it. Nobody else
 loses a block by it.
 
+Last, the finished week is searched again. A request that's still short takes any time that's idle,
+or that others can give up and still have blocks for all their minutes of its tier and the higher
+ones. The lower tiers are then shared again.
+
 That isn't always the best packing. Its limits are:
 - Two blocks of other requests are never shifted off the usual ones for the same new block, and a
   block that's displaced can't displace another. Where time is tight, even one such move can be
   missed, because searches that failed aren't repeated.
 - Blocks are placed one at a time, and an earlier choice can leave a gap that's too short to use.
-- Blocks in time that a higher tier's request was refused don't shift for a lower tier, even for the
-  same request. That keeps extras out of such time.
 
 ## What's proved, and what's tested
 
-Proved for every input:
+These are proved of every plan that `plan` returns. The first is a claim on `Rota` and on `plan`,
+and src/promises.stet has the exact words of the others.
 - **No assistant's minute is given to two clients.** A plan has one rota for each assistant's name,
   and no two assignments in a rota overlap.
-- Settling an account extends as many minutes as it's told the agency owed, up to all that are left
-  to use, and the new balance has at least that many that last to the extension's date. What's
-  spent, kept and expired adds up to the old balance, and nothing expires that's good after the
-  week. For each day from the week's last until the extension ends, as few minutes are left to run
-  out by then as if all that work had been done and paid for soonest first. Working out what was
-  used and owed is only tested.
-- A client's allowance gives extras only if they buy them, and only once all of their usable prepaid
-  minutes are drawn. Carrying those amounts into the plan is only tested.
-- Giving a request a usual block takes nothing from the number that any other has, and moves none to
-  a block that isn't among its options. It's refused only if it belongs to a group that already
-  holds every usual block that any of them could use, apart from those closed for calls. Making room
-  between the usual blocks is only tested.
+- **Paid extras never hold time that would serve a guaranteed block.** Take a request that went
+  short while its client had guaranteed minutes, and any block in which an assistant could serve it,
+  starting at any whole minute. That overlaps one of its own blocks, or else clearing it would leave
+  another request too few blocks for its guaranteed minutes. Likewise extras never keep out
+  rollover, and nobody who can pay is refused an idle block. The proof moves no other work, and it
+  counts a block as guaranteed even if only a few of its minutes are.
+- **A client who asked in time never loses prepaid minutes because the agency was full.** As many
+  minutes are extended as they asked for in time and didn't get, up to all that they have left, and
+  the new balance has at least that many that last to the extension's date. For each day from the
+  week's last until the extension ends, as few minutes are left to run out by then as if all that
+  work had been done and paid for soonest first. A request is left out of this only if no block fits
+  its dates and its client's hours. The proof is about one week.
+- **Work keeps to training, hours and dates.** Every assignment is whole blocks. Each block, usual
+  or not, is with a trained assistant who is on shift and not off, in the client's business hours,
+  and within the week and the request's dates.
+- **Blocks match charges.** A request has just as many blocks as its served minutes take, and is
+  never served more than it asked for. A client is charged for just those minutes, and for extras
+  only if they buy them and all of their usable prepaid minutes are spent.
+- **Every minute is accounted for.** What's spent, kept and expired adds up to the old balance, and
+  nothing expires that's good after the week.
 
-Only tested, by brute force on small generated weeks (src/model.tests, src/any_minute.tests) and by
-a separate checker on large ones (test/large_week.py):
-- **Paid extras never displace guaranteed hours.** A guaranteed block that went unserved fits, at
-  any start, in no time that's idle or held by requests with only lower tiers' minutes. In a week
-  that keeps to the usual blocks, no rearrangement has room for it, even with all rollover and
-  extras dropped.
-- **A client who asked in time never loses prepaid minutes because the agency was full.** They lose
-  just what they would have lost at an agency with endless staff. Over a generated month
-  (src/month.tests), with the balance carried forward, they lose no more.
-- Assignments keep to training, working hours, business hours and deadlines.
+Also proved:
+- A week is refused only for its names, dates or zones, and for its names only if one is repeated or
+  unknown.
+- Giving a request a usual block costs nobody else one. It's refused only if it belongs to a group
+  that already holds every usual block that any of them could use, apart from those closed for calls.
+- A search for room between the usual blocks costs nobody a block either. If it fails, everybody has
+  just as many as before, whatever it tried and undid.
 
-Clock changes, the order of turns within a tier, keeping blocks in a row and the command are tested
-by examples.
+Where the proofs stop:
+- They start from `Week.calendar`, which turns the week and everybody's weekly hours into moments.
+  That step, with its zones and clock changes, is only tested.
+- They end at the `Plan`. Reading and writing JSON, the tables and the command are tested by
+  examples.
+- They don't show that `plan` finishes. It repeats its last search until that finds nothing, and a
+  few steps, such as fitting the same blocks together again in a row, are checked on every call and
+  would panic. That neither hangs nor panics is only tested.
+
+Only tested, on generated weeks:
+- If a week keeps to the usual blocks, no rearrangement has room for an unserved block, even with
+  all lower tiers dropped. There, neither selling extras nor the order of the lists changes whose
+  prepaid minutes are served (src/model.tests).
+- A request can't gain a block by shifting its own with one assistant (src/any_minute.tests).
+- The rules above hold over seven days, in four zones, with night shifts and clock changes
+  (src/whole_week.tests), and for 10,000 requests through the built command (test/large_week.py).
+- Over a month, with balances carried forward, clients who compete lose no more than they would
+  with endless staff, and statements are in paying order (src/month.tests).
+
+Only tested, by examples: the order of turns within a tier, moving other work for a call, a call
+taking a block that was topped up with extras, keeping blocks in a row, and that lots keep their
+kind and any later date.
