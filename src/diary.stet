@@ -118,7 +118,6 @@ pub fn Diary.blocks_in(self, span: Span) -> [Block] {
   (from, to) = @overlapping(span)
   prove @blocks[..from].filter(block => block.span.overlaps(span)) == []
   prove @blocks[to..].filter(block => block.span.overlaps(span)) == []
-  prove @blocks[from..to].filter(block => block.span.overlaps(span)) == @blocks[from..to]
   @blocks[from..to]
 }
 

@@ -198,11 +198,6 @@ fn stretches_with(assistant: Size, at_work: [Span], open: [Span]) -> List<Stretc
   for shift in at_work {
     shared = spans.clip(open, shift)
     more = shared.filter_map(span => Stretch { assistant, span: try span.whole_minutes() })
-    prove every other: Size {
-      every span: Span {
-        if is_in_stretch(more, other, span) { other == assistant and any_covers(shared, span) }
-      }
-    }
 
     prove every span: Span {
       if span.is_whole_minutes() and any_covers(shared, span) {

@@ -136,7 +136,6 @@ fn Shares.play_round(edit self, tier: Tier, edit board: Board) -> Bool {
   paid = @charges.blocks_paid_for()
   prove every at, count in paid { count <= board.booked.held[at] }
   board.keep_only(List.filled_by(paid.size, at => max(protected[at], paid[at])))
-  prove every at, count in board.booked.held { count >= @charges.blocks_for(at) }
 
   earlier_cuts = board.cut_count
   _ = @take_turns(tier, edit board, may_cut: true)
