@@ -93,6 +93,20 @@ test "a few guaranteed minutes don't carry extras past somebody's guaranteed cal
   expect listed(planned([works("ann", [(900, 1000)])], clients, requests)) == ["ann 915-945 acme"]
 }
 
+// Cedar's guarantee would have filled the block from 10:15, but their earlier call uses most of it.
+test "a block that turns out to be mostly extras gives way to a guaranteed call" {
+  clients = [guaranteed("acme", 60), client("cedar", [lot(:guaranteed, 35)], true)]
+  requests = [
+    call("acme", 30, 1000, 1030),
+    Request { ..call("cedar", 30, 930, 1000), id: "phone" },
+    Request { ..call("cedar", 30, 1000, 1045), id: "inbox" },
+  ]
+  made = planned([works("ann", [(915, 1100)])], clients, requests)
+  expect listed(made) == ["ann 930-1000 phone", "ann 1000-1030 acme"]
+  expect made.accounts[1].extra_minutes == 0
+  expect made.accounts[1].statement.extended.map(kept => Int(kept.minutes)) == [5]
+}
+
 test "last guaranteed minutes that are topped up with rollover keep their block" {
   clients = [guaranteed("acme", 30), client("cedar", [lot(:guaranteed, 20), lot(:rollover, 10)])]
   requests = [call("acme", 30, 915, 945), request("cedar", 60)]
