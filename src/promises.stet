@@ -5,7 +5,7 @@ import ./ledger { Term, total, total_ending, total_good_on }
 import ./planner { Account, Outcome, Plan }
 import ./rota { Rota }
 import ./spans { Span }
-import ./tiers { Tier, guarantee_of }
+import ./tiers { Served, Tier, guarantee_of }
 import ./week { Calendar, Client, Request, Week }
 
 // Each assistant, request and client is listed in order, and a request's minutes add up to what it
@@ -162,6 +162,10 @@ pub spec fn next_tier(client: Client, outcomes: [Outcome], term: Term) -> Tier? 
   if client.buys_extras { :extra } else { none }
 }
 
+pub spec fn guarantee_left(client: Client, outcomes: [Outcome], term: Term) -> Int {
+  guarantee_of(client, term) - served_to(client.name, :guaranteed, outcomes)
+}
+
 // Rule 2, and the same for rollover. A request that's short while its client has minutes in a tier
 // fits no block, at any whole minute, into time that's idle or that only lower tiers need.
 pub spec fn passes_nobody_over(week: Week, plan: Plan, term: Term, calendar: Calendar) -> Bool {
@@ -170,37 +174,55 @@ pub spec fn passes_nobody_over(week: Week, plan: Plan, term: Term, calendar: Cal
       if request.client == client.name
           and plan.outcomes[at].unserved > 0
           and next_tier(client, plan.outcomes, term) is some(tier) {
-        fits_nowhere(at, tier, week, plan, calendar)
+        fits_nowhere(at, tier, guarantee_left(client, plan.outcomes, term), week, plan, calendar)
       }
     }
   }
 }
 
-pub spec fn fits_nowhere(at: Size, tier: Tier, week: Week, plan: Plan, calendar: Calendar) -> Bool {
+pub spec fn fits_nowhere(
+  at: Size,
+  tier: Tier,
+  unused: Int,
+  week: Week,
+  plan: Plan,
+  calendar: Calendar,
+) -> Bool {
   at < week.requests.size and every assistant, each in plan.rotas {
     every span: Span {
       if week.is_block(span)
           and span.is_whole_minutes()
           and could_serve(assistant, week.requests[at], span, week, calendar) {
-        is_taken(each, span, at, tier, week, plan)
+        is_taken(each, span, at, tier, unused, week, plan)
       }
     }
   }
 }
 
 // Clearing the span would cost the request one of its own blocks, or leave another with too few for
-// its minutes of this tier and the higher ones.
+// its minutes of this tier and the higher ones. `unused` is the guarantee that its client has left.
 pub spec fn is_taken(
   worked: Rota,
   span: Span,
   at: Size,
   tier: Tier,
+  unused: Int,
   week: Week,
   plan: Plan,
 ) -> Bool {
   plan.outcomes.size == week.requests.size and any other, request in week.requests {
     lost = worked.blocks_for(request, week).count(block => block.overlaps(span))
     minutes_left = (block_count(request, week, plan.rotas) - lost) * week.block_minutes
-    lost > 0 and (other == at or minutes_left < plan.outcomes[other].served.minutes_down_to(tier))
+    served = plan.outcomes[other].served
+    is_needed = minutes_left < served.minutes_down_to(tier)
+      and not (tier is :guaranteed and is_top_up(served, minutes_left, unused, week))
+    lost > 0 and (other == at or is_needed)
   }
+}
+
+// The block after the first `kept` minutes has extras, and fewer guaranteed minutes than `unused`.
+spec fn is_top_up(served: Served, kept: Int, unused: Int, week: Week) -> Bool {
+  served.extra > 0
+    and served.guaranteed + served.rollover < kept + week.block_minutes
+    and served.guaranteed - kept < unused
 }

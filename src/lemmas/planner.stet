@@ -91,13 +91,16 @@ proof fn nobody_is_passed_over(charges: Charges, booked: Bookings, made: Plan, c
       if request.client == client.name
           and made.outcomes[at].unserved > 0
           and promises.next_tier(client, made.outcomes, charges.term) is some(tier) {
-        promises.fits_nowhere(at, tier, week, made, calendar)
+        unused = promises.guarantee_left(client, made.outcomes, charges.term)
+        promises.fits_nowhere(at, tier, unused, week, made, calendar)
       }
     }
   } by {
     outcomes_add_up(client.name, :extra, week.requests, charges.served, made.outcomes)
+    outcomes_add_up(client.name, :guaranteed, week.requests, charges.served, made.outcomes)
     if promises.next_tier(client, made.outcomes, charges.term) is some(next) {
-      rotas_have_no_room(charges, booked, made, calendar, at, next)
+      spec left = promises.guarantee_left(client, made.outcomes, charges.term)
+      rotas_have_no_room(charges, booked, made, calendar, at, next, left)
     }
   }
 }
@@ -109,20 +112,23 @@ proof fn rotas_have_no_room(
   calendar: Calendar,
   at: Size,
   tier: Tier,
+  unused: Int,
 ) {
   spec week = charges.week
 
   require shows(made, charges, booked, calendar)
   require charges.is_waiting(at, tier), has_no_room(charges, booked, at, tier)
+  require charges.allowances.get(week.requests[at].client) is some(allowance)
+    and unused == allowance.guaranteed - allowance.used.guaranteed
 
-  claim promises.fits_nowhere(at, tier, week, made, calendar)
+  claim promises.fits_nowhere(at, tier, unused, week, made, calendar)
 
   prove every assistant, each in made.rotas {
     every span: Span {
       if week.is_block(span)
           and span.is_whole_minutes()
           and promises.could_serve(assistant, week.requests[at], span, week, calendar) {
-        promises.is_taken(each, span, at, tier, week, made)
+        promises.is_taken(each, span, at, tier, unused, week, made)
       }
     }
   } by {
