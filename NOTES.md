@@ -3,7 +3,7 @@
 ## Open questions about the spec
 - **May a call take a block that has a client's last guaranteed minutes, topped up with extras?**
   Work of the same tier keeps its minutes, but rule 2 outranks that, so a guaranteed call may,
-  in its turn. Once such a block is paid for it's kept, as any other part-filled block is.
+  if its client has more guaranteed minutes left than the block holds. Otherwise the block can stay.
 - **Which of a request's blocks are its extras, if it has guaranteed ones too?** Whichever would let
   somebody's guarantee be served. So a request, even a rush, can lose its earlier block and keep the
   one that it got for extras. The same goes for rollover.

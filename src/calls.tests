@@ -107,6 +107,19 @@ test "a block that turns out to be mostly extras gives way to a guaranteed call"
   expect made.accounts[1].statement.extended.map(kept => Int(kept.minutes)) == [5]
 }
 
+test "a topped-up block gives way only to a client who has more of their guarantee left" {
+  left = each(5, 6)
+  clients = [guaranteed("acme", left), client("cedar", [lot(:guaranteed, 35)], true)]
+  requests = [
+    call("acme", 30, 1000, 1030),
+    Request { ..call("cedar", 30, 930, 1000), id: "phone" },
+    Request { ..call("cedar", 30, 1000, 1045), id: "inbox" },
+  ]
+  made = planned([works("ann", [(915, 1100)])], clients, requests)
+  expect made.outcomes.map(outcome => outcome.served.guaranteed)
+    == if left == 5 { [0, 30, 5] } else { [6, 30, 0] }
+}
+
 test "last guaranteed minutes that are topped up with rollover keep their block" {
   clients = [guaranteed("acme", 30), client("cedar", [lot(:guaranteed, 20), lot(:rollover, 10)])]
   requests = [call("acme", 30, 915, 945), request("cedar", 60)]

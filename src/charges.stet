@@ -102,6 +102,17 @@ pub spec fn Charges.fit_in(self, blocks: [Int], tier: Tier) -> Bool {
   }
 }
 
+// The same, but a request may lack the block in which its guarantee was topped up with extras.
+pub spec fn Charges.fit_but_for_top_ups(self, blocks: [Int], tier: Tier) -> Bool {
+  blocks.size == @served.size and every at, minutes in @served {
+    room = blocks[at] * @week.block_minutes
+    minutes.minutes_down_to(tier) <= room
+      or tier is :guaranteed
+        and minutes.extra > 0
+        and minutes.guaranteed < room + @week.block_minutes
+  }
+}
+
 pub spec fn Charges.blocks_for(self, request: Size) -> Int {
   if request < @served.size {
     @served[request].minutes_down_to(:extra).ceil_div(@week.block_minutes)
@@ -121,6 +132,7 @@ pub fn Charges.serve(edit self, request: Size, limit: Int) -> Served {
   require limit >= 0
   claim @week == old @week and @term == old @term
   claim every other, minutes in @served { other == request or minutes == (old @served)[other] }
+  claim request < @served.size and @served[request].extra >= (old @served)[request].extra
   claim request < @served.size and every tier: Tier {
     @served[request].minutes_down_to(tier) <= (old @served)[request].minutes_down_to(tier) + limit
   }
@@ -152,6 +164,41 @@ pub fn Charges.refund_below(edit self, tier: Tier) {
       total_for(name, asked, @week.requests, @served)
         == total_for(name, higher_of(tier, asked), @week.requests, old @served)
     }
+  }
+}
+
+// Refunds any guaranteed minutes that no longer have a block, after the lower tiers' refund.
+pub fn Charges.refund_unbooked(edit self, blocks: [Int]) {
+  require blocks.size == @served.size
+  claim @week == old @week and @term == old @term and @fit_in(blocks, :extra)
+
+  for request, count in blocks {
+    invariant every done in 0..request {
+      @served[done].minutes_down_to(:extra) <= blocks[done] * @week.block_minutes
+    }
+
+    unbooked = @served[request].total() - count * @week.block_minutes
+    if unbooked > 0 { @refund_guaranteed(request, unbooked) }
+  }
+}
+
+fn Charges.refund_guaranteed(edit self, request: Size, minutes: Int) {
+  require request < @served.size, 0 <= minutes <= @served[request].guaranteed
+  claim @week == old @week and @term == old @term
+  claim every other, each in @served { other == request or each == (old @served)[other] }
+  claim @served[request].minutes_down_to(:extra)
+    == (old @served)[request].minutes_down_to(:extra) - minutes
+
+  @allowances[@week.requests[request].client].refund_guaranteed(minutes)
+  @served[request].guaranteed -= minutes
+  prove every name: Text {
+    every tier: Tier {
+      total_for(name, tier, @week.requests, @served)
+        == total_for(name, tier, @week.requests, old @served)
+          - if @week.requests[request].client == name { minutes } else { 0 }
+    }
+  } by {
+    total_after_change(name, tier, @week.requests, old @served, @served, request)
   }
 }
 

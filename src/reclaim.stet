@@ -12,13 +12,13 @@ import ./timetable { Stretch }
 pub fn reclaim(edit charges: Charges, edit booked: Bookings, tier: Tier, order: [Size]) -> Bool {
   proved require charges.fit_in(booked.held, tier)
   claim charges.week == old charges.week and charges.term == old charges.term
-  claim booked.table == old booked.table and charges.fit_in(booked.held, tier)
+  claim booked.table == old booked.table and charges.fit_but_for_top_ups(booked.held, tier)
   claim result or identical(charges, old charges) and booked == old booked
   claim result or every request in order { has_no_room(charges, booked, request, tier) }
 
   var has_reclaimed = false
   for request in order {
-    invariant booked.table == old booked.table and charges.fit_in(booked.held, tier)
+    invariant booked.table == old booked.table and charges.fit_but_for_top_ups(booked.held, tier)
     invariant has_reclaimed or identical(charges, old charges) and booked == old booked
 
     if charges.waits_in(request) != tier { continue }
@@ -26,7 +26,7 @@ pub fn reclaim(edit charges: Charges, edit booked: Bookings, tier: Tier, order: 
     spec before = booked
     booked.cut(request, room.assistant, room.span)
     prove booked.held[request] > before.held[request]
-    prove charges.fit_in(booked.held, tier)
+    prove charges.fit_but_for_top_ups(booked.held, tier)
     _ = charges.serve(request, charges.week.block_minutes)
     has_reclaimed = true
   }
@@ -61,11 +61,20 @@ spec fn Claimant.may_take(self, assistant: Size, span: Span) -> Bool {
 
 // The request needs some of that many blocks for its minutes of this tier or a higher one.
 spec fn Claimant.needs(self, request: Size, count: Int) -> Bool {
-  count > 0
-    and request < @booked.held.size
-    and request < @charges.served.size
-    and @charges.served[request].minutes_down_to(@tier)
-      > (@booked.held[request] - count) * @charges.week.block_minutes
+  if count <= 0 or request >= min(@booked.held.size, @charges.served.size) { return false }
+  kept = (@booked.held[request] - count) * @charges.week.block_minutes
+  served = @charges.served[request]
+  served.minutes_down_to(@tier) > kept
+    and not (@tier is :guaranteed
+      and served.extra > 0
+      and served.minutes_down_to(:rollover) < kept + @charges.week.block_minutes
+      and @has_guarantee_over(served.guaranteed - kept))
+}
+
+spec fn Claimant.has_guarantee_over(self, minutes: Int) -> Bool {
+  @charges.week.requests.get(@request) is some(asked)
+    and @charges.allowances.get(asked.client) is some(allowance)
+    and allowance.guaranteed - allowance.used.guaranteed > minutes
 }
 
 // The span overlaps one of the request's own blocks, or blocks that another can't spare.
@@ -217,9 +226,16 @@ fn Claimant.run_from(self, stretch: Stretch, start: Moment) -> Span? {
 }
 
 // True if the request would still have blocks for all its minutes of this tier and the higher ones.
+// It must also spare a block that was topped up with extras, if the claimant has more guarantee
+// left than that block holds. That's the order in which they would have taken turns for it.
 fn Claimant.can_spare(self, request: Size, count: Int) -> Bool {
   claim if count > 0 { result == not @needs(request, count) }
 
-  @charges.served[request].down_to(@tier).total()
-    <= (@booked.held[request] - count) * @charges.week.block_minutes
+  served = @charges.served[request]
+  kept = (@booked.held[request] - count) * @charges.week.block_minutes
+  if served.down_to(@tier).total() <= kept { return true }
+  is_top_up = served.extra > 0 and served.prepaid() < kept + @charges.week.block_minutes
+  @tier is :guaranteed
+    and is_top_up
+    and served.guaranteed - kept < @charges.allowance_for(@request).guarantee_left()
 }

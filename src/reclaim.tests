@@ -4,7 +4,7 @@ import ./week { Request }
 
 // Ann's three hours are booked for Birch, Acme and Birch, and Acme wants the two from 09:30.
 test "a request's own block shifts, but only if the other can spare both of those beside it" {
-  birch_guarantee = each(0, 1)
+  birch_guarantee = each(0, 1, 59, 60)
   clients = [
     client("acme", [lot(:guaranteed, 120)]),
     client("birch", [lot(:guaranteed, birch_guarantee)], true),
@@ -18,7 +18,7 @@ test "a request's own block shifts, but only if the other can spare both of thos
     _ = charges.serve(holder, 60)
   }
 
-  expect reclaim(edit charges, edit booked, :guaranteed, [0, 1]) == (birch_guarantee == 0)
-  expect booked.held == if birch_guarantee == 0 { [2, 0] } else { [1, 2] }
+  expect reclaim(edit charges, edit booked, :guaranteed, [0, 1]) == (birch_guarantee < 60)
+  expect booked.held == if birch_guarantee < 60 { [2, 0] } else { [1, 2] }
   expect charges.served[0].guaranteed == 60 * booked.held[0]
 }

@@ -25,7 +25,8 @@ pub fn share(week: Week, edit board: Board) -> Charges {
   term = week.term()
   var charges = Charges(week, term), highest = Tier.guaranteed
 
-  // Each pass after the first serves more in one tier, and keeps all that the higher ones have.
+  // Each pass after the first keeps all that the higher tiers have. In its own it has another
+  // block, or has swapped a topped-up one for one with a better claim.
   loop {
     invariant board.booked.table == old board.booked.table
       and charges.fit_in(board.booked.held, :extra)
@@ -38,6 +39,7 @@ pub fn share(week: Week, edit board: Board) -> Charges {
 
     highest = reclaim_highest(edit charges, edit board.booked, order) else return charges
     charges.refund_below(highest)
+    charges.refund_unbooked(board.booked.held)
     drop_unpaid(charges, edit board)
   }
 }
@@ -69,7 +71,7 @@ fn reclaim_highest(edit charges: Charges, edit booked: Bookings, order: [Size]) 
   claim charges.week == old charges.week and charges.term == old charges.term
   claim booked.table == old booked.table
   claim if result is some(tier) {
-    charges.fit_in(booked.held, tier)
+    charges.fit_but_for_top_ups(booked.held, tier)
   } else {
     identical(charges, old charges) and booked == old booked and is_full(charges, booked)
   }

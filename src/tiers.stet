@@ -133,4 +133,13 @@ pub fn Allowance.draw(edit self, wanted: Int) -> Served {
   drawn
 }
 
+pub fn Allowance.guarantee_left(self) -> Int { @guaranteed - @used.guaranteed }
+
+// The lower tiers have to be refunded first, since they're only used once the guarantee is.
+pub fn Allowance.refund_guaranteed(edit self, minutes: Int) {
+  require 0 <= minutes <= @used.guaranteed, @used.rollover == 0, @used.extra == 0
+
+  @used.guaranteed -= minutes
+}
+
 pub fn Allowance.refund_below(edit self, tier: Tier) { @used = @used.down_to(tier) }
