@@ -194,6 +194,21 @@ test "work moves into the end of a shift, when a call needs both of its blocks" 
     == ["ann 910-940 acme", "ann 940-1010 cedar"]
 }
 
+test "work that went short itself still shifts for a lower tier's call" {
+  clients = [guaranteed("acme", 60), client("cedar")]
+  requests = [call("acme", 60, 1030, 1115), call("birch", 30, 1100, 1130)]
+  expect listed(planned([works("ann", [(915, 1145)])], clients, requests))
+    == ["ann 1030-1100 acme", "ann 1100-1130 birch"]
+}
+
+// The call overlaps two of Cedar's blocks with Bo, and their guarantee can spare only one.
+test "extras give way to a guaranteed call for which one other block has to move" {
+  assistants: List<Assistant> = [works("ann", [(910, 950)]), works("bo", [(910, 1150)])]
+  clients = [guaranteed("acme", 60), client("cedar", [lot(:guaranteed, 90)], true)]
+  made = planned(assistants, clients, [call("cedar", 120, 920, 1120), call("acme", 15, 950, 1030)])
+  expect made.outcomes.map(outcome => outcome.served.guaranteed) == [90, 15]
+}
+
 // The last call would need both of the others to shift at once, which is beyond the search.
 test "extras don't shift guaranteed work out of time that a guaranteed call was refused" {
   clients = [client("acme", [lot(:guaranteed, 30)], true), guaranteed("cedar", 60)]
