@@ -1,5 +1,6 @@
 // Checks plans of small generated weeks whose hours and dates fall anywhere in a block. The checks
 // use only the drawn numbers and the plan, and none of the library's own helpers.
+import random
 import ./planner { Plan }
 import ./samples { assistant, client, hour, lot, request, week_of }
 import ./spans { Span }
@@ -163,4 +164,113 @@ test "a request is told that no assistant fits only if none could serve it" (wor
     )
     expect outcome.reason != if could_serve { :no_assistant } else { :agency_full }
   }
+}
+
+// A block of an ask's, or a place for one.
+data Piece { worker: Int, start: Int, ask: Int }
+
+fn Piece.overlaps(self, other: Piece) -> Bool {
+  @worker == other.worker and (@start - other.start).abs() < 3
+}
+
+fn pieces_in(days: [List<Int?>]) -> List<Piece> {
+  var pieces = List<Piece>()
+  for worker, day in days {
+    for start, holder in day {
+      piece = Piece { worker, start, ask: holder else continue }
+      if not pieces.any(earlier => earlier.overlaps(piece)) { pieces.push(piece) }
+    }
+  }
+
+  pieces
+}
+
+fn World.places_for(self, ask: Int) -> List<Piece> {
+  var places = List<Piece>()
+  for number, worker in @workers {
+    for start in 0..day_ticks {
+      if [0, 1, 2].all(tick => worker.may_serve(@asks[ask], start + tick)) {
+        places.push(Piece { worker: number, start, ask })
+      }
+    }
+  }
+
+  places
+}
+
+// Tries every place for the ask's next block, with every place for each block that's in its way.
+fn World.fits_after_a_move(self, made: Plan, booked: [Piece], number: Int, tier: Int) -> Bool {
+  for wanted in @places_for(number) {
+    for mover in booked.filter(piece => piece.overlaps(wanted)) {
+      for moved in @places_for(mover.ask).filter(place => not place.overlaps(wanted)) {
+        kept = booked.filter(piece => not piece.overlaps(wanted) and not piece.overlaps(moved))
+        is_harmless = [0, 1, 2, 3, 4].all(ask => {
+          blocks = kept.count(piece => piece.ask == ask) + Int(ask == mover.ask)
+          30 * blocks >= served_down_to(made, ask, tier)
+        })
+
+        if is_harmless { return true }
+      }
+    }
+  }
+
+  false
+}
+
+fn World.expect_no_move_helps(self) {
+  made = planner.plan(@week())
+  booked = pieces_in(@days_of(made))
+  for number, ask in @asks {
+    if made.outcomes[number].unserved == 0 { continue }
+    tier = [0, 1, 2].find_where(tier => @can_pay(made, ask.who, tier)) else continue
+    expect not @fits_after_a_move(made, booked, number, tier)
+  }
+}
+
+test "nobody goes short if moving one block would make room" (world: World) {
+  world.expect_no_move_helps()
+}
+
+fn draw_world(edit rng: random.Rng) -> World {
+  var workers = List<Worker>(), buyers = List<Buyer>(), asks = List<Ask>()
+  for _ in 0..2 {
+    workers.push(Worker {
+      from: rng.below(6),
+      length: 6 + rng.below(7),
+      tick_off: rng.below(12),
+      untrained: Who.of(rng.below(6)),
+    })
+  }
+
+  for _ in 0..3 {
+    buyers.push(Buyer {
+      guaranteed: rng.below(7),
+      rollover: rng.below(3),
+      buys_extras: rng.below(3) > 0,
+    })
+  }
+
+  for _ in 0..5 {
+    asks.push(Ask {
+      who: rng.below(3),
+      quarters: rng.below(7),
+      from: rng.below(12),
+      length: 3 + rng.below(10),
+      is_rush: rng.below(8) == 0,
+    })
+  }
+
+  World {
+    workers: [workers[0], workers[1]],
+    buyers: [buyers[0], buyers[1], buyers[2]],
+    asks: [asks[0], asks[1], asks[2], asks[3], asks[4]],
+  }
+}
+
+// Some moves matter in only one week of several thousand, which generated inputs would seldom
+// reach.
+test "nor in any of ten thousand crowded mornings" {
+  set_time_limit(120s)
+  var rng = random.new(1)
+  for _ in 0..10_000 { draw_world(edit rng).expect_no_move_helps() }
 }
