@@ -10,7 +10,6 @@ import ./timetable { Stretch, Timetable }
 
 pub type Board {
   pub booked: Bookings,
-  disputed: List<List<Span>>,  // For each assistant, the time that a higher tier was refused.
   pub readonly cut_count: Int = 0,
   // Every stretch starts with a usual block, so any work that fits between them also fits in them.
   pub readonly is_aligned: Bool,
@@ -24,7 +23,6 @@ pub type Board {
 
 pub fn Board.new(take table: Timetable) -> Board {
   Board {
-    disputed: List.filled(table.diaries.size, []),
     is_aligned: table.openings.all(opening => {
       opening.stretches.all(
         stretch => table.diaries[stretch.assistant].has_start(stretch.span.start)
@@ -170,8 +168,6 @@ fn Board.run_from(self, request: Size, stretch: Stretch, start: Moment, search: 
             return none
           }
         }
-
-        if @is_disputed(assistant, blocks[at].span) { return none }
       } else if search is :plain and at > first and @are_rivals(blocks[first].use, blocks[at].use) {
         return none
       }
@@ -332,22 +328,6 @@ fn Board.learn_from(edit self, trial: Bookings, block: Size) {
       @is_scarce[other] = true
     }
   }
-}
-
-// Marks the time that these refused requests could use. This search no longer shifts work in it, or
-// a lower tier could shift it piece by piece into time that would then have to be reclaimed.
-pub fn Board.dispute(edit self, refused: [Size]) {
-  for request in refused {
-    for stretch in @booked.table.openings[request].stretches {
-      @disputed[stretch.assistant].push(stretch.span)
-    }
-  }
-
-  for edit wanted in @disputed { wanted = spans.merge(wanted) }
-}
-
-fn Board.is_disputed(self, assistant: Size, block: Span) -> Bool {
-  @disputed[assistant].any(span => span.shared_with(block) is not none)
 }
 
 pub fn Board.keep_only(edit self, counts: [Size]) {

@@ -209,8 +209,8 @@ test "extras give way to a guaranteed call for which one other block has to move
   expect made.outcomes.map(outcome => outcome.served.guaranteed) == [90, 15]
 }
 
-// The last call would need both of the others to shift at once, which is beyond the search.
-test "extras don't shift guaranteed work out of time that a guaranteed call was refused" {
+// The last call needs both of the others to shift at once, which only Acme's extras bring about.
+test "time that extras win by shifting guaranteed work goes to a call that was refused" {
   clients = [client("acme", [lot(:guaranteed, 30)], true), guaranteed("cedar", 60)]
   requests = [
     call("acme", 60, 915, 1015),
@@ -218,7 +218,7 @@ test "extras don't shift guaranteed work out of time that a guaranteed call was 
     Request { ..call("cedar", 30, 945, 1015), id: "last" },
   ]
   expect listed(planned([works("ann", [(900, 1100)])], clients, requests))
-    == ["ann 930-1000 acme", "ann 1000-1030 cedar"]
+    == ["ann 915-945 acme", "ann 945-1015 last", "ann 1015-1045 cedar"]
 }
 
 // Cedar's extra block is with Bo, which leaves Cedar's guarantee with no need of the one with Ann.

@@ -118,7 +118,6 @@ fn Shares.serve_tier(edit self, tier: Tier, edit board: Board) {
   }
 
   // Lower tiers only make the week fuller, so the refused needn't try in those.
-  board.dispute(@queues.flat_map(queue => queue.refused))
   for edit queue in @queues { queue.refused.clear() }
 }
 
