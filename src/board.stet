@@ -80,8 +80,8 @@ fn Board.add_run(edit self, request: Size, search: Search) -> Bool {
     invariant has_gained(@booked, old @booked, request, false)
 
     if not @has_give(stretch, search) { continue }
-    for start in @starts_in(stretch) {
-      run = @run_from(request, stretch, start, search) else continue
+    for place in @places_in(stretch) {
+      run = @run_from(request, stretch, place.start, search) else continue
       if @is_worth_trying(run) and @try_run(run, search) { return true }
     }
   }
@@ -106,23 +106,8 @@ fn Board.has_give(self, stretch: Stretch, search: Search) -> Bool {
   false
 }
 
-// A block that fits anywhere in the stretch also fits at one of these, since it can slide either
-// way to one without overlapping anything new. Sliding away is what leaves room for displaced work.
-fn Board.starts_in(self, stretch: Stretch) -> List<Moment> {
-  claim every start in result { stretch.span.start <= start }
-
-  diary = @booked.diaries[stretch.assistant]
-  (from, to) = diary.overlapping(stretch.span)
-  last = stretch.span.end - @block_length()
-  var starts: List<Moment> = [stretch.span.start, last]
-  for block in diary.blocks[from..to] {
-    starts.extend([block.span.start - @block_length(), block.span.end])
-  }
-
-  starts.retain(start => stretch.span.start <= start <= last)
-  starts.sort()
-  starts.dedup()
-  starts
+fn Board.places_in(self, stretch: Stretch) -> List<Span> {
+  @booked.diaries[stretch.assistant].places_in(stretch.span, @block_length())
 }
 
 // Returns the shortest run from this start, unless something is known to be in its way.
@@ -204,7 +189,8 @@ fn Board.is_worth_trying(edit self, run: Run) -> Bool {
   stretches = @booked.table.openings[mover].stretches
   @is_boxed_in[mover] = @is_boxed_in[mover] or not stretches.any(stretch => {
     @has_give(stretch, :rebooking)
-      and @starts_in(stretch).any(start => @run_from(mover, stretch, start, :rebooking) is not none)
+      and @places_in(stretch)
+        .any(place => @run_from(mover, stretch, place.start, :rebooking) is not none)
   })
 
   if not @is_boxed_in[mover] { return true }

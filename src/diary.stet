@@ -121,6 +121,25 @@ pub fn Diary.blocks_in(self, span: Span) -> [Block] {
   @blocks[from..to]
 }
 
+// A block that fits anywhere in the span also fits at one of these, since it can slide either way
+// to one without overlapping anything new. Sliding away is what leaves room for displaced work.
+pub fn Diary.places_in(self, span: Span, block_length: Duration) -> List<Span> {
+  require block_length > 0s
+  claim every place in result { span.covers(place) and place.length() == block_length }
+
+  if span.length() < block_length { return [] }
+  last = span.end - block_length
+  var starts: List<Moment> = [span.start, last]
+  for block in @blocks_in(span) {
+    starts.extend([block.span.start - block_length, block.span.end])
+  }
+
+  starts.retain(start => span.start <= start <= last)
+  starts.sort()
+  starts.dedup()
+  starts.map(start => Span { start, end: start + block_length })
+}
+
 // Cuts the span into blocks for the request, and returns those that they replace.
 pub fn Diary.cut(edit self, span: Span, block_length: Duration, request: Size) -> List<Block> {
   require block_length > 0s

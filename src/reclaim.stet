@@ -1,11 +1,13 @@
 // The last word on the order of the tiers. A request's blocks are alike, so once a lower tier has
 // given it another, it may no longer need the one for which somebody was refused. This search looks
-// at the finished week for such time. It moves no other work, and remembers nothing.
+// at the finished week for such time. Unlike the Board's, it skips nothing that has failed before.
+part moves
+
 import ./bookings { Bookings }
 import ./charges { Charges }
 import ./spans { Span }
 import ./tiers { Tier }
-import ./timetable { Stretch }
+import ./timetable { Stretch, Timetable }
 
 // Gives a block to each request that's short in this tier, if there's time that is idle or that
 // only lower tiers need. Returns true if any got one, and the lower tiers then have to be redone.
@@ -16,13 +18,14 @@ pub fn reclaim(edit charges: Charges, edit booked: Bookings, tier: Tier, order: 
   claim result or identical(charges, old charges) and booked == old booked
   claim result or every request in order { has_no_room(charges, booked, request, tier) }
 
-  var has_reclaimed = false
+  var has_reclaimed = false, leeway = Leeway(charges, booked, tier)
   for request in order {
     invariant booked.table == old booked.table and charges.fit_but_for_top_ups(booked.held, tier)
+    invariant leeway.table == booked.table
     invariant has_reclaimed or identical(charges, old charges) and booked == old booked
 
     if charges.waits_in(request) != tier { continue }
-    room = Claimant { charges, booked, request, tier }.find_room() else continue
+    room = make_room(charges, edit booked, edit leeway, request, tier) else continue
     spec before = booked
     booked.cut(request, room.assistant, room.span)
     prove booked.held[request] > before.held[request]
@@ -32,6 +35,30 @@ pub fn reclaim(edit charges: Charges, edit booked: Bookings, tier: Tier, order: 
   }
 
   has_reclaimed
+}
+
+// Returns time that the request may take, after moving one block if there's none without that.
+fn make_room(
+  charges: Charges,
+  edit booked: Bookings,
+  edit leeway: Leeway,
+  request: Size,
+  tier: Tier,
+) -> Stretch? {
+  proved require charges.fit_but_for_top_ups(booked.held, tier) and leeway.table == booked.table
+  claim booked.table == old booked.table and leeway.table == booked.table
+  claim charges.fit_but_for_top_ups(booked.held, tier)
+  claim if result is some(room) {
+    Claimant { charges, booked, request, tier }.may_take(room.assistant, room.span)
+  } else {
+    booked == old booked and has_no_room(charges, booked, request, tier)
+  }
+
+  claimant = Claimant { charges, booked, request, tier }
+  if claimant.find_room() is some(room) { return room }
+  (mover, place) = try claimant.find_move(edit leeway)
+  booked.cut(mover, place.assistant, place.span)
+  Claimant { charges, booked, request, tier }.find_room() else panic("the move was to leave room")
 }
 
 // If the request waits in this tier, any block in its stretches would overlap one that's needed.

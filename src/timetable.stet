@@ -9,6 +9,10 @@ import ./week { Assistant, Calendar, Request, Week }
 // Unbroken time in which the assistant of this number could serve a request.
 pub data Stretch { assistant: Size, span: Span }
 
+pub fn Stretch.overlaps(self, assistant: Size, span: Span) -> Bool {
+  @assistant == assistant and @span.overlaps(span)
+}
+
 // Where a request could be served, if nobody else asked for anything.
 pub data Opening {
   // The blocks of trained assistants that lie within both the client's business hours and the
@@ -23,6 +27,7 @@ pub data Opening {
 // Blocks are numbered from 0 through all of the diaries, in order.
 pub type Timetable {
   pub readonly block_length: Duration,
+  pub readonly at_work: List<List<Span>>,  // For each assistant.
   pub readonly diaries: List<Frozen<Diary>>,
   pub readonly blocks: List<Span>,
   pub readonly openings: List<Opening>,
@@ -129,6 +134,7 @@ pub fn Timetable.new(week: Week) -> Timetable {
 
   Timetable {
     block_length: week.block_length(),
+    at_work: staff.at_work,
     diaries: staff.diaries,
     blocks: staff.blocks,
     openings,

@@ -1,0 +1,159 @@
+// Finds a block whose move, to any other time that suits it, would leave room for a claimant.
+part of reclaim
+
+// Where blocks could move to, as a tier's search begins. Once that has changed the week this may
+// miss a move, which the next pass then finds.
+type Leeway {
+  table: Frozen<Timetable>,
+  is_firm: List<Bool>,  // For each request, whether it's sure to need all of its blocks.
+  // For each assistant, the time in which a firm block could make way for another, or none is firm.
+  // A crowded week has little, which keeps the search fast.
+  slack: List<List<Span>>,
+  places: List<List<Stretch>?>,  // For each request that has been asked to move.
+}
+  claim every request, known in @places {
+    if known is some(places) { are_blocks_for(places, request, @table) }
+  }
+
+spec fn are_blocks_for(places: [Stretch], request: Size, table: Timetable) -> Bool {
+  every place in places {
+    table.has_stretch(request, place.assistant, place.span)
+      and place.span.length() == table.block_length
+  }
+}
+
+fn Leeway.new(charges: Charges, booked: Bookings, tier: Tier) -> Leeway {
+  claim result.table == booked.table
+
+  is_firm = List.filled_by(booked.held.size, request => {
+    served = charges.served[request]
+    may_be_top_up = tier is :guaranteed and served.extra > 0
+    not may_be_top_up
+      and served.down_to(tier).total() > (booked.held[request] - 1) * charges.week.block_minutes
+  })
+
+  Leeway {
+    table: booked.table,
+    slack: List.filled_by(booked.diaries.size, assistant => slack_of(assistant, booked, is_firm)),
+    is_firm,
+    places: List<List<Stretch>?>.filled(booked.held.size, none),
+  }
+}
+
+fn slack_of(assistant: Size, booked: Bookings, is_firm: [Bool]) -> List<Span> {
+  var slack = List<Span>()
+  for shift in booked.table.at_work[assistant] {
+    blocks = booked.diaries[assistant].blocks_in(shift)
+    firm = blocks.filter(block => booked.request_in(block) is some(holder) and is_firm[holder])
+    if firm.is_empty() { slack.push(shift) }
+    for at in 0..firm.size {
+      around = Span {
+        start: firm.get(at - 1)?.span.end else shift.start,
+        end: firm.get(at + 1)?.span.start else shift.end,
+      }
+
+      if around.length() >= 2 * booked.table.block_length { slack.push(around) }
+    }
+  }
+
+  spans.merge(slack)
+}
+
+// Returns the new times for a block of the mover's that no other request's firm block is in.
+fn Leeway.places_for(edit self, mover: Size, booked: Bookings) -> List<Stretch> {
+  proved require booked.table == @table
+  claim @table == old @table and are_blocks_for(result, mover, @table)
+
+  if @places[mover] is some(known) { return known }
+  var places = List<Stretch>()
+  for stretch in @table.openings[mover].stretches {
+    diary = booked.diaries[stretch.assistant]
+    for slack in @slack[stretch.assistant] {
+      within = slack.shared_with(stretch.span) else continue
+      for span in diary.places_in(within, @table.block_length) {
+        invariant are_blocks_for(places, mover, @table)
+
+        is_open = diary.blocks_in(span).all(block => {
+          holder = booked.request_in(block) else return true
+          if holder == mover { block.span != span } else { not @is_firm[holder] }
+        })
+
+        if is_open { places.push(Stretch { ..stretch, span }) }
+      }
+    }
+  }
+
+  @places[mover] = places
+  places
+}
+
+// Returns a request, and the time to move one of its blocks to.
+fn Claimant.find_move(self, edit leeway: Leeway) -> (Size, Stretch)? {
+  proved require leeway.table == @booked.table
+  claim leeway.table == old leeway.table
+  claim if result is some((mover, place)) {
+    are_blocks_for([place], mover, leeway.table) and @may_move(mover, place)
+  }
+
+  length = @booked.table.block_length
+  for stretch in @booked.table.openings[@request].stretches {
+    diary = @booked.diaries[stretch.assistant]
+    for block in diary.blocks_in(stretch.span) {
+      mover = @booked.request_in(block) else continue
+      if leeway.places[mover] is some([]) { continue }
+      near = Span {
+        start: max(block.span.start - length, stretch.span.start),
+        end: min(block.span.end + length, stretch.span.end),
+      }
+
+      for span in diary.places_in(near, length) {
+        if not span.overlaps(block.span) { continue }
+        if not @can_lose(@booked.requests_in(stretch.assistant, span), mover) { continue }
+        wanted = Stretch { ..stretch, span }
+        for place in leeway.places_for(mover, @booked) {
+          if @has_room_for_both(wanted, mover, place) { return (mover, place) }
+        }
+      }
+    }
+  }
+
+  none
+}
+
+// Everybody can spare what they'd lose if the mover got a block in that place.
+spec fn Claimant.may_move(self, mover: Size, place: Stretch) -> Bool {
+  every other in 0..@booked.held.size {
+    not @needs(other, @booked.count_in(place.assistant, place.span, other) - Int(other == mover))
+  }
+}
+
+fn Claimant.has_room_for_both(self, wanted: Stretch, mover: Size, place: Stretch) -> Bool {
+  claim if result { @may_move(mover, place) }
+
+  if place.overlaps(wanted.assistant, wanted.span) { return false }
+  var losers = @booked.requests_in(place.assistant, place.span)
+  for block in @booked.diaries[wanted.assistant].blocks_in(wanted.span) {
+    invariant every other in 0..@booked.held.size {
+      @booked.count_in(place.assistant, place.span, other) <= losers.count(each => each == other)
+    }
+
+    is_counted = place.overlaps(wanted.assistant, block.span)
+    if not is_counted and @booked.request_in(block) is some(loser) { losers.push(loser) }
+  }
+
+  @can_lose(losers, mover)
+}
+
+// `losers` has the request in each block that would go. The mover gets one back.
+fn Claimant.can_lose(self, losers: [Size], mover: Size) -> Bool {
+  claim every other: Size {
+    if result {
+      not @needs(other, losers.count(each => each == other) - Int(other == mover))
+    }
+  }
+
+  losers.all(loser => {
+    lost = losers.count(other => other == loser) - Int(loser == mover)
+    lost == 0 or loser != @request and @can_spare(loser, lost)
+  })
+}
