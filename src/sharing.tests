@@ -1,3 +1,4 @@
+import ./ledger
 import ./samples { assistant, client, hour, lot, request, week_of }
 import ./tiers { Served }
 import ./timetable { Timetable }
@@ -41,6 +42,13 @@ test "within a tier, a rush goes first and a late request last" {
   rush = Request { ..request("c", 120), asked_at: hour(1), is_rush: true }
   clients = [retained("a"), retained("b"), retained("c")]
   expect totals(share_hours(3, clients, [late, request("b", 120), rush])) == [0, 60, 120]
+}
+
+test "a rush goes first even if the last minutes of its tier are what pay for it" {
+  kind = each(ledger.Kind.all)
+  clients = [client("a", [lot(kind, 600)]), client("b", [lot(kind, 90)], each(false, true))]
+  requests = [request("a", 600), Request { ..request("b", 90), is_rush: true }]
+  expect totals(share_hours(4, clients, requests)) == [120, 90]
 }
 
 test "the rollover that expires soonest is served first" {
