@@ -172,6 +172,42 @@ test "a plan keeps every rule" (world: World) {
   expect_fair_accounts(world, made)
 }
 
+// A rush that its client's minutes of a tier would cover has no room, even without all the work of
+// that tier that's for clients with no rush. Tiers are numbered from 0 for guaranteed.
+fn expect_rushes_first(world: World, made: Plan, tier: Int) {
+  var kept = List<Int>(), minutes = List<Int>()
+  for number, outcome in made.outcomes {
+    served = [outcome.served.guaranteed, outcome.served.rollover, outcome.served.extra]
+    minutes.push(served[..tier + 1].sum())
+    has_rush = world.asks.any(ask => ask.is_rush and ask.who == world.asks[number].who)
+    kept.grow_by(served[..tier + Int(has_rush)].sum().ceil_div(60), number)
+  }
+
+  for number, ask in world.asks {
+    buyer = world.buyers[ask.who]
+    balance = [
+      buyer.guaranteed.minutes,
+      buyer.rollover.minutes,
+      if buyer.buys_extras { 9999 } else { 0 },
+    ]
+    left = min(balance[tier], balance[..tier + 1].sum() - world.sum_for(ask.who, at => minutes[at]))
+
+    // A client's rushes are served one by one, so any of them can keep the others waiting.
+    uncovered = world.sum_for(
+      ask.who,
+      at => Int(world.asks[at].is_rush and min(made.outcomes[at].unserved, 60) > left),
+    )
+    if ask.is_rush and made.outcomes[number].unserved > 0 and uncovered == 0 {
+      expect not world.can_fit([number] + kept, [])
+    }
+  }
+}
+
+test "a rush that its tier can pay for goes before that tier's other work" (world: World) {
+  made = planner.plan(world.week())
+  for tier in 0..3 { expect_rushes_first(world, made, tier) }
+}
+
 test "selling extras changes nobody's prepaid minutes" (world: World) {
   var closed = world.week()
   for edit client in closed.clients { client.buys_extras = false }
