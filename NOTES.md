@@ -49,8 +49,8 @@ These are our own choices:
   agency's contracts to roll over.
 - The last minutes of a request, or of a balance, take a whole block of the assistant's time, but
   only those minutes are charged. Requests never share a block.
-- A tier's last minutes that don't fill a block wait for that tier's whole usual blocks. Their block
-  is then topped up from the client's lower tiers.
+- A tier's last minutes that don't fill a block wait for that tier's whole usual blocks, unless they
+  are enough to finish a rush. Their block is then topped up from the client's lower tiers.
 - For a block between the usual ones, dates and hours that have seconds are narrowed to whole
   minutes.
 - A client's own requests are served rush first and late last, and otherwise by deadline. A tie

@@ -185,7 +185,7 @@ fn Shares.take_turns(edit self, tier: Tier, edit board: Board, may_cut: Bool) ->
 type Turn {
   tier: Int,
   // How far the tier's last minutes are from filling a block. Such a block may be topped up from a
-  // lower tier, so it waits for all of the whole ones.
+  // lower tier, so it waits for all of the whole ones, unless it finishes a rush with no top-up.
   shortfall: Int,
   urgency: Int,
   expiry: Int,          // For rollover, its last day.
@@ -251,9 +251,10 @@ fn Queue.next_turn(self, charges: Charges, client: Size) -> Turn? {
   allowance = charges.allowance_for(at)
   (tier, minutes) = try allowance.next_tier(week.block_minutes)
   request = week.requests[at]
+  finishes_rush = request.is_rush and charges.unserved(at) <= minutes
   Turn {
     tier: Int(tier),
-    shortfall: week.block_minutes - minutes,
+    shortfall: if finishes_rush { 0 } else { week.block_minutes - minutes },
     urgency: Int(urgency_of(request, week)),
     expiry: if tier is :rollover and allowance.next_expiry() is some(day) {
       day.day_number()
