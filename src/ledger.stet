@@ -14,7 +14,7 @@ pub Lot is Json
 
 // The days of the week that's being settled, and the last day of minutes that it extends.
 pub data Term { first_day: Date, last_day: Date, extended_until: Date }
-  where last_day < extended_until
+  where first_day <= last_day < extended_until
 
 pub data Statement {
   spent: List<Lot> = [],
@@ -49,6 +49,14 @@ pub spec fn Statement.accounted_for(self) -> Int {
   total(@spent) + total(@expired) + total(@balance)
 }
 
+pub spec fn total_of_kind(lots: [Lot], kind: Kind) -> Int {
+  lots.sum(lot => if lot.kind == kind { lot.minutes } else { 0 })
+}
+
+pub spec fn Statement.accounted_as(self, kind: Kind) -> Int {
+  total_of_kind(@spent, kind) + total_of_kind(@expired, kind) + total_of_kind(@balance, kind)
+}
+
 // Takes `used` minutes from the lots, and extends as many of the rest as the agency `owed` the
 // client and didn't serve. The extended minutes are the ones that would have paid for that work.
 pub fn settle(lots: [Lot], used: Int, owed: Int, term: Term) -> Statement {
@@ -67,6 +75,15 @@ pub fn settle(lots: [Lot], used: Int, owed: Int, term: Term) -> Statement {
   claim every day: Date {
     if term.last_day <= day < term.extended_until {
       result.left_to_end(term, day) == max(total_ending(lots, term, day) - used - owed, 0)
+    }
+  }
+
+  // No minute changes its kind, and those that are left last at least as long as they did.
+  claim every kind: Kind { result.accounted_as(kind) == total_of_kind(lots, kind) }
+  claim every day: Date {
+    if day > term.last_day {
+      total_good_on(result.balance, day)
+        >= min(total_good_on(lots, day), total_good_on(lots, term.first_day) - used)
     }
   }
 
@@ -90,6 +107,23 @@ pub fn settle(lots: [Lot], used: Int, owed: Int, term: Term) -> Statement {
       if day < term.extended_until {
         statement.left_to_end(term, day)
           == max(total_ending(ordered[..at], term, day) - used - owed, 0)
+      }
+    }
+
+    invariant every kind: Kind {
+      statement.accounted_as(kind) == total_of_kind(ordered[..at], kind)
+    }
+
+    invariant every day: Date {
+      if at == 0 or ordered[at - 1].expires < day { total_good_on(ordered[..at], day) == 0 }
+    }
+
+    invariant every day: Date {
+      if day > term.last_day {
+        total_good_on(statement.balance, day) >= min(
+          total_good_on(ordered[..at], day),
+          total_good_on(ordered[..at], term.first_day) - (used - to_spend),
+        )
       }
     }
 
@@ -127,6 +161,17 @@ fn Statement.add(edit self, lot: Lot, spent: Minutes, extended: Minutes, term: T
         == (old self).left_to_end(term, day)
           + if term.first_day <= lot.expires <= day { lot.minutes - spent - extended } else { 0 }
     }
+  }
+
+  claim every kind: Kind {
+    @accounted_as(kind)
+      == (old self).accounted_as(kind) + if lot.kind == kind { lot.minutes } else { 0 }
+  }
+
+  claim every day: Date {
+    total_good_on(@balance, day)
+      >= total_good_on(old @balance, day)
+        + if term.last_day < day <= lot.expires { lot.minutes - spent } else { 0 }
   }
 
   if spent > 0 { @spent.push(Lot { ..lot, minutes: spent }) }

@@ -60,6 +60,7 @@ pub fn plan(week: Week) -> Plan uses nothing {
     week.term() returns term and every at, client in week.clients {
       promises.loses_nothing(client, result.accounts[at], result.outcomes, term)
         and promises.is_charged_fairly(client, result.accounts[at], result.outcomes, term)
+        and promises.keeps_kinds_and_dates(client, result.accounts[at], term)
     }
   }
 

@@ -1,7 +1,7 @@
 // The rules in NOTES.md, stated of a week and its plan. `plan` claims each of them. Nothing here is
 // built, and nothing here calls the code that shares, books or settles.
 import time { Date }
-import ./ledger { Term, total, total_ending, total_good_on }
+import ./ledger { Kind, Term, total, total_ending, total_good_on, total_of_kind }
 import ./planner { Account, Outcome, Plan }
 import ./rota { Rota }
 import ./spans { Span }
@@ -83,6 +83,21 @@ pub spec fn is_charged_fairly(
     and (account.extra_minutes == 0 or client.buys_extras)
     and statement.accounted_for() == total(client.balance)
     and every lot in statement.expired { lot.expires <= term.last_day }
+}
+
+// Rule 6. No minute changes its kind, and those that aren't spent last at least as long as they
+// did.
+pub spec fn keeps_kinds_and_dates(client: Client, account: Account, term: Term) -> Bool {
+  statement = account.statement
+  left = total_good_on(client.balance, term.first_day) - total(statement.spent)
+  (every kind: Kind {
+    statement.accounted_as(kind) == total_of_kind(client.balance, kind)
+  })
+    and every day: Date {
+      if day > term.last_day {
+        total_good_on(statement.balance, day) >= min(total_good_on(client.balance, day), left)
+      }
+    }
 }
 
 // The span is within the week, the request's dates and its client's business hours.

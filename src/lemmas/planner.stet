@@ -22,6 +22,7 @@ spec fn is_settled(client: Client, account: Account, outcomes: [Outcome], term: 
   account.client == client.name
     and promises.loses_nothing(client, account, outcomes, term)
     and promises.is_charged_fairly(client, account, outcomes, term)
+    and promises.keeps_kinds_and_dates(client, account, term)
 }
 
 proof fn outcomes_add_up(
