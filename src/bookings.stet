@@ -89,6 +89,8 @@ pub fn Bookings.add_usual(edit self, request: Size) -> Bool {
     count == (old @held)[other] + Int(result and other == request)
   }
 
+  claim result or @matching.is_beyond_help(request)
+
   if @matching.add(request) is none { return false }
   proof closers_stay(old @matching, @matching, @table)
   @held[request] += 1

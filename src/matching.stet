@@ -98,6 +98,11 @@ pub fn Matching.give(edit self, block: Size, request: Size) {
   @holders[block] = request
 }
 
+// The request is one of a group that holds every block that any of them can use.
+pub spec fn Matching.is_beyond_help(self, request: Size) -> Bool {
+  request < @is_stuck.size and @is_stuck[request]
+}
+
 // True if a search has already shown that no moves can free the block.
 pub fn Matching.is_tight(self, block: Size) -> Bool {
   @holders[block] is some(request) and @is_stuck[request]
