@@ -22,3 +22,29 @@ test "a request's own block shifts, but only if the other can spare both of thos
   expect booked.held == if birch_guarantee < 60 { [2, 0] } else { [1, 2] }
   expect charges.served[0].guaranteed == 60 * booked.held[0]
 }
+
+// Acme takes one of Birch's two blocks. Until Birch is refunded, the other seems to hold too much.
+test "a request that has just lost its topped-up block isn't moved for a smaller guarantee" {
+  clients = [
+    client("acme", [lot(:guaranteed, 60)]),
+    client("birch", [lot(:guaranteed, 65)], true),
+    client("cedar", [lot(:guaranteed, 5)]),
+  ]
+  requests = [
+    Request { ..request("acme", 60), due: hour(10) },
+    request("birch", 120),
+    Request { ..request("cedar", 60), not_before: hour(10), due: hour(11) },
+  ]
+  given = week_of([assistant("ann", 9, 12, ["acme", "birch", "cedar"])], clients, requests)
+  var charges = Charges(given, given.term()), booked = Bookings(Timetable(given))
+  booked.cut(1, 0, span_of(9, 11))
+  _ = charges.serve(1, 120)
+
+  expect reclaim(edit charges, edit booked, :guaranteed, [0, 1, 2])
+  expect booked.held == [1, 1, 0]
+
+  charges.refund_below(:guaranteed)
+  charges.refund_unbooked(booked.held)
+  expect reclaim(edit charges, edit booked, :guaranteed, [2])
+  expect booked.held == [1, 1, 1]
+}
