@@ -6,8 +6,8 @@ part of reclaim
 type Leeway {
   table: Frozen<Timetable>,
   is_firm: List<Bool>,  // For each request, whether it's sure to need all of its blocks.
-  // For each assistant, the time in which a firm block could make way for another, or none is firm.
-  // A crowded week has little, which keeps the search fast.
+  // For each assistant, the time that has no firm block, or room for another block beside one. No
+  // move ends anywhere else, and a crowded week has little of it, which keeps the search fast.
   slack: List<List<Span>>,
   places: List<List<Stretch>?>,  // For each request that has been asked to move.
 }
@@ -144,7 +144,8 @@ fn Claimant.has_room_for_both(self, wanted: Stretch, mover: Size, place: Stretch
   @can_lose(losers, mover)
 }
 
-// `losers` has the request in each block that would go. The mover gets one back.
+// `losers` has the request in each block that would go. The mover gets one back, but is asked even
+// if that's all it loses, since `find_room` will ask.
 fn Claimant.can_lose(self, losers: [Size], mover: Size) -> Bool {
   claim every other: Size {
     if result {
@@ -154,6 +155,6 @@ fn Claimant.can_lose(self, losers: [Size], mover: Size) -> Bool {
 
   losers.all(loser => {
     lost = losers.count(other => other == loser) - Int(loser == mover)
-    lost == 0 or loser != @request and @can_spare(loser, lost)
+    if loser == @request { lost == 0 } else { @can_spare(loser, lost) }
   })
 }

@@ -254,7 +254,7 @@ fn Claimant.run_from(self, stretch: Stretch, start: Moment) -> Span? {
 
 // True if the request would still have blocks for all its minutes of this tier and the higher ones.
 // It must also spare a block that was topped up with extras, if the claimant has more guarantee
-// left than that block holds. That's the order in which they would have taken turns for it.
+// left than that block holds, as such a client would also have had the earlier turn.
 fn Claimant.can_spare(self, request: Size, count: Int) -> Bool {
   claim if count > 0 { result == not @needs(request, count) }
 
