@@ -4,6 +4,12 @@
 - **May a call take a block that has a client's last guaranteed minutes, topped up with extras?**
   Work of the same tier keeps its minutes, but rule 2 outranks that, so a guaranteed call may,
   if its client has more guaranteed minutes left than the block holds. Otherwise the block can stay.
+- **Should a rush go first if its tier's last minutes cover only part of its next block?** It waits
+  for that tier's whole blocks, so a 30-minute rush with 20 guaranteed minutes left can get nothing.
+  If it went first, its top-up would jump a tier, or else 20 minutes would take another's 30.
+- **Should a client's guarantee move to their other request, to free time for somebody else's?** It
+  doesn't. Acme has 30 guaranteed minutes, and asks for 09:00 and 14:00. They can win 09:00 from
+  Birch's guarantee and buy 14:00 as extras, though both guarantees would fit with no extras sold.
 - **Which of a request's blocks are its extras, if it has guaranteed ones too?** Whichever would let
   somebody's guarantee be served. So a request, even a rush, can lose its earlier block and keep the
   one that it got for extras. The same goes for rollover.

@@ -70,12 +70,13 @@ loses a block by it.
 
 Last, the finished week is searched again. A request that's still short takes any time that's idle,
 or that others can give up and still have blocks for all their minutes of its tier and the higher
-ones. The lower tiers are then shared again.
+ones. If there's none, it tries each block in its way at every other time that suits that block. The
+lower tiers are then shared again.
 
 That isn't always the best packing. Its limits are:
 - Two blocks of other requests are never shifted off the usual ones for the same new block, and a
-  block that's displaced can't displace another. Where time is tight, even one such move can be
-  missed, because searches that failed aren't repeated.
+  block that's displaced can't displace another of its tier. So extras can get time that would have
+  served a guaranteed call, had several blocks shifted at once.
 - Blocks are placed one at a time, and an earlier choice can leave a gap that's too short to use.
 
 ## What's proved, and what's tested
@@ -88,8 +89,9 @@ and src/promises.stet has the exact words of the others.
   short while its client had guaranteed minutes, and any block in which an assistant could serve it,
   starting at any whole minute. That overlaps one of its own blocks, or else clearing it would leave
   another request too few blocks for its guaranteed minutes. Likewise extras never keep out
-  rollover, and nobody who can pay is refused an idle block. The proof moves no other work, and it
-  counts a block as guaranteed even if only a few of its minutes are.
+  rollover, and nobody who can pay is refused an idle block. A block that's topped up with extras
+  counts as guaranteed only if it holds at least as many guaranteed minutes as the short client has
+  left. The proof moves no other work.
 - **A client who asked in time never loses prepaid minutes because the agency was full.** As many
   minutes are extended as they asked for in time and didn't get, up to all that they have left, and
   the new balance has at least that many that last to the extension's date. For each day from the
@@ -102,8 +104,8 @@ and src/promises.stet has the exact words of the others.
 - **Blocks match charges.** A request has just as many blocks as its served minutes take, and is
   never served more than it asked for. A client is charged for just those minutes, and for extras
   only if they buy them and all of their usable prepaid minutes are spent.
-- **Every minute is accounted for.** What's spent, kept and expired adds up to the old balance, and
-  nothing expires that's good after the week.
+- **Every minute is accounted for.** What's spent, kept and expired adds up to the old balance, for
+  each kind. Nothing expires that's good after the week, and no last day is brought forward.
 
 Also proved:
 - A week is refused only for its names, dates or zones, and for its names only if one is repeated or
@@ -119,19 +121,20 @@ Where the proofs stop:
 - They end at the `Plan`. Reading and writing JSON, the tables and the command are tested by
   examples.
 - They don't show that `plan` finishes. It repeats its last search until that finds nothing, and a
-  few steps, such as fitting the same blocks together again in a row, are checked on every call and
-  would panic. That neither hangs nor panics is only tested.
+  few steps, such as fitting the same blocks together again in a row or finding room after a move,
+  are checked on every call and would panic. That it neither hangs nor panics is only tested.
 
 Only tested, on generated weeks:
 - If a week keeps to the usual blocks, no rearrangement has room for an unserved block, even with
   all lower tiers dropped. There, neither selling extras nor the order of the lists changes whose
-  prepaid minutes are served (src/model.tests).
-- A request can't gain a block by shifting its own with one assistant (src/any_minute.tests).
+  prepaid minutes are served, and a rush that its tier's minutes cover goes before other clients'
+  ordinary work in that tier (src/model.tests).
+- A request can't gain a block by shifting its own with one assistant, or by moving any one block to
+  time that's idle or a lower tier's (src/any_minute.tests).
 - The rules above hold over seven days, in four zones, with night shifts and clock changes
   (src/whole_week.tests), and for 10,000 requests through the built command (test/large_week.py).
 - Over a month, with balances carried forward, clients who compete lose no more than they would
   with endless staff, and statements are in paying order (src/month.tests).
 
-Only tested, by examples: the order of turns within a tier, moving other work for a call, a call
-taking a block that was topped up with extras, keeping blocks in a row, and that lots keep their
-kind and any later date.
+Only tested, by examples: the rest of the order of turns within a tier, moving several usual blocks
+for one call, and keeping blocks in a row.
