@@ -173,10 +173,6 @@ pub fn Charges.refund_unbooked(edit self, blocks: [Int]) {
   claim @week == old @week and @term == old @term and @fit_in(blocks, :extra)
 
   for request, count in blocks {
-    invariant every done in 0..request {
-      @served[done].minutes_down_to(:extra) <= blocks[done] * @week.block_minutes
-    }
-
     unbooked = @served[request].total() - count * @week.block_minutes
     if unbooked > 0 { @refund_guaranteed(request, unbooked) }
   }

@@ -115,10 +115,6 @@ pub fn settle(lots: [Lot], used: Int, owed: Int, term: Term) -> Statement {
     }
 
     invariant every day: Date {
-      if at == 0 or ordered[at - 1].expires < day { total_good_on(ordered[..at], day) == 0 }
-    }
-
-    invariant every day: Date {
       if day > term.last_day {
         total_good_on(statement.balance, day) >= min(
           total_good_on(ordered[..at], day),

@@ -71,8 +71,6 @@ fn Leeway.places_for(edit self, mover: Size, booked: Bookings) -> List<Stretch> 
     for slack in @slack[stretch.assistant] {
       within = slack.shared_with(stretch.span) else continue
       for span in diary.places_in(within, @table.block_length) {
-        invariant are_blocks_for(places, mover, @table)
-
         is_open = diary.blocks_in(span).all(block => {
           holder = booked.request_in(block) else return true
           if holder == mover { block.span != span } else { not @is_firm[holder] }

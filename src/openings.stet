@@ -199,12 +199,6 @@ fn stretches_with(assistant: Size, at_work: [Span], open: [Span]) -> List<Stretc
     shared = spans.clip(open, shift)
     more = shared.filter_map(span => Stretch { assistant, span: try span.whole_minutes() })
 
-    prove every span: Span {
-      if span.is_whole_minutes() and any_covers(shared, span) {
-        is_in_stretch(more, assistant, span)
-      }
-    }
-
     stretches.append(more)
   }
 

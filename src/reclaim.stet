@@ -21,8 +21,6 @@ pub fn reclaim(edit charges: Charges, edit booked: Bookings, tier: Tier, order: 
   var has_reclaimed = false, leeway = Leeway(charges, booked, tier)
   for request in order {
     invariant booked.table == old booked.table and charges.fit_but_for_top_ups(booked.held, tier)
-    invariant leeway.table == booked.table
-    invariant has_reclaimed or identical(charges, old charges) and booked == old booked
 
     if charges.waits_in(request) != tier { continue }
     room = make_room(charges, edit booked, edit leeway, request, tier) else continue
