@@ -91,7 +91,7 @@ and src/promises.stet has the exact words of the others.
   another request too few blocks for its guaranteed minutes. Likewise extras never keep out
   rollover, and nobody who can pay is refused an idle block. A block that's topped up with extras
   counts as guaranteed only if it holds at least as many guaranteed minutes as the short client has
-  left. The proof moves no other work.
+  left, but it counts as rollover however few of those it holds. The proof moves no other work.
 - **A client who asked in time never loses prepaid minutes because the agency was full.** As many
   minutes are extended as they asked for in time and didn't get, up to all that they have left, and
   the new balance has at least that many that last to the extension's date. For each day from the
