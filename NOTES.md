@@ -1,25 +1,10 @@
 # Notes
 
 ## Open questions about the spec
-- **May a call take a block that has a client's last guaranteed minutes, topped up with extras?**
-  Work of the same tier keeps its minutes, but rule 2 outranks that, so a guaranteed call may,
-  if its client has more guaranteed minutes left than the block holds. Otherwise the block can stay.
-- **Should a rush go first if its tier's last minutes cover only part of its next block?** It waits
-  for that tier's whole blocks, so a 30-minute rush with 20 guaranteed minutes left can get nothing.
-  If it went first, its top-up would jump a tier, or else 20 minutes would take another's 30.
-- **Should a client's guarantee move to their other request, to free time for somebody else's?** It
-  doesn't. Acme has 30 guaranteed minutes, and asks for 09:00 and 14:00. They can win 09:00 from
-  Birch's guarantee and buy 14:00 as extras, though both guarantees would fit with no extras sold.
-- **Which of a request's blocks are its extras, if it has guaranteed ones too?** Whichever would let
-  somebody's guarantee be served. So a request, even a rush, can lose its earlier block and keep the
-  one that it got for extras. The same goes for rollover.
-- **Must extras stay out of a refused call's time even if that wouldn't help it?** We take rule 2 to
-  mean a whole block's length. If other guaranteed work has part of it, extras may have the rest.
-- **Does a call go before its client's less urgent work, if the balance can't pay for both?** Yes,
-  as it would on the usual blocks, provided that it has room while that work is still booked.
-- **Should minutes that were already extended use up a new extension?** The owner's order says so:
-  they're extended again if they are next to pay. So a client who is refused week after week can
-  lose other minutes, though not before the week in which their first extension would have ended.
+- **Does a booked block that has a tier's last minutes keep its time against new work?** Yes, unless
+  it's guaranteed minutes topped up with extras. That block still waits, since rule 2 outranks it.
+- **Should begun work be charged for a whole block, if a later rush was promised some of those
+  minutes?** It is, as it draws first. So planning an unedited week again can drop a booked block.
 
 ## Rules that must always hold
 1. No assistant's minute is given to two clients.
@@ -33,6 +18,11 @@
 6. Every minute of my balance is accounted for: it's spent, kept, extended or expired.
 7. With my balance carried from week to week, and everything asked in time, I lose no more minutes
    than I would with endless staff, for as long as my extensions last.
+8. Planning again never changes work that has begun, outside time off, and never adds work in the
+   past. Rules 1 to 7 hold of the new plan, except that nobody can claim time that has passed or
+   begun.
+9. The given rotas, less what's dropped and plus what's added, are exactly the new rotas.
+10. A printed plan is accepted back with its own week, at any `now`.
 
 ## Other rules
 The owner has settled these:
@@ -47,6 +37,39 @@ The owner has settled these:
 - An assistant could serve a request if they're trained on the account, and at work for a block's
   length within the request's dates and the client's business day, starting at any minute. "No
   trained assistant's block fits" is given only if none could.
+- A guaranteed call may take a block that has a client's last guaranteed minutes, topped up with
+  extras, if its client has more guaranteed minutes left than the block holds. Otherwise the block
+  can stay.
+- A rush waits for its tier's whole blocks if that tier's last minutes cover only part of its next
+  block. So a 30-minute rush with 20 guaranteed minutes left can get nothing.
+- A client's guarantee doesn't move to their other request to free time for somebody else's.
+- A request's extras are whichever of its blocks would let somebody's guarantee be served. So even a
+  rush can lose its earlier block and keep the one that it got for extras. So it is for rollover.
+- Rule 2 means a whole block's length. If other guaranteed work has part of a refused call's time,
+  extras may have the rest.
+- A call goes before its client's less urgent work if the balance can't pay for both, provided that
+  it has room while that work is still in place.
+- Minutes that were already extended are extended again if they are next to pay. So a client who is
+  refused week after week can lose other minutes, though not before the week in which their first
+  extension would have ended.
+- The library needs no package of its own.
+
+And these, for planning again:
+- Blocks are counted from each assignment's start, and one has begun if it starts before `now`. It
+  stays as it is, unless it overlaps its assistant's time off. Then it's dropped and not charged.
+- Begun work draws on its client's minutes and tiers first, and counts in the even shares.
+- A later block is booked if its request still wants it, and it still fits training, hours and
+  dates. A shortened request keeps its earliest. What's wanted of the others competes as new work.
+- Within a tier, booked rushes go first, then other rushes, then other booked work, then the rest,
+  both for time and for a client's own minutes. The usual order settles ties.
+- Work takes idle time if any suits it. Failing that, booked work moves. Only then does anybody lose
+  a block, lowest tier first.
+- A booked block changes only to make room for work that would otherwise go short, or because its
+  client can no longer pay for it.
+- Reasons and extensions go by the whole week, including the part that has passed.
+- The week is invalid if its rotas have an unknown or repeated assistant, or assignments that
+  overlap or aren't whole blocks. So it is if begun work is for a request that's gone, has more
+  blocks than the request needs or its client can pay for, or breaks training, hours or dates.
 
 These are our own choices:
 - Minutes that expire during the week are good for all of it. A lot has no first day, so list only
@@ -77,3 +100,11 @@ These are our own choices:
 - Names are compared exactly. A repeated name, or a request or training for an unknown client, makes
   the whole week invalid. So does an amount of 2^32 minutes or more, or a week or extension outside
   the years 1 to 9998.
+- Given rotas and their assignments may be in any order, and an assistant may be left out.
+- An assignment is for a request only if it has both its id and its client. Otherwise that request
+  counts as gone.
+- A client's begun requests draw in the usual order of their requests. They can pay for a block that
+  has their balance's last minutes, however few, but not for one with none.
+- A client who can't pay for all of a request's booked blocks keeps its earliest.
+- Only a block with the same start is unchanged, so one that shifts by a few minutes is dropped and
+  added whole.
