@@ -4,11 +4,13 @@ part lemmas/planner
 import json { Json }
 import ./board { Board }
 import ./bookings { Bookings }
+import ./changes { Change }
 import ./charges { Charges, total_for }
 import ./diary { spans_held }
 import ./ledger { Statement, Term }
 import ./promises
 import ./reclaim { has_no_room }
+import ./replan
 import ./rota { Rota }
 import ./sharing
 import ./spans { Span }
@@ -17,7 +19,12 @@ import ./timetable { Opening, Timetable }
 import ./week { Calendar, Client, Request, Week }
 
 // The lists are in the order of the week's assistants, requests and clients.
-pub data Plan { rotas: List<Rota>, outcomes: List<Outcome>, accounts: List<Account> }
+pub data Plan {
+  rotas: List<Rota>,
+  outcomes: List<Outcome>,
+  accounts: List<Account>,
+  changes: List<Change>? = none,  // This is none unless the week has `replan`.
+}
 
 pub data Outcome {
   request: Text,
@@ -40,7 +47,7 @@ pub data Account { client: Text, extra_minutes: Int, statement: Statement }
 
 pub Plan is Json
 
-// Fails with an InvalidWeek if a name, a zone or a date can't be used.
+// Fails with an InvalidWeek if a name, a zone, a date or the last plan can't be used.
 pub fn plan(week: Week) -> Plan uses nothing {
   // A week is refused only for its names, its dates or its zones.
   claim if week.check_names() succeeds and week.term() succeeds {
@@ -79,6 +86,7 @@ pub fn plan(week: Week) -> Plan uses nothing {
 
   week.check_names()
   term = week.term()
+  given = replan.given_work(week)
   var board = Board(Timetable(week))
   charges = sharing.share(week, edit board)
   booked = board.booked
@@ -102,7 +110,8 @@ pub fn plan(week: Week) -> Plan uses nothing {
     if table.is_for(week, calendar) { promises.blames_truly(week, outcomes, calendar) }
   }
 
-  made = Plan { rotas, outcomes, accounts }
+  changed = if week.replan is none { none } else { changes.between(given, rotas, week) }
+  made = Plan { rotas, outcomes, accounts, changes: changed }
   prove every calendar: Calendar {
     if table.is_for(week, calendar) { promises.passes_nobody_over(week, made, term, calendar) }
   } by {

@@ -1,30 +1,46 @@
 // Writes a plan as tables for people to read.
 import unicode { Align }
 import zone { Zone }
+import ./changes { Change }
 import ./ledger { Lot }
 import ./planner { Account, Outcome, Plan }
-import ./rota { Rota }
+import ./rota { Assignment, Rota }
 
 // Times are shown on the given zone's clocks.
 pub fn describe(plan: Plan, clocks: Zone) -> Text {
-  [
+  var tables: List<Text> = [
     "Assignments\n{assignments_table(plan.rotas, clocks)}",
     "Requests, in minutes\n{outcomes_table(plan.outcomes)}",
     "Accounts, in minutes\n{accounts_table(plan.accounts)}",
-  ].join("\n")
+  ]
+  if plan.changes is some(listed) { tables.push("Changes\n{changes_table(listed, clocks)}") }
+  tables.join("\n")
 }
 
 fn assignments_table(rotas: [Rota], clocks: Zone) -> Text {
   var rows: List<List<Text>> = [["assistant", "from", "to", "client", "request"]]
   for rota in rotas {
-    for assignment in rota.assignments {
-      from = clocks.format("%a %-d %b %H:%M", assignment.start)
-      to = clocks.format("%a %H:%M %Z", assignment.end)
-      rows.push([rota.assistant, from, to, assignment.client, assignment.request])
-    }
+    for assignment in rota.assignments { rows.push(cells_for(rota.assistant, assignment, clocks)) }
   }
 
   unicode.format_table(rows, [])
+}
+
+fn changes_table(listed: [Change], clocks: Zone) -> Text {
+  var rows: List<List<Text>> = [["change", "assistant", "from", "to", "client", "request"]]
+  for each in listed {
+    var row = cells_for(each.assistant, each.work(), clocks)
+    row.insert(0, each.change.name)
+    rows.push(row)
+  }
+
+  unicode.format_table(rows, [])
+}
+
+fn cells_for(assistant: Text, work: Assignment, clocks: Zone) -> List<Text> {
+  from = clocks.format("%a %-d %b %H:%M", work.start)
+  to = clocks.format("%a %H:%M %Z", work.end)
+  [assistant, from, to, work.client, work.request]
 }
 
 fn outcomes_table(outcomes: [Outcome]) -> Text {

@@ -5,6 +5,7 @@ import tzdata
 import zone { Zone }
 import ./hours { Hours }
 import ./ledger { Lot, Minutes, Term }
+import ./replan { Replan }
 import ./spans { Span }
 
 pub type Name = Text where not it.is_blank(), "can't be blank"
@@ -19,6 +20,7 @@ pub data Week {
   assistants: List<Assistant>,
   clients: List<Client>,
   requests: List<Request>,
+  replan: Replan? = none,  // The balances are still those that the week opened with.
 }
 
 pub data Assistant {
@@ -56,6 +58,11 @@ pub type InvalidWeek =
   | unknown_client(Text)
   | unknown_zone(Text)
   | outside_calendar
+  // The rest are about the rotas in `replan`.
+  | unknown_assistant(Text)
+  | duplicate_rota(Text)
+  | overlapping_work(assistant: Text, request: Text, other: Text)
+  | broken_block(assistant: Text, request: Text)
 
 pub InvalidWeek is Shown {
   fn text(self) -> LogLine {
@@ -66,6 +73,10 @@ pub InvalidWeek is Shown {
       :unknown_client(name) => "no client is named {name}"
       :unknown_zone(name) => "no time zone is named {name}"
       :outside_calendar => "the week and its extensions must be within the years 1 to 9998"
+      :unknown_assistant(name) => "no assistant is named {name}"
+      :duplicate_rota(name) => "two rotas are for {name}"
+      :overlapping_work(name, id, other) => "{name}'s assignments for {id} and {other} overlap"
+      :broken_block(name, id) => "{name}'s assignment for {id} isn't whole blocks"
     }
   }
 }
