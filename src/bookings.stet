@@ -1,6 +1,7 @@
 // The blocks that are booked so far. Work in the usual blocks is held by a Matching, which moves it
 // freely. A block that starts between them is cut into its assistant's diary, and the usual blocks
-// that it overlaps are closed for good.
+// that it overlaps are closed for good. Work that has begun is counted in `held`, but is in
+// neither, so that no search can touch it.
 part lemmas/bookings
 
 import ./diary { Block, Diary, Use, spans_held, times_used }
@@ -17,7 +18,7 @@ pub type Bookings {
   pub readonly matching: Matching,
   // A copy for a trial shares those that it doesn't cut.
   pub readonly diaries: List<Frozen<Diary>>,
-  pub readonly held: List<Int>,  // How many blocks each request has, of either kind.
+  pub readonly held: List<Int>,  // How many blocks each request has, of any kind.
 }
   claim @held.size == @table.openings.size and @diaries.size == @table.diaries.size
   claim has_options(@matching, @table)
@@ -25,7 +26,10 @@ pub type Bookings {
     every block in diary.blocks { is_allowed(block, assistant, @table) }
   }
   claim every request, count in @held {
-    count == count_held(@matching.holders, request) + times_used(@diaries, :cut(request))
+    count
+      == count_held(@matching.holders, request)
+        + times_used(@diaries, :cut(request))
+        + @table.agreed.begun_counts[request]
   }
   // No work is left in a usual block that a cut has replaced.
   claim every number, holder in @matching.holders {
@@ -63,14 +67,14 @@ pub spec fn Bookings.is_closed(self, block: Size) -> Bool {
 }
 
 pub fn Bookings.new(take table: Timetable) -> Bookings {
-  claim result.table.value == table and result.held.all(count => count == 0)
+  claim result.table.value == table and result.held == table.agreed.begun_counts
 
   var options = table.openings.map(opening => opening.blocks)
   for block in 0..table.blocks.size { options.push([block]) }
   Bookings {
     matching: Matching(options, table.blocks.size),
     diaries: table.diaries,
-    held: List.filled(table.openings.size, 0),
+    held: table.agreed.begun_counts,
     table: Frozen.of(table),
   }
 }
@@ -80,6 +84,11 @@ fn Bookings.closer(self, block: Size) -> Size { @held.size + block }
 pub fn Bookings.request_in(self, block: Block) -> Size? {
   holder = try block.holder(@matching.holders)
   if holder < @held.size { holder } else { none }
+}
+
+// The assistant's diary for the whole week, with the work that has begun.
+pub fn Bookings.whole_diary(self, assistant: Size) -> Diary {
+  @table.agreed.begun[assistant].followed_by(@diaries[assistant])
 }
 
 // Gives the request one more of the usual blocks, if others can move over among those.

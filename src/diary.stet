@@ -89,6 +89,24 @@ pub fn Diary.new(at_work: [Span], block_length: Duration, first: Size) -> Diary 
   }
 }
 
+pub fn Diary.empty() -> Diary { Diary { blocks: [] } }
+
+pub fn Diary.push(edit self, block: Block) {
+  require @ends_by(block.span.start)
+
+  @blocks.push(block)
+}
+
+pub fn Diary.ends_by(self, moment: Moment) -> Bool {
+  last = @blocks.last() else return true
+  last.span.end <= moment
+}
+
+// Returns these blocks, and then those of the other diary that come after them.
+pub fn Diary.followed_by(self, other: Diary) -> Diary {
+  Diary { blocks: @blocks + other.blocks.filter(block => @ends_by(block.span.start)) }
+}
+
 // Returns the position of the first block that ends after the moment.
 pub fn Diary.first_after(self, moment: Moment) -> Size {
   claim result <= @blocks.size

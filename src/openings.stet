@@ -224,13 +224,14 @@ fn Account.opening_for(self, request: Request, staff: Staff) -> Opening {
 
   length = staff.week.block_length()
   window = request.window(staff.calendar.whole_week)
-    else return Opening { blocks: [], stretches: [], is_feasible: false }
+    else return Opening { blocks: [], stretches: [], is_feasible: false, is_staffed: false }
 
   blocks = @blocks.filter(block => window.covers(staff.blocks[block]))
-
+  stretches = @stretches_in(window, length)
   Opening {
+    is_staffed: not (blocks.is_empty() and stretches.is_empty()),
     blocks,
-    stretches: @stretches_in(window, length),
+    stretches,
     is_feasible: spans.clip(@open, window).any(span => span.length() >= length),
   }
 }

@@ -132,7 +132,7 @@ fn rotas_of(week: Week, booked: Bookings) -> List<Rota> {
   for at, assistant in week.assistants {
     invariant rotas.size == at and are_rotas_of(rotas, week, booked)
 
-    rotas.push(Rota(assistant.name, booked.diaries[at], booked.matching.holders, week))
+    rotas.push(Rota(assistant.name, booked.whole_diary(at), booked.matching.holders, week))
   }
 
   rotas
@@ -163,11 +163,7 @@ fn outcome_of(charges: Charges, at: Size, opening: Opening) -> Outcome {
 fn reason_for(opening: Opening, allowance: Allowance) -> Reason {
   if not opening.is_feasible { return :no_business_hours }
   if allowance.next_tier(1) is none { return :no_balance }
-  if opening.blocks.is_empty() and opening.stretches.is_empty() {
-    :no_assistant
-  } else {
-    :agency_full
-  }
+  if opening.is_staffed { :agency_full } else { :no_assistant }
 }
 
 // The minutes that were asked for in time, and not served although the client's hours had room.

@@ -24,6 +24,7 @@ pub fn share(week: Week, edit board: Board) -> Charges {
   order = most_urgent_first(week)
   term = week.term()
   var charges = Charges(week, term), highest = Tier.guaranteed
+  pay_for_begun(edit charges, board.booked, order)
 
   // Each pass after the first keeps all that the higher tiers have. In its own it has another
   // block, or has swapped a topped-up one for one with a better claim.
@@ -40,6 +41,7 @@ pub fn share(week: Week, edit board: Board) -> Charges {
     highest = reclaim_highest(edit charges, edit board.booked, order) else return charges
     charges.refund_below(highest)
     charges.refund_unbooked(board.booked.held)
+    pay_for_begun(edit charges, board.booked, order)
     drop_unpaid(charges, edit board)
   }
 }
@@ -54,6 +56,14 @@ pub spec fn agree(charges: Charges, booked: Bookings) -> Bool {
 pub spec fn is_full(charges: Charges, booked: Bookings) -> Bool {
   every tier: Tier {
     every request in 0..charges.served.size { has_no_room(charges, booked, request, tier) }
+  }
+}
+
+// Work that has begun draws before any other does, and draws the same minutes again after a refund.
+fn pay_for_begun(edit charges: Charges, booked: Bookings, order: [Size]) {
+  for request in order {
+    unpaid = booked.table.agreed.begun_minutes[request] - charges.served[request].total()
+    if unpaid > 0 { _ = charges.serve(request, unpaid) }
   }
 }
 
@@ -214,7 +224,7 @@ fn urgency_of(request: Request, week: Week) -> Urgency {
 // A client's requests that may still get a block, most urgent first.
 type Queue { requests: Deque<Size> = Deque(), refused: List<Size> = [] }
 
-fn most_urgent_first(week: Week) -> List<Size> {
+pub fn most_urgent_first(week: Week) -> List<Size> {
   claim if week.span() succeeds { succeeds }
   claim if succeeds {
     every request in 0..week.requests.size { result.has(request) }

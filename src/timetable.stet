@@ -1,6 +1,7 @@
 // The week's blocks of working time, and which of them each request can use.
 part openings
 
+import ./agreed { Agreed }
 import ./diary { Block, Diary, times_used }
 import ./promises { could_serve, is_available, suits }
 import ./spans { Span, any_covers }
@@ -13,7 +14,7 @@ pub fn Stretch.overlaps(self, assistant: Size, span: Span) -> Bool {
   @assistant == assistant and @span.overlaps(span)
 }
 
-// Where a request could be served, if nobody else asked for anything.
+// Where a request could still be served, if nobody else asked for anything.
 pub data Opening {
   // The blocks of trained assistants that lie within both the client's business hours and the
   // request's window, earliest first.
@@ -22,6 +23,8 @@ pub data Opening {
   stretches: List<Stretch>,
   // Whether the client left room for a block at all. If so, not serving it is down to the agency.
   is_feasible: Bool,
+  // Whether anybody could have served a block, even in time that has passed.
+  is_staffed: Bool,
 }
 
 // Blocks are numbered from 0 through all of the diaries, in order.
@@ -31,6 +34,7 @@ pub type Timetable {
   pub readonly diaries: List<Frozen<Diary>>,
   pub readonly blocks: List<Span>,
   pub readonly openings: List<Opening>,
+  pub readonly agreed: Agreed,
 }
   claim @block_length > 0s and are_numbered(@diaries, @blocks, @block_length)
 
@@ -132,11 +136,42 @@ pub fn Timetable.new(week: Week) -> Timetable {
     openings.push(accounts[client].opening_for(request, staff))
   }
 
+  agreed = Agreed(week, calendar)
+  if week.replan is not none { openings = still_open(openings, staff.diaries, agreed, week) }
   Timetable {
     block_length: week.block_length(),
     at_work: staff.at_work,
     diaries: staff.diaries,
     blocks: staff.blocks,
     openings,
+    agreed,
   }
+}
+
+// Returns the openings without the time that has passed or begun.
+fn still_open(
+  openings: [Opening],
+  diaries: [Frozen<Diary>],
+  agreed: Agreed,
+  week: Week,
+) -> List<Opening> {
+  var is_open = List<Bool>()
+  for assistant, diary in diaries {
+    is_open.append(diary.blocks.map(block => block.span.start >= agreed.free_from(assistant)))
+  }
+
+  openings.map(opening => Opening {
+    ..opening,
+    blocks: opening.blocks.filter(number => is_open[number]),
+    stretches: opening.stretches.filter_map(stretch => {
+      stretch.from(agreed.free_from(stretch.assistant), week.block_length())
+    }),
+  })
+}
+
+// Returns the stretch's whole minutes from this moment on, if they're enough for a block.
+fn Stretch.from(self, moment: Moment, block_length: Duration) -> Stretch? {
+  later = try spans.between(max(@span.start, moment), @span.end)
+  span = try later.whole_minutes()
+  if span.length() >= block_length { Stretch { ..self, span } } else { none }
 }

@@ -12,7 +12,8 @@ test "a request can use trained assistants' blocks in business hours, earliest f
     Stretch { assistant: 2, span: span_of(9, 10) },
     Stretch { assistant: 0, span: span_of(15, 17) },
   ]
-  expect timetable.openings == [Opening { blocks: [7, 0, 1], stretches, is_feasible: true }]
+  expect timetable.openings
+    == [Opening { blocks: [7, 0, 1], stretches, is_feasible: true, is_staffed: true }]
   expect timetable.blocks[7] == span_of(9, 10)
 }
 

@@ -63,6 +63,11 @@ pub type InvalidWeek =
   | duplicate_rota(Text)
   | overlapping_work(assistant: Text, request: Text, other: Text)
   | broken_block(assistant: Text, request: Text)
+  // And these are about work that has begun.
+  | gone(assistant: Text, request: Text)
+  | misplaced(assistant: Text, request: Text)
+  | overworked(request: Text)
+  | unpaid(client: Text, requests: Text)
 
 pub InvalidWeek is Shown {
   fn text(self) -> LogLine {
@@ -77,6 +82,10 @@ pub InvalidWeek is Shown {
       :duplicate_rota(name) => "two rotas are for {name}"
       :overlapping_work(name, id, other) => "{name}'s assignments for {id} and {other} overlap"
       :broken_block(name, id) => "{name}'s assignment for {id} isn't whole blocks"
+      :gone(name, id) => "{name} has begun {id}, but its client has no such request"
+      :misplaced(name, id) => "{name} has begun {id} outside training, hours or dates"
+      :overworked(id) => "more blocks of {id} have begun than it needs"
+      :unpaid(name, ids) => "{name} can't pay for the blocks that have begun of {ids}"
     }
   }
 }
