@@ -21,8 +21,9 @@ pub type Board {
   is_boxed_in: List<Bool>,  // For each request, whether it has found no other time to move to.
 }
 
+// Every request starts with the blocks that are booked for it.
 pub fn Board.new(take table: Timetable) -> Board {
-  Board {
+  var board = Board {
     is_aligned: table.openings.all(opening => {
       opening.stretches.all(
         stretch => table.diaries[stretch.assistant].has_start(stretch.span.start)
@@ -33,6 +34,12 @@ pub fn Board.new(take table: Timetable) -> Board {
     is_boxed_in: List.filled(table.openings.size, false),
     booked: Bookings(table),
   }
+
+  for request, blocks in copy board.booked.table.agreed.booked {
+    for block in blocks { board.booked.pin(request, block) }
+  }
+
+  board
 }
 
 fn Board.block_length(self) -> Duration { @booked.table.block_length }
@@ -322,10 +329,25 @@ pub fn Board.keep_only(edit self, counts: [Size]) {
     count == min((old @booked).held[request], counts[request])
   }
 
+  drop_around_booked(edit @booked, counts)
   @booked.keep_only(counts)
 
   // There may be room now where searches found none.
   @rivalries.fill(none)
   @is_scarce.fill(false)
   @is_boxed_in.fill(false)
+}
+
+// A request that has booked blocks gives up its others first, and then its latest.
+fn drop_around_booked(edit booked: Bookings, counts: [Size]) {
+  var spare = booked.all_held()
+  spare.retain(block => {
+    booked.held[block.request] > counts[block.request]
+      and not booked.table.agreed.booked[block.request].is_empty()
+  })
+
+  spare.sort_by(block => (not booked.is_as_booked(block), block.place.span.start))
+  for block in reverse spare {
+    if booked.held[block.request] > counts[block.request] { booked.release(block) }
+  }
 }

@@ -8,7 +8,7 @@ import ./diary { Block, Diary, Use, spans_held, times_used }
 import ./matching { Matching, count_held }
 import ./rota
 import ./spans { Span }
-import ./timetable { Timetable }
+import ./timetable { Stretch, Timetable }
 import ./week { Request }
 
 pub type Bookings {
@@ -232,6 +232,59 @@ pub fn Bookings.cut(edit self, request: Size, assistant: Size, span: Span) {
       == times_used(old @diaries, use)
         - replaced.count(done => done.use == use)
         + if use == :cut(request) { gained } else { 0 }
+  }
+}
+
+// Gives the request just this block, where `add_usual` can't move it. Whoever had a block there
+// loses it.
+pub fn Bookings.pin(edit self, request: Size, place: Stretch) {
+  require @table.openings[request].stretches.any(stretch => stretch.covers(place))
+  claim @table == old @table
+
+  // The cut would close these too, but would then have to forget all of the Matching's searches.
+  for block in copy @diaries[place.assistant].blocks_in(place.span) {
+    if block.use is :usual(number) and @matching.holders[number] is none { _ = @close(number) }
+  }
+
+  @cut(request, place.assistant, place.span)
+}
+
+// A block that a request has.
+pub data Held { request: Size, place: Stretch }
+
+// Lists the blocks that haven't begun.
+pub fn Bookings.all_held(self) -> List<Held> {
+  var found = List<Held>()
+  for assistant, diary in @diaries {
+    for block in diary.blocks {
+      request = @request_in(block) else continue
+      found.push(Held { request, place: Stretch { assistant, span: block.span } })
+    }
+  }
+
+  found
+}
+
+// True if the request had this very block in the last plan.
+pub fn Bookings.is_as_booked(self, block: Held) -> Bool {
+  @table.agreed.is_booked(block.request, block.place)
+}
+
+// Takes back one of the blocks that `all_held` lists.
+pub fn Bookings.release(edit self, block: Held) {
+  claim @table == old @table
+  claim every other, count in @held { count == (old @held)[other] - Int(other == block.request) }
+
+  var diary: Diary = copy @diaries[block.place.assistant]
+  at = diary.first_after(block.place.span.start)
+  if @request_in(diary.blocks[at]) != block.request { panic("the request has this block") }
+  @held[block.request] -= 1
+  match diary.blocks[at].use {
+    :usual(number) => @matching.free(number)
+    :cut(_) => {
+      diary.remove(at)
+      @diaries[block.place.assistant] = Frozen.of(diary)
+    }
   }
 }
 

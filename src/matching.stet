@@ -98,6 +98,15 @@ pub fn Matching.give(edit self, block: Size, request: Size) {
   @holders[block] = request
 }
 
+pub fn Matching.free(edit self, block: Size) {
+  claim @options == old @options
+    and block < old @holders.size
+    and @holders == (old @holders).with_item_at(block, none)
+
+  @forget_searches()
+  @holders[block] = none
+}
+
 // The request is one of a group that holds every block that any of them can use.
 pub spec fn Matching.is_beyond_help(self, request: Size) -> Bool {
   request < @is_stuck.size and @is_stuck[request]

@@ -1,6 +1,9 @@
 // Decides how much each request gets. Clients take turns for one block at a time, and a tier is
 // finished before the next begins. A block that was won may move, but only a higher tier can take
 // it away.
+part turns
+
+import ./agreed { Agreed }
 import ./board { Board }
 import ./bookings { Bookings }
 import ./charges { Charges }
@@ -23,6 +26,7 @@ pub fn share(week: Week, edit board: Board) -> Charges {
 
   order = most_urgent_first(week)
   term = week.term()
+  table = copy board.booked.table
   var charges = Charges(week, term), highest = Tier.guaranteed
   pay_for_begun(edit charges, board.booked, order)
 
@@ -32,17 +36,19 @@ pub fn share(week: Week, edit board: Board) -> Charges {
     invariant board.booked.table == old board.booked.table
       and charges.fit_in(board.booked.held, :extra)
 
-    var shares = Shares { queues: client_queues(charges, order, highest), charges }
+    var shares = Shares { queues: client_queues(charges, table.agreed, order, highest), charges }
+    shares.drop_unwanted(edit board)
     for tier in Tier.all[Int(highest)..] { shares.serve_tier(tier, edit board) }
     charges = take shares.charges
     drop_unpaid(charges, edit board)
     board.booked.lay_out(week.requests)
 
-    highest = reclaim_highest(edit charges, edit board.booked, order) else return charges
+    claimants =
+      order.sorted_by(request => Int(next_want(charges, table.agreed, request).standing(week)))
+    highest = reclaim_highest(edit charges, edit board.booked, claimants) else return charges
     charges.refund_below(highest)
     charges.refund_unbooked(board.booked.held)
     pay_for_begun(edit charges, board.booked, order)
-    drop_unpaid(charges, edit board)
   }
 }
 
@@ -115,15 +121,20 @@ fn Shares.serve_tier(edit self, tier: Tier, edit board: Board) {
   claim carries_on(@charges, board.booked, old @charges, old board.booked)
 
   // If no cut could help anybody, there's nothing to rehearse or to try again.
-  if board.is_aligned {
-    _ = @take_turns(tier, edit board, may_cut: false)
+  is_replan = @charges.week.replan is not none
+  if board.is_aligned and not is_replan {
+    _ = @take_turns(Round { tier, standing: :rest }, edit board, may_cut: false)
     return
   }
 
-  // A cut can leave room for a request that was refused before it, so those try again.
-  while @play_round(tier, edit board) {
-    for edit queue in @queues {
-      while queue.refused.pop() is some(request) { queue.requests.push_front(request) }
+  for standing in Standing.all {
+    if not is_replan and standing != :rest { continue }
+
+    // A cut can leave room for a request that was refused before it, so those try again.
+    while @play_round(Round { tier, standing }, edit board) {
+      for edit queue in @queues {
+        while queue.refused.pop() is some(want) { queue.wants.push_front(want) }
+      }
     }
   }
 
@@ -131,43 +142,71 @@ fn Shares.serve_tier(edit self, tier: Tier, edit board: Board) {
   for edit queue in @queues { queue.refused.clear() }
 }
 
-// Serves as much of the tier as has room. Returns true if that cut a block between the usual ones.
-fn Shares.play_round(edit self, tier: Tier, edit board: Board) -> Bool {
+// The turns of a tier, as far as those of this standing.
+data Round { tier: Tier, standing: Standing }
+
+// Serves as much of the round as has room. Returns true if that cut a block between the usual ones.
+fn Shares.play_round(edit self, round: Round, edit board: Board) -> Bool {
   proved require @charges.fit_in(board.booked.held, :extra)
   claim carries_on(@charges, board.booked, old @charges, old board.booked)
 
   // A rehearsal books what the usual blocks give this tier, so that no cut can take that time. The
   // exception is a few guaranteed minutes topped up with extras, which mustn't keep out a call.
   var rehearsal = copy self
-  topped_up = rehearsal.take_turns(tier, edit board, may_cut: false)
+  topped_up = rehearsal.take_turns(round, edit board, may_cut: false)
   var protected = rehearsal.charges.blocks_paid_for()
   for request in topped_up { protected[request] -= 1 }
 
-  // Whatever the rehearsal did, the blocks that are already paid for stay.
-  paid = @charges.blocks_paid_for()
+  // Whatever the rehearsal did, the blocks that are already paid for or booked stay.
+  paid = @with_booked(board.booked).blocks_paid_for()
   prove every at, count in paid { count <= board.booked.held[at] }
   board.keep_only(List.filled_by(paid.size, at => max(protected[at], paid[at])))
 
   earlier_cuts = board.cut_count
-  _ = @take_turns(tier, edit board, may_cut: true)
+  _ = @take_turns(round, edit board, may_cut: true)
 
   // A client's call may have used the minutes that the rehearsal spent on their less urgent work.
-  drop_unpaid(@charges, edit board)
+  @drop_unwanted(edit board)
   board.cut_count > earlier_cuts
 }
 
-// Takes all of the tier's turns, and returns the requests whose guarantee was topped up with
+// Drops the blocks that aren't paid for, apart from booked ones that their clients can still pay
+// for.
+fn Shares.drop_unwanted(self, edit board: Board) {
+  proved require @charges.fit_in(board.booked.held, :extra)
+  claim board.booked.table == old board.booked.table and @charges.fit_in(board.booked.held, :extra)
+
+  board.keep_only(@with_booked(board.booked).blocks_paid_for())
+}
+
+// Returns the charges as they'd be if the booked work that still has its blocks had its turns now.
+fn Shares.with_booked(self, booked: Bookings) -> Charges {
+  var charges = copy @charges
+  for queue in @queues {
+    for want in queue.wants {
+      if not want.is_booked { continue }
+      room = min(want.minutes, booked.held[want.request] * charges.week.block_minutes)
+      _ = charges.serve(want.request, max(room - charges.served[want.request].total(), 0))
+    }
+  }
+
+  charges
+}
+
+// Takes all of the round's turns, and returns the requests whose guarantee was topped up with
 // extras.
-fn Shares.take_turns(edit self, tier: Tier, edit board: Board, may_cut: Bool) -> List<Size> {
+fn Shares.take_turns(edit self, round: Round, edit board: Board, may_cut: Bool) -> List<Size> {
   proved require @charges.fit_in(board.booked.held, :extra)
   claim carries_on(@charges, board.booked, old @charges, old board.booked)
 
   var turns = Heap<Turn>(), topped_up = List<Size>()
-  for at, queue in @queues {
-    if queue.next_turn(@charges, at) is some(turn) { turns.push(turn, comes_first) }
+  for at in 0..@queues.size {
+    if @queues[at].next_turn(@charges, at) is some(turn) { turns.push(turn, comes_first) }
   }
 
-  while turns.pop(comes_first) is some(turn) and turn.tier == Int(tier) {
+  while turns.pop(comes_first) is some(turn)
+      and turn.tier == Int(round.tier)
+      and turn.standing <= Int(round.standing) {
     invariant carries_on(@charges, board.booked, old @charges, old board.booked)
 
     edit queue = @queues[turn.client]
@@ -181,100 +220,11 @@ fn Shares.take_turns(edit self, tier: Tier, edit board: Board, may_cut: Bool) ->
       drawn = @charges.serve(turn.request, block_minutes - so_far % block_minutes)
       if drawn.guaranteed > 0 and drawn.extra > 0 { topped_up.push(turn.request) }
     } else {
-      queue.refused.push(turn.request)
+      queue.refused.push(queue.wants.pop_front() else panic("the turn was this want's"))
     }
 
-    if not has_block or @charges.unserved(turn.request) == 0 { queue.requests.pop_front() }
     if queue.next_turn(@charges, turn.client) is some(next) { turns.push(next, comes_first) }
   }
 
   topped_up
-}
-
-// A client's bid for one block. Turns are compared field by field, and the least goes first.
-type Turn {
-  tier: Int,
-  // How far the tier's last minutes are from filling a block. Such a block may be topped up from a
-  // lower tier, so it waits for all of the whole ones, unless it finishes a rush with no top-up.
-  shortfall: Int,
-  urgency: Int,
-  expiry: Int,          // For rollover, its last day.
-  minutes_so_far: Int,  // This is what shares a tier evenly among clients.
-  asked_at: Moment,
-  id: Text,
-  client: Size,
-  request: Size,
-}
-
-Turn is Ordered
-
-fn comes_first(a: Turn, b: Turn) -> Bool {
-  claim if a.tier < b.tier { result }
-  claim if a.tier > b.tier { not result }
-
-  a < b
-}
-
-type Urgency = rush | in_time | late
-
-fn urgency_of(request: Request, week: Week) -> Urgency {
-  if request.is_rush { :rush } else if week.is_in_time(request) { :in_time } else { :late }
-}
-
-// A client's requests that may still get a block, most urgent first.
-type Queue { requests: Deque<Size> = Deque(), refused: List<Size> = [] }
-
-pub fn most_urgent_first(week: Week) -> List<Size> {
-  claim if week.span() succeeds { succeeds }
-  claim if succeeds {
-    every request in 0..week.requests.size { result.has(request) }
-  }
-
-  week_end = week.span().end
-  var order = List<Size>.filled_by(week.requests.size, at => at)
-  order.sort_by(at => {
-    request = week.requests[at]
-    (Int(urgency_of(request, week)), request.due else week_end, request.asked_at, request.id[..])
-  })
-
-  order
-}
-
-// Queues the requests that wait in this tier or a lower one.
-fn client_queues(charges: Charges, order: [Size], highest: Tier) -> List<Queue> {
-  week = charges.week
-  var queues = Map.of(week.clients, client => (client.name, Queue {}))
-  for at in order {
-    tier = charges.waits_in(at) else continue
-    if Int(tier) < Int(highest) { continue }
-    edit queue = queues.get(week.requests[at].client) else panic("check_names found every client")
-    queue.requests.push_back(at)
-  }
-
-  queues.values()
-}
-
-// Returns none if the client has nothing more to ask for, or nothing more to pay with.
-fn Queue.next_turn(self, charges: Charges, client: Size) -> Turn? {
-  at = try @requests.first()
-  week = charges.week
-  allowance = charges.allowance_for(at)
-  (tier, minutes) = try allowance.next_tier(week.block_minutes)
-  request = week.requests[at]
-  finishes_rush = request.is_rush and charges.unserved(at) <= minutes
-  Turn {
-    tier: Int(tier),
-    shortfall: if finishes_rush { 0 } else { week.block_minutes - minutes },
-    urgency: Int(urgency_of(request, week)),
-    expiry: if tier is :rollover and allowance.next_expiry() is some(day) {
-      day.day_number()
-    } else {
-      0
-    },
-    minutes_so_far: allowance.used.total(),
-    asked_at: request.asked_at,
-    id: request.id,
-    client,
-    request: at,
-  }
 }

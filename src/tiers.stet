@@ -133,6 +133,10 @@ pub fn Allowance.draw(edit self, wanted: Int) -> Served {
   drawn
 }
 
+pub fn Allowance.needs_extras_for(self, minutes: Int) -> Bool {
+  @buys_extras and @guaranteed + @rollover - @used.prepaid() < minutes
+}
+
 pub fn Allowance.guarantee_left(self) -> Int { @guaranteed - @used.guaranteed }
 
 // The lower tiers have to be refunded first, since they're only used once the guarantee is.

@@ -14,6 +14,10 @@ pub fn Stretch.overlaps(self, assistant: Size, span: Span) -> Bool {
   @assistant == assistant and @span.overlaps(span)
 }
 
+pub fn Stretch.covers(self, other: Stretch) -> Bool {
+  @assistant == other.assistant and @span.covers(other.span)
+}
+
 // Where a request could still be served, if nobody else asked for anything.
 pub data Opening {
   // The blocks of trained assistants that lie within both the client's business hours and the
@@ -160,12 +164,18 @@ fn still_open(
     is_open.append(diary.blocks.map(block => block.span.start >= agreed.free_from(assistant)))
   }
 
-  openings.map(opening => Opening {
-    ..opening,
-    blocks: opening.blocks.filter(number => is_open[number]),
-    stretches: opening.stretches.filter_map(stretch => {
+  List.filled_by(openings.size, request => {
+    opening = openings[request]
+    var stretches = opening.stretches.filter_map(stretch => {
       stretch.from(agreed.free_from(stretch.assistant), week.block_length())
-    }),
+    })
+
+    // A block that starts between two whole minutes can be outside all of those.
+    for block in agreed.booked[request] {
+      if not stretches.any(stretch => stretch.covers(block)) { stretches.push(block) }
+    }
+
+    Opening { ..opening, blocks: opening.blocks.filter(number => is_open[number]), stretches }
   })
 }
 

@@ -1,0 +1,139 @@
+// The order in which clients bid for blocks, and in which each one's requests are served.
+part of sharing
+
+// A client's bid for one block. Turns are compared field by field, and the least goes first.
+type Turn {
+  tier: Int,
+  standing: Int,
+  // How far the tier's last minutes are from filling a block. Such a block may be topped up from a
+  // lower tier, so it waits for all of the whole ones, unless it finishes a rush with no top-up.
+  shortfall: Int,
+  is_new: Bool,  // False if it's for booked work.
+  urgency: Int,
+  expiry: Int,          // For rollover, its last day.
+  minutes_so_far: Int,  // This is what shares a tier evenly among clients.
+  asked_at: Moment,
+  id: Text,
+  client: Size,
+  request: Size,
+}
+
+Turn is Ordered
+
+fn comes_first(a: Turn, b: Turn) -> Bool {
+  claim if a.tier < b.tier { result }
+  claim if a.tier > b.tier { not result }
+
+  a < b
+}
+
+type Urgency = rush | in_time | late
+
+fn urgency_of(request: Request, week: Week) -> Urgency {
+  if request.is_rush { :rush } else if week.is_in_time(request) { :in_time } else { :late }
+}
+
+type Standing = booked_rush | rush | booked | rest
+
+fn standing_of(is_booked: Bool, is_rush: Bool) -> Standing {
+  match (is_booked, is_rush) {
+    (true, true) => :booked_rush
+    (false, true) => :rush
+    (true, false) => :booked
+    (false, false) => :rest
+  }
+}
+
+// A request's wish to be served this many minutes in all. Its booked work is a want of its own.
+data Want { request: Size, minutes: Int, is_booked: Bool }
+
+fn Want.standing(self, week: Week) -> Standing {
+  standing_of(@is_booked, week.requests[@request].is_rush)
+}
+
+fn next_want(charges: Charges, agreed: Agreed, request: Size) -> Want {
+  asked = charges.week.requests[request].minutes
+  booked = min(agreed.count_for(request) * charges.week.block_minutes, asked)
+  is_booked = charges.served[request].total() < booked
+  Want { request, minutes: if is_booked { booked } else { asked }, is_booked }
+}
+
+// A client's wants that may still get a block, most urgent first.
+type Queue { wants: Deque<Want> = Deque(), refused: List<Want> = [] }
+
+pub fn most_urgent_first(week: Week) -> List<Size> {
+  claim if week.span() succeeds { succeeds }
+  claim if succeeds {
+    every request in 0..week.requests.size { result.has(request) }
+  }
+
+  week_end = week.span().end
+  var order = List<Size>.filled_by(week.requests.size, at => at)
+  order.sort_by(at => {
+    request = week.requests[at]
+    (Int(urgency_of(request, week)), request.due else week_end, request.asked_at, request.id[..])
+  })
+
+  order
+}
+
+// Queues the requests that wait in this tier or a lower one.
+fn client_queues(charges: Charges, agreed: Agreed, order: [Size], highest: Tier) -> List<Queue> {
+  week = charges.week
+  var wants = List<Want>()
+  for request in order {
+    tier = charges.waits_in(request) else continue
+    if Int(tier) < Int(highest) { continue }
+    next = next_want(charges, agreed, request)
+    wants.push(next)
+    minutes = week.requests[request].minutes
+    if next.minutes < minutes { wants.push(Want { request, minutes, is_booked: false }) }
+  }
+
+  var queues = Map.of(week.clients, client => (client.name, Queue {}))
+  for want in wants.sorted_by(each => Int(each.standing(week))) {
+    edit queue =
+      queues.get(week.requests[want.request].client) else panic("check_names found every client")
+    queue.wants.push_back(want)
+  }
+
+  queues.values()
+}
+
+// Returns none if the client has nothing more to ask for, or nothing more to pay with.
+fn Queue.next_turn(edit self, charges: Charges, client: Size) -> Turn? {
+  while @wants.first() is some(want) and charges.served[want.request].total() >= want.minutes {
+    @wants.pop_front()
+  }
+
+  (try @wants.first()).next_turn(charges, client)
+}
+
+fn Want.next_turn(self, charges: Charges, client: Size) -> Turn? {
+  week = charges.week
+  allowance = charges.allowance_for(@request)
+  (tier, minutes) = try allowance.next_tier(week.block_minutes)
+  request = week.requests[@request]
+  unserved = charges.unserved(@request)
+  shortfall = if request.is_rush and unserved <= minutes { 0 } else { week.block_minutes - minutes }
+
+  // Being booked doesn't carry extras past a guaranteed block.
+  is_top_up = tier is :guaranteed and allowance.needs_extras_for(min(unserved, week.block_minutes))
+  Turn {
+    tier: Int(tier),
+    standing: Int(standing_of(@is_booked and not is_top_up, request.is_rush and shortfall == 0)),
+    shortfall,
+    is_new: not @is_booked,
+    urgency: Int(urgency_of(request, week)),
+    expiry: if tier is :rollover and allowance.next_expiry() is some(day) {
+      day.day_number()
+    } else {
+      0
+    },
+    minutes_so_far: allowance.used.total(),
+    asked_at: request.asked_at,
+    id: request.id,
+    client,
+    request: @request,
+  }
+}
