@@ -62,6 +62,8 @@ pub fn Agreed.count_for(self, request: Size) -> Int {
   @begun_counts[request] + @booked[request].size
 }
 
+pub fn Agreed.has_booked(self) -> Bool { @booked.any(blocks => not blocks.is_empty()) }
+
 pub fn Agreed.is_booked(self, request: Size, place: Stretch) -> Bool {
   blocks = @booked[request]
   from = blocks.partition_point(block => block.span.start < place.span.start)

@@ -8,6 +8,7 @@ import ./board { Board }
 import ./bookings { Bookings }
 import ./charges { Charges }
 import ./reclaim { has_no_room, reclaim }
+import ./room { Room, Stake }
 import ./tiers { Tier }
 import ./week { Request, Week }
 
@@ -184,13 +185,37 @@ fn Shares.with_booked(self, booked: Bookings) -> Charges {
   var charges = copy @charges
   for queue in @queues {
     for want in queue.wants {
-      if not want.is_booked { continue }
-      room = min(want.minutes, booked.held[want.request] * charges.week.block_minutes)
-      _ = charges.serve(want.request, max(room - charges.served[want.request].total(), 0))
+      if want.is_booked {
+        _ = charges.serve(want.request, want.room_in(booked, charges))
+      }
     }
   }
 
   charges
+}
+
+// Ranks the blocks that booked work holds, by the turns in which it would be paid for.
+fn Shares.stakes(self, booked: Bookings) -> List<List<Stake>> {
+  block_minutes = @charges.week.block_minutes
+  var charges = copy @charges, turns = List<Turn>()
+  for client, queue in @queues {
+    for want in queue.wants {
+      while want.is_booked and want.room_in(booked, charges) > 0 {
+        turns.push(want.next_turn(charges, client) else break)
+        so_far = charges.served[want.request].total()
+        _ = charges.serve(want.request, block_minutes - so_far % block_minutes)
+      }
+    }
+  }
+
+  // The blocks that are paid for can't be taken, so their stakes are never read.
+  var stakes = @charges.served.map(served => List.filled(served.total() / block_minutes, Stake {}))
+  for at, turn in turns.sorted() {
+    level = (Tier.all.size - turn.tier) * Standing.all.size - turn.standing
+    stakes[turn.request].push(Stake { level, urgency: -at })
+  }
+
+  stakes
 }
 
 // Takes all of the round's turns, and returns the requests whose guarantee was topped up with
@@ -199,7 +224,8 @@ fn Shares.take_turns(edit self, round: Round, edit board: Board, may_cut: Bool) 
   proved require @charges.fit_in(board.booked.held, :extra)
   claim carries_on(@charges, board.booked, old @charges, old board.booked)
 
-  var turns = Heap<Turn>(), topped_up = List<Size>()
+  var turns = Heap<Turn>(), topped_up = List<Size>(), room: Room? = none
+  if may_cut and board.booked.table.agreed.has_booked() { room = Room(@stakes(board.booked)) }
   for at in 0..@queues.size {
     if @queues[at].next_turn(@charges, at) is some(turn) { turns.push(turn, comes_first) }
   }
@@ -214,7 +240,11 @@ fn Shares.take_turns(edit self, round: Round, edit board: Board, may_cut: Bool) 
     so_far = @charges.served[turn.request].total()
     has_block = so_far < board.booked.held[turn.request] * block_minutes
       or board.booked.add_usual(turn.request)
-      or may_cut and board.add_between(turn.request)
+      or may_cut and match edit room {
+        some(around_booked) => around_booked.make(edit board.booked, @charges, turn.request)
+        none => board.add_between(turn.request)
+      }
+
     if has_block {
       // A refund can leave a block part filled.
       drawn = @charges.serve(turn.request, block_minutes - so_far % block_minutes)

@@ -51,6 +51,12 @@ fn Want.standing(self, week: Week) -> Standing {
   standing_of(@is_booked, week.requests[@request].is_rush)
 }
 
+// How many more of the wanted minutes would fit in the blocks that the request already has.
+fn Want.room_in(self, booked: Bookings, charges: Charges) -> Int {
+  fits = min(@minutes, booked.held[@request] * charges.week.block_minutes)
+  max(fits - charges.served[@request].total(), 0)
+}
+
 fn next_want(charges: Charges, agreed: Agreed, request: Size) -> Want {
   asked = charges.week.requests[request].minutes
   booked = min(agreed.count_for(request) * charges.week.block_minutes, asked)

@@ -1,0 +1,250 @@
+// Makes room for one more block in a week that has booked work. It uses idle time if it can, then
+// moves as few booked blocks as it can, and only then takes a block whose turn hasn't come.
+import ./bookings { Bookings, Held }
+import ./charges { Charges }
+import ./spans { Span }
+import ./timetable { Stretch }
+
+// What it would cost to take a block that isn't paid for yet. A search at one level may take any
+// block of that level or a lower one, and prefers the least.
+pub data Stake { level: Int = free, urgency: Int = 0 }
+
+pub Stake is Ordered
+
+// A search at this level costs nobody a block.
+const free = 0
+
+// The level of a block that a rehearsal has given to new work. Only the whole of it can be taken,
+// as the usual blocks are shared before any calls.
+pub const rehearsed = 100
+
+pub type Room {
+  stakes: List<List<Stake>>,  // For each request's blocks. Any more than these are rehearsed.
+  levels: List<Int>,          // Those that are worth a search, lowest first.
+
+  // The highest level at which a search has failed from each request, and from each shift.
+  // Remembering them keeps a crowded week fast.
+  stuck: List<Int>,
+  stuck_shifts: Map<Stretch, Int> = Map(),
+}
+
+pub fn Room.new(take stakes: List<List<Stake>>) -> Room {
+  var levels = Set.of([free, rehearsed])
+  for theirs in stakes {
+    for stake in theirs { levels.add(stake.level) }
+  }
+
+  Room { levels: levels.keys().sorted(), stuck: List.filled(stakes.size, free - 1), stakes }
+}
+
+// Gives the request one more block. Others may move, but keep as many as they've paid for.
+pub fn Room.make(edit self, edit booked: Bookings, charges: Charges, request: Size) -> Bool {
+  chain = @cheapest_chain(booked, charges, request, rehearsed) else return false
+  for move in chain.moves { booked.pin(move.request, move.place) }
+
+  true
+}
+
+// Each move but the last takes the block of the next one's request.
+data Chain { moves: List<Held>, cost: Cost }
+
+// The level of the best block that's lost, and how many are lost and how many booked ones move.
+data Cost { level: Int = free, losses: Int = 0, moves: Int = 0 }
+
+Cost is Ordered
+
+fn Room.cheapest_chain(
+  edit self,
+  booked: Bookings,
+  charges: Charges,
+  request: Size,
+  highest: Int,
+) -> Chain? {
+  for level in copy @levels {
+    if level > highest or @stuck[request] >= level { continue }
+    if @chain_at(Search { booked, charges, level }, request) is some(chain) { return chain }
+  }
+
+  none
+}
+
+// The week as it stands, and the level of the blocks that may be taken.
+data Search { booked: read Bookings, charges: read Charges, level: Int }
+
+// The request of the step at `parent` takes `place`, and so displaces the block at `lost`.
+data Cause { parent: Size, place: Stretch, lost: Span }
+
+// A block that's displaced only in part may slide along, though its request has room nowhere else.
+fn Cause.is_shift(self) -> Bool { @place.span != @lost }
+
+// `request` needs a block. Unless it's the one that asked, that's because of `cause`.
+data Step { request: Size, booked_moves: Int = 0, cause: Cause? = none }
+
+// The steps of one search. It's breadth first in the booked blocks that they move, and other work
+// moves for nothing.
+type Trail {
+  steps: List<Step>,
+  waiting: Deque<Size>,
+  fewest_moves: List<Int>,  // For each request, to displace one of its blocks whole.
+  shifts: Set<Stretch> = Set(),
+}
+
+fn Trail.new(request: Size, request_count: Size) -> Trail {
+  var fewest_moves = List.filled(request_count, Int.max_value())
+  fewest_moves[request] = 0
+  Trail { steps: [Step { request }], waiting: Deque<Size>.of([0]), fewest_moves }
+}
+
+// Adds a step for a displaced request, unless one that's as good has been added.
+fn Trail.displace(edit self, request: Size, cause: Cause, search: Search) {
+  so_far = @steps[cause.parent].booked_moves
+  if not cause.is_shift() and @fewest_moves[request] <= so_far { return }
+  is_booked =
+    search.booked.table.agreed.is_booked(request, Stretch { ..cause.place, span: cause.lost })
+  booked_moves = so_far + Int(is_booked)
+  if cause.is_shift() {
+    if @shifts.has(cause.place) { return }
+    @shifts.add(cause.place)
+  } else {
+    if @fewest_moves[request] <= booked_moves { return }
+    @fewest_moves[request] = booked_moves
+  }
+
+  if is_booked { @waiting.push_back(@steps.size) } else { @waiting.push_front(@steps.size) }
+  @steps.push(Step { request, booked_moves, cause })
+}
+
+fn Room.chain_at(edit self, search: Search, request: Size) -> Chain? {
+  var trail = Trail(request, @stuck.size)
+  while trail.waiting.pop_front() is some(at) {
+    if @try_step(at, edit trail, search) is some(chain) { return chain }
+  }
+
+  for step in trail.steps {
+    @stuck[step.request] = max(@stuck[step.request], search.level)
+  }
+
+  for place in trail.shifts { @stuck_shifts[place] = search.level }
+
+  none
+}
+
+// Ends the chain if the step's request can have a block that's idle or may be taken. Otherwise,
+// adds a step for each block that it could displace.
+fn Room.try_step(self, at: Size, edit trail: Trail, search: Search) -> Chain? {
+  var least: (Stake, Stretch)? = none
+  request = trail.steps[at].request
+  for stretch in search.booked.table.openings[request].stretches {
+    pieces = search.pieces_in(stretch, trail.steps, at)
+    if search.idle_place(stretch, pieces) is some(place) { return trail.chain_to(at, place, none) }
+    for number, piece in pieces {
+      holder = piece.holder else continue
+      for place in search.places_over(number, pieces, stretch) {
+        cause = Cause { parent: at, place, lost: piece.span }
+        if cause.is_shift() and search.level == rehearsed { continue }
+        if @stake_in(holder, search) is some(stake) {
+          if least is not some((best, _)) or stake < best { least = (stake, place) }
+        } else if not @is_stuck(holder, cause, search.level) {
+          trail.displace(holder, cause, search)
+        }
+      }
+    }
+  }
+
+  (stake, place) = try least
+  trail.chain_to(at, place, stake)
+}
+
+fn Room.is_stuck(self, request: Size, cause: Cause, level: Int) -> Bool {
+  if not cause.is_shift() { return @stuck[request] >= level }
+  @stuck_shifts.get(cause.place) is some(failed) and failed >= level
+}
+
+// Returns the stake in the request's last block, if the search may take a block of theirs.
+fn Room.stake_in(self, request: Size, search: Search) -> Stake? {
+  last = search.booked.held[request] - 1
+  if search.charges.served[request].total() > last * search.charges.week.block_minutes {
+    return none
+  }
+
+  stake = @stakes[request].get(last) else Stake { level: rehearsed }
+  if stake.level <= search.level { stake } else { none }
+}
+
+// Returns the moves that end with the step at `last` taking this place.
+fn Trail.chain_to(self, last: Size, place: Stretch, loss: Stake?) -> Chain {
+  var moves: List<Held> = [Held { request: @steps[last].request, place }], at = last
+  while @steps[at].cause is some(cause) {
+    moves.push(Held { request: @steps[cause.parent].request, place: cause.place })
+    at = cause.parent
+  }
+
+  Chain {
+    moves: moves.reversed(),
+    cost: Cost {
+      level: loss?.level else free,
+      losses: Int(loss is not none),
+      moves: @steps[last].booked_moves,
+    },
+  }
+}
+
+// A block of work. It has no holder if it can't be displaced.
+data Piece { span: Span, holder: Size? }
+
+// Returns the work that would overlap the stretch, after the moves that lead to the step at `last`.
+fn Search.pieces_in(self, stretch: Stretch, steps: [Step], last: Size) -> List<Piece> {
+  var pieces = List<Piece>(), at = last
+  for block in @booked.diaries[stretch.assistant].blocks_in(stretch.span) {
+    if @booked.request_in(block) is some(holder) { pieces.push(Piece { span: block.span, holder }) }
+  }
+
+  while steps[at].cause is some(cause) {
+    at = cause.parent
+    if cause.place.assistant != stretch.assistant { continue }
+    pieces.retain(piece => piece.span != cause.lost)
+    if cause.place.span.overlaps(stretch.span) {
+      before = pieces.count(piece => piece.span.start < cause.place.span.start)
+      pieces.insert(before, Piece { span: cause.place.span, holder: none })
+    }
+  }
+
+  pieces
+}
+
+// Returns the stretch's time between the pieces at two positions, if a block fits in it.
+fn Search.between(self, before: Int, after: Int, pieces: [Piece], stretch: Stretch) -> Span? {
+  start = pieces.get(before)?.span.end else stretch.span.start
+  end = pieces.get(after)?.span.start else stretch.span.end
+  if end - start >= @booked.table.block_length { Span { start, end } } else { none }
+}
+
+// Returns the first idle block. It's one of the usual ones, unless that would leave room for fewer.
+fn Search.idle_place(self, stretch: Stretch, pieces: [Piece]) -> Stretch? {
+  length = @booked.table.block_length
+  for after in 0..=pieces.size {
+    gap = @between(after - 1, after, pieces, stretch) else continue
+    left_over = gap.length() - gap.length().round_down(length)
+    usual = @booked.table.diaries[stretch.assistant].blocks_in(gap)
+      .first_where(block => gap.start <= block.span.start <= gap.start + left_over)
+    return Stretch {
+      ..stretch,
+      span: usual?.span else Span { start: gap.start, end: gap.start + length },
+    }
+  }
+
+  none
+}
+
+// Returns the blocks that would displace just this piece: its own time, or at either side of that.
+fn Search.places_over(self, number: Size, pieces: [Piece], stretch: Stretch) -> List<Stretch> {
+  length = @booked.table.block_length
+  hole = @between(number - 1, number + 1, pieces, stretch) else return []
+  var places = List<Stretch>()
+  for start in [pieces[number].span.start, hole.start, hole.end - length] {
+    span = Span { start, end: start + length }
+    if hole.covers(span) { places.push_unique(Stretch { ..stretch, span }) }
+  }
+
+  places
+}

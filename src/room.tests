@@ -1,0 +1,82 @@
+// Who moves, and who loses a block, when work needs time that's booked.
+import ./mornings { again, changed, extras, guaranteed, rollover, rush, wants, works }
+import ./samples { client, lot }
+import ./week { Assistant, Client }
+
+fn ann(to: Int) -> List<Assistant> { [works("ann", 900, to)] }
+
+fn retained() -> List<Client> { ["a", "b", "c", "d"].map(name => guaranteed(name)) }
+
+test "idle time between the usual blocks is used before any booked block moves" {
+  staff = [works("ann", 900, 1000), works("bo", 915, 1100)]
+  requests = [wants("a", 30), rush("b", 30, 915, 945)]
+  expect changed(again(staff, retained(), requests, 800, ["bo 915-945 a"])) == ["+ann 915-945 b"]
+}
+
+test "booked work moves, even for a lower tier, before anybody loses a block" {
+  clients = [guaranteed("a"), extras("b"), each(guaranteed("c"), extras("c"))]
+  requests = [wants("a", 30), wants("b", 30, 930, 1000), wants("c", 30, 900, 1000)]
+  expect changed(again(ann(1030), clients, requests, 800, ["ann 900-930 a", "ann 930-1000 b"]))
+    == ["-ann 900-930 a", "+ann 900-930 c", "+ann 1000-1030 a"]
+}
+
+test "several blocks move in a chain, but not if one move would do" {
+  lines = ["ann 900-930 a", "ann 930-1000 b", "ann 1000-1030 c"]
+  asked = [wants("a", 30, 900, 1000), wants("b", 30, 930, 1100), wants("c", 30, 1000, 1030)]
+  expect changed(again(ann(1100), retained(), asked + [wants("d", 30, 900, 930)], 800, lines)) == [
+    "-ann 900-930 a", "+ann 900-930 d", "-ann 930-1000 b", "+ann 930-1000 a", "+ann 1030-1100 b",
+  ]
+  expect changed(again(ann(1100), retained(), asked + [wants("d", 30, 900, 1000)], 800, lines))
+    == ["-ann 930-1000 b", "+ann 930-1000 d", "+ann 1030-1100 b"]
+}
+
+test "a row of blocks slides along to make room" {
+  requests = [wants("a", 60), wants("b", 30), wants("c", 30, 900, 930)]
+  expect changed(again(ann(1100), retained(), requests, 800, ["ann 915-1015 a", "ann 1015-1045 b"]))
+    == [
+      "+ann 900-930 c",
+      "-ann 915-1015 a",
+      "+ann 930-1030 a",
+      "-ann 1015-1045 b",
+      "+ann 1030-1100 b",
+    ]
+}
+
+test "the lowest tier loses first, even if another has to move for that" {
+  clients = [guaranteed("a"), rollover("b"), extras("c"), guaranteed("d")]
+  lines = ["ann 900-930 a", "ann 930-1000 b", "ann 1000-1030 c"]
+  booked = [wants("a", 30), wants("b", 30), wants("c", 30)]
+  expect changed(again(ann(1030), clients, booked + [wants("d", 60)], 800, lines))
+    == ["-ann 930-1000 b", "+ann 930-1030 d", "-ann 1000-1030 c"]
+  expect changed(again(ann(1030), clients, booked + [wants("d", 30, 930, 1000)], 800, lines))
+    == ["-ann 930-1000 b", "+ann 930-1000 d", "-ann 1000-1030 c", "+ann 1000-1030 b"]
+}
+
+test "a rush takes booked work of its tier, but not a booked rush or a higher tier" {
+  lines = ["ann 900-930 a"]
+  expect changed(again(ann(930), retained(), [wants("a", 30), rush("b", 30)], 800, lines))
+    == ["-ann 900-930 a", "+ann 900-930 b"]
+  expect changed(again(ann(930), retained(), [rush("b", 30), rush("a", 30)], 800, lines)) == []
+  clients = [guaranteed("a"), rollover("b")]
+  expect changed(again(ann(930), clients, [wants("a", 30), rush("b", 30)], 800, lines)) == []
+}
+
+test "among booked work, the client who has had most loses" {
+  requests = [wants("a", 30), wants("b", 60), rush("c", 30, 900, 1000)]
+  expect changed(again(ann(1030), retained(), requests, 800, ["ann 900-930 a", "ann 930-1030 b"]))
+    == ["-ann 930-1000 b", "+ann 930-1000 c"]
+}
+
+test "a rush that its tier's last minutes don't finish still waits for whole blocks" {
+  clients = [guaranteed("a"), guaranteed("b", 20)]
+  expect changed(again(ann(930), clients, [wants("a", 30), rush("b", 30)], 800, ["ann 900-930 a"]))
+    == []
+}
+
+test "a booked block that's topped up with extras gives way only to more guaranteed minutes" {
+  left = each(10, 11, 30)
+  clients = [client("a", [lot(:guaranteed, 10)], true), guaranteed("b", left)]
+  found =
+    changed(again(ann(930), clients, [wants("b", 30), wants("a", 30)], 800, ["ann 900-930 a"]))
+  expect found.is_empty() == (left == 10)
+}
