@@ -238,7 +238,7 @@ pub fn Bookings.cut(edit self, request: Size, assistant: Size, span: Span) {
 // Gives the request just this block, where `add_usual` can't move it. Whoever had a block there
 // loses it.
 pub fn Bookings.pin(edit self, request: Size, place: Stretch) {
-  require @table.openings[request].stretches.any(stretch => stretch.covers(place))
+  require @table.is_open_to(request, place)
   claim @table == old @table
 
   // The cut would close these too, but would then have to forget all of the Matching's searches.

@@ -1,5 +1,7 @@
 // Makes room for one more block in a week that has booked work. It uses idle time if it can, then
 // moves as few booked blocks as it can, and only then takes a block whose turn hasn't come.
+part runs
+
 import ./bookings { Bookings, Held }
 import ./charges { Charges }
 import ./spans { Span }
@@ -19,8 +21,10 @@ const free = 0
 pub const rehearsed = 100
 
 pub type Room {
-  stakes: List<List<Stake>>,  // For each request's blocks. Any more than these are rehearsed.
-  levels: List<Int>,          // Those that are worth a search, lowest first.
+  // For each request's blocks. Any more than these are rehearsed.
+  stakes: Frozen<List<List<Stake>>>,
+  levels: List<Int>,    // Those that are worth a search, lowest first.
+  asker: Size? = none,  // A trial mustn't take back the block that it has just given this request.
 
   // The highest level at which a search has failed from each request, and from each shift.
   // Remembering them keeps a crowded week fast.
@@ -34,13 +38,29 @@ pub fn Room.new(take stakes: List<List<Stake>>) -> Room {
     for stake in theirs { levels.add(stake.level) }
   }
 
-  Room { levels: levels.keys().sorted(), stuck: List.filled(stakes.size, free - 1), stakes }
+  Room {
+    levels: levels.keys().sorted(),
+    stuck: List.filled(stakes.size, free - 1),
+    stakes: Frozen.of(stakes),
+  }
 }
 
 // Gives the request one more block. Others may move, but keep as many as they've paid for.
 pub fn Room.make(edit self, edit booked: Bookings, charges: Charges, request: Size) -> Bool {
-  chain = @cheapest_chain(booked, charges, request, rehearsed) else return false
-  for move in chain.moves { booked.pin(move.request, move.place) }
+  @asker = request
+  chain = @cheapest_chain(booked, charges, request, rehearsed)
+  to_beat = chain?.cost else Cost { level: rehearsed }
+  if to_beat != Cost {} and @cheapest_run(booked, charges, request, to_beat) is some(tried) {
+    booked = tried
+
+    // What's left of the blocks that the run displaced may be of use to anybody.
+    @stuck.fill(free - 1)
+    @stuck_shifts.clear()
+    return true
+  }
+
+  moves = chain?.moves else return false
+  for move in moves { booked.pin(move.request, move.place) }
 
   true
 }
@@ -162,12 +182,14 @@ fn Room.is_stuck(self, request: Size, cause: Cause, level: Int) -> Bool {
 
 // Returns the stake in the request's last block, if the search may take a block of theirs.
 fn Room.stake_in(self, request: Size, search: Search) -> Stake? {
-  last = search.booked.held[request] - 1
-  if search.charges.served[request].total() > last * search.charges.week.block_minutes {
-    return none
-  }
+  @stake_at(request, search.booked.held[request] - 1, search)
+}
 
-  stake = @stakes[request].get(last) else Stake { level: rehearsed }
+// The same, for the request's block of this number, counting from 0.
+fn Room.stake_at(self, request: Size, number: Int, search: Search) -> Stake? {
+  is_paid = search.charges.served[request].total() > number * search.charges.week.block_minutes
+  if is_paid or @asker == request { return none }
+  stake = @stakes[request].get(number) else Stake { level: rehearsed }
   if stake.level <= search.level { stake } else { none }
 }
 

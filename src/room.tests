@@ -80,3 +80,35 @@ test "a booked block that's topped up with extras gives way only to more guarant
     changed(again(ann(930), clients, [wants("b", 30), wants("a", 30)], 800, ["ann 900-930 a"]))
   expect found.is_empty() == (left == 10)
 }
+
+test "a call between the usual blocks moves both of those that it overlaps" {
+  requests = [wants("a", 60), wants("b", 30, 915, 945)]
+  expect changed(again(ann(1045), retained(), requests, 800, ["ann 900-1000 a"]))
+    == ["-ann 900-1000 a", "+ann 915-945 b", "+ann 945-1045 a"]
+}
+
+test "an hour's rush between the usual blocks takes three, but an ordinary call takes none" {
+  lines = ["ann 900-1030 a"]
+  expect changed(
+    again(ann(1030), retained(), [wants("a", 90), rush("b", 60, 915, 1015)], 800, lines)
+  ) == ["-ann 900-1030 a", "+ann 915-1015 b"]
+  expect changed(
+    again(ann(1030), retained(), [wants("a", 90), wants("b", 60, 915, 1015)], 800, lines)
+  ) == []
+}
+
+test "a call takes two blocks of extras before one of a higher tier" {
+  staff = [works("ann", 915, 945), works("bo", 900, 1000)]
+  clients = [rollover("a"), extras("b"), guaranteed("c")]
+  requests = [wants("a", 30, 915, 945), wants("b", 60), wants("c", 30, 915, 945)]
+  expect changed(again(staff, clients, requests, 800, ["ann 915-945 a", "bo 900-1000 b"]))
+    == ["-bo 900-1000 b", "+bo 915-945 c"]
+}
+
+test "a call goes where fewest blocks are lost" {
+  staff = [works("ann", 900, 1000), works("bo", 900, 1015)]
+  clients = [extras("a"), extras("b"), guaranteed("c")]
+  requests = [wants("a", 60, 900, 1000), wants("b", 60), wants("c", 30, 915, 945)]
+  expect changed(again(staff, clients, requests, 800, ["ann 900-1000 a", "bo 900-1000 b"]))
+    == ["-bo 900-1000 b", "+bo 915-945 c", "+bo 945-1015 b"]
+}

@@ -62,6 +62,13 @@ pub spec fn Timetable.has_stretch(self, request: Size, assistant: Size, span: Sp
     and is_in_stretch(@openings[request].stretches, assistant, span)
 }
 
+pub fn Timetable.is_open_to(self, request: Size, place: Stretch) -> Bool {
+  claim result == @has_stretch(request, place.assistant, place.span)
+
+  place.assistant < @diaries.size
+    and @openings[request].stretches.any(stretch => stretch.covers(place))
+}
+
 // The span is in one of the request's stretches, or is one of its usual blocks, with the assistant.
 pub spec fn Opening.offers(self, assistant: Size, span: Span, diaries: [Frozen<Diary>]) -> Bool {
   is_in_stretch(@stretches, assistant, span)
