@@ -339,7 +339,7 @@ pub fn Board.keep_only(edit self, counts: [Size]) {
 }
 
 // A request that has booked blocks gives up its others first, and then its latest.
-fn drop_around_booked(edit booked: Bookings, counts: [Size]) {
+pub fn drop_around_booked(edit booked: Bookings, counts: [Size]) {
   var spare = booked.all_held()
   spare.retain(block => {
     booked.held[block.request] > counts[block.request]

@@ -79,6 +79,18 @@ pub fn Bookings.new(take table: Timetable) -> Bookings {
   }
 }
 
+// Returns the same week with only the work that has begun, and every usual block open.
+pub fn Bookings.cleared(self) -> Bookings {
+  claim result.table == @table
+
+  Bookings {
+    table: @table,
+    matching: @matching.cleared(),
+    diaries: copy @table.diaries,
+    held: copy @table.agreed.begun_counts,
+  }
+}
+
 fn Bookings.closer(self, block: Size) -> Size { @held.size + block }
 
 pub fn Bookings.request_in(self, block: Block) -> Size? {
@@ -263,6 +275,12 @@ pub fn Bookings.all_held(self) -> List<Held> {
   }
 
   found
+}
+
+pub fn Bookings.has(self, block: Held) -> Bool {
+  @diaries[block.place.assistant].blocks_in(block.place.span).any(each => {
+    each.span == block.place.span and @request_in(each) == block.request
+  })
 }
 
 // True if the request had this very block in the last plan.

@@ -52,6 +52,15 @@ pub fn Matching.new(take options: List<List<Size>>, block_count: Size) -> Matchi
   Matching { options: Frozen.of(options), holders, scanned, is_stuck }
 }
 
+pub fn Matching.cleared(self) -> Matching {
+  Matching {
+    options: @options,
+    holders: List<Size?>.filled(@holders.size, none),
+    scanned: List<Size>.filled(@options.size, 0),
+    is_stuck: List.filled(@options.size, false),
+  }
+}
+
 // This comes before a block is freed, so that a request that was refused may then find room.
 fn Matching.forget_searches(edit self) {
   @scanned = List<Size>.filled(@options.size, 0)

@@ -21,8 +21,9 @@ const free = 0
 pub const rehearsed = 100
 
 pub type Room {
-  // For each request's blocks. Any more than these are rehearsed.
-  stakes: Frozen<List<List<Stake>>>,
+  stakes: Frozen<List<List<Stake>>>,             // For each request's blocks.
+  unlisted: Stake = Stake { level: rehearsed },  // For any more blocks than those.
+  moves_booked: Bool = true,
   levels: List<Int>,    // Those that are worth a search, lowest first.
   asker: Size? = none,  // A trial mustn't take back the block that it has just given this request.
 
@@ -42,6 +43,17 @@ pub fn Room.new(take stakes: List<List<Stake>>) -> Room {
     levels: levels.keys().sorted(),
     stuck: List.filled(stakes.size, free - 1),
     stakes: Frozen.of(stakes),
+  }
+}
+
+// This leaves booked blocks where they are, and takes any other that isn't paid for as if idle.
+pub fn Room.for_new_work(request_count: Size) -> Room {
+  Room {
+    stakes: Frozen.of(List.filled(request_count, List<Stake>())),
+    unlisted: Stake {},
+    moves_booked: false,
+    levels: [free],
+    stuck: List.filled(request_count, free - 1),
   }
 }
 
@@ -159,6 +171,7 @@ fn Room.try_step(self, at: Size, edit trail: Trail, search: Search) -> Chain? {
     if search.idle_place(stretch, pieces) is some(place) { return trail.chain_to(at, place, none) }
     for number, piece in pieces {
       holder = piece.holder else continue
+      if not @may_move(holder, Stretch { ..stretch, span: piece.span }, search) { continue }
       for place in search.places_over(number, pieces, stretch) {
         cause = Cause { parent: at, place, lost: piece.span }
         if cause.is_shift() and search.level == rehearsed { continue }
@@ -175,6 +188,10 @@ fn Room.try_step(self, at: Size, edit trail: Trail, search: Search) -> Chain? {
   trail.chain_to(at, place, stake)
 }
 
+fn Room.may_move(self, request: Size, place: Stretch, search: Search) -> Bool {
+  @moves_booked or not search.booked.is_as_booked(Held { request, place })
+}
+
 fn Room.is_stuck(self, request: Size, cause: Cause, level: Int) -> Bool {
   if not cause.is_shift() { return @stuck[request] >= level }
   @stuck_shifts.get(cause.place) is some(failed) and failed >= level
@@ -189,7 +206,7 @@ fn Room.stake_in(self, request: Size, search: Search) -> Stake? {
 fn Room.stake_at(self, request: Size, number: Int, search: Search) -> Stake? {
   is_paid = search.charges.served[request].total() > number * search.charges.week.block_minutes
   if is_paid or @asker == request { return none }
-  stake = @stakes[request].get(number) else Stake { level: rehearsed }
+  stake = @stakes[request].get(number) else @unlisted
   if stake.level <= search.level { stake } else { none }
 }
 

@@ -41,6 +41,7 @@ fn Room.run_from(edit self, first: Span, stretch: Stretch, request: Size, search
     var losers = List<Size>(), own = 0
     for block in search.booked.diaries[stretch.assistant].blocks_in(span) {
       holder = search.booked.request_in(block) else continue
+      if not @may_move(holder, Stretch { ..stretch, span: block.span }, search) { return none }
       if holder == request {
         // Nothing is gained by starting at one of the request's own blocks.
         if block.span == first { return none }

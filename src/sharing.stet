@@ -9,6 +9,7 @@ import ./bookings { Bookings }
 import ./charges { Charges }
 import ./reclaim { has_no_room, reclaim }
 import ./room { Room, Stake }
+import ./tidy { tidy }
 import ./tiers { Tier }
 import ./week { Request, Week }
 
@@ -42,6 +43,7 @@ pub fn share(week: Week, edit board: Board) -> Charges {
     for tier in Tier.all[Int(highest)..] { shares.serve_tier(tier, edit board) }
     charges = take shares.charges
     drop_unpaid(charges, edit board)
+    if table.agreed.has_booked() { tidy(edit board.booked, charges) }
     board.booked.lay_out(week.requests)
 
     claimants =

@@ -1,0 +1,74 @@
+// Turns are taken one at a time, so booked work can be moved for a reason that later goes away.
+// This puts it back, and lets new work be laid out in a row. Every request keeps as many blocks.
+import ./board { drop_around_booked }
+import ./bookings { Bookings, Held }
+import ./charges { Charges }
+import ./room { Room }
+
+pub fn tidy(edit booked: Bookings, charges: Charges) {
+  claim booked.table == old booked.table and booked.held == old booked.held
+
+  counts = copy booked.held
+  while put_back_some(edit booked, charges) {}
+  booked = with_only_booked_pinned(booked)
+  if booked.held != counts { panic("tidying costs nobody a block") }
+}
+
+// Returns true if it put any block back.
+fn put_back_some(edit booked: Bookings, charges: Charges) -> Bool {
+  claim booked.table == old booked.table
+
+  table = copy booked.table
+  room = Room.for_new_work(booked.held.size)
+  var has_changed = false
+  for request, places in table.agreed.booked {
+    missing = places.filter(place => not booked.has(Held { request, place }))
+    var elsewhere = booked.held[request] - (table.agreed.count_for(request) - missing.size)
+    for place in missing {
+      if elsewhere == 0 { break }
+      booked = with_put_back(Held { request, place }, booked, copy room, charges) else continue
+      elsewhere -= 1
+      has_changed = true
+    }
+  }
+
+  has_changed
+}
+
+// Returns none unless the work that's there now has other room, without moving any booked block.
+fn with_put_back(block: Held, before: Bookings, take room: Room, charges: Charges) -> Bookings? {
+  claim if result is some(after) { after.table == before.table }
+
+  var booked = copy before
+  booked.pin(block.request, block.place)
+  for loser in before.requests_in(block.place.assistant, block.place.span) {
+    if booked.held[loser] < before.held[loser] and not room.make(edit booked, charges, loser) {
+      return none
+    }
+  }
+
+  drop_around_booked(edit booked, charges.blocks_paid_for())
+  booked
+}
+
+// Making room pins each block that it moves. This books the same week again, with the usual blocks
+// that aren't booked ones free to move.
+fn with_only_booked_pinned(before: Bookings) -> Bookings {
+  claim result.table == before.table
+
+  var booked = before.cleared(), loose = List<Size>()
+  for block in before.all_held() {
+    is_usual = before.table.diaries[block.place.assistant].has_start(block.place.span.start)
+    if is_usual and not before.is_as_booked(block) {
+      loose.push(block.request)
+    } else {
+      booked.pin(block.request, block.place)
+    }
+  }
+
+  for request in loose {
+    if not booked.add_usual(request) { panic("these blocks have fitted together before") }
+  }
+
+  booked
+}
