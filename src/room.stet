@@ -30,7 +30,7 @@ pub type Room {
   // The highest level at which a search has failed from each request, and from each shift.
   // Remembering them keeps a crowded week fast.
   stuck: List<Int>,
-  stuck_shifts: Map<Stretch, Int> = Map(),
+  stuck_shifts: Map<Swap, Int> = Map(),
 }
 
 pub fn Room.new(take stakes: List<List<Stake>>) -> Room {
@@ -46,7 +46,8 @@ pub fn Room.new(take stakes: List<List<Stake>>) -> Room {
   }
 }
 
-// This leaves booked blocks where they are, and takes any other that isn't paid for as if idle.
+// This takes any block that's neither booked nor paid for, as if it were idle. It moves a booked
+// block only to another that was booked for the same request.
 pub fn Room.for_new_work(request_count: Size) -> Room {
   Room {
     stakes: Frozen.of(List.filled(request_count, List<Stake>())),
@@ -103,11 +104,14 @@ fn Room.cheapest_chain(
 // The week as it stands, and the level of the blocks that may be taken.
 data Search { booked: read Bookings, charges: read Charges, level: Int }
 
-// The request of the step at `parent` takes `place`, and so displaces the block at `lost`.
-data Cause { parent: Size, place: Stretch, lost: Span }
+// A new block, and the only one that it displaces.
+data Swap { place: Stretch, lost: Stretch }
 
 // A block that's displaced only in part may slide along, though its request has room nowhere else.
-fn Cause.is_shift(self) -> Bool { @place.span != @lost }
+fn Swap.is_shift(self) -> Bool { @place != @lost }
+
+// The request of the step at `parent` makes this swap.
+data Cause { parent: Size, swap: Swap }
 
 // `request` needs a block. Unless it's the one that asked, that's because of `cause`.
 data Step { request: Size, booked_moves: Int = 0, cause: Cause? = none }
@@ -118,7 +122,7 @@ type Trail {
   steps: List<Step>,
   waiting: Deque<Size>,
   fewest_moves: List<Int>,  // For each request, to displace one of its blocks whole.
-  shifts: Set<Stretch> = Set(),
+  shifts: Set<Swap> = Set(),
 }
 
 fn Trail.new(request: Size, request_count: Size) -> Trail {
@@ -130,13 +134,12 @@ fn Trail.new(request: Size, request_count: Size) -> Trail {
 // Adds a step for a displaced request, unless one that's as good has been added.
 fn Trail.displace(edit self, request: Size, cause: Cause, search: Search) {
   so_far = @steps[cause.parent].booked_moves
-  if not cause.is_shift() and @fewest_moves[request] <= so_far { return }
-  is_booked =
-    search.booked.table.agreed.is_booked(request, Stretch { ..cause.place, span: cause.lost })
+  if not cause.swap.is_shift() and @fewest_moves[request] <= so_far { return }
+  is_booked = search.booked.table.agreed.is_booked(request, cause.swap.lost)
   booked_moves = so_far + Int(is_booked)
-  if cause.is_shift() {
-    if @shifts.has(cause.place) { return }
-    @shifts.add(cause.place)
+  if cause.swap.is_shift() {
+    if @shifts.has(cause.swap) { return }
+    @shifts.add(cause.swap)
   } else {
     if @fewest_moves[request] <= booked_moves { return }
     @fewest_moves[request] = booked_moves
@@ -156,7 +159,7 @@ fn Room.chain_at(edit self, search: Search, request: Size) -> Chain? {
     @stuck[step.request] = max(@stuck[step.request], search.level)
   }
 
-  for place in trail.shifts { @stuck_shifts[place] = search.level }
+  for swap in trail.shifts { @stuck_shifts[swap] = search.level }
 
   none
 }
@@ -166,19 +169,29 @@ fn Room.chain_at(edit self, search: Search, request: Size) -> Chain? {
 fn Room.try_step(self, at: Size, edit trail: Trail, search: Search) -> Chain? {
   var least: (Stake, Stretch)? = none
   request = trail.steps[at].request
-  for stretch in search.booked.table.openings[request].stretches {
+  table = search.booked.table
+  must_swap = not @moves_booked
+    and trail.steps[at].cause is some(cause)
+    and table.agreed.is_booked(request, cause.swap.lost)
+  stretches = if must_swap {
+    table.agreed.booked[request]
+  } else {
+    table.openings[request].stretches
+  }
+
+  for stretch in stretches {
     pieces = search.pieces_in(stretch, trail.steps, at)
     if search.idle_place(stretch, pieces) is some(place) { return trail.chain_to(at, place, none) }
     for number, piece in pieces {
       holder = piece.holder else continue
-      if not @may_move(holder, Stretch { ..stretch, span: piece.span }, search) { continue }
       for place in search.places_over(number, pieces, stretch) {
-        cause = Cause { parent: at, place, lost: piece.span }
-        if cause.is_shift() and search.level == rehearsed { continue }
+        swap = Swap { place, lost: Stretch { ..stretch, span: piece.span } }
+        if swap.is_shift() and search.level == rehearsed { continue }
         if @stake_in(holder, search) is some(stake) {
+          if not @may_move(holder, swap.lost, search) { continue }
           if least is not some((best, _)) or stake < best { least = (stake, place) }
-        } else if not @is_stuck(holder, cause, search.level) {
-          trail.displace(holder, cause, search)
+        } else if not @is_stuck(holder, swap, search.level) {
+          trail.displace(holder, Cause { parent: at, swap }, search)
         }
       }
     }
@@ -192,9 +205,9 @@ fn Room.may_move(self, request: Size, place: Stretch, search: Search) -> Bool {
   @moves_booked or not search.booked.is_as_booked(Held { request, place })
 }
 
-fn Room.is_stuck(self, request: Size, cause: Cause, level: Int) -> Bool {
-  if not cause.is_shift() { return @stuck[request] >= level }
-  @stuck_shifts.get(cause.place) is some(failed) and failed >= level
+fn Room.is_stuck(self, request: Size, swap: Swap, level: Int) -> Bool {
+  if not swap.is_shift() { return @stuck[request] >= level }
+  @stuck_shifts.get(swap) is some(failed) and failed >= level
 }
 
 // Returns the stake in the request's last block, if the search may take a block of theirs.
@@ -214,7 +227,7 @@ fn Room.stake_at(self, request: Size, number: Int, search: Search) -> Stake? {
 fn Trail.chain_to(self, last: Size, place: Stretch, loss: Stake?) -> Chain {
   var moves: List<Held> = [Held { request: @steps[last].request, place }], at = last
   while @steps[at].cause is some(cause) {
-    moves.push(Held { request: @steps[cause.parent].request, place: cause.place })
+    moves.push(Held { request: @steps[cause.parent].request, place: cause.swap.place })
     at = cause.parent
   }
 
@@ -240,11 +253,11 @@ fn Search.pieces_in(self, stretch: Stretch, steps: [Step], last: Size) -> List<P
 
   while steps[at].cause is some(cause) {
     at = cause.parent
-    if cause.place.assistant != stretch.assistant { continue }
-    pieces.retain(piece => piece.span != cause.lost)
-    if cause.place.span.overlaps(stretch.span) {
-      before = pieces.count(piece => piece.span.start < cause.place.span.start)
-      pieces.insert(before, Piece { span: cause.place.span, holder: none })
+    if cause.swap.place.assistant != stretch.assistant { continue }
+    pieces.retain(piece => piece.span != cause.swap.lost.span)
+    if cause.swap.place.span.overlaps(stretch.span) {
+      before = pieces.count(piece => piece.span.start < cause.swap.place.span.start)
+      pieces.insert(before, Piece { span: cause.swap.place.span, holder: none })
     }
   }
 
