@@ -277,9 +277,10 @@ pub fn Bookings.all_held(self) -> List<Held> {
   found
 }
 
-pub fn Bookings.has(self, block: Held) -> Bool {
-  @diaries[block.place.assistant].blocks_in(block.place.span).any(each => {
-    each.span == block.place.span and @request_in(each) == block.request
+// Lists the blocks that overlap the place.
+pub fn Bookings.held_in(self, place: Stretch) -> List<Held> {
+  @diaries[place.assistant].blocks_in(place.span).filter_map(block => {
+    Held { request: try @request_in(block), place: Stretch { ..place, span: block.span } }
   })
 }
 

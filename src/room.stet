@@ -65,10 +65,6 @@ pub fn Room.make(edit self, edit booked: Bookings, charges: Charges, request: Si
   to_beat = chain?.cost else Cost { level: rehearsed }
   if to_beat != Cost {} and @cheapest_run(booked, charges, request, to_beat) is some(tried) {
     booked = tried
-
-    // What's left of the blocks that the run displaced may be of use to anybody.
-    @stuck.fill(free - 1)
-    @stuck_shifts.clear()
     return true
   }
 
@@ -85,6 +81,8 @@ data Chain { moves: List<Held>, cost: Cost }
 data Cost { level: Int = free, losses: Int = 0, moves: Int = 0 }
 
 Cost is Ordered
+
+fn Cost.of_loss(level: Int) -> Cost { Cost { level, losses: Int(level > free) } }
 
 fn Room.cheapest_chain(
   edit self,
@@ -181,10 +179,12 @@ fn Room.try_step(self, at: Size, edit trail: Trail, search: Search) -> Chain? {
 
   for stretch in stretches {
     pieces = search.pieces_in(stretch, trail.steps, at)
-    if search.idle_place(stretch, pieces) is some(place) { return trail.chain_to(at, place, none) }
+    if search.idle_place(stretch, pieces) is some(place) { return trail.chain_to(at, place, free) }
     for number, piece in pieces {
       holder = piece.holder else continue
-      for place in search.places_over(number, pieces, stretch) {
+      for found in search.starts_over(number, pieces, stretch) {
+        start = found else continue
+        place = Stretch { ..stretch, span: Span { start, end: start + table.block_length } }
         swap = Swap { place, lost: Stretch { ..stretch, span: piece.span } }
         if swap.is_shift() and search.level == rehearsed { continue }
         if @stake_in(holder, search) is some(stake) {
@@ -198,7 +198,7 @@ fn Room.try_step(self, at: Size, edit trail: Trail, search: Search) -> Chain? {
   }
 
   (stake, place) = try least
-  trail.chain_to(at, place, stake)
+  trail.chain_to(at, place, stake.level)
 }
 
 fn Room.may_move(self, request: Size, place: Stretch, search: Search) -> Bool {
@@ -223,22 +223,16 @@ fn Room.stake_at(self, request: Size, number: Int, search: Search) -> Stake? {
   if stake.level <= search.level { stake } else { none }
 }
 
-// Returns the moves that end with the step at `last` taking this place.
-fn Trail.chain_to(self, last: Size, place: Stretch, loss: Stake?) -> Chain {
+// Returns the moves that end with the step at `last` taking this place, at this level.
+fn Trail.chain_to(self, last: Size, place: Stretch, level: Int) -> Chain {
   var moves: List<Held> = [Held { request: @steps[last].request, place }], at = last
   while @steps[at].cause is some(cause) {
     moves.push(Held { request: @steps[cause.parent].request, place: cause.swap.place })
     at = cause.parent
   }
 
-  Chain {
-    moves: moves.reversed(),
-    cost: Cost {
-      level: loss?.level else free,
-      losses: Int(loss is not none),
-      moves: @steps[last].booked_moves,
-    },
-  }
+  cost = Cost { ..Cost.of_loss(level), moves: @steps[last].booked_moves }
+  Chain { moves: moves.reversed(), cost }
 }
 
 // A block of work. It has no holder if it can't be displaced.
@@ -247,7 +241,9 @@ data Piece { span: Span, holder: Size? }
 // Returns the work that would overlap the stretch, after the moves that lead to the step at `last`.
 fn Search.pieces_in(self, stretch: Stretch, steps: [Step], last: Size) -> List<Piece> {
   var pieces = List<Piece>(), at = last
-  for block in @booked.diaries[stretch.assistant].blocks_in(stretch.span) {
+  blocks = @booked.diaries[stretch.assistant].blocks_in(stretch.span)
+  pieces.reserve(blocks.size)
+  for block in blocks {
     if @booked.request_in(block) is some(holder) { pieces.push(Piece { span: block.span, holder }) }
   }
 
@@ -288,15 +284,15 @@ fn Search.idle_place(self, stretch: Stretch, pieces: [Piece]) -> Stretch? {
   none
 }
 
-// Returns the blocks that would displace just this piece: its own time, or at either side of that.
-fn Search.places_over(self, number: Size, pieces: [Piece], stretch: Stretch) -> List<Stretch> {
-  length = @booked.table.block_length
-  hole = @between(number - 1, number + 1, pieces, stretch) else return []
-  var places = List<Stretch>()
-  for start in [pieces[number].span.start, hole.start, hole.end - length] {
-    span = Span { start, end: start + length }
-    if hole.covers(span) { places.push_unique(Stretch { ..stretch, span }) }
-  }
-
-  places
+// Returns the starts of the blocks that would displace just this piece: its own, and the earliest
+// and the latest.
+fn Search.starts_over(self, number: Size, pieces: [Piece], stretch: Stretch) -> [Moment?; 3] {
+  hole = @between(number - 1, number + 1, pieces, stretch) else return [none; 3]
+  own = pieces[number].span.start
+  last = hole.end - @booked.table.block_length
+  [
+    if hole.start <= own <= last { own } else { none },
+    if hole.start != own { hole.start } else { none },
+    if last != own and last != hole.start { last } else { none },
+  ]
 }

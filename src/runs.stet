@@ -2,9 +2,9 @@
 // place is tried on a copy of the bookings, with a chain for each block that it displaces.
 part of room
 
-// Blocks in a row for one request, which are one more than it has there, and the others that they
+// Blocks in a row for one request, which are one more than it has there, and all that they
 // displace.
-data Run { place: Stretch, losers: List<Size> }
+data Run { request: Size, place: Stretch, displaced: List<Held> }
 
 // Returns the bookings after the cheapest run, if any costs less than `to_beat`.
 fn Room.cheapest_run(
@@ -16,15 +16,19 @@ fn Room.cheapest_run(
 ) -> Bookings? {
   var best: Bookings? = none, least = to_beat
   for stretch in booked.table.openings[request].stretches {
-    for first in booked.diaries[stretch.assistant].places_in(
-      stretch.span, booked.table.block_length,
-    ) {
-      search = Search { booked, charges, level: min(least.level, rehearsed - 1) }
-      run = @run_from(first, stretch, request, search) else continue
-      (tried, cost) = @try_run(run, request, search) else continue
-      if cost < least {
+    diary = booked.diaries[stretch.assistant]
+    for first in diary.places_in(stretch.span, booked.table.block_length) {
+      run = @run_from(first, stretch, request, Search { booked, charges, level: least.level })
+        else continue
+      cost = Cost { moves: run.displaced.count(block => booked.is_as_booked(block)) }
+      may_tie = cost.plus(Cost.of_loss(least.level)) < least
+      level = min(least.level - Int(not may_tie), rehearsed - 1)
+      search = Search { booked, charges, level }
+      if level < free or not @is_worth_trying(run, search) { continue }
+      (tried, more) = @try_run(run, search) else continue
+      if cost.plus(more) < least {
         best = tried
-        least = cost
+        least = cost.plus(more)
       }
     }
   }
@@ -32,77 +36,70 @@ fn Room.cheapest_run(
   best
 }
 
-// Returns the shortest run that begins with this block, unless work that can't give way is in it.
-fn Room.run_from(edit self, first: Span, stretch: Stretch, request: Size, search: Search) -> Run? {
+// Returns the shortest run that begins with this block, unless a chain would have found it or work
+// that's known to stay put is in its way.
+fn Room.run_from(self, first: Span, stretch: Stretch, request: Size, search: Search) -> Run? {
   length = search.booked.table.block_length
-  var span = first
-  loop {
-    place = Stretch { ..stretch, span }
-    var losers = List<Size>(), own = 0
-    for block in search.booked.diaries[stretch.assistant].blocks_in(span) {
-      holder = search.booked.request_in(block) else continue
-      if not @may_move(holder, Stretch { ..stretch, span: block.span }, search) { return none }
-      if holder == request {
-        // Nothing is gained by starting at one of the request's own blocks.
-        if block.span == first { return none }
-        own += 1
-      } else if @may_give_way(holder, block.span, place, search) {
-        losers.push(holder)
-      } else {
-        return none
-      }
+  diary = search.booked.diaries[stretch.assistant]
+  if diary.blocks_in(first).size < 2 and diary.has_start(first.start) { return none }
+
+  var place = Stretch { ..stretch, span: first }
+  while stretch.covers(place) {
+    displaced = search.booked.held_in(place)
+    if displaced.any(block => @stays_put(block, place, request, search)) { return none }
+    if displaced.count(block => block.request == request) < place.span.length() / length {
+      return if displaced.size > 1 { Run { request, place, displaced } } else { none }
     }
 
-    // A chain would have found a single block that displaces just one.
-    if own < span.length() / length {
-      return if own + losers.size > 1 { Run { place, losers } } else { none }
-    }
-
-    if stretch.span.end - span.end < length { return none }
-    span = Span { ..span, end: span.end + length }
+    place.span = Span { ..place.span, end: place.span.end + length }
   }
+
+  none
 }
 
-// A trial is slow, so this rules out a block that can't be taken, or moved, or slid aside.
-fn Room.may_give_way(edit self, holder: Size, held: Span, run: Stretch, search: Search) -> Bool {
-  if @stake_in(holder, search) is not none { return true }
+fn Room.stays_put(self, block: Held, run: Stretch, asker: Size, search: Search) -> Bool {
+  if not @may_move(block.request, block.place, search) { return true }
+  @stuck[block.request] >= min(search.level, rehearsed - 1)
+    and @needs_other_time(block, run, asker, search)
+}
+
+// False if the block is the asker's own, or may be taken, or could slide out of the run's way.
+fn Room.needs_other_time(self, block: Held, run: Stretch, asker: Size, search: Search) -> Bool {
+  if block.request == asker or @stake_in(block.request, search) is not none { return false }
   length = search.booked.table.block_length
-  [run.span.start - length, run.span.end].any(start => {
-    beside = Span { start, end: start + length }
-    beside.overlaps(held)
-      and search.booked.requests_in(run.assistant, beside).size == 1
-      and search.booked.table.is_open_to(holder, Stretch { ..run, span: beside })
-  }) or @cheapest_chain(search.booked, search.charges, holder, search.level) is not none
+  not [run.span.start - length, run.span.end].any(start => {
+    beside = Stretch { ..run, span: Span { start, end: start + length } }
+    beside.span.overlaps(block.place.span)
+      and search.booked.held_in(beside).size == 1
+      and search.booked.table.is_open_to(block.request, beside)
+  })
 }
 
-fn Room.try_run(self, run: Run, request: Size, search: Search) -> (Bookings, Cost)? {
-  var booked = copy search.booked, room = copy self
-  diary = search.booked.diaries[run.place.assistant]
-  var cost = Cost {
-    moves: diary.blocks_in(run.place.span).count(block => {
-      holder = search.booked.request_in(block) else return false
-      booked.is_as_booked(Held {
-        request: holder,
-        place: Stretch { ..run.place, span: block.span },
-      })
-    }),
-  }
+// A trial is slow, so each block that it would displace has to have a chain by itself.
+fn Room.is_worth_trying(edit self, run: Run, search: Search) -> Bool {
+  if run.displaced.any(block => @stays_put(block, run.place, run.request, search)) { return false }
+  run.displaced.all(block => {
+    not @needs_other_time(block, run.place, run.request, search)
+      or @cheapest_chain(search.booked, search.charges, block.request, search.level) is not none
+  })
+}
 
-  booked.pin(request, run.place)
-  for done, loser in run.losers {
+// Returns the bookings with the run, and what it costs to find room for the work that it displaces.
+fn Room.try_run(self, run: Run, search: Search) -> (Bookings, Cost)? {
+  var booked = copy search.booked, room = copy self, cost = Cost {}
+  booked.pin(run.request, run.place)
+  losers = run.displaced.map(block => block.request).filter(loser => loser != run.request)
+  for done, loser in losers {
     // The run may have left idle time beside it, so what has failed before is tried again.
     room.stuck[loser] = free - 1
-    stake = @stake_at(
-      loser,
-      booked.held[loser] + run.losers[done + 1..].count(other => other == loser),
-      search,
-    )
+    last = booked.held[loser] + losers[done + 1..].count(other => other == loser)
+    stake = @stake_at(loser, last, search)
     highest = if stake is some(own) { own.level - 1 } else { search.level }
     if room.cheapest_chain(booked, search.charges, loser, highest) is some(chain) {
       for move in chain.moves { booked.pin(move.request, move.place) }
       cost = cost.plus(chain.cost)
     } else {
-      cost = cost.plus(Cost { level: (try stake).level, losses: 1 })
+      cost = cost.plus(Cost.of_loss((try stake).level))
     }
   }
 

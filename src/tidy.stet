@@ -22,7 +22,7 @@ fn put_back_some(edit booked: Bookings, charges: Charges) -> Bool {
   room = Room.for_new_work(booked.held.size)
   var has_changed = false
   for request, places in table.agreed.booked {
-    missing = places.filter(place => not booked.has(Held { request, place }))
+    missing = places.filter(place => not booked.held_in(place).has(Held { request, place }))
     var elsewhere = booked.held[request] - (table.agreed.count_for(request) - missing.size)
     for place in missing {
       if elsewhere == 0 { break }
