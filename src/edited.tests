@@ -1,0 +1,351 @@
+// Plans small generated weeks, edits them and plans them again. The checks use only the drawn
+// numbers and the plans, and none of the library's own helpers.
+import random
+import ./planner { Plan, plan }
+import ./replan { Replan }
+import ./rota { Assignment }
+import ./samples { assistant, client, hour, lot, request, week_of }
+import ./spans { Span }
+import ./week { Assistant, InvalidWeek, Request, Week }
+
+// Time is counted in ticks of ten minutes from 09:00, and a block is three. Amounts are in ticks
+// too.
+const day_ticks = 30
+
+data Worker { from: Int, to: Int, off_from: Int, off_to: Int, untrained: Int }
+data Buyer { guaranteed: Int, rollover: Int, buys_extras: Bool }
+data Ask { id: Int, who: Int, size: Int, from: Int, to: Int, is_rush: Bool }
+data World { workers: List<Worker>, buyers: List<Buyer>, asks: List<Ask>, now: Int = 0 }
+
+// Every time and amount that's drawn is a multiple of `step`.
+type Dice { rng: random.Rng, step: Int }
+
+fn Dice.ticks(edit self, least: Int, most: Int) -> Int {
+  least + @step * @rng.below((most - least) / @step + 1)
+}
+
+fn Dice.one_in(edit self, count: Int) -> Bool { @rng.below(count) == 0 }
+
+fn Dice.ask(edit self, id: Int, rush_odds: Int) -> Ask {
+  from = if @one_in(3) { 0 } else { @ticks(0, 12) }
+  size = @ticks(@step, 9)
+  Ask { id, who: @rng.below(4), size, from, to: from + @ticks(3, 15), is_rush: @one_in(rush_odds) }
+}
+
+fn Dice.buyer(edit self) -> Buyer {
+  Buyer { guaranteed: @ticks(0, 12), rollover: @ticks(0, 3), buys_extras: @one_in(2) }
+}
+
+fn Dice.world(edit self) -> World {
+  var world = World { workers: [], buyers: [], asks: [] }
+  for _ in 0..2 {
+    (from, to) = (@ticks(0, 6), @ticks(12, 15))
+    world.workers.push(Worker { from, to, off_from: 90, off_to: 93, untrained: @rng.below(8) })
+  }
+
+  for _ in 0..4 { world.buyers.push(@buyer()) }
+  for id in 0..5 { world.asks.push(@ask(id, 6)) }
+
+  world
+}
+
+fn Dice.edited(edit self, take world: World) -> World {
+  world.now = if @one_in(2) { 0 } else { @rng.below(12) }
+  for id in 5..5 + @rng.below(4) { world.asks.push(@ask(id, 2)) }
+
+  if @one_in(3) {
+    world.workers[0].off_from = @ticks(0, 12)
+    world.workers[0].off_to = world.workers[0].off_from + @ticks(3, 6)
+  }
+
+  if @one_in(5) { world.workers[1].to += @ticks(0, 6) }
+  if @one_in(5) { world.buyers[0] = @buyer() }
+  if @one_in(5) { world.asks[1] = Ask { ..@ask(1, 2), who: world.asks[1].who } }
+  if @one_in(5) { _ = world.asks.remove(0) }
+  world
+}
+
+fn moment_of(tick: Int) -> Moment { hour(9) + tick * 10m }
+
+fn ticks(from: Int, to: Int) -> Span { Span { start: moment_of(from), end: moment_of(to) } }
+
+fn World.week(self) -> Week {
+  assistants = List.filled_by(2, at => {
+    worker = @workers[at]
+    trained = [0, 1, 2, 3].filter(who => worker.untrained != who).map(who => "{who}")
+    time_off: List<Span> = [
+      ticks(-9, worker.from),
+      ticks(worker.off_from, worker.off_to),
+      ticks(worker.to, 99),
+    ]
+    Assistant { ..assistant("{at}", 8, 17, trained), time_off }
+  })
+
+  clients = List.filled_by(4, at => {
+    buyer = @buyers[at]
+    balance = [lot(:guaranteed, 10 * buyer.guaranteed), lot(:rollover, 10 * buyer.rollover)]
+    client("{at}", balance, buyer.buys_extras)
+  })
+
+  requests = @asks.map(ask => Request {
+    ..request("{ask.who}", 10 * ask.size),
+    id: "{ask.id}",
+    not_before: moment_of(ask.from),
+    due: moment_of(ask.to),
+    is_rush: ask.is_rush,
+  })
+
+  Week { ..week_of(assistants, clients, requests), block_minutes: 30 }
+}
+
+// A block of an ask's, or a place for one.
+data Piece { worker: Int, start: Int, ask: Int }
+
+fn Piece.overlaps(self, other: Piece) -> Bool {
+  @worker == other.worker and (@start - other.start).abs() < 3
+}
+
+fn pieces_of(worker: Str, work: Assignment) -> List<Piece> {
+  (from, to) = ((work.start - moment_of(0)) / 10m, (work.end - moment_of(0)) / 10m)
+  expect work.start == moment_of(from) and work.end == moment_of(to)
+  expect from < to and (to - from) % 3 == 0
+  List.filled_by((to - from) / 3, at => Piece {
+    worker: worker.to_int() else panic("a name is a number"),
+    start: from + 3 * at,
+    ask: work.request.to_int() else panic("an id is a number"),
+  })
+}
+
+fn pieces_in(made: Plan) -> List<Piece> {
+  made.rotas.flat_map(each => each.assignments.flat_map(work => pieces_of(each.assistant, work)))
+}
+
+fn count_for(ask: Ask, pieces: [Piece]) -> Int { pieces.count(piece => piece.ask == ask.id) }
+
+fn World.is_off(self, piece: Piece) -> Bool {
+  worker = @workers[piece.worker]
+  piece.start < worker.from
+    or piece.start + 3 > worker.to
+    or worker.off_from - 3 < piece.start < worker.off_to
+}
+
+fn World.allows(self, piece: Piece) -> Bool {
+  ask = @asks.first_where(each => each.id == piece.ask) else return false
+  @workers[piece.worker].untrained != ask.who
+    and ask.from <= piece.start <= ask.to - 3
+    and not @is_off(piece)
+}
+
+fn World.places_for(self, ask: Ask, step: Int) -> List<Piece> {
+  var places = List<Piece>()
+  for worker in 0..2 {
+    for start in @now.round_up(step)..day_ticks by step {
+      place = Piece { worker, start, ask: ask.id }
+      if @allows(place) { places.push(place) }
+    }
+  }
+
+  places
+}
+
+// The week after its edits, the blocks that it was given, and its new plan.
+data Story { world: World, begun: List<Piece>, booked: List<Piece>, given: List<Piece>, made: Plan }
+
+// Returns none if the week is refused, which it expects only for begun work that the edits undid.
+fn story(seed: Int, step: Int) -> Story? {
+  var dice = Dice { rng: random.new(seed), step }
+  first = dice.world()
+  printed = plan(first.week())
+  world = dice.edited(first)
+  given = pieces_in(printed)
+  begun = given.filter(piece => piece.start < world.now and not world.is_off(piece))
+  is_undone = not begun.all(piece => world.allows(piece))
+    or world.asks.any(ask => count_for(ask, begun) > ask.size.ceil_div(3))
+
+  made = plan(Week {
+    ..world.week(),
+    replan: Replan(moment_of(world.now), printed.rotas),
+  }) catch e {
+    buyer = world.buyers[0]
+    cost = world.asks.sum(ask => Int(ask.who == 0) * min(3 * count_for(ask, begun), ask.size))
+    is_dear = buyer != first.buyers[0] and cost > buyer.guaranteed + buyer.rollover
+    expect is_undone
+      or e is :unpaid(_, _) and (is_dear or world.asks.all(ask => ask != first.asks[1]))
+    return none
+  }
+
+  expect not is_undone
+  booked = world.asks.flat_map(ask => {
+    fitting = given.filter(
+      piece => piece.ask == ask.id and piece.start >= world.now and world.allows(piece)
+    )
+    copy fitting
+      .sorted_by(piece => piece.start)
+      .first_items(ask.size.ceil_div(3) - count_for(ask, begun))
+  })
+
+  Story { world, begun, booked, given, made }
+}
+
+// The ticks that an ask was served in this tier and the higher ones, with 0 for guaranteed.
+fn Story.served(self, ask: Ask, tier: Int = 2) -> Int {
+  outcome = @made.outcomes.first_where(each => each.request == "{ask.id}") else panic("it's listed")
+  [outcome.served.guaranteed, outcome.served.rollover, outcome.served.extra][..tier + 1].sum() / 10
+}
+
+fn Buyer.tier_after(self, used: Int) -> Int? {
+  [used < @guaranteed, used < @guaranteed + @rollover, @buys_extras].find(true)
+}
+
+fn Story.expect_true_changes(self) {
+  listed = @made.changes else panic("the week has `replan`")
+  var pieces = copy @given
+  for at, each in listed {
+    for piece in pieces_of(each.assistant, each.work()) {
+      expect @given.has(piece) == (each.change is :dropped)
+      expect pieces_in(@made).has(piece) == (each.change is :added)
+      if each.change is :added {
+        pieces.push(piece)
+      } else {
+        pieces.retain(other => other != piece)
+      }
+    }
+
+    expect listed[..at].all(before => {
+      (before.assistant, before.start, Int(before.change))
+          < (each.assistant, each.start, Int(each.change))
+        and (before.assistant, before.request, before.change, before.end)
+          != (each.assistant, each.request, each.change, each.start)
+    })
+  }
+
+  expect pieces.sorted_by(piece => (piece.worker, piece.start)) == pieces_in(@made)
+}
+
+fn Story.expect_old_rules(self) {
+  pieces = pieces_in(@made)
+  expect pieces.all(
+    piece => @world.allows(piece) and pieces.count(other => other.overlaps(piece)) == 1
+  )
+  for ask in @world.asks {
+    expect count_for(ask, pieces) == @served(ask).ceil_div(3) and @served(ask) <= ask.size
+    used = @world.asks.sum(other => if other.who == ask.who { @served(other) } else { 0 })
+    tier = @world.buyers[ask.who].tier_after(used) else continue
+    if @served(ask) == ask.size { continue }
+    for place in @world.places_for(ask, 1) {
+      if @begun.any(piece => piece.overlaps(place)) { continue }
+      kept = pieces.filter(piece => not piece.overlaps(place))
+      expect @world.asks.any(other => 3 * count_for(other, kept) < @served(other, tier))
+        or count_for(ask, kept) < count_for(ask, pieces)
+    }
+  }
+}
+
+fn expect_rules(seed: Int) {
+  told = story(seed, 1) else return
+  expect pieces_in(told.made).filter(piece => piece.start < told.world.now) == told.begun
+  told.expect_true_changes()
+  told.expect_old_rules()
+
+  // The answer can be planned again in turn, even at an earlier moment.
+  now = moment_of(seed.floor_mod(18) - 1)
+  expect plan(Week { ..told.world.week(), replan: Replan(now, told.made.rotas) }) succeeds
+}
+
+test "a new plan keeps begun work and every old rule, and lists just what changed" (seed: u32) {
+  expect_rules(seed)
+}
+
+test "so do those of three thousand edited mornings" {
+  set_time_limit(120s)
+  for seed in 0..3_000 { expect_rules(seed) }
+}
+
+// Gives each entry of `wanted` one of its places, by moving the others as often as it takes.
+fn can_fit(wanted: [List<Piece>]) -> Bool {
+  var seats = Map<(Int, Int), Int>()
+  for number in 0..wanted.size {
+    var seen = Set<(Int, Int)>()
+    if not seat(number, wanted, edit seats, edit seen) { return false }
+  }
+
+  true
+}
+
+fn seat(
+  number: Int,
+  wanted: [List<Piece>],
+  edit seats: Map<(Int, Int), Int>,
+  edit seen: Set<(Int, Int)>,
+) -> Bool {
+  for place in wanted[number] {
+    key = (place.worker, place.start)
+    if seen.has(key) { continue }
+    seen.add(key)
+    if copy seats.get(key) is some(other) and not seat(other, wanted, edit seats, edit seen) {
+      continue
+    }
+
+    seats[key] = number
+    return true
+  }
+
+  false
+}
+
+// Plays the ticket's order a block at a time, and returns an entry for each block that's given.
+fn Story.slow_turns(self) -> List<Ask> {
+  var given = @world.asks.flat_map(ask => List.filled(count_for(ask, @begun), ask))
+  var wanted = List<List<Piece>>(), waiting = copy @world.asks
+  loop {
+    var bids = List<(Int, Int, Int, Int)>()
+    for who, buyer in @world.buyers {
+      used = 3 * given.count(ask => ask.who == who)
+      tier = buyer.tier_after(used) else continue
+      theirs = waiting.filter_map(ask => {
+        had = given.count(each => each == ask)
+        standing = 2 * Int(not ask.is_rush) + Int(had >= count_for(ask, @begun + @booked))
+        if ask.who == who and 3 * had < ask.size { (standing, ask.to, ask.id) } else { none }
+      })
+
+      if theirs.min() is some((standing, _, id)) { bids.push((tier, standing, used, id)) }
+    }
+
+    (_, _, _, id) = bids.min() else return given
+    ask = copy (waiting.first_where(each => each.id == id) else panic("it made the bid"))
+    places = @world.places_for(ask, 3)
+    if can_fit(wanted + [places]) {
+      wanted.push(places)
+      given.push(ask)
+    } else {
+      waiting.retain(each => each != ask)
+    }
+  }
+}
+
+fn expect_order_and_no_needless_move(seed: Int) {
+  told = story(seed, 3) else return
+  pieces = pieces_in(told.made)
+  given = told.slow_turns()
+  for ask in told.world.asks {
+    expect count_for(ask, pieces) == given.count(each => each == ask)
+  }
+
+  // No block that moved could have stayed, with the other booked ones left as they are.
+  kept = told.booked.filter(piece => pieces.has(piece))
+  loose = pieces.filter(piece => not kept.has(piece) and not told.begun.has(piece))
+  for left in told.booked.filter(piece => not kept.has(piece)) {
+    moved = loose.find_where(piece => piece.ask == left.ask) else continue
+    others = (loose[..moved] + loose[moved + 1..]).map(piece => {
+      ask = told.world.asks.first_where(each => each.id == piece.ask) else panic("it's served")
+      told.world.places_for(ask, 3)
+    })
+
+    expect not can_fit((kept + [left]).map(piece => List.filled(1, piece)) + others)
+  }
+}
+
+test "on the usual blocks, time goes in the ticket's order and no block moves needlessly" {
+  set_time_limit(120s)
+  for seed in 0..5_000 { expect_order_and_no_needless_move(seed) }
+}
