@@ -4,6 +4,8 @@ import ./planner { Plan }
 
 const example: Str = embed "../examples/crowded-week.json"
 const example_report: Str = embed "../examples/crowded-week.txt"
+const midweek: Str = embed "../examples/midweek.json"
+const midweek_report: Str = embed "../examples/midweek.txt"
 
 fn with_tool(scene: fn()) {
   scenarios.run(main, autostart: false, files: [("week.json", example)], scene)
@@ -56,5 +58,48 @@ test "output that's lost ends the command with 3" with scenarios {
     process = start_command("week.json")
     process.close_output()
     expect process.wait_for_exit(1m) == 3
+  })
+}
+
+test "a plan that's made again ends with its changes, even if there are none" with scenarios {
+  with_tool(() => {
+    expect run_command("", input: midweek) == CommandResult { stdout: midweek_report }
+    ending = json.pretty(
+      `{"changes":[{"change":"dropped","assistant":"Ann","start":"2027-01-25T11:00:00.000Z","end":"2027-01-25T12:00:00.000Z","client":"Cedar","request":"travel"},{"change":"added","assistant":"Ann","start":"2027-01-25T11:00:00.000Z","end":"2027-01-25T12:00:00.000Z","client":"Birch","request":"rush"}]}`
+    )
+    expect run_command("--json", input: midweek).stdout.ends_with(ending[1..] + "\n")
+
+    too_late = midweek.replace("09:40:00.000Z", "12:00:00.000Z")
+    expect run_command("", input: too_late).stdout
+      .ends_with("\n\nChanges\nchange  assistant  from  to  client  request\n")
+    expect run_command("--json", input: too_late).stdout.ends_with(`"changes": []` + "\n}\n")
+    expect not run_command("--json week.json").stdout.contains("changes")
+  })
+}
+
+test "a refused replan names the assistant or the request" with scenarios {
+  with_tool(() => {
+    (given, edited, message) = each(
+      (`"assistant": "Ann"`, `"assistant": "Bo"`, "no assistant is named Bo"),
+      (
+        `"start": "2027-01-25T11`,
+        `"start": "2027-01-25T10`,
+        "assignments for inbox and travel overlap for Ann",
+      ),
+      ("12:00:00.000Z", "12:10:00.000Z", "an assignment of Ann to travel isn't whole blocks"),
+      (`"id": "travel"`, `"id": "trip"`, "the request travel is gone, but Ann has begun it"),
+      (`"minutes": 120`, `"minutes": 30`, "more blocks of travel have begun than it needs"),
+      (
+        `"buys_extras": true`,
+        `"buys_extras": false`,
+        "more blocks of travel have begun than Cedar can pay for",
+      ),
+      (`, "Cedar"]`, "]", "work that Ann has begun on travel breaks training, hours or dates"),
+    )
+    expect run_command("", input: midweek.replace(given, edited)) == refusal(1, message)
+    expect run_command(
+      "",
+      input: midweek.replace(`"now": "2027-01-25T09:40:00.000Z",`, ""),
+    ).exit_code == 1
   })
 }

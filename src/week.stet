@@ -80,12 +80,12 @@ pub InvalidWeek is Shown {
       :outside_calendar => "the week and its extensions must be within the years 1 to 9998"
       :unknown_assistant(name) => "no assistant is named {name}"
       :duplicate_rota(name) => "two rotas are for {name}"
-      :overlapping_work(name, id, other) => "{name}'s assignments for {id} and {other} overlap"
-      :broken_block(name, id) => "{name}'s assignment for {id} isn't whole blocks"
-      :gone(name, id) => "{name} has begun {id}, but its client has no such request"
-      :misplaced(name, id) => "{name} has begun {id} outside training, hours or dates"
+      :overlapping_work(name, id, other) => "assignments for {id} and {other} overlap for {name}"
+      :broken_block(name, id) => "an assignment of {name} to {id} isn't whole blocks"
+      :gone(name, id) => "the request {id} is gone, but {name} has begun it"
+      :misplaced(name, id) => "work that {name} has begun on {id} breaks training, hours or dates"
       :overworked(id) => "more blocks of {id} have begun than it needs"
-      :unpaid(name, ids) => "{name} can't pay for the blocks that have begun of {ids}"
+      :unpaid(name, ids) => "more blocks of {ids} have begun than {name} can pay for"
     }
   }
 }

@@ -3,6 +3,7 @@
 
 One keeps to the usual blocks. In the second, dates fall on any minute, and a tenth of the requests
 are calls with no time to spare. In the third, a thousand calls have to take time back from extras.
+The first two are also edited on Wednesday and planned again.
 
 usage: large_week.py [ASSISTANTS CLIENTS REQUESTS TRAINED_PER_CLIENT]
 """
@@ -112,13 +113,54 @@ def make_reclaimed_week(count):
     return week
 
 
-def check(week, plan, has_calls):
+def blocks_of(assistant, work):
+    return {(assistant, at, work["request"])
+            for at in range(minute_of(work["start"]), minute_of(work["end"]), BLOCK)}
+
+
+def blocks_in(rotas):
+    return {block for rota in rotas for work in rota["assignments"]
+            for block in blocks_of(rota["assistant"], work)}
+
+
+def edit_week(week, plan, now):
+    """Adds rushes, cancels a twentieth of the later requests, and sends ten assistants home."""
+    rng = random.Random(2)
+    requests = [each for each in week["requests"]
+                if minute_of(each["not_before"]) < now or rng.random() > 0.05]
+    for n in range(200):
+        opens = now + rng.randrange(48) * BLOCK
+        requests.append({
+            "id": f"rush{n}", "client": rng.choice(week["clients"])["name"], "minutes": 60,
+            "asked_at": moment(now), "not_before": moment(opens), "due": moment(opens + 600),
+            "is_rush": True})
+    time_off = [{"start": moment(now - 120), "end": moment(now + 1440)}]
+    assistants = [dict(each, time_off=time_off * (n < 10)) for n, each in enumerate(week["assistants"])]
+    return dict(week, assistants=assistants, requests=requests,
+                replan={"now": moment(now), "rotas": plan["rotas"]})
+
+
+def check_changes(week, plan, now):
+    before, after = blocks_in(week["replan"]["rotas"]), blocks_in(plan["rotas"])
+    ill = {each["name"] for each in week["assistants"] if each["time_off"]}
+    begun = {(assistant, at, name) for assistant, at, name in before
+             if at < now and not (assistant in ill and at + BLOCK > now - 120)}
+    assert {block for block in after if block[1] < now} == begun
+    for change, blocks in ("dropped", before - after), ("added", after - before):
+        listed = [block for each in plan["changes"] if each["change"] == change
+                  for block in blocks_of(each["assistant"], each)]
+        assert sorted(listed) == sorted(blocks), change
+
+
+def check(week, plan, has_calls, now=0):
     requests = {request["id"]: request for request in week["requests"]}
     outcomes = {outcome["request"]: outcome for outcome in plan["outcomes"]}
     is_open = {client["name"]: office_hours(client["zone"]) for client in week["clients"]}
     at_work = {each["name"]: office_hours(each["zone"]) for each in week["assistants"]}
     trained = defaultdict(set)
     for assistant in week["assistants"]:
+        for off in assistant.get("time_off", []):
+            at_work[assistant["name"]] &= ~minutes(minute_of(off["start"]), minute_of(off["end"]))
         for name in assistant["trained_on"]:
             trained[name].add(assistant["name"])
     allowed = {}
@@ -140,6 +182,11 @@ def check(week, plan, has_calls):
                 booked[assistant] |= block
                 holders[assistant, at] = each["request"]
     held = Counter(holders.values())
+
+    # Nobody can claim time that has passed or begun.
+    for assistant, at in [(name, now - BLOCK) for name in at_work] + list(holders):
+        if at < now:
+            at_work[assistant] &= ~minutes(0, at + BLOCK)
 
     guaranteed_left, would_serve = Counter(), Counter()
     for client in week["clients"]:
@@ -207,7 +254,14 @@ def run(week):
 
 for has_calls in False, True:
     week = make_week(has_calls, *([int(word) for word in sys.argv[1:]] or [200, 2000, 10000, 5]))
-    check(week, run(week), has_calls)
+    plan = run(week)
+    check(week, plan, has_calls)
+
+    wednesday = 2 * 1440 + 720
+    week = edit_week(week, plan, wednesday)
+    plan = run(week)
+    check(week, plan, has_calls, wednesday)
+    check_changes(week, plan, wednesday)
 
 served = [outcome["served"] for outcome in run(make_reclaimed_week(1000))["outcomes"]]
 assert served == [{"guaranteed": each, "rollover": 0, "extra": 0} for each in (30, 30, 15)] * 1000
