@@ -112,3 +112,9 @@ test "a call goes where fewest blocks are lost" {
   expect changed(again(staff, clients, requests, 800, ["ann 900-1000 a", "bo 900-1000 b"]))
     == ["-bo 900-1000 b", "+bo 915-945 c", "+bo 945-1015 b"]
 }
+
+test "booked work doesn't lose its place by waiting behind its client's rush" {
+  clients = [guaranteed("a", 20), guaranteed("b")]
+  requests = [wants("a", 20), wants("b", 30), rush("a/rush", 30, 1400)]
+  expect changed(again(ann(930), clients, requests, 800, ["ann 900-930 a"])) == []
+}

@@ -203,7 +203,7 @@ fn Shares.stakes(self, booked: Bookings) -> List<List<Stake>> {
   for client, queue in @queues {
     for want in queue.wants {
       while want.is_booked and want.room_in(booked, charges) > 0 {
-        turns.push(want.next_turn(charges, client) else break)
+        turns.push(want.next_turn(queue, charges, client) else break)
         so_far = charges.served[want.request].total()
         _ = charges.serve(want.request, block_minutes - so_far % block_minutes)
       }

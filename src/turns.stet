@@ -112,10 +112,10 @@ fn Queue.next_turn(edit self, charges: Charges, client: Size) -> Turn? {
     @wants.pop_front()
   }
 
-  (try @wants.first()).next_turn(charges, client)
+  (try @wants.first()).next_turn(self, charges, client)
 }
 
-fn Want.next_turn(self, charges: Charges, client: Size) -> Turn? {
+fn Want.next_turn(self, queue: Queue, charges: Charges, client: Size) -> Turn? {
   week = charges.week
   allowance = charges.allowance_for(@request)
   (tier, minutes) = try allowance.next_tier(week.block_minutes)
@@ -123,11 +123,15 @@ fn Want.next_turn(self, charges: Charges, client: Size) -> Turn? {
   unserved = charges.unserved(@request)
   shortfall = if request.is_rush and unserved <= minutes { 0 } else { week.block_minutes - minutes }
 
+  // A rush that waits mustn't cost its client's booked work its place, so it waits in that place.
+  has_place =
+    @is_booked or request.is_rush and shortfall > 0 and queue.wants.any(want => want.is_booked)
+
   // Being booked doesn't carry extras past a guaranteed block.
   is_top_up = tier is :guaranteed and allowance.needs_extras_for(min(unserved, week.block_minutes))
   Turn {
     tier: Int(tier),
-    standing: Int(standing_of(@is_booked and not is_top_up, request.is_rush and shortfall == 0)),
+    standing: Int(standing_of(has_place and not is_top_up, request.is_rush and shortfall == 0)),
     shortfall,
     is_new: not @is_booked,
     urgency: Int(urgency_of(request, week)),
