@@ -1,60 +1,79 @@
 // What still stands of the last plan. A week with no `replan` has nothing agreed.
 import ./begun
-import ./diary { Block, Diary }
+import ./diary { Block, Diary, times_used }
+import ./promises { could_serve }
 import ./replan
 import ./rota { Assignment }
 import ./spans { Span }
 import ./timetable { Stretch }
-import ./week { Calendar, InvalidWeek, Request, Week }
+import ./week { Assistant, Calendar, InvalidWeek, Request, Week }
 
 pub type Agreed {
   pub readonly now: Moment,
-  pub readonly begun: List<Diary>,           // For each assistant.
+  pub readonly begun: List<Frozen<Diary>>,   // For each assistant.
   pub readonly begun_counts: List<Int>,      // For each request, how many of its blocks have begun.
   pub readonly begun_minutes: List<Int>,     // And the minutes that they're charged for.
   pub readonly booked: List<List<Stretch>>,  // For each request, its booked blocks, earliest first.
 }
+  claim every request, count in @begun_counts { count == times_used(@begun, :cut(request)) }
+  claim every diary in @begun {
+    every block in diary.blocks { block.use is :cut(_) and block.span.start < @now }
+  }
+
+// All of the work is whole blocks that keep to training, hours and dates.
+pub spec fn Agreed.is_for(self, week: Week, calendar: Calendar) -> Bool {
+  @now == (week.replan?.now else calendar.whole_week.start)
+    and @begun.size == week.assistants.size
+    and @begun_counts.size == week.requests.size
+    and @booked.size == week.requests.size
+    and (every assistant, diary in @begun { is_possible(diary, assistant, week, calendar) })
+    and every request, places in @booked { are_possible(places, request, week, calendar) }
+}
+
+spec fn is_possible(diary: Diary, assistant: Size, week: Week, calendar: Calendar) -> Bool {
+  every block in diary.blocks {
+    block.use is :cut(request)
+      and request < week.requests.size
+      and block.span.length() == week.block_length()
+      and could_serve(assistant, week.requests[request], block.span, week, calendar)
+  }
+}
+
+spec fn are_possible(places: [Stretch], request: Size, week: Week, calendar: Calendar) -> Bool {
+  request < week.requests.size and every place in places {
+    could_serve(place.assistant, week.requests[request], place.span, week, calendar)
+  }
+}
 
 // Fails with an InvalidWeek if the rotas are malformed, or the week's edits have undone begun work.
 pub fn Agreed.new(week: Week, calendar: Calendar) -> Agreed {
-  now = week.replan?.now else calendar.whole_week.start
-  numbers = number_requests(week)
-  var diaries = List<Diary>(), counts = List.filled(week.requests.size, 0)
-  var booked = List.filled(week.requests.size, List<Stretch>())
-  for assistant, given in replan.given_work(week) {
-    name = week.assistants[assistant].name
-    var diary = Diary.empty()
-    for work in given {
-      var start = work.start
-      while next_worked(work, start, now, week.assistants[assistant].time_off, week) is some(span) {
-        request = number_of(work, numbers, week) else fail InvalidWeek.gone(name, work.request)
-        if not can_serve(assistant, week.requests[request], span, week, calendar) {
-          fail InvalidWeek.misplaced(name, work.request)
-        }
+  claim if week.replan is none { succeeds }
+  claim if succeeds { result.is_for(week, calendar) }
 
-        diary.push(Block { span, use: :cut(request) })
-        counts[request] += 1
-        start = span.end
-      }
-
-      request = number_of(work, numbers, week) else continue
-      for span in still_to_come(work, now, calendar.whole_week, week.block_length()) {
-        if can_serve(assistant, week.requests[request], span, week, calendar) {
-          booked[request].push(Stretch { assistant, span })
-        }
-      }
-    }
-
-    diaries.push(diary)
+  now = week.replan?.now else return Agreed {
+    now: calendar.whole_week.start,
+    begun: List.filled(week.assistants.size, Frozen.of(Diary.empty())),
+    begun_counts: List.filled(week.requests.size, 0),
+    begun_minutes: List.filled(week.requests.size, 0),
+    booked: List.filled(week.requests.size, List<Stretch>()),
   }
 
+  given = replan.given_work(week)
+  reading = Reading { week, calendar, now, numbers: number_requests(week) }
+  var diaries = List<Frozen<Diary>>()
+  for assistant, assignments in given {
+    diaries.push(Frozen.of(reading.begun_of(assistant, assignments)))
+  }
+
+  counts = count_blocks(diaries, week.requests.size)
   begun_minutes = begun.minutes_for(counts, week)
-  for at, request in week.requests {
-    booked[at].sort_by(block => block.span.start)
-    booked[at].truncate(request.minutes.ceil_div(week.block_minutes) - counts[at])
+  Agreed {
+    now,
+    begun: diaries,
+    begun_counts: counts,
+    begun_minutes,
+    booked: reading.booked_of(given, counts),
   }
-
-  Agreed { now, begun: diaries, begun_counts: counts, begun_minutes, booked }
 }
 
 // How many of the request's blocks have begun or are booked.
@@ -71,8 +90,17 @@ pub fn Agreed.is_booked(self, request: Size, place: Stretch) -> Bool {
   blocks[from..to].has(place)
 }
 
+// The span is in neither the past nor the assistant's begun work.
+pub spec fn Agreed.leaves_free(self, assistant: Size, span: Span) -> Bool {
+  @now <= span.start
+    and assistant < @begun.size
+    and every block in @begun[assistant].blocks { block.span.end <= span.start }
+}
+
 // The assistant's time can be claimed from this moment on.
 pub fn Agreed.free_from(self, assistant: Size) -> Moment {
+  claim every span: Span { (result <= span.start) == @leaves_free(assistant, span) }
+
   max(@now, @begun[assistant].blocks.last()?.span.end else @now)
 }
 
@@ -83,21 +111,105 @@ fn number_requests(week: Week) -> Map<Text, Size> {
   numbers
 }
 
-fn number_of(work: Assignment, numbers: Map<Text, Size>, week: Week) -> Size? {
-  number = try numbers.get(work.request)
-  if week.requests[number].client == work.client { number } else { none }
+fn count_blocks(diaries: [Frozen<Diary>], request_count: Size) -> List<Int> {
+  claim result.size == request_count
+  claim every request, count in result { count == times_used(diaries, :cut(request)) }
+
+  var counts = List.filled(request_count, 0)
+  for done, diary in diaries {
+    invariant every request, count in counts { count == times_used(diaries[..done], :cut(request)) }
+
+    for at, block in diary.blocks {
+      invariant every request, count in counts {
+        count
+          == times_used(diaries[..done], :cut(request))
+            + diary.blocks[..at].count(each => each.use == :cut(request))
+      }
+
+      if block.use is :cut(request) { counts[request] += 1 }
+    }
+  }
+
+  counts
+}
+
+// What the given assignments are judged by.
+type Reading { week: read Week, calendar: read Calendar, now: Moment, numbers: Map<Text, Size> }
+
+fn Reading.request_of(self, work: Assignment) -> Size? {
+  number = try @numbers.get(work.request)
+  request = @week.requests[number]
+  if request.id == work.request and request.client == work.client { number } else { none }
+}
+
+fn Reading.begun_of(self, assistant: Size, given: [Assignment]) -> Diary {
+  claim if succeeds {
+    is_possible(result, assistant, @week, @calendar)
+      and every block in result.blocks { block.span.start < @now }
+  }
+
+  worker = @week.assistants[assistant]
+  var diary = Diary.empty()
+  for work in given {
+    var from = work.start
+    while next_worked(work, from, @now, worker, @week.block_length()) is some(span) {
+      request = @request_of(work) else fail InvalidWeek.gone(worker.name, work.request)
+      if not @can_serve(assistant, @week.requests[request], span) {
+        fail InvalidWeek.misplaced(worker.name, work.request)
+      }
+
+      diary.push(Block { span, use: :cut(request) })
+      from = span.end
+    }
+  }
+
+  diary
 }
 
 // Returns the assignment's first block from `from` on that has begun, outside time off.
-fn next_worked(work: Assignment, from: Moment, now: Moment, time_off: [Span], week: Week) -> Span? {
+fn next_worked(
+  work: Assignment,
+  from: Moment,
+  now: Moment,
+  worker: Assistant,
+  length: Duration,
+) -> Span? {
+  require length > 0s
+  claim if result is some(span) { span.start < now and span.length() == length }
+
   var start = from
-  while start < min(work.end, now) {
-    span = Span { start, end: start + week.block_length() }
-    gap = time_off.first_where(each => each.overlaps(span)) else return span
-    start += (gap.end - start).round_up(week.block_length())
+  while start < now and work.end - start >= length {
+    span = Span { start, end: start + length }
+    gap = worker.time_off.first_where(each => each.overlaps(span)) else return span
+    start += (gap.end - start).round_up(length)
   }
 
   none
+}
+
+// `counts` has how many of each request's blocks have begun.
+fn Reading.booked_of(self, given: [List<Assignment>], counts: [Int]) -> List<List<Stretch>> {
+  claim result.size == @week.requests.size
+  claim every request, places in result { are_possible(places, request, @week, @calendar) }
+
+  var booked = List.filled(@week.requests.size, List<Stretch>())
+  for assistant, assignments in given {
+    for work in assignments {
+      request = @request_of(work) else continue
+      for span in still_to_come(work, @now, @calendar.whole_week, @week.block_length()) {
+        if @can_serve(assistant, @week.requests[request], span) {
+          booked[request].push(Stretch { assistant, span })
+        }
+      }
+    }
+  }
+
+  for at, request in @week.requests {
+    booked[at].sort_by(block => block.span.start)
+    booked[at].truncate(request.minutes.ceil_div(@week.block_minutes) - counts[at])
+  }
+
+  booked
 }
 
 // Returns the assignment's blocks that haven't begun, and are within the week.
@@ -108,18 +220,15 @@ fn still_to_come(work: Assignment, now: Moment, week: Span, block_length: Durati
 }
 
 // True if the span keeps to training, hours and dates.
-fn can_serve(
-  assistant: Size,
-  request: Request,
-  span: Span,
-  week: Week,
-  calendar: Calendar,
-) -> Bool {
-  worker = week.assistants[assistant]
-  request.window(calendar.whole_week) is some(window)
+fn Reading.can_serve(self, assistant: Size, request: Request, span: Span) -> Bool {
+  claim result == could_serve(assistant, request, span, @week, @calendar)
+
+  worker = @week.assistants[assistant]
+  shifts = @calendar.shifts[assistant]
+  request.window(@calendar.whole_week) is some(window)
     and window.covers(span)
-    and calendar.open[request.client].any(open => open.covers(span))
-    and calendar.shifts[assistant].any(shift => shift.covers(span))
+    and @calendar.open[request.client].any(open => open.covers(span))
+    and shifts.any(shift => shift.covers(span))
     and not worker.time_off.any(gap => gap.overlaps(span))
     and worker.trained_on.has(request.client)
 }

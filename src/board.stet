@@ -23,6 +23,8 @@ pub type Board {
 
 // Every request starts with the blocks that are booked for it.
 pub fn Board.new(take table: Timetable) -> Board {
+  claim result.booked.table.value == table
+
   var board = Board {
     is_aligned: table.openings.all(opening => {
       opening.stretches.all(
@@ -340,6 +342,12 @@ pub fn Board.keep_only(edit self, counts: [Size]) {
 
 // A request that has booked blocks gives up its others first, and then its latest.
 pub fn drop_around_booked(edit booked: Bookings, counts: [Size]) {
+  require counts.size == booked.held.size
+  claim booked.table == old booked.table
+  claim every request, count in booked.held {
+    min((old booked.held)[request], counts[request]) <= count <= (old booked.held)[request]
+  }
+
   var spare = booked.all_held()
   spare.retain(block => {
     booked.held[block.request] > counts[block.request]

@@ -100,7 +100,43 @@ pub fn Bookings.request_in(self, block: Block) -> Size? {
 
 // The assistant's diary for the whole week, with the work that has begun.
 pub fn Bookings.whole_diary(self, assistant: Size) -> Diary {
-  @table.agreed.begun[assistant].followed_by(@diaries[assistant])
+  proved require @offers_only_free_time() and assistant < @diaries.size
+  claim every request in 0..@held.size {
+    spans_held(result.blocks, request, @matching.holders) == @all_blocks_for(request, assistant)
+  }
+
+  claim every block in result.blocks {
+    @table.agreed.begun[assistant].blocks.has(block) or block.span.length() == @table.block_length
+  }
+
+  begun = @table.agreed.begun[assistant]
+  proof blocks_are_offered(self, assistant)
+  prove every request in 0..@held.size {
+    spans_held(@diaries[assistant].blocks_after(begun), request, @matching.holders)
+      == @blocks_for(request, assistant)
+  } by {
+    prove every block in @diaries[assistant].blocks {
+      if block.is_held_by(request, @matching.holders) {
+        @table.openings[request].offers(assistant, block.span, @table.diaries)
+      }
+    }
+
+    diary.keeps_spans_held(@diaries[assistant].blocks, begun, request, @matching.holders)
+  }
+
+  begun.followed_by(@diaries[assistant])
+}
+
+pub spec fn Bookings.offers_only_free_time(self) -> Bool {
+  every opening in @table.openings {
+    every assistant: Size {
+      every span: Span {
+        if opening.offers(assistant, span, @table.diaries) {
+          @table.agreed.leaves_free(assistant, span)
+        }
+      }
+    }
+  }
 }
 
 // Gives the request one more of the usual blocks, if others can move over among those.
@@ -212,6 +248,7 @@ pub fn Bookings.cut(edit self, request: Size, assistant: Size, span: Span) {
       count
         == count_held(@matching.holders, other)
           + times_used(@diaries, :cut(other))
+          + @table.agreed.begun_counts[other]
           - replaced[..at].count(done => done.use == :cut(other))
     }
 
@@ -310,6 +347,7 @@ pub fn Bookings.release(edit self, block: Held) {
 // Takes blocks back, cut ones first, until each request has no more than its count.
 pub fn Bookings.keep_only(edit self, counts: [Size]) {
   require counts.size == @held.size
+  require every request, count in counts { count >= @table.agreed.begun_counts[request] }
   claim @table == old @table
   claim every request, count in @held { count == min((old @held)[request], counts[request]) }
 
@@ -368,7 +406,19 @@ pub fn Bookings.lay_out(edit self, requests: [Request]) {
   proof closers_stay(old @matching, @matching, @table)
 }
 
-// The request's blocks with the assistant of this number.
+// The request's blocks with the assistant of this number: those that have begun, and the others.
+pub spec fn Bookings.all_blocks_for(self, request: Size, assistant: Size) -> [Span] {
+  @begun_for(request, assistant) + @blocks_for(request, assistant)
+}
+
+pub spec fn Bookings.begun_for(self, request: Size, assistant: Size) -> [Span] {
+  if assistant < @diaries.size {
+    spans_held(@table.agreed.begun[assistant].blocks, request, @matching.holders)
+  } else {
+    []
+  }
+}
+
 pub spec fn Bookings.blocks_for(self, request: Size, assistant: Size) -> [Span] {
   if assistant < @diaries.size {
     spans_held(@diaries[assistant].blocks, request, @matching.holders)
@@ -403,6 +453,9 @@ pub proof fn blocks_are_offered(booked: Bookings, assistant: Size) {
 pub proof fn diaries_have_all_held(booked: Bookings, request: Size) {
   require request < booked.held.size
   claim booked.diaries.sum(each => spans_held(each.blocks, request, booked.matching.holders).size)
+      + booked.table.agreed.begun.sum(
+        each => spans_held(each.blocks, request, booked.matching.holders).size
+      )
     == booked.held[request]
 
   holders = booked.matching.holders

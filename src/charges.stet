@@ -113,6 +113,24 @@ pub spec fn Charges.fit_but_for_top_ups(self, blocks: [Int], tier: Tier) -> Bool
   }
 }
 
+// The same test as `fit_in`, for work of every tier.
+pub fn Charges.have_blocks(self, blocks: [Int]) -> Bool {
+  require blocks.size == @served.size
+  claim result == @fit_in(blocks, :extra)
+
+  for at, minutes in @served {
+    if minutes.total() > blocks[at] * @week.block_minutes { return false }
+  }
+
+  true
+}
+
+pub spec fn Charges.has_at_least(self, other: Charges) -> Bool {
+  other.served.size == @served.size and every at, minutes in @served {
+    minutes.minutes_down_to(:extra) >= other.served[at].minutes_down_to(:extra)
+  }
+}
+
 pub spec fn Charges.blocks_for(self, request: Size) -> Int {
   if request < @served.size {
     @served[request].minutes_down_to(:extra).ceil_div(@week.block_minutes)
@@ -133,6 +151,7 @@ pub fn Charges.serve(edit self, request: Size, limit: Int) -> Served {
   claim @week == old @week and @term == old @term
   claim every other, minutes in @served { other == request or minutes == (old @served)[other] }
   claim request < @served.size and @served[request].extra >= (old @served)[request].extra
+  claim @has_at_least(old self)
   claim request < @served.size and every tier: Tier {
     @served[request].minutes_down_to(tier) <= (old @served)[request].minutes_down_to(tier) + limit
   }

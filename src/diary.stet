@@ -104,7 +104,28 @@ pub fn Diary.ends_by(self, moment: Moment) -> Bool {
 
 // Returns these blocks, and then those of the other diary that come after them.
 pub fn Diary.followed_by(self, other: Diary) -> Diary {
+  claim every block in result.blocks { @blocks.has(block) or other.blocks.has(block) }
+  claim result.blocks == @blocks + other.blocks_after(self)
+
   Diary { blocks: @blocks + other.blocks.filter(block => @ends_by(block.span.start)) }
+}
+
+pub spec fn Diary.blocks_after(self, earlier: Diary) -> [Block] {
+  @blocks.filter(block => earlier.ends_by(block.span.start))
+}
+
+// Leaving out the blocks that come too early loses none of a request that has no such block.
+pub proof fn keeps_spans_held(blocks: [Block], earlier: Diary, request: Size, holders: [Size?]) {
+  require every block in blocks {
+    if block.is_held_by(request, holders) { earlier.ends_by(block.span.start) }
+  }
+
+  claim spans_held(blocks.filter(block => earlier.ends_by(block.span.start)), request, holders)
+    == spans_held(blocks, request, holders)
+
+  if blocks.size > 0 {
+    keeps_spans_held(blocks[..blocks.size - 1], earlier, request, holders)
+  }
 }
 
 // Returns the position of the first block that ends after the moment.

@@ -262,3 +262,100 @@ fn Account.stretches_in(self, window: Span, block_length: Duration) -> List<Stre
     if span.length() >= block_length { Stretch { ..stretch, span } } else { none }
   })
 }
+
+// For each usual block, whether it's in neither the past nor its assistant's begun work.
+fn free_blocks(staff: Staff, agreed: Agreed) -> List<Bool> {
+  claim marks_free(result, staff.diaries, agreed)
+
+  var is_free = List.filled(staff.blocks.size, true)
+  for assistant, diary in staff.diaries {
+    invariant marks_free(is_free, staff.diaries[..assistant], agreed)
+
+    free_from = agreed.free_from(assistant)
+    for at, block in diary.blocks {
+      invariant marks_free(is_free, staff.diaries[..assistant], agreed)
+      invariant every done in diary.blocks[..at] { is_marked(done, is_free, assistant, agreed) }
+
+      if block.use is :usual(number) and block.span.start < free_from { is_free[number] = false }
+    }
+  }
+
+  is_free
+}
+
+spec fn marks_free(is_free: [Bool], diaries: [Frozen<Diary>], agreed: Agreed) -> Bool {
+  every assistant, diary in diaries {
+    every block in diary.blocks { is_marked(block, is_free, assistant, agreed) }
+  }
+}
+
+spec fn is_marked(block: Block, is_free: [Bool], assistant: Size, agreed: Agreed) -> Bool {
+  if block.use is :usual(number) and is_free.get(number) == true {
+    agreed.leaves_free(assistant, block.span)
+  }
+}
+
+// Returns the opening of the request of this number, without the time that has passed or begun.
+fn Opening.still_open(
+  self,
+  request: Size,
+  is_free: [Bool],
+  agreed: Agreed,
+  staff: Staff,
+) -> Opening {
+  proved require agreed.is_for(staff.week, staff.calendar) and request < staff.week.requests.size
+  proved require marks_free(is_free, staff.diaries, agreed)
+  proved require @is_for(staff.week.requests[request], staff.diaries, staff.week, staff.calendar)
+  claim result.is_left_for(
+    staff.week.requests[request],
+    staff.diaries,
+    agreed,
+    staff.week,
+    staff.calendar,
+  )
+
+  var stretches = still_free(@stretches, agreed, staff.week.block_length())
+
+  // A block that starts between two whole minutes can be outside all of those.
+  for block in agreed.booked[request] {
+    if block.span.start < agreed.free_from(block.assistant) { panic("given work doesn't overlap") }
+    if not stretches.any(stretch => stretch.covers(block)) { stretches.push(block) }
+  }
+
+  Opening { ..self, blocks: @blocks.filter(number => is_free.get(number) == true), stretches }
+}
+
+// Returns the whole minutes of each stretch that are still free, if they're enough for a block.
+fn still_free(stretches: [Stretch], agreed: Agreed, block_length: Duration) -> List<Stretch> {
+  claim are_free_parts(result, stretches, agreed, block_length)
+
+  var left = List<Stretch>()
+  for at, stretch in stretches {
+    invariant are_free_parts(left, stretches[..at], agreed, block_length)
+
+    start = max(stretch.span.start, agreed.free_from(stretch.assistant))
+    later = spans.between(start, stretch.span.end) else continue
+    span = later.whole_minutes() else continue
+    if span.length() >= block_length { left.push(Stretch { ..stretch, span }) }
+  }
+
+  left
+}
+
+spec fn are_free_parts(
+  parts: [Stretch],
+  whole: [Stretch],
+  agreed: Agreed,
+  length: Duration,
+) -> Bool {
+  every assistant: Size {
+    every span: Span {
+      is_free = is_in_stretch(whole, assistant, span) and agreed.leaves_free(assistant, span)
+      if is_in_stretch(parts, assistant, span) {
+        is_free
+      } else {
+        not (is_free and span.is_whole_minutes() and span.length() == length)
+      }
+    }
+  }
+}

@@ -49,8 +49,8 @@ pub Plan is Json
 
 // Fails with an InvalidWeek if a name, a zone, a date or the last plan can't be used.
 pub fn plan(week: Week) -> Plan uses nothing {
-  // A week is refused only for its names, its dates or its zones.
-  claim if week.check_names() succeeds and week.term() succeeds {
+  // A week with no `replan` is refused only for its names, its dates or its zones.
+  claim if week.replan is none and week.check_names() succeeds and week.term() succeeds {
     if week.span() succeeds and week.calendar() succeeds { succeeds }
   }
 
@@ -124,6 +124,12 @@ pub fn plan(week: Week) -> Plan uses nothing {
 fn rotas_of(week: Week, booked: Bookings) -> List<Rota> {
   proved require week.has_distinct_names() and booked.table.block_length == week.block_length()
   proved require booked.diaries.size == week.assistants.size
+    and booked.held.size == week.requests.size
+  proved require booked.offers_only_free_time()
+  proved require every diary in booked.table.agreed.begun {
+    every block in diary.blocks { block.span.length() == week.block_length() }
+  }
+
   claim are_rotas_of(result, week, booked)
   claim result.size == week.assistants.size
   claim every at in 0..result.size { result[at].assistant == week.assistants[at].name }

@@ -207,11 +207,22 @@ pub spec fn fits_nowhere(
     every span: Span {
       if week.is_block(span)
           and span.is_whole_minutes()
-          and could_serve(assistant, week.requests[at], span, week, calendar) {
+          and could_serve(assistant, week.requests[at], span, week, calendar)
+          and not has_passed(each, span, week) {
         is_taken(each, span, at, tier, unused, week, plan)
       }
     }
   }
+}
+
+// The week is being planned again, and the span starts in the past or overlaps a block that does.
+pub spec fn has_passed(worked: Rota, span: Span, week: Week) -> Bool {
+  week.replan is some(asked)
+    and (span.start < asked.now or any request in week.requests {
+      any block in worked.blocks_for(request, week) {
+        block.start < asked.now and block.overlaps(span)
+      }
+    })
 }
 
 // Clearing the span would cost the request one of its own blocks, or leave another with too few for

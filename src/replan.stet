@@ -22,6 +22,9 @@ pub fn Replan.new(now: Moment, rotas: [Rota]) -> Replan {
 
 // Returns the assignments that were given for each of the week's assistants, earliest first.
 pub fn given_work(week: Week) -> List<List<Assignment>> {
+  claim if week.replan is none { succeeds }
+  claim if succeeds { result.size == week.assistants.size }
+
   var given = List.filled(week.assistants.size, List<Assignment>())
   asked = week.replan else return given
   var numbers = Map<Text, Size>(), seen = Set<Text>()

@@ -60,6 +60,28 @@ pub fn Room.for_new_work(request_count: Size) -> Room {
 
 // Gives the request one more block. Others may move, but keep as many as they've paid for.
 pub fn Room.make(edit self, edit booked: Bookings, charges: Charges, request: Size) -> Bool {
+  claim booked.table == old booked.table
+  claim if result {
+    request < booked.held.size
+      and booked.held[request] > (old booked.held)[request]
+      and charges.fit_in(booked.held, :extra)
+  } else {
+    booked == old booked
+  }
+
+  had = booked.held[request]
+  if not @place(edit booked, charges, request) { return false }
+  if booked.held[request] <= had or not charges.have_blocks(booked.held) {
+    panic("a search takes only blocks that aren't paid for")
+  }
+
+  true
+}
+
+// The same, for bookings in which others may be short of a block too.
+pub fn Room.place(edit self, edit booked: Bookings, charges: Charges, request: Size) -> Bool {
+  claim booked.table == old booked.table and (result or booked == old booked)
+
   @asker = request
   chain = @cheapest_chain(booked, charges, request, rehearsed)
   to_beat = chain?.cost else Cost { level: rehearsed }

@@ -14,6 +14,8 @@ fn Room.cheapest_run(
   request: Size,
   to_beat: Cost,
 ) -> Bookings? {
+  claim if result is some(tried) { tried.table == booked.table }
+
   var best: Bookings? = none, least = to_beat
   for stretch in booked.table.openings[request].stretches {
     diary = booked.diaries[stretch.assistant]
@@ -86,6 +88,8 @@ fn Room.is_worth_trying(edit self, run: Run, search: Search) -> Bool {
 
 // Returns the bookings with the run, and what it costs to find room for the work that it displaces.
 fn Room.try_run(self, run: Run, search: Search) -> (Bookings, Cost)? {
+  claim if result is some((tried, _)) { tried.table == search.booked.table }
+
   var booked = copy search.booked, room = copy self, cost = Cost {}
   booked.pin(run.request, run.place)
   losers = run.displaced.map(block => block.request).filter(loser => loser != run.request)

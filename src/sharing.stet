@@ -70,9 +70,14 @@ pub spec fn is_full(charges: Charges, booked: Bookings) -> Bool {
 
 // Work that has begun draws before any other does, and draws the same minutes again after a refund.
 fn pay_for_begun(edit charges: Charges, booked: Bookings, order: [Size]) {
+  proved require charges.fit_in(booked.held, :extra)
+  claim carries_on(charges, booked, old charges, booked)
+
   for request in order {
-    unpaid = booked.table.agreed.begun_minutes[request] - charges.served[request].total()
-    if unpaid > 0 { _ = charges.serve(request, unpaid) }
+    invariant carries_on(charges, booked, old charges, booked)
+
+    want = Want { request, minutes: booked.table.agreed.begun_minutes[request], is_booked: true }
+    if want.minutes > 0 { _ = charges.serve(request, want.room_in(booked, charges)) }
   }
 }
 
@@ -162,8 +167,11 @@ fn Shares.play_round(edit self, round: Round, edit board: Board) -> Bool {
 
   // Whatever the rehearsal did, the blocks that are already paid for or booked stay.
   paid = @with_booked(board.booked).blocks_paid_for()
-  prove every at, count in paid { count <= board.booked.held[at] }
-  board.keep_only(List.filled_by(paid.size, at => max(protected[at], paid[at])))
+  prove @charges.fit_in(paid, :extra)
+  counts = List<Size>.filled_by(paid.size, at => max(protected[at], paid[at]))
+  prove @charges.fit_in(counts, :extra)
+  prove @charges.fit_in(board.booked.held, :extra)
+  board.keep_only(counts)
 
   earlier_cuts = board.cut_count
   _ = @take_turns(round, edit board, may_cut: true)
@@ -184,9 +192,15 @@ fn Shares.drop_unwanted(self, edit board: Board) {
 
 // Returns the charges as they'd be if the booked work that still has its blocks had its turns now.
 fn Shares.with_booked(self, booked: Bookings) -> Charges {
+  claim result.week == @charges.week and result.has_at_least(@charges)
+
   var charges = copy @charges
   for queue in @queues {
+    invariant charges.week == @charges.week and charges.has_at_least(@charges)
+
     for want in queue.wants {
+      invariant charges.week == @charges.week and charges.has_at_least(@charges)
+
       if want.is_booked {
         _ = charges.serve(want.request, want.room_in(booked, charges))
       }
@@ -225,6 +239,7 @@ fn Shares.stakes(self, booked: Bookings) -> List<List<Stake>> {
 fn Shares.take_turns(edit self, round: Round, edit board: Board, may_cut: Bool) -> List<Size> {
   proved require @charges.fit_in(board.booked.held, :extra)
   claim carries_on(@charges, board.booked, old @charges, old board.booked)
+  claim @charges.has_at_least(old @charges)
 
   var turns = Heap<Turn>(), topped_up = List<Size>(), room: Room? = none
   if may_cut and board.booked.table.agreed.has_booked() { room = Room(@stakes(board.booked)) }
@@ -236,6 +251,7 @@ fn Shares.take_turns(edit self, round: Round, edit board: Board, may_cut: Bool) 
       and turn.tier == Int(round.tier)
       and turn.standing <= Int(round.standing) {
     invariant carries_on(@charges, board.booked, old @charges, old board.booked)
+    invariant @charges.has_at_least(old @charges)
 
     edit queue = @queues[turn.client]
     block_minutes = @charges.week.block_minutes

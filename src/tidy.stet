@@ -42,7 +42,7 @@ fn with_put_back(block: Held, before: Bookings, take room: Room, charges: Charge
   var booked = copy before
   booked.pin(block.request, block.place)
   for loser in before.requests_in(block.place.assistant, block.place.span) {
-    if booked.held[loser] < before.held[loser] and not room.make(edit booked, charges, loser) {
+    if booked.held[loser] < before.held[loser] and not room.place(edit booked, charges, loser) {
       return none
     }
   }

@@ -41,6 +41,7 @@ pub type Timetable {
   pub readonly agreed: Agreed,
 }
   claim @block_length > 0s and are_numbered(@diaries, @blocks, @block_length)
+  claim @agreed.begun.size == @diaries.size and @agreed.begun_counts.size == @openings.size
 
 // The diaries have each of the usual blocks once, and nothing else.
 spec fn are_numbered(diaries: [Frozen<Diary>], usual: [Span], length: Duration) -> Bool {
@@ -111,32 +112,67 @@ pub spec fn Opening.is_for(
     }
 }
 
+// The same, of just the time that's still free.
+pub spec fn Opening.is_left_for(
+  self,
+  request: Request,
+  diaries: [Frozen<Diary>],
+  agreed: Agreed,
+  week: Week,
+  calendar: Calendar,
+) -> Bool {
+  (every assistant: Size {
+    every span: Span {
+      if @offers(assistant, span, diaries) {
+        could_serve(assistant, request, span, week, calendar)
+          and agreed.leaves_free(assistant, span)
+      }
+    }
+  })
+    and (every assistant: Size {
+      every span: Span {
+        if week.is_block(span)
+            and span.is_whole_minutes()
+            and could_serve(assistant, request, span, week, calendar)
+            and agreed.leaves_free(assistant, span) {
+          is_in_stretch(@stretches, assistant, span)
+        }
+      }
+    })
+    and every span: Span {
+      if week.is_block(span) and suits(request, span, calendar) { @is_feasible }
+    }
+}
+
 pub spec fn Timetable.is_for(self, week: Week, calendar: Calendar) -> Bool {
   @block_length == week.block_length()
     and @diaries.size == week.assistants.size
     and @openings.size == week.requests.size
+    and @agreed.is_for(week, calendar)
     and every at, opening in @openings {
-      opening.is_for(week.requests[at], @diaries, week, calendar)
+      opening.is_left_for(week.requests[at], @diaries, @agreed, week, calendar)
     }
 }
 
 pub fn Timetable.new(week: Week) -> Timetable {
-  claim if week.calendar() succeeds { succeeds }
+  claim if week.replan is none and week.calendar() succeeds { succeeds }
   claim if succeeds {
     week.calendar() returns calendar and result.is_for(week, calendar)
   }
 
   calendar = week.calendar()
   staff = Staff(week, calendar)
+  agreed = Agreed(week, calendar)
+  is_free = free_blocks(staff, agreed)
   trained = trained_by_client(week)
   var accounts = Map<Text, Account>(), openings = List<Opening>()
-  for request in week.requests {
+  for number, request in week.requests {
     invariant every name: Text {
       if accounts.get(name) is some(account) { account.is_for(name, staff) }
     }
 
     invariant every at, opening in openings {
-      opening.is_for(week.requests[at], staff.diaries, week, calendar)
+      opening.is_left_for(week.requests[at], staff.diaries, agreed, week, calendar)
     }
 
     client = request.client
@@ -144,11 +180,12 @@ pub fn Timetable.new(week: Week) -> Timetable {
       accounts[client] = Account(client, trained.get(client) else [], staff)
     }
 
-    openings.push(accounts[client].opening_for(request, staff))
+    whole = accounts[client].opening_for(request, staff)
+    openings.push(
+      if week.replan is none { whole } else { whole.still_open(number, is_free, agreed, staff) }
+    )
   }
 
-  agreed = Agreed(week, calendar)
-  if week.replan is not none { openings = still_open(openings, staff.diaries, agreed, week) }
   Timetable {
     block_length: week.block_length(),
     at_work: staff.at_work,
@@ -157,38 +194,4 @@ pub fn Timetable.new(week: Week) -> Timetable {
     openings,
     agreed,
   }
-}
-
-// Returns the openings without the time that has passed or begun.
-fn still_open(
-  openings: [Opening],
-  diaries: [Frozen<Diary>],
-  agreed: Agreed,
-  week: Week,
-) -> List<Opening> {
-  var is_open = List<Bool>()
-  for assistant, diary in diaries {
-    is_open.append(diary.blocks.map(block => block.span.start >= agreed.free_from(assistant)))
-  }
-
-  List.filled_by(openings.size, request => {
-    opening = openings[request]
-    var stretches = opening.stretches.filter_map(stretch => {
-      stretch.from(agreed.free_from(stretch.assistant), week.block_length())
-    })
-
-    // A block that starts between two whole minutes can be outside all of those.
-    for block in agreed.booked[request] {
-      if not stretches.any(stretch => stretch.covers(block)) { stretches.push(block) }
-    }
-
-    Opening { ..opening, blocks: opening.blocks.filter(number => is_open[number]), stretches }
-  })
-}
-
-// Returns the stretch's whole minutes from this moment on, if they're enough for a block.
-fn Stretch.from(self, moment: Moment, block_length: Duration) -> Stretch? {
-  later = try spans.between(max(@span.start, moment), @span.end)
-  span = try later.whole_minutes()
-  if span.length() >= block_length { Stretch { ..self, span } } else { none }
 }

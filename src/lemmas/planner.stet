@@ -13,7 +13,7 @@ spec fn are_rotas_of(rotas: [Rota], week: Week, booked: Bookings) -> Bool {
   every assistant, each in rotas {
     (every assignment in each.assignments { assignment.is_for(week) })
       and every at, request in week.requests {
-        each.blocks_for(request, week) == booked.blocks_for(at, assistant)
+        each.blocks_for(request, week) == booked.all_blocks_for(at, assistant)
       }
   }
 }
@@ -128,22 +128,49 @@ proof fn rotas_have_no_room(
     every span: Span {
       if week.is_block(span)
           and span.is_whole_minutes()
-          and promises.could_serve(assistant, week.requests[at], span, week, calendar) {
+          and promises.could_serve(assistant, week.requests[at], span, week, calendar)
+          and not promises.has_passed(each, span, week) {
         promises.is_taken(each, span, at, tier, unused, week, made)
       }
     }
   } by {
+    begun_is_past(charges.week, booked, made.rotas, calendar, assistant, span)
     prove booked.table.has_stretch(at, assistant, span)
     prove every other, request in week.requests {
       each.blocks_for(request, week).count(block => block.overlaps(span))
         == booked.count_in(assistant, span, other)
     } by {
+      prove booked.begun_for(other, assistant).count(block => block.overlaps(span)) == 0
       diary.counts_spans_held(
         booked.diaries[assistant].blocks,
         span,
         other,
         booked.matching.holders,
       )
+    }
+  }
+}
+
+// A span that the rota shows to be neither past nor begun is one that the timetable left free.
+proof fn begun_is_past(
+  week: Week,
+  booked: Bookings,
+  rotas: [Rota],
+  calendar: Calendar,
+  assistant: Size,
+  span: Span,
+) {
+  require booked.table.is_for(week, calendar), are_rotas_of(rotas, week, booked)
+  require assistant < rotas.size, assistant < booked.diaries.size
+  require calendar.whole_week.covers(span), not promises.has_passed(rotas[assistant], span, week)
+  claim booked.table.agreed.leaves_free(assistant, span)
+
+  prove every block in booked.table.agreed.begun[assistant].blocks {
+    block.span.end <= span.start
+  } by {
+    if block.use is :cut(request) {
+      prove booked.begun_for(request, assistant).has(block.span)
+      prove rotas[assistant].blocks_for(week.requests[request], week).has(block.span)
     }
   }
 }
