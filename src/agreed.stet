@@ -1,8 +1,8 @@
 // What still stands of the last plan. A week with no `replan` has nothing agreed.
 import ./begun
 import ./diary { Block, Diary, times_used }
-import ./promises { could_serve }
-import ./replan
+import ./promises { could_serve, was_worked }
+import ./replan { are_given }
 import ./rota { Assignment }
 import ./spans { Span }
 import ./timetable { Stretch }
@@ -30,6 +30,70 @@ pub spec fn Agreed.is_for(self, week: Week, calendar: Calendar) -> Bool {
     and every request, places in @booked { are_possible(places, request, week, calendar) }
 }
 
+// The blocks that have begun are just those that were worked of the given rotas.
+pub spec fn Agreed.has_the_past(self, week: Week) -> Bool {
+  asked = week.replan else return true
+  @begun.size == week.assistants.size and every at, assistant in week.assistants {
+    (every work: Assignment {
+      if promises.was_given(work, assistant.name, asked.rotas) {
+        has_all_of(@begun[at], work, assistant, asked.now, week)
+      }
+    })
+      and every block in @begun[at].blocks {
+        any work: Assignment {
+          promises.was_given(work, assistant.name, asked.rotas)
+            and is_from(block, work, assistant, asked.now, week)
+        }
+      }
+  }
+}
+
+spec fn has_all_of(
+  diary: Diary,
+  work: Assignment,
+  worker: Assistant,
+  now: Moment,
+  week: Week,
+) -> Bool {
+  every span: Span {
+    if was_worked(work, span, worker, now, week.block_length()) {
+      has_block(diary, span, work, week)
+    }
+  }
+}
+
+spec fn has_block(diary: Diary, span: Span, work: Assignment, week: Week) -> Bool {
+  any block in diary.blocks { block.span == span and is_for_request_of(block, work, week) }
+}
+
+spec fn is_from(
+  block: Block,
+  work: Assignment,
+  worker: Assistant,
+  now: Moment,
+  week: Week,
+) -> Bool {
+  is_for_request_of(block, work, week)
+    and was_worked(work, block.span, worker, now, week.block_length())
+}
+
+spec fn is_for_request_of(block: Block, work: Assignment, week: Week) -> Bool {
+  block.use is :cut(request) and request < week.requests.size and work.names(week.requests[request])
+}
+
+spec fn has_just(
+  diary: Diary,
+  given: [Assignment],
+  worker: Assistant,
+  now: Moment,
+  week: Week,
+) -> Bool {
+  (every work in given { has_all_of(diary, work, worker, now, week) })
+    and every block in diary.blocks {
+      any work in given { is_from(block, work, worker, now, week) }
+    }
+}
+
 spec fn is_possible(diary: Diary, assistant: Size, week: Week, calendar: Calendar) -> Bool {
   every block in diary.blocks {
     block.use is :cut(request)
@@ -47,8 +111,9 @@ spec fn are_possible(places: [Stretch], request: Size, week: Week, calendar: Cal
 
 // Fails with an InvalidWeek if the rotas are malformed, or the week's edits have undone begun work.
 pub fn Agreed.new(week: Week, calendar: Calendar) -> Agreed {
+  proved require week.has_distinct_names()
   claim if week.replan is none { succeeds }
-  claim if succeeds { result.is_for(week, calendar) }
+  claim if succeeds { result.is_for(week, calendar) and result.has_the_past(week) }
 
   now = week.replan?.now else return Agreed {
     now: calendar.whole_week.start,
@@ -62,6 +127,9 @@ pub fn Agreed.new(week: Week, calendar: Calendar) -> Agreed {
   reading = Reading { week, calendar, now, numbers: number_requests(week) }
   var diaries = List<Frozen<Diary>>()
   for assistant, assignments in given {
+    invariant diaries.size == assistant
+      and every at, diary in diaries { has_just(diary, given[at], week.assistants[at], now, week) }
+
     diaries.push(Frozen.of(reading.begun_of(assistant, assignments)))
   }
 
@@ -143,27 +211,56 @@ fn Reading.request_of(self, work: Assignment) -> Size? {
 }
 
 fn Reading.begun_of(self, assistant: Size, given: [Assignment]) -> Diary {
+  require assistant < @week.assistants.size
   claim if succeeds {
     is_possible(result, assistant, @week, @calendar)
-      and every block in result.blocks { block.span.start < @now }
+      and has_just(result, given, @week.assistants[assistant], @now, @week)
   }
 
-  worker = @week.assistants[assistant]
   var diary = Diary.empty()
-  for work in given {
-    var from = work.start
-    while next_worked(work, from, @now, worker, @week.block_length()) is some(span) {
-      request = @request_of(work) else fail InvalidWeek.gone(worker.name, work.request)
-      if not @can_serve(assistant, @week.requests[request], span) {
-        fail InvalidWeek.misplaced(worker.name, work.request)
-      }
+  for done, work in given {
+    invariant is_possible(diary, assistant, @week, @calendar)
+    invariant has_just(diary, given[..done], @week.assistants[assistant], @now, @week)
 
-      diary.push(Block { span, use: :cut(request) })
-      from = span.end
-    }
+    @add_begun(edit diary, assistant, work)
   }
 
   diary
+}
+
+fn Reading.add_begun(self, edit diary: Diary, assistant: Size, work: Assignment) {
+  require assistant < @week.assistants.size
+  proved require is_possible(diary, assistant, @week, @calendar)
+  claim is_possible(diary, assistant, @week, @calendar)
+  claim if succeeds {
+    has_all_of(diary, work, @week.assistants[assistant], @now, @week)
+  }
+
+  claim every block in (old diary).blocks { diary.blocks.has(block) }
+  claim every block in diary.blocks {
+    (old diary).blocks.has(block) or is_from(block, work, @week.assistants[assistant], @now, @week)
+  }
+
+  worker = @week.assistants[assistant]
+  length = @week.block_length()
+  var from = work.start
+  loop {
+    invariant work.start <= from and spans.are_in_step(work.start, from, length)
+    invariant every span: Span {
+      if span.start < from and was_worked(work, span, worker, @now, length) {
+        has_block(diary, span, work, @week)
+      }
+    }
+
+    span = next_worked(work, from, @now, worker, length) else return
+    request = @request_of(work) else fail InvalidWeek.gone(worker.name, work.request)
+    if not @can_serve(assistant, @week.requests[request], span) {
+      fail InvalidWeek.misplaced(worker.name, work.request)
+    }
+
+    diary.push(Block { span, use: :cut(request) })
+    from = span.end
+  }
 }
 
 // Returns the assignment's first block from `from` on that has begun, outside time off.
@@ -174,14 +271,30 @@ fn next_worked(
   worker: Assistant,
   length: Duration,
 ) -> Span? {
-  require length > 0s
-  claim if result is some(span) { span.start < now and span.length() == length }
+  proved require work.start <= from and spans.are_in_step(work.start, from, length)
+  claim if result is some(span) {
+    was_worked(work, span, worker, now, length) and spans.are_in_step(work.start, span.end, length)
+  }
 
+  claim every other: Span {
+    if from <= other.start and was_worked(work, other, worker, now, length) {
+      result is some(span) and (other == span or span.end <= other.start)
+    }
+  }
+
+  proof spans.blocks_tile(length)
   var start = from
   while start < now and work.end - start >= length {
+    invariant from <= start and (start >= work.end or spans.are_in_step(work.start, start, length))
+    invariant every other: Span {
+      not (from <= other.start < start and was_worked(work, other, worker, now, length))
+    }
+
     span = Span { start, end: start + length }
     gap = worker.time_off.first_where(each => each.overlaps(span)) else return span
-    start += (gap.end - start).round_up(length)
+
+    // Time off can be of any length, so all of its blocks are skipped at once.
+    start = spans.next_in_step(start, gap.end, length)
   }
 
   none
@@ -214,8 +327,8 @@ fn Reading.booked_of(self, given: [List<Assignment>], counts: [Int]) -> List<Lis
 
 // Returns the assignment's blocks that haven't begun, and are within the week.
 fn still_to_come(work: Assignment, now: Moment, week: Span, block_length: Duration) -> List<Span> {
-  passed = max(max(now, week.start) - work.start, 0s).round_up(block_length)
-  later = spans.between(work.start + passed, min(work.end, week.end)) else return []
+  first = spans.next_in_step(work.start, max(work.start, max(now, week.start)), block_length)
+  later = spans.between(first, min(work.end, week.end)) else return []
   later.blocks(block_length)
 }
 

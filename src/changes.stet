@@ -1,7 +1,7 @@
 // Lists the blocks in which new rotas differ from the given ones, so that people can be told.
 import json { Json }
-import ./replan { are_in_step }
 import ./rota { Assignment, Rota }
+import ./spans { are_in_step }
 import ./week { Week }
 
 pub type Direction = dropped | added

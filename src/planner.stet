@@ -84,6 +84,8 @@ pub fn plan(week: Week) -> Plan uses nothing {
       and promises.passes_nobody_over(week, result, term, calendar)
   }
 
+  claim if succeeds { promises.keeps_the_past(week, result.rotas) }
+
   week.check_names()
   term = week.term()
   given = replan.given_work(week)
@@ -108,6 +110,12 @@ pub fn plan(week: Week) -> Plan uses nothing {
 
   prove every calendar: Calendar {
     if table.is_for(week, calendar) { promises.blames_truly(week, outcomes, calendar) }
+  }
+
+  prove every calendar: Calendar {
+    if table.is_for(week, calendar) { promises.keeps_the_past(week, rotas) }
+  } by {
+    rotas_keep_the_past(week, booked, rotas, calendar)
   }
 
   changed = if week.replan is none { none } else { changes.between(given, rotas, week) }

@@ -3,10 +3,11 @@
 import time { Date }
 import ./ledger { Kind, Term, total, total_ending, total_good_on, total_of_kind }
 import ./planner { Account, Outcome, Plan }
-import ./rota { Rota }
+import ./replan { GivenRota }
+import ./rota { Assignment, Rota }
 import ./spans { Span }
 import ./tiers { Served, Tier, guarantee_of }
-import ./week { Calendar, Client, Request, Week }
+import ./week { Assistant, Calendar, Client, Request, Week }
 
 // Each assistant, request and client is listed in order, and a request's minutes add up to what it
 // asked for. The other promises read their amounts from these lists.
@@ -251,4 +252,48 @@ spec fn is_top_up(served: Served, kept: Int, unused: Int, week: Week) -> Bool {
   served.extra > 0
     and served.guaranteed + served.rollover < kept + week.block_minutes
     and served.guaranteed - kept < unused
+}
+
+pub spec fn was_given(work: Assignment, assistant: Text, given: [GivenRota]) -> Bool {
+  any each in given { each.assistant == assistant and each.assignments.has(work) }
+}
+
+// The span is a block of the assignment that has begun, outside the assistant's time off.
+pub spec fn was_worked(
+  work: Assignment,
+  span: Span,
+  assistant: Assistant,
+  now: Moment,
+  length: Duration,
+) -> Bool {
+  work.has_block(span, length)
+    and span.start < now
+    and every gap in assistant.time_off { not gap.overlaps(span) }
+}
+
+// Rule 8. Every block that was worked keeps its assistant, time and request, and no other block
+// starts before `now`.
+pub spec fn keeps_the_past(week: Week, rotas: [Rota]) -> Bool {
+  asked = week.replan else return true
+  rotas.size == week.assistants.size and every at, assistant in week.assistants {
+    (every work: Assignment {
+      every span: Span {
+        if was_given(work, assistant.name, asked.rotas)
+            and was_worked(work, span, assistant, asked.now, week.block_length()) {
+          any request in week.requests {
+            work.names(request) and rotas[at].blocks_for(request, week).has(span)
+          }
+        }
+      }
+    })
+      and every request in week.requests {
+        every span in rotas[at].blocks_for(request, week) {
+          span.start >= asked.now or any work: Assignment {
+            work.names(request)
+              and was_given(work, assistant.name, asked.rotas)
+              and was_worked(work, span, assistant, asked.now, week.block_length())
+          }
+        }
+      }
+  }
 }

@@ -40,6 +40,18 @@ spec fn blocks_for(assignments: [Assignment], id: Str, length: Duration) -> [Spa
   if last.request == id { earlier + split(last.start, last.end, length) } else { earlier }
 }
 
+// The span is one of the assignment's blocks, counting from its start.
+pub spec fn Assignment.has_block(self, span: Span, length: Duration) -> Bool {
+  @start <= span.start
+    and span.end <= @end
+    and span.length() == length
+    and spans.are_in_step(@start, span.start, length)
+}
+
+pub spec fn Assignment.names(self, request: Request) -> Bool {
+  @request == request.id and @client == request.client
+}
+
 // The assignment is a whole number of blocks, and names one of the week's requests and its client.
 pub spec fn Assignment.is_for(self, week: Week) -> Bool {
   @start < @end

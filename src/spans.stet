@@ -137,3 +137,73 @@ pub fn Span.blocks(self, length: Duration) -> List<Span> {
 
   blocks
 }
+
+// True if the moments are a whole number of blocks apart.
+pub fn are_in_step(one: Moment, other: Moment, length: Duration) -> Bool {
+  length > 0s
+    and one.micros().floor_mod(length.micros()) == other.micros().floor_mod(length.micros())
+}
+
+// The promises share that test with the code too.
+pub proof fn steps_are_whole_blocks(one: Moment, other: Moment, length: Duration) {
+  require length > 0s
+  claim are_in_step(one, other, length) == ((other.micros() - one.micros()) % length.micros() == 0)
+}
+
+// Returns the first moment from `earliest` on that's in step with `origin`.
+pub fn next_in_step(origin: Moment, earliest: Moment, length: Duration) -> Moment {
+  require length > 0s
+  claim earliest <= result
+  claim are_in_step(origin, result, length) or every moment: Moment { moment <= result }
+  claim every moment: Moment {
+    if earliest <= moment < result { not are_in_step(origin, moment, length) }
+  }
+
+  wait = (origin.micros() - earliest.micros()).floor_mod(length.micros())
+  proof waits_for_phase(origin.micros(), earliest.micros(), length.micros())
+  next = earliest + wait * 1us
+  prove every moment: Moment {
+    if earliest <= moment < next { not are_in_step(origin, moment, length) }
+  } by {
+    same_phase_is_far(moment.micros(), earliest.micros() + wait, length.micros())
+  }
+
+  next
+}
+
+proof fn waits_for_phase(origin: Int, from: Int, length: Int) {
+  require length > 0
+  claim (from + (origin - from).floor_mod(length)).floor_mod(length) == origin.floor_mod(length)
+
+  keeps_phase(origin, -(origin - from).floor_div(length), length)
+}
+
+proof fn keeps_phase(from: Int, steps: Int, length: Int) {
+  require length > 0
+  claim (from + steps * length).floor_mod(length) == from.floor_mod(length)
+}
+
+proof fn same_phase_is_far(one: Int, other: Int, length: Int) {
+  require length > 0
+  claim if one < other and one.floor_mod(length) == other.floor_mod(length) {
+    other - one >= length
+  }
+}
+
+// A block's ends are in step, and blocks that are in step are the same or don't overlap.
+pub proof fn blocks_tile(length: Duration) {
+  require length > 0s
+  claim every span: Span {
+    if span.length() == length { are_in_step(span.start, span.end, length) }
+  } by {
+    keeps_phase(span.start.micros(), 1, length.micros())
+  }
+
+  claim every one: Moment {
+    every other: Moment {
+      if one < other and are_in_step(one, other, length) { other - one >= length }
+    }
+  } by {
+    same_phase_is_far(one.micros(), other.micros(), length.micros())
+  }
+}

@@ -149,12 +149,14 @@ pub spec fn Timetable.is_for(self, week: Week, calendar: Calendar) -> Bool {
     and @diaries.size == week.assistants.size
     and @openings.size == week.requests.size
     and @agreed.is_for(week, calendar)
+    and @agreed.has_the_past(week)
     and every at, opening in @openings {
       opening.is_left_for(week.requests[at], @diaries, @agreed, week, calendar)
     }
 }
 
 pub fn Timetable.new(week: Week) -> Timetable {
+  proved require week.has_distinct_names()
   claim if week.replan is none and week.calendar() succeeds { succeeds }
   claim if succeeds {
     week.calendar() returns calendar and result.is_for(week, calendar)

@@ -174,3 +174,35 @@ proof fn begun_is_past(
     }
   }
 }
+
+proof fn rotas_keep_the_past(week: Week, booked: Bookings, rotas: [Rota], calendar: Calendar) {
+  spec agreed = booked.table.agreed
+
+  require are_rotas_of(rotas, week, booked), rotas.size == booked.diaries.size
+  require booked.table.is_for(week, calendar)
+
+  claim promises.keeps_the_past(week, rotas)
+
+  prove every assistant in 0..rotas.size {
+    every block in agreed.begun[assistant].blocks {
+      if block.use is :cut(at) {
+        rotas[assistant].blocks_for(week.requests[at], week).has(block.span)
+      }
+    }
+  } by {
+    if block.use is :cut(at) { prove booked.begun_for(at, assistant).has(block.span) }
+  }
+
+  prove every assistant in 0..rotas.size {
+    every at, request in week.requests {
+      every span in rotas[assistant].blocks_for(request, week) {
+        span.start >= agreed.now or any block in agreed.begun[assistant].blocks {
+          block.span == span and block.use == :cut(at)
+        }
+      }
+    }
+  } by {
+    bookings.blocks_are_offered(booked, assistant)
+    prove booked.begun_for(at, assistant).has(span) or booked.blocks_for(at, assistant).has(span)
+  }
+}
