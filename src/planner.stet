@@ -10,7 +10,6 @@ import ./diary { spans_held }
 import ./ledger { Statement, Term }
 import ./promises
 import ./reclaim { has_no_room }
-import ./replan
 import ./rota { Rota }
 import ./sharing
 import ./spans { Span }
@@ -85,10 +84,10 @@ pub fn plan(week: Week) -> Plan uses nothing {
   }
 
   claim if succeeds { promises.keeps_the_past(week, result.rotas) }
+  claim if succeeds { promises.lists_changes(week, result.rotas, result.changes) }
 
   week.check_names()
   term = week.term()
-  given = replan.given_work(week)
   var board = Board(Timetable(week))
   charges = sharing.share(week, edit board)
   booked = board.booked
@@ -118,8 +117,7 @@ pub fn plan(week: Week) -> Plan uses nothing {
     rotas_keep_the_past(week, booked, rotas, calendar)
   }
 
-  changed = if week.replan is none { none } else { changes.between(given, rotas, week) }
-  made = Plan { rotas, outcomes, accounts, changes: changed }
+  made = Plan { rotas, outcomes, accounts, changes: changes.since_last_plan(week, rotas) }
   prove every calendar: Calendar {
     if table.is_for(week, calendar) { promises.passes_nobody_over(week, made, term, calendar) }
   } by {

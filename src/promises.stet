@@ -1,6 +1,7 @@
 // The rules in NOTES.md, stated of a week and its plan. `plan` claims each of them. Nothing here is
 // built, and nothing here calls the code that shares, books or settles.
 import time { Date }
+import ./changes { Change, Direction }
 import ./ledger { Kind, Term, total, total_ending, total_good_on, total_of_kind }
 import ./planner { Account, Outcome, Plan }
 import ./replan { GivenRota }
@@ -295,5 +296,39 @@ pub spec fn keeps_the_past(week: Week, rotas: [Rota]) -> Bool {
           }
         }
       }
+  }
+}
+
+// Rule 9. The changes are whole blocks: those that only the given rotas have are dropped, and those
+// that only the new ones have are added.
+pub spec fn lists_changes(week: Week, rotas: [Rota], found: List<Change>?) -> Bool {
+  asked = week.replan else return found is none
+  listed = found else return false
+  length = week.block_length()
+  (every one in listed {
+    one.work().is_in_step(length) and any each in rotas { each.assistant == one.assistant }
+  })
+    and every each in rotas {
+      every block: Assignment {
+        had = any work: Assignment {
+          was_given(work, each.assistant, asked.rotas) and work.includes(block, length)
+        }
+
+        has = rota.any_includes(each.assignments, block, length)
+        is_listed(block, :dropped, each.assistant, listed, length) == (had and not has)
+          and is_listed(block, :added, each.assistant, listed, length) == (has and not had)
+      }
+    }
+}
+
+pub spec fn is_listed(
+  block: Assignment,
+  change: Direction,
+  assistant: Text,
+  listed: [Change],
+  length: Duration,
+) -> Bool {
+  any one in listed {
+    one.change == change and one.assistant == assistant and one.work().includes(block, length)
   }
 }

@@ -24,9 +24,7 @@ pub fn Replan.new(now: Moment, rotas: [Rota]) -> Replan {
 
 // Each assignment is one or more whole blocks, and ends before any later one starts.
 pub spec fn are_in_order(assignments: [Assignment], block_length: Duration) -> Bool {
-  rota.are_apart(assignments) and every work in assignments {
-    work.start < work.end and are_in_step(work.start, work.end, block_length)
-  }
+  rota.are_apart(assignments) and every work in assignments { work.is_in_step(block_length) }
 }
 
 pub spec fn are_given(given: [List<Assignment>], week: Week) -> Bool {

@@ -48,6 +48,35 @@ pub spec fn Assignment.has_block(self, span: Span, length: Duration) -> Bool {
     and spans.are_in_step(@start, span.start, length)
 }
 
+// The same, of a block that's for the same request and client.
+pub spec fn Assignment.includes(self, block: Assignment, length: Duration) -> Bool {
+  @request == block.request
+    and @client == block.client
+    and block.start < block.end
+    and @has_block(Span { start: block.start, end: block.end }, length)
+}
+
+pub spec fn any_includes(assignments: [Assignment], block: Assignment, length: Duration) -> Bool {
+  any work in assignments { work.includes(block, length) }
+}
+
+pub spec fn Assignment.is_in_step(self, length: Duration) -> Bool {
+  @start < @end and spans.are_in_step(@start, @end, length)
+}
+
+pub proof fn whole_is_in_step(start: Moment, end: Moment, length: Duration) {
+  require length > 0s
+  decreases max(end.micros() - start.micros(), 0)
+
+  claim if is_whole(start, end, length) { spans.are_in_step(start, end, length) }
+
+  spans.blocks_tile(length)
+  if end - start >= length {
+    whole_is_in_step(start, end - length, length)
+    prove Span { start: end - length, end }.length() == length
+  }
+}
+
 pub spec fn Assignment.names(self, request: Request) -> Bool {
   @request == request.id and @client == request.client
 }
