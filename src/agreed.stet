@@ -218,12 +218,7 @@ fn Reading.begun_of(self, assistant: Size, given: [Assignment]) -> Diary {
   }
 
   var diary = Diary.empty()
-  for done, work in given {
-    invariant is_possible(diary, assistant, @week, @calendar)
-    invariant has_just(diary, given[..done], @week.assistants[assistant], @now, @week)
-
-    @add_begun(edit diary, assistant, work)
-  }
+  for work in given { @add_begun(edit diary, assistant, work) }
 
   diary
 }
@@ -245,7 +240,6 @@ fn Reading.add_begun(self, edit diary: Diary, assistant: Size, work: Assignment)
   length = @week.block_length()
   var from = work.start
   loop {
-    invariant work.start <= from and spans.are_in_step(work.start, from, length)
     invariant every span: Span {
       if span.start < from and was_worked(work, span, worker, @now, length) {
         has_block(diary, span, work, @week)

@@ -106,11 +106,7 @@ fn only_in(ours: [Assignment], theirs: [Assignment], length: Duration) -> List<A
   claim is_difference(result, ours, theirs, length)
 
   var found = List<Assignment>()
-  for at, work in ours {
-    invariant is_difference(found, ours[..at], theirs, length)
-
-    add_unless_in(edit found, work, theirs, length)
-  }
+  for work in ours { add_unless_in(edit found, work, theirs, length) }
 
   found
 }
@@ -190,7 +186,6 @@ fn join(edit found: List<Assignment>, take work: Assignment, length: Duration) {
       == (any_includes(old found, block, length) or (old work).includes(block, length))
   }
 
-  proof spans.blocks_tile(length)
   if work.end <= work.start { return }
   if edit found.last() is some(last) and last.end == work.start and are_alike(last, work) {
     last.end = work.end

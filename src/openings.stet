@@ -269,8 +269,6 @@ fn free_blocks(staff: Staff, agreed: Agreed) -> List<Bool> {
 
   var is_free = List.filled(staff.blocks.size, true)
   for assistant, diary in staff.diaries {
-    invariant marks_free(is_free, staff.diaries[..assistant], agreed)
-
     free_from = agreed.free_from(assistant)
     for at, block in diary.blocks {
       invariant marks_free(is_free, staff.diaries[..assistant], agreed)
@@ -330,9 +328,7 @@ fn still_free(stretches: [Stretch], agreed: Agreed, block_length: Duration) -> L
   claim are_free_parts(result, stretches, agreed, block_length)
 
   var left = List<Stretch>()
-  for at, stretch in stretches {
-    invariant are_free_parts(left, stretches[..at], agreed, block_length)
-
+  for stretch in stretches {
     start = max(stretch.span.start, agreed.free_from(stretch.assistant))
     later = spans.between(start, stretch.span.end) else continue
     span = later.whole_minutes() else continue

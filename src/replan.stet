@@ -46,7 +46,6 @@ pub fn given_work(week: Week) -> List<List<Assignment>> {
   asked = week.replan else return given
   var seen = Set<Text>()
   for done, each in asked.rotas {
-    invariant given.size == week.assistants.size
     invariant every earlier in asked.rotas[..done] { seen.has(earlier.assistant) }
     invariant every at, theirs in given {
       are_in_order(theirs, week.block_length()) and every work: Assignment {
@@ -73,8 +72,6 @@ fn GivenRota.in_order(self, block_length: Duration) -> List<Assignment> {
 
   sorted = @assignments.sorted_by(work => work.start)
   for at, work in sorted {
-    invariant are_in_order(sorted[..at], block_length)
-
     if work.end <= work.start or not are_in_step(work.start, work.end, block_length) {
       fail InvalidWeek.broken_block(@assistant, work.request)
     }

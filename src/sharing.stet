@@ -74,8 +74,6 @@ fn pay_for_begun(edit charges: Charges, booked: Bookings, order: [Size]) {
   claim carries_on(charges, booked, old charges, booked)
 
   for request in order {
-    invariant carries_on(charges, booked, old charges, booked)
-
     want = Want { request, minutes: booked.table.agreed.begun_minutes[request], is_booked: true }
     if want.minutes > 0 { _ = charges.serve(request, want.room_in(booked, charges)) }
   }
@@ -196,11 +194,7 @@ fn Shares.with_booked(self, booked: Bookings) -> Charges {
 
   var charges = copy @charges
   for queue in @queues {
-    invariant charges.week == @charges.week and charges.has_at_least(@charges)
-
     for want in queue.wants {
-      invariant charges.week == @charges.week and charges.has_at_least(@charges)
-
       if want.is_booked {
         _ = charges.serve(want.request, want.room_in(booked, charges))
       }

@@ -164,8 +164,6 @@ pub fn next_in_step(origin: Moment, earliest: Moment, length: Duration) -> Momen
   next = earliest + wait * 1us
   prove every moment: Moment {
     if earliest <= moment < next { not are_in_step(origin, moment, length) }
-  } by {
-    same_phase_is_far(moment.micros(), earliest.micros() + wait, length.micros())
   }
 
   next
@@ -174,20 +172,11 @@ pub fn next_in_step(origin: Moment, earliest: Moment, length: Duration) -> Momen
 proof fn waits_for_phase(origin: Int, from: Int, length: Int) {
   require length > 0
   claim (from + (origin - from).floor_mod(length)).floor_mod(length) == origin.floor_mod(length)
-
-  keeps_phase(origin, -(origin - from).floor_div(length), length)
 }
 
 proof fn keeps_phase(from: Int, steps: Int, length: Int) {
   require length > 0
   claim (from + steps * length).floor_mod(length) == from.floor_mod(length)
-}
-
-proof fn same_phase_is_far(one: Int, other: Int, length: Int) {
-  require length > 0
-  claim if one < other and one.floor_mod(length) == other.floor_mod(length) {
-    other - one >= length
-  }
 }
 
 // A block's ends are in step, and blocks that are in step are the same or don't overlap.
@@ -203,7 +192,5 @@ pub proof fn blocks_tile(length: Duration) {
     every other: Moment {
       if one < other and are_in_step(one, other, length) { other - one >= length }
     }
-  } by {
-    same_phase_is_far(one.micros(), other.micros(), length.micros())
   }
 }

@@ -168,10 +168,7 @@ proof fn begun_is_past(
   prove every block in booked.table.agreed.begun[assistant].blocks {
     block.span.end <= span.start
   } by {
-    if block.use is :cut(request) {
-      prove booked.begun_for(request, assistant).has(block.span)
-      prove rotas[assistant].blocks_for(week.requests[request], week).has(block.span)
-    }
+    if block.use is :cut(request) { prove booked.begun_for(request, assistant).has(block.span) }
   }
 }
 
