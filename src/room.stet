@@ -18,7 +18,7 @@ const free = 0
 
 // The level of a block that a rehearsal has given to new work. Only the whole of it can be taken,
 // as the usual blocks are shared before any calls.
-pub const rehearsed = 100
+const rehearsed = 100
 
 pub type Room {
   stakes: Frozen<List<List<Stake>>>,             // For each request's blocks.
@@ -142,13 +142,15 @@ type Trail {
   steps: List<Step>,
   waiting: Deque<Size>,
   fewest_moves: List<Int>,  // For each request, to displace one of its blocks whole.
+  is_searched: List<Bool>,  // For each request, whether a step has searched all of its time.
   shifts: Set<Swap> = Set(),
 }
 
 fn Trail.new(request: Size, request_count: Size) -> Trail {
   var fewest_moves = List.filled(request_count, Int.max_value())
   fewest_moves[request] = 0
-  Trail { steps: [Step { request }], waiting: Deque<Size>.of([0]), fewest_moves }
+  is_searched = List.filled_by(request_count, other => other == request)
+  Trail { steps: [Step { request }], waiting: Deque<Size>.of([0]), fewest_moves, is_searched }
 }
 
 // Adds a step for a displaced request, unless one that's as good has been added.
@@ -188,18 +190,8 @@ fn Room.chain_at(edit self, search: Search, request: Size) -> Chain? {
 // adds a step for each block that it could displace.
 fn Room.try_step(self, at: Size, edit trail: Trail, search: Search) -> Chain? {
   var least: (Stake, Stretch)? = none
-  request = trail.steps[at].request
   table = search.booked.table
-  must_swap = not @moves_booked
-    and trail.steps[at].cause is some(cause)
-    and table.agreed.is_booked(request, cause.swap.lost)
-  stretches = if must_swap {
-    table.agreed.booked[request]
-  } else {
-    table.openings[request].stretches
-  }
-
-  for stretch in stretches {
+  for stretch in @stretches_for(at, edit trail, search) {
     pieces = search.pieces_in(stretch, trail.steps, at)
     if search.idle_place(stretch, pieces) is some(place) { return trail.chain_to(at, place, free) }
     for number, piece in pieces {
@@ -221,6 +213,26 @@ fn Room.try_step(self, at: Size, edit trail: Trail, search: Search) -> Chain? {
 
   (stake, place) = try least
   trail.chain_to(at, place, stake.level)
+}
+
+// Returns the time that's worth searching for the step at `at`.
+fn Room.stretches_for(self, at: Size, edit trail: Trail, search: Search) -> List<Stretch> {
+  table = search.booked.table
+  request = trail.steps[at].request
+  stretches = table.openings[request].stretches
+  swap = trail.steps[at].cause?.swap else return stretches
+  if not @may_move(request, swap.lost, search) { return table.agreed.booked[request] }
+  if not replace(edit trail.is_searched[request], true) and @stuck[request] < search.level {
+    return stretches
+  }
+
+  // Only the time around the displaced block is any different from the last time.
+  lost = swap.lost.span
+  around = Span { start: lost.start - table.block_length, end: lost.end + table.block_length }
+  stretches.filter_map(stretch => {
+    if stretch.assistant != swap.lost.assistant { return none }
+    Stretch { ..stretch, span: try stretch.span.shared_with(around) }
+  })
 }
 
 fn Room.may_move(self, request: Size, place: Stretch, search: Search) -> Bool {
