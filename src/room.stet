@@ -124,8 +124,9 @@ fn Room.cheapest_chain(
 // The week as it stands, and the level of the blocks that may be taken.
 data Search { booked: read Bookings, charges: read Charges, level: Int }
 
-// A new block, and the only one that it displaces.
-data Swap { place: Stretch, lost: Stretch }
+// A new block, and the only one that it displaces. What's left for that one depends on the time
+// between its neighbors, which earlier moves may have changed.
+data Swap { place: Stretch, lost: Stretch, hole: Span }
 
 // A block that's displaced only in part may slide along, though its request has room nowhere else.
 fn Swap.is_shift(self) -> Bool { @place != @lost }
@@ -196,10 +197,11 @@ fn Room.try_step(self, at: Size, edit trail: Trail, search: Search) -> Chain? {
     if search.idle_place(stretch, pieces) is some(place) { return trail.chain_to(at, place, free) }
     for number, piece in pieces {
       holder = piece.holder else continue
-      for found in search.starts_over(number, pieces, stretch) {
+      hole = search.between(number - 1, number + 1, pieces, stretch) else continue
+      for found in starts_over(piece.span, hole) {
         start = found else continue
         place = Stretch { ..stretch, span: Span { start, end: start + table.block_length } }
-        swap = Swap { place, lost: Stretch { ..stretch, span: piece.span } }
+        swap = Swap { place, lost: Stretch { ..stretch, span: piece.span }, hole }
         if swap.is_shift() and search.level == rehearsed { continue }
         if @stake_in(holder, search) is some(stake) {
           if not @may_move(holder, swap.lost, search) { continue }
@@ -226,9 +228,9 @@ fn Room.stretches_for(self, at: Size, edit trail: Trail, search: Search) -> List
     return stretches
   }
 
-  // Only the time around the displaced block is any different from the last time.
-  lost = swap.lost.span
-  around = Span { start: lost.start - table.block_length, end: lost.end + table.block_length }
+  // Only the time around the displaced block and its neighbors is different from the last time.
+  reach = 2 * table.block_length
+  around = Span { start: swap.lost.span.start - reach, end: swap.lost.span.end + reach }
   stretches.filter_map(stretch => {
     if stretch.assistant != swap.lost.assistant { return none }
     Stretch { ..stretch, span: try stretch.span.shared_with(around) }
@@ -320,10 +322,9 @@ fn Search.idle_place(self, stretch: Stretch, pieces: [Piece]) -> Stretch? {
 
 // Returns the starts of the blocks that would displace just this piece: its own, and the earliest
 // and the latest.
-fn Search.starts_over(self, number: Size, pieces: [Piece], stretch: Stretch) -> [Moment?; 3] {
-  hole = @between(number - 1, number + 1, pieces, stretch) else return [none; 3]
-  own = pieces[number].span.start
-  last = hole.end - @booked.table.block_length
+fn starts_over(piece: Span, hole: Span) -> [Moment?; 3] {
+  own = piece.start
+  last = hole.end - piece.length()
   [
     if hole.start <= own <= last { own } else { none },
     if hole.start != own { hole.start } else { none },

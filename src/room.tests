@@ -118,3 +118,12 @@ test "booked work doesn't lose its place by waiting behind its client's rush" {
   requests = [wants("a", 20), wants("b", 30), rush("a/rush", 30, 1400)]
   expect changed(again(ann(930), clients, requests, 800, ["ann 900-930 a"])) == []
 }
+
+test "work slides past a lower tier's, so that neither loses a block" {
+  clients = [guaranteed("a"), guaranteed("b"), rollover("c")]
+  requests = [wants("a", 30, 1030, 1120), wants("b", 30, 1040, 1210), wants("c", 30, 900, 1150)]
+  lines = ["ann 1050-1120 b", "ann 1120-1150 c"]
+  expect changed(again([works("ann", 1030, 1200)], clients, requests, 800, lines))
+      .filter(line => line.starts_with("+"))
+    == ["+ann 1030-1100 a", "+ann 1100-1130 c", "+ann 1130-1200 b"]
+}
