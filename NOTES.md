@@ -3,8 +3,9 @@
 ## Open questions about the spec
 - **Does a booked block that has a tier's last minutes keep its time against new work?** Yes, unless
   it's guaranteed minutes topped up with extras. That block still waits, since rule 2 outranks it.
-- **Should begun work be charged for a whole block, if a later rush was promised some of those
-  minutes?** It is, as it draws first. So planning an unedited week again can drop a booked block.
+- **Should planning an unedited week again change nothing?** It can. Begun work draws first, so it
+  may take the guarantee or the last minutes that a later block had, and that block may then be lost.
+  And a rush call that the first plan refused now goes before booked work of its tier.
 
 ## Rules that must always hold
 1. No assistant's minute is given to two clients.
@@ -104,7 +105,10 @@ These are our own choices:
 - An assignment is for a request only if it has both its id and its client. Otherwise that request
   counts as gone.
 - A client's begun requests draw in the usual order of their requests. They can pay for a block that
-  has their balance's last minutes, however few, but not for one with none.
+  has their balance's last minutes, however few, but not for one with none. If they have both kinds
+  of minutes, a second block may be short too, since a printed plan can have one for the guarantee.
+- A booked rush that has to wait for whole blocks goes after whole booked ones, but before the rest.
+  So does a new one, if its client has booked work that it would otherwise hold up.
 - A client who can't pay for all of a request's booked blocks keeps its earliest.
 - Only a block with the same start is unchanged, so one that shifts by a few minutes is dropped and
   added whole.

@@ -10,6 +10,7 @@ client's balance for next week, with the minutes that the agency couldn't serve 
     stet build
     tmp/main examples/crowded-week.json           # tables, as in examples/crowded-week.txt
     tmp/main --json examples/crowded-week.json    # the same plan, for another program
+    tmp/main examples/midweek.json                # planning again, as in examples/midweek.txt
 
 With no file, it reads standard input. It exits with 1 for an invalid week, 2 for a wrong option or
 a file that can't be read, and 3 if output was lost. It saves nothing: to plan the next week, pass
@@ -35,6 +36,12 @@ pub fn print_extensions(week_json: Str) {
 }
 ```
 
+Another Stet project takes the library in as source, since it isn't a package. Copy src/ to a folder
+such as src/retainers/, delete main.stet and the .tests files there, and write
+`import ./retainers/planner` and `import ./retainers/week { Week }`. It needs no limits or grants,
+and that project's `stet prove` proves its claims again. Any other program can run the command with
+`--json`.
+
 ## A week
 
 Zones are IANA names, dates are as `2027-01-25`, and moments are as `2027-01-22T17:00:00Z`. Fields in
@@ -42,12 +49,13 @@ brackets can be left out, and unknown fields are refused.
 
 | Part | Fields |
 |-|-|
-| week | `starts`, `zone`, `cutoff` for asking in time, [`block_minutes`, 30], [`extension_days`, 28], `assistants`, `clients`, `requests` |
+| week | `starts`, `zone`, `cutoff` for asking in time, [`block_minutes`, 30], [`extension_days`, 28], `assistants`, `clients`, `requests`, [`replan`] |
 | assistant | `name`, `zone`, `hours`, `trained_on` (clients' names), [`time_off`, each with `start` and `end`] |
 | client | `name`, `zone`, `hours`, [`balance`, a list of lots], [`buys_extras`, false] |
 | hours | a list of `days` (`mon` to `sun`), `from` and `to`, on the local clock. `22:00` to `02:00` ends on the next day |
 | lot | `kind` (`guaranteed` or `rollover`), `minutes`, `expires` (its last day), [`is_extended`, which the library sets] |
 | request | `id`, `client`, `minutes`, `asked_at`, [`not_before`], [`due`], [`is_rush`] |
+| replan | `now`, and `rotas` as `--json` printed them |
 
 Clients take turns for one block at a time. Within a tier, rush requests go first and late ones
 last, rollover that expires sooner goes before the rest, and otherwise the client who has had least
@@ -79,6 +87,30 @@ That isn't always the best packing. Its limits are:
   served a guaranteed call, had several blocks shifted at once.
 - Blocks are placed one at a time, and an earlier choice can leave a gap that's too short to use.
 
+## Planning again in midweek
+
+Edit the same week, keeping its opening balances, and add `replan`. From Stet, that's
+`week.replan = Replan(now, last_plan.rotas)`, from src/replan.stet. The answer is the whole week's
+plan and accounts, and can be planned again in turn. It ends with a table, Changes, or in JSON a
+list, `changes`, of the blocks that were `dropped` or `added`. A move is one of each.
+
+- A block that starts before `now` has begun. It stays, and is charged first, unless it overlaps its
+  assistant's time off. If the edits leave no place for begun work, the week is invalid.
+- A later block is booked if it's still wanted and still fits. Within a tier, booked rushes go
+  first, then other rushes, then other booked work, then the rest.
+- Work takes idle time if it can. Failing that, booked blocks move, several in a chain if need be.
+  Only then does anybody lose one, lowest tier first. Last, any that needn't have moved go back.
+
+Between the usual blocks this isn't always the best packing either, and it may move two blocks where
+one other would have done. Even an unedited week can change: begun work may take a guarantee that
+later work had, a rush call goes before booked work, and this search finds some room that the first
+one misses.
+
+The crowded week above is planned again in under a second after one rush, and in two or three
+seconds after 300 rushes, 20 illnesses and hundreds of cancellations. After hundreds of edits it
+takes about six seconds if everybody has time off at odd minutes. With everybody trained on every
+account, or five-minute blocks, it takes about half a minute from midweek, and longer from Monday.
+
 ## What's proved, and what's tested
 
 These are proved of every plan that `plan` returns. The first is a claim on `Rota` and on `plan`,
@@ -91,7 +123,8 @@ and src/promises.stet has the exact words of the others.
   another request too few blocks for its guaranteed minutes. Likewise extras never keep out
   rollover, and nobody who can pay is refused an idle block. A block that's topped up with extras
   counts as guaranteed only if it holds at least as many guaranteed minutes as the short client has
-  left, but it counts as rollover however few of those it holds. The proof moves no other work.
+  left, but it counts as rollover however few of those it holds. The proof moves no other work, and
+  leaves out a block that starts before `now` or overlaps one that does.
 - **A client who asked in time never loses prepaid minutes because the agency was full.** As many
   minutes are extended as they asked for in time and didn't get, up to all that they have left, and
   the new balance has at least that many that last to the extension's date. For each day from the
@@ -106,14 +139,20 @@ and src/promises.stet has the exact words of the others.
   only if they buy them and all of their usable prepaid minutes are spent.
 - **Every minute is accounted for.** What's spent, kept and expired adds up to the old balance, for
   each kind. Nothing expires that's good after the week, and no last day is brought forward.
+- **Planning again never changes work that has begun, outside time off, and never adds work in the
+  past.** The new blocks that start before `now` are just the given ones that do and that overlap no
+  time off, with the same assistant, time and request.
+- **The given rotas, less what's dropped and plus what's added, are exactly the new rotas.** A block
+  is listed as dropped just if only the given rotas have it, and as added just if only the new ones
+  do. Joining and ordering the changes is only tested.
 
 Also proved:
-- A week is refused only for its names, dates or zones, and for its names only if one is repeated or
-  unknown.
+- A week with no `replan` is refused only for its names, dates or zones, and for its names only if
+  one is repeated or unknown.
 - Giving a request a usual block costs nobody else one. It's refused only if it belongs to a group
   that already holds every usual block that any of them could use, apart from those closed for calls.
-- A search for room between the usual blocks costs nobody a block either. If it fails, everybody has
-  just as many as before, whatever it tried and undid.
+- With nothing booked, a search for room between the usual blocks costs nobody a block either. If it
+  fails, everybody has just as many as before, whatever it tried and undid.
 
 Where the proofs stop:
 - They start from `Week.calendar`, which turns the week and everybody's weekly hours into moments.
@@ -122,7 +161,9 @@ Where the proofs stop:
   examples.
 - They don't show that `plan` finishes. It repeats its last search until that finds nothing, and a
   few steps, such as fitting the same blocks together again in a row or finding room after a move,
-  are checked on every call and would panic. That it neither hangs nor panics is only tested.
+  are checked on every call and would panic. So it's checked that making room among booked work
+  takes no block that's paid for, and that all begun blocks are paid for. That it neither hangs nor
+  panics is only tested.
 
 Only tested, on generated weeks:
 - If a week keeps to the usual blocks, no rearrangement has room for an unserved block, even with
@@ -135,6 +176,11 @@ Only tested, on generated weeks:
   (src/whole_week.tests), and for 10,000 requests through the built command (test/large_week.py).
 - Over a month, with balances carried forward, clients who compete lose no more than they would
   with endless staff, and statements are in paying order (src/month.tests).
+- A printed plan is accepted back at any `now`, and an edited week is refused only for begun work
+  that the edits undid. On the usual blocks, with whole blocks' amounts, time and minutes go in the
+  order above, and no block that moved could have stayed with the other booked ones left as they are
+  (src/edited.tests). The large weeks are planned again too.
 
 Only tested, by examples: the rest of the order of turns within a tier, moving several usual blocks
-for one call, and keeping blocks in a row.
+for one call, keeping blocks in a row, refusing malformed rotas, and which booked work moves or is
+lost for a call between the usual blocks.

@@ -1,6 +1,6 @@
 // Decides how much each request gets. Clients take turns for one block at a time, and a tier is
 // finished before the next begins. A block that was won may move, but only a higher tier can take
-// it away.
+// it away. Booked work holds its blocks from the start, but hasn't won them until its turn comes.
 part turns
 
 import ./agreed { Agreed }
