@@ -3,6 +3,7 @@
 ## Open questions about the spec
 - **Does a booked block that has a tier's last minutes keep its time against new work?** Yes, unless
   it's guaranteed minutes topped up with extras. That block still waits, since rule 2 outranks it.
+  So does one that's behind its own client's new rush, while that waits for the same minutes.
 - **Should planning an unedited week again change nothing?** It can. Begun work draws first, so it
   may take the guarantee or the last minutes that a later block had, and that block may then be lost.
   And a rush call that the first plan refused now goes before booked work of its tier.
@@ -108,7 +109,6 @@ These are our own choices:
   has their balance's last minutes, however few, but not for one with none. If they have both kinds
   of minutes, a second block may be short too, since a printed plan can have one for the guarantee.
 - A booked rush that has to wait for whole blocks goes after whole booked ones, but before the rest.
-  So does a new one, if its client has booked work that it would otherwise hold up.
 - A client who can't pay for all of a request's booked blocks keeps its earliest.
 - Only a block with the same start is unchanged, so one that shifts by a few minutes is dropped and
   added whole.

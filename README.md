@@ -106,10 +106,10 @@ one other would have done. Even an unedited week can change: begun work may take
 later work had, a rush call goes before booked work, and this search finds some room that the first
 one misses.
 
-The crowded week above is planned again in under a second after one rush, and in two or three
+The crowded week above is planned again in about a second after one rush, and in two or three
 seconds after 300 rushes, 20 illnesses and hundreds of cancellations. After hundreds of edits it
 takes about six seconds if everybody has time off at odd minutes. With everybody trained on every
-account, or five-minute blocks, it takes about half a minute from midweek, and longer from Monday.
+account, or five-minute blocks, it takes 20 to 45 seconds from midweek, and longer from Monday.
 
 ## What's proved, and what's tested
 

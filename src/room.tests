@@ -113,7 +113,7 @@ test "a call goes where fewest blocks are lost" {
     == ["-bo 900-1000 b", "+bo 915-945 c", "+bo 945-1015 b"]
 }
 
-test "booked work doesn't lose its place by waiting behind its client's rush" {
+test "booked work doesn't lose its place behind its client's rush that nobody could serve" {
   clients = [guaranteed("a", 20), guaranteed("b")]
   requests = [wants("a", 20), wants("b", 30), rush("a/rush", 30, 1400)]
   expect changed(again(ann(930), clients, requests, 800, ["ann 900-930 a"])) == []
@@ -126,4 +126,10 @@ test "work slides past a lower tier's, so that neither loses a block" {
   expect changed(again([works("ann", 1030, 1200)], clients, requests, 800, lines))
       .filter(line => line.starts_with("+"))
     == ["+ann 1030-1100 a", "+ann 1100-1130 c", "+ann 1130-1200 b"]
+}
+
+test "a rush waits for whole blocks even if its client's last minutes were booked" {
+  clients = [guaranteed("a", 20), guaranteed("b")]
+  requests = [wants("a", 20, 900, 930), wants("b", 30, 930), rush("a/rush", 30, 930)]
+  expect changed(again(ann(1000), clients, requests, 800, ["ann 900-930 a"])) == ["+ann 930-1000 b"]
 }

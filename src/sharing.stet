@@ -11,6 +11,7 @@ import ./reclaim { has_no_room, reclaim }
 import ./room { Room, Stake }
 import ./tidy { tidy }
 import ./tiers { Tier }
+import ./timetable { Timetable }
 import ./week { Request, Week }
 
 // Returns the minutes that each request is served. `board` ends up with the blocks for them.
@@ -38,7 +39,7 @@ pub fn share(week: Week, edit board: Board) -> Charges {
     invariant board.booked.table == old board.booked.table
       and charges.fit_in(board.booked.held, :extra)
 
-    var shares = Shares { queues: client_queues(charges, table.agreed, order, highest), charges }
+    var shares = Shares { queues: client_queues(charges, table, order, highest), charges }
     shares.drop_unwanted(edit board)
     for tier in Tier.all[Int(highest)..] { shares.serve_tier(tier, edit board) }
     charges = take shares.charges
@@ -211,7 +212,7 @@ fn Shares.stakes(self, booked: Bookings) -> List<List<Stake>> {
   for client, queue in @queues {
     for want in queue.wants {
       while want.is_booked and want.room_in(booked, charges) > 0 {
-        turns.push(want.next_turn(queue, charges, client) else break)
+        turns.push(want.next_turn(charges, client) else break)
         so_far = charges.served[want.request].total()
         _ = charges.serve(want.request, block_minutes - so_far % block_minutes)
       }

@@ -45,7 +45,13 @@ fn standing_of(is_booked: Bool, is_rush: Bool) -> Standing {
 }
 
 // A request's wish to be served this many minutes in all. Its booked work is a want of its own.
-data Want { request: Size, minutes: Int, is_booked: Bool }
+data Want {
+  request: Size,
+  minutes: Int,
+  is_booked: Bool,
+  // A rush that waits holds up its client's booked work, so it doesn't if nobody could serve it.
+  may_wait: Bool = true,
+}
 
 fn Want.standing(self, week: Week) -> Standing {
   standing_of(@is_booked, week.requests[@request].is_rush)
@@ -84,16 +90,19 @@ pub fn most_urgent_first(week: Week) -> List<Size> {
 }
 
 // Queues the requests that wait in this tier or a lower one.
-fn client_queues(charges: Charges, agreed: Agreed, order: [Size], highest: Tier) -> List<Queue> {
+fn client_queues(charges: Charges, table: Timetable, order: [Size], highest: Tier) -> List<Queue> {
   week = charges.week
+  has_booked = table.agreed.has_booked()
   var wants = List<Want>()
   for request in order {
     tier = charges.waits_in(request) else continue
     if Int(tier) < Int(highest) { continue }
-    next = next_want(charges, agreed, request)
+    opening = table.openings[request]
+    may_wait = not (has_booked and opening.blocks.is_empty() and opening.stretches.is_empty())
+    next = Want { ..next_want(charges, table.agreed, request), may_wait }
     wants.push(next)
     minutes = week.requests[request].minutes
-    if next.minutes < minutes { wants.push(Want { request, minutes, is_booked: false }) }
+    if next.minutes < minutes { wants.push(Want { ..next, minutes, is_booked: false }) }
   }
 
   var queues = Map.of(week.clients, client => (client.name, Queue {}))
@@ -112,26 +121,23 @@ fn Queue.next_turn(edit self, charges: Charges, client: Size) -> Turn? {
     @wants.pop_front()
   }
 
-  (try @wants.first()).next_turn(self, charges, client)
+  (try @wants.first()).next_turn(charges, client)
 }
 
-fn Want.next_turn(self, queue: Queue, charges: Charges, client: Size) -> Turn? {
+fn Want.next_turn(self, charges: Charges, client: Size) -> Turn? {
   week = charges.week
   allowance = charges.allowance_for(@request)
   (tier, minutes) = try allowance.next_tier(week.block_minutes)
   request = week.requests[@request]
   unserved = charges.unserved(@request)
-  shortfall = if request.is_rush and unserved <= minutes { 0 } else { week.block_minutes - minutes }
-
-  // A rush that waits mustn't cost its client's booked work its place, so it waits in that place.
-  has_place =
-    @is_booked or request.is_rush and shortfall > 0 and queue.wants.any(want => want.is_booked)
+  goes_at_once = request.is_rush and (unserved <= minutes or not @may_wait)
+  shortfall = if goes_at_once { 0 } else { week.block_minutes - minutes }
 
   // Being booked doesn't carry extras past a guaranteed block.
   is_top_up = tier is :guaranteed and allowance.needs_extras_for(min(unserved, week.block_minutes))
   Turn {
     tier: Int(tier),
-    standing: Int(standing_of(has_place and not is_top_up, request.is_rush and shortfall == 0)),
+    standing: Int(standing_of(@is_booked and not is_top_up, request.is_rush and shortfall == 0)),
     shortfall,
     is_new: not @is_booked,
     urgency: Int(urgency_of(request, week)),
