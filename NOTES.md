@@ -3,9 +3,9 @@
 ## Open questions about the spec
 - **Does a booked block that has a tier's last minutes keep its time against new work?** Yes, unless
   it's guaranteed minutes topped up with extras. That block still waits, since rule 2 outranks it.
-  So does one that's behind its own client's new rush, while that waits for the same minutes.
-- **Should planning an unedited week again change nothing?** It can. Begun work draws first, so it
-  may take the guarantee or the last minutes that a later block had, and that block may then be lost.
+  It also waits if its own client's new rush is waiting for the same minutes.
+- **May planning an unedited week again change anything?** It may. Begun work draws first, so it can
+  take the guarantee or the last minutes that a later block had, and that block may then be lost.
   And a rush call that the first plan refused now goes before booked work of its tier.
 
 ## Rules that must always hold
