@@ -1,12 +1,9 @@
 # Notes
 
 ## Open questions about the spec
-- **Does a booked block that has a tier's last minutes keep its time against new work?** Yes, unless
-  it's guaranteed minutes topped up with extras. That block still waits, since rule 2 outranks it.
-  It also waits if its own client's new rush is waiting for the same minutes.
-- **May planning an unedited week again change anything?** It may. Begun work draws first, so it can
-  take the guarantee or the last minutes that a later block had, and that block may then be lost.
-  And a rush call that the first plan refused now goes before booked work of its tier.
+- **Does `rollover_cap` apply to minutes that were extended?** No. The client asked for them in time
+  and wasn't served, so taking them would break rules 3 and 7. They neither count nor go, in this
+  week or a later one, until their last day. So a balance can hold more rollover than the cap.
 
 ## Rules that must always hold
 1. No assistant's minute is given to two clients.
@@ -25,6 +22,9 @@
    begun.
 9. The given rotas, less what's dropped and plus what's added, are exactly the new rotas.
 10. A printed plan is accepted back with its own week, at any `now`.
+11. I never bank more unused rollover than my cap, and the cap takes no more than it has to.
+    Extended minutes aren't unused.
+12. A cap never changes this week's assignments, or what anybody is charged for them.
 
 ## Other rules
 The owner has settled these:
@@ -55,6 +55,10 @@ The owner has settled these:
   refused week after week can lose other minutes, though not before the week in which their first
   extension would have ended.
 - The library needs no package of its own.
+- A cap applies after the week's work is paid for, and with `replan` to the whole week's account.
+  Guaranteed minutes, and rollover that runs out by the week's last day, don't count towards it.
+- A cap takes the minutes that would run out soonest, and splits a lot if need be. They're listed as
+  expired, with their own last day.
 
 And these, for planning again:
 - Blocks are counted from each assignment's start, and one has begun if it starts before `now`. It
@@ -68,6 +72,12 @@ And these, for planning again:
   a block, lowest tier first.
 - A booked block changes only to make room for work that would otherwise go short, or because its
   client can no longer pay for it.
+- A booked block that has a tier's last minutes keeps its time against new work, unless it's
+  guaranteed minutes topped up with extras. That block still waits, since rule 2 outranks it. It
+  also waits if its own client's new rush is waiting for the same minutes.
+- Planning an unedited week again may change it. Begun work draws first, so it can take the
+  guarantee or the last minutes that a later block had, and that block may then be lost. And a rush
+  call that the first plan refused now goes before booked work of its tier.
 - Reasons and extensions go by the whole week, including the part that has passed.
 - The week is invalid if its rotas have an unknown or repeated assistant, or assignments that
   overlap or aren't whole blocks. So it is if begun work is for a request that's gone, has more
