@@ -138,6 +138,23 @@ pub fn settle(lots: [Lot], used: Int, owed: Int, term: Term) -> Statement {
   }
 }
 
+// Expires the unused rollover that a settled balance has above the cap, soonest first.
+pub fn Statement.apply_cap(edit self, cap: Minutes) {
+  lots = replace(edit @balance, [])
+  var excess = max(lots.sum(lot => lot.unused_rollover()) - cap, 0)
+  for lot in lots {
+    taken = min(lot.unused_rollover(), excess)
+    if taken > 0 { @expired.push(Lot { ..lot, minutes: taken }) }
+    if taken < lot.minutes { @balance.push(Lot { ..lot, minutes: lot.minutes - taken }) }
+    excess -= taken
+  }
+}
+
+// Extended minutes weren't left unused: the client asked for them, and the agency was full.
+fn Lot.unused_rollover(self) -> Int {
+  if @kind is :rollover and not @is_extended { @minutes } else { 0 }
+}
+
 // The minutes that run out soonest pay first, whatever their kind.
 fn in_paying_order(lots: [Lot]) -> List<Lot> {
   lots.sorted_by(lot => (lot.expires, not lot.is_extended, Int(lot.kind)))

@@ -53,6 +53,33 @@ test "a bad week or a missing file is reported, and nothing is printed" with sce
   })
 }
 
+// The example, in which Acme has 240 minutes of rollover for February, and this cap.
+fn with_cap(cap: Str) -> Text {
+  rollover = `{"kind": "rollover", "minutes": 240, "expires": "2027-02-28"}`
+  example.replace(`"2027-01-31"}]`, `"2027-01-31"}, ` + rollover + `], "rollover_cap": ` + cap)
+}
+
+test "what a cap takes is shown as expired" with scenarios {
+  with_tool(() => {
+    (cap, row) =
+      each(("0", "450        0"), ("100", "350      100"), ("4294967295", "210      240"))
+    expect run_command("", input: with_cap(cap))
+      == CommandResult { stdout: example_report.replace("210        0\n", "{row}\n") }
+  })
+}
+
+test "a cap that's negative, not whole or too large is refused by name" with scenarios {
+  with_tool(() => {
+    (cap, problem) = each(
+      ("-1", "must be 0 to 4294967295"),
+      ("1.5", "must be a whole number"),
+      ("4294967296", "must be 0 to 4294967295"),
+    )
+    expect run_command("", input: with_cap(cap))
+      == refusal(1, `"clients[0].rollover_cap": ` + problem)
+  })
+}
+
 test "output that's lost ends the command with 3" with scenarios {
   with_tool(() => {
     process = start_command("week.json")

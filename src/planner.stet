@@ -212,8 +212,9 @@ fn accounts_of(charges: Charges, outcomes: [Outcome]) -> List<Account> {
       outcomes_add_up(client.name, tier, charges.week.requests, charges.served, outcomes)
     }
 
-    statement =
+    var statement =
       ledger.settle(client.balance, used.prepaid(), owed.get(client.name) else 0, charges.term)
+    if client.rollover_cap is some(cap) { statement.apply_cap(cap) }
     account = Account { client: client.name, extra_minutes: used.extra, statement }
     prove promises.loses_nothing(client, account, outcomes, charges.term)
     prove promises.is_charged_fairly(client, account, outcomes, charges.term)

@@ -37,6 +37,7 @@ pub data Client {
   hours: List<Hours>,
   balance: List<Lot> = [],
   buys_extras: Bool = false,
+  rollover_cap: Minutes? = none,  // The most unused rollover that's carried into next week.
 }
 
 pub data Request {
