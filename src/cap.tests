@@ -110,6 +110,11 @@ test "minutes that an earlier week extended neither count nor go" {
   expect statement.expired == [rollover(40)] and statement.balance.has(acme.balance[1])
 }
 
+test "extended minutes that are spent no longer shield any rollover" {
+  expect settled([capped("acme", 0, [extended(60, "02-14"), rollover(60)])], 60)[0]
+    == Statement { spent: [extended(60, "02-14")], expired: [rollover(60)] }
+}
+
 test "a late request that isn't served doesn't shield rollover from the cap" {
   late = Request { ..request("acme", 400), asked_at: hour(0) }
   expect statements(plan(last_week([capped("acme", 60, [rollover(500)])], [late])))

@@ -1,7 +1,9 @@
 // Carries clients' balances through generated months, and compares them with endless staff.
+import json
 import time { Date }
-import ./ledger { Kind, Lot }
-import ./planner
+import ./ledger { Kind, Lot, Statement }
+import ./planner { Plan }
+import ./replan { Replan }
 import ./samples { assistant, client, date, hour, request, week_of }
 import ./week { Client, Request, Week }
 
@@ -135,4 +137,97 @@ test "clients who compete all month lose no more than with endless staff, and no
       clients[who].balance = statement.balance
     }
   }
+}
+
+type Cap = Int where 0 <= it <= 300
+
+// Takes the soonest minute of unused rollover, until the rest is within the cap.
+fn slowly_capped(take statement: Statement, cap: Int) -> Statement {
+  loop {
+    unused = statement.balance.filter(kept => kept.kind is :rollover and not kept.is_extended)
+    if minutes_in(unused) <= cap { return statement }
+
+    soonest = unused.min_by(kept => kept.expires) else panic("some are above the cap")
+    at = statement.balance.find(soonest) else panic("it's from the balance")
+    statement.expired.push(Lot { ..soonest, minutes: 1 })
+    statement.balance[at].minutes -= 1
+    statement.balance.retain(kept => kept.minutes > 0)
+  }
+}
+
+fn by_the_minute(lots: [Lot]) -> List<Lot> {
+  lots.flat_map(whole => List.filled(whole.minutes, Lot { ..whole, minutes: 1 }))
+}
+
+// Returns the week's plan, which has to be the plan without caps, less what a slow model takes.
+fn capped_plan(given: Week) -> Plan {
+  made = planner.plan(given)
+  clients = given.clients.map(each => Client { ..each, rollover_cap: none })
+  free = planner.plan(Week { ..given, clients })
+  expect json.encode(Plan { ..made, accounts: [] }) == json.encode(Plan { ..free, accounts: [] })
+  for who, account in made.accounts {
+    cap = given.clients[who].rollover_cap else Int.max_value()
+    model = slowly_capped(free.accounts[who].statement, cap)
+    expect account.extra_minutes == free.accounts[who].extra_minutes
+    expect account.statement == Statement { ..model, expired: account.statement.expired }
+    expect by_the_minute(account.statement.expired) == by_the_minute(model.expired)
+    expect is_in_paying_order(account.statement.expired)
+  }
+
+  made
+}
+
+test "a cap takes what a slow model does and changes nothing else, even when planning again" (
+  month: [Crowd; 4],
+  caps: [Cap?; 3],
+  buys_extras: [Bool; 3],
+  now: Hours,
+) {
+  var clients = List.filled_by(3, who => client("{who}", [], buys_extras[who]))
+  for number, crowd in month {
+    for who, sales in crowd.sales {
+      clients[who].rollover_cap = caps[who].map(cap => ledger.Minutes(cap))
+      for sale in sales {
+        expires = day_of_month(7 * number + sale.lasts)
+        clients[who].balance.push(Lot { kind: sale.kind, minutes: 25 * sale.units, expires })
+      }
+    }
+
+    given = crowd.week(number, clients)
+    replan = Replan(hour(168 * number + 8 + now), capped_plan(given).rotas)
+    for who, account in capped_plan(Week { ..given, replan }).accounts {
+      clients[who].balance = account.statement.balance
+    }
+  }
+}
+
+// Returns Acme's running total of expired minutes. What's refused is asked for again next week.
+fn losses(month: [Trial], cap: Cap, has_endless_staff: Bool) -> List<Int> {
+  var balance = List<Lot>(), refused = 0, lost = 0, totals = List<Int>()
+  for number, trial in month {
+    for purchase in trial.purchases {
+      expires = day_of_month(7 * number + purchase.lasts)
+      balance.push(Lot { kind: purchase.kind, minutes: 60 * purchase.hours, expires })
+    }
+
+    ann = assistant("ann", 8, if has_endless_staff { 17 } else { 9 + trial.staffed }, ["acme"])
+    acme = Client { ..client("acme", balance), rollover_cap: cap }
+    given = week_of([ann], [acme], [request("acme", 60 * trial.asked + refused)])
+    made = planner.plan(Week { ..given, starts: day_of_month(7 * number) })
+    statement = made.accounts[0].statement
+    refused = minutes_in(statement.extended)
+    lost += minutes_in(statement.expired)
+    totals.push(lost)
+    balance = copy statement.balance
+  }
+
+  totals
+}
+
+test "a capped client who asks again for what was refused loses no more than with endless staff" (
+  month: [Trial; 4],
+  cap: Cap,
+) {
+  lost_anyway = losses(month, cap, true)
+  for number, lost in losses(month, cap, false) { expect lost <= lost_anyway[number] }
 }

@@ -3,7 +3,8 @@
 
 One keeps to the usual blocks. In the second, dates fall on any minute, and a tenth of the requests
 are calls with no time to spare. In the third, a thousand calls have to take time back from extras.
-The first two are also edited on Wednesday and planned again.
+The first two are also edited on Wednesday and planned again. Last, the crowded week is planned
+with rollover that outlasts it, with and without caps.
 
 usage: large_week.py [ASSISTANTS CLIENTS REQUESTS TRAINED_PER_CLIENT]
 """
@@ -241,6 +242,28 @@ def check(week, plan, has_calls, now=0):
         assert totals["spent"] + totals["balance"] + totals["expired"] == prepaid, account
 
 
+def check_caps(week):
+    rng = random.Random(3)
+    for client in week["clients"]:
+        client["balance"] += [
+            {"kind": "rollover", "minutes": rng.randrange(40), "expires": f"2027-03-{day:02}"}
+            for day in rng.sample(range(1, 32), 20)]
+    free = run(week)
+    for client in week["clients"]:
+        client["rollover_cap"] = rng.randrange(400)
+    plan = run(week)
+    assert (plan["rotas"], plan["outcomes"]) == (free["rotas"], free["outcomes"])
+
+    def total(account, key):
+        return sum(lot["minutes"] for lot in account["statement"][key])
+
+    for client, before, after in zip(week["clients"], free["accounts"], plan["accounts"]):
+        # Only rollover outlasts this week, unless it's extended.
+        taken = max(total(before, "balance") - total(before, "extended") - client["rollover_cap"], 0)
+        for key, change in ("spent", 0), ("extended", 0), ("expired", taken), ("balance", -taken):
+            assert total(after, key) == total(before, key) + change, after
+
+
 def run(week):
     began = time.monotonic()
     printed = subprocess.run([os.environ["PROGRAM"], "--json"], input=json.dumps(week).encode(),
@@ -265,3 +288,5 @@ for has_calls in False, True:
 
 served = [outcome["served"] for outcome in run(make_reclaimed_week(1000))["outcomes"]]
 assert served == [{"guaranteed": each, "rollover": 0, "extra": 0} for each in (30, 30, 15)] * 1000
+
+check_caps(make_week(False, 200, 2000, 10000, 5))
