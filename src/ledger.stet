@@ -57,6 +57,34 @@ pub spec fn Statement.accounted_as(self, kind: Kind) -> Int {
   total_of_kind(@spent, kind) + total_of_kind(@expired, kind) + total_of_kind(@balance, kind)
 }
 
+pub spec fn total_extended(lots: [Lot]) -> Int {
+  lots.sum(lot => if lot.is_extended { lot.minutes } else { 0 })
+}
+
+pub spec fn total_extended_to(lots: [Lot], day: Date) -> Int {
+  lots.sum(lot => if lot.is_extended and lot.expires >= day { lot.minutes } else { 0 })
+}
+
+pub spec fn Statement.accounted_as_extended(self) -> Int {
+  total_extended(@spent) + total_extended(@expired) + total_extended(@balance)
+}
+
+// Unused rollover that's good after the week, which is all that a cap counts or takes.
+pub spec fn Lot.is_bankable(self, term: Term) -> Bool {
+  @kind is :rollover and not @is_extended and @expires > term.last_day
+}
+
+pub spec fn total_bankable(lots: [Lot], term: Term) -> Int {
+  lots.sum(lot => if lot.is_bankable(term) { lot.minutes } else { 0 })
+}
+
+// The lots are all good after the week, and those that run out soonest come first.
+pub spec fn is_carried(lots: [Lot], term: Term) -> Bool {
+  every j in 0..lots.size {
+    lots[j].expires > term.last_day and every i in 0..j { lots[i].expires <= lots[j].expires }
+  }
+}
+
 // Takes `used` minutes from the lots, and extends as many of the rest as the agency `owed` the
 // client and didn't serve. The extended minutes are the ones that would have paid for that work.
 pub fn settle(lots: [Lot], used: Int, owed: Int, term: Term) -> Statement {
@@ -87,6 +115,12 @@ pub fn settle(lots: [Lot], used: Int, owed: Int, term: Term) -> Statement {
     }
   }
 
+  // What a cap goes by. Only an extension marks minutes as extended, and they keep that mark.
+  claim is_carried(result.balance, term)
+  claim total_extended_to(result.balance, term.extended_until) >= total(result.extended)
+  claim total_extended(result.balance) <= total(result.extended) + total_extended(lots)
+  claim result.accounted_as_extended() >= total_extended(lots)
+
   var statement = Statement {}, to_spend = used, to_extend = owed
   ordered = in_paying_order(lots)
   for at, lot in ordered {
@@ -96,7 +130,11 @@ pub fn settle(lots: [Lot], used: Int, owed: Int, term: Term) -> Statement {
     invariant total(statement.spent) == used - to_spend
     invariant total(statement.extended) == owed - to_extend
     invariant total_good_on(statement.balance, term.extended_until) >= owed - to_extend
+    invariant total_extended_to(statement.balance, term.extended_until) >= owed - to_extend
     invariant statement.accounted_for() == total(ordered[..at])
+    invariant every kept in statement.balance { kept.expires > term.last_day }
+    invariant total_extended(statement.balance) <= owed - to_extend + total_extended(ordered[..at])
+    invariant statement.accounted_as_extended() >= total_extended(ordered[..at])
     invariant every day: Date {
       if at == 0 or ordered[at - 1].expires <= day {
         total_ending(ordered[..at], term, day) == total_good_on(ordered[..at], term.first_day)
@@ -139,15 +177,103 @@ pub fn settle(lots: [Lot], used: Int, owed: Int, term: Term) -> Statement {
 }
 
 // Expires the unused rollover that a settled balance has above the cap, soonest first.
-pub fn Statement.apply_cap(edit self, cap: Minutes) {
+pub fn Statement.apply_cap(edit self, cap: Minutes, term: Term) {
+  proved require is_carried(@balance, term)
+  proved require every lot in @expired { lot.expires <= term.last_day }
+  claim @spent == old @spent and @extended == old @extended
+  claim total_bankable(@balance, term) == min(total_bankable(old @balance, term), cap)
+  claim @takes_only_soonest(term)
+  claim @moves_only_bankable(old @expired, old @balance, term)
+  claim total_bankable(@expired, term) == max(total_bankable(old @balance, term) - cap, 0)
+
+  spec ran_out = @expired
   lots = replace(edit @balance, [])
   var excess = max(lots.sum(lot => lot.unused_rollover()) - cap, 0)
-  for lot in lots {
+  spec over = excess
+  for at, lot in lots {
+    invariant excess == max(over - total_bankable(lots[..at], term), 0)
+    invariant total_bankable(@expired, term) == over - excess
+    invariant total_bankable(@balance, term) == total_bankable(lots[..at], term) - (over - excess)
+    invariant excess == 0 or every kept in @balance { not kept.is_bankable(term) }
+    invariant every gone in @expired {
+      gone.expires <= term.last_day or at > 0 and gone.expires <= lots[at - 1].expires
+    }
+
+    invariant @takes_only_soonest(term)
+    invariant @moves_only_bankable(ran_out, lots[..at], term)
+
     taken = min(lot.unused_rollover(), excess)
-    if taken > 0 { @expired.push(Lot { ..lot, minutes: taken }) }
-    if taken < lot.minutes { @balance.push(Lot { ..lot, minutes: lot.minutes - taken }) }
+    prove lots[..at + 1] == lots[..at] + [lot]
+    @split(lot, taken, term)
     excess -= taken
   }
+}
+
+// Expires `taken` minutes of the lot, and keeps the rest.
+fn Statement.split(edit self, lot: Lot, taken: Minutes, term: Term) {
+  require taken <= lot.unused_rollover()
+  claim total(@expired) + total(@balance) == total(old @expired) + total(old @balance) + lot.minutes
+  claim total_extended(@expired) == total_extended(old @expired)
+  claim total_extended(@balance)
+    == total_extended(old @balance) + if lot.is_extended { lot.minutes } else { 0 }
+  claim every kind: Kind {
+    @accounted_as(kind)
+      == (old self).accounted_as(kind) + if lot.kind == kind { lot.minutes } else { 0 }
+  }
+
+  claim every day: Date {
+    @left_to_end(term, day)
+      == (old self).left_to_end(term, day)
+        + if term.first_day <= lot.expires <= day { lot.minutes } else { 0 }
+  }
+
+  claim every day: Date {
+    total_good_on(@expired, day) + total_good_on(@balance, day)
+      == total_good_on(old @expired, day)
+        + total_good_on(old @balance, day)
+        + if lot.expires >= day { lot.minutes } else { 0 }
+  }
+
+  claim every day: Date {
+    total_extended_to(@balance, day)
+      == total_extended_to(old @balance, day)
+        + if lot.is_extended and lot.expires >= day { lot.minutes } else { 0 }
+  }
+
+  if taken > 0 { @expired.push(Lot { ..lot, minutes: taken }) }
+  if taken < lot.minutes { @balance.push(Lot { ..lot, minutes: lot.minutes - taken }) }
+}
+
+// What expires before its day is bankable, and would have run out no later than any that's banked.
+pub spec fn Statement.takes_only_soonest(self, term: Term) -> Bool {
+  every gone in @expired {
+    gone.expires <= term.last_day
+      or gone.is_bankable(term) and every kept in @balance {
+        if kept.is_bankable(term) { gone.expires <= kept.expires }
+      }
+  }
+}
+
+// Between them, the two lists have the same minutes as these did, and no extended ones have moved.
+pub spec fn Statement.moves_only_bankable(
+  self,
+  expired: [Lot],
+  balance: [Lot],
+  term: Term,
+) -> Bool {
+  total(@expired) + total(@balance) == total(expired) + total(balance)
+    and total_extended(@expired) == total_extended(expired)
+    and total_extended(@balance) == total_extended(balance)
+    and (every kind: Kind {
+      total_of_kind(@expired, kind) + total_of_kind(@balance, kind)
+        == total_of_kind(expired, kind) + total_of_kind(balance, kind)
+    })
+    and every day: Date {
+      @left_to_end(term, day) == total_ending(expired, term, day) + total_ending(balance, term, day)
+        and total_good_on(@expired, day) + total_good_on(@balance, day)
+          == total_good_on(expired, day) + total_good_on(balance, day)
+        and total_extended_to(@balance, day) == total_extended_to(balance, day)
+    }
 }
 
 // Extended minutes weren't left unused: the client asked for them, and the agency was full.
@@ -157,6 +283,10 @@ fn Lot.unused_rollover(self) -> Int {
 
 // The minutes that run out soonest pay first, whatever their kind.
 fn in_paying_order(lots: [Lot]) -> List<Lot> {
+  claim total(result) == total(lots) and total_extended(result) == total_extended(lots)
+  claim every kind: Kind { total_of_kind(result, kind) == total_of_kind(lots, kind) }
+  claim every day: Date { total_good_on(result, day) == total_good_on(lots, day) }
+
   lots.sorted_by(lot => (lot.expires, not lot.is_extended, Int(lot.kind)))
 }
 
@@ -186,6 +316,13 @@ fn Statement.add(edit self, lot: Lot, spent: Minutes, extended: Minutes, term: T
       >= total_good_on(old @balance, day)
         + if term.last_day < day <= lot.expires { lot.minutes - spent } else { 0 }
   }
+
+  claim @accounted_as_extended()
+    >= (old self).accounted_as_extended() + if lot.is_extended { lot.minutes } else { 0 }
+  claim total_extended(@balance)
+    <= total_extended(old @balance) + extended + if lot.is_extended { lot.minutes } else { 0 }
+  claim total_extended_to(@balance, term.extended_until)
+    >= total_extended_to(old @balance, term.extended_until) + extended
 
   if spent > 0 { @spent.push(Lot { ..lot, minutes: spent }) }
 

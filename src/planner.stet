@@ -67,6 +67,8 @@ pub fn plan(week: Week) -> Plan uses nothing {
       promises.loses_nothing(client, result.accounts[at], result.outcomes, term)
         and promises.is_charged_fairly(client, result.accounts[at], result.outcomes, term)
         and promises.keeps_kinds_and_dates(client, result.accounts[at], term)
+        and promises.keeps_to_cap(client, result.accounts[at], term)
+        and promises.keeps_extensions(client, result.accounts[at], term)
     }
   }
 
@@ -214,7 +216,7 @@ fn accounts_of(charges: Charges, outcomes: [Outcome]) -> List<Account> {
 
     var statement =
       ledger.settle(client.balance, used.prepaid(), owed.get(client.name) else 0, charges.term)
-    if client.rollover_cap is some(cap) { statement.apply_cap(cap) }
+    if client.rollover_cap is some(cap) { statement.apply_cap(cap, charges.term) }
     account = Account { client: client.name, extra_minutes: used.extra, statement }
     prove promises.loses_nothing(client, account, outcomes, charges.term)
     prove promises.is_charged_fairly(client, account, outcomes, charges.term)

@@ -2,7 +2,7 @@
 // built, and nothing here calls the code that shares, books or settles.
 import time { Date }
 import ./changes { Change, Direction }
-import ./ledger { Kind, Term, total, total_ending, total_good_on, total_of_kind }
+import ./ledger { Kind, Term, total, total_bankable, total_ending, total_good_on, total_of_kind }
 import ./planner { Account, Outcome, Plan }
 import ./replan { GivenRota }
 import ./rota { Assignment, Rota }
@@ -69,7 +69,8 @@ pub spec fn loses_nothing(
 }
 
 // Rules 5 and 6. The client pays for just what they were served, for extras only by agreement and
-// with no prepaid minutes left, and the rest of their balance is kept until it expires.
+// with no prepaid minutes left, and the rest of their balance is kept until it expires or is
+// capped.
 pub spec fn is_charged_fairly(
   client: Client,
   account: Account,
@@ -84,11 +85,13 @@ pub spec fn is_charged_fairly(
     and account.extra_minutes == served - total(statement.spent)
     and (account.extra_minutes == 0 or client.buys_extras)
     and statement.accounted_for() == total(client.balance)
-    and every lot in statement.expired { lot.expires <= term.last_day }
+    and every lot in statement.expired {
+      lot.expires <= term.last_day or client.rollover_cap is not none and lot.is_bankable(term)
+    }
 }
 
 // Rule 6. No minute changes its kind, and those that aren't spent last at least as long as they
-// did.
+// did. Those that a cap takes keep their last day.
 pub spec fn keeps_kinds_and_dates(client: Client, account: Account, term: Term) -> Bool {
   statement = account.statement
   left = total_good_on(client.balance, term.first_day) - total(statement.spent)
@@ -97,9 +100,31 @@ pub spec fn keeps_kinds_and_dates(client: Client, account: Account, term: Term) 
   })
     and every day: Date {
       if day > term.last_day {
-        total_good_on(statement.balance, day) >= min(total_good_on(client.balance, day), left)
+        total_good_on(statement.balance, day) + total_good_on(statement.expired, day)
+          >= min(total_good_on(client.balance, day), left)
       }
     }
+}
+
+// Rule 11. No more is banked than the cap, and if it takes anything it leaves just that much. What
+// it takes would have run out soonest.
+pub spec fn keeps_to_cap(client: Client, account: Account, term: Term) -> Bool {
+  cap = client.rollover_cap else return true
+  statement = account.statement
+  banked = total_bankable(statement.balance, term)
+  banked <= cap
+    and (banked == cap or total_bankable(statement.expired, term) == 0)
+    and statement.takes_only_soonest(term)
+}
+
+// The harm that a cap could do: a client who was refused, this week or earlier, finds that those
+// minutes are no longer set apart from it. Nor may other minutes escape it by passing as extended.
+pub spec fn keeps_extensions(client: Client, account: Account, term: Term) -> Bool {
+  statement = account.statement
+  earlier = ledger.total_extended(client.balance)
+  ledger.total_extended_to(statement.balance, term.extended_until) >= total(statement.extended)
+    and statement.accounted_as_extended() >= earlier
+    and ledger.total_extended(statement.balance) <= earlier + total(statement.extended)
 }
 
 // The span is within the week, the request's dates and its client's business hours.

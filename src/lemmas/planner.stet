@@ -23,6 +23,8 @@ spec fn is_settled(client: Client, account: Account, outcomes: [Outcome], term: 
     and promises.loses_nothing(client, account, outcomes, term)
     and promises.is_charged_fairly(client, account, outcomes, term)
     and promises.keeps_kinds_and_dates(client, account, term)
+    and promises.keeps_to_cap(client, account, term)
+    and promises.keeps_extensions(client, account, term)
 }
 
 proof fn outcomes_add_up(
