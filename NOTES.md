@@ -4,6 +4,12 @@
 - **Does `rollover_cap` apply to minutes that were extended?** No. The client asked for them in time
   and wasn't served, so taking them would break rules 3 and 7. They neither count nor go, in this
   week or a later one, until their last day. So a balance can hold more rollover than the cap.
+- **If extended minutes pay for other work, should the cap spare as much rollover?** It doesn't. A
+  week can't tell new work from refused work that's asked for again, so extended minutes that are
+  spent, or extended again, are taken to be for that same work. Rule 7 then holds for a capped
+  client who asks again. One who asks for other work instead can lose, to the cap, rollover that
+  endless staff would have spent on it. Sparing that would also raise the cap of everybody who does
+  ask again.
 
 ## Rules that must always hold
 1. No assistant's minute is given to two clients.
@@ -53,7 +59,7 @@ The owner has settled these:
   it has room while that work is still in place.
 - Minutes that were already extended are extended again if they are next to pay. So a client who is
   refused week after week can lose other minutes, though not before the week in which their first
-  extension would have ended.
+  extension would have ended. (For a client with a cap, see the open questions.)
 - The library needs no package of its own.
 - A cap applies after the week's work is paid for, and with `replan` to the whole week's account.
   Guaranteed minutes, and rollover that runs out by the week's last day, don't count towards it.

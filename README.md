@@ -51,7 +51,7 @@ brackets can be left out, and unknown fields are refused.
 |-|-|
 | week | `starts`, `zone`, `cutoff` for asking in time, [`block_minutes`, 30], [`extension_days`, 28], `assistants`, `clients`, `requests`, [`replan`] |
 | assistant | `name`, `zone`, `hours`, `trained_on` (clients' names), [`time_off`, each with `start` and `end`] |
-| client | `name`, `zone`, `hours`, [`balance`, a list of lots], [`buys_extras`, false] |
+| client | `name`, `zone`, `hours`, [`balance`, a list of lots], [`buys_extras`, false], [`rollover_cap`, in minutes] |
 | hours | a list of `days` (`mon` to `sun`), `from` and `to`, on the local clock. `22:00` to `02:00` ends on the next day |
 | lot | `kind` (`guaranteed` or `rollover`), `minutes`, `expires` (its last day), [`is_extended`, which the library sets] |
 | request | `id`, `client`, `minutes`, `asked_at`, [`not_before`], [`due`], [`is_rush`] |
@@ -66,6 +66,17 @@ On our machine, a crowded week of 200 assistants and 10,000 requests, a tenth of
 the usual blocks, takes under a second with five assistants trained on each account. With all of
 them trained it takes about five seconds and 700 MB, or up to fifteen seconds if each of them also
 has time off at odd minutes every day.
+
+## Capping rollover
+
+A client's `rollover_cap` is the most unused rollover that they carry into next week, in whole
+minutes from 0 to 2^32 - 1. It applies after the week's work is paid for, so they can still spend
+all that they came in with. What's above it goes, soonest to run out first, and is counted under
+`expired` with its own last day.
+
+The cap neither counts nor takes guaranteed minutes, rollover that runs out by the week's last day,
+or minutes that this week or an earlier one extended. So keep `is_extended` when you pass a balance
+back in, and expect a client who was refused to have more rollover than their cap.
 
 ## Calls between the usual blocks
 
@@ -130,7 +141,8 @@ and src/promises.stet has the exact words of the others.
   the new balance has at least that many that last to the extension's date. For each day from the
   week's last until the extension ends, as few minutes are left to run out by then as if all that
   work had been done and paid for soonest first. A request is left out of this only if no block fits
-  its dates and its client's hours. The proof is about one week.
+  its dates and its client's hours. The proof is about one week, and counts what a cap takes by its
+  own last day.
 - **Work keeps to training, hours and dates.** Every assignment is whole blocks. Each block, usual
   or not, is with a trained assistant who is on shift and not off, in the client's business hours,
   and within the week and the request's dates.
@@ -138,7 +150,13 @@ and src/promises.stet has the exact words of the others.
   never served more than it asked for. A client is charged for just those minutes, and for extras
   only if they buy them and all of their usable prepaid minutes are spent.
 - **Every minute is accounted for.** What's spent, kept and expired adds up to the old balance, for
-  each kind. Nothing expires that's good after the week, and no last day is brought forward.
+  each kind. Nothing expires that's good after the week, except unused rollover of a client with a
+  cap, and no last day is brought forward.
+- **A client never banks more unused rollover than their cap, and it takes no more than it has to.**
+  If it takes any, just the cap is left, and none of that runs out sooner than what went. It never
+  takes guaranteed minutes or those marked as extended, and the balance has at least as many of
+  those as this week extended. Applying it leaves what's spent and extended as it was. That it
+  changes no assignment is only tested.
 - **Planning again never changes work that has begun, outside time off, and never adds work in the
   past.** The new blocks that start before `now` are just the given ones that do and that overlap no
   time off, with the same assistant, time and request.
@@ -175,7 +193,11 @@ Only tested, on generated weeks:
 - The rules above hold over seven days, in four zones, with night shifts and clock changes
   (src/whole_week.tests), and for 10,000 requests through the built command (test/large_week.py).
 - Over a month, with balances carried forward, clients who compete lose no more than they would
-  with endless staff, and statements are in paying order (src/month.tests).
+  with endless staff, and statements are in paying order (src/month.tests). With a cap, that's
+  tested for one client, who asks again for what was refused. NOTES.md says what happens if they
+  don't.
+- A plan with caps, made once or again, is the plan without them, apart from the minutes that a slow
+  model moves from `balance` to `expired` (src/month.tests).
 - A printed plan is accepted back at any `now`, and an edited week is refused only for begun work
   that the edits undid. On the usual blocks, with whole blocks' amounts, time and minutes go in the
   order above, and no block that moved could have stayed with the other booked ones left as they are
