@@ -128,21 +128,22 @@ These are proved of every plan that `plan` returns. The first is a claim on `Rot
 and src/promises.stet has the exact words of the others.
 - **No assistant's minute is given to two clients.** A plan has one rota for each assistant's name,
   and no two assignments in a rota overlap.
-- **Paid extras never hold time that would serve a guaranteed block.** Take a request that went
-  short while its client had guaranteed minutes, and any block in which an assistant could serve it,
-  starting at any whole minute. That overlaps one of its own blocks, or else clearing it would leave
-  another request too few blocks for its guaranteed minutes. Likewise extras never keep out
-  rollover, and nobody who can pay is refused an idle block. A block that's topped up with extras
-  counts as guaranteed only if it holds at least as many guaranteed minutes as the short client has
-  left, but it counts as rollover however few of those it holds. The proof moves no other work, and
-  leaves out a block that starts before `now` or overlaps one that does.
-- **A client who asked in time never loses prepaid minutes because the agency was full.** As many
-  minutes are extended as they asked for in time and didn't get, up to all that they have left, and
-  the new balance has at least that many that last to the extension's date. For each day from the
-  week's last until the extension ends, as few minutes are left to run out by then as if all that
-  work had been done and paid for soonest first. A request is left out of this only if no block fits
-  its dates and its client's hours. The proof is about one week, and counts what a cap takes by its
-  own last day.
+- **Paid extras never displace guaranteed hours that the same assistant could serve.** This is
+  proved only with the other guaranteed work left where the plan put it: if my request goes short
+  while I have guaranteed minutes, clearing others' rollover and extras would free no block for it,
+  starting at any whole minute. Likewise extras don't keep out rollover, and nobody who can pay is
+  refused an idle block. When planning again, time that has passed or begun doesn't count.
+  - Where other work would have to move as well, a guaranteed call is sometimes refused while
+    extras are served. REVIEWS.md has cases.
+  - A block that's part guaranteed and part extras may stay if it has at least as many guaranteed
+    minutes as I have left. Against rollover, one prepaid minute is enough to keep a block.
+- **A client who asked in time never loses prepaid minutes because the agency was full.** This is
+  proved of one week at a time. As many minutes are extended as they asked for in time and didn't
+  get, up to all that they have left, and those last at least to the extension's date. Until then,
+  no more minutes reach their last day than if all that work had been done.
+  - A request earns no extension if no whole block fits its dates and its client's hours.
+  - In later weeks, a client can still lose more than with endless staff if they have a cap, or are
+    refused until their first extension would have ended. NOTES.md has both cases.
 - **Work keeps to training, hours and dates.** Every assignment is whole blocks. Each block, usual
   or not, is with a trained assistant who is on shift and not off, in the client's business hours,
   and within the week and the request's dates.
@@ -153,10 +154,10 @@ and src/promises.stet has the exact words of the others.
   each kind. Nothing expires that's good after the week, except unused rollover of a client with a
   cap, and no last day is brought forward.
 - **A client never banks more unused rollover than their cap, and it takes no more than it has to.**
-  If it takes any, just the cap is left, and none of that runs out sooner than what went. It never
-  takes guaranteed minutes or those marked as extended, and the balance has at least as many of
-  those as this week extended. Applying it leaves what's spent and extended as it was. That it
-  changes no assignment is only tested.
+  If it takes any, just the cap is left, and none of that runs out sooner than what went. It neither
+  counts nor takes guaranteed minutes, or minutes that this week or an earlier one extended, so a
+  balance can hold more rollover than the cap. That a cap changes no assignment or charge is only
+  tested.
 - **Planning again never changes work that has begun, outside time off, and never adds work in the
   past.** The new blocks that start before `now` are just the given ones that do and that overlap no
   time off, with the same assistant, time and request.
@@ -165,12 +166,13 @@ and src/promises.stet has the exact words of the others.
   do. Joining and ordering the changes is only tested.
 
 Also proved:
-- A week with no `replan` is refused only for its names, dates or zones, and for its names only if
-  one is repeated or unknown.
+- `plan` refuses a week with no `replan` only for its names, dates or zones, and for its names only
+  if one is repeated or unknown.
 - Giving a request a usual block costs nobody else one. It's refused only if it belongs to a group
   that already holds every usual block that any of them could use, apart from those closed for calls.
-- With nothing booked, a search for room between the usual blocks costs nobody a block either. If it
-  fails, everybody has just as many as before, whatever it tried and undid.
+- With nothing booked, a turn's search for room between the usual blocks costs nobody a block
+  either, even if it fails. The last search of the finished week can take a lower tier's blocks, or
+  one that's topped up with extras.
 
 Where the proofs stop:
 - They start from `Week.calendar`, which turns the week and everybody's weekly hours into moments.
