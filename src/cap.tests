@@ -110,9 +110,44 @@ test "minutes that an earlier week extended neither count nor go" {
   expect statement.expired == [rollover(40)] and statement.balance.has(acme.balance[1])
 }
 
-test "extended minutes that are spent no longer shield any rollover" {
-  expect settled([capped("acme", 0, [extended(60, "02-14"), rollover(60)])], 60)[0]
-    == Statement { spent: [extended(60, "02-14")], expired: [rollover(60)] }
+test "extended minutes that pay for work leave as much rollover out of the cap's reach" {
+  expect settled([capped("acme", 0, [extended(60, "02-21"), rollover(60, "03-31")])], 60)[0]
+    == Statement { spent: [extended(60, "02-21")], balance: [extended(60, "03-31")] }
+}
+
+test "so do those that are extended again, with either kind, but only under a cap" {
+  kept = Lot { ..guaranteed(30, "02-21"), is_extended: true }
+  lots: List<Lot> = [rollover(100, "04-30"), guaranteed(20, "03-31"), Lot { ..kept, minutes: 60 }]
+  clients = [
+    capped("acme", 45, lots),
+    client("birch", [extended(30, "02-21"), rollover(60, "03-31")]),
+  ]
+  var given = last_week(clients, [
+    Request { ..request("acme", 60), due: hour(14 * 24 + 9) + 30m },
+    request("birch", 30),
+  ])
+  given.assistants[0].trained_on.push("birch")
+  renewed = Lot { ..kept, expires: date("2027-02-28") }
+  expect statements(plan(given)) == [
+    Statement {
+      spent: [kept],
+      expired: [rollover(15, "04-30")],
+      balance: [
+        renewed,
+        Lot { ..lots[1], is_extended: true },
+        extended(40, "04-30"),
+        rollover(45, "04-30"),
+      ],
+      extended: [renewed],
+    },
+    Statement { spent: [extended(30, "02-21")], balance: [rollover(60, "03-31")] },
+  ]
+}
+
+test "minutes that run out with the week don't use up that protection" {
+  lots = [extended(60, "01-28"), rollover(60, "01-31"), rollover(60)]
+  expect settled([capped("acme", 0, lots)], 60)[0]
+    == Statement { spent: [lots[0]], expired: [lots[1]], balance: [extended(60)] }
 }
 
 test "a late request that isn't served doesn't shield rollover from the cap" {
