@@ -231,3 +231,39 @@ test "a capped client who asks again for what was refused loses no more than wit
   lost_anyway = losses(month, cap, true)
   for number, lost in losses(month, cap, false) { expect lost <= lost_anyway[number] }
 }
+
+// Returns each client's running totals of expired minutes. Nothing that's refused is asked again.
+fn losses_in_crowd(month: [Crowd], caps: [Cap?], has_endless_staff: Bool) -> List<List<Int>> {
+  var clients = List.filled_by(3, who => client("{who}")), totals = List.filled(3, List<Int>())
+  for number, crowd in month {
+    for who, sales in crowd.sales {
+      clients[who].rollover_cap = caps[who].map(cap => ledger.Minutes(cap))
+      for sale in sales {
+        expires = day_of_month(7 * number + sale.lasts)
+        clients[who].balance.push(Lot { kind: sale.kind, minutes: 25 * sale.units, expires })
+      }
+    }
+
+    var given = crowd.week(number, clients)
+    if has_endless_staff {
+      given.assistants = List.filled_by(24, at => assistant("{at}", 9, 17, ["0", "1", "2"]))
+    }
+
+    for who, account in planner.plan(given).accounts {
+      totals[who].push((totals[who].last() else 0) + minutes_in(account.statement.expired))
+      clients[who].balance = account.statement.balance
+    }
+  }
+
+  totals
+}
+
+test "capped or not, and whatever they ask for next, nobody loses more than with endless staff" (
+  month: [Crowd; 4],
+  caps: [Cap?; 3],
+) {
+  lost_anyway = losses_in_crowd(month, caps, true)
+  for who, totals in losses_in_crowd(month, caps, false) {
+    for number, lost in totals { expect lost <= lost_anyway[who][number] }
+  }
+}

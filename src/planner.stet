@@ -69,6 +69,7 @@ pub fn plan(week: Week) -> Plan uses nothing {
         and promises.keeps_kinds_and_dates(client, result.accounts[at], term)
         and promises.keeps_to_cap(client, result.accounts[at], term)
         and promises.keeps_extensions(client, result.accounts[at], term)
+        and promises.keeps_what_is_owed(client, result.accounts[at], term)
     }
   }
 

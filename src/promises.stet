@@ -127,6 +127,17 @@ pub spec fn keeps_extensions(client: Client, account: Account, term: Term) -> Bo
     and ledger.total_extended(statement.balance) <= earlier + total(statement.extended)
 }
 
+// Rule 7 under a cap. Each minute that was ever extended stands for one that endless staff would
+// have spent. So until it runs out, it or another in its place is set apart, or no others are left.
+pub spec fn keeps_what_is_owed(client: Client, account: Account, term: Term) -> Bool {
+  statement = account.statement
+  set_apart = ledger.total_extended(statement.balance) + ledger.total_extended(statement.expired)
+  client.rollover_cap is none
+    or set_apart == ledger.total_extended(client.balance) + total(statement.extended)
+    or ledger.total_extended(statement.balance) == total(statement.balance)
+      and every lot in statement.expired { lot.expires <= term.last_day }
+}
+
 // The span is within the week, the request's dates and its client's business hours.
 pub spec fn suits(request: Request, span: Span, calendar: Calendar) -> Bool {
   calendar.whole_week.covers(span)

@@ -25,6 +25,7 @@ spec fn is_settled(client: Client, account: Account, outcomes: [Outcome], term: 
     and promises.keeps_kinds_and_dates(client, account, term)
     and promises.keeps_to_cap(client, account, term)
     and promises.keeps_extensions(client, account, term)
+    and promises.keeps_what_is_owed(client, account, term)
 }
 
 proof fn outcomes_add_up(
