@@ -1,15 +1,7 @@
 # Notes
 
 ## Open questions about the spec
-- **Does `rollover_cap` apply to minutes that were extended?** No. The client asked for them in time
-  and wasn't served, so taking them would break rules 3 and 7. They neither count nor go, in this
-  week or a later one, until their last day. So a balance can hold more rollover than the cap.
-- **If extended minutes pay for other work, should the cap spare as much rollover?** It doesn't. A
-  week can't tell new work from refused work that's asked for again, so extended minutes that are
-  spent, or extended again, are taken to be for that same work. Rule 7 then holds for a capped
-  client who asks again. One who asks for other work instead can lose, to the cap, rollover that
-  endless staff would have spent on it. Sparing that would also raise the cap of everybody who does
-  ask again.
+None.
 
 ## Rules that must always hold
 1. No assistant's minute is given to two clients.
@@ -22,7 +14,7 @@
    while I have prepaid minutes.
 6. Every minute of my balance is accounted for: it's spent, kept, extended or expired.
 7. With my balance carried from week to week, and everything asked in time, I lose no more minutes
-   than I would with endless staff, for as long as my extensions last.
+   than I would with endless staff, capped or not, for as long as my extensions last.
 8. Planning again never changes work that has begun, outside time off, and never adds work in the
    past. Rules 1 to 7 hold of the new plan, except that nobody can claim time that has passed or
    begun.
@@ -59,12 +51,15 @@ The owner has settled these:
   it has room while that work is still in place.
 - Minutes that were already extended are extended again if they are next to pay. So a client who is
   refused week after week can lose other minutes, though not before the week in which their first
-  extension would have ended. (For a client with a cap, see the open questions.)
+  extension would have ended.
 - The library needs no package of its own.
 - A cap applies after the week's work is paid for, and with `replan` to the whole week's account.
   Guaranteed minutes, and rollover that runs out by the week's last day, don't count towards it.
 - A cap takes the minutes that would run out soonest, and splits a lot if need be. They're listed as
   expired, with their own last day.
+- Extended minutes neither count towards a cap nor go, in this week or a later one.
+- When a capped client's extended minutes are spent or extended again, as many of their other
+  minutes become extended in their place. Those that run out with the week are passed over.
 
 And these, for planning again:
 - Blocks are counted from each assignment's start, and one has begun if it starts before `now`. It

@@ -78,6 +78,13 @@ The cap neither counts nor takes guaranteed minutes, rollover that runs out by t
 or minutes that this week or an earlier one extended. So keep `is_extended` when you pass a balance
 back in, and expect a client who was refused to have more rollover than their cap.
 
+A week can't tell new work from work that's asked for again, so it favors the client. When a capped
+client's extended minutes are spent or extended again, as many of the unextended minutes left in
+their balance become `is_extended`, before the cap applies. They're the next in paying order, of
+either kind. They keep their last day, and aren't listed under `extended`. So a client who was
+refused once can stay above their cap for as long as they keep spending those minutes, even after
+the refused work is done.
+
 ## Calls between the usual blocks
 
 The usual blocks are cut from the start of each unbroken stretch of an assistant's work. Each tier
@@ -142,8 +149,11 @@ and src/promises.stet has the exact words of the others.
   get, up to all that they have left, and those last at least to the extension's date. Until then,
   no more minutes reach their last day than if all that work had been done.
   - A request earns no extension if no whole block fits its dates and its client's hours.
-  - In later weeks, a client can still lose more than with endless staff if they have a cap, or are
-    refused until their first extension would have ended. NOTES.md has both cases.
+  - Under a cap, each extended minute that's spent or extended again sets another apart, unless no
+    other is left and the cap takes nothing. Which ones, and what that adds up to over several
+    weeks, is only tested.
+  - A client who is refused until their first extension would have ended can still lose more than
+    with endless staff.
 - **Work keeps to training, hours and dates.** Every assignment is whole blocks. Each block, usual
   or not, is with a trained assistant who is on shift and not off, in the client's business hours,
   and within the week and the request's dates.
@@ -195,11 +205,10 @@ Only tested, on generated weeks:
 - The rules above hold over seven days, in four zones, with night shifts and clock changes
   (src/whole_week.tests), and for 10,000 requests through the built command (test/large_week.py).
 - Over a month, with balances carried forward, clients who compete lose no more than they would
-  with endless staff, and statements are in paying order (src/month.tests). With a cap, that's
-  tested for one client, who asks again for what was refused. NOTES.md says what happens if they
-  don't.
+  with endless staff, and statements are in paying order (src/month.tests). That's with or without
+  caps, and whether or not a capped client asks again for what was refused.
 - A plan with caps, made once or again, is the plan without them, apart from the minutes that a slow
-  model moves from `balance` to `expired` (src/month.tests).
+  model marks as extended or moves to `expired` (src/month.tests).
 - A printed plan is accepted back at any `now`, and an edited week is refused only for begun work
   that the edits undid. On the usual blocks, with whole blocks' amounts, time and minutes go in the
   order above, and no block that moved could have stayed with the other booked ones left as they are

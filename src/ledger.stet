@@ -118,7 +118,8 @@ pub fn settle(lots: [Lot], used: Int, owed: Int, term: Term) -> Statement {
   // What a cap goes by. Only an extension marks minutes as extended, and they keep that mark.
   claim is_carried(result.balance, term)
   claim total_extended_to(result.balance, term.extended_until) >= total(result.extended)
-  claim total_extended(result.balance) <= total(result.extended) + total_extended(lots)
+  claim total_extended(result.expired) + total_extended(result.balance)
+    <= total(result.extended) + total_extended(lots)
   claim result.accounted_as_extended() >= total_extended(lots)
 
   var statement = Statement {}, to_spend = used, to_extend = owed
@@ -133,7 +134,8 @@ pub fn settle(lots: [Lot], used: Int, owed: Int, term: Term) -> Statement {
     invariant total_extended_to(statement.balance, term.extended_until) >= owed - to_extend
     invariant statement.accounted_for() == total(ordered[..at])
     invariant every kept in statement.balance { kept.expires > term.last_day }
-    invariant total_extended(statement.balance) <= owed - to_extend + total_extended(ordered[..at])
+    invariant total_extended(statement.expired) + total_extended(statement.balance)
+      <= owed - to_extend + total_extended(ordered[..at])
     invariant statement.accounted_as_extended() >= total_extended(ordered[..at])
     invariant every day: Date {
       if at == 0 or ordered[at - 1].expires <= day {
@@ -176,6 +178,62 @@ pub fn settle(lots: [Lot], used: Int, owed: Int, term: Term) -> Statement {
   }
 }
 
+// Extended minutes that were spent or extended again may have gone to other work than they were
+// kept for. So as many of the settled balance's other minutes are marked in their place.
+pub fn Statement.pass_on_extensions(edit self, opening: [Lot], term: Term) {
+  proved require is_carried(@balance, term)
+  proved require total_extended(@expired) + total_extended(@balance)
+    <= total_extended(opening) + total(@extended)
+  claim @spent == old @spent and @expired == old @expired and @extended == old @extended
+  claim is_carried(@balance, term) and only_marks(@balance, old @balance, term)
+  claim total_extended(@balance) >= total_extended(old @balance)
+  claim total_extended(@balance)
+    == min(total_extended(opening) + total(@extended) - total_extended(@expired), total(@balance))
+
+  still_marked =
+    extended_in(@expired) + extended_in(@balance) - @extended.sum(lot => Int(lot.minutes))
+  @balance = in_paying_order(with_marked(@balance, extended_in(opening) - still_marked, term))
+}
+
+fn extended_in(lots: [Lot]) -> Int {
+  claim result == total_extended(lots)
+
+  lots.sum(lot => if lot.is_extended { Int(lot.minutes) } else { 0 })
+}
+
+// Marks the first of the unextended minutes as extended, up to this many.
+fn with_marked(lots: [Lot], minutes: Int, term: Term) -> List<Lot> {
+  require minutes >= 0
+  proved require every lot in lots { lot.expires > term.last_day }
+  claim only_marks(result, lots, term) and every lot in result { lot.expires > term.last_day }
+  claim total_extended(result) == min(total_extended(lots) + minutes, total(lots))
+
+  var marked = List<Lot>(), left = minutes
+  for at, lot in lots {
+    invariant only_marks(marked, lots[..at], term)
+    invariant left >= 0 and total_extended(marked) == total_extended(lots[..at]) + minutes - left
+    invariant left == 0 or total_extended(marked) == total(marked)
+
+    part = if lot.is_extended { 0 } else { min(Int(lot.minutes), left) }
+    if part > 0 { marked.push(Lot { ..lot, minutes: part, is_extended: true }) }
+    if part < lot.minutes { marked.push(Lot { ..lot, minutes: lot.minutes - part }) }
+    left -= part
+  }
+
+  marked
+}
+
+// The lots have the same minutes as before, of each kind and last day, and none has lost its mark.
+pub spec fn only_marks(lots: [Lot], before: [Lot], term: Term) -> Bool {
+  total(lots) == total(before)
+    and (every kind: Kind { total_of_kind(lots, kind) == total_of_kind(before, kind) })
+    and every day: Date {
+      total_ending(lots, term, day) == total_ending(before, term, day)
+        and total_good_on(lots, day) == total_good_on(before, day)
+        and total_extended_to(lots, day) >= total_extended_to(before, day)
+    }
+}
+
 // Expires the unused rollover that a settled balance has above the cap, soonest first.
 pub fn Statement.apply_cap(edit self, cap: Minutes, term: Term) {
   proved require is_carried(@balance, term)
@@ -185,6 +243,7 @@ pub fn Statement.apply_cap(edit self, cap: Minutes, term: Term) {
   claim @takes_only_soonest(term)
   claim @moves_only_bankable(old @expired, old @balance, term)
   claim total_bankable(@expired, term) == max(total_bankable(old @balance, term) - cap, 0)
+  claim if total_extended(old @balance) == total(old @balance) { @expired == old @expired }
 
   spec ran_out = @expired
   lots = replace(edit @balance, [])
@@ -199,6 +258,7 @@ pub fn Statement.apply_cap(edit self, cap: Minutes, term: Term) {
       gone.expires <= term.last_day or at > 0 and gone.expires <= lots[at - 1].expires
     }
 
+    invariant over > 0 or @expired == ran_out
     invariant @takes_only_soonest(term)
     invariant @moves_only_bankable(ran_out, lots[..at], term)
 
@@ -212,6 +272,7 @@ pub fn Statement.apply_cap(edit self, cap: Minutes, term: Term) {
 // Expires `taken` minutes of the lot, and keeps the rest.
 fn Statement.split(edit self, lot: Lot, taken: Minutes, term: Term) {
   require taken <= lot.unused_rollover()
+  claim taken > 0 or @expired == old @expired
   claim total(@expired) + total(@balance) == total(old @expired) + total(old @balance) + lot.minutes
   claim total_extended(@expired) == total_extended(old @expired)
   claim total_extended(@balance)
@@ -286,6 +347,15 @@ fn in_paying_order(lots: [Lot]) -> List<Lot> {
   claim total(result) == total(lots) and total_extended(result) == total_extended(lots)
   claim every kind: Kind { total_of_kind(result, kind) == total_of_kind(lots, kind) }
   claim every day: Date { total_good_on(result, day) == total_good_on(lots, day) }
+  claim every day: Date {
+    total_extended_to(result, day) == total_extended_to(lots, day)
+  }
+
+  claim every term: Term {
+    every day: Date {
+      total_ending(result, term, day) == total_ending(lots, term, day)
+    }
+  }
 
   lots.sorted_by(lot => (lot.expires, not lot.is_extended, Int(lot.kind)))
 }
@@ -319,8 +389,11 @@ fn Statement.add(edit self, lot: Lot, spent: Minutes, extended: Minutes, term: T
 
   claim @accounted_as_extended()
     >= (old self).accounted_as_extended() + if lot.is_extended { lot.minutes } else { 0 }
-  claim total_extended(@balance)
-    <= total_extended(old @balance) + extended + if lot.is_extended { lot.minutes } else { 0 }
+  claim total_extended(@expired) + total_extended(@balance)
+    <= total_extended(old @expired)
+      + total_extended(old @balance)
+      + extended
+      + if lot.is_extended { lot.minutes } else { 0 }
   claim total_extended_to(@balance, term.extended_until)
     >= total_extended_to(old @balance, term.extended_until) + extended
 

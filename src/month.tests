@@ -16,11 +16,11 @@ data Trial { purchases: [Purchase; 2], asked: Hours, staffed: Staffing }
 
 fn minutes_in(lots: [Lot]) -> Int { lots.sum(lot => Int(lot.minutes)) }
 
-fn is_in_paying_order(lots: [Lot]) -> Bool {
-  lots
-    .map(lot => (lot.expires.day_number(), not lot.is_extended, lot.kind is :rollover))
-    .is_sorted()
+fn paying_key(lot: Lot) -> (Int, Bool, Bool) {
+  (lot.expires.day_number(), not lot.is_extended, lot.kind is :rollover)
 }
+
+fn is_in_paying_order(lots: [Lot]) -> Bool { lots.map(paying_key).is_sorted() }
 
 // The first week's extensions last until the end of the fifth.
 test "for as long as extensions last, a client loses no more than with endless staff" (
@@ -141,6 +141,20 @@ test "clients who compete all month lose no more than with endless staff, and no
 
 type Cap = Int where 0 <= it <= 300
 
+// Marks the next unextended minute for each extended one that's spent or extended again.
+fn slowly_passed_on(take statement: Statement, opening: [Lot]) -> Statement {
+  paying = by_the_minute(opening.sorted_by(paying_key))
+  var minutes = by_the_minute(statement.balance)
+  for used in paying[..minutes_in(statement.spent + statement.extended)] {
+    if used.is_extended and minutes.find_where(kept => not kept.is_extended) is some(at) {
+      minutes[at].is_extended = true
+    }
+  }
+
+  statement.balance = minutes.sorted_by(paying_key)
+  statement
+}
+
 // Takes the soonest minute of unused rollover, until the rest is within the cap.
 fn slowly_capped(take statement: Statement, cap: Int) -> Statement {
   loop {
@@ -166,10 +180,16 @@ fn capped_plan(given: Week) -> Plan {
   free = planner.plan(Week { ..given, clients })
   expect json.encode(Plan { ..made, accounts: [] }) == json.encode(Plan { ..free, accounts: [] })
   for who, account in made.accounts {
-    cap = given.clients[who].rollover_cap else Int.max_value()
-    model = slowly_capped(free.accounts[who].statement, cap)
+    uncapped = free.accounts[who].statement
     expect account.extra_minutes == free.accounts[who].extra_minutes
-    expect account.statement == Statement { ..model, expired: account.statement.expired }
+    cap = given.clients[who].rollover_cap else {
+      expect account.statement == uncapped
+      continue
+    }
+
+    model = slowly_capped(slowly_passed_on(uncapped, given.clients[who].balance), cap)
+    expect account.statement.spent == model.spent and account.statement.extended == model.extended
+    expect by_the_minute(account.statement.balance) == model.balance
     expect by_the_minute(account.statement.expired) == by_the_minute(model.expired)
     expect is_in_paying_order(account.statement.expired)
   }

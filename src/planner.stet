@@ -217,10 +217,18 @@ fn accounts_of(charges: Charges, outcomes: [Outcome]) -> List<Account> {
 
     var statement =
       ledger.settle(client.balance, used.prepaid(), owed.get(client.name) else 0, charges.term)
-    if client.rollover_cap is some(cap) { statement.apply_cap(cap, charges.term) }
+    if client.rollover_cap is some(cap) {
+      statement.pass_on_extensions(client.balance, charges.term)
+      statement.apply_cap(cap, charges.term)
+    }
+
     account = Account { client: client.name, extra_minutes: used.extra, statement }
     prove promises.loses_nothing(client, account, outcomes, charges.term)
     prove promises.is_charged_fairly(client, account, outcomes, charges.term)
+    prove promises.keeps_kinds_and_dates(client, account, charges.term)
+    prove promises.keeps_to_cap(client, account, charges.term)
+    prove promises.keeps_extensions(client, account, charges.term)
+    prove promises.keeps_what_is_owed(client, account, charges.term)
     accounts.push(account)
   }
 
