@@ -286,8 +286,10 @@ def check_caps(week):
             assert total(after, key) == total(before, key) + change, after
 
 
-def check_office_week(assistant_count, team, now, has_rush):
+def check_office_week(assistant_count, team, now, has_rush, rollover=0):
     week = make_office_week(assistant_count, team)
+    for client in week["clients"]:
+        client["balance"].append({"kind": "rollover", "minutes": rollover, "expires": "2027-01-31"})
     first = run(week)
     week["requests"] += has_rush * [{
         "id": "rush", "client": "c0", "minutes": 60, "asked_at": moment(now),
@@ -324,5 +326,13 @@ assert served == [{"guaranteed": each, "rollover": 0, "extra": 0} for each in (3
 
 check_caps(make_week(False, 200, 2000, 10000, 5))
 
-# This takes a second or two. The limit leaves room for a slow machine.
-check_office_week(100, 20, 480, has_rush=False)
+# Each takes a second or two. The limit leaves room for a slow machine.
+for shape in (100, 20, 480, False), (100, 20, 600, True), (200, 5, 600, True), (200, 10, 600, True), \
+        (200, 20, 2 * 1440 + 600, True), (200, 20, 480, False):
+    check_office_week(*shape)
+
+# With rollover, booked work does slide along for the last few blocks.
+rng = random.Random(4)
+for _ in range(6):
+    check_office_week(rng.randrange(30, 70), rng.randrange(5, 25), 480 + 60 * rng.randrange(3),
+                      has_rush=rng.random() < 0.5, rollover=rng.choice([0, 60, 600]))
