@@ -70,7 +70,7 @@ And these, for planning again:
 - Within a tier, booked rushes go first, then other rushes, then other booked work, then the rest,
   both for time and for a client's own minutes. The usual order settles ties.
 - Work takes idle time if any suits it. Failing that, booked work moves. Only then does anybody lose
-  a block, lowest tier first.
+  a block, lowest tier first. But booked work needn't move for extras between the usual blocks.
 - A booked block changes only to make room for work that would otherwise go short, or because its
   client can no longer pay for it.
 - A booked block that has a tier's last minutes keeps its time against new work, unless it's

@@ -5,6 +5,7 @@ part runs
 import ./bookings { Bookings, Held }
 import ./charges { Charges }
 import ./spans { Span }
+import ./tiers { Tier }
 import ./timetable { Stretch }
 
 // What it would cost to take a block that isn't paid for yet. A search at one level may take any
@@ -24,6 +25,7 @@ pub type Room {
   stakes: Frozen<List<List<Stake>>>,             // For each request's blocks.
   unlisted: Stake = Stake { level: rehearsed },  // For any more blocks than those.
   moves_booked: Bool = true,
+  is_for_extras: Bool = false,
   levels: List<Int>,    // Those that are worth a search, lowest first.
   asker: Size? = none,  // A trial mustn't take back the block that it has just given this request.
 
@@ -33,13 +35,14 @@ pub type Room {
   stuck_shifts: Map<Swap, Int> = Map(),
 }
 
-pub fn Room.new(take stakes: List<List<Stake>>) -> Room {
+pub fn Room.new(take stakes: List<List<Stake>>, tier: Tier) -> Room {
   var levels = Set.of([free, rehearsed])
   for theirs in stakes {
     for stake in theirs { levels.add(stake.level) }
   }
 
   Room {
+    is_for_extras: tier is :extra,
     levels: levels.keys().sorted(),
     stuck: List.filled(stakes.size, free - 1),
     stakes: Frozen.of(stakes),
@@ -145,13 +148,21 @@ type Trail {
   fewest_moves: List<Int>,  // For each request, to displace one of its blocks whole.
   is_searched: List<Bool>,  // For each request, whether a step has searched all of its time.
   shifts: Set<Swap> = Set(),
+  scanned: List<List<Span>>,  // For each assistant, the time that steps have searched.
 }
 
-fn Trail.new(request: Size, request_count: Size) -> Trail {
+fn Trail.new(request: Size, booked: Bookings) -> Trail {
+  request_count = booked.held.size
   var fewest_moves = List.filled(request_count, Int.max_value())
   fewest_moves[request] = 0
   is_searched = List.filled_by(request_count, other => other == request)
-  Trail { steps: [Step { request }], waiting: Deque<Size>.of([0]), fewest_moves, is_searched }
+  Trail {
+    steps: [Step { request }],
+    waiting: Deque<Size>.of([0]),
+    fewest_moves,
+    is_searched,
+    scanned: List.filled(booked.diaries.size, List<Span>()),
+  }
 }
 
 // Adds a step for a displaced request, unless one that's as good has been added.
@@ -172,8 +183,30 @@ fn Trail.displace(edit self, request: Size, cause: Cause, search: Search) {
   @steps.push(Step { request, booked_moves, cause })
 }
 
+// Returns the stretches that may show the step at `last` something new, and notes them as scanned.
+// Most requests have the same time as many others, and only a shift changes what can be found
+// there.
+fn Trail.unscanned(edit self, stretches: [Stretch], last: Size) -> List<Stretch> {
+  var shifted = List<Size>(), at = last, left = List<Stretch>()
+  while @steps[at].cause is some(cause) {
+    if cause.swap.is_shift() { shifted.push_unique(cause.swap.place.assistant) }
+    at = cause.parent
+  }
+
+  for stretch in stretches {
+    if not shifted.has(stretch.assistant) {
+      if @scanned[stretch.assistant].any(span => span.covers(stretch.span)) { continue }
+      @scanned[stretch.assistant].push(stretch.span)
+    }
+
+    left.push(stretch)
+  }
+
+  left
+}
+
 fn Room.chain_at(edit self, search: Search, request: Size) -> Chain? {
-  var trail = Trail(request, @stuck.size)
+  var trail = Trail(request, search.booked)
   while trail.waiting.pop_front() is some(at) {
     if @try_step(at, edit trail, search) is some(chain) { return chain }
   }
@@ -206,7 +239,8 @@ fn Room.try_step(self, at: Size, edit trail: Trail, search: Search) -> Chain? {
         if @stake_in(holder, search) is some(stake) {
           if not @may_move(holder, swap.lost, search) { continue }
           if least is not some((best, _)) or stake < best { least = (stake, place) }
-        } else if not @is_stuck(holder, swap, search.level) {
+        } else if @makes_way(Held { request: holder, place: swap.lost }, place, search)
+            and not @is_stuck(holder, swap, search.level) {
           trail.displace(holder, Cause { parent: at, swap }, search)
         }
       }
@@ -225,7 +259,7 @@ fn Room.stretches_for(self, at: Size, edit trail: Trail, search: Search) -> List
   swap = trail.steps[at].cause?.swap else return stretches
   if not @may_move(request, swap.lost, search) { return table.agreed.booked[request] }
   if not replace(edit trail.is_searched[request], true) and @stuck[request] < search.level {
-    return stretches
+    return trail.unscanned(stretches, at)
   }
 
   // Only the time around the displaced block and its neighbors is different from the last time.
@@ -239,6 +273,14 @@ fn Room.stretches_for(self, at: Size, edit trail: Trail, search: Search) -> List
 
 fn Room.may_move(self, request: Size, place: Stretch, search: Search) -> Bool {
   @moves_booked or not search.booked.is_as_booked(Held { request, place })
+}
+
+// To sell extras, booked work moves only out of a usual block. Sliding whole rows of it along, for
+// a block between those, takes far longer than it's worth.
+fn Room.makes_way(self, block: Held, wanted: Stretch, search: Search) -> Bool {
+  not @is_for_extras
+    or search.booked.table.diaries[wanted.assistant].has_start(wanted.span.start)
+    or not search.booked.is_as_booked(block)
 }
 
 fn Room.is_stuck(self, request: Size, swap: Swap, level: Int) -> Bool {

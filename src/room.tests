@@ -87,6 +87,14 @@ test "a call between the usual blocks moves both of those that it overlaps" {
     == ["-ann 900-1000 a", "+ann 915-945 b", "+ann 945-1045 a"]
 }
 
+test "for extras, booked work moves out of a usual block but not out of time between those" {
+  clients = [guaranteed("a"), extras("b")]
+  asked = [wants("a", 60), wants("b", 30, 915, 945)]
+  expect changed(again(ann(1045), clients, asked, 800, ["ann 900-1000 a"])) == []
+  usual = [wants("a", 60), wants("b", 30, 930, 1000)]
+  expect changed(again(ann(1100), clients, usual, 800, ["ann 915-1015 a"])).has("+ann 930-1000 b")
+}
+
 test "an hour's rush between the usual blocks takes three, but an ordinary call takes none" {
   lines = ["ann 900-1030 a"]
   expect changed(

@@ -61,6 +61,10 @@ fn Room.run_from(self, first: Span, stretch: Stretch, request: Size, search: Sea
 
 fn Room.stays_put(self, block: Held, run: Stretch, asker: Size, search: Search) -> Bool {
   if not @may_move(block.request, block.place, search) { return true }
+  if block.request != asker and not @makes_way(block, run, search) {
+    return @stake_in(block.request, search) is none
+  }
+
   @stuck[block.request] >= min(search.level, rehearsed - 1)
     and @needs_other_time(block, run, asker, search)
 }

@@ -237,7 +237,10 @@ fn Shares.take_turns(edit self, round: Round, edit board: Board, may_cut: Bool) 
   claim @charges.has_at_least(old @charges)
 
   var turns = Heap<Turn>(), topped_up = List<Size>(), room: Room? = none
-  if may_cut and board.booked.table.agreed.has_booked() { room = Room(@stakes(board.booked)) }
+  if may_cut and board.booked.table.agreed.has_booked() {
+    room = Room(@stakes(board.booked), round.tier)
+  }
+
   for at in 0..@queues.size {
     if @queues[at].next_turn(@charges, at) is some(turn) { turns.push(turn, comes_first) }
   }
