@@ -1,6 +1,8 @@
 // Who moves, and who loses a block, when work needs time that's booked.
-import ./mornings { again, changed, extras, guaranteed, rollover, rush, wants, works }
-import ./samples { client, lot }
+import time
+import ./mornings { again, changed, extras, guaranteed, listed, rollover, rush, wants, works }
+import ./planner { plan }
+import ./samples { client, lot, on_monday }
 import ./week { Assistant, Client }
 
 fn ann(to: Int) -> List<Assistant> { [works("ann", 900, to)] }
@@ -140,4 +142,45 @@ test "a rush waits for whole blocks even if its client's last minutes were booke
   clients = [guaranteed("a", 20), guaranteed("b")]
   requests = [wants("a", 20, 900, 930), wants("b", 30, 930), rush("a/rush", 30, 930)]
   expect changed(again(ann(1000), clients, requests, 800, ["ann 900-930 a"])) == ["+ann 930-1000 b"]
+}
+
+// The next two are the owner's own cases.
+test "booked extras give way to a standup that has to move for a guaranteed call" {
+  clients = [
+    guaranteed("acme", 30),
+    extras("birch"),
+    guaranteed("cedar", 30),
+    guaranteed("dune", 60),
+  ]
+  requests = [
+    wants("birch", 90),
+    wants("acme", 30, 1000, 1030),
+    wants("cedar", 30, 1005, 1035),
+    wants("dune", 60),
+  ]
+  staff = [works("ann", 910, 1040), works("bo", 930, 1105)]
+  var given = again(staff, clients, requests, 800, ["ann 910-1040 birch", "bo 1000-1030 acme"])
+  given.assistants[0].trained_on = ["acme", "birch"]
+  given.assistants[1].trained_on = ["acme", "cedar", "dune"]
+  given.clients[3].hours = [on_monday(9, 10), on_monday(10, 17)]
+  given.clients[3].hours[1].from = time.TimeOfDay.of(10, 30, 0) else panic("a time of day")
+  expect listed(plan(given)) == [
+    "ann 910-940 birch", "ann 1000-1030 acme", "bo 930-1000 dune", "bo 1005-1035 cedar",
+    "bo 1035-1105 dune",
+  ]
+}
+
+test "booked extras give way to a rush that has to change assistants for a guaranteed call" {
+  clients = [extras("b"), guaranteed("c", 90), extras("d"), guaranteed("e", 30)]
+  requests = [
+    wants("b", 60),
+    wants("d", 60, 1010),
+    rush("c", 90, 1020, 1150),
+    wants("e", 30, 1030, 1100),
+  ]
+  staff = [works("ann", 940, 1100), works("bo", 940, 1210)]
+  var given = again(staff, clients, requests, 820, ["ann 940-1040 b", "bo 1010-1110 d"])
+  given.assistants[0].trained_on = ["b", "c", "e"]
+  given.assistants[1].trained_on = ["c", "d"]
+  expect listed(plan(given)) == ["ann 940-1010 b", "ann 1030-1100 e", "bo 1020-1150 c"]
 }
