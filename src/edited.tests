@@ -349,3 +349,31 @@ test "on the usual blocks, time goes in the ticket's order and no block moves ne
   set_time_limit(120s)
   for seed in 0..5_000 { expect_order_and_no_needless_move(seed) }
 }
+
+fn guaranteed_in(made: Plan) -> Int { made.outcomes.sum(outcome => outcome.served.guaranteed) }
+
+// Amounts are whole blocks, since a block that's only part guaranteed may keep its time.
+fn expect_no_cost_from_booked_extras(seed: Int) {
+  var dice = Dice { rng: random.new(seed), step: 1 }
+  var world = dice.world()
+  for edit buyer in world.buyers {
+    guaranteed = if dice.one_in(3) { 0 } else { buyer.guaranteed.round_up(3) }
+    buyer = Buyer { guaranteed, rollover: 0, buys_extras: true }
+  }
+
+  for id in 5..8 { world.asks.push(dice.ask(id, 3)) }
+
+  for edit ask in world.asks { ask.size = ask.size.round_up(3) }
+
+  printed = plan(World { ..world, asks: copy world.asks[..5] }.week())
+  given = Week { ..world.week(), replan: Replan(moment_of(0), printed.rotas) }
+  var closed = copy given
+  for edit each in closed.clients { each.buys_extras = false }
+
+  expect guaranteed_in(plan(given)) >= guaranteed_in(plan(closed))
+}
+
+test "planning again serves as many guaranteed minutes as it would if nobody bought extras" {
+  set_time_limit(120s)
+  for seed in 0..4_000 { expect_no_cost_from_booked_extras(seed) }
+}
