@@ -5,8 +5,8 @@ None.
 
 ## Rules that must always hold
 1. No assistant's minute is given to two clients.
-2. Paid extras never displace guaranteed hours that the same assistant could serve, wherever in the
-   hour they would start.
+2. Paid extras, booked or not, never displace guaranteed hours that the same assistant could serve,
+   wherever in the hour they would start.
 3. A client who asked in time never loses prepaid minutes because the agency was full.
 4. I only get whole blocks, in my business day, before my deadline, from an assistant who is at
    work and trained on my account.
@@ -121,5 +121,8 @@ These are our own choices:
   of minutes, a second block may be short too, since a printed plan can have one for the guarantee.
 - A booked rush that has to wait for whole blocks goes after whole booked ones, but before the rest.
 - A client who can't pay for all of a request's booked blocks keeps its earliest.
+- If a tier refuses anybody, it's shared again without the lower tiers' booked work. That share
+  stands if it serves more minutes, or as many with more for rushes. The lower tiers then keep the
+  booked blocks that are still idle, and look for other time in their turns.
 - Only a block with the same start is unchanged, so one that shifts by a few minutes is dropped and
   added whole.

@@ -113,7 +113,11 @@ fn reclaim_highest(edit charges: Charges, edit booked: Bookings, order: [Size]) 
 }
 
 // What each request has been served so far, and what each client still wants.
-type Shares { charges: Charges, queues: List<Queue> }
+type Shares {
+  charges: Charges,
+  queues: List<Queue>,
+  lowest_booked: Tier = :extra,  // Below this tier, booked work gives up its blocks.
+}
 
 // It's still the same week, and every minute that's served has a block.
 spec fn carries_on(charges: Charges, booked: Bookings, earlier: Charges, before: Bookings) -> Bool {
@@ -128,14 +132,65 @@ fn Shares.serve_tier(edit self, tier: Tier, edit board: Board) {
   claim carries_on(@charges, board.booked, old @charges, old board.booked)
 
   // If no cut could help anybody, there's nothing to rehearse or to try again.
-  is_replan = @charges.week.replan is not none
-  if board.is_aligned and not is_replan {
+  if board.is_aligned and @charges.week.replan is none {
     _ = @take_turns(Round { tier, standing: :rest }, edit board, may_cut: false)
     return
   }
 
+  if tier is :extra or not board.booked.table.agreed.has_booked() {
+    _ = @play_rounds(tier, edit board)
+    return
+  }
+
+  // A search among the lower tiers' booked work can miss room that it would find without them. So
+  // if anybody is refused, the tier is shared again with that work cleared, and the better share
+  // stands.
+  var alone = Shares { ..self, lowest_booked: tier }, cleared = copy board
+  if not @play_rounds(tier, edit board) { return }
+  alone.drop_unwanted(edit cleared)
+  _ = alone.play_rounds(tier, edit cleared)
+  if alone.worth(tier) <= @worth(tier) { return }
+  self = Shares { ..alone, lowest_booked: :extra }
+  board = cleared
+  @restore_booked(edit board)
+}
+
+// The minutes that are served in this tier and the higher ones, and how many of those are rushes'.
+fn Shares.worth(self, tier: Tier) -> (Int, Int) {
+  var all = 0, rushed = 0
+  for at, served in @charges.served {
+    all += served.down_to(tier).total()
+    if @charges.week.requests[at].is_rush { rushed += served.down_to(tier).total() }
+  }
+
+  (all, rushed)
+}
+
+// Gives the work whose turn hasn't come its booked blocks again, wherever they're still idle.
+fn Shares.restore_booked(self, edit board: Board) {
+  proved require @charges.fit_in(board.booked.held, :extra)
+  claim board.booked.table == old board.booked.table and @charges.fit_in(board.booked.held, :extra)
+
+  for request, places in copy board.booked.table.agreed.booked {
+    for place in places {
+      if board.booked.held[request] < places.size + board.booked.table.agreed.begun_counts[request]
+          and board.booked.held_in(place).is_empty() {
+        board.booked.pin(request, place)
+      }
+    }
+  }
+
+  if not @charges.have_blocks(board.booked.held) { panic("taking idle time costs nobody a block") }
+  @drop_unwanted(edit board)
+}
+
+// Plays the tier's rounds, and returns true if anybody was refused in them.
+fn Shares.play_rounds(edit self, tier: Tier, edit board: Board) -> Bool {
+  proved require @charges.fit_in(board.booked.held, :extra)
+  claim carries_on(@charges, board.booked, old @charges, old board.booked)
+
   for standing in Standing.all {
-    if not is_replan and standing != :rest { continue }
+    if @charges.week.replan is none and standing != :rest { continue }
 
     // A cut can leave room for a request that was refused before it, so those try again.
     while @play_round(Round { tier, standing }, edit board) {
@@ -146,7 +201,9 @@ fn Shares.serve_tier(edit self, tier: Tier, edit board: Board) {
   }
 
   // Lower tiers only make the week fuller, so the refused needn't try in those.
+  has_refused = @queues.any(queue => not queue.refused.is_empty())
   for edit queue in @queues { queue.refused.clear() }
+  has_refused
 }
 
 // The turns of a tier, as far as those of this standing.
@@ -197,7 +254,8 @@ fn Shares.with_booked(self, booked: Bookings) -> Charges {
   for queue in @queues {
     for want in queue.wants {
       if want.is_booked {
-        _ = charges.serve(want.request, want.room_in(booked, charges))
+        affordable = charges.allowance_for(want.request).left_down_to(@lowest_booked)
+        _ = charges.serve(want.request, min(want.room_in(booked, charges), affordable))
       }
     }
   }

@@ -139,6 +139,15 @@ pub fn Allowance.needs_extras_for(self, minutes: Int) -> Bool {
 
 pub fn Allowance.guarantee_left(self) -> Int { @guaranteed - @used.guaranteed }
 
+// The most minutes that could still be drawn from this tier and the higher ones.
+pub fn Allowance.left_down_to(self, tier: Tier) -> Int {
+  match tier {
+    :guaranteed => @guarantee_left()
+    :rollover => @guaranteed + @rollover - @used.prepaid()
+    :extra => Int.max_value()
+  }
+}
+
 // The lower tiers have to be refunded first, since they're only used once the guarantee is.
 pub fn Allowance.refund_guaranteed(edit self, minutes: Int) {
   require 0 <= minutes <= @used.guaranteed, @used.rollover == 0, @used.extra == 0
