@@ -18,7 +18,8 @@ data Ask { id: Int, who: Int, size: Int, from: Int, to: Int, is_rush: Bool }
 data World { workers: List<Worker>, buyers: List<Buyer>, asks: List<Ask>, now: Int = 0 }
 
 // Every time and amount that's drawn is a multiple of `step`.
-type Dice { rng: random.Rng, step: Int }
+// With `has_calls`, half of the asks fill their dates exactly.
+type Dice { rng: random.Rng, step: Int, has_calls: Bool = false }
 
 fn Dice.ticks(edit self, least: Int, most: Int) -> Int {
   least + @step * @rng.below((most - least) / @step + 1)
@@ -29,8 +30,12 @@ fn Dice.one_in(edit self, count: Int) -> Bool { @rng.below(count) == 0 }
 fn Dice.ask(edit self, id: Int, rush_odds: Int) -> Ask {
   from = if @one_in(3) { 0 } else { @ticks(0, 12) }
   size = @ticks(@step, 9)
-  Ask { id, who: @rng.below(4), size, from, to: from + @ticks(3, 15), is_rush: @one_in(rush_odds) }
+  who = @rng.below(4)
+  length = if @has_calls and @one_in(2) { size } else { @ticks(3, 15) }
+  Ask { id, who, size, from, to: from + length, is_rush: @one_in(rush_odds) }
 }
+
+fn Ask.is_call(self) -> Bool { @to - @from == @size }
 
 fn Dice.buyer(edit self) -> Buyer {
   Buyer { guaranteed: @ticks(0, 12), rollover: @ticks(0, 3), buys_extras: @one_in(2) }
@@ -122,6 +127,15 @@ fn pieces_in(made: Plan) -> List<Piece> {
 
 fn count_for(ask: Ask, pieces: [Piece]) -> Int { pieces.count(piece => piece.ask == ask.id) }
 
+// True if the place is for a call that has another assistant for some of that time.
+fn World.doubles_up(self, place: Piece, pieces: [Piece]) -> Bool {
+  @asks.any(ask => ask.id == place.ask and ask.is_call()) and pieces.any(piece => {
+    piece.ask == place.ask
+      and piece.worker != place.worker
+      and (piece.start - place.start).abs() < 3
+  })
+}
+
 fn World.is_off(self, piece: Piece) -> Bool {
   worker = @workers[piece.worker]
   piece.start < worker.from
@@ -152,12 +166,13 @@ fn World.places_for(self, ask: Ask, step: Int) -> List<Piece> {
 data Story { world: World, begun: List<Piece>, booked: List<Piece>, given: List<Piece>, made: Plan }
 
 // Returns none if the week is refused, which it expects only for begun work that the edits undid.
-fn story(seed: Int, step: Int) -> Story? {
-  var dice = Dice { rng: random.new(seed), step }
+fn story(seed: Int, step: Int, has_calls: Bool) -> Story? {
+  var dice = Dice { rng: random.new(seed), step, has_calls }
   first = dice.world()
   printed = plan(first.week())
   world = dice.edited(first)
   given = pieces_in(printed)
+  expect not given.any(piece => first.doubles_up(piece, given))
   begun = given.filter(piece => piece.start < world.now and not world.is_off(piece))
   is_undone = not begun.all(piece => world.allows(piece))
     or world.asks.any(ask => count_for(ask, begun) > ask.size.ceil_div(3))
@@ -179,9 +194,12 @@ fn story(seed: Int, step: Int) -> Story? {
     fitting = given.filter(
       piece => piece.ask == ask.id and piece.start >= world.now and world.allows(piece)
     )
-    copy fitting
-      .sorted_by(piece => piece.start)
-      .first_items(ask.size.ceil_div(3) - count_for(ask, begun))
+    var kept = List<Piece>()
+    for piece in fitting.sorted_by(each => each.start) {
+      if not world.doubles_up(piece, begun + kept) { kept.push(piece) }
+    }
+
+    copy kept.first_items(ask.size.ceil_div(3) - count_for(ask, begun))
   })
 
   Story { world, begun, booked, given, made }
@@ -227,13 +245,14 @@ fn Story.expect_old_rules(self) {
   expect pieces.all(
     piece => @world.allows(piece) and pieces.count(other => other.overlaps(piece)) == 1
   )
+  expect pieces.all(piece => @begun.has(piece) or not @world.doubles_up(piece, pieces))
   for ask in @world.asks {
     expect count_for(ask, pieces) == @served(ask).ceil_div(3) and @served(ask) <= ask.size
     used = @world.asks.sum(other => if other.who == ask.who { @served(other) } else { 0 })
     tier = @world.buyers[ask.who].tier_after(used) else continue
     if @served(ask) == ask.size { continue }
     for place in @world.places_for(ask, 1) {
-      if @begun.any(piece => piece.overlaps(place)) { continue }
+      if @begun.any(piece => piece.overlaps(place)) or @world.doubles_up(place, pieces) { continue }
       kept = pieces.filter(piece => not piece.overlaps(place))
       expect @world.asks.any(other => 3 * count_for(other, kept) < @served(other, tier))
         or count_for(ask, kept) < count_for(ask, pieces)
@@ -241,8 +260,8 @@ fn Story.expect_old_rules(self) {
   }
 }
 
-fn expect_rules(seed: Int) {
-  told = story(seed, 1) else return
+fn expect_rules(seed: Int, has_calls: Bool) {
+  told = story(seed, 1, has_calls) else return
   expect pieces_in(told.made).filter(piece => piece.start < told.world.now) == told.begun
   told.expect_true_changes()
   told.expect_old_rules()
@@ -252,17 +271,36 @@ fn expect_rules(seed: Int) {
   expect plan(Week { ..told.world.week(), replan: Replan(now, told.made.rotas) }) succeeds
 }
 
-test "a new plan keeps begun work and every old rule, and lists just what changed" (seed: u32) {
-  expect_rules(seed)
+test "a new plan keeps begun work and every old rule, and lists just what changed" (
+  seed: u32,
+  has_calls: Bool,
+) {
+  expect_rules(seed, has_calls)
 }
 
 test "so do those of three thousand edited mornings" {
   set_time_limit(120s)
-  for seed in 0..3_000 { expect_rules(seed) }
+  has_calls = each(false, true)
+  for seed in 0..3_000 { expect_rules(seed, has_calls) }
+}
+
+// Tries every way to give each entry of `wanted` one of its places, beside those that are taken.
+fn World.can_fit(self, wanted: [List<Piece>], taken: [Piece]) -> Bool {
+  open = wanted.map(places => {
+    places.filter(
+      place => not taken.any(piece => piece.overlaps(place)) and not @doubles_up(place, taken)
+    )
+  })
+
+  // Only a call's places depend on one another, so the rest are left to a matching.
+  if not can_seat(open) { return false }
+  at = open.find_where(places => @asks.any(ask => ask.id == places[0].ask and ask.is_call()))
+    else return true
+  open[at].any(place => @can_fit(open[..at] + open[at + 1..], taken + [place]))
 }
 
 // Gives each entry of `wanted` one of its places, by moving the others as often as it takes.
-fn can_fit(wanted: [List<Piece>]) -> Bool {
+fn can_seat(wanted: [List<Piece>]) -> Bool {
   var seats = Map<(Int, Int), Int>()
   for number in 0..wanted.size {
     var seen = Set<(Int, Int)>()
@@ -314,7 +352,7 @@ fn Story.slow_turns(self) -> List<Ask> {
     (_, _, _, id) = bids.min() else return given
     ask = copy (waiting.first_where(each => each.id == id) else panic("it made the bid"))
     places = @world.places_for(ask, 3)
-    if can_fit(wanted + [places]) {
+    if @world.can_fit(wanted + [places], @begun) {
       wanted.push(places)
       given.push(ask)
     } else {
@@ -323,8 +361,8 @@ fn Story.slow_turns(self) -> List<Ask> {
   }
 }
 
-fn expect_order_and_no_needless_move(seed: Int) {
-  told = story(seed, 3) else return
+fn expect_order_and_no_needless_move(seed: Int, has_calls: Bool) {
+  told = story(seed, 3, has_calls) else return
   pieces = pieces_in(told.made)
   given = told.slow_turns()
   for ask in told.world.asks {
@@ -341,13 +379,17 @@ fn expect_order_and_no_needless_move(seed: Int) {
       told.world.places_for(ask, 3)
     })
 
-    expect not can_fit((kept + [left]).map(piece => List.filled(1, piece)) + others)
+    expect not told.world.can_fit(
+      (kept + [left]).map(piece => List.filled(1, piece)) + others,
+      told.begun,
+    )
   }
 }
 
 test "on the usual blocks, time goes in the ticket's order and no block moves needlessly" {
   set_time_limit(120s)
-  for seed in 0..5_000 { expect_order_and_no_needless_move(seed) }
+  has_calls = each(false, true)
+  for seed in 0..5_000 { expect_order_and_no_needless_move(seed, has_calls) }
 }
 
 fn guaranteed_in(made: Plan) -> Int { made.outcomes.sum(outcome => outcome.served.guaranteed) }
@@ -376,4 +418,24 @@ fn expect_no_cost_from_booked_extras(seed: Int) {
 test "planning again serves as many guaranteed minutes as it would if nobody bought extras" {
   set_time_limit(120s)
   for seed in 0..4_000 { expect_no_cost_from_booked_extras(seed) }
+}
+
+test "a call that has no rival is served throughout, if there's somebody for each of its blocks" {
+  for seed in 0..1_000 {
+    var dice = Dice { rng: random.new(seed), step: 1 }
+    (from, size) = (dice.ticks(0, 6), 3 * dice.ticks(2, 4))
+    call = Ask { id: 0, who: 0, size, from, to: from + size, is_rush: false }
+    var world = World { ..dice.world(), asks: [call] }
+    world.buyers[0].buys_extras = true
+    for edit worker in world.workers {
+      worker.off_from = dice.ticks(0, 15)
+      worker.off_to = worker.off_from + dice.ticks(1, 3)
+    }
+
+    starts = world.places_for(call, 1).map(place => place.start)
+    has_staff = List.filled_by(size / 3, at => from + 3 * at).all(start => starts.has(start))
+    for replan in [none, some(Replan(moment_of(0), []))] {
+      expect (plan(Week { ..world.week(), replan }).outcomes[0].unserved == 0) == has_staff
+    }
+  }
 }

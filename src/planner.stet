@@ -86,6 +86,7 @@ pub fn plan(week: Week) -> Plan uses nothing {
       and promises.passes_nobody_over(week, result, term, calendar)
   }
 
+  claim if succeeds { promises.never_doubles_up(week, result.rotas) }
   claim if succeeds { promises.keeps_the_past(week, result.rotas) }
   claim if succeeds { promises.lists_changes(week, result.rotas, result.changes) }
 

@@ -196,6 +196,35 @@ pub spec fn books_what_it_charges(week: Week, plan: Plan) -> Bool {
   }
 }
 
+// The request's dates are just its minutes apart, and another assistant has it for some of the span.
+pub spec fn has_somebody_else(
+  request: Request,
+  assistant: Size,
+  span: Span,
+  week: Week,
+  rotas: [Rota],
+) -> Bool {
+  request.not_before is some(from)
+    and request.due is some(to)
+    and to - from == request.minutes * 1m
+    and any other, each in rotas {
+      other != assistant and any block in each.blocks_for(request, week) { block.overlaps(span) }
+    }
+}
+
+// Rule 13. Such a request has two assistants at once only in blocks that have both begun.
+pub spec fn never_doubles_up(week: Week, rotas: [Rota]) -> Bool {
+  every assistant, each in rotas {
+    every request in week.requests {
+      every block in each.blocks_for(request, week) {
+        if has_somebody_else(request, assistant, block, week, rotas) {
+          week.replan is some(asked) and block.start < asked.now
+        }
+      }
+    }
+  }
+}
+
 // A request is told that its client's hours had no room, and so earns no extension, only if so.
 pub spec fn blames_truly(week: Week, outcomes: [Outcome], calendar: Calendar) -> Bool {
   outcomes.size == week.requests.size and every at, outcome in outcomes {
@@ -246,7 +275,8 @@ pub spec fn fits_nowhere(
       if week.is_block(span)
           and span.is_whole_minutes()
           and could_serve(assistant, week.requests[at], span, week, calendar)
-          and not has_passed(each, span, week) {
+          and not has_passed(each, span, week)
+          and not has_somebody_else(week.requests[at], assistant, span, week, plan.rotas) {
         is_taken(each, span, at, tier, unused, week, plan)
       }
     }
