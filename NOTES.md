@@ -23,6 +23,8 @@ None.
 11. I never bank more unused rollover than my cap, and the cap takes no more than it has to.
     Extended minutes aren't unused.
 12. A cap never changes this week's assignments, or what anybody is charged for them.
+13. A request whose `not_before` and `due` are exactly its minutes apart never has two assistants at
+    once, except in work that has begun. Nobody could serve it at a time that it already has.
 
 ## Other rules
 The owner has settled these:
@@ -99,8 +101,10 @@ These are our own choices:
   goes to the request that was asked first, and then to the lowest id.
 - Time that's taken back from a lower tier goes a block at a time to the requests that are short, in
   that same order, whichever client has had more.
-- A request may be served in part, and by several assistants, even at the same time. No work begins
-  before `asked_at`.
+- A request may be served in part, and by several assistants, even at the same time unless it fills
+  its dates. No work begins before `asked_at`.
+- One that fills its dates and isn't whole blocks always goes short, as 45 minutes do of 15. That
+  counts as "agency full", so the rest is extended.
 - Rush requests choose their times first, but may be moved later, within their deadline, to make
   room for others. A rush that's asked after the cutoff earns no extension.
 - Having no trained assistant at work counts as the agency being full. A request whose dates leave
@@ -124,5 +128,7 @@ These are our own choices:
 - If a tier refuses anybody, it's shared again without the lower tiers' booked work. That share
   stands if it serves more minutes, or as many with more for rushes. The lower tiers then keep the
   booked blocks that are still idle, and look for other time in their turns.
+- Of the later blocks that overlap for a request that fills its dates, the earliest is booked, or on
+  a tie the first assistant's.
 - Only a block with the same start is unchanged, so one that shifts by a few minutes is dropped and
   added whole.

@@ -105,6 +105,19 @@ That isn't always the best packing. Its limits are:
   served a guaranteed call, had several blocks shifted at once.
 - Blocks are placed one at a time, and an earlier choice can leave a gap that's too short to use.
 
+## Requests that fill their dates
+
+A request whose `not_before` and `due` are exactly its minutes apart wants somebody throughout. It
+never has two blocks at once, even if it then goes short, but it may pass from one assistant to
+another. In given rotas its begun work stays, and later blocks that overlap move or go. Any other
+request, even with a minute to spare, may have several assistants at once.
+
+- It gets only the whole blocks that fit one after another. So a 45-minute call gets 30 minutes, and
+  is told "agency full" for the rest, which is extended.
+- It can still be served in part, and is charged for that part.
+- If its own blocks are in its way, they're placed again one at a time. That happens in its turn,
+  while the last search only shifts them with the same assistant.
+
 ## Planning again in midweek
 
 Edit the same week, keeping its opening balances, and add `replan`. From Stet, that's
@@ -139,7 +152,8 @@ and src/promises.stet has the exact words of the others.
   proved only with the other guaranteed work left where the plan put it: if my request goes short
   while I have guaranteed minutes, clearing others' rollover and extras would free no block for it,
   starting at any whole minute. Likewise extras don't keep out rollover, and nobody who can pay is
-  refused an idle block. When planning again, time that has passed or begun doesn't count.
+  refused an idle block. Time that has passed or begun doesn't count, and nor does time in which a
+  request that fills its dates already has somebody.
   - Where other work would have to move as well, a guaranteed call is sometimes refused while
     extras are served. REVIEWS.md has cases.
   - A block that's part guaranteed and part extras may stay if it has at least as many guaranteed
@@ -154,6 +168,9 @@ and src/promises.stet has the exact words of the others.
     weeks, is only tested.
   - A client who is refused until their first extension would have ended can still lose more than
     with endless staff.
+- **A request that fills its dates exactly never has two assistants at once, except in work that has
+  begun.** This is checked on every call, and `plan` would panic sooner than break it. That the
+  searches keep to it, and that such a request is served throughout if it can be, is only tested.
 - **Work keeps to training, hours and dates.** Every assignment is whole blocks. Each block, usual
   or not, is with a trained assistant who is on shift and not off, in the client's business hours,
   and within the week and the request's dates.
@@ -180,6 +197,7 @@ Also proved:
   if one is repeated or unknown.
 - Giving a request a usual block costs nobody else one. It's refused only if it belongs to a group
   that already holds every usual block that any of them could use, apart from those closed for calls.
+  That last part says nothing of the blocks that a request that fills its dates could use.
 - With nothing booked, a turn's search for room between the usual blocks costs nobody a block
   either, even if it fails. The last search of the finished week can take a lower tier's blocks, or
   one that's topped up with extras.

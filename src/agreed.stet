@@ -135,13 +135,8 @@ pub fn Agreed.new(week: Week, calendar: Calendar) -> Agreed {
 
   counts = count_blocks(diaries, week.requests.size)
   begun_minutes = begun.minutes_for(counts, week)
-  Agreed {
-    now,
-    begun: diaries,
-    begun_counts: counts,
-    begun_minutes,
-    booked: reading.booked_of(given, counts),
-  }
+  booked = reading.booked_of(given, diaries, counts)
+  Agreed { now, begun: diaries, begun_counts: counts, begun_minutes, booked }
 }
 
 // How many of the request's blocks have begun or are booked.
@@ -295,7 +290,12 @@ fn next_worked(
 }
 
 // `counts` has how many of each request's blocks have begun.
-fn Reading.booked_of(self, given: [List<Assignment>], counts: [Int]) -> List<List<Stretch>> {
+fn Reading.booked_of(
+  self,
+  given: [List<Assignment>],
+  begun_work: [Frozen<Diary>],
+  counts: [Int],
+) -> List<List<Stretch>> {
   claim result.size == @week.requests.size
   claim every request, places in result { are_possible(places, request, @week, @calendar) }
 
@@ -311,12 +311,32 @@ fn Reading.booked_of(self, given: [List<Assignment>], counts: [Int]) -> List<Lis
     }
   }
 
+  var begun_until = List.filled(@week.requests.size, @now)
+  for diary in begun_work {
+    for block in diary.blocks {
+      if block.use is :cut(at) { begun_until[at] = max(begun_until[at], block.span.end) }
+    }
+  }
+
   for at, request in @week.requests {
     booked[at].sort_by(block => block.span.start)
+    if request.fills_its_dates() { booked[at] = one_at_a_time(booked[at], begun_until[at]) }
     booked[at].truncate(request.minutes.ceil_div(@week.block_minutes) - counts[at])
   }
 
   booked
+}
+
+// Leaves out each block that starts before `from`, or before the last one that's kept has ended.
+fn one_at_a_time(blocks: [Stretch], from: Moment) -> List<Stretch> {
+  claim every block in result { blocks.has(block) }
+
+  var kept = List<Stretch>()
+  for block in blocks {
+    if block.span.start >= (kept.last()?.span.end else from) { kept.push(block) }
+  }
+
+  kept
 }
 
 // Returns the assignment's blocks that haven't begun, and are within the week.

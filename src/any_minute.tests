@@ -62,6 +62,9 @@ fn Worker.may_serve(self, ask: Ask, tick: Int) -> Bool {
     and max(ask.from, 2) <= tick < ask.from + ask.length
 }
 
+// A call fills its dates exactly, and has one worker at a time.
+fn Ask.is_call(self) -> Bool { 10 * @length == 15 + 15 * @quarters }
+
 // The most whole blocks that fit into the ticks that are usable.
 fn count_blocks(is_usable: fn(Int) -> Bool) -> Int {
   var blocks = 0, in_a_row = 0
@@ -134,7 +137,9 @@ fn World.is_passed_over(self, made: Plan, days: [List<Int?>], number: Int, tier:
     had = days[at].count(holder => holder == number)
     for day in thinned(made, days[at], number, tier) {
       room = count_blocks(tick => {
-        worker.may_serve(ask, tick) and (day[tick] is none or day[tick] == number)
+        worker.may_serve(ask, tick)
+          and (day[tick] is none or day[tick] == number)
+          and not (ask.is_call() and days[1 - at][tick] == number)
       })
 
       if 3 * room != had { return true }
@@ -209,7 +214,16 @@ fn World.fits_after_a_move(self, made: Plan, booked: [Piece], number: Int, tier:
           30 * blocks >= served_down_to(made, ask, tier)
         })
 
-        if is_harmless { return true }
+        after = kept + [moved, wanted]
+        is_doubled = after.any(one => {
+          @asks[one.ask].is_call()
+            and after.any(
+              other => other.ask == one.ask
+                and Piece { ..other, worker: 1 - other.worker }.overlaps(one)
+            )
+        })
+
+        if is_harmless and not is_doubled { return true }
       }
     }
   }

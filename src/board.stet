@@ -3,6 +3,7 @@
 part lemmas/board
 
 import ./bookings { Bookings }
+import ./cover
 import ./diary { Block, Use, counts_in_slice }
 import ./matching { Matching }
 import ./spans { Span }
@@ -26,11 +27,7 @@ pub fn Board.new(take table: Timetable) -> Board {
   claim result.booked.table.value == table
 
   var board = Board {
-    is_aligned: table.openings.all(opening => {
-      opening.stretches.all(
-        stretch => table.diaries[stretch.assistant].has_start(stretch.span.start)
-      )
-    }),
+    is_aligned: is_aligned(table),
     rivalries: List<Size?>.filled(table.blocks.size, none),
     is_scarce: List.filled(table.blocks.size, false),
     is_boxed_in: List.filled(table.openings.size, false),
@@ -42,6 +39,23 @@ pub fn Board.new(take table: Timetable) -> Board {
   }
 
   board
+}
+
+// A call's stretches also have to be in step with its dates, or it hasn't all of their usual
+// blocks.
+fn is_aligned(table: Timetable) -> Bool {
+  for request, opening in table.openings {
+    for stretch in opening.stretches {
+      start = stretch.span.start
+      origin = table.calls[request]?.dates.start else start
+      if not table.diaries[stretch.assistant].has_start(start)
+          or not spans.are_in_step(origin, start, table.block_length) {
+        return false
+      }
+    }
+  }
+
+  true
 }
 
 fn Board.block_length(self) -> Duration { @booked.table.block_length }
@@ -65,7 +79,61 @@ pub spec fn has_gained(after: Bookings, before: Bookings, request: Size, is_succ
 pub fn Board.add_between(edit self, request: Size) -> Bool {
   claim has_gained(@booked, old @booked, request, result)
 
-  @add_run(request, :plain) or @add_run(request, :displacing)
+  @add_cut(request, [:plain, :displacing])
+}
+
+// Tries each of the searches in turn.
+fn Board.add_cut(edit self, request: Size, searches: [Search]) -> Bool {
+  claim has_gained(@booked, old @booked, request, result)
+
+  if cover.blocks_of(@booked, request).is_empty() { return @add_by(none, request, searches) }
+
+  before = copy @booked
+  cut_count = @cut_count
+  @booked.fix_call(request)
+  if @add_by(none, request, searches) or @place_again(request, searches) { return true }
+  trial = @undo(before)
+  @cut_count = cut_count
+
+  // Without this, each call would find out again that the week is full.
+  for block, holder in trial.matching.holders {
+    is_work = holder is some(other) and other < trial.held.size
+    if is_work and trial.matching.is_tight(block) and not @booked.matching.is_tight(block) {
+      @learn_from(trial, block)
+      break
+    }
+  }
+
+  false
+}
+
+// Places all of a call's blocks again, with one more. If that fails, it's left with fewer.
+fn Board.place_again(edit self, request: Size, searches: [Search]) -> Bool {
+  claim if result { has_gained(@booked, old @booked, request, true) }
+
+  ends = cover.start_over(edit @booked, request) else return false
+  spec emptied = @booked
+  for placed, until in ends {
+    invariant @booked.table == emptied.table and every other, count in @booked.held {
+      count >= emptied.held[other] + if other == request { placed } else { 0 }
+    }
+
+    if not @add_by(until, request, searches) { return false }
+  }
+
+  true
+}
+
+fn Board.add_by(edit self, until: Moment?, request: Size, searches: [Search]) -> Bool {
+  claim has_gained(@booked, old @booked, request, result)
+
+  for search in searches {
+    invariant has_gained(@booked, old @booked, request, false)
+
+    if @add_run(request, search, until) { return true }
+  }
+
+  false
 }
 
 // Blocks in a row for one request. They are one more than it has to give up for them.
@@ -81,11 +149,10 @@ type Run {
 // A `rebooking` search is for displaced work, and is part of a trial that may yet be undone.
 type Search = plain | displacing | rebooking
 
-fn Board.add_run(edit self, request: Size, search: Search) -> Bool {
+fn Board.add_run(edit self, request: Size, search: Search, until: Moment?) -> Bool {
   claim has_gained(@booked, old @booked, request, result)
 
-  table = copy @booked.table
-  for stretch in table.openings[request].stretches {
+  for stretch in cover.time_left(@booked, request, until) {
     invariant has_gained(@booked, old @booked, request, false)
 
     if not @has_give(stretch, search) { continue }
@@ -290,8 +357,10 @@ fn Board.displace(edit self, use: Use) -> Size? {
 fn Board.rebook(edit self, request: Size) -> Bool {
   claim has_gained(@booked, old @booked, request, result)
 
-  if @booked.add_usual(request) or @add_run(request, :rebooking) { return true }
-  @is_boxed_in[request] = true
+  if @booked.add_usual(request) or @add_cut(request, [:rebooking]) { return true }
+
+  // Another of a call's blocks may still have somewhere to go.
+  if @booked.table.calls[request] is none { @is_boxed_in[request] = true }
   false
 }
 

@@ -4,8 +4,9 @@
 // neither, so that no search can touch it.
 part lemmas/bookings
 
+import ./cover
 import ./diary { Block, Diary, Use, spans_held, times_used }
-import ./matching { Matching, count_held }
+import ./matching { Calls, Matching, count_held }
 import ./rota
 import ./spans { Span }
 import ./timetable { Stretch, Timetable }
@@ -71,8 +72,13 @@ pub fn Bookings.new(take table: Timetable) -> Bookings {
 
   var options = table.openings.map(opening => opening.blocks)
   for block in 0..table.blocks.size { options.push([block]) }
+  calls = Calls {
+    starts: table.blocks.map(block => block.start),
+    is_call: table.calls.map(call => call is not none),
+  }
+
   Bookings {
-    matching: Matching(options, table.blocks.size),
+    matching: Matching(options, table.blocks.size, calls),
     diaries: table.diaries,
     held: table.agreed.begun_counts,
     table: Frozen.of(table),
@@ -146,12 +152,21 @@ pub fn Bookings.add_usual(edit self, request: Size) -> Bool {
     count == (old @held)[other] + Int(result and other == request)
   }
 
-  claim result or @matching.is_beyond_help(request)
+  claim result or @matching.is_beyond_help(request) or @table.calls[request] is not none
+
+  // The Matching knows nothing of a call's other blocks, so one that has any keeps out of it.
+  if @table.calls[request] is not none and @usual_blocks_of(request).size < @held[request] {
+    return false
+  }
 
   if @matching.add(request) is none { return false }
   proof closers_stay(old @matching, @matching, @table)
   @held[request] += 1
   true
+}
+
+fn Bookings.usual_blocks_of(self, request: Size) -> List<Size> {
+  @table.openings[request].blocks.filter(number => @matching.holders[number] == request)
 }
 
 // Closes a usual block, if any work in it can move to another.
@@ -220,17 +235,47 @@ pub fn Bookings.requests_in(self, assistant: Size, span: Span) -> List<Size> {
 // Gives the request the blocks that fit in the span. Whoever had a block there loses it.
 pub fn Bookings.cut(edit self, request: Size, assistant: Size, span: Span) {
   proved require @table.has_stretch(request, assistant, span)
-  claim @table == old @table
-  claim every other, count in @held {
+  claim has_cut(self, old self, request, assistant, span)
+
+  @replace_blocks(request, assistant, span)
+  @fix_call(request)
+}
+
+pub spec fn has_cut(
+  after: Bookings,
+  before: Bookings,
+  request: Size,
+  assistant: Size,
+  span: Span,
+) -> Bool {
+  after.table == before.table and every other, count in after.held {
     count
-      >= (old @held)[other]
-        - (old self).count_in(assistant, span, other)
+      >= before.held[other]
+        - before.count_in(assistant, span, other)
         + if other == request {
-          spans.blocks_between(span.start, span.end, @table.block_length)
+          spans.blocks_between(span.start, span.end, before.table.block_length)
         } else {
           0
         }
   }
+}
+
+// Cuts a call's usual blocks where they are, so that none can be moved to a time that it has.
+pub fn Bookings.fix_call(edit self, request: Size) {
+  claim @table == old @table and @held == old @held
+
+  if @table.calls[request] is none or @usual_blocks_of(request).is_empty() { return }
+  counts = copy @held
+  for place in cover.blocks_of(self, request) {
+    if @table.is_open_to(request, place) { @replace_blocks(request, place.assistant, place.span) }
+  }
+
+  if @held != counts { panic("each block was replaced by itself") }
+}
+
+fn Bookings.replace_blocks(edit self, request: Size, assistant: Size, span: Span) {
+  proved require @table.has_stretch(request, assistant, span)
+  claim has_cut(self, old self, request, assistant, span)
 
   var diary: Diary = copy @diaries[assistant]
   replaced = diary.cut(span, @table.block_length, request)
@@ -289,11 +334,6 @@ pub fn Bookings.cut(edit self, request: Size, assistant: Size, span: Span) {
 pub fn Bookings.pin(edit self, request: Size, place: Stretch) {
   require @table.is_open_to(request, place)
   claim @table == old @table
-
-  // The cut would close these too, but would then have to forget all of the Matching's searches.
-  for block in copy @diaries[place.assistant].blocks_in(place.span) {
-    if block.use is :usual(number) and @matching.holders[number] is none { _ = @close(number) }
-  }
 
   @cut(request, place.assistant, place.span)
 }

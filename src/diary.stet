@@ -160,6 +160,23 @@ pub fn Diary.blocks_in(self, span: Span) -> [Block] {
   @blocks[from..to]
 }
 
+// Returns the request's blocks that overlap the span.
+pub fn Diary.spans_in(self, span: Span, request: Size, usual_holders: [Size?]) -> List<Span> {
+  claim every own: Span {
+    result.has(own) == (own.overlaps(span) and spans_held(@blocks, request, usual_holders).has(own))
+  }
+
+  var found = List<Span>()
+  blocks = @blocks_in(span)
+  for at, block in blocks {
+    invariant found == spans_held(blocks[..at], request, usual_holders)
+
+    if block.holder(usual_holders) == request { found.push(block.span) }
+  }
+
+  found
+}
+
 // A block that fits anywhere in the span also fits at one of these, since it can slide either way
 // to one without overlapping anything new. Sliding away is what leaves room for displaced work.
 pub fn Diary.places_in(self, span: Span, block_length: Duration) -> List<Span> {

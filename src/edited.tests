@@ -205,10 +205,10 @@ fn story(seed: Int, step: Int, has_calls: Bool) -> Story? {
   Story { world, begun, booked, given, made }
 }
 
-// The ticks that an ask was served in this tier and the higher ones, with 0 for guaranteed.
+// The minutes that an ask was served in this tier and the higher ones, with 0 for guaranteed.
 fn Story.served(self, ask: Ask, tier: Int = 2) -> Int {
   outcome = @made.outcomes.first_where(each => each.request == "{ask.id}") else panic("it's listed")
-  [outcome.served.guaranteed, outcome.served.rollover, outcome.served.extra][..tier + 1].sum() / 10
+  [outcome.served.guaranteed, outcome.served.rollover, outcome.served.extra][..tier + 1].sum()
 }
 
 fn Buyer.tier_after(self, used: Int) -> Int? {
@@ -247,14 +247,14 @@ fn Story.expect_old_rules(self) {
   )
   expect pieces.all(piece => @begun.has(piece) or not @world.doubles_up(piece, pieces))
   for ask in @world.asks {
-    expect count_for(ask, pieces) == @served(ask).ceil_div(3) and @served(ask) <= ask.size
+    expect count_for(ask, pieces) == @served(ask).ceil_div(30) and @served(ask) <= 10 * ask.size
     used = @world.asks.sum(other => if other.who == ask.who { @served(other) } else { 0 })
-    tier = @world.buyers[ask.who].tier_after(used) else continue
-    if @served(ask) == ask.size { continue }
+    tier = @world.buyers[ask.who].tier_after(used / 10) else continue
+    if @served(ask) == 10 * ask.size { continue }
     for place in @world.places_for(ask, 1) {
       if @begun.any(piece => piece.overlaps(place)) or @world.doubles_up(place, pieces) { continue }
       kept = pieces.filter(piece => not piece.overlaps(place))
-      expect @world.asks.any(other => 3 * count_for(other, kept) < @served(other, tier))
+      expect @world.asks.any(other => 30 * count_for(other, kept) < @served(other, tier))
         or count_for(ask, kept) < count_for(ask, pieces)
     }
   }
@@ -334,7 +334,7 @@ fn seat(
 // Plays the ticket's order a block at a time, and returns an entry for each block that's given.
 fn Story.slow_turns(self) -> List<Ask> {
   var given = @world.asks.flat_map(ask => List.filled(count_for(ask, @begun), ask))
-  var wanted = List<List<Piece>>(), waiting = copy @world.asks
+  var wanted = List<List<Piece>>(), waiting = copy @world.asks, bumped = List<Ask>()
   loop {
     var bids = List<(Int, Int, Int, Int)>()
     for who, buyer in @world.buyers {
@@ -342,19 +342,22 @@ fn Story.slow_turns(self) -> List<Ask> {
       tier = buyer.tier_after(used) else continue
       theirs = waiting.filter_map(ask => {
         had = given.count(each => each == ask)
-        standing = 2 * Int(not ask.is_rush) + Int(had >= count_for(ask, @begun + @booked))
+        is_new = bumped.has(ask) or had >= count_for(ask, @begun + @booked)
+        standing = 2 * Int(not ask.is_rush) + Int(is_new)
         if ask.who == who and 3 * had < ask.size { (standing, ask.to, ask.id) } else { none }
       })
 
       if theirs.min() is some((standing, _, id)) { bids.push((tier, standing, used, id)) }
     }
 
-    (_, _, _, id) = bids.min() else return given
+    (_, standing, _, id) = bids.min() else return given
     ask = copy (waiting.first_where(each => each.id == id) else panic("it made the bid"))
     places = @world.places_for(ask, 3)
     if @world.can_fit(wanted + [places], @begun) {
       wanted.push(places)
       given.push(ask)
+    } else if standing % 2 == 0 and 3 * count_for(ask, @begun + @booked) < ask.size {
+      bumped.push(ask)  // What it wants beyond its booked blocks still has a turn.
     } else {
       waiting.retain(each => each != ask)
     }

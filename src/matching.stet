@@ -1,26 +1,44 @@
 // Gives blocks to requests, both known only by number. A request that finds all of its blocks taken
 // still gets one if the others can move over, so an early choice never costs a later request.
 
+// When each block starts, and which requests are calls. A call never has two that start together.
+pub data Calls { starts: List<Moment> = [], is_call: List<Bool> = [] }
+
 pub type Matching {
   // The blocks that each request can use, best first. Copies of a Matching share them.
   pub readonly options: Frozen<List<List<Size>>>,
   pub readonly holders: List<Size?>,  // The request that has each block.
+  pub readonly calls: Frozen<Calls>,
   // For each request, how many of its first options are known to be taken.
   scanned: List<Size>,
-  // The requests that no moves can help. Remembering them keeps a crowded week fast.
+  // The requests that no moves can help, and the blocks that none can free. Remembering them keeps
+  // a crowded week fast.
   is_stuck: List<Bool>,
+  tight: List<Bool>,
 }
   claim @scanned.size == @options.size and @is_stuck.size == @options.size
+  claim @tight.size == @holders.size
   claim are_within_options(@holders, @options)
   claim every request in 0..@options.size {
     are_taken(@options[request], @scanned[request], @holders)
   }
-  // Stuck requests already hold, between them, every block that any of them can use.
+  // Stuck requests already hold, between them, every block that any of them but a call can use.
   claim every request in 0..@options.size {
-    if @is_stuck[request] {
-      every block in @options[request] { is_held_by(@is_stuck, block, @holders) }
-    }
+    if @is_stuck[request] and not @calls.has(request) { are_marked(@options[request], @tight) }
   }
+  claim are_held_by(@is_stuck, @tight, @holders)
+
+pub fn Calls.has(self, request: Size) -> Bool { @is_call.get(request) == true }
+
+spec fn are_marked(blocks: [Size], marks: [Bool]) -> Bool {
+  every block in blocks { block < marks.size and marks[block] }
+}
+
+spec fn are_held_by(group: [Bool], marks: [Bool], holders: [Size?]) -> Bool {
+  every block in 0..marks.size {
+    if marks[block] { is_held_by(group, block, holders) }
+  }
+}
 
 spec fn are_within_options(holders: [Size?], options: [List<Size>]) -> Bool {
   every block in 0..holders.size {
@@ -45,19 +63,32 @@ pub spec fn count_held(holders: [Size?], request: Size) -> Int {
   holders.count(holder => holder == request)
 }
 
-pub fn Matching.new(take options: List<List<Size>>, block_count: Size) -> Matching {
+pub fn Matching.new(
+  take options: List<List<Size>>,
+  block_count: Size,
+  take calls: Calls = Calls {},
+) -> Matching {
   holders = List<Size?>.filled(block_count, none)
   scanned = List<Size>.filled(options.size, 0)
   is_stuck = List.filled(options.size, false)
-  Matching { options: Frozen.of(options), holders, scanned, is_stuck }
+  Matching {
+    options: Frozen.of(options),
+    holders,
+    calls: Frozen.of(calls),
+    scanned,
+    is_stuck,
+    tight: List.filled(block_count, false),
+  }
 }
 
 pub fn Matching.cleared(self) -> Matching {
   Matching {
     options: @options,
     holders: List<Size?>.filled(@holders.size, none),
+    calls: @calls,
     scanned: List<Size>.filled(@options.size, 0),
     is_stuck: List.filled(@options.size, false),
+    tight: List.filled(@holders.size, false),
   }
 }
 
@@ -65,6 +96,7 @@ pub fn Matching.cleared(self) -> Matching {
 fn Matching.forget_searches(edit self) {
   @scanned = List<Size>.filled(@options.size, 0)
   @is_stuck = List.filled(@options.size, false)
+  @tight = List.filled(@holders.size, false)
 }
 
 // Frees that many of the blocks of each request that has a count.
@@ -103,8 +135,10 @@ pub fn Matching.give(edit self, block: Size, request: Size) {
     and block < old @holders.size
     and @holders == (old @holders).with_item_at(block, request)
 
-  @forget_searches()
+  // It has nowhere to move to, so what searches have shown still stands.
   @holders[block] = request
+  @is_stuck[request] = true
+  @tight[block] = true
 }
 
 pub fn Matching.free(edit self, block: Size) {
@@ -116,25 +150,24 @@ pub fn Matching.free(edit self, block: Size) {
   @holders[block] = none
 }
 
-// The request is one of a group that holds every block that any of them can use.
+// The request is one of a group that holds every block that any of them, calls aside, can use.
 pub spec fn Matching.is_beyond_help(self, request: Size) -> Bool {
   request < @is_stuck.size and @is_stuck[request]
 }
 
 // True if a search has already shown that no moves can free the block.
-pub fn Matching.is_tight(self, block: Size) -> Bool {
-  @holders[block] is some(request) and @is_stuck[request]
-}
+pub fn Matching.is_tight(self, block: Size) -> Bool { @tight[block] }
 
 // In a search, `request` could give `block` to the request of the step at `parent`. The first step
-// is the request that asked, and has no use for the other fields.
+// is the request that asked, and has no use for the other fields. What a call may take depends on
+// what it gives, so it has a step for each of its blocks that the search reaches.
 type Step { request: Size, block: Size = 0, parent: Size = 0 }
 
 spec fn is_search(steps: [Step], holders: [Size?], options: [List<Size>]) -> Bool {
   steps.size > 0
     and (every at in 0..steps.size { steps[at].request < options.size })
-    and (every at in 0..steps.size {
-      every before in 0..at { steps[before].request != steps[at].request }
+    and (every at in 1..steps.size {
+      every before in 1..at { steps[before].block != steps[at].block }
     })
     and every at in 1..steps.size {
       steps[at].parent < at
@@ -147,16 +180,20 @@ spec fn is_search(steps: [Step], holders: [Size?], options: [List<Size>]) -> Boo
 // `seen` marks just the stuck requests and those that the search has reached.
 spec fn marks_search(seen: [Bool], steps: [Step], is_stuck: [Bool]) -> Bool {
   seen.size == is_stuck.size
-    and (every step in steps {
-      step.request < seen.size and seen[step.request] and not is_stuck[step.request]
-    })
-    and (every other in 0..seen.size {
-      if is_stuck[other] { seen[other] }
-    })
+    and (every step in steps { step.request < seen.size and seen[step.request] })
     and every other in 0..seen.size {
       if seen[other] {
         is_stuck[other] or any step in steps { step.request == other }
       }
+    }
+}
+
+// `reached` marks the tight blocks, and the blocks of the steps, which aren't tight.
+spec fn marks_blocks(reached: [Bool], steps: [Step], tight: [Bool]) -> Bool {
+  reached.size == tight.size
+    and (every block in 0..tight.size { reached[block] or not tight[block] })
+    and every at in 1..steps.size {
+      steps[at].block < tight.size and reached[steps[at].block] and not tight[steps[at].block]
     }
 }
 
@@ -175,41 +212,70 @@ pub fn Matching.add(edit self, request: Size, preferred: Size? = none) -> Size? 
 
   if @is_stuck[request] { return none }
   var steps: List<Step> = [Step { request }]
-  if preferred is some(wish) and @holders[wish] is none and @options[request].has(wish) {
+  if preferred is some(wish)
+      and @holders[wish] is none
+      and @options[request].has(wish)
+      and not @is_at(@times_kept(steps, 0), wish) {
     return @move_along(steps, wish)
   }
 
-  if @free_option(request) is some(free) { return @move_along(steps, free) }
+  if @free_option(steps) is some(free) { return @move_along(steps, free) }
 
   // The search is breadth first, so that as few blocks as possible change hands.
-  var seen = copy @is_stuck, parent = 0
+  var seen = copy @is_stuck, reached = copy @tight, parent = 0
   seen[request] = true
   while parent < steps.size {
     invariant is_search(steps, @holders, @options) and steps[0].request == request
+    invariant marks_search(seen, steps, @is_stuck) and marks_blocks(reached, steps, @tight)
+    invariant are_held_by(seen, reached, @holders)
     invariant every done in 0..parent {
-      every block in @options[steps[done].request] { is_held_by(seen, block, @holders) }
+      @calls.has(steps[done].request) or are_marked(@options[steps[done].request], reached)
     }
 
     asker = steps[parent].request
+    kept = @times_kept(steps, parent)
     for at in 0..@options[asker].size {
       invariant is_search(steps, @holders, @options) and steps[0].request == request
-      invariant marks_search(seen, steps, @is_stuck)
-
-      invariant every done in 0..at { is_held_by(seen, @options[asker][done], @holders) }
+      invariant marks_search(seen, steps, @is_stuck) and marks_blocks(reached, steps, @tight)
+      invariant are_held_by(seen, reached, @holders)
+      invariant @calls.has(asker) or every done in 0..at { reached[@options[asker][done]] }
 
       block = @options[asker][at]
+      if reached[block] or @is_at(kept, block) { continue }
       holder = @holders[block] else panic("a step with a free option ends the search")
-      if seen[holder] { continue }
+      reached[block] = true
+      if seen[holder] and not @calls.has(holder) { continue }
       seen[holder] = true
       steps.push(Step { request: holder, block, parent })
-      if @free_option(holder) is some(free) { return @move_along(steps, free) }
+      if @free_option(steps) is some(free) { return @move_along(steps, free) }
     }
 
     parent += 1
   }
 
   @is_stuck = seen
+  @tight = reached
   none
+}
+
+// If the step at `at` is a call's, returns the starts of the blocks that it doesn't give up.
+fn Matching.times_kept(self, steps: [Step], at: Size) -> Set<Moment> {
+  claim @calls.has(steps[at].request) or result.is_empty()
+
+  step = steps[at]
+  var kept = Set<Moment>()
+  if not @calls.has(step.request) { return kept }
+  for block in @options[step.request] {
+    if @holders[block] == step.request and (at == 0 or block != step.block) {
+      kept.add(@calls.starts[block])
+    }
+  }
+
+  kept
+}
+
+fn Matching.is_at(self, times: Set<Moment>, block: Size) -> Bool {
+  not times.is_empty() and times.has(@calls.starts[block])
 }
 
 // Gives a stuck request one more block, and the giver one fewer. Others may be moved, but keep as
@@ -225,24 +291,28 @@ pub fn Matching.take_from(edit self, request: Size, giver: Size) -> Bool {
   }
 
   var steps: List<Step> = [Step { request }]
-  var seen = List.filled(@options.size, false), parent = 0
+  var seen = List.filled(@options.size, false)
+  var reached = List.filled(@holders.size, false)
+  var parent = 0
   seen[request] = true
   while parent < steps.size {
     invariant is_search(steps, @holders, @options) and steps[0].request == request
-    invariant every step in steps {
-      seen[step.request] and @is_stuck[step.request] and step.request != giver
-    }
+    invariant every step in steps { @is_stuck[step.request] and step.request != giver }
+    invariant every at in 1..steps.size { reached[steps[at].block] }
 
     asker = steps[parent].request
+    kept = @times_kept(steps, parent)
     for block in @options[asker] {
-      holder = @holders[block] else panic("stuck requests hold all of their options")
+      if reached[block] or not @tight[block] or @is_at(kept, block) { continue }
+      holder = @holders[block] else panic("stuck requests hold all of the tight blocks")
       if holder == giver {
         steps.truncate(parent + 1)
         _ = @move_along(steps, block)
         return true
       }
 
-      if seen[holder] { continue }
+      reached[block] = true
+      if seen[holder] and not @calls.has(holder) { continue }
       seen[holder] = true
       steps.push(Step { request: holder, block, parent })
     }
@@ -253,15 +323,24 @@ pub fn Matching.take_from(edit self, request: Size, giver: Size) -> Bool {
   false
 }
 
-// A block that's taken stays so until searches are forgotten, so each scan goes on from where the
-// last one stopped.
-fn Matching.free_option(edit self, request: Size) -> Size? {
-  claim @options == old @options and @holders == old @holders and @is_stuck == old @is_stuck
+// Returns a free block that the last step could take. A block that's taken stays so until searches
+// are forgotten, so each scan goes on from where the last one stopped.
+fn Matching.free_option(edit self, steps: [Step]) -> Size? {
+  require steps.size > 0
+  claim identical(self, Matching { ..old self, scanned: @scanned })
   claim if result is some(block) {
     block < @holders.size
       and @holders[block] is none
-      and request < @options.size
-      and @options[request].has(block)
+      and steps[steps.size - 1].request < @options.size
+      and @options[steps[steps.size - 1].request].has(block)
+  }
+
+  request = steps[steps.size - 1].request
+  if @calls.has(request) {
+    kept = @times_kept(steps, steps.size - 1)
+    return @options[request].first_where(
+      block => @holders[block] is none and not @is_at(kept, block)
+    )
   }
 
   while @options[request].get(@scanned[request]) is some(block) {
@@ -279,9 +358,9 @@ fn Matching.move_along(edit self, steps: [Step], last: Size) -> Size {
   proved require last < @holders.size and @options[steps[steps.size - 1].request].has(last)
 
   // The block is free, or else stuck requests take it from one that isn't among them.
-  proved require every step in steps {
-    @is_stuck[step.request] == (@holders[last] is not none) and @holders[last] != step.request
-  }
+  proved require every step in steps { @holders[last] != step.request }
+  proved require (every step in steps { @is_stuck[step.request] })
+    or not @tight[last] and every at in 1..steps.size { not @tight[steps[at].block] }
 
   claim @options == old @options and @holders.size == old @holders.size
   claim every other in 0..@options.size {
@@ -293,7 +372,8 @@ fn Matching.move_along(edit self, steps: [Step], last: Size) -> Size {
 
   var at = steps.size - 1, block = last
   while at > 0 {
-    invariant (old @holders)[last] is not none or not is_held_by(@is_stuck, block, old @holders)
+    invariant @is_stuck[steps[at].request] or not @tight[block]
+    invariant are_held_by(@is_stuck, @tight, @holders)
     invariant every earlier in 1..at + 1 {
       steps[earlier].block != block and @holders[steps[earlier].block] == steps[earlier].request
     }

@@ -85,16 +85,16 @@ fn Leeway.places_for(edit self, mover: Size, booked: Bookings) -> List<Stretch> 
   places
 }
 
-// Returns a request, and the time to move one of its blocks to.
-fn Claimant.find_move(self, edit leeway: Leeway) -> (Size, Stretch)? {
+// Returns a request, the time to move one of its blocks to, and the room that this leaves.
+fn Claimant.find_move(self, edit leeway: Leeway) -> (Size, Stretch, Stretch)? {
   proved require leeway.table == @booked.table
   claim leeway.table == old leeway.table
-  claim if result is some((mover, place)) {
+  claim if result is some((mover, place, _)) {
     are_blocks_for([place], mover, leeway.table) and @may_move(mover, place)
   }
 
   length = @booked.table.block_length
-  for stretch in @booked.table.openings[@request].stretches {
+  for stretch in cover.time_left(@booked, @request) {
     diary = @booked.diaries[stretch.assistant]
     for block in diary.blocks_in(stretch.span) {
       mover = @booked.request_in(block) else continue
@@ -109,7 +109,7 @@ fn Claimant.find_move(self, edit leeway: Leeway) -> (Size, Stretch)? {
         if not @can_lose(@booked.requests_in(stretch.assistant, span), mover) { continue }
         wanted = Stretch { ..stretch, span }
         for place in leeway.places_for(mover, @booked) {
-          if @has_room_for_both(wanted, mover, place) { return (mover, place) }
+          if @has_room_for_both(wanted, mover, place) { return (mover, place, wanted) }
         }
       }
     }
@@ -139,7 +139,15 @@ fn Claimant.has_room_for_both(self, wanted: Stretch, mover: Size, place: Stretch
     if not is_counted and @booked.request_in(block) is some(loser) { losers.push(loser) }
   }
 
-  @can_lose(losers, mover)
+  @can_lose(losers, mover) and not @doubles_up(wanted, mover, place)
+}
+
+// True if the move would leave a call with two assistants at once.
+fn Claimant.doubles_up(self, wanted: Stretch, mover: Size, place: Stretch) -> Bool {
+  is_own = mover == @request and @booked.table.calls[mover] is not none
+  is_own and place.span.overlaps(wanted.span)
+    or cover.in_the_way(@booked, mover, place)
+      .any(block => { is_own or not wanted.overlaps(block.assistant, block.span) })
 }
 
 // `losers` has the request in each block that would go. The mover gets one back, but is asked even

@@ -263,6 +263,24 @@ fn Account.stretches_in(self, window: Span, block_length: Duration) -> List<Stre
   })
 }
 
+// Leaves a call only usual blocks that start together or don't overlap at all, so that the Matching
+// can tell them apart. Those in step with its dates go first. It can still cut any other time.
+fn Opening.keep_apart(edit self, dates: Span, staff: Staff) {
+  claim identical(self, Opening { ..old self, blocks: @blocks })
+  claim every number in @blocks { (old @blocks).has(number) }
+
+  length = staff.week.block_length()
+  var times =
+    @blocks.map(number => staff.blocks[number]).filter(span => span.whole_minutes() == span)
+  times.dedup()
+  var kept = Set.of(times.filter(span => spans.are_in_step(dates.start, span.start, length)))
+  for span in times {
+    if not kept.has(span) and not kept.any(other => other.overlaps(span)) { kept.add(span) }
+  }
+
+  @blocks.retain(number => kept.has(staff.blocks[number]))
+}
+
 // For each usual block, whether it's in neither the past nor its assistant's begun work.
 fn free_blocks(staff: Staff, agreed: Agreed) -> List<Bool> {
   claim marks_free(result, staff.diaries, agreed)

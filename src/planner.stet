@@ -6,6 +6,7 @@ import ./board { Board }
 import ./bookings { Bookings }
 import ./changes { Change }
 import ./charges { Charges, total_for }
+import ./cover
 import ./diary { spans_held }
 import ./ledger { Statement, Term }
 import ./promises
@@ -95,6 +96,7 @@ pub fn plan(week: Week) -> Plan uses nothing {
   var board = Board(Timetable(week))
   charges = sharing.share(week, edit board)
   booked = board.booked
+  cover.check(booked, week)
   table = booked.table
   outcomes = outcomes_of(charges, table.openings)
   accounts = accounts_of(charges, outcomes)
@@ -119,6 +121,12 @@ pub fn plan(week: Week) -> Plan uses nothing {
     if table.is_for(week, calendar) { promises.keeps_the_past(week, rotas) }
   } by {
     rotas_keep_the_past(week, booked, rotas, calendar)
+  }
+
+  prove every calendar: Calendar {
+    if table.is_for(week, calendar) { promises.never_doubles_up(week, rotas) }
+  } by {
+    rotas_never_double_up(week, booked, rotas, calendar)
   }
 
   made = Plan { rotas, outcomes, accounts, changes: changes.since_last_plan(week, rotas) }

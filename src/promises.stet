@@ -196,7 +196,8 @@ pub spec fn books_what_it_charges(week: Week, plan: Plan) -> Bool {
   }
 }
 
-// The request's dates are just its minutes apart, and another assistant has it for some of the span.
+// The request's dates are just its minutes apart, and another assistant has it for some of the
+// span.
 pub spec fn has_somebody_else(
   request: Request,
   assistant: Size,

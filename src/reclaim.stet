@@ -5,9 +5,10 @@ part moves
 
 import ./bookings { Bookings }
 import ./charges { Charges }
+import ./cover { is_covered }
 import ./spans { Span }
 import ./tiers { Tier }
-import ./timetable { Stretch, Timetable }
+import ./timetable { Stretch, Timetable, is_in_stretch }
 
 // Gives a block to each request that's short in this tier, if there's time that is idle or that
 // only lower tiers need. Returns true if any got one, and the lower tiers then have to be redone.
@@ -54,17 +55,23 @@ fn make_room(
 
   claimant = Claimant { charges, booked, request, tier }
   if claimant.find_room() is some(room) { return room }
-  (mover, place) = try claimant.find_move(edit leeway)
+  (mover, place, wanted) = try claimant.find_move(edit leeway)
   booked.cut(mover, place.assistant, place.span)
-  Claimant { charges, booked, request, tier }.find_room() else panic("the move was to leave room")
+
+  // A call may have moved to another assistant at the same time, so it has to lose that very block.
+  after = Claimant { charges, booked, request, tier }
+  room = if booked.table.calls[mover] is none { after.find_room() } else { after.room_at(wanted) }
+  room else panic("the move was to leave room")
 }
 
 // If the request waits in this tier, any block in its stretches would overlap one that's needed.
+// That's apart from time in which a call already has somebody.
 pub spec fn has_no_room(charges: Charges, booked: Bookings, request: Size, tier: Tier) -> Bool {
   not charges.is_waiting(request, tier) or every assistant: Size {
     every span: Span {
       if span.length() == booked.table.block_length
-          and booked.table.has_stretch(request, assistant, span) {
+          and booked.table.has_stretch(request, assistant, span)
+          and not is_covered(booked, request, assistant, span) {
         Claimant { charges, booked, request, tier }.is_blocked(assistant, span)
       }
     }
@@ -128,18 +135,25 @@ fn Claimant.find_room(self) -> Stretch? {
     has_no_room(@charges, @booked, @request, @tier)
   }
 
-  for stretch in @booked.table.openings[@request].stretches {
+  for stretch in cover.time_left(@booked, @request) {
     if @room_in(stretch) is some(span) { return Stretch { ..stretch, span } }
   }
 
   none
 }
 
+fn Claimant.room_at(self, place: Stretch) -> Stretch? {
+  claim if result is some(room) { @may_take(room.assistant, room.span) }
+
+  if not @booked.table.is_open_to(@request, place) { return none }
+  Stretch { ..place, span: try @room_in(place) }
+}
+
 // A block that has room anywhere also has it at the start of its stretch or at the end of another
 // block, since it can slide back to there without overlapping anything new.
 fn Claimant.room_in(self, stretch: Stretch) -> Span? {
   proved require @request < @booked.held.size
-    and @booked.table.openings[@request].stretches.has(stretch)
+    and is_in_stretch(@booked.table.openings[@request].stretches, stretch.assistant, stretch.span)
   claim if result is some(span) {
     @may_take(stretch.assistant, span)
   } else {

@@ -4,6 +4,7 @@ part runs
 
 import ./bookings { Bookings, Held }
 import ./charges { Charges }
+import ./cover
 import ./spans { Span }
 import ./tiers { Tier }
 import ./timetable { Stretch }
@@ -26,8 +27,9 @@ pub type Room {
   unlisted: Stake = Stake { level: rehearsed },  // For any more blocks than those.
   moves_booked: Bool = true,
   is_for_extras: Bool = false,
-  levels: List<Int>,    // Those that are worth a search, lowest first.
+  levels: List<Int>,  // Those that are worth a search, lowest first.
   asker: Size? = none,  // A trial mustn't take back the block that it has just given this request.
+  until: Moment? = none,  // When the asker's block has to end, while a call's are placed again.
 
   // The highest level at which a search has failed from each request, and from each shift.
   // Remembering them keeps a crowded week fast.
@@ -86,17 +88,54 @@ pub fn Room.place(edit self, edit booked: Bookings, charges: Charges, request: S
   claim booked.table == old booked.table and (result or booked == old booked)
 
   @asker = request
-  chain = @cheapest_chain(booked, charges, request, rehearsed)
-  to_beat = chain?.cost else Cost { level: rehearsed }
-  if to_beat != Cost {} and @cheapest_run(booked, charges, request, to_beat) is some(tried) {
+  if booked.table.calls[request] is none or not @moves_booked {
+    return @take_cheapest(edit booked, charges, request) is not none
+  }
+
+  var added = copy booked
+  cost = @take_cheapest(edit added, charges, request)
+  if cost != Cost {}
+      and @placed_again(booked, charges, request) is some((tried, other_cost))
+      and (cost is not some(to_beat) or other_cost < to_beat) {
     booked = tried
     return true
   }
 
-  moves = chain?.moves else return false
-  for move in moves { booked.pin(move.request, move.place) }
+  booked = added
+  cost is not none
+}
 
-  true
+// Returns the bookings with all of a call's blocks placed again, and one more, and what that costs.
+fn Room.placed_again(self, before: Bookings, charges: Charges, request: Size) -> (Bookings, Cost)? {
+  claim if result is some((tried, _)) { tried.table == before.table }
+
+  var booked = copy before, room = copy self, cost = Cost {}
+  for until in try cover.start_over(edit booked, request) {
+    room.until = until
+    cost = cost.plus(try room.take_cheapest(edit booked, charges, request))
+  }
+
+  kept = cover.blocks_of(booked, request)
+  moves = cover.blocks_of(before, request)
+    .count(place => before.is_as_booked(Held { request, place }) and not kept.has(place))
+  (booked, cost.plus(Cost { moves }))
+}
+
+// Gives the request a block by the cheapest chain or run, and returns what that cost.
+fn Room.take_cheapest(edit self, edit booked: Bookings, charges: Charges, request: Size) -> Cost? {
+  claim booked.table == old booked.table and (result is not none or booked == old booked)
+
+  chain = @cheapest_chain(booked, charges, request, rehearsed)
+  to_beat = chain?.cost else Cost { level: rehearsed }
+  if to_beat != Cost {}
+      and @cheapest_run(booked, charges, request, to_beat) is some((tried, cost)) {
+    booked = tried
+    return cost
+  }
+
+  for move in try chain?.moves { booked.pin(move.request, move.place) }
+
+  to_beat
 }
 
 // Each move but the last takes the block of the next one's request.
@@ -129,10 +168,14 @@ data Search { booked: read Bookings, charges: read Charges, level: Int }
 
 // A new block, and the only one that it displaces. What's left for that one depends on the time
 // between its neighbors, which earlier moves may have changed.
-data Swap { place: Stretch, lost: Stretch, hole: Span }
+data Swap { place: Stretch, lost: Stretch, hole: Span, is_from_call: Bool }
 
 // A block that's displaced only in part may slide along, though its request has room nowhere else.
 fn Swap.is_shift(self) -> Bool { @place != @lost }
+
+// What's open to such a block, or to one of a call's, isn't the same for the request's other
+// blocks.
+fn Swap.is_particular(self) -> Bool { @is_shift() or @is_from_call }
 
 // The request of the step at `parent` makes this swap.
 data Cause { parent: Size, swap: Swap }
@@ -167,11 +210,12 @@ fn Trail.new(request: Size, booked: Bookings) -> Trail {
 
 // Adds a step for a displaced request, unless one that's as good has been added.
 fn Trail.displace(edit self, request: Size, cause: Cause, search: Search) {
+  if request == @steps[cause.parent].request and not cause.swap.is_shift() { return }
   so_far = @steps[cause.parent].booked_moves
-  if not cause.swap.is_shift() and @fewest_moves[request] <= so_far { return }
+  if not cause.swap.is_particular() and @fewest_moves[request] <= so_far { return }
   is_booked = search.booked.table.agreed.is_booked(request, cause.swap.lost)
   booked_moves = so_far + Int(is_booked)
-  if cause.swap.is_shift() {
+  if cause.swap.is_particular() {
     if @shifts.has(cause.swap) { return }
     @shifts.add(cause.swap)
   } else {
@@ -212,6 +256,7 @@ fn Room.chain_at(edit self, search: Search, request: Size) -> Chain? {
   }
 
   for step in trail.steps {
+    if search.booked.table.calls[step.request] is not none { continue }
     @stuck[step.request] = max(@stuck[step.request], search.level)
   }
 
@@ -234,7 +279,8 @@ fn Room.try_step(self, at: Size, edit trail: Trail, search: Search) -> Chain? {
       for found in starts_over(piece.span, hole) {
         start = found else continue
         place = Stretch { ..stretch, span: Span { start, end: start + table.block_length } }
-        swap = Swap { place, lost: Stretch { ..stretch, span: piece.span }, hole }
+        lost = Stretch { ..stretch, span: piece.span }
+        swap = Swap { place, lost, hole, is_from_call: table.calls[holder] is not none }
         if swap.is_shift() and search.level == rehearsed { continue }
         if @stake_in(holder, search) is some(stake) {
           if not @may_move(holder, swap.lost, search) { continue }
@@ -256,8 +302,15 @@ fn Room.stretches_for(self, at: Size, edit trail: Trail, search: Search) -> List
   table = search.booked.table
   request = trail.steps[at].request
   stretches = table.openings[request].stretches
-  swap = trail.steps[at].cause?.swap else return stretches
-  if not @may_move(request, swap.lost, search) { return table.agreed.booked[request] }
+  swap = trail.steps[at].cause?.swap else return @time_left(request, search.booked)
+  if not @may_move(request, swap.lost, search) {
+    return cover.uncovered(table.agreed.booked[request], trail.call_blocks(at, search.booked))
+  }
+
+  if swap.is_from_call {
+    return trail.unscanned(cover.uncovered(stretches, trail.call_blocks(at, search.booked)), at)
+  }
+
   if not replace(edit trail.is_searched[request], true) and @stuck[request] < search.level {
     return trail.unscanned(stretches, at)
   }
@@ -269,6 +322,25 @@ fn Room.stretches_for(self, at: Size, edit trail: Trail, search: Search) -> List
     if stretch.assistant != swap.lost.assistant { return none }
     Stretch { ..stretch, span: try stretch.span.shared_with(around) }
   })
+}
+
+fn Room.time_left(self, request: Size, booked: Bookings) -> List<Stretch> {
+  cover.time_left(booked, request, if @asker == request { @until } else { none })
+}
+
+// If the step at `last` is a call's, returns the blocks that it has after the moves that lead
+// there.
+fn Trail.call_blocks(self, last: Size, booked: Bookings) -> List<Stretch> {
+  request = @steps[last].request
+  if booked.table.calls[request] is none { return [] }
+  var blocks = cover.blocks_of(booked, request), at = last
+  while @steps[at].cause is some(cause) {
+    if @steps[at].request == request { blocks.retain(block => block != cause.swap.lost) }
+    at = cause.parent
+    if @steps[at].request == request { blocks.push(cause.swap.place) }
+  }
+
+  blocks
 }
 
 fn Room.may_move(self, request: Size, place: Stretch, search: Search) -> Bool {
@@ -284,7 +356,7 @@ fn Room.makes_way(self, block: Held, wanted: Stretch, search: Search) -> Bool {
 }
 
 fn Room.is_stuck(self, request: Size, swap: Swap, level: Int) -> Bool {
-  if not swap.is_shift() { return @stuck[request] >= level }
+  if not swap.is_particular() { return @stuck[request] >= level }
   @stuck_shifts.get(swap) is some(failed) and failed >= level
 }
 

@@ -6,18 +6,18 @@ part of room
 // displace.
 data Run { request: Size, place: Stretch, displaced: List<Held> }
 
-// Returns the bookings after the cheapest run, if any costs less than `to_beat`.
+// Returns the bookings after the cheapest run, and its cost, if any costs less than `to_beat`.
 fn Room.cheapest_run(
   edit self,
   booked: Bookings,
   charges: Charges,
   request: Size,
   to_beat: Cost,
-) -> Bookings? {
-  claim if result is some(tried) { tried.table == booked.table }
+) -> (Bookings, Cost)? {
+  claim if result is some((tried, _)) { tried.table == booked.table }
 
   var best: Bookings? = none, least = to_beat
-  for stretch in booked.table.openings[request].stretches {
+  for stretch in @time_left(request, booked) {
     diary = booked.diaries[stretch.assistant]
     for first in diary.places_in(stretch.span, booked.table.block_length) {
       run = @run_from(first, stretch, request, Search { booked, charges, level: least.level })
@@ -35,7 +35,7 @@ fn Room.cheapest_run(
     }
   }
 
-  best
+  (try best, least)
 }
 
 // Returns the shortest run that begins with this block, unless a chain would have found it or work
@@ -85,7 +85,9 @@ fn Room.needs_other_time(self, block: Held, run: Stretch, asker: Size, search: S
 fn Room.is_worth_trying(edit self, run: Run, search: Search) -> Bool {
   if run.displaced.any(block => @stays_put(block, run.place, run.request, search)) { return false }
   run.displaced.all(block => {
-    not @needs_other_time(block, run.place, run.request, search)
+    // A call's block may have no chain until its time is given up, so it's left to the trial.
+    search.booked.table.calls[block.request] is not none
+      or not @needs_other_time(block, run.place, run.request, search)
       or @cheapest_chain(search.booked, search.charges, block.request, search.level) is not none
   })
 }

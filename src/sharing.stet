@@ -7,6 +7,7 @@ import ./agreed { Agreed }
 import ./board { Board }
 import ./bookings { Bookings }
 import ./charges { Charges }
+import ./cover
 import ./reclaim { has_no_room, reclaim }
 import ./room { Room, Stake }
 import ./tidy { tidy }
@@ -174,7 +175,8 @@ fn Shares.restore_booked(self, edit board: Board) {
   for request, places in copy board.booked.table.agreed.booked {
     for place in places {
       if board.booked.held[request] < places.size + board.booked.table.agreed.begun_counts[request]
-          and board.booked.held_in(place).is_empty() {
+          and board.booked.held_in(place).is_empty()
+          and cover.in_the_way(board.booked, request, place).is_empty() {
         board.booked.pin(request, place)
       }
     }

@@ -3,6 +3,7 @@
 import ./board { drop_around_booked }
 import ./bookings { Bookings, Held }
 import ./charges { Charges }
+import ./cover
 import ./room { Room }
 
 pub fn tidy(edit booked: Bookings, charges: Charges) {
@@ -40,8 +41,14 @@ fn with_put_back(block: Held, before: Bookings, take room: Room, charges: Charge
   claim if result is some(after) { after.table == before.table }
 
   var booked = copy before
+  var losers = before.requests_in(block.place.assistant, block.place.span)
+  for place in cover.in_the_way(before, block.request, block.place) {
+    booked.release(Held { ..block, place })
+    losers.push(block.request)
+  }
+
   booked.pin(block.request, block.place)
-  for loser in before.requests_in(block.place.assistant, block.place.span) {
+  for loser in losers {
     if booked.held[loser] < before.held[loser] and not room.place(edit booked, charges, loser) {
       return none
     }
@@ -51,6 +58,26 @@ fn with_put_back(block: Held, before: Bookings, take room: Room, charges: Charge
   booked
 }
 
+// A call's blocks are all in the Matching or all cut, so it needs every one of them to be free to
+// move.
+fn is_loose(block: Held, booked: Bookings) -> Bool {
+  table = booked.table
+  if table.calls[block.request] is none {
+    return table.diaries[block.place.assistant].has_start(block.place.span.start)
+      and not booked.is_as_booked(block)
+  }
+
+  table.agreed.begun_counts[block.request] == 0
+    and cover.blocks_of(booked, block.request).all(place => {
+      usual = table.diaries[place.assistant].blocks_in(place.span)
+      usual is [only]
+        and only.span == place.span
+        and only.use is :usual(number)
+        and table.openings[block.request].blocks.has(number)
+        and not booked.is_as_booked(Held { ..block, place })
+    })
+}
+
 // Making room pins each block that it moves. This books the same week again, with the usual blocks
 // that aren't booked ones free to move.
 fn with_only_booked_pinned(before: Bookings) -> Bookings {
@@ -58,8 +85,7 @@ fn with_only_booked_pinned(before: Bookings) -> Bookings {
 
   var booked = before.cleared(), loose = List<Size>()
   for block in before.all_held() {
-    is_usual = before.table.diaries[block.place.assistant].has_start(block.place.span.start)
-    if is_usual and not before.is_as_booked(block) {
+    if is_loose(block, before) {
       loose.push(block.request)
     } else {
       booked.pin(block.request, block.place)

@@ -31,6 +31,9 @@ pub data Opening {
   is_staffed: Bool,
 }
 
+// A request of several blocks that fills its dates, and the assistants who are trained for it.
+pub data Call { dates: Span, team: List<Size> }
+
 // Blocks are numbered from 0 through all of the diaries, in order.
 pub type Timetable {
   pub readonly block_length: Duration,
@@ -38,10 +41,12 @@ pub type Timetable {
   pub readonly diaries: List<Frozen<Diary>>,
   pub readonly blocks: List<Span>,
   pub readonly openings: List<Opening>,
+  pub readonly calls: List<Call?>,  // For each request.
   pub readonly agreed: Agreed,
 }
   claim @block_length > 0s and are_numbered(@diaries, @blocks, @block_length)
   claim @agreed.begun.size == @diaries.size and @agreed.begun_counts.size == @openings.size
+  claim @calls.size == @openings.size
 
 // The diaries have each of the usual blocks once, and nothing else.
 spec fn are_numbered(diaries: [Frozen<Diary>], usual: [Span], length: Duration) -> Bool {
@@ -76,7 +81,7 @@ pub spec fn Opening.offers(self, assistant: Size, span: Span, diaries: [Frozen<D
     or any number in @blocks { has_usual(diaries, assistant, number, span) }
 }
 
-spec fn is_in_stretch(stretches: [Stretch], assistant: Size, span: Span) -> Bool {
+pub spec fn is_in_stretch(stretches: [Stretch], assistant: Size, span: Span) -> Bool {
   any stretch in stretches { stretch.assistant == assistant and stretch.span.covers(span) }
 }
 
@@ -150,6 +155,7 @@ pub spec fn Timetable.is_for(self, week: Week, calendar: Calendar) -> Bool {
     and @openings.size == week.requests.size
     and @agreed.is_for(week, calendar)
     and @agreed.has_the_past(week)
+    and (every at, call in @calls { call is none or week.requests[at].fills_its_dates() })
     and every at, opening in @openings {
       opening.is_left_for(week.requests[at], @diaries, @agreed, week, calendar)
     }
@@ -183,9 +189,14 @@ pub fn Timetable.new(week: Week) -> Timetable {
     }
 
     whole = accounts[client].opening_for(request, staff)
-    openings.push(
-      if week.replan is none { whole } else { whole.still_open(number, is_free, agreed, staff) }
-    )
+    var opening = if week.replan is none {
+      whole
+    } else {
+      whole.still_open(number, is_free, agreed, staff)
+    }
+
+    if week.call_dates(request) is some(dates) { opening.keep_apart(dates, staff) }
+    openings.push(opening)
   }
 
   Timetable {
@@ -194,6 +205,9 @@ pub fn Timetable.new(week: Week) -> Timetable {
     diaries: staff.diaries,
     blocks: staff.blocks,
     openings,
+    calls: week.requests.map(request => {
+      Call { dates: try week.call_dates(request), team: trained.get(request.client) else [] }
+    }),
     agreed,
   }
 }

@@ -192,7 +192,7 @@ def check(week, plan, has_calls, now=0):
         allowed[name] = is_open[request["client"]] & minutes(opens, due)
 
     # No assistant's minute is given to two clients.
-    holders, booked = {}, Counter()
+    holders, booked, covered = {}, Counter(), Counter()
     for rota in plan["rotas"]:
         assistant = rota["assistant"]
         for each in rota["assignments"]:
@@ -205,6 +205,13 @@ def check(week, plan, has_calls, now=0):
                 booked[assistant] |= block
                 holders[assistant, at] = each["request"]
     held = Counter(holders.values())
+
+    # A request that fills its dates has one assistant at a time, so it has no use for that time again.
+    for (_, at), name in holders.items():
+        request = requests[name]
+        if minute_of(request["due"]) - minute_of(request["not_before"]) == request["minutes"]:
+            assert not minutes(at, at + BLOCK) & covered[name], f"{name} has two at once"
+            covered[name] |= minutes(at, at + BLOCK)
 
     # Nobody can claim time that has passed or begun.
     for assistant, at in [(name, now - BLOCK) for name in at_work] + list(holders):
@@ -238,7 +245,7 @@ def check(week, plan, has_calls, now=0):
     assert waiting, "the week should be crowded"
     for name in waiting:
         for assistant in trained[requests[name]["client"]]:
-            starts = starts_in(allowed[name] & at_work[assistant])
+            starts = starts_in(allowed[name] & at_work[assistant] & ~covered[name])
             assert not starts & ~costly_starts[assistant], f"{name} could use {assistant}"
 
     # With only the usual blocks, no chain of moves leads it to such a block either.
@@ -247,7 +254,7 @@ def check(week, plan, has_calls, now=0):
         name = waiting.pop()
         assert held[name] == -(-outcomes[name]["served"]["guaranteed"] // BLOCK), name
         for assistant in trained[requests[name]["client"]]:
-            usable = allowed[name] & at_work[assistant]
+            usable = allowed[name] & at_work[assistant] & ~covered[name]
             for at in (at for at in range(0, usable.bit_length(), BLOCK) if usable >> at & 1):
                 holder = holders.get((assistant, at))
                 assert holder, f"{name} could use {assistant} at {moment(at)}"

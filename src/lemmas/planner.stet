@@ -71,6 +71,29 @@ proof fn rotas_keep_to_hours(week: Week, booked: Bookings, rotas: [Rota], calend
   }
 }
 
+proof fn rotas_never_double_up(week: Week, booked: Bookings, rotas: [Rota], calendar: Calendar) {
+  require are_rotas_of(rotas, week, booked), rotas.size == booked.diaries.size
+  require booked.table.is_for(week, calendar)
+  require every assistant in 0..booked.diaries.size {
+    every at, request in week.requests { cover.is_single_file(booked, at, request, assistant) }
+  }
+
+  claim promises.never_doubles_up(week, rotas)
+
+  prove every assistant in 0..rotas.size {
+    every at, request in week.requests {
+      every span in rotas[assistant].blocks_for(request, week) {
+        if promises.has_somebody_else(request, assistant, span, week, rotas) {
+          week.replan is some(asked) and span.start < asked.now
+        }
+      }
+    }
+  } by {
+    prove request.fills_its_dates() and cover.has_another(booked, at, assistant, span)
+    prove booked.begun_for(at, assistant).has(span)
+  }
+}
+
 // The plan's lists are those of these charges and bookings.
 spec fn shows(made: Plan, charges: Charges, booked: Bookings, calendar: Calendar) -> Bool {
   week = charges.week
@@ -132,13 +155,15 @@ proof fn rotas_have_no_room(
       if week.is_block(span)
           and span.is_whole_minutes()
           and promises.could_serve(assistant, week.requests[at], span, week, calendar)
-          and not promises.has_passed(each, span, week) {
+          and not promises.has_passed(each, span, week)
+          and not promises.has_somebody_else(week.requests[at], assistant, span, week, made.rotas) {
         promises.is_taken(each, span, at, tier, unused, week, made)
       }
     }
   } by {
     begun_is_past(charges.week, booked, made.rotas, calendar, assistant, span)
     prove booked.table.has_stretch(at, assistant, span)
+    prove not cover.is_covered(booked, at, assistant, span)
     prove every other, request in week.requests {
       each.blocks_for(request, week).count(block => block.overlaps(span))
         == booked.count_in(assistant, span, other)
