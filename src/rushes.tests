@@ -3,6 +3,7 @@
 import ./hours { Hours }
 import ./mornings { again, at, changed, extras, guaranteed, listed, wants }
 import ./planner { plan }
+import ./replan { Replan }
 import ./samples { assistant, on_monday, request }
 import ./spans { Span }
 import ./week { Assistant, Client, Name, Positive, Request, Week }
@@ -96,4 +97,39 @@ test "in midweek a new rush counts from now, but one that's booked and past its 
   expect changed(week_with(starts, [undated("a", 60), filing(60)], wed + 900, ["ann 5800-5900 x"]))
     == ["-ann 5800-5900 x", "+ann 5800-5900 a"]
   expect changed(week_with(starts, [undated("a", 60)], wed + 900, ["ann 11000-11100 a"])) == []
+}
+
+type Hour = Int where 0 <= it < 40  // The week's business hours, in order.
+type Few = Int where 1 <= it <= 3
+
+data Job { is_extras: Bool, hours: Few, due: Hour }
+
+fn clock_at(number: Hour) -> Int { number / 8 * 2400 + 900 + number % 8 * 100 }
+
+test "whatever else is asked for or booked, the only rush is done in its day if Ann has the time" (
+  worked: [Hour; 12],
+  jobs: [Job; 4],
+  ready: Hour,
+  hours: Few,
+  is_replan: Bool,
+) {
+  starts = Set.of(worked).keys().map(number => clock_at(number))
+  others = List.filled_by(4, number => {
+    job = jobs[number]
+    id = "{if job.is_extras { "x" } else { "b" }}/{number}"
+    wants(id, 60 * job.hours, 900, clock_at(job.due) + 100)
+  })
+
+  from = clock_at(ready)
+  var given =
+    week_with(starts, others + [Request { ..undated("a", 60 * hours), not_before: at(from) }])
+  if is_replan {
+    given.replan = Replan(at(800), plan(week_with(starts, others)).rotas)
+  }
+
+  made = plan(given)
+  expect made.outcomes[4].served.total() == 60 * min(hours, starts.count(start => start >= from))
+  if starts.count(start => from <= start < from + 2400) >= hours {
+    expect made.rotas[0].assignments.all(work => work.request != "a" or work.end <= at(from + 2400))
+  }
 }
