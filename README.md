@@ -118,6 +118,21 @@ request, even with a minute to spare, may have several assistants at once.
 - If its own blocks are in its way, they're placed again one at a time. That happens in its turn,
   while the last search only shifts them with the same assistant.
 
+## Rushes with no `due`
+
+Such a rush is planned as if it were due 24 hours after the first of its client's business minutes,
+this week, in which it may start. If it would then go short, it has the whole week. This makes no
+given rotas invalid: begun work stays wherever it is, and later blocks move forward if they can.
+
+- It's all or nothing. A rush that would go short for any reason, even its client's balance, has the
+  whole week for all of its minutes, and may then wait behind other work.
+- If up to eight would go short together, the larger half get the whole week and the rest try again.
+  If more would, they all get it, though some might have fitted.
+- When planning again, the hours count from `now` at the earliest. But a rush that has begun or
+  booked work has the whole week once its own first 24 hours are over.
+- The week is planned once more each time that any go short. So with hundreds of those it takes
+  several times as long.
+
 ## Planning again in midweek
 
 Edit the same week, keeping its opening balances, and add `replan`. From Stet, that's

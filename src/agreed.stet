@@ -139,6 +139,18 @@ pub fn Agreed.new(week: Week, calendar: Calendar) -> Agreed {
   Agreed { now, begun: diaries, begun_counts: counts, begun_minutes, booked }
 }
 
+// A block that ends after its request's deadline isn't booked. Work that has begun stays.
+pub fn Agreed.drop_overdue(edit self, deadlines: [Moment?]) {
+  claim identical(self, Agreed { ..old self, booked: @booked }) and @booked.size == old @booked.size
+  claim every request, places in @booked {
+    every place in places { (old @booked)[request].has(place) }
+  }
+
+  for request, deadline in deadlines {
+    if deadline is some(due) { @booked[request].retain(place => place.span.end <= due) }
+  }
+}
+
 // How many of the request's blocks have begun or are booked.
 pub fn Agreed.count_for(self, request: Size) -> Int {
   @begun_counts[request] + @booked[request].size

@@ -15,7 +15,7 @@ pub fn minutes_for(counts: [Int], week: Week) -> List<Int> {
   }
 
   var by_client = Map<Text, List<Size>>()
-  for at in most_urgent_first(week) {
+  for at in most_urgent_first(week, List<Moment?>.filled(counts.size, none)) {
     if counts[at] > 0 {
       by_client.get_or_insert(week.requests[at].client, []).push(at)
     }

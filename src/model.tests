@@ -81,11 +81,20 @@ fn World.slots_for(self, ask: Ask) -> List<Slot> {
   slots
 }
 
+// True if the slot is taken, or the ask fills its dates and already has that hour.
+fn World.is_barred(self, number: Int, slot: Slot, taken: [(Int, Slot)]) -> Bool {
+  is_call = 60 * @asks[number].hours == @asks[number].amount.minutes
+  taken.any(
+    ((holder, other)) => other == slot or is_call and holder == number and other.at == slot.at
+  )
+}
+
 // Tries every way to give each entry of `wanted`, an ask's number, a slot of its own.
-fn World.can_fit(self, wanted: [Int], taken: [Slot]) -> Bool {
+fn World.can_fit(self, wanted: [Int], taken: [(Int, Slot)]) -> Bool {
   number = wanted.first() else return true
-  @slots_for(@asks[number])
-    .any(slot => not taken.has(slot) and @can_fit(wanted[1..], taken + [slot]))
+  @slots_for(@asks[number]).any(
+    slot => not @is_barred(number, slot, taken) and @can_fit(wanted[1..], taken + [(number, slot)])
+  )
 }
 
 fn minutes_in(lots: [Lot]) -> Int { lots.sum(each_lot => Int(each_lot.minutes)) }
@@ -95,7 +104,7 @@ fn World.sum_for(self, who: Int, amount: fn(Int) -> Int) -> Int {
 }
 
 fn expect_sound_rotas(world: World, made: Plan) {
-  var booked = List<Slot>(), hours_of = [0; 5]
+  var booked = List<(Int, Slot)>(), hours_of = [0; 5]
   for worker, rota in made.rotas {
     for assignment in rota.assignments {
       number = assignment.request.to_int() else panic("an id is a number")
@@ -105,8 +114,9 @@ fn expect_sound_rotas(world: World, made: Plan) {
       expect assignment.start == hour(from) and assignment.end == hour(to) and from < to
       for at in from..to {
         slot = Slot { worker, at }
-        expect not booked.has(slot) and world.slots_for(world.asks[number]).has(slot)
-        booked.push(slot)
+        expect not world.is_barred(number, slot, booked)
+          and world.slots_for(world.asks[number]).has(slot)
+        booked.push((number, slot))
         hours_of[number] += 1
       }
     }

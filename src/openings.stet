@@ -281,6 +281,26 @@ fn Opening.keep_apart(edit self, dates: Span, staff: Staff) {
   @blocks.retain(number => kept.has(staff.blocks[number]))
 }
 
+// Leaves out the time after the deadline.
+fn Opening.end_by(edit self, deadline: Moment, staff: Staff) {
+  claim @is_feasible == old @is_feasible
+  claim every number in @blocks { (old @blocks).has(number) }
+  claim every assistant: Size {
+    every span: Span {
+      if is_in_stretch(@stretches, assistant, span) {
+        is_in_stretch(old @stretches, assistant, span)
+      }
+    }
+  }
+
+  @blocks.retain(number => staff.blocks[number].end <= deadline)
+  @stretches = @stretches.filter_map(stretch => {
+    if stretch.span.end <= deadline { return stretch }
+    span = try (try spans.between(stretch.span.start, deadline)).whole_minutes()
+    if span.length() >= staff.week.block_length() { Stretch { ..stretch, span } } else { none }
+  })
+}
+
 // For each usual block, whether it's in neither the past nor its assistant's begun work.
 fn free_blocks(staff: Staff, agreed: Agreed) -> List<Bool> {
   claim marks_free(result, staff.diaries, agreed)
@@ -324,6 +344,7 @@ fn Opening.still_open(
   proved require @is_for(staff.week.requests[request], staff.diaries, staff.week, staff.calendar)
   claim result.is_left_for(
     staff.week.requests[request],
+    none,
     staff.diaries,
     agreed,
     staff.week,

@@ -12,6 +12,7 @@ import ./ledger { Statement, Term }
 import ./promises
 import ./reclaim { has_no_room }
 import ./rota { Rota }
+import ./rushes
 import ./sharing
 import ./spans { Span }
 import ./tiers { Allowance, Served, Tier }
@@ -93,9 +94,7 @@ pub fn plan(week: Week) -> Plan uses nothing {
 
   week.check_names()
   term = week.term()
-  var board = Board(Timetable(week))
-  charges = sharing.share(week, edit board)
-  booked = board.booked
+  (charges, booked) = shared_out(week)
   cover.check(booked, week)
   table = booked.table
   outcomes = outcomes_of(charges, table.openings)
@@ -137,6 +136,37 @@ pub fn plan(week: Week) -> Plan uses nothing {
   }
 
   made
+}
+
+// Shares the week as often as it takes, until no rush is short for being hurried.
+fn shared_out(week: Week) -> (Charges, Bookings) {
+  proved require week.has_distinct_names()
+  claim if week.replan is none and week.term() succeeds {
+    if week.span() succeeds and week.calendar() succeeds { succeeds }
+  }
+
+  claim if succeeds {
+    result.0.week == week
+      and week.term() returns term
+      and result.0.term == term
+      and week.calendar() returns calendar
+      and result.1.table.is_for(week, calendar)
+  }
+
+  claim if succeeds {
+    sharing.agree(result.0, result.1)
+      and sharing.is_full(result.0, result.1)
+      and rushes.are_all_served(result.0, result.1.table.deadlines)
+  }
+
+  var unhurried = Set<Size>()
+  loop {
+    var board = Board(Timetable(week, unhurried))
+    charges = sharing.share(week, edit board)
+    short = rushes.gone_short(charges, board.booked.table.deadlines)
+    if short.is_empty() { return (charges, take board.booked) }
+    unhurried.extend(rushes.to_unhurry(short, week))
+  }
 }
 
 fn rotas_of(week: Week, booked: Bookings) -> List<Rota> {

@@ -28,7 +28,7 @@ pub fn share(week: Week, edit board: Board) -> Charges {
     agree(result, board.booked) and is_full(result, board.booked)
   }
 
-  order = most_urgent_first(week)
+  order = most_urgent_first(week, board.booked.table.deadlines)
   term = week.term()
   table = copy board.booked.table
   var charges = Charges(week, term), highest = Tier.guaranteed

@@ -4,6 +4,7 @@ part openings
 import ./agreed { Agreed }
 import ./diary { Block, Diary, times_used }
 import ./promises { could_serve, is_available, suits }
+import ./rushes
 import ./spans { Span, any_covers }
 import ./week { Assistant, Calendar, Request, Week }
 
@@ -42,11 +43,13 @@ pub type Timetable {
   pub readonly blocks: List<Span>,
   pub readonly openings: List<Opening>,
   pub readonly calls: List<Call?>,  // For each request.
+  // For each request, the `due` that rushes.stet has given it. Its opening ends there.
+  pub readonly deadlines: List<Moment?>,
   pub readonly agreed: Agreed,
 }
   claim @block_length > 0s and are_numbered(@diaries, @blocks, @block_length)
   claim @agreed.begun.size == @diaries.size and @agreed.begun_counts.size == @openings.size
-  claim @calls.size == @openings.size
+  claim @calls.size == @openings.size and @deadlines.size == @openings.size
 
 // The diaries have each of the usual blocks once, and nothing else.
 spec fn are_numbered(diaries: [Frozen<Diary>], usual: [Span], length: Duration) -> Bool {
@@ -117,10 +120,11 @@ pub spec fn Opening.is_for(
     }
 }
 
-// The same, of just the time that's still free.
+// The same, of just the time that's still free. With a deadline, it may miss some of that.
 pub spec fn Opening.is_left_for(
   self,
   request: Request,
+  deadline: Moment?,
   diaries: [Frozen<Diary>],
   agreed: Agreed,
   week: Week,
@@ -139,7 +143,8 @@ pub spec fn Opening.is_left_for(
         if week.is_block(span)
             and span.is_whole_minutes()
             and could_serve(assistant, request, span, week, calendar)
-            and agreed.leaves_free(assistant, span) {
+            and agreed.leaves_free(assistant, span)
+            and deadline is none {
           is_in_stretch(@stretches, assistant, span)
         }
       }
@@ -157,11 +162,12 @@ pub spec fn Timetable.is_for(self, week: Week, calendar: Calendar) -> Bool {
     and @agreed.has_the_past(week)
     and (every at, call in @calls { call is none or week.requests[at].fills_its_dates() })
     and every at, opening in @openings {
-      opening.is_left_for(week.requests[at], @diaries, @agreed, week, calendar)
+      opening.is_left_for(week.requests[at], @deadlines[at], @diaries, @agreed, week, calendar)
     }
 }
 
-pub fn Timetable.new(week: Week) -> Timetable {
+// The `unhurried` rushes have the whole week.
+pub fn Timetable.new(week: Week, unhurried: Set<Size> = Set()) -> Timetable {
   proved require week.has_distinct_names()
   claim if week.replan is none and week.calendar() succeeds { succeeds }
   claim if succeeds {
@@ -170,7 +176,9 @@ pub fn Timetable.new(week: Week) -> Timetable {
 
   calendar = week.calendar()
   staff = Staff(week, calendar)
-  agreed = Agreed(week, calendar)
+  var agreed = Agreed(week, calendar)
+  deadlines = rushes.deadlines(week, calendar, agreed, unhurried)
+  agreed.drop_overdue(deadlines)
   is_free = free_blocks(staff, agreed)
   trained = trained_by_client(week)
   var accounts = Map<Text, Account>(), openings = List<Opening>()
@@ -180,7 +188,7 @@ pub fn Timetable.new(week: Week) -> Timetable {
     }
 
     invariant every at, opening in openings {
-      opening.is_left_for(week.requests[at], staff.diaries, agreed, week, calendar)
+      opening.is_left_for(week.requests[at], deadlines[at], staff.diaries, agreed, week, calendar)
     }
 
     client = request.client
@@ -196,6 +204,7 @@ pub fn Timetable.new(week: Week) -> Timetable {
     }
 
     if week.call_dates(request) is some(dates) { opening.keep_apart(dates, staff) }
+    if deadlines[number] is some(due) { opening.end_by(due, staff) }
     openings.push(opening)
   }
 
@@ -208,6 +217,7 @@ pub fn Timetable.new(week: Week) -> Timetable {
     calls: week.requests.map(request => {
       Call { dates: try week.call_dates(request), team: trained.get(request.client) else [] }
     }),
+    deadlines,
     agreed,
   }
 }

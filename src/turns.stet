@@ -73,7 +73,8 @@ fn next_want(charges: Charges, agreed: Agreed, request: Size) -> Want {
 // A client's wants that may still get a block, most urgent first.
 type Queue { wants: Deque<Want> = Deque(), refused: List<Want> = [] }
 
-pub fn most_urgent_first(week: Week) -> List<Size> {
+// A request that has one of the `deadlines` counts as due then.
+pub fn most_urgent_first(week: Week, deadlines: [Moment?]) -> List<Size> {
   claim if week.span() succeeds { succeeds }
   claim if succeeds {
     every request in 0..week.requests.size { result.has(request) }
@@ -83,7 +84,8 @@ pub fn most_urgent_first(week: Week) -> List<Size> {
   var order = List<Size>.filled_by(week.requests.size, at => at)
   order.sort_by(at => {
     request = week.requests[at]
-    (Int(urgency_of(request, week)), request.due else week_end, request.asked_at, request.id[..])
+    due = (request.due else deadlines[at]) else week_end
+    (Int(urgency_of(request, week)), due, request.asked_at, request.id[..])
   })
 
   order

@@ -72,6 +72,10 @@ fn World.tick(self, when: When) -> Int {
 // Most requests open early in the week, and some before it.
 fn World.opens(self, ask: Ask) -> Int { @tick(ask.opens) - (ask.opens.day / 2 + 1) * day_ticks }
 
+fn World.fills_its_dates(self, ask: Ask) -> Bool {
+  not ask.is_late and ask.due is some(due) and 15 * (@tick(due) + 8 - @opens(ask)) == ask.minutes()
+}
+
 fn World.clock_in(self, routine: Routine) -> Int {
   (4 * @busy_hour + routine.delay + routine.place.offset).floor_mod(day_ticks)
 }
@@ -220,6 +224,8 @@ test "in any zone and on any day, work is within hours and no tier is passed ove
       if minutes == ask.minutes() { continue }
       tier = world.next_tier(made, ask.who) else continue
       for start in starts {
+        has_somebody = own.any(block => (block.start - start).abs() < world.block)
+        if has_somebody and world.fills_its_dates(ask) { continue }
         lost =
           blocks.filter(block => block.worker == at and (block.start - start).abs() < world.block)
         expect lost.any(one => {

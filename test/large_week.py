@@ -306,6 +306,17 @@ def check_office_week(assistant_count, team, now, has_rush, rollover=0):
     assert not has_rush or again["outcomes"][-1]["unserved"] == 0
 
 
+def check_undated_rushes():
+    """Adds 200 rushes with no `due` on Monday at 10:00, which all have to be done within 24 hours."""
+    week = make_office_week(100, 20)
+    replan = {"now": moment(600), "rotas": run(week)["rotas"]}
+    week["requests"] += [{"id": f"rush{n}", "client": f"c{n}", "minutes": 60, "asked_at": moment(600),
+                          "is_rush": True} for n in range(200)]
+    plan = run(dict(week, replan=replan), seconds_allowed=30)
+    starts = [at for _, at, name in blocks_in(plan["rotas"]) if name.startswith("rush")]
+    assert len(starts) == 400 and max(starts) + BLOCK <= 600 + 1440
+
+
 def run(week, seconds_allowed=None):
     began = time.monotonic()
     printed = subprocess.run([os.environ["PROGRAM"], "--json"], input=json.dumps(week).encode(),
@@ -343,3 +354,5 @@ rng = random.Random(4)
 for _ in range(6):
     check_office_week(rng.randrange(30, 70), rng.randrange(5, 25), 480 + 60 * rng.randrange(3),
                       has_rush=rng.random() < 0.5, rollover=rng.choice([0, 60, 600]))
+
+check_undated_rushes()

@@ -98,6 +98,7 @@ proof fn rotas_never_double_up(week: Week, booked: Bookings, rotas: [Rota], cale
 spec fn shows(made: Plan, charges: Charges, booked: Bookings, calendar: Calendar) -> Bool {
   week = charges.week
   booked.table.is_for(week, calendar)
+    and rushes.are_all_served(charges, booked.table.deadlines)
     and are_outcomes_of(made.outcomes, charges)
     and are_rotas_of(made.rotas, week, booked)
     and made.rotas.size == booked.diaries.size
