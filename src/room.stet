@@ -31,10 +31,10 @@ pub type Room {
   asker: Size? = none,  // A trial mustn't take back the block that it has just given this request.
   until: Moment? = none,  // When the asker's block has to end, while a call's are placed again.
 
-  // The highest level at which a search has failed from each request, and from each shift.
+  // The highest level at which a search has failed from each request, and each particular swap.
   // Remembering them keeps a crowded week fast.
   stuck: List<Int>,
-  stuck_shifts: Map<Swap, Int> = Map(),
+  stuck_swaps: Map<Swap, Int> = Map(),
 }
 
 pub fn Room.new(take stakes: List<List<Stake>>, tier: Tier) -> Room {
@@ -173,8 +173,7 @@ data Swap { place: Stretch, lost: Stretch, hole: Span, is_from_call: Bool }
 // A block that's displaced only in part may slide along, though its request has room nowhere else.
 fn Swap.is_shift(self) -> Bool { @place != @lost }
 
-// What's open to such a block, or to one of a call's, isn't the same for the request's other
-// blocks.
+// What's open to such a block, or to a call's, isn't open to the request's other blocks.
 fn Swap.is_particular(self) -> Bool { @is_shift() or @is_from_call }
 
 // The request of the step at `parent` makes this swap.
@@ -188,9 +187,9 @@ data Step { request: Size, booked_moves: Int = 0, cause: Cause? = none }
 type Trail {
   steps: List<Step>,
   waiting: Deque<Size>,
-  fewest_moves: List<Int>,  // For each request, to displace one of its blocks whole.
-  is_searched: List<Bool>,  // For each request, whether a step has searched all of its time.
-  shifts: Set<Swap> = Set(),
+  fewest_moves: List<Int>,    // For each request, to displace one of its blocks whole.
+  is_searched: List<Bool>,    // For each request, whether a step has searched all of its time.
+  swaps: Set<Swap> = Set(),   // The particular ones that have a step.
   scanned: List<List<Span>>,  // For each assistant, the time that steps have searched.
 }
 
@@ -210,14 +209,15 @@ fn Trail.new(request: Size, booked: Bookings) -> Trail {
 
 // Adds a step for a displaced request, unless one that's as good has been added.
 fn Trail.displace(edit self, request: Size, cause: Cause, search: Search) {
+  // Nothing is gained by taking its own block, and a call would be left no time for that one.
   if request == @steps[cause.parent].request and not cause.swap.is_shift() { return }
   so_far = @steps[cause.parent].booked_moves
   if not cause.swap.is_particular() and @fewest_moves[request] <= so_far { return }
   is_booked = search.booked.table.agreed.is_booked(request, cause.swap.lost)
   booked_moves = so_far + Int(is_booked)
   if cause.swap.is_particular() {
-    if @shifts.has(cause.swap) { return }
-    @shifts.add(cause.swap)
+    if @swaps.has(cause.swap) { return }
+    @swaps.add(cause.swap)
   } else {
     if @fewest_moves[request] <= booked_moves { return }
     @fewest_moves[request] = booked_moves
@@ -228,21 +228,23 @@ fn Trail.displace(edit self, request: Size, cause: Cause, search: Search) {
 }
 
 // Returns the stretches that may show the step at `last` something new, and notes them as scanned.
-// Most requests have the same time as many others, and only a shift changes what can be found
-// there.
+// Many requests share their time, and only a shift can open up more of it.
 fn Trail.unscanned(edit self, stretches: [Stretch], last: Size) -> List<Stretch> {
-  var shifted = List<Size>(), at = last, left = List<Stretch>()
+  var touched = List<Size>(), shifted = List<Size>(), at = last, left = List<Stretch>()
   while @steps[at].cause is some(cause) {
+    touched.push_unique(cause.swap.place.assistant)
     if cause.swap.is_shift() { shifted.push_unique(cause.swap.place.assistant) }
     at = cause.parent
   }
 
   for stretch in stretches {
-    if not shifted.has(stretch.assistant) {
-      if @scanned[stretch.assistant].any(span => span.covers(stretch.span)) { continue }
-      @scanned[stretch.assistant].push(stretch.span)
+    edit scanned = @scanned[stretch.assistant]
+    if not shifted.has(stretch.assistant) and scanned.any(span => span.covers(stretch.span)) {
+      continue
     }
 
+    // A block that the chain has placed can't be displaced again, so this scan won't see all of it.
+    if not touched.has(stretch.assistant) { scanned.push(stretch.span) }
     left.push(stretch)
   }
 
@@ -260,7 +262,7 @@ fn Room.chain_at(edit self, search: Search, request: Size) -> Chain? {
     @stuck[step.request] = max(@stuck[step.request], search.level)
   }
 
-  for swap in trail.shifts { @stuck_shifts[swap] = search.level }
+  for swap in trail.swaps { @stuck_swaps[swap] = search.level }
 
   none
 }
@@ -328,8 +330,7 @@ fn Room.time_left(self, request: Size, booked: Bookings) -> List<Stretch> {
   cover.time_left(booked, request, if @asker == request { @until } else { none })
 }
 
-// If the step at `last` is a call's, returns the blocks that it has after the moves that lead
-// there.
+// If the step at `last` is a call's, returns its blocks after the moves that lead there.
 fn Trail.call_blocks(self, last: Size, booked: Bookings) -> List<Stretch> {
   request = @steps[last].request
   if booked.table.calls[request] is none { return [] }
@@ -357,7 +358,7 @@ fn Room.makes_way(self, block: Held, wanted: Stretch, search: Search) -> Bool {
 
 fn Room.is_stuck(self, request: Size, swap: Swap, level: Int) -> Bool {
   if not swap.is_particular() { return @stuck[request] >= level }
-  @stuck_shifts.get(swap) is some(failed) and failed >= level
+  @stuck_swaps.get(swap) is some(failed) and failed >= level
 }
 
 // Returns the stake in the request's last block, if the search may take a block of theirs.

@@ -138,14 +138,13 @@ fn Shares.serve_tier(edit self, tier: Tier, edit board: Board) {
     return
   }
 
-  if tier is :extra or not board.booked.table.agreed.has_booked() {
+  if not @may_have_booked_below(tier, board.booked.table.agreed) {
     _ = @play_rounds(tier, edit board)
     return
   }
 
-  // A search among the lower tiers' booked work can miss room that it would find without them. So
-  // if anybody is refused, the tier is shared again with that work cleared, and the better share
-  // stands.
+  // A search among the lower tiers' booked work can miss room that it would find without it. So if
+  // anybody is refused, the tier is shared again with that work cleared. The better share stands.
   var alone = Shares { ..self, lowest_booked: tier }, cleared = copy board
   if not @play_rounds(tier, edit board) { return }
   alone.drop_unwanted(edit cleared)
@@ -154,6 +153,18 @@ fn Shares.serve_tier(edit self, tier: Tier, edit board: Board) {
   self = Shares { ..alone, lowest_booked: :extra }
   board = cleared
   @restore_booked(edit board)
+}
+
+// True if any client who has booked work could pay for it in a lower tier.
+fn Shares.may_have_booked_below(self, tier: Tier, agreed: Agreed) -> Bool {
+  for request, places in agreed.booked {
+    allowance = @charges.allowance_for(request)
+    if not places.is_empty() and allowance.left_down_to(:extra) > allowance.left_down_to(tier) {
+      return true
+    }
+  }
+
+  false
 }
 
 // The minutes that are served in this tier and the higher ones, and how many of those are rushes'.
@@ -172,9 +183,10 @@ fn Shares.restore_booked(self, edit board: Board) {
   proved require @charges.fit_in(board.booked.held, :extra)
   claim board.booked.table == old board.booked.table and @charges.fit_in(board.booked.held, :extra)
 
-  for request, places in copy board.booked.table.agreed.booked {
+  table = copy board.booked.table
+  for request, places in table.agreed.booked {
     for place in places {
-      if board.booked.held[request] < places.size + board.booked.table.agreed.begun_counts[request]
+      if board.booked.held[request] < table.agreed.count_for(request)
           and board.booked.held_in(place).is_empty()
           and cover.in_the_way(board.booked, request, place).is_empty() {
         board.booked.pin(request, place)

@@ -58,8 +58,7 @@ fn with_put_back(block: Held, before: Bookings, take room: Room, charges: Charge
   booked
 }
 
-// A call's blocks are all in the Matching or all cut, so it needs every one of them to be free to
-// move.
+// True if it's a usual block and not a booked one. A call's blocks are all loose, or none of them.
 fn is_loose(block: Held, booked: Bookings) -> Bool {
   table = booked.table
   if table.calls[block.request] is none {

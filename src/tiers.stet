@@ -143,8 +143,8 @@ pub fn Allowance.guarantee_left(self) -> Int { @guaranteed - @used.guaranteed }
 pub fn Allowance.left_down_to(self, tier: Tier) -> Int {
   match tier {
     :guaranteed => @guarantee_left()
-    :rollover => @guaranteed + @rollover - @used.prepaid()
-    :extra => Int.max_value()
+    :extra if @buys_extras => Int.max_value()
+    :rollover | :extra => @guaranteed + @rollover - @used.prepaid()
   }
 }
 
