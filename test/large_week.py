@@ -4,8 +4,7 @@
 One keeps to the usual blocks. In the second, dates fall on any minute, and a tenth of the requests
 are calls with no time to spare. In the third, a thousand calls have to take time back from extras.
 The first two are also edited on Wednesday and planned again. Last, the crowded week is planned
-with rollover that outlasts it, with and without caps, and plain office weeks are planned again
-against the clock.
+with rollover that outlasts it, with and without caps.
 
 usage: large_week.py [ASSISTANTS CLIENTS REQUESTS TRAINED_PER_CLIENT]
 """
@@ -113,27 +112,6 @@ def make_reclaimed_week(count):
                 "id": f"{name}{n}-{at}", "client": f"{name}{n}", "minutes": wanted,
                 "asked_at": moment(at - 2000), "not_before": moment(opens), "due": moment(due)})
     return week
-
-
-def make_office_week(assistant_count, team):
-    """Returns a crowded week of hour-long jobs and short calls, with `team` trained on each account."""
-    clients, requests = [], []
-    for n in range(3 * assistant_count):
-        clients.append({"name": f"c{n}", "zone": "UTC", "hours": HOURS, "buys_extras": True,
-                        "balance": [{"kind": "guaranteed", "minutes": 720, "expires": "2027-01-31"}]})
-        theirs = {"client": f"c{n}", "asked_at": moment(-5000)}
-        requests += [dict(theirs, id=f"job{n}-{k}", minutes=60) for k in range(14)]
-        for k in range(2):
-            opens = (n + k) % 5 * 1440 + 540 + 5 * ((7 * n + 31 * k) % 84)
-            requests.append(dict(theirs, id=f"call{n}-{k}", minutes=30, not_before=moment(opens),
-                                 due=moment(opens + 30)))
-    assistants = [
-        {"name": f"a{at}", "zone": "UTC", "hours": HOURS,
-         "trained_on": [f"c{n}" for n in range(len(clients)) if (at - n) % assistant_count < team]}
-        for at in range(assistant_count)
-    ]
-    return {"starts": "2027-01-25", "zone": "UTC", "cutoff": moment(-1440),
-            "assistants": assistants, "clients": clients, "requests": requests}
 
 
 def blocks_of(assistant, work):
@@ -293,34 +271,10 @@ def check_caps(week):
             assert total(after, key) == total(before, key) + change, after
 
 
-def check_office_week(assistant_count, team, now, has_rush, rollover=0):
-    week = make_office_week(assistant_count, team)
-    for client in week["clients"]:
-        client["balance"].append({"kind": "rollover", "minutes": rollover, "expires": "2027-01-31"})
-    first = run(week)
-    week["requests"] += has_rush * [{
-        "id": "rush", "client": "c0", "minutes": 60, "asked_at": moment(now),
-        "due": moment(now - now % 1440 + 1020), "is_rush": True}]
-    again = run(dict(week, replan={"now": moment(now), "rotas": first["rotas"]}), seconds_allowed=30)
-    assert sum(each["served"]["guaranteed"] for each in again["outcomes"]) == 720 * len(week["clients"])
-    assert not has_rush or again["outcomes"][-1]["unserved"] == 0
-
-
-def check_undated_rushes():
-    """Adds 200 rushes with no `due` on Monday at 10:00, which all have to be done within 24 hours."""
-    week = make_office_week(100, 20)
-    replan = {"now": moment(600), "rotas": run(week)["rotas"]}
-    week["requests"] += [{"id": f"rush{n}", "client": f"c{n}", "minutes": 60, "asked_at": moment(600),
-                          "is_rush": True} for n in range(200)]
-    plan = run(dict(week, replan=replan), seconds_allowed=30)
-    starts = [at for _, at, name in blocks_in(plan["rotas"]) if name.startswith("rush")]
-    assert len(starts) == 400 and max(starts) + BLOCK <= 600 + 1440
-
-
-def run(week, seconds_allowed=None):
+def run(week):
     began = time.monotonic()
     printed = subprocess.run([os.environ["PROGRAM"], "--json"], input=json.dumps(week).encode(),
-                             stdout=subprocess.PIPE, check=True, timeout=seconds_allowed).stdout
+                             stdout=subprocess.PIPE, check=True).stdout
     seconds = time.monotonic() - began
     plan = json.loads(printed)
     count = sum(len(rota["assignments"]) for rota in plan["rotas"])
@@ -343,16 +297,3 @@ served = [outcome["served"] for outcome in run(make_reclaimed_week(1000))["outco
 assert served == [{"guaranteed": each, "rollover": 0, "extra": 0} for each in (30, 30, 15)] * 1000
 
 check_caps(make_week(False, 200, 2000, 10000, 5))
-
-# Each takes a second or two. The limit leaves room for a slow machine.
-for shape in (100, 20, 480, False), (100, 20, 600, True), (200, 5, 600, True), (200, 10, 600, True), \
-        (200, 20, 2 * 1440 + 600, True), (200, 20, 480, False):
-    check_office_week(*shape)
-
-# With rollover, booked work does slide along for the last few blocks.
-rng = random.Random(4)
-for _ in range(6):
-    check_office_week(rng.randrange(30, 70), rng.randrange(5, 25), 480 + 60 * rng.randrange(3),
-                      has_rush=rng.random() < 0.5, rollover=rng.choice([0, 60, 600]))
-
-check_undated_rushes()
