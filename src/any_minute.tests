@@ -245,6 +245,26 @@ test "nobody goes short if moving one block would make room" (world: World) {
   world.expect_no_move_helps()
 }
 
+test "nor does a call, if it's one of its own blocks that has to move to another assistant" {
+  workers = [
+    Worker { from: 4, length: 10, tick_off: 1, untrained: none },
+    Worker { from: 3, length: 8, tick_off: 7, untrained: 1 },
+  ]
+  buyers = [
+    Buyer { guaranteed: 4, rollover: 1, buys_extras: false },
+    Buyer { guaranteed: 2, rollover: 2, buys_extras: true },
+    Buyer { guaranteed: 5, rollover: 2, buys_extras: true },
+  ]
+  asks = [
+    Ask { who: 0, quarters: 4, from: 7, length: 7, is_rush: false },
+    Ask { who: 0, quarters: 2, from: 3, length: 8, is_rush: false },
+    Ask { who: 1, quarters: 1, from: 7, length: 10, is_rush: false },
+    Ask { who: 2, quarters: 5, from: 7, length: 9, is_rush: false },
+    Ask { who: 0, quarters: 5, from: 1, length: 8, is_rush: true },
+  ]
+  World { workers, buyers, asks }.expect_no_move_helps()
+}
+
 fn draw_world(edit rng: random.Rng) -> World {
   var workers = List<Worker>(), buyers = List<Buyer>(), asks = List<Ask>()
   for _ in 0..2 {

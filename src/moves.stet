@@ -109,7 +109,12 @@ fn Claimant.find_move(self, edit leeway: Leeway) -> (Size, Stretch, Stretch)? {
         if not @can_lose(@booked.requests_in(stretch.assistant, span), mover) { continue }
         wanted = Stretch { ..stretch, span }
         for place in leeway.places_for(mover, @booked) {
-          if @has_room_for_both(wanted, mover, place) { return (mover, place, wanted) }
+          // A call's own block goes first to where it overlaps itself, which uncovers the other
+          // time.
+          (moved, room) = if @is_own_call(mover) { (wanted, place) } else { (place, wanted) }
+          if @has_room_for_both(room, mover, moved) and not @doubles_up(wanted, mover, place) {
+            return (mover, moved, room)
+          }
         }
       }
     }
@@ -139,15 +144,18 @@ fn Claimant.has_room_for_both(self, wanted: Stretch, mover: Size, place: Stretch
     if not is_counted and @booked.request_in(block) is some(loser) { losers.push(loser) }
   }
 
-  @can_lose(losers, mover) and not @doubles_up(wanted, mover, place)
+  @can_lose(losers, mover)
 }
 
 // True if the move would leave a call with two assistants at once.
 fn Claimant.doubles_up(self, wanted: Stretch, mover: Size, place: Stretch) -> Bool {
-  is_own = mover == @request and @booked.table.calls[mover] is not none
-  is_own and place.span.overlaps(wanted.span)
+  @is_own_call(mover) and place.span.overlaps(wanted.span)
     or cover.in_the_way(@booked, mover, place)
-      .any(block => { is_own or not wanted.overlaps(block.assistant, block.span) })
+      .any(block => not wanted.overlaps(block.assistant, block.span))
+}
+
+fn Claimant.is_own_call(self, mover: Size) -> Bool {
+  mover == @request and @booked.table.calls[mover] is not none
 }
 
 // `losers` has the request in each block that would go. The mover gets one back, but is asked even
