@@ -2,9 +2,9 @@
 
 ## Open questions about the spec
 - **When planning again, do a rush's 24 hours count from `now`?** They do, since it can't start
-  sooner. Otherwise a rush that's entered a day after it was asked for would wait until Friday again.
-  But one that has begun or booked work, and whose own first 24 hours are over, has the whole week,
-  so that it isn't moved just because time has passed.
+  sooner. Otherwise a rush that's entered a day after it was asked for would wait until Friday
+  again. But one that has begun or booked work, and whose own first 24 hours are over, has the whole
+  week, so that it isn't moved just because time has passed.
 - **Should a rush that its client can't pay for in full keep its 24 hours?** It doesn't. It would go
   short, so it has the whole week, and the part that's paid for can still wait until Friday.
 
@@ -37,8 +37,9 @@ The owner has settled these:
 - An extension lasts until 28 days after the planned week's last day, unless the week gives another
   `extension_days`. Guaranteed minutes are extended, as well as rollover.
 - A rush goes first within its tier, and never jumps to a higher one.
-- A rush with no `due` is planned as if it were due 24 hours after the first of its client's business
-  minutes, this week, in which it may start. If it would then go short, it has the whole week.
+- A rush with no `due` is planned as if it were due 24 hours after the first of its client's
+  business minutes, this week, in which it may start. If it would then go short, it has the whole
+  week.
 - A tight deadline is no exception: whatever was asked in time and not served is extended.
 - The minutes that run out soonest pay first, whatever their kind. On the same last day, extended
   minutes pay first, and then guaranteed before rollover. The minutes that are extended are the next
@@ -114,8 +115,9 @@ These are our own choices:
   counts as "agency full", so the rest is extended.
 - Rush requests choose their times first, but may be moved later, within their deadline, to make
   room for others. A rush that's asked after the cutoff earns no extension.
-- If up to eight rushes with no `due` would go short together, the larger half get the whole week and
-  the rest try again. A tie favors the one that was asked first. If more would, all of them get it.
+- If up to eight rushes with no `due` would go short together, the larger half get the whole week
+  and the rest try again. A tie favors the one that was asked first. If more would, all of them get
+  it.
 - Having no trained assistant at work counts as the agency being full. A request whose dates leave
   no block's length of the client's business hours in this week earns no extension.
 - Minutes can be extended again, and an extension never brings a date forward.

@@ -44,8 +44,8 @@ and that project's `stet prove` proves its claims again. Any other program can r
 
 ## A week
 
-Zones are IANA names, dates are as `2027-01-25`, and moments are as `2027-01-22T17:00:00Z`. Fields in
-brackets can be left out, and unknown fields are refused.
+Zones are IANA names, dates are as `2027-01-25`, and moments are as `2027-01-22T17:00:00Z`. Fields
+in brackets can be left out, and unknown fields are refused.
 
 | Part | Fields |
 |-|-|
@@ -64,7 +64,7 @@ room. The minutes that run out soonest pay first. NOTES.md has the finer rules.
 
 On our machine, a crowded week of 200 assistants and 10,000 requests, a tenth of them calls between
 the usual blocks, takes under a second with five assistants trained on each account. With all of
-them trained it takes about five seconds and 700 MB, or up to fifteen seconds if each of them also
+them trained it takes about six seconds and 700 MB, or up to fifteen seconds if each of them also
 has time off at odd minutes every day.
 
 ## Capping rollover
@@ -116,7 +116,9 @@ request, even with a minute to spare, may have several assistants at once.
   is told "agency full" for the rest, which is extended.
 - It can still be served in part, and is charged for that part.
 - If its own blocks are in its way, they're placed again one at a time. That happens in its turn,
-  while the last search only shifts them with the same assistant.
+  while the last search only shifts them with the same assistant, or moves one.
+- The work grows quickly with its number of blocks. A whole day in five-minute blocks takes a
+  moment, but several rivals of six days each take seconds, and minutes to plan again.
 
 ## Rushes with no `due`
 
@@ -146,16 +148,39 @@ list, `changes`, of the blocks that were `dropped` or `added`. A move is one of 
   first, then other rushes, then other booked work, then the rest.
 - Work takes idle time if it can. Failing that, booked blocks move, several in a chain if need be.
   Only then does anybody lose one, lowest tier first. Last, any that needn't have moved go back.
+- Booked work needn't move for extras between the usual blocks. So those get idle time, or what a
+  single move in the last search frees, and fewer may be sold than would have fitted.
+- If a tier refuses anybody, it's shared again with the lower tiers' booked work cleared away, and
+  the share that serves more stands. So booked extras give way even where other work has to move
+  too.
 
 Between the usual blocks this isn't always the best packing either, and it may move two blocks where
 one other would have done. Even an unedited week can change: begun work may take a guarantee that
 later work had, a rush call goes before booked work, and this search finds some room that the first
 one misses.
 
-The crowded week above is planned again in about a second after one rush, and in two or three
-seconds after 300 rushes, 20 illnesses and hundreds of cancellations. After hundreds of edits it
-takes about six seconds if everybody has time off at odd minutes. With everybody trained on every
-account, or five-minute blocks, it takes 20 to 45 seconds from midweek, and longer from Monday.
+The crowded week above is planned again in a second or two after hundreds of edits in midweek, and
+in about five seconds from Monday or with everybody trained on every account. A plain office week of
+200 assistants and 9,600 requests, with 20 trained on each account, takes under a second, unedited
+or after a rush. It's slower when booked work has to slide along for many prepaid calls between the
+usual blocks: with 100 assistants, 10 to 15 seconds after 100 such rushes and 10 illnesses, or if
+rollover pays for the last blocks. Five-minute blocks take longer still.
+
+## Known gaps
+
+REVIEWS.md has a case for each of these, under the same number.
+- (2) Extended minutes stay outside a cap even after the refused work is done. A client can bring
+  that about, by asking for more than could be done by their deadline.
+- (3) In a first plan, extras can have the time of a refused guaranteed call, if two blocks would
+  have had to shift for it.
+- (4) One rollover minute can carry a block of extras past somebody's expiring rollover.
+- (5) A call that's shorter than a block is neither served nor extended.
+- (6) Planning an unedited week again can charge as much for less work, as begun work draws first.
+- (8) An unedited week can lose a booked request though nothing has begun, if the balance's last
+  minutes go to another of the client's booked requests.
+- (9) Planning again can move many booked blocks to serve a few more. The review's week no longer
+  does, but it can still happen for prepaid minutes, or for extras in the usual blocks.
+- (11) A call that spans the turn of the week is neither served nor extended, in either week.
 
 ## What's proved, and what's tested
 
@@ -170,7 +195,8 @@ and src/promises.stet has the exact words of the others.
   refused an idle block. Time that has passed or begun doesn't count, and nor does time in which a
   request that fills its dates already has somebody.
   - Where other work would have to move as well, a guaranteed call is sometimes refused while
-    extras are served. REVIEWS.md has cases.
+    extras are served (gap 3). When planning again, booked extras still cost a guaranteed block in
+    about 2 of 100,000 small, crowded weeks, as the search then takes another path.
   - A block that's part guaranteed and part extras may stay if it has at least as many guaranteed
     minutes as I have left. Against rollover, one prepaid minute is enough to keep a block.
 - **A client who asked in time never loses prepaid minutes because the agency was full.** This is
@@ -211,8 +237,8 @@ Also proved:
 - `plan` refuses a week with no `replan` only for its names, dates or zones, and for its names only
   if one is repeated or unknown.
 - Giving a request a usual block costs nobody else one. It's refused only if it belongs to a group
-  that already holds every usual block that any of them could use, apart from those closed for calls.
-  That last part says nothing of the blocks that a request that fills its dates could use.
+  that already holds every usual block that any of them could use, apart from those closed for
+  calls. That last part says nothing of the blocks that a request that fills its dates could use.
 - With nothing booked, a turn's search for room between the usual blocks costs nobody a block
   either, even if it fails. The last search of the finished week can take a lower tier's blocks, or
   one that's topped up with extras.
@@ -222,11 +248,11 @@ Where the proofs stop:
   That step, with its zones and clock changes, is only tested.
 - They end at the `Plan`. Reading and writing JSON, the tables and the command are tested by
   examples.
-- They don't show that `plan` finishes. It repeats its last search until that finds nothing, and a
-  few steps, such as fitting the same blocks together again in a row or finding room after a move,
-  are checked on every call and would panic. So it's checked that making room among booked work
-  takes no block that's paid for, and that all begun blocks are paid for. That it neither hangs nor
-  panics is only tested.
+- They don't show that `plan` finishes. It repeats its last search until that finds nothing, and the
+  whole week until no hurried rush is short. A few steps, such as fitting the same blocks together
+  again in a row or finding room after a move, are checked on every call and would panic. So it's
+  checked that making room among booked work takes no block that's paid for, and that all begun
+  blocks are paid for. That it neither hangs nor panics is only tested.
 
 Only tested, on generated weeks:
 - If a week keeps to the usual blocks, no rearrangement has room for an unserved block, even with
@@ -245,8 +271,14 @@ Only tested, on generated weeks:
 - A printed plan is accepted back at any `now`, and an edited week is refused only for begun work
   that the edits undid. On the usual blocks, with whole blocks' amounts, time and minutes go in the
   order above, and no block that moved could have stayed with the other booked ones left as they are
-  (src/edited.tests). The large weeks are planned again too.
+  (src/edited.tests). The large weeks are planned again too, and office weeks against the clock
+  (test/office_weeks.py).
+- With whole blocks' amounts, planning again serves as many guaranteed minutes as it would if nobody
+  bought extras, in 4,000 crowded mornings (src/edited.tests).
+- A lone rush with no `due` is done within its 24 hours if its assistant works enough of them, and
+  is never served less for that (src/rushes.tests). Nothing is proved of those 24 hours, but all
+  that's proved above holds whether or not a rush had them.
 
 Only tested, by examples: the rest of the order of turns within a tier, moving several usual blocks
-for one call, keeping blocks in a row, refusing malformed rotas, and which booked work moves or is
-lost for a call between the usual blocks.
+for one call, keeping blocks in a row, refusing malformed rotas, rushes that leave one another
+short, and which booked work moves or is lost for a call between the usual blocks.

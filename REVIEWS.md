@@ -1,5 +1,8 @@
 # Reviews
 
+Each review describes the program as it was then. Both bugs, and gaps 1, 7 and 10, have since been
+fixed. README.md lists the gaps that remain.
+
 ## 2027-01-09, at f15c899 (after `rollover_cap`)
 
 One bug, in planning again. I found none in the cap, but two of its gaps need the owner's decision.
