@@ -63,9 +63,9 @@ is next. Work that already has a block is moved, to another time or assistant, w
 room. The minutes that run out soonest pay first. NOTES.md has the finer rules.
 
 On our machine, a crowded week of 200 assistants and 10,000 requests, a tenth of them calls between
-the usual blocks, takes under a second with five assistants trained on each account. With all of
-them trained it takes about six seconds and 700 MB, or up to fifteen seconds if each of them also
-has time off at odd minutes every day.
+the usual blocks, takes under a second with five assistants trained on each account. It takes two
+seconds with 20, and about six seconds and 700 MB with all of them. In five-minute blocks, where each
+call has many to place, it takes about 40 seconds.
 
 ## Capping rollover
 
@@ -128,6 +128,8 @@ given rotas invalid: begun work stays wherever it is, and later blocks move forw
 
 - It's all or nothing. A rush that would go short for any reason, even its client's balance, has the
   whole week for all of its minutes, and may then wait behind other work.
+- One that fits keeps its 24 hours, as if it had a `due`, even if other work of its tier or a lower
+  one then goes short.
 - If up to eight would go short together, the larger half get the whole week and the rest try again.
   If more would, they all get it, though some might have fitted.
 - When planning again, the hours count from `now` at the earliest. But a rush that has begun or
@@ -240,8 +242,9 @@ Also proved:
   that already holds every usual block that any of them could use, apart from those closed for
   calls. That last part says nothing of the blocks that a request that fills its dates could use.
 - With nothing booked, a turn's search for room between the usual blocks costs nobody a block
-  either, even if it fails. The last search of the finished week can take a lower tier's blocks, or
-  one that's topped up with extras.
+  either, even if it fails. One step of that, for a request that fills its dates, is checked on
+  every call. The last search of the finished week can take a lower tier's blocks, or one that's
+  topped up with extras.
 
 Where the proofs stop:
 - They start from `Week.calendar`, which turns the week and everybody's weekly hours into moments.

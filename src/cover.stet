@@ -1,5 +1,6 @@
-// Keeps a request that fills its dates to one assistant at a time. Here it's called a call. Each
-// search asks for the time that a call has left, and the Matching keeps the rule in usual blocks.
+// Keeps a request that fills its dates to one assistant at a time. If it takes several blocks, it's
+// a Call in the timetable. Each search asks here for the time that a call has left, and the
+// Matching keeps the rule among the usual blocks.
 import ./bookings { Bookings, Held }
 import ./spans { Span }
 import ./timetable { Stretch, is_in_stretch }

@@ -2,8 +2,8 @@
 // again with that rush unhurried, so that it has the whole week.
 import ./agreed { Agreed }
 import ./charges { Charges }
-import ./week { Calendar, Week }
 import ./spans
+import ./week { Calendar, Week }
 
 // Returns, for each request, when it's treated as due if it's such a rush.
 pub fn deadlines(
