@@ -80,11 +80,7 @@ pub fn uncovered(stretches: [Stretch], blocks: [Stretch]) -> List<Stretch> {
   claim are_uncovered(result, stretches, blocks)
 
   var left = List<Stretch>()
-  for at, stretch in stretches {
-    invariant are_uncovered(left, stretches[..at], blocks)
-
-    left.append(uncovered_parts(stretch, blocks))
-  }
+  for stretch in stretches { left.append(uncovered_parts(stretch, blocks)) }
 
   left
 }
@@ -93,12 +89,7 @@ fn uncovered_parts(stretch: Stretch, blocks: [Stretch]) -> List<Stretch> {
   claim are_uncovered(result, [stretch], blocks)
 
   var parts: List<Span> = [stretch.span]
-  for at, block in blocks {
-    invariant every span: Span {
-      spans.any_covers(parts, span)
-        == (stretch.span.covers(span) and is_clear(stretch.assistant, span, blocks[..at]))
-    }
-
+  for block in blocks {
     if block.assistant != stretch.assistant { parts = spans.without(parts, block.span) }
   }
 

@@ -225,6 +225,7 @@ pub fn Matching.add(edit self, request: Size, preferred: Size? = none) -> Size? 
   var seen = copy @is_stuck, reached = copy @tight, parent = 0
   seen[request] = true
   while parent < steps.size {
+    // If the search fails, these are why `seen` and `reached` can be kept as stuck and tight.
     invariant is_search(steps, @holders, @options) and steps[0].request == request
     invariant marks_search(seen, steps, @is_stuck) and marks_blocks(reached, steps, @tight)
     invariant are_held_by(seen, reached, @holders)
@@ -237,7 +238,6 @@ pub fn Matching.add(edit self, request: Size, preferred: Size? = none) -> Size? 
     for at in 0..@options[asker].size {
       invariant is_search(steps, @holders, @options) and steps[0].request == request
       invariant marks_search(seen, steps, @is_stuck) and marks_blocks(reached, steps, @tight)
-      invariant are_held_by(seen, reached, @holders)
       invariant @calls.has(asker) or every done in 0..at { reached[@options[asker][done]] }
 
       block = @options[asker][at]
@@ -372,8 +372,6 @@ fn Matching.move_along(edit self, steps: [Step], last: Size) -> Size {
 
   var at = steps.size - 1, block = last
   while at > 0 {
-    invariant @is_stuck[steps[at].request] or not @tight[block]
-    invariant are_held_by(@is_stuck, @tight, @holders)
     invariant every earlier in 1..at + 1 {
       steps[earlier].block != block and @holders[steps[earlier].block] == steps[earlier].request
     }

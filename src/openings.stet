@@ -309,7 +309,6 @@ fn free_blocks(staff: Staff, agreed: Agreed) -> List<Bool> {
   for assistant, diary in staff.diaries {
     free_from = agreed.free_from(assistant)
     for at, block in diary.blocks {
-      invariant marks_free(is_free, staff.diaries[..assistant], agreed)
       invariant every done in diary.blocks[..at] { is_marked(done, is_free, assistant, agreed) }
 
       if block.use is :usual(number) and block.span.start < free_from { is_free[number] = false }

@@ -57,6 +57,7 @@ fn make_room(
   if claimant.find_room() is some(room) { return room }
   (mover, place, wanted) = try claimant.find_move(edit leeway)
   booked.cut(mover, place.assistant, place.span)
+  prove charges.fit_but_for_top_ups(booked.held, tier)
 
   // A call may have moved to another assistant at the same time, so it has to lose that very block.
   after = Claimant { charges, booked, request, tier }
