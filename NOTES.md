@@ -1,13 +1,5 @@
 # Notes
 
-## Open questions about the spec
-- **When planning again, do a rush's 24 hours count from `now`?** They do, since it can't start
-  sooner. Otherwise a rush that's entered a day after it was asked for would wait until Friday
-  again. But one that has begun or booked work, and whose own first 24 hours are over, has the whole
-  week, so that it isn't moved just because time has passed.
-- **Should a rush that its client can't pay for in full keep its 24 hours?** It doesn't. It would go
-  short, so it has the whole week, and the part that's paid for can still wait until Friday.
-
 ## Rules that must always hold
 1. No assistant's minute is given to two clients.
 2. Paid extras, booked or not, never displace guaranteed hours that the same assistant could serve,
@@ -38,8 +30,9 @@ The owner has settled these:
   `extension_days`. Guaranteed minutes are extended, as well as rollover.
 - A rush goes first within its tier, and never jumps to a higher one.
 - A rush with no `due` is planned as if it were due 24 hours after the first of its client's
-  business minutes, this week, in which it may start. If it would then go short, it has the whole
-  week.
+  business minutes, this week, in which it may start. When planning again, they count from `now`,
+  unless it has work and its own first day is over. If it would then go short, even because its
+  client can't pay for all of it, it has the whole week.
 - A tight deadline is no exception: whatever was asked in time and not served is extended.
 - The minutes that run out soonest pay first, whatever their kind. On the same last day, extended
   minutes pay first, and then guaranteed before rollover. The minutes that are extended are the next
