@@ -1,5 +1,5 @@
 // Which booked blocks stay, when nobody has to be moved or to lose time to another.
-import ./mornings { again, at, changed, extras, guaranteed, rush, wants, works }
+import ./mornings { again, at, changed, extras, fresh, guaranteed, rush, wants, works }
 import ./planner { plan }
 import ./replan { Replan }
 import ./samples { client, lot }
@@ -68,9 +68,8 @@ test "what a request wants beyond its booked blocks comes after the client's oth
 }
 
 test "blocks that start between whole minutes are taken back as they are" {
-  var first = again(ann(1100), [guaranteed("acme")], [wants("acme", 90)], 800, [])
+  var first = fresh(ann(1100), [guaranteed("acme")], [wants("acme", 90)])
   first.assistants[0].time_off.push(Span { start: at(800), end: at(900) + 1us })
-  first.replan = none
   rotas = plan(first).rotas
   first.replan = Replan(at(each(800, 945, 1200)), rotas)
   expect changed(first) == []

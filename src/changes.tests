@@ -1,4 +1,4 @@
-import ./mornings { again, at, changed, guaranteed, wants, works }
+import ./mornings { again, at, changed, fresh, guaranteed, wants, works }
 import ./planner { plan }
 import ./replan { GivenRota, Replan }
 import ./report
@@ -13,7 +13,7 @@ fn given(lines: [Str]) -> Week {
 test "only a week with replan has changes, even if there are none" {
   same = given(["ann 1000-1030 acme", "ann 1030-1100 acme"])
   expect plan(same).changes == some([])
-  expect plan(Week { ..same, replan: none }).changes is none
+  expect plan(fresh(same.assistants, same.clients, same.requests)).changes is none
 }
 
 test "only the blocks that differ are listed, joined where they touch" {

@@ -1,12 +1,13 @@
 // Requests that fill their dates exactly, and so want one assistant at a time.
-import ./mornings { again, changed, extras, guaranteed, listed, rush, wants, works }
+import ./mornings { again, at, changed, extras, fresh, guaranteed, listed, rush, wants, works }
 import ./planner { Plan, plan }
-import ./week { Assistant, Client, Request, Week }
+import ./replan { Replan }
+import ./week { Assistant, Client, Request }
 
 fn retained() -> List<Client> { ["a", "b", "c"].map(name => guaranteed(name)) }
 
 fn first_plan(staff: List<Assistant>, requests: List<Request>) -> Plan {
-  plan(Week { ..again(staff, retained(), requests, 0, []), replan: none })
+  plan(fresh(staff, retained(), requests))
 }
 
 // The first two are the owner's own cases.
@@ -19,7 +20,7 @@ test "an hour's call has somebody throughout" {
 test "a call goes short before it has two at once, which other requests still may" {
   staff = ["ann", "bo", "cy", "di"].map(name => works(name, 900, 930))
   requests = [rush("a", 60, 900, 1000), wants("b", 30), wants("c", 60, 800, 1000)]
-  var given = Week { ..again(staff, retained(), requests, 0, []), replan: none }
+  var given = fresh(staff, retained(), requests)
   for at, names in ["a", "a b", "c", "c"] {
     given.assistants[at].trained_on = names.words().map(name => "{name}")
   }
@@ -47,9 +48,9 @@ test "either half of a call moves to another assistant, for work that only the f
   from = each(900, 930)
   to = if from == 900 { 930 } else { 1000 }
   staff = [works("ann", 900, 1000), works("bo", from, to)]
-  var given = again(staff, retained(), [rush("a", 60, 900, 1000), wants("b", 30)], 800, [])
+  var given = fresh(staff, retained(), [rush("a", 60, 900, 1000), wants("b", 30)])
   given.assistants[1].trained_on = ["a"]
-  if each(false, true) { given.replan = none }
+  if each(false, true) { given.replan = Replan(at(800), []) }
   expect plan(given).outcomes.all(outcome => outcome.unserved == 0)
 }
 

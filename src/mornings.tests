@@ -1,5 +1,5 @@
-// Builders for tests of planning again. Times are on Monday, with 915 for 09:15, and blocks are
-// half an hour. A request's id is its client's name, or that and a slash and a word.
+// Builders for small weeks, and for planning them again. Times are on Monday, with 915 for 09:15,
+// and blocks are half an hour. A request's id is its client's name, or that and a slash and a word.
 import ./planner { Plan }
 import ./replan { GivenRota, Replan }
 import ./rota { Assignment }
@@ -14,14 +14,17 @@ fn clock_of(moment: Moment) -> Int {
   minutes / 60 * 100 + minutes % 60
 }
 
-// `again` trains the assistant on every account.
-pub fn works(name: Name, from: Int, to: Int) -> Assistant {
-  time_off: List<Span> = [
-    Span { start: at(0), end: at(from) },
-    Span { start: at(to), end: at(2400) },
-  ]
+// The assistant takes the rest of the day off.
+pub fn works_shifts(name: Name, shifts: [(Int, Int)]) -> Assistant {
+  var time_off: List<Span> = [Span { start: at(0), end: at(2400) }]
+  for (from, to) in shifts {
+    time_off = spans.without(time_off, Span { start: at(from), end: at(to) })
+  }
+
   Assistant { ..assistant(name, 0, 0, []), time_off }
 }
+
+pub fn works(name: Name, from: Int, to: Int) -> Assistant { works_shifts(name, [(from, to)]) }
 
 pub fn guaranteed(name: Name, minutes: Positive = 600) -> Client {
   client(name, [lot(:guaranteed, minutes)])
@@ -51,16 +54,27 @@ fn line_for(name: Str, work: Assignment) -> Text {
   "{name} {clock_of(work.start)}-{clock_of(work.end)} {work.request}"
 }
 
-// Returns a week that's to be planned again at `now`, from the assignments in these lines.
-pub fn again(
+// Returns a week that has no plan yet. An assistant who lists no accounts is trained on them all.
+pub fn fresh(
   take assistants: List<Assistant>,
+  clients: List<Client>,
+  requests: List<Request>,
+) -> Week {
+  for edit each in assistants {
+    if each.trained_on.is_empty() { each.trained_on = clients.map(account => account.name) }
+  }
+
+  Week { ..week_of(assistants, clients, requests), block_minutes: 30 }
+}
+
+// Returns the same week, to be planned again at `now` from the assignments in these lines.
+pub fn again(
+  assistants: List<Assistant>,
   clients: List<Client>,
   requests: List<Request>,
   now: Int,
   lines: [Str],
 ) -> Week {
-  for edit each in assistants { each.trained_on = clients.map(account => account.name) }
-
   var rotas = Map<Text, GivenRota>()
   for line in lines {
     (name, work) = parse(line)
@@ -68,8 +82,7 @@ pub fn again(
   }
 
   Week {
-    ..week_of(assistants, clients, requests),
-    block_minutes: 30,
+    ..fresh(assistants, clients, requests),
     replan: Replan { now: at(now), rotas: rotas.values() },
   }
 }

@@ -1,7 +1,7 @@
 // Rushes that have no `due`. Clients are open 09:00-17:00 from Monday to Friday, and times count on
 // from Monday's, with 2400 for each day.
 import ./hours { Hours }
-import ./mornings { again, at, changed, extras, guaranteed, listed, wants }
+import ./mornings { again, at, changed, extras, fresh, guaranteed, listed, wants }
 import ./planner { plan }
 import ./replan { Replan }
 import ./samples { assistant, on_monday, request }
@@ -37,9 +37,8 @@ fn week_with(starts: [Int], requests: List<Request>, now: Int? = none, lines: [S
     hours: weekdays(),
   })
 
-  var given = again([ann], clients, requests, now else 0, lines)
-  if now is none { given.replan = none }
-  given
+  clock = now else return fresh([ann], clients, requests)
+  again([ann], clients, requests, clock, lines)
 }
 
 // The first three are the owner's own cases.
