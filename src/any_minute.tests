@@ -1,12 +1,11 @@
 // Checks plans of small generated weeks whose hours and dates fall anywhere in a block. The checks
 // use only the drawn numbers and the plan, and none of the library's own helpers.
 import random
+import time
 import ./planner { Plan }
-import ./samples { assistant, client, hour, lot, request, week_of }
-import ./spans { Span }
-import ./week { Assistant, Request, Week }
+import ./ticks { Job, Piece, Retainer, Shift, moment_of, week_in_ticks }
+import ./week { Week }
 
-// Time is counted in ticks of ten minutes, and a block is three. Clients open at tick 2.
 const day_ticks = 24
 
 type Tick = Int where 0 <= it <= 11
@@ -19,40 +18,41 @@ data Buyer { guaranteed: Quarters, rollover: Quarters, buys_extras: Bool }
 data Ask { who: Who, quarters: Quarters, from: Tick, length: Length, is_rush: Bool }
 data World { workers: [Worker; 2], buyers: [Buyer; 3], asks: [Ask; 5] }
 
-fn moment_of(tick: Int) -> Moment { hour(9) + (tick - 2) * 10m }
-
-fn ticks(from: Int, to: Int) -> Span { Span { start: moment_of(from), end: moment_of(to) } }
-
 fn World.week(self) -> Week {
-  assistants = List.filled_by(2, at => {
-    worker = @workers[at]
-    trained = [0, 1, 2].filter(who => worker.untrained != who).map(who => "{who}")
-    time_off: List<Span> = [
-      ticks(-9, worker.from),
-      ticks(worker.tick_off, worker.tick_off + 1),
-      ticks(worker.from + worker.length, 99),
-    ]
-    Assistant { ..assistant("{at}", 8, 17, trained), time_off }
+  shifts = @workers.map(worker => Shift {
+    from: worker.from,
+    to: worker.from + worker.length,
+    off_from: worker.tick_off,
+    off_to: worker.tick_off + 1,
+    untrained: worker.untrained.map(who => Int(who)),
   })
 
-  clients = List.filled_by(3, at => {
-    buyer = @buyers[at]
-    balance = [lot(:guaranteed, 15 * buyer.guaranteed), lot(:rollover, 15 * buyer.rollover)]
-    client("{at}", balance, buyer.buys_extras)
+  retainers = @buyers.map(buyer => Retainer {
+    guaranteed: 15 * buyer.guaranteed,
+    rollover: 15 * buyer.rollover,
+    buys_extras: buyer.buys_extras,
   })
 
-  requests = List.filled_by(5, at => {
-    ask = @asks[at]
-    Request {
-      ..request("{ask.who}", 15 + 15 * ask.quarters),
-      id: "{at}",
-      not_before: moment_of(ask.from),
-      due: moment_of(ask.from + ask.length),
+  jobs = List.filled_by(5, id => {
+    ask = @asks[id]
+    minutes = 15 + 15 * ask.quarters
+    Job {
+      id,
+      who: ask.who,
+      minutes,
+      from: ask.from,
+      to: ask.from + ask.length,
       is_rush: ask.is_rush,
     }
   })
 
-  Week { ..week_of(assistants, clients, requests), block_minutes: 30 }
+  // Clients open at tick 2.
+  var given = week_in_ticks(shifts[..], retainers[..], jobs)
+  for edit each in given.clients {
+    each.hours[0].from = time.TimeOfDay.of(9, 20, 0) else panic("a time of day")
+  }
+
+  given
 }
 
 fn Worker.may_serve(self, ask: Ask, tick: Int) -> Bool {
@@ -169,13 +169,6 @@ test "a request is told that no assistant fits only if none could serve it" (wor
     )
     expect outcome.reason != if could_serve { :no_assistant } else { :agency_full }
   }
-}
-
-// A block of an ask's, or a place for one.
-data Piece { worker: Int, start: Int, ask: Int }
-
-fn Piece.overlaps(self, other: Piece) -> Bool {
-  @worker == other.worker and (@start - other.start).abs() < 3
 }
 
 fn pieces_in(days: [List<Int?>]) -> List<Piece> {

@@ -4,18 +4,15 @@ import random
 import ./planner { Plan, plan }
 import ./replan { Replan }
 import ./rota { Assignment }
-import ./samples { assistant, client, hour, lot, request, week_of }
-import ./spans { Span }
-import ./week { Assistant, InvalidWeek, Request, Week }
+import ./ticks { Job, Piece, Retainer, Shift, moment_of, week_in_ticks }
+import ./week { InvalidWeek, Week }
 
-// Time is counted in ticks of ten minutes from 09:00, and a block is three. Amounts are in ticks
-// too.
+// Times and amounts are both in ticks.
 const day_ticks = 30
 
-data Worker { from: Int, to: Int, off_from: Int, off_to: Int, untrained: Int }
 data Buyer { guaranteed: Int, rollover: Int, buys_extras: Bool }
 data Ask { id: Int, who: Int, size: Int, from: Int, to: Int, is_rush: Bool }
-data World { workers: List<Worker>, buyers: List<Buyer>, asks: List<Ask>, now: Int = 0 }
+data World { workers: List<Shift>, buyers: List<Buyer>, asks: List<Ask>, now: Int = 0 }
 
 // Every time and amount that's drawn is a multiple of `step`.
 // With `has_calls`, half of the asks fill their dates exactly.
@@ -45,7 +42,7 @@ fn Dice.world(edit self) -> World {
   var world = World { workers: [], buyers: [], asks: [] }
   for _ in 0..2 {
     (from, to) = (@ticks(0, 6), @ticks(12, 15))
-    world.workers.push(Worker { from, to, off_from: 90, off_to: 93, untrained: @rng.below(8) })
+    world.workers.push(Shift { from, to, off_from: 90, off_to: 93, untrained: @rng.below(8) })
   }
 
   for _ in 0..4 { world.buyers.push(@buyer()) }
@@ -70,44 +67,23 @@ fn Dice.edited(edit self, take world: World) -> World {
   world
 }
 
-fn moment_of(tick: Int) -> Moment { hour(9) + tick * 10m }
-
-fn ticks(from: Int, to: Int) -> Span { Span { start: moment_of(from), end: moment_of(to) } }
-
 fn World.week(self) -> Week {
-  assistants = List.filled_by(2, at => {
-    worker = @workers[at]
-    trained = [0, 1, 2, 3].filter(who => worker.untrained != who).map(who => "{who}")
-    time_off: List<Span> = [
-      ticks(-9, worker.from),
-      ticks(worker.off_from, worker.off_to),
-      ticks(worker.to, 99),
-    ]
-    Assistant { ..assistant("{at}", 8, 17, trained), time_off }
+  retainers = @buyers.map(buyer => Retainer {
+    guaranteed: 10 * buyer.guaranteed,
+    rollover: 10 * buyer.rollover,
+    buys_extras: buyer.buys_extras,
   })
 
-  clients = List.filled_by(4, at => {
-    buyer = @buyers[at]
-    balance = [lot(:guaranteed, 10 * buyer.guaranteed), lot(:rollover, 10 * buyer.rollover)]
-    client("{at}", balance, buyer.buys_extras)
-  })
-
-  requests = @asks.map(ask => Request {
-    ..request("{ask.who}", 10 * ask.size),
-    id: "{ask.id}",
-    not_before: moment_of(ask.from),
-    due: moment_of(ask.to),
-    is_rush: ask.is_rush,
-  })
-
-  Week { ..week_of(assistants, clients, requests), block_minutes: 30 }
-}
-
-// A block of an ask's, or a place for one.
-data Piece { worker: Int, start: Int, ask: Int }
-
-fn Piece.overlaps(self, other: Piece) -> Bool {
-  @worker == other.worker and (@start - other.start).abs() < 3
+  week_in_ticks(@workers, retainers, @asks.map(ask => {
+    Job {
+      id: ask.id,
+      who: ask.who,
+      minutes: 10 * ask.size,
+      from: ask.from,
+      to: ask.to,
+      is_rush: ask.is_rush,
+    }
+  }))
 }
 
 fn pieces_of(worker: Str, work: Assignment) -> List<Piece> {
