@@ -14,6 +14,15 @@ type Days = Int where 0 <= it <= 45
 data Purchase { kind: Kind, hours: Hours, lasts: Days }
 data Trial { purchases: [Purchase; 2], asked: Hours, staffed: Staffing }
 
+// Returns what's bought in the week of this number.
+fn Trial.lots(self, number: Int) -> List<Lot> {
+  @purchases[..].map(purchase => Lot {
+    kind: purchase.kind,
+    minutes: 60 * purchase.hours,
+    expires: day_of_month(7 * number + purchase.lasts),
+  })
+}
+
 fn minutes_in(lots: [Lot]) -> Int { lots.sum(lot => Int(lot.minutes)) }
 
 fn paying_key(lot: Lot) -> (Int, Bool, Bool) {
@@ -30,10 +39,9 @@ test "for as long as extensions last, a client loses no more than with endless s
   var hours_left = List<Int>(), lost_anyway = 0
   var balance = List<Lot>(), lost = 0
   for number, trial in month {
-    starts = date("2027-01-11").plus_days(7 * number) else panic("a day in 2027")
+    starts = day_of_month(7 * number)
+    balance.append(trial.lots(number))
     for purchase in trial.purchases {
-      expires = starts.plus_days(purchase.lasts) else panic("a day in 2027")
-      balance.push(Lot { kind: purchase.kind, minutes: 60 * purchase.hours, expires })
       hours_left.grow_by(purchase.hours, 7 * number + purchase.lasts)
     }
 
@@ -85,6 +93,16 @@ fn Crowd.week(self, number: Int, clients: List<Client>) -> Week {
   Week { ..week_of(assistants, clients, requests), starts: day_of_month(7 * number) }
 }
 
+// Adds this week's sales to each client's balance.
+fn Crowd.sell(self, number: Int, edit clients: List<Client>) {
+  for who, sales in @sales {
+    for sale in sales {
+      expires = day_of_month(7 * number + sale.lasts)
+      clients[who].balance.push(Lot { kind: sale.kind, minutes: 25 * sale.units, expires })
+    }
+  }
+}
+
 fn day_of_month(number: Int) -> Date {
   date("2027-01-11").plus_days(number) else panic("a day in 2027")
 }
@@ -105,13 +123,11 @@ test "clients who compete all month lose no more than with endless staff, and no
   var clients = List.filled_by(3, who => client("{who}", [], buys_extras[who]))
   var histories = List.filled(3, History {})
   for number, crowd in month {
+    crowd.sell(number, edit clients)
     for who, sales in crowd.sales {
       for sale in sales {
-        last_day = 7 * number + sale.lasts
-        minutes = 25 * sale.units
-        clients[who].balance.push(Lot { kind: sale.kind, minutes, expires: day_of_month(last_day) })
-        histories[who].units_left.grow_by(sale.units, last_day)
-        histories[who].bought += minutes
+        histories[who].units_left.grow_by(sale.units, 7 * number + sale.lasts)
+        histories[who].bought += 25 * sale.units
       }
     }
 
@@ -140,6 +156,13 @@ test "clients who compete all month lose no more than with endless staff, and no
 }
 
 type Cap = Int where 0 <= it <= 300
+
+fn capped_clients(caps: [Cap?], buys_extras: [Bool]) -> List<Client> {
+  List.filled_by(3, who => Client {
+    ..client("{who}", [], buys_extras[who]),
+    rollover_cap: caps[who].map(cap => ledger.Minutes(cap)),
+  })
+}
 
 // Marks the next unextended minute for each extended one that's spent or extended again.
 fn slowly_passed_on(take statement: Statement, opening: [Lot]) -> Statement {
@@ -203,16 +226,9 @@ test "a cap takes what a slow model does and changes nothing else, even when pla
   buys_extras: [Bool; 3],
   now: Hours,
 ) {
-  var clients = List.filled_by(3, who => client("{who}", [], buys_extras[who]))
+  var clients = capped_clients(caps, buys_extras)
   for number, crowd in month {
-    for who, sales in crowd.sales {
-      clients[who].rollover_cap = caps[who].map(cap => ledger.Minutes(cap))
-      for sale in sales {
-        expires = day_of_month(7 * number + sale.lasts)
-        clients[who].balance.push(Lot { kind: sale.kind, minutes: 25 * sale.units, expires })
-      }
-    }
-
+    crowd.sell(number, edit clients)
     given = crowd.week(number, clients)
     replan = Replan(hour(168 * number + 8 + now), capped_plan(given).rotas)
     for who, account in capped_plan(Week { ..given, replan }).accounts {
@@ -225,11 +241,7 @@ test "a cap takes what a slow model does and changes nothing else, even when pla
 fn losses(month: [Trial], cap: Cap, has_endless_staff: Bool) -> List<Int> {
   var balance = List<Lot>(), refused = 0, lost = 0, totals = List<Int>()
   for number, trial in month {
-    for purchase in trial.purchases {
-      expires = day_of_month(7 * number + purchase.lasts)
-      balance.push(Lot { kind: purchase.kind, minutes: 60 * purchase.hours, expires })
-    }
-
+    balance.append(trial.lots(number))
     ann = assistant("ann", 8, if has_endless_staff { 17 } else { 9 + trial.staffed }, ["acme"])
     acme = Client { ..client("acme", balance), rollover_cap: cap }
     given = week_of([ann], [acme], [request("acme", 60 * trial.asked + refused)])
@@ -254,16 +266,9 @@ test "a capped client who asks again for what was refused loses no more than wit
 
 // Returns each client's running totals of expired minutes. Nothing that's refused is asked again.
 fn losses_in_crowd(month: [Crowd], caps: [Cap?], has_endless_staff: Bool) -> List<List<Int>> {
-  var clients = List.filled_by(3, who => client("{who}")), totals = List.filled(3, List<Int>())
+  var clients = capped_clients(caps, [false; 3]), totals = List.filled(3, List<Int>())
   for number, crowd in month {
-    for who, sales in crowd.sales {
-      clients[who].rollover_cap = caps[who].map(cap => ledger.Minutes(cap))
-      for sale in sales {
-        expires = day_of_month(7 * number + sale.lasts)
-        clients[who].balance.push(Lot { kind: sale.kind, minutes: 25 * sale.units, expires })
-      }
-    }
-
+    crowd.sell(number, edit clients)
     var given = crowd.week(number, clients)
     if has_endless_staff {
       given.assistants = List.filled_by(24, at => assistant("{at}", 9, 17, ["0", "1", "2"]))
