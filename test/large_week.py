@@ -8,28 +8,15 @@ with rollover that outlasts it, with and without caps.
 
 usage: large_week.py [ASSISTANTS CLIENTS REQUESTS TRAINED_PER_CLIENT]
 """
-import json
-import os
 import random
-import subprocess
 import sys
-import time
 from collections import Counter, defaultdict
-from datetime import datetime, timedelta, timezone
 
-MONDAY = datetime(2027, 1, 25, tzinfo=timezone.utc)
+from driver import HOURS, minute_of, moment, run
+
 BLOCK = 30
 # Each zone's offset in minutes during that week.
 ZONES = {"Europe/London": 0, "Europe/Berlin": 60, "Asia/Kolkata": 330, "America/New_York": -300}
-HOURS = [{"days": ["mon", "tue", "wed", "thu", "fri"], "from": "09:00", "to": "17:00"}]
-
-
-def moment(minute):
-    return (MONDAY + timedelta(minutes=minute)).isoformat()
-
-
-def minute_of(text):
-    return (datetime.fromisoformat(text.replace("Z", "+00:00")) - MONDAY) // timedelta(minutes=1)
 
 
 def block_starts(zone):
@@ -269,17 +256,6 @@ def check_caps(week):
         taken = max(total(before, "balance") - total(before, "extended") - client["rollover_cap"], 0)
         for key, change in ("spent", 0), ("extended", 0), ("expired", taken), ("balance", -taken):
             assert total(after, key) == total(before, key) + change, after
-
-
-def run(week):
-    began = time.monotonic()
-    printed = subprocess.run([os.environ["PROGRAM"], "--json"], input=json.dumps(week).encode(),
-                             stdout=subprocess.PIPE, check=True).stdout
-    seconds = time.monotonic() - began
-    plan = json.loads(printed)
-    count = sum(len(rota["assignments"]) for rota in plan["rotas"])
-    print(f"{count} assignments in {seconds:.2f} s")
-    return plan
 
 
 for has_calls in False, True:

@@ -1,20 +1,11 @@
 #!/usr/bin/env python3
 """Plans plain, crowded office weeks again with the built program, against the clock."""
-import json
-import os
 import random
-import subprocess
-import time
-from datetime import datetime, timedelta, timezone
 
-MONDAY = datetime(2027, 1, 25, tzinfo=timezone.utc)
-HOURS = [{"days": ["mon", "tue", "wed", "thu", "fri"], "from": "09:00", "to": "17:00"}]
+from driver import HOURS, moment, run
+
 # Each run takes a second or two. This leaves room for a slow machine.
 SECONDS_ALLOWED = 30
-
-
-def moment(minute):
-    return (MONDAY + timedelta(minutes=minute)).isoformat()
 
 
 def make_office_week(assistant_count, team):
@@ -38,23 +29,15 @@ def make_office_week(assistant_count, team):
             "assistants": assistants, "clients": clients, "requests": requests}
 
 
-def run(week):
-    began = time.monotonic()
-    printed = subprocess.run([os.environ["PROGRAM"], "--json"], input=json.dumps(week).encode(),
-                             stdout=subprocess.PIPE, check=True, timeout=SECONDS_ALLOWED).stdout
-    print(f"{len(week['requests'])} requests in {time.monotonic() - began:.2f} s")
-    return json.loads(printed)
-
-
 def check_office_week(assistant_count, team, now, has_rush, rollover=0):
     week = make_office_week(assistant_count, team)
     for client in week["clients"]:
         client["balance"].append({"kind": "rollover", "minutes": rollover, "expires": "2027-01-31"})
-    first = run(week)
+    first = run(week, SECONDS_ALLOWED)
     week["requests"] += has_rush * [{
         "id": "rush", "client": "c0", "minutes": 60, "asked_at": moment(now),
         "due": moment(now - now % 1440 + 1020), "is_rush": True}]
-    again = run(dict(week, replan={"now": moment(now), "rotas": first["rotas"]}))
+    again = run(dict(week, replan={"now": moment(now), "rotas": first["rotas"]}), SECONDS_ALLOWED)
     assert sum(each["served"]["guaranteed"] for each in again["outcomes"]) == 720 * len(week["clients"])
     assert not has_rush or again["outcomes"][-1]["unserved"] == 0
 
@@ -62,10 +45,10 @@ def check_office_week(assistant_count, team, now, has_rush, rollover=0):
 def check_undated_rushes():
     """Adds 200 rushes with no `due` on Monday at 10:00, which all have to be done within 24 hours."""
     week = make_office_week(100, 20)
-    replan = {"now": moment(600), "rotas": run(week)["rotas"]}
+    replan = {"now": moment(600), "rotas": run(week, SECONDS_ALLOWED)["rotas"]}
     week["requests"] += [{"id": f"rush{n}", "client": f"c{n}", "minutes": 60, "asked_at": moment(600),
                           "is_rush": True} for n in range(200)]
-    plan = run(dict(week, replan=replan))
+    plan = run(dict(week, replan=replan), SECONDS_ALLOWED)
     assert all(each["unserved"] == 0 for each in plan["outcomes"][-200:])
     assert all(work["end"] <= "2027-01-26T10:00:00.000Z" for rota in plan["rotas"]
                for work in rota["assignments"] if work["request"].startswith("rush"))
