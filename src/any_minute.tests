@@ -197,11 +197,11 @@ fn World.places_for(self, ask: Int) -> List<Piece> {
 }
 
 // Tries every place for the ask's next block, with every place for each block that's in its way.
-fn World.fits_after_a_move(self, made: Plan, booked: [Piece], number: Int, tier: Int) -> Bool {
+fn World.fits_after_a_move(self, made: Plan, pieces: [Piece], number: Int, tier: Int) -> Bool {
   for wanted in @places_for(number) {
-    for mover in booked.filter(piece => piece.overlaps(wanted)) {
+    for mover in pieces.filter(piece => piece.overlaps(wanted)) {
       for moved in @places_for(mover.ask).filter(place => not place.overlaps(wanted)) {
-        kept = booked.filter(piece => not piece.overlaps(wanted) and not piece.overlaps(moved))
+        kept = pieces.filter(piece => not piece.overlaps(wanted) and not piece.overlaps(moved))
         is_harmless = [0, 1, 2, 3, 4].all(ask => {
           blocks = kept.count(piece => piece.ask == ask) + Int(ask == mover.ask)
           30 * blocks >= served_down_to(made, ask, tier)
@@ -226,11 +226,11 @@ fn World.fits_after_a_move(self, made: Plan, booked: [Piece], number: Int, tier:
 
 fn World.expect_no_move_helps(self) {
   made = planner.plan(@week())
-  booked = pieces_in(@days_of(made))
+  pieces = pieces_in(@days_of(made))
   for number, ask in @asks {
     if made.outcomes[number].unserved == 0 { continue }
     tier = [0, 1, 2].find_where(tier => @can_pay(made, ask.who, tier)) else continue
-    expect not @fits_after_a_move(made, booked, number, tier)
+    expect not @fits_after_a_move(made, pieces, number, tier)
   }
 }
 

@@ -1,8 +1,8 @@
-// Searches for room for one more block, among the usual ones or between them. Bookings keeps the
+// Searches for room for one more block, among the usual ones or between them. Schedule keeps the
 // record of what it finds.
 part lemmas/board
 
-import ./bookings { Bookings }
+import ./schedule { Schedule }
 import ./cover
 import ./diary { Block, Use, counts_in_slice }
 import ./matching { Matching }
@@ -10,7 +10,7 @@ import ./spans { Span }
 import ./timetable { Stretch, Timetable }
 
 pub type Board {
-  pub booked: Bookings,
+  pub schedule: Schedule,
   pub readonly cut_count: Int = 0,
   // Every stretch starts with a usual block, so any work that fits between them also fits in them.
   pub readonly is_aligned: Bool,
@@ -24,18 +24,18 @@ pub type Board {
 
 // Every request starts with the blocks that are booked for it.
 pub fn Board.new(take table: Timetable) -> Board {
-  claim result.booked.table.value == table
+  claim result.schedule.table.value == table
 
   var board = Board {
     is_aligned: is_aligned(table),
     rivalries: List<Size?>.filled(table.blocks.size, none),
     is_scarce: List.filled(table.blocks.size, false),
     is_boxed_in: List.filled(table.openings.size, false),
-    booked: Bookings(table),
+    schedule: Schedule(table),
   }
 
-  for request, blocks in copy board.booked.table.agreed.booked {
-    for block in blocks { board.booked.pin(request, block) }
+  for request, blocks in copy board.schedule.table.agreed.booked {
+    for block in blocks { board.schedule.pin(request, block) }
   }
 
   board
@@ -58,11 +58,11 @@ fn is_aligned(table: Timetable) -> Bool {
   true
 }
 
-fn Board.block_length(self) -> Duration { @booked.table.block_length }
+fn Board.block_length(self) -> Duration { @schedule.table.block_length }
 
 // After a success the request has more blocks, and nobody has fewer. After a failure, whatever was
 // tried and undone, everybody has just as many as before.
-pub spec fn has_gained(after: Bookings, before: Bookings, request: Size, is_success: Bool) -> Bool {
+pub spec fn has_gained(after: Schedule, before: Schedule, request: Size, is_success: Bool) -> Bool {
   after.table == before.table
     and after.held.size == before.held.size
     and every other, count in after.held {
@@ -77,20 +77,20 @@ pub spec fn has_gained(after: Bookings, before: Bookings, request: Size, is_succ
 // Gives one more block to a request that `add_usual` has refused, and takes none from anybody else.
 // Its own blocks may shift, and so may one block of another request if nothing else makes room.
 pub fn Board.add_between(edit self, request: Size) -> Bool {
-  claim has_gained(@booked, old @booked, request, result)
+  claim has_gained(@schedule, old @schedule, request, result)
 
   @add_cut(request, [:plain, :displacing])
 }
 
 // Tries each of the searches in turn.
 fn Board.add_cut(edit self, request: Size, searches: [Search]) -> Bool {
-  claim has_gained(@booked, old @booked, request, result)
+  claim has_gained(@schedule, old @schedule, request, result)
 
-  if cover.blocks_of(@booked, request).is_empty() { return @add_by(none, request, searches) }
+  if cover.blocks_of(@schedule, request).is_empty() { return @add_by(none, request, searches) }
 
-  before = copy @booked
+  before = copy @schedule
   cut_count = @cut_count
-  @booked.fix_call(request)
+  @schedule.fix_call(request)
   if @add_by(none, request, searches) or @place_again(request, searches) { return true }
   trial = @undo(before)
   @cut_count = cut_count
@@ -98,7 +98,7 @@ fn Board.add_cut(edit self, request: Size, searches: [Search]) -> Bool {
   // Without this, each call would find out again that the week is full.
   for block, holder in trial.matching.holders {
     is_work = holder is some(other) and other < trial.held.size
-    if is_work and trial.matching.is_tight(block) and not @booked.matching.is_tight(block) {
+    if is_work and trial.matching.is_tight(block) and not @schedule.matching.is_tight(block) {
       @learn_from(trial, block)
       break
     }
@@ -109,12 +109,12 @@ fn Board.add_cut(edit self, request: Size, searches: [Search]) -> Bool {
 
 // Places all of a call's blocks again, with one more. If that fails, it's left with fewer.
 fn Board.place_again(edit self, request: Size, searches: [Search]) -> Bool {
-  claim if result { has_gained(@booked, old @booked, request, true) }
+  claim if result { has_gained(@schedule, old @schedule, request, true) }
 
-  ends = cover.start_over(edit @booked, request) else return false
-  spec emptied = @booked
+  ends = cover.start_over(edit @schedule, request) else return false
+  spec emptied = @schedule
   for placed, until in ends {
-    invariant @booked.table == emptied.table and every other, count in @booked.held {
+    invariant @schedule.table == emptied.table and every other, count in @schedule.held {
       count >= emptied.held[other] + if other == request { placed } else { 0 }
     }
 
@@ -125,10 +125,10 @@ fn Board.place_again(edit self, request: Size, searches: [Search]) -> Bool {
 }
 
 fn Board.add_by(edit self, until: Moment?, request: Size, searches: [Search]) -> Bool {
-  claim has_gained(@booked, old @booked, request, result)
+  claim has_gained(@schedule, old @schedule, request, result)
 
   for search in searches {
-    invariant has_gained(@booked, old @booked, request, false)
+    invariant has_gained(@schedule, old @schedule, request, false)
 
     if @add_run(request, search, until) { return true }
   }
@@ -146,14 +146,14 @@ type Run {
   displaced: Size?,  // The position in the diary of a block whose work has to find other time.
 }
 
-// A `rebooking` search is for displaced work, and is part of a trial that may yet be undone.
-type Search = plain | displacing | rebooking
+// A `relocating` search is for displaced work, and is part of a trial that may yet be undone.
+type Search = plain | displacing | relocating
 
 fn Board.add_run(edit self, request: Size, search: Search, until: Moment?) -> Bool {
-  claim has_gained(@booked, old @booked, request, result)
+  claim has_gained(@schedule, old @schedule, request, result)
 
-  for stretch in cover.time_left(@booked, request, until) {
-    invariant has_gained(@booked, old @booked, request, false)
+  for stretch in cover.time_left(@schedule, request, until) {
+    invariant has_gained(@schedule, old @schedule, request, false)
 
     if not @has_give(stretch, search) { continue }
     for place in @places_in(stretch) {
@@ -167,8 +167,8 @@ fn Board.add_run(edit self, request: Size, search: Search, until: Moment?) -> Bo
 
 // False if the stretch is known to be solid with work that stays put, as most of a crowded week is.
 fn Board.has_give(self, stretch: Stretch, search: Search) -> Bool {
-  blocks = @booked.diaries[stretch.assistant].blocks
-  var at = @booked.diaries[stretch.assistant].first_after(stretch.span.start)
+  blocks = @schedule.diaries[stretch.assistant].blocks
+  var at = @schedule.diaries[stretch.assistant].first_after(stretch.span.start)
   var solid_to = stretch.span.start
   while solid_to < stretch.span.end {
     if at == blocks.size or blocks[at].span.start > solid_to { return true }
@@ -183,7 +183,7 @@ fn Board.has_give(self, stretch: Stretch, search: Search) -> Bool {
 }
 
 fn Board.places_in(self, stretch: Stretch) -> List<Span> {
-  @booked.diaries[stretch.assistant].places_in(stretch.span, @block_length())
+  @schedule.diaries[stretch.assistant].places_in(stretch.span, @block_length())
 }
 
 // Returns the shortest run from this start, unless something is known to be in its way.
@@ -191,21 +191,21 @@ fn Board.run_from(self, request: Size, stretch: Stretch, start: Moment, search: 
   claim if result is some(run) {
     run.request == request
       and if stretch.span.start <= start
-          and @booked.table.has_stretch(request, stretch.assistant, stretch.span) {
-            run.is_fair(@booked)
+          and @schedule.table.has_stretch(request, stretch.assistant, stretch.span) {
+            run.is_fair(@schedule)
           }
   }
 
   assistant = stretch.assistant
-  blocks = @booked.diaries[assistant].blocks
-  first = @booked.diaries[assistant].first_after(start)
+  blocks = @schedule.diaries[assistant].blocks
+  first = @schedule.diaries[assistant].first_after(start)
   var at = first, end = start, gained = 0, given_up = 0, displaced: Size? = none
   while gained <= given_up {
-    invariant at_stake(blocks, first, at, displaced, @booked.matching) <= given_up
+    invariant at_stake(blocks, first, at, displaced, @schedule.matching) <= given_up
     invariant every passed in first..at { blocks[passed].span.start < end }
     invariant gained >= 0
       and given_up >= 0
-      and end.micros() == start.micros() + gained * @booked.table.block_length.micros()
+      and end.micros() == start.micros() + gained * @schedule.table.block_length.micros()
     invariant gained == 0
       or end <= stretch.span.end and (at == blocks.size or blocks[at].span.start >= end)
 
@@ -214,7 +214,7 @@ fn Board.run_from(self, request: Size, stretch: Stretch, start: Moment, search: 
     end += @block_length()
     while at < blocks.size and blocks[at].span.start < end {
       invariant spares_others(blocks, first, at, request, displaced)
-      invariant at_stake(blocks, first, at, displaced, @booked.matching) <= given_up
+      invariant at_stake(blocks, first, at, displaced, @schedule.matching) <= given_up
 
       if @obstacle(blocks[at].use, search) is some(holder) {
         if search is :displacing and displaced is none and holder != request {
@@ -224,8 +224,10 @@ fn Board.run_from(self, request: Size, stretch: Stretch, start: Moment, search: 
           // Nothing is gained by starting in such a block.
           given_up += 1
           may_give_up = holder == request
-            or blocks[at].use is :usual(block) and @booked.matching.is_tight(block)
-          if not may_give_up or given_up > @booked.held[request] or blocks[at].span.start <= start {
+            or blocks[at].use is :usual(block) and @schedule.matching.is_tight(block)
+          if not may_give_up
+              or given_up > @schedule.held[request]
+              or blocks[at].span.start <= start {
             return none
           }
         }
@@ -243,8 +245,8 @@ fn Board.run_from(self, request: Size, stretch: Stretch, start: Moment, search: 
 // Returns the request in the block, if the search doesn't expect it to move to another usual block.
 fn Board.obstacle(self, use: Use, search: Search) -> Size? {
   match use {
-    :usual(block) if @booked.matching.is_tight(block) or search != :plain and @is_scarce[block] =>
-      @booked.matching.holders[block]
+    :usual(block) if @schedule.matching.is_tight(block) or search != :plain and @is_scarce[block] =>
+      @schedule.matching.holders[block]
     :usual(_) => none
     :cut(request) => request
   }
@@ -257,16 +259,16 @@ fn Board.are_rivals(self, one: Use, other: Use) -> Bool {
 
 // A trial is slow, so work is displaced only if it seems to have room elsewhere, or beside the run.
 fn Board.is_worth_trying(edit self, run: Run) -> Bool {
-  claim @booked == old @booked
+  claim @schedule == old @schedule
 
   at = run.displaced else return true
-  diary = @booked.diaries[run.assistant]
+  diary = @schedule.diaries[run.assistant]
   mover = @obstacle(diary.blocks[at].use, :displacing) else panic("an obstacle was displaced")
-  stretches = @booked.table.openings[mover].stretches
+  stretches = @schedule.table.openings[mover].stretches
   @is_boxed_in[mover] = @is_boxed_in[mover] or not stretches.any(stretch => {
-    @has_give(stretch, :rebooking)
+    @has_give(stretch, :relocating)
       and @places_in(stretch)
-        .any(place => @run_from(mover, stretch, place.start, :rebooking) is not none)
+        .any(place => @run_from(mover, stretch, place.start, :relocating) is not none)
   })
 
   if not @is_boxed_in[mover] { return true }
@@ -274,29 +276,29 @@ fn Board.is_worth_trying(edit self, run: Run) -> Bool {
     beside = Span { start, end: start + @block_length() }
     if beside.shared_with(diary.blocks[at].span) is none { return false }
     (from, to) = diary.overlapping(beside)
-    diary.blocks[from..to].count(block => @obstacle(block.use, :rebooking) is not none) == 1
+    diary.blocks[from..to].count(block => @obstacle(block.use, :relocating) is not none) == 1
       and stretches.any(
         stretch => stretch.assistant == run.assistant and stretch.span.covers(beside)
       )
   })
 }
 
-// Books the run, and other time for any work that it displaces. If it can't, every block stays as
+// Cuts the run, and other time for any work that it displaces. If it can't, every block stays as
 // it was.
 fn Board.try_run(edit self, run: Run, search: Search) -> Bool {
-  proved require run.is_fair(@booked)
-  claim has_gained(@booked, old @booked, run.request, result)
+  proved require run.is_fair(@schedule)
+  claim has_gained(@schedule, old @schedule, run.request, result)
 
-  before = copy @booked
+  before = copy @schedule
   diary = before.diaries[run.assistant]
   for at in run.from..run.to {
     invariant every done in run.from..at {
       if diary.blocks[done].use is :usual(block) and run.displaced != done {
-        @booked.is_closed(block)
+        @schedule.is_closed(block)
       }
     }
 
-    invariant every request, count in @booked.held {
+    invariant every request, count in @schedule.held {
       is_displaced =
         run.displaced is some(moved) and moved < at and diary.blocks[moved].use == :cut(request)
       count - diary.blocks[run.from..at].count(done => done.use == :cut(request))
@@ -309,23 +311,23 @@ fn Board.try_run(edit self, run: Run, search: Search) -> Bool {
     }
 
     :usual(block) = diary.blocks[at].use else continue
-    if run.displaced == at or @booked.close(block) { continue }
-    if before.matching.is_tight(block) and @booked.close_at_cost(block, run.request) { continue }
+    if run.displaced == at or @schedule.close(block) { continue }
+    if before.matching.is_tight(block) and @schedule.close_at_cost(block, run.request) { continue }
     trial = @undo(before)
     if search is :plain { @learn_from(trial, block) }
     return false
   }
 
   mover = if run.displaced is some(at) { @displace(diary.blocks[at].use) } else { none }
-  prove every request in 0..@booked.held.size {
-    @booked.count_in(run.assistant, run.span, request)
+  prove every request in 0..@schedule.held.size {
+    @schedule.count_in(run.assistant, run.span, request)
       == diary.blocks[run.from..run.to].count(done => done.use == :cut(request))
   } by {
-    only_cuts_are_lost(@booked, run, request)
+    only_cuts_are_lost(@schedule, run, request)
   }
 
-  @booked.cut(run.request, run.assistant, run.span)
-  if mover is some(request) and not @rebook(request) {
+  @schedule.cut(run.request, run.assistant, run.span)
+  if mover is some(request) and not @relocate(request) {
     _ = @undo(before)
     return false
   }
@@ -336,53 +338,53 @@ fn Board.try_run(edit self, run: Run, search: Search) -> Bool {
 
 // Clears a block, and returns the request that's left short by that, if any is.
 fn Board.displace(edit self, use: Use) -> Size? {
-  claim @booked.only_closes(old @booked) and @booked.held.size == old @booked.held.size
+  claim @schedule.only_closes(old @schedule) and @schedule.held.size == old @schedule.held.size
   claim match use {
-    :usual(block) => @booked.is_closed(block)
+    :usual(block) => @schedule.is_closed(block)
     :cut(request) => result == request
   }
 
-  claim every request, count in @booked.held {
-    count == (old @booked).held[request] - Int(use is :usual(_) and result == request)
+  claim every request, count in @schedule.held {
+    count == (old @schedule).held[request] - Int(use is :usual(_) and result == request)
   }
 
   :usual(block) = use else return @obstacle(use, :displacing)
-  if @booked.close(block) { return none }
-  holder = @booked.matching.holders[block] else panic("a free block can be closed")
-  if not @booked.close_at_cost(block, holder) { panic("it holds the closer's one option") }
+  if @schedule.close(block) { return none }
+  holder = @schedule.matching.holders[block] else panic("a free block can be closed")
+  if not @schedule.close_at_cost(block, holder) { panic("it holds the closer's one option") }
   holder
 }
 
 // Finds other time for a request that has just lost a block.
-fn Board.rebook(edit self, request: Size) -> Bool {
-  claim has_gained(@booked, old @booked, request, result)
+fn Board.relocate(edit self, request: Size) -> Bool {
+  claim has_gained(@schedule, old @schedule, request, result)
 
-  if @booked.add_usual(request) or @add_cut(request, [:rebooking]) { return true }
+  if @schedule.add_usual(request) or @add_cut(request, [:relocating]) { return true }
 
   // Another of a call's blocks may still have somewhere to go.
-  if @booked.table.calls[request] is none { @is_boxed_in[request] = true }
+  if @schedule.table.calls[request] is none { @is_boxed_in[request] = true }
   false
 }
 
-// Puts the bookings back as they were before a trial, and returns the trial's.
-fn Board.undo(edit self, take before: Bookings) -> Bookings {
-  claim @booked == old before
+// Puts the schedule back as it was before a trial, and returns the trial's.
+fn Board.undo(edit self, take before: Schedule) -> Schedule {
+  claim @schedule == old before
 
-  for block, holder in @booked.matching.holders {
-    is_work = holder is some(request) and request < @booked.held.size
-    if is_work and @booked.matching.is_tight(block) { @is_scarce[block] = true }
+  for block, holder in @schedule.matching.holders {
+    is_work = holder is some(request) and request < @schedule.held.size
+    if is_work and @schedule.matching.is_tight(block) { @is_scarce[block] = true }
   }
 
-  replace(edit @booked, before)
+  replace(edit @schedule, before)
 }
 
 // Records why a block couldn't be closed in a trial, so that it isn't searched for again.
-fn Board.learn_from(edit self, trial: Bookings, block: Size) {
-  claim @booked.table == old @booked.table and @booked.held == old @booked.held
+fn Board.learn_from(edit self, trial: Schedule, block: Size) {
+  claim @schedule.table == old @schedule.table and @schedule.held == old @schedule.held
 
-  var alone = copy @booked
+  var alone = copy @schedule
   if not alone.close(block) {
-    @booked = alone
+    @schedule = alone
     return
   }
 
@@ -395,13 +397,13 @@ fn Board.learn_from(edit self, trial: Bookings, block: Size) {
 }
 
 pub fn Board.keep_only(edit self, counts: [Size]) {
-  claim @booked.table == old @booked.table and counts.size == @booked.held.size
-  claim every request, count in @booked.held {
-    count == min((old @booked).held[request], counts[request])
+  claim @schedule.table == old @schedule.table and counts.size == @schedule.held.size
+  claim every request, count in @schedule.held {
+    count == min((old @schedule).held[request], counts[request])
   }
 
-  drop_around_booked(edit @booked, counts)
-  @booked.keep_only(counts)
+  drop_around_booked(edit @schedule, counts)
+  @schedule.keep_only(counts)
 
   // There may be room now where searches found none.
   @rivalries.fill(none)
@@ -410,21 +412,21 @@ pub fn Board.keep_only(edit self, counts: [Size]) {
 }
 
 // A request that has booked blocks gives up its others first, and then its latest.
-pub fn drop_around_booked(edit booked: Bookings, counts: [Size]) {
-  require counts.size == booked.held.size
-  claim booked.table == old booked.table
-  claim every request, count in booked.held {
-    min((old booked.held)[request], counts[request]) <= count <= (old booked.held)[request]
+pub fn drop_around_booked(edit schedule: Schedule, counts: [Size]) {
+  require counts.size == schedule.held.size
+  claim schedule.table == old schedule.table
+  claim every request, count in schedule.held {
+    min((old schedule.held)[request], counts[request]) <= count <= (old schedule.held)[request]
   }
 
-  var spare = booked.all_held()
+  var spare = schedule.all_held()
   spare.retain(block => {
-    booked.held[block.request] > counts[block.request]
-      and not booked.table.agreed.booked[block.request].is_empty()
+    schedule.held[block.request] > counts[block.request]
+      and not schedule.table.agreed.booked[block.request].is_empty()
   })
 
-  spare.sort_by(block => (not booked.is_as_booked(block), block.place.span.start))
+  spare.sort_by(block => (not schedule.is_as_booked(block), block.place.span.start))
   for block in reverse spare {
-    if booked.held[block.request] > counts[block.request] { booked.release(block) }
+    if schedule.held[block.request] > counts[block.request] { schedule.release(block) }
   }
 }

@@ -187,13 +187,13 @@ pub fn Charges.refund_below(edit self, tier: Tier) {
 }
 
 // Refunds any guaranteed minutes that no longer have a block, after the lower tiers' refund.
-pub fn Charges.refund_unbooked(edit self, blocks: [Int]) {
+pub fn Charges.refund_unheld(edit self, blocks: [Int]) {
   require blocks.size == @served.size
   claim @week == old @week and @term == old @term and @fit_in(blocks, :extra)
 
   for request, count in blocks {
-    unbooked = @served[request].total() - count * @week.block_minutes
-    if unbooked > 0 { @refund_guaranteed(request, unbooked) }
+    unheld = @served[request].total() - count * @week.block_minutes
+    if unheld > 0 { @refund_guaranteed(request, unheld) }
   }
 }
 

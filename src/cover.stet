@@ -1,32 +1,33 @@
 // Keeps a request that fills its dates to one assistant at a time. If it takes several blocks, it's
 // a Call in the timetable. Each search asks here for the time that a call has left, and the
 // Matching keeps the rule among the usual blocks.
-import ./bookings { Bookings, Held }
+import ./schedule { Schedule, Held }
 import ./spans { Span }
 import ./timetable { Stretch, is_in_stretch }
 import ./week { Request, Week }
 
 // The request is a call, and another assistant has it for some of the span.
-pub spec fn is_covered(booked: Bookings, request: Size, assistant: Size, span: Span) -> Bool {
-  booked.table.calls.get(request) is some(some(_)) and has_another(booked, request, assistant, span)
+pub spec fn is_covered(schedule: Schedule, request: Size, assistant: Size, span: Span) -> Bool {
+  schedule.table.calls.get(request) is some(some(_))
+    and has_another(schedule, request, assistant, span)
 }
 
-pub spec fn has_another(booked: Bookings, request: Size, assistant: Size, span: Span) -> Bool {
-  any other in 0..booked.diaries.size {
+pub spec fn has_another(schedule: Schedule, request: Size, assistant: Size, span: Span) -> Bool {
+  any other in 0..schedule.diaries.size {
     other != assistant
-      and any block in booked.all_blocks_for(request, other) { block.overlaps(span) }
+      and any block in schedule.all_blocks_for(request, other) { block.overlaps(span) }
   }
 }
 
 // Returns the request's blocks with these assistants that overlap the span, begun or not.
-fn blocks_during(booked: Bookings, request: Size, span: Span, team: [Size]) -> List<Stretch> {
-  claim are_during(result, booked, request, span, team)
+fn blocks_during(schedule: Schedule, request: Size, span: Span, team: [Size]) -> List<Stretch> {
+  claim are_during(result, schedule, request, span, team)
 
   var found = List<Stretch>()
   for at, assistant in team {
-    invariant are_during(found, booked, request, span, team[..at])
+    invariant are_during(found, schedule, request, span, team[..at])
 
-    found.append(spans_with(booked, request, span, assistant)
+    found.append(spans_with(schedule, request, span, assistant)
       .map(own => Stretch { assistant, span: own }))
   }
 
@@ -35,7 +36,7 @@ fn blocks_during(booked: Bookings, request: Size, span: Span, team: [Size]) -> L
 
 spec fn are_during(
   places: [Stretch],
-  booked: Bookings,
+  schedule: Schedule,
   request: Size,
   span: Span,
   team: [Size],
@@ -44,34 +45,34 @@ spec fn are_during(
     places.has(place)
       == (team.has(place.assistant)
         and place.span.overlaps(span)
-        and booked.all_blocks_for(request, place.assistant).has(place.span))
+        and schedule.all_blocks_for(request, place.assistant).has(place.span))
   }
 }
 
-fn spans_with(booked: Bookings, request: Size, span: Span, assistant: Size) -> List<Span> {
-  require assistant < booked.diaries.size
+fn spans_with(schedule: Schedule, request: Size, span: Span, assistant: Size) -> List<Span> {
+  require assistant < schedule.diaries.size
   claim every own: Span {
-    result.has(own) == (own.overlaps(span) and booked.all_blocks_for(request, assistant).has(own))
+    result.has(own) == (own.overlaps(span) and schedule.all_blocks_for(request, assistant).has(own))
   }
 
-  holders = booked.matching.holders
-  booked.table.agreed.begun[assistant].spans_in(span, request, holders)
-    + booked.diaries[assistant].spans_in(span, request, holders)
+  holders = schedule.matching.holders
+  schedule.table.agreed.begun[assistant].spans_in(span, request, holders)
+    + schedule.diaries[assistant].spans_in(span, request, holders)
 }
 
 // Returns all of a call's blocks, and none for any other request.
-pub fn blocks_of(booked: Bookings, request: Size) -> List<Stretch> {
+pub fn blocks_of(schedule: Schedule, request: Size) -> List<Stretch> {
   claim every block in result {
-    booked.all_blocks_for(request, block.assistant).has(block.span)
+    schedule.all_blocks_for(request, block.assistant).has(block.span)
   }
 
-  call = booked.table.calls[request] else return []
-  blocks_during(booked, request, call.dates, call.team)
+  call = schedule.table.calls[request] else return []
+  blocks_during(schedule, request, call.dates, call.team)
 }
 
 // Returns the blocks that a call has with other assistants during this place.
-pub fn in_the_way(booked: Bookings, request: Size, place: Stretch) -> List<Stretch> {
-  blocks_of(booked, request)
+pub fn in_the_way(schedule: Schedule, request: Size, place: Stretch) -> List<Stretch> {
+  blocks_of(schedule, request)
     .filter(block => block.assistant != place.assistant and block.span.overlaps(place.span))
 }
 
@@ -112,23 +113,23 @@ spec fn is_clear(assistant: Size, span: Span, blocks: [Stretch]) -> Bool {
 }
 
 // Returns the time in which a request may have another block. A call's has to end by any `until`.
-pub fn time_left(booked: Bookings, request: Size, until: Moment? = none) -> List<Stretch> {
-  require request < booked.held.size
+pub fn time_left(schedule: Schedule, request: Size, until: Moment? = none) -> List<Stretch> {
+  require request < schedule.held.size
   claim every stretch in result {
-    is_in_stretch(booked.table.openings[request].stretches, stretch.assistant, stretch.span)
+    is_in_stretch(schedule.table.openings[request].stretches, stretch.assistant, stretch.span)
   }
 
   claim until is not none or every assistant: Size {
     every span: Span {
-      if booked.table.has_stretch(request, assistant, span) {
-        is_in_stretch(result, assistant, span) or is_covered(booked, request, assistant, span)
+      if schedule.table.has_stretch(request, assistant, span) {
+        is_in_stretch(result, assistant, span) or is_covered(schedule, request, assistant, span)
       }
     }
   }
 
-  stretches = booked.table.openings[request].stretches
-  if booked.table.calls[request] is none { return stretches }
-  left = uncovered(stretches, blocks_of(booked, request))
+  stretches = schedule.table.openings[request].stretches
+  if schedule.table.calls[request] is none { return stretches }
+  left = uncovered(stretches, blocks_of(schedule, request))
   end = until else return left
   left.filter_map(stretch => {
     Stretch { ..stretch, span: try spans.between(stretch.span.start, min(stretch.span.end, end)) }
@@ -138,66 +139,67 @@ pub fn time_left(booked: Bookings, request: Size, until: Moment? = none) -> List
 // A call's blocks can be in its own way, as one at 09:30 is for the hour from 09:15. This takes
 // back those that haven't begun, to be placed again with one more. It returns the moment by which
 // each has to end, so as to leave time for the rest. It returns none if that couldn't help.
-pub fn start_over(edit booked: Bookings, request: Size) -> List<Moment>? {
-  claim booked.table == old booked.table
-  claim every other, count in booked.held {
+pub fn start_over(edit schedule: Schedule, request: Size) -> List<Moment>? {
+  claim schedule.table == old schedule.table
+  claim every other, count in schedule.held {
     count
-      == (old booked.held)[other]
+      == (old schedule.held)[other]
         - if other == request and result is some(ends) { ends.size - 1 } else { 0 }
   }
 
-  dates = try booked.table.calls[request]?.dates
-  length = booked.table.block_length
-  later = blocks_of(booked, request).filter(block => block.span.start >= booked.table.agreed.now)
-  if later.is_empty() or (booked.held[request] + 1) * length > dates.length() { return none }
-  for place in later { booked.release(Held { request, place }) }
+  dates = try schedule.table.calls[request]?.dates
+  length = schedule.table.block_length
+  later =
+    blocks_of(schedule, request).filter(block => block.span.start >= schedule.table.agreed.now)
+  if later.is_empty() or (schedule.held[request] + 1) * length > dates.length() { return none }
+  for place in later { schedule.release(Held { request, place }) }
 
   List.filled_by(later.size + 1, at => dates.end - (later.size - at) * length)
 }
 
 // If the request fills its dates, only blocks that have begun share their time with another of its.
 pub spec fn is_single_file(
-  booked: Bookings,
+  schedule: Schedule,
   request: Size,
   asked: Request,
   assistant: Size,
 ) -> Bool {
-  not asked.fills_its_dates() or every span in booked.blocks_for(request, assistant) {
-    not has_another(booked, request, assistant, span)
+  not asked.fills_its_dates() or every span in schedule.blocks_for(request, assistant) {
+    not has_another(schedule, request, assistant, span)
   }
 }
 
 // Panics if the searches have broken the rule.
-pub fn check(booked: Bookings, week: Week) {
-  require week.requests.size == booked.held.size
-  claim every assistant in 0..booked.diaries.size {
-    every at, request in week.requests { is_single_file(booked, at, request, assistant) }
+pub fn check(schedule: Schedule, week: Week) {
+  require week.requests.size == schedule.held.size
+  claim every assistant in 0..schedule.diaries.size {
+    every at, request in week.requests { is_single_file(schedule, at, request, assistant) }
   }
 
-  for assistant, diary in booked.diaries {
+  for assistant, diary in schedule.diaries {
     for done, block in diary.blocks {
       invariant every at, request in week.requests {
         every earlier in diary.blocks[..done] {
-          if request.fills_its_dates() and earlier.is_held_by(at, booked.matching.holders) {
-            not has_another(booked, at, assistant, earlier.span)
+          if request.fills_its_dates() and earlier.is_held_by(at, schedule.matching.holders) {
+            not has_another(schedule, at, assistant, earlier.span)
           }
         }
       }
 
-      request = booked.request_in(block) else continue
+      request = schedule.request_in(block) else continue
       if week.requests[request].fills_its_dates()
-          and is_shared(booked, request, assistant, block.span) {
+          and is_shared(schedule, request, assistant, block.span) {
         panic("a call has one assistant at a time")
       }
     }
   }
 }
 
-fn is_shared(booked: Bookings, request: Size, assistant: Size, span: Span) -> Bool {
-  claim result or not has_another(booked, request, assistant, span)
+fn is_shared(schedule: Schedule, request: Size, assistant: Size, span: Span) -> Bool {
+  claim result or not has_another(schedule, request, assistant, span)
 
-  for other in 0..booked.diaries.size {
-    if other != assistant and not spans_with(booked, request, span, other).is_empty() {
+  for other in 0..schedule.diaries.size {
+    if other != assistant and not spans_with(schedule, request, span, other).is_empty() {
       return true
     }
   }

@@ -104,7 +104,7 @@ fn World.sum_for(self, who: Int, amount: fn(Int) -> Int) -> Int {
 }
 
 fn expect_sound_rotas(world: World, made: Plan) {
-  var booked = List<(Int, Slot)>(), hours_of = [0; 5]
+  var taken = List<(Int, Slot)>(), hours_of = [0; 5]
   for worker, rota in made.rotas {
     for assignment in rota.assignments {
       number = assignment.request.to_int() else panic("an id is a number")
@@ -114,9 +114,9 @@ fn expect_sound_rotas(world: World, made: Plan) {
       expect assignment.start == hour(from) and assignment.end == hour(to) and from < to
       for at in from..to {
         slot = Slot { worker, at }
-        expect not world.is_barred(number, slot, booked)
+        expect not world.is_barred(number, slot, taken)
           and world.slots_for(world.asks[number]).has(slot)
-        booked.push((number, slot))
+        taken.push((number, slot))
         hours_of[number] += 1
       }
     }

@@ -22,29 +22,32 @@ spec fn are_blocks_for(places: [Stretch], request: Size, table: Timetable) -> Bo
   }
 }
 
-fn Leeway.new(charges: Charges, booked: Bookings, tier: Tier) -> Leeway {
-  claim result.table == booked.table
+fn Leeway.new(charges: Charges, schedule: Schedule, tier: Tier) -> Leeway {
+  claim result.table == schedule.table
 
-  is_firm = List.filled_by(booked.held.size, request => {
+  is_firm = List.filled_by(schedule.held.size, request => {
     served = charges.served[request]
     may_be_top_up = tier is :guaranteed and served.extra > 0
     not may_be_top_up
-      and served.down_to(tier).total() > (booked.held[request] - 1) * charges.week.block_minutes
+      and served.down_to(tier).total() > (schedule.held[request] - 1) * charges.week.block_minutes
   })
 
   Leeway {
-    table: booked.table,
-    slack: List.filled_by(booked.diaries.size, assistant => slack_of(assistant, booked, is_firm)),
+    table: schedule.table,
+    slack: List.filled_by(
+      schedule.diaries.size,
+      assistant => slack_of(assistant, schedule, is_firm),
+    ),
     is_firm,
-    places: List<List<Stretch>?>.filled(booked.held.size, none),
+    places: List<List<Stretch>?>.filled(schedule.held.size, none),
   }
 }
 
-fn slack_of(assistant: Size, booked: Bookings, is_firm: [Bool]) -> List<Span> {
+fn slack_of(assistant: Size, schedule: Schedule, is_firm: [Bool]) -> List<Span> {
   var slack = List<Span>()
-  for shift in booked.table.at_work[assistant] {
-    blocks = booked.diaries[assistant].blocks_in(shift)
-    firm = blocks.filter(block => booked.request_in(block) is some(holder) and is_firm[holder])
+  for shift in schedule.table.at_work[assistant] {
+    blocks = schedule.diaries[assistant].blocks_in(shift)
+    firm = blocks.filter(block => schedule.request_in(block) is some(holder) and is_firm[holder])
     if firm.is_empty() { slack.push(shift) }
     for at in 0..firm.size {
       around = Span {
@@ -52,7 +55,7 @@ fn slack_of(assistant: Size, booked: Bookings, is_firm: [Bool]) -> List<Span> {
         end: firm.get(at + 1)?.span.start else shift.end,
       }
 
-      if around.length() >= 2 * booked.table.block_length { slack.push(around) }
+      if around.length() >= 2 * schedule.table.block_length { slack.push(around) }
     }
   }
 
@@ -60,19 +63,19 @@ fn slack_of(assistant: Size, booked: Bookings, is_firm: [Bool]) -> List<Span> {
 }
 
 // Returns the new times for a block of the mover's that no other request's firm block is in.
-fn Leeway.places_for(edit self, mover: Size, booked: Bookings) -> List<Stretch> {
-  proved require booked.table == @table
+fn Leeway.places_for(edit self, mover: Size, schedule: Schedule) -> List<Stretch> {
+  proved require schedule.table == @table
   claim @table == old @table and are_blocks_for(result, mover, @table)
 
   if @places[mover] is some(known) { return known }
   var places = List<Stretch>()
   for stretch in @table.openings[mover].stretches {
-    diary = booked.diaries[stretch.assistant]
+    diary = schedule.diaries[stretch.assistant]
     for slack in @slack[stretch.assistant] {
       within = slack.shared_with(stretch.span) else continue
       for span in diary.places_in(within, @table.block_length) {
         is_open = diary.blocks_in(span).all(block => {
-          holder = booked.request_in(block) else return true
+          holder = schedule.request_in(block) else return true
           if holder == mover { block.span != span } else { not @is_firm[holder] }
         })
 
@@ -87,17 +90,17 @@ fn Leeway.places_for(edit self, mover: Size, booked: Bookings) -> List<Stretch> 
 
 // Returns a request, the time to move one of its blocks to, and the room that this leaves.
 fn Claimant.find_move(self, edit leeway: Leeway) -> (Size, Stretch, Stretch)? {
-  proved require leeway.table == @booked.table
+  proved require leeway.table == @schedule.table
   claim leeway.table == old leeway.table
   claim if result is some((mover, place, _)) {
     are_blocks_for([place], mover, leeway.table) and @may_move(mover, place)
   }
 
-  length = @booked.table.block_length
-  for stretch in cover.time_left(@booked, @request) {
-    diary = @booked.diaries[stretch.assistant]
+  length = @schedule.table.block_length
+  for stretch in cover.time_left(@schedule, @request) {
+    diary = @schedule.diaries[stretch.assistant]
     for block in diary.blocks_in(stretch.span) {
-      mover = @booked.request_in(block) else continue
+      mover = @schedule.request_in(block) else continue
       if leeway.places[mover] is some([]) { continue }
       near = Span {
         start: max(block.span.start - length, stretch.span.start),
@@ -106,9 +109,9 @@ fn Claimant.find_move(self, edit leeway: Leeway) -> (Size, Stretch, Stretch)? {
 
       for span in diary.places_in(near, length) {
         if not span.overlaps(block.span) { continue }
-        if not @can_lose(@booked.requests_in(stretch.assistant, span), mover) { continue }
+        if not @can_lose(@schedule.requests_in(stretch.assistant, span), mover) { continue }
         wanted = Stretch { ..stretch, span }
-        for place in leeway.places_for(mover, @booked) {
+        for place in leeway.places_for(mover, @schedule) {
           // A call's own block goes first to where it overlaps itself, which uncovers the other
           // time.
           (moved, room) = if @is_own_call(mover) { (wanted, place) } else { (place, wanted) }
@@ -125,8 +128,8 @@ fn Claimant.find_move(self, edit leeway: Leeway) -> (Size, Stretch, Stretch)? {
 
 // Everybody can spare what they'd lose if the mover got a block in that place.
 spec fn Claimant.may_move(self, mover: Size, place: Stretch) -> Bool {
-  every other in 0..@booked.held.size {
-    not @needs(other, @booked.count_in(place.assistant, place.span, other) - Int(other == mover))
+  every other in 0..@schedule.held.size {
+    not @needs(other, @schedule.count_in(place.assistant, place.span, other) - Int(other == mover))
   }
 }
 
@@ -134,14 +137,14 @@ fn Claimant.has_room_for_both(self, wanted: Stretch, mover: Size, place: Stretch
   claim if result { @may_move(mover, place) }
 
   if place.overlaps(wanted.assistant, wanted.span) { return false }
-  var losers = @booked.requests_in(place.assistant, place.span)
-  for block in @booked.diaries[wanted.assistant].blocks_in(wanted.span) {
-    invariant every other in 0..@booked.held.size {
-      @booked.count_in(place.assistant, place.span, other) <= losers.count(each => each == other)
+  var losers = @schedule.requests_in(place.assistant, place.span)
+  for block in @schedule.diaries[wanted.assistant].blocks_in(wanted.span) {
+    invariant every other in 0..@schedule.held.size {
+      @schedule.count_in(place.assistant, place.span, other) <= losers.count(each => each == other)
     }
 
     is_counted = place.overlaps(wanted.assistant, block.span)
-    if not is_counted and @booked.request_in(block) is some(loser) { losers.push(loser) }
+    if not is_counted and @schedule.request_in(block) is some(loser) { losers.push(loser) }
   }
 
   @can_lose(losers, mover)
@@ -150,12 +153,12 @@ fn Claimant.has_room_for_both(self, wanted: Stretch, mover: Size, place: Stretch
 // True if the move would leave a call with two assistants at once.
 fn Claimant.doubles_up(self, wanted: Stretch, mover: Size, place: Stretch) -> Bool {
   @is_own_call(mover) and place.span.overlaps(wanted.span)
-    or cover.in_the_way(@booked, mover, place)
+    or cover.in_the_way(@schedule, mover, place)
       .any(block => not wanted.overlaps(block.assistant, block.span))
 }
 
 fn Claimant.is_own_call(self, mover: Size) -> Bool {
-  mover == @request and @booked.table.calls[mover] is not none
+  mover == @request and @schedule.table.calls[mover] is not none
 }
 
 // `losers` has the request in each block that would go. The mover gets one back, but is asked even

@@ -3,7 +3,7 @@ part lemmas/planner
 
 import json { Json }
 import ./board { Board }
-import ./bookings { Bookings }
+import ./schedule { Schedule, blocks_are_offered, diaries_have_all_held }
 import ./changes { Change }
 import ./charges { Charges, total_for }
 import ./cover
@@ -75,7 +75,7 @@ pub fn plan(week: Week) -> Plan uses nothing {
     }
   }
 
-  claim if succeeds { promises.books_what_it_charges(week, result) }
+  claim if succeeds { promises.gives_what_it_charges(week, result) }
   claim if succeeds {
     week.calendar() returns calendar
       and promises.keeps_to_hours(week, result.rotas, calendar)
@@ -94,22 +94,22 @@ pub fn plan(week: Week) -> Plan uses nothing {
 
   week.check_names()
   term = week.term()
-  (charges, booked) = shared_out(week)
-  cover.check(booked, week)
-  table = booked.table
+  (charges, schedule) = shared_out(week)
+  cover.check(schedule, week)
+  table = schedule.table
   outcomes = outcomes_of(charges, table.openings)
   accounts = accounts_of(charges, outcomes)
-  rotas = rotas_of(week, booked)
+  rotas = rotas_of(week, schedule)
   prove every at, request in week.requests {
-    promises.block_count(request, week, rotas) == booked.held[at]
+    promises.block_count(request, week, rotas) == schedule.held[at]
   } by {
-    rotas_have_all_held(week, booked, rotas, at)
+    rotas_have_all_held(week, schedule, rotas, at)
   }
 
   prove every calendar: Calendar {
     if table.is_for(week, calendar) { promises.keeps_to_hours(week, rotas, calendar) }
   } by {
-    rotas_keep_to_hours(week, booked, rotas, calendar)
+    rotas_keep_to_hours(week, schedule, rotas, calendar)
   }
 
   prove every calendar: Calendar {
@@ -119,27 +119,27 @@ pub fn plan(week: Week) -> Plan uses nothing {
   prove every calendar: Calendar {
     if table.is_for(week, calendar) { promises.keeps_the_past(week, rotas) }
   } by {
-    rotas_keep_the_past(week, booked, rotas, calendar)
+    rotas_keep_the_past(week, schedule, rotas, calendar)
   }
 
   prove every calendar: Calendar {
     if table.is_for(week, calendar) { promises.never_doubles_up(week, rotas) }
   } by {
-    rotas_never_double_up(week, booked, rotas, calendar)
+    rotas_never_double_up(week, schedule, rotas, calendar)
   }
 
   made = Plan { rotas, outcomes, accounts, changes: changes.since_last_plan(week, rotas) }
   prove every calendar: Calendar {
     if table.is_for(week, calendar) { promises.passes_nobody_over(week, made, term, calendar) }
   } by {
-    nobody_is_passed_over(charges, booked, made, calendar)
+    nobody_is_passed_over(charges, schedule, made, calendar)
   }
 
   made
 }
 
 // Shares the week as often as it takes, until no rush is short for being hurried.
-fn shared_out(week: Week) -> (Charges, Bookings) {
+fn shared_out(week: Week) -> (Charges, Schedule) {
   proved require week.has_distinct_names()
   claim if week.replan is none and week.term() succeeds {
     if week.span() succeeds and week.calendar() succeeds { succeeds }
@@ -163,30 +163,30 @@ fn shared_out(week: Week) -> (Charges, Bookings) {
   loop {
     var board = Board(Timetable(week, unhurried))
     charges = sharing.share(week, edit board)
-    short = rushes.gone_short(charges, board.booked.table.deadlines)
-    if short.is_empty() { return (charges, take board.booked) }
+    short = rushes.gone_short(charges, board.schedule.table.deadlines)
+    if short.is_empty() { return (charges, take board.schedule) }
     unhurried.extend(rushes.to_unhurry(short, week))
   }
 }
 
-fn rotas_of(week: Week, booked: Bookings) -> List<Rota> {
-  proved require week.has_distinct_names() and booked.table.block_length == week.block_length()
-  proved require booked.diaries.size == week.assistants.size
-    and booked.held.size == week.requests.size
-  proved require booked.offers_only_free_time()
-  proved require every diary in booked.table.agreed.begun {
+fn rotas_of(week: Week, schedule: Schedule) -> List<Rota> {
+  proved require week.has_distinct_names() and schedule.table.block_length == week.block_length()
+  proved require schedule.diaries.size == week.assistants.size
+    and schedule.held.size == week.requests.size
+  proved require schedule.offers_only_free_time()
+  proved require every diary in schedule.table.agreed.begun {
     every block in diary.blocks { block.span.length() == week.block_length() }
   }
 
-  claim are_rotas_of(result, week, booked)
+  claim are_rotas_of(result, week, schedule)
   claim result.size == week.assistants.size
   claim every at in 0..result.size { result[at].assistant == week.assistants[at].name }
 
   var rotas = List<Rota>()
   for at, assistant in week.assistants {
-    invariant rotas.size == at and are_rotas_of(rotas, week, booked)
+    invariant rotas.size == at and are_rotas_of(rotas, week, schedule)
 
-    rotas.push(Rota(assistant.name, booked.whole_diary(at), booked.matching.holders, week))
+    rotas.push(Rota(assistant.name, schedule.whole_diary(at), schedule.matching.holders, week))
   }
 
   rotas

@@ -1,5 +1,5 @@
 // The rules in NOTES.md, stated of a week and its plan. `plan` claims each of them. Nothing here is
-// built, and nothing here calls the code that shares, books or settles.
+// built, and nothing here calls the code that shares, places or settles.
 import time { Date }
 import ./changes { Change, Direction }
 import ./ledger { Kind, Term, total, total_bankable, total_ending, total_good_on, total_of_kind }
@@ -189,7 +189,7 @@ pub spec fn block_count(request: Request, week: Week, rotas: [Rota]) -> Int {
 }
 
 // Each request has just the blocks that the minutes it's charged for take.
-pub spec fn books_what_it_charges(week: Week, plan: Plan) -> Bool {
+pub spec fn gives_what_it_charges(week: Week, plan: Plan) -> Bool {
   plan.outcomes.size == week.requests.size and every at, request in week.requests {
     block_count(request, week, plan.rotas)
       == plan.outcomes[at].served.minutes_down_to(:extra).ceil_div(week.block_minutes)

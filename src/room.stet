@@ -2,7 +2,7 @@
 // moves as few booked blocks as it can, and only then takes a block whose turn hasn't come.
 part runs
 
-import ./bookings { Bookings, Held }
+import ./schedule { Schedule, Held }
 import ./charges { Charges }
 import ./cover
 import ./spans { Span }
@@ -64,76 +64,81 @@ pub fn Room.for_new_work(request_count: Size) -> Room {
 }
 
 // Gives the request one more block. Others may move, but keep as many as they've paid for.
-pub fn Room.make(edit self, edit booked: Bookings, charges: Charges, request: Size) -> Bool {
-  claim booked.table == old booked.table
+pub fn Room.make(edit self, edit schedule: Schedule, charges: Charges, request: Size) -> Bool {
+  claim schedule.table == old schedule.table
   claim if result {
-    request < booked.held.size
-      and booked.held[request] > (old booked.held)[request]
-      and charges.fit_in(booked.held, :extra)
+    request < schedule.held.size
+      and schedule.held[request] > (old schedule.held)[request]
+      and charges.fit_in(schedule.held, :extra)
   } else {
-    booked == old booked
+    schedule == old schedule
   }
 
-  had = booked.held[request]
-  if not @place(edit booked, charges, request) { return false }
-  if booked.held[request] <= had or not charges.have_blocks(booked.held) {
+  had = schedule.held[request]
+  if not @place(edit schedule, charges, request) { return false }
+  if schedule.held[request] <= had or not charges.have_blocks(schedule.held) {
     panic("a search takes only blocks that aren't paid for")
   }
 
   true
 }
 
-// The same, for bookings in which others may be short of a block too.
-pub fn Room.place(edit self, edit booked: Bookings, charges: Charges, request: Size) -> Bool {
-  claim booked.table == old booked.table and (result or booked == old booked)
+// The same, for a schedule in which others may be short of a block too.
+pub fn Room.place(edit self, edit schedule: Schedule, charges: Charges, request: Size) -> Bool {
+  claim schedule.table == old schedule.table and (result or schedule == old schedule)
 
   @asker = request
-  if booked.table.calls[request] is none or not @moves_booked {
-    return @take_cheapest(edit booked, charges, request) is not none
+  if schedule.table.calls[request] is none or not @moves_booked {
+    return @take_cheapest(edit schedule, charges, request) is not none
   }
 
-  var added = copy booked
+  var added = copy schedule
   cost = @take_cheapest(edit added, charges, request)
   if cost != Cost {}
-      and @placed_again(booked, charges, request) is some((tried, other_cost))
+      and @placed_again(schedule, charges, request) is some((tried, other_cost))
       and (cost is not some(to_beat) or other_cost < to_beat) {
-    booked = tried
+    schedule = tried
     return true
   }
 
-  booked = added
+  schedule = added
   cost is not none
 }
 
-// Returns the bookings with all of a call's blocks placed again, and one more, and what that costs.
-fn Room.placed_again(self, before: Bookings, charges: Charges, request: Size) -> (Bookings, Cost)? {
+// Returns the schedule with all of a call's blocks placed again, and one more, and what that costs.
+fn Room.placed_again(self, before: Schedule, charges: Charges, request: Size) -> (Schedule, Cost)? {
   claim if result is some((tried, _)) { tried.table == before.table }
 
-  var booked = copy before, room = copy self, cost = Cost {}
-  for until in try cover.start_over(edit booked, request) {
+  var schedule = copy before, room = copy self, cost = Cost {}
+  for until in try cover.start_over(edit schedule, request) {
     room.until = until
-    cost = cost.plus(try room.take_cheapest(edit booked, charges, request))
+    cost = cost.plus(try room.take_cheapest(edit schedule, charges, request))
   }
 
-  kept = cover.blocks_of(booked, request)
+  kept = cover.blocks_of(schedule, request)
   moves = cover.blocks_of(before, request)
     .count(place => before.is_as_booked(Held { request, place }) and not kept.has(place))
-  (booked, cost.plus(Cost { moves }))
+  (schedule, cost.plus(Cost { moves }))
 }
 
 // Gives the request a block by the cheapest chain or run, and returns what that cost.
-fn Room.take_cheapest(edit self, edit booked: Bookings, charges: Charges, request: Size) -> Cost? {
-  claim booked.table == old booked.table and (result is not none or booked == old booked)
+fn Room.take_cheapest(
+  edit self,
+  edit schedule: Schedule,
+  charges: Charges,
+  request: Size,
+) -> Cost? {
+  claim schedule.table == old schedule.table and (result is not none or schedule == old schedule)
 
-  chain = @cheapest_chain(booked, charges, request, rehearsed)
+  chain = @cheapest_chain(schedule, charges, request, rehearsed)
   to_beat = chain?.cost else Cost { level: rehearsed }
   if to_beat != Cost {}
-      and @cheapest_run(booked, charges, request, to_beat) is some((tried, cost)) {
-    booked = tried
+      and @cheapest_run(schedule, charges, request, to_beat) is some((tried, cost)) {
+    schedule = tried
     return cost
   }
 
-  for move in try chain?.moves { booked.pin(move.request, move.place) }
+  for move in try chain?.moves { schedule.pin(move.request, move.place) }
 
   to_beat
 }
@@ -150,21 +155,21 @@ fn Cost.of_loss(level: Int) -> Cost { Cost { level, losses: Int(level > free) } 
 
 fn Room.cheapest_chain(
   edit self,
-  booked: Bookings,
+  schedule: Schedule,
   charges: Charges,
   request: Size,
   highest: Int,
 ) -> Chain? {
   for level in copy @levels {
     if level > highest or @stuck[request] >= level { continue }
-    if @chain_at(Search { booked, charges, level }, request) is some(chain) { return chain }
+    if @chain_at(Search { schedule, charges, level }, request) is some(chain) { return chain }
   }
 
   none
 }
 
 // The week as it stands, and the level of the blocks that may be taken.
-data Search { booked: read Bookings, charges: read Charges, level: Int }
+data Search { schedule: read Schedule, charges: read Charges, level: Int }
 
 // A new block, and the only one that it displaces. What's left for that one depends on the time
 // between its neighbors, which earlier moves may have changed.
@@ -193,8 +198,8 @@ type Trail {
   scanned: List<List<Span>>,  // For each assistant, the time that steps have searched.
 }
 
-fn Trail.new(request: Size, booked: Bookings) -> Trail {
-  request_count = booked.held.size
+fn Trail.new(request: Size, schedule: Schedule) -> Trail {
+  request_count = schedule.held.size
   var fewest_moves = List.filled(request_count, Int.max_value())
   fewest_moves[request] = 0
   is_searched = List.filled_by(request_count, other => other == request)
@@ -203,7 +208,7 @@ fn Trail.new(request: Size, booked: Bookings) -> Trail {
     waiting: Deque<Size>.of([0]),
     fewest_moves,
     is_searched,
-    scanned: List.filled(booked.diaries.size, List<Span>()),
+    scanned: List.filled(schedule.diaries.size, List<Span>()),
   }
 }
 
@@ -213,7 +218,7 @@ fn Trail.displace(edit self, request: Size, cause: Cause, search: Search) {
   if request == @steps[cause.parent].request and not cause.swap.is_shift() { return }
   so_far = @steps[cause.parent].booked_moves
   if not cause.swap.is_particular() and @fewest_moves[request] <= so_far { return }
-  is_booked = search.booked.table.agreed.is_booked(request, cause.swap.lost)
+  is_booked = search.schedule.table.agreed.is_booked(request, cause.swap.lost)
   booked_moves = so_far + Int(is_booked)
   if cause.swap.is_particular() {
     if @swaps.has(cause.swap) { return }
@@ -252,13 +257,13 @@ fn Trail.unscanned(edit self, stretches: [Stretch], last: Size) -> List<Stretch>
 }
 
 fn Room.chain_at(edit self, search: Search, request: Size) -> Chain? {
-  var trail = Trail(request, search.booked)
+  var trail = Trail(request, search.schedule)
   while trail.waiting.pop_front() is some(at) {
     if @try_step(at, edit trail, search) is some(chain) { return chain }
   }
 
   for step in trail.steps {
-    if search.booked.table.calls[step.request] is not none { continue }
+    if search.schedule.table.calls[step.request] is not none { continue }
     @stuck[step.request] = max(@stuck[step.request], search.level)
   }
 
@@ -271,7 +276,7 @@ fn Room.chain_at(edit self, search: Search, request: Size) -> Chain? {
 // adds a step for each block that it could displace.
 fn Room.try_step(self, at: Size, edit trail: Trail, search: Search) -> Chain? {
   var least: (Stake, Stretch)? = none
-  table = search.booked.table
+  table = search.schedule.table
   for stretch in @stretches_for(at, edit trail, search) {
     pieces = search.pieces_in(stretch, trail.steps, at)
     if search.idle_place(stretch, pieces) is some(place) { return trail.chain_to(at, place, free) }
@@ -301,16 +306,16 @@ fn Room.try_step(self, at: Size, edit trail: Trail, search: Search) -> Chain? {
 
 // Returns the time that's worth searching for the step at `at`.
 fn Room.stretches_for(self, at: Size, edit trail: Trail, search: Search) -> List<Stretch> {
-  table = search.booked.table
+  table = search.schedule.table
   request = trail.steps[at].request
   stretches = table.openings[request].stretches
-  swap = trail.steps[at].cause?.swap else return @time_left(request, search.booked)
+  swap = trail.steps[at].cause?.swap else return @time_left(request, search.schedule)
   if not @may_move(request, swap.lost, search) {
-    return cover.uncovered(table.agreed.booked[request], trail.call_blocks(at, search.booked))
+    return cover.uncovered(table.agreed.booked[request], trail.call_blocks(at, search.schedule))
   }
 
   if swap.is_from_call {
-    return trail.unscanned(cover.uncovered(stretches, trail.call_blocks(at, search.booked)), at)
+    return trail.unscanned(cover.uncovered(stretches, trail.call_blocks(at, search.schedule)), at)
   }
 
   if not replace(edit trail.is_searched[request], true) and @stuck[request] < search.level {
@@ -326,15 +331,15 @@ fn Room.stretches_for(self, at: Size, edit trail: Trail, search: Search) -> List
   })
 }
 
-fn Room.time_left(self, request: Size, booked: Bookings) -> List<Stretch> {
-  cover.time_left(booked, request, if @asker == request { @until } else { none })
+fn Room.time_left(self, request: Size, schedule: Schedule) -> List<Stretch> {
+  cover.time_left(schedule, request, if @asker == request { @until } else { none })
 }
 
 // If the step at `last` is a call's, returns its blocks after the moves that lead there.
-fn Trail.call_blocks(self, last: Size, booked: Bookings) -> List<Stretch> {
+fn Trail.call_blocks(self, last: Size, schedule: Schedule) -> List<Stretch> {
   request = @steps[last].request
-  if booked.table.calls[request] is none { return [] }
-  var blocks = cover.blocks_of(booked, request), at = last
+  if schedule.table.calls[request] is none { return [] }
+  var blocks = cover.blocks_of(schedule, request), at = last
   while @steps[at].cause is some(cause) {
     if @steps[at].request == request { blocks.retain(block => block != cause.swap.lost) }
     at = cause.parent
@@ -345,15 +350,15 @@ fn Trail.call_blocks(self, last: Size, booked: Bookings) -> List<Stretch> {
 }
 
 fn Room.may_move(self, request: Size, place: Stretch, search: Search) -> Bool {
-  @moves_booked or not search.booked.is_as_booked(Held { request, place })
+  @moves_booked or not search.schedule.is_as_booked(Held { request, place })
 }
 
 // To sell extras, booked work moves only out of a usual block. Sliding whole rows of it along, for
 // a block between those, takes far longer than it's worth.
 fn Room.makes_way(self, block: Held, wanted: Stretch, search: Search) -> Bool {
   not @is_for_extras
-    or search.booked.table.diaries[wanted.assistant].has_start(wanted.span.start)
-    or not search.booked.is_as_booked(block)
+    or search.schedule.table.diaries[wanted.assistant].has_start(wanted.span.start)
+    or not search.schedule.is_as_booked(block)
 }
 
 fn Room.is_stuck(self, request: Size, swap: Swap, level: Int) -> Bool {
@@ -363,7 +368,7 @@ fn Room.is_stuck(self, request: Size, swap: Swap, level: Int) -> Bool {
 
 // Returns the stake in the request's last block, if the search may take a block of theirs.
 fn Room.stake_in(self, request: Size, search: Search) -> Stake? {
-  @stake_at(request, search.booked.held[request] - 1, search)
+  @stake_at(request, search.schedule.held[request] - 1, search)
 }
 
 // The same, for the request's block of this number, counting from 0.
@@ -392,10 +397,12 @@ data Piece { span: Span, holder: Size? }
 // Returns the work that would overlap the stretch, after the moves that lead to the step at `last`.
 fn Search.pieces_in(self, stretch: Stretch, steps: [Step], last: Size) -> List<Piece> {
   var pieces = List<Piece>(), at = last
-  blocks = @booked.diaries[stretch.assistant].blocks_in(stretch.span)
+  blocks = @schedule.diaries[stretch.assistant].blocks_in(stretch.span)
   pieces.reserve(blocks.size)
   for block in blocks {
-    if @booked.request_in(block) is some(holder) { pieces.push(Piece { span: block.span, holder }) }
+    if @schedule.request_in(block) is some(holder) {
+      pieces.push(Piece { span: block.span, holder })
+    }
   }
 
   while steps[at].cause is some(cause) {
@@ -415,16 +422,16 @@ fn Search.pieces_in(self, stretch: Stretch, steps: [Step], last: Size) -> List<P
 fn Search.between(self, before: Int, after: Int, pieces: [Piece], stretch: Stretch) -> Span? {
   start = pieces.get(before)?.span.end else stretch.span.start
   end = pieces.get(after)?.span.start else stretch.span.end
-  if end - start >= @booked.table.block_length { Span { start, end } } else { none }
+  if end - start >= @schedule.table.block_length { Span { start, end } } else { none }
 }
 
 // Returns the first idle block. It's one of the usual ones, unless that would leave room for fewer.
 fn Search.idle_place(self, stretch: Stretch, pieces: [Piece]) -> Stretch? {
-  length = @booked.table.block_length
+  length = @schedule.table.block_length
   for after in 0..=pieces.size {
     gap = @between(after - 1, after, pieces, stretch) else continue
     left_over = gap.length() - gap.length().round_down(length)
-    usual = @booked.table.diaries[stretch.assistant].blocks_in(gap)
+    usual = @schedule.table.diaries[stretch.assistant].blocks_in(gap)
       .first_where(block => gap.start <= block.span.start <= gap.start + left_over)
     return Stretch {
       ..stretch,

@@ -5,7 +5,7 @@ part turns
 
 import ./agreed { Agreed }
 import ./board { Board }
-import ./bookings { Bookings }
+import ./schedule { Schedule }
 import ./charges { Charges }
 import ./cover
 import ./reclaim { has_no_room, reclaim }
@@ -17,97 +17,97 @@ import ./week { Request, Week }
 
 // Returns the minutes that each request is served. `board` ends up with the blocks for them.
 pub fn share(week: Week, edit board: Board) -> Charges {
-  proved require week.has_distinct_names() and board.booked.held.size == week.requests.size
+  proved require week.has_distinct_names() and board.schedule.held.size == week.requests.size
   claim if succeeds {
     result.week == week and week.term() returns term and result.term == term
   }
 
   claim if week.term() succeeds and week.span() succeeds { succeeds }
-  claim board.booked.table == old board.booked.table
+  claim board.schedule.table == old board.schedule.table
   claim if succeeds {
-    agree(result, board.booked) and is_full(result, board.booked)
+    agree(result, board.schedule) and is_full(result, board.schedule)
   }
 
-  order = most_urgent_first(week, board.booked.table.deadlines)
+  order = most_urgent_first(week, board.schedule.table.deadlines)
   term = week.term()
-  table = copy board.booked.table
+  table = copy board.schedule.table
   var charges = Charges(week, term), highest = Tier.guaranteed
-  pay_for_begun(edit charges, board.booked, order)
+  pay_for_begun(edit charges, board.schedule, order)
 
   // Each pass after the first keeps all that the higher tiers have. In its own it has another
   // block, or has swapped a topped-up one for one with a better claim.
   loop {
-    invariant board.booked.table == old board.booked.table
-      and charges.fit_in(board.booked.held, :extra)
+    invariant board.schedule.table == old board.schedule.table
+      and charges.fit_in(board.schedule.held, :extra)
 
     var shares = Shares { queues: client_queues(charges, table, order, highest), charges }
     shares.drop_unwanted(edit board)
     for tier in Tier.all[Int(highest)..] { shares.serve_tier(tier, edit board) }
     charges = take shares.charges
     drop_unpaid(charges, edit board)
-    if table.agreed.has_booked() { tidy(edit board.booked, charges) }
-    board.booked.lay_out(week.requests)
+    if table.agreed.has_booked() { tidy(edit board.schedule, charges) }
+    board.schedule.lay_out(week.requests)
 
     claimants =
       order.sorted_by(request => Int(next_want(charges, table.agreed, request).standing(week)))
-    highest = reclaim_highest(edit charges, edit board.booked, claimants) else return charges
+    highest = reclaim_highest(edit charges, edit board.schedule, claimants) else return charges
     charges.refund_below(highest)
-    charges.refund_unbooked(board.booked.held)
-    pay_for_begun(edit charges, board.booked, order)
+    charges.refund_unheld(board.schedule.held)
+    pay_for_begun(edit charges, board.schedule, order)
   }
 }
 
 // Each request has just the blocks that its minutes take.
-pub spec fn agree(charges: Charges, booked: Bookings) -> Bool {
-  charges.fit_in(booked.held, :extra)
-    and every request, count in booked.held { count == charges.blocks_for(request) }
+pub spec fn agree(charges: Charges, schedule: Schedule) -> Bool {
+  charges.fit_in(schedule.held, :extra)
+    and every request, count in schedule.held { count == charges.blocks_for(request) }
 }
 
 // No request that waits in a tier has room in time that's idle, or that only lower tiers need.
-pub spec fn is_full(charges: Charges, booked: Bookings) -> Bool {
+pub spec fn is_full(charges: Charges, schedule: Schedule) -> Bool {
   every tier: Tier {
-    every request in 0..charges.served.size { has_no_room(charges, booked, request, tier) }
+    every request in 0..charges.served.size { has_no_room(charges, schedule, request, tier) }
   }
 }
 
 // Work that has begun draws before any other does, and draws the same minutes again after a refund.
-fn pay_for_begun(edit charges: Charges, booked: Bookings, order: [Size]) {
-  proved require charges.fit_in(booked.held, :extra)
-  claim carries_on(charges, booked, old charges, booked)
+fn pay_for_begun(edit charges: Charges, schedule: Schedule, order: [Size]) {
+  proved require charges.fit_in(schedule.held, :extra)
+  claim carries_on(charges, schedule, old charges, schedule)
 
   for request in order {
-    want = Want { request, minutes: booked.table.agreed.begun_minutes[request], is_booked: true }
-    if want.minutes > 0 { _ = charges.serve(request, want.room_in(booked, charges)) }
+    want = Want { request, minutes: schedule.table.agreed.begun_minutes[request], is_booked: true }
+    if want.minutes > 0 { _ = charges.serve(request, want.room_in(schedule, charges)) }
   }
 }
 
 fn drop_unpaid(charges: Charges, edit board: Board) {
-  proved require charges.fit_in(board.booked.held, :extra)
-  claim board.booked.table == old board.booked.table and agree(charges, board.booked)
+  proved require charges.fit_in(board.schedule.held, :extra)
+  claim board.schedule.table == old board.schedule.table and agree(charges, board.schedule)
 
   board.keep_only(charges.blocks_paid_for())
 }
 
 // Returns the highest tier that had any time to reclaim.
-fn reclaim_highest(edit charges: Charges, edit booked: Bookings, order: [Size]) -> Tier? {
+fn reclaim_highest(edit charges: Charges, edit schedule: Schedule, order: [Size]) -> Tier? {
   proved require every request in 0..charges.served.size { order.has(request) }
-  proved require charges.fit_in(booked.held, :extra)
+  proved require charges.fit_in(schedule.held, :extra)
   claim charges.week == old charges.week and charges.term == old charges.term
-  claim booked.table == old booked.table
+  claim schedule.table == old schedule.table
   claim if result is some(tier) {
-    charges.fit_but_for_top_ups(booked.held, tier)
+    charges.fit_but_for_top_ups(schedule.held, tier)
   } else {
-    identical(charges, old charges) and booked == old booked and is_full(charges, booked)
+    identical(charges, old charges) and schedule == old schedule and is_full(charges, schedule)
   }
 
   for at, tier in Tier.all {
     invariant every higher: Tier {
       every request in 0..charges.served.size {
-        Int(higher) >= at or has_no_room(charges, booked, request, higher)
+        Int(higher) >= at or has_no_room(charges, schedule, request, higher)
       }
     }
 
-    if reclaim(edit charges, edit booked, tier, order) { return tier }
+    if reclaim(edit charges, edit schedule, tier, order) { return tier }
   }
 
   none
@@ -121,16 +121,21 @@ type Shares {
 }
 
 // It's still the same week, and every minute that's served has a block.
-spec fn carries_on(charges: Charges, booked: Bookings, earlier: Charges, before: Bookings) -> Bool {
+spec fn carries_on(
+  charges: Charges,
+  schedule: Schedule,
+  earlier: Charges,
+  before: Schedule,
+) -> Bool {
   charges.week == earlier.week
     and charges.term == earlier.term
-    and booked.table == before.table
-    and charges.fit_in(booked.held, :extra)
+    and schedule.table == before.table
+    and charges.fit_in(schedule.held, :extra)
 }
 
 fn Shares.serve_tier(edit self, tier: Tier, edit board: Board) {
-  proved require @charges.fit_in(board.booked.held, :extra)
-  claim carries_on(@charges, board.booked, old @charges, old board.booked)
+  proved require @charges.fit_in(board.schedule.held, :extra)
+  claim carries_on(@charges, board.schedule, old @charges, old board.schedule)
 
   // If no cut could help anybody, there's nothing to rehearse or to try again.
   if board.is_aligned and @charges.week.replan is none {
@@ -138,7 +143,7 @@ fn Shares.serve_tier(edit self, tier: Tier, edit board: Board) {
     return
   }
 
-  if not @may_have_booked_below(tier, board.booked.table.agreed) {
+  if not @may_have_booked_below(tier, board.schedule.table.agreed) {
     _ = @play_rounds(tier, edit board)
     return
   }
@@ -180,28 +185,32 @@ fn Shares.worth(self, tier: Tier) -> (Int, Int) {
 
 // Gives the work whose turn hasn't come its booked blocks again, wherever they're still idle.
 fn Shares.restore_booked(self, edit board: Board) {
-  proved require @charges.fit_in(board.booked.held, :extra)
-  claim board.booked.table == old board.booked.table and @charges.fit_in(board.booked.held, :extra)
+  proved require @charges.fit_in(board.schedule.held, :extra)
+  claim board.schedule.table == old board.schedule.table
+    and @charges.fit_in(board.schedule.held, :extra)
 
-  table = copy board.booked.table
+  table = copy board.schedule.table
   for request, places in table.agreed.booked {
     for place in places {
-      if board.booked.held[request] < table.agreed.count_for(request)
-          and board.booked.held_in(place).is_empty()
-          and cover.in_the_way(board.booked, request, place).is_empty() {
-        board.booked.pin(request, place)
+      if board.schedule.held[request] < table.agreed.count_for(request)
+          and board.schedule.held_in(place).is_empty()
+          and cover.in_the_way(board.schedule, request, place).is_empty() {
+        board.schedule.pin(request, place)
       }
     }
   }
 
-  if not @charges.have_blocks(board.booked.held) { panic("taking idle time costs nobody a block") }
+  if not @charges.have_blocks(board.schedule.held) {
+    panic("taking idle time costs nobody a block")
+  }
+
   @drop_unwanted(edit board)
 }
 
 // Plays the tier's rounds, and returns true if anybody was refused in them.
 fn Shares.play_rounds(edit self, tier: Tier, edit board: Board) -> Bool {
-  proved require @charges.fit_in(board.booked.held, :extra)
-  claim carries_on(@charges, board.booked, old @charges, old board.booked)
+  proved require @charges.fit_in(board.schedule.held, :extra)
+  claim carries_on(@charges, board.schedule, old @charges, old board.schedule)
 
   for standing in Standing.all {
     if @charges.week.replan is none and standing != :rest { continue }
@@ -225,10 +234,10 @@ data Round { tier: Tier, standing: Standing }
 
 // Serves as much of the round as has room. Returns true if that cut a block between the usual ones.
 fn Shares.play_round(edit self, round: Round, edit board: Board) -> Bool {
-  proved require @charges.fit_in(board.booked.held, :extra)
-  claim carries_on(@charges, board.booked, old @charges, old board.booked)
+  proved require @charges.fit_in(board.schedule.held, :extra)
+  claim carries_on(@charges, board.schedule, old @charges, old board.schedule)
 
-  // A rehearsal books what the usual blocks give this tier, so that no cut can take that time. The
+  // A rehearsal takes what the usual blocks give this tier, so that no cut can take that time. The
   // exception is a few guaranteed minutes topped up with extras, which mustn't keep out a call.
   var rehearsal = copy self
   topped_up = rehearsal.take_turns(round, edit board, may_cut: false)
@@ -236,11 +245,11 @@ fn Shares.play_round(edit self, round: Round, edit board: Board) -> Bool {
   for request in topped_up { protected[request] -= 1 }
 
   // Whatever the rehearsal did, the blocks that are already paid for or booked stay.
-  paid = @with_booked(board.booked).blocks_paid_for()
+  paid = @with_booked(board.schedule).blocks_paid_for()
   prove @charges.fit_in(paid, :extra)
   counts = List<Size>.filled_by(paid.size, at => max(protected[at], paid[at]))
   prove @charges.fit_in(counts, :extra)
-  prove @charges.fit_in(board.booked.held, :extra)
+  prove @charges.fit_in(board.schedule.held, :extra)
   board.keep_only(counts)
 
   earlier_cuts = board.cut_count
@@ -254,14 +263,15 @@ fn Shares.play_round(edit self, round: Round, edit board: Board) -> Bool {
 // Drops the blocks that aren't paid for, apart from booked ones that their clients can still pay
 // for.
 fn Shares.drop_unwanted(self, edit board: Board) {
-  proved require @charges.fit_in(board.booked.held, :extra)
-  claim board.booked.table == old board.booked.table and @charges.fit_in(board.booked.held, :extra)
+  proved require @charges.fit_in(board.schedule.held, :extra)
+  claim board.schedule.table == old board.schedule.table
+    and @charges.fit_in(board.schedule.held, :extra)
 
-  board.keep_only(@with_booked(board.booked).blocks_paid_for())
+  board.keep_only(@with_booked(board.schedule).blocks_paid_for())
 }
 
 // Returns the charges as they'd be if the booked work that still has its blocks had its turns now.
-fn Shares.with_booked(self, booked: Bookings) -> Charges {
+fn Shares.with_booked(self, schedule: Schedule) -> Charges {
   claim result.week == @charges.week and result.has_at_least(@charges)
 
   var charges = copy @charges
@@ -269,7 +279,7 @@ fn Shares.with_booked(self, booked: Bookings) -> Charges {
     for want in queue.wants {
       if want.is_booked {
         affordable = charges.allowance_for(want.request).left_down_to(@lowest_booked)
-        _ = charges.serve(want.request, min(want.room_in(booked, charges), affordable))
+        _ = charges.serve(want.request, min(want.room_in(schedule, charges), affordable))
       }
     }
   }
@@ -278,12 +288,12 @@ fn Shares.with_booked(self, booked: Bookings) -> Charges {
 }
 
 // Ranks the blocks that booked work holds, by the turns in which it would be paid for.
-fn Shares.stakes(self, booked: Bookings) -> List<List<Stake>> {
+fn Shares.stakes(self, schedule: Schedule) -> List<List<Stake>> {
   block_minutes = @charges.week.block_minutes
   var charges = copy @charges, turns = List<Turn>()
   for client, queue in @queues {
     for want in queue.wants {
-      while want.is_booked and want.room_in(booked, charges) > 0 {
+      while want.is_booked and want.room_in(schedule, charges) > 0 {
         turns.push(want.next_turn(charges, client) else break)
         so_far = charges.served[want.request].total()
         _ = charges.serve(want.request, block_minutes - so_far % block_minutes)
@@ -304,13 +314,13 @@ fn Shares.stakes(self, booked: Bookings) -> List<List<Stake>> {
 // Takes all of the round's turns, and returns the requests whose guarantee was topped up with
 // extras.
 fn Shares.take_turns(edit self, round: Round, edit board: Board, may_cut: Bool) -> List<Size> {
-  proved require @charges.fit_in(board.booked.held, :extra)
-  claim carries_on(@charges, board.booked, old @charges, old board.booked)
+  proved require @charges.fit_in(board.schedule.held, :extra)
+  claim carries_on(@charges, board.schedule, old @charges, old board.schedule)
   claim @charges.has_at_least(old @charges)
 
   var turns = Heap<Turn>(), topped_up = List<Size>(), room: Room? = none
-  if may_cut and board.booked.table.agreed.has_booked() {
-    room = Room(@stakes(board.booked), round.tier)
+  if may_cut and board.schedule.table.agreed.has_booked() {
+    room = Room(@stakes(board.schedule), round.tier)
   }
 
   for at in 0..@queues.size {
@@ -320,16 +330,16 @@ fn Shares.take_turns(edit self, round: Round, edit board: Board, may_cut: Bool) 
   while turns.pop(comes_first) is some(turn)
       and turn.tier == Int(round.tier)
       and turn.standing <= Int(round.standing) {
-    invariant carries_on(@charges, board.booked, old @charges, old board.booked)
+    invariant carries_on(@charges, board.schedule, old @charges, old board.schedule)
     invariant @charges.has_at_least(old @charges)
 
     edit queue = @queues[turn.client]
     block_minutes = @charges.week.block_minutes
     so_far = @charges.served[turn.request].total()
-    has_block = so_far < board.booked.held[turn.request] * block_minutes
-      or board.booked.add_usual(turn.request)
+    has_block = so_far < board.schedule.held[turn.request] * block_minutes
+      or board.schedule.add_usual(turn.request)
       or may_cut and match edit room {
-        some(around_booked) => around_booked.make(edit board.booked, @charges, turn.request)
+        some(around_booked) => around_booked.make(edit board.schedule, @charges, turn.request)
         none => board.add_between(turn.request)
       }
 

@@ -1,33 +1,33 @@
 // Turns are taken one at a time, so booked work can be moved for a reason that later goes away.
 // This puts it back, and lets new work be laid out in a row. Every request keeps as many blocks.
 import ./board { drop_around_booked }
-import ./bookings { Bookings, Held }
+import ./schedule { Schedule, Held }
 import ./charges { Charges }
 import ./cover
 import ./room { Room }
 
-pub fn tidy(edit booked: Bookings, charges: Charges) {
-  claim booked.table == old booked.table and booked.held == old booked.held
+pub fn tidy(edit schedule: Schedule, charges: Charges) {
+  claim schedule.table == old schedule.table and schedule.held == old schedule.held
 
-  counts = copy booked.held
-  while put_back_some(edit booked, charges) {}
-  booked = with_only_booked_pinned(booked)
-  if booked.held != counts { panic("tidying costs nobody a block") }
+  counts = copy schedule.held
+  while put_back_some(edit schedule, charges) {}
+  schedule = with_only_booked_pinned(schedule)
+  if schedule.held != counts { panic("tidying costs nobody a block") }
 }
 
 // Returns true if it put any block back.
-fn put_back_some(edit booked: Bookings, charges: Charges) -> Bool {
-  claim booked.table == old booked.table
+fn put_back_some(edit schedule: Schedule, charges: Charges) -> Bool {
+  claim schedule.table == old schedule.table
 
-  table = copy booked.table
-  room = Room.for_new_work(booked.held.size)
+  table = copy schedule.table
+  room = Room.for_new_work(schedule.held.size)
   var has_changed = false
   for request, places in table.agreed.booked {
-    missing = places.filter(place => not booked.held_in(place).has(Held { request, place }))
-    var elsewhere = booked.held[request] - (table.agreed.count_for(request) - missing.size)
+    missing = places.filter(place => not schedule.held_in(place).has(Held { request, place }))
+    var elsewhere = schedule.held[request] - (table.agreed.count_for(request) - missing.size)
     for place in missing {
       if elsewhere == 0 { break }
-      booked = with_put_back(Held { request, place }, booked, copy room, charges) else continue
+      schedule = with_put_back(Held { request, place }, schedule, copy room, charges) else continue
       elsewhere -= 1
       has_changed = true
     }
@@ -37,63 +37,63 @@ fn put_back_some(edit booked: Bookings, charges: Charges) -> Bool {
 }
 
 // Returns none unless the work that's there now has other room, without moving any booked block.
-fn with_put_back(block: Held, before: Bookings, take room: Room, charges: Charges) -> Bookings? {
+fn with_put_back(block: Held, before: Schedule, take room: Room, charges: Charges) -> Schedule? {
   claim if result is some(after) { after.table == before.table }
 
-  var booked = copy before
+  var schedule = copy before
   var losers = before.requests_in(block.place.assistant, block.place.span)
   for place in cover.in_the_way(before, block.request, block.place) {
-    booked.release(Held { ..block, place })
+    schedule.release(Held { ..block, place })
     losers.push(block.request)
   }
 
-  booked.pin(block.request, block.place)
+  schedule.pin(block.request, block.place)
   for loser in losers {
-    if booked.held[loser] < before.held[loser] and not room.place(edit booked, charges, loser) {
+    if schedule.held[loser] < before.held[loser] and not room.place(edit schedule, charges, loser) {
       return none
     }
   }
 
-  drop_around_booked(edit booked, charges.blocks_paid_for())
-  booked
+  drop_around_booked(edit schedule, charges.blocks_paid_for())
+  schedule
 }
 
 // True if it's a usual block and not a booked one. A call's blocks are all loose, or none of them.
-fn is_loose(block: Held, booked: Bookings) -> Bool {
-  table = booked.table
+fn is_loose(block: Held, schedule: Schedule) -> Bool {
+  table = schedule.table
   if table.calls[block.request] is none {
     return table.diaries[block.place.assistant].has_start(block.place.span.start)
-      and not booked.is_as_booked(block)
+      and not schedule.is_as_booked(block)
   }
 
   table.agreed.begun_counts[block.request] == 0
-    and cover.blocks_of(booked, block.request).all(place => {
+    and cover.blocks_of(schedule, block.request).all(place => {
       usual = table.diaries[place.assistant].blocks_in(place.span)
       usual is [only]
         and only.span == place.span
         and only.use is :usual(number)
         and table.openings[block.request].blocks.has(number)
-        and not booked.is_as_booked(Held { ..block, place })
+        and not schedule.is_as_booked(Held { ..block, place })
     })
 }
 
-// Making room pins each block that it moves. This books the same week again, with the usual blocks
+// Making room pins each block that it moves. This fills the same week again, with the usual blocks
 // that aren't booked ones free to move.
-fn with_only_booked_pinned(before: Bookings) -> Bookings {
+fn with_only_booked_pinned(before: Schedule) -> Schedule {
   claim result.table == before.table
 
-  var booked = before.cleared(), loose = List<Size>()
+  var schedule = before.cleared(), loose = List<Size>()
   for block in before.all_held() {
     if is_loose(block, before) {
       loose.push(block.request)
     } else {
-      booked.pin(block.request, block.place)
+      schedule.pin(block.request, block.place)
     }
   }
 
   for request in loose {
-    if not booked.add_usual(request) { panic("these blocks have fitted together before") }
+    if not schedule.add_usual(request) { panic("these blocks have fitted together before") }
   }
 
-  booked
+  schedule
 }

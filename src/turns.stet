@@ -58,8 +58,8 @@ fn Want.standing(self, week: Week) -> Standing {
 }
 
 // How many more of the wanted minutes would fit in the blocks that the request already has.
-fn Want.room_in(self, booked: Bookings, charges: Charges) -> Int {
-  fits = min(@minutes, booked.held[@request] * charges.week.block_minutes)
+fn Want.room_in(self, schedule: Schedule, charges: Charges) -> Int {
+  fits = min(@minutes, schedule.held[@request] * charges.week.block_minutes)
   max(fits - charges.served[@request].total(), 0)
 }
 

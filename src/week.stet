@@ -114,7 +114,7 @@ spec fn Week.has_client(self, name: Str) -> Bool {
 }
 
 // Fails unless each name stands for exactly one thing. An assistant who was listed twice would be
-// booked twice, and a misspelled account would leave its client with nobody.
+// given work twice, and a misspelled account would leave its client with nobody.
 pub fn Week.check_names(self) {
   claim succeeds == (@has_distinct_names() and @names_only_clients())
 

@@ -166,10 +166,10 @@ fn World.starts_in(self, ticks: [Int]) -> List<Int> {
   starts
 }
 
-data Booked { worker: Int, start: Int, ask: Int }
+data Worked { worker: Int, start: Int, ask: Int }
 
-fn World.blocks_of(self, made: Plan) -> List<Booked> {
-  var blocks = List<Booked>()
+fn World.blocks_of(self, made: Plan) -> List<Worked> {
+  var blocks = List<Worked>()
   for worker, rota in made.rotas {
     var free_from = 0
     for work in rota.assignments {
@@ -178,7 +178,7 @@ fn World.blocks_of(self, made: Plan) -> List<Booked> {
       expect work.start == moment_of(from) and work.end == moment_of(to)
       expect free_from <= from < to and (to - from) % @block == 0
       expect work.client == "{@asks[ask].who}"
-      for start in from..to by @block { blocks.push(Booked { worker, start, ask }) }
+      for start in from..to by @block { blocks.push(Worked { worker, start, ask }) }
       free_from = to
     }
   }

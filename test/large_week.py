@@ -82,7 +82,7 @@ def make_week(has_calls, assistant_count, client_count, request_count, trained_p
 
 
 def make_reclaimed_week(count):
-    """Returns copies of a morning in which extras are booked after a guaranteed call was refused."""
+    """Returns copies of a morning in which extras get a block after a guaranteed call was refused."""
     week = make_week(True, 0, 0, 0, 0)
     for n in range(count):
         for name, to in ("ann", "10:20"), ("bo", "10:00"):
@@ -157,7 +157,7 @@ def check(week, plan, has_calls, now=0):
         allowed[name] = is_open[request["client"]] & minutes(opens, due)
 
     # No assistant's minute is given to two clients.
-    holders, booked, covered = {}, Counter(), Counter()
+    holders, busy, covered = {}, Counter(), Counter()
     for rota in plan["rotas"]:
         assistant = rota["assistant"]
         for each in rota["assignments"]:
@@ -166,8 +166,8 @@ def check(week, plan, has_calls, now=0):
                 block = minutes(at, at + BLOCK)
                 assert at + BLOCK <= minute_of(each["end"]) and (has_calls or at % BLOCK == 0), each
                 assert block & at_work[assistant] & allowed[each["request"]] == block, each
-                assert not block & booked[assistant], each
-                booked[assistant] |= block
+                assert not block & busy[assistant], each
+                busy[assistant] |= block
                 holders[assistant, at] = each["request"]
     held = Counter(holders.values())
 

@@ -3,15 +3,15 @@ part of board
 
 // The run is in time that suits its request, and replaces no other's cut block but the displaced
 // one.
-spec fn Run.is_fair(self, booked: Bookings) -> Bool {
-  if @assistant >= booked.diaries.size { return false }
-  blocks = booked.diaries[@assistant].blocks
-  booked.table.has_stretch(@request, @assistant, @span)
+spec fn Run.is_fair(self, schedule: Schedule) -> Bool {
+  if @assistant >= schedule.diaries.size { return false }
+  blocks = schedule.diaries[@assistant].blocks
+  schedule.table.has_stretch(@request, @assistant, @span)
     and @from <= @to <= blocks.size
     and (every at, block in blocks { (@from <= at < @to) == block.span.overlaps(@span) })
     and spares_others(blocks, @from, @to, @request, @displaced)
-    and at_stake(blocks, @from, @to, @displaced, booked.matching)
-      < spans.blocks_between(@span.start, @span.end, booked.table.block_length)
+    and at_stake(blocks, @from, @to, @displaced, schedule.matching)
+      < spans.blocks_between(@span.start, @span.end, schedule.table.block_length)
 }
 
 spec fn spares_others(
@@ -44,26 +44,26 @@ spec fn at_stake(blocks: [Block], from: Int, to: Int, displaced: Size?, matching
     + Int(is_fixed and not (displaced is some(moved) and moved == to - 1))
 }
 
-proof fn only_cuts_are_lost(booked: Bookings, run: Run, request: Size) {
-  require run.assistant < booked.diaries.size, request < booked.held.size
+proof fn only_cuts_are_lost(schedule: Schedule, run: Run, request: Size) {
+  require run.assistant < schedule.diaries.size, request < schedule.held.size
 
-  spec blocks = booked.diaries[run.assistant].blocks
+  spec blocks = schedule.diaries[run.assistant].blocks
 
   require run.from <= run.to <= blocks.size
   require every at, block in blocks { (run.from <= at < run.to) == block.span.overlaps(run.span) }
   require every at in run.from..run.to {
-    if blocks[at].use is :usual(block) { booked.is_closed(block) }
+    if blocks[at].use is :usual(block) { schedule.is_closed(block) }
   }
 
-  claim booked.count_in(run.assistant, run.span, request)
+  claim schedule.count_in(run.assistant, run.span, request)
     == blocks[run.from..run.to].count(done => done.use == :cut(request))
 
   counts_in_slice(
-    booked.diaries[run.assistant],
+    schedule.diaries[run.assistant],
     run.span,
     run.from,
     run.to,
     request,
-    booked.matching.holders,
+    schedule.matching.holders,
   )
 }

@@ -1,4 +1,4 @@
-// Carries what's proved of the charges and the bookings over to the plan's own lists.
+// Carries what's proved of the charges and the schedule over to the plan's own lists.
 part of planner
 
 spec fn are_outcomes_of(outcomes: [Outcome], charges: Charges) -> Bool {
@@ -8,12 +8,12 @@ spec fn are_outcomes_of(outcomes: [Outcome], charges: Charges) -> Bool {
   }
 }
 
-// The rotas so far show just the blocks that are booked.
-spec fn are_rotas_of(rotas: [Rota], week: Week, booked: Bookings) -> Bool {
+// The rotas so far show just the blocks that the schedule has.
+spec fn are_rotas_of(rotas: [Rota], week: Week, schedule: Schedule) -> Bool {
   every assistant, each in rotas {
     (every assignment in each.assignments { assignment.is_for(week) })
       and every at, request in week.requests {
-        each.blocks_for(request, week) == booked.all_blocks_for(at, assistant)
+        each.blocks_for(request, week) == schedule.all_blocks_for(at, assistant)
       }
   }
 }
@@ -47,35 +47,35 @@ proof fn outcomes_add_up(
   }
 }
 
-proof fn rotas_have_all_held(week: Week, booked: Bookings, rotas: [Rota], at: Size) {
-  require are_rotas_of(rotas, week, booked), rotas.size == booked.diaries.size
-  require at < week.requests.size, at < booked.held.size
-  claim promises.block_count(week.requests[at], week, rotas) == booked.held[at]
+proof fn rotas_have_all_held(week: Week, schedule: Schedule, rotas: [Rota], at: Size) {
+  require are_rotas_of(rotas, week, schedule), rotas.size == schedule.diaries.size
+  require at < week.requests.size, at < schedule.held.size
+  claim promises.block_count(week.requests[at], week, rotas) == schedule.held[at]
 
-  bookings.diaries_have_all_held(booked, at)
+  diaries_have_all_held(schedule, at)
 }
 
-proof fn rotas_keep_to_hours(week: Week, booked: Bookings, rotas: [Rota], calendar: Calendar) {
-  require are_rotas_of(rotas, week, booked), rotas.size == booked.diaries.size
-  require booked.table.is_for(week, calendar)
+proof fn rotas_keep_to_hours(week: Week, schedule: Schedule, rotas: [Rota], calendar: Calendar) {
+  require are_rotas_of(rotas, week, schedule), rotas.size == schedule.diaries.size
+  require schedule.table.is_for(week, calendar)
   claim promises.keeps_to_hours(week, rotas, calendar)
 
   prove every assistant in 0..rotas.size {
     every at, request in week.requests {
-      every span in booked.blocks_for(at, assistant) {
+      every span in schedule.blocks_for(at, assistant) {
         promises.could_serve(assistant, request, span, week, calendar)
       }
     }
   } by {
-    bookings.blocks_are_offered(booked, assistant)
+    blocks_are_offered(schedule, assistant)
   }
 }
 
-proof fn rotas_never_double_up(week: Week, booked: Bookings, rotas: [Rota], calendar: Calendar) {
-  require are_rotas_of(rotas, week, booked), rotas.size == booked.diaries.size
-  require booked.table.is_for(week, calendar)
-  require every assistant in 0..booked.diaries.size {
-    every at, request in week.requests { cover.is_single_file(booked, at, request, assistant) }
+proof fn rotas_never_double_up(week: Week, schedule: Schedule, rotas: [Rota], calendar: Calendar) {
+  require are_rotas_of(rotas, week, schedule), rotas.size == schedule.diaries.size
+  require schedule.table.is_for(week, calendar)
+  require every assistant in 0..schedule.diaries.size {
+    every at, request in week.requests { cover.is_single_file(schedule, at, request, assistant) }
   }
 
   claim promises.never_doubles_up(week, rotas)
@@ -89,28 +89,33 @@ proof fn rotas_never_double_up(week: Week, booked: Bookings, rotas: [Rota], cale
       }
     }
   } by {
-    prove request.fills_its_dates() and cover.has_another(booked, at, assistant, span)
-    prove booked.begun_for(at, assistant).has(span)
+    prove request.fills_its_dates() and cover.has_another(schedule, at, assistant, span)
+    prove schedule.begun_for(at, assistant).has(span)
   }
 }
 
-// The plan's lists are those of these charges and bookings.
-spec fn shows(made: Plan, charges: Charges, booked: Bookings, calendar: Calendar) -> Bool {
+// The plan's lists are those of these charges and this schedule.
+spec fn shows(made: Plan, charges: Charges, schedule: Schedule, calendar: Calendar) -> Bool {
   week = charges.week
-  booked.table.is_for(week, calendar)
-    and rushes.are_all_served(charges, booked.table.deadlines)
+  schedule.table.is_for(week, calendar)
+    and rushes.are_all_served(charges, schedule.table.deadlines)
     and are_outcomes_of(made.outcomes, charges)
-    and are_rotas_of(made.rotas, week, booked)
-    and made.rotas.size == booked.diaries.size
+    and are_rotas_of(made.rotas, week, schedule)
+    and made.rotas.size == schedule.diaries.size
     and every at, request in week.requests {
-      promises.block_count(request, week, made.rotas) == booked.held[at]
+      promises.block_count(request, week, made.rotas) == schedule.held[at]
     }
 }
 
-proof fn nobody_is_passed_over(charges: Charges, booked: Bookings, made: Plan, calendar: Calendar) {
+proof fn nobody_is_passed_over(
+  charges: Charges,
+  schedule: Schedule,
+  made: Plan,
+  calendar: Calendar,
+) {
   spec week = charges.week
 
-  require shows(made, charges, booked, calendar), sharing.is_full(charges, booked)
+  require shows(made, charges, schedule, calendar), sharing.is_full(charges, schedule)
 
   claim promises.passes_nobody_over(week, made, charges.term, calendar)
 
@@ -128,14 +133,14 @@ proof fn nobody_is_passed_over(charges: Charges, booked: Bookings, made: Plan, c
     outcomes_add_up(client.name, :guaranteed, week.requests, charges.served, made.outcomes)
     if promises.next_tier(client, made.outcomes, charges.term) is some(next) {
       spec left = promises.guarantee_left(client, made.outcomes, charges.term)
-      rotas_have_no_room(charges, booked, made, calendar, at, next, left)
+      rotas_have_no_room(charges, schedule, made, calendar, at, next, left)
     }
   }
 }
 
 proof fn rotas_have_no_room(
   charges: Charges,
-  booked: Bookings,
+  schedule: Schedule,
   made: Plan,
   calendar: Calendar,
   at: Size,
@@ -144,8 +149,8 @@ proof fn rotas_have_no_room(
 ) {
   spec week = charges.week
 
-  require shows(made, charges, booked, calendar)
-  require charges.is_waiting(at, tier), has_no_room(charges, booked, at, tier)
+  require shows(made, charges, schedule, calendar)
+  require charges.is_waiting(at, tier), has_no_room(charges, schedule, at, tier)
   require charges.allowances.get(week.requests[at].client) is some(allowance)
     and unused == allowance.guaranteed - allowance.used.guaranteed
 
@@ -162,19 +167,19 @@ proof fn rotas_have_no_room(
       }
     }
   } by {
-    begun_is_past(charges.week, booked, made.rotas, calendar, assistant, span)
-    prove booked.table.has_stretch(at, assistant, span)
-    prove not cover.is_covered(booked, at, assistant, span)
+    begun_is_past(charges.week, schedule, made.rotas, calendar, assistant, span)
+    prove schedule.table.has_stretch(at, assistant, span)
+    prove not cover.is_covered(schedule, at, assistant, span)
     prove every other, request in week.requests {
       each.blocks_for(request, week).count(block => block.overlaps(span))
-        == booked.count_in(assistant, span, other)
+        == schedule.count_in(assistant, span, other)
     } by {
-      prove booked.begun_for(other, assistant).count(block => block.overlaps(span)) == 0
+      prove schedule.begun_for(other, assistant).count(block => block.overlaps(span)) == 0
       diary.counts_spans_held(
-        booked.diaries[assistant].blocks,
+        schedule.diaries[assistant].blocks,
         span,
         other,
-        booked.matching.holders,
+        schedule.matching.holders,
       )
     }
   }
@@ -183,29 +188,29 @@ proof fn rotas_have_no_room(
 // A span that the rota shows to be neither past nor begun is one that the timetable left free.
 proof fn begun_is_past(
   week: Week,
-  booked: Bookings,
+  schedule: Schedule,
   rotas: [Rota],
   calendar: Calendar,
   assistant: Size,
   span: Span,
 ) {
-  require booked.table.is_for(week, calendar), are_rotas_of(rotas, week, booked)
-  require assistant < rotas.size, assistant < booked.diaries.size
+  require schedule.table.is_for(week, calendar), are_rotas_of(rotas, week, schedule)
+  require assistant < rotas.size, assistant < schedule.diaries.size
   require calendar.whole_week.covers(span), not promises.has_passed(rotas[assistant], span, week)
-  claim booked.table.agreed.leaves_free(assistant, span)
+  claim schedule.table.agreed.leaves_free(assistant, span)
 
-  prove every block in booked.table.agreed.begun[assistant].blocks {
+  prove every block in schedule.table.agreed.begun[assistant].blocks {
     block.span.end <= span.start
   } by {
-    if block.use is :cut(request) { prove booked.begun_for(request, assistant).has(block.span) }
+    if block.use is :cut(request) { prove schedule.begun_for(request, assistant).has(block.span) }
   }
 }
 
-proof fn rotas_keep_the_past(week: Week, booked: Bookings, rotas: [Rota], calendar: Calendar) {
-  spec agreed = booked.table.agreed
+proof fn rotas_keep_the_past(week: Week, schedule: Schedule, rotas: [Rota], calendar: Calendar) {
+  spec agreed = schedule.table.agreed
 
-  require are_rotas_of(rotas, week, booked), rotas.size == booked.diaries.size
-  require booked.table.is_for(week, calendar)
+  require are_rotas_of(rotas, week, schedule), rotas.size == schedule.diaries.size
+  require schedule.table.is_for(week, calendar)
 
   claim promises.keeps_the_past(week, rotas)
 
@@ -216,7 +221,7 @@ proof fn rotas_keep_the_past(week: Week, booked: Bookings, rotas: [Rota], calend
       }
     }
   } by {
-    if block.use is :cut(at) { prove booked.begun_for(at, assistant).has(block.span) }
+    if block.use is :cut(at) { prove schedule.begun_for(at, assistant).has(block.span) }
   }
 
   prove every assistant in 0..rotas.size {
@@ -228,7 +233,8 @@ proof fn rotas_keep_the_past(week: Week, booked: Bookings, rotas: [Rota], calend
       }
     }
   } by {
-    bookings.blocks_are_offered(booked, assistant)
-    prove booked.begun_for(at, assistant).has(span) or booked.blocks_for(at, assistant).has(span)
+    blocks_are_offered(schedule, assistant)
+    prove schedule.begun_for(at, assistant).has(span)
+      or schedule.blocks_for(at, assistant).has(span)
   }
 }

@@ -1,5 +1,5 @@
 // Shows that closed blocks stay closed, and that the diaries have each block that's held once.
-part of bookings
+part of schedule
 
 // A closer has just one option, so it stays there for as long as it keeps its count.
 proof fn closers_stay(before: Matching, after: Matching, table: Timetable) {
@@ -30,18 +30,18 @@ spec fn held_in(blocks: [Block], request: Size, holders: [Size?]) -> Int {
 }
 
 // The same, counting only the cut blocks and that many of the usual ones.
-proof fn diaries_have_first_held(booked: Bookings, request: Size, count: Size) {
-  spec holders = booked.matching.holders
+proof fn diaries_have_first_held(schedule: Schedule, request: Size, count: Size) {
+  spec holders = schedule.matching.holders
 
-  require request < booked.held.size, count <= holders.size
+  require request < schedule.held.size, count <= holders.size
   decreases count
 
-  claim booked.diaries.sum(each => held_in(each.blocks, request, holders[..count]))
-    == count_held(holders[..count], request) + times_used(booked.diaries, :cut(request))
+  claim schedule.diaries.sum(each => held_in(each.blocks, request, holders[..count]))
+    == count_held(holders[..count], request) + times_used(schedule.diaries, :cut(request))
 
   if count > 0 {
-    diaries_have_first_held(booked, request, count - 1)
-    one_more_holder(booked.diaries, request, holders, count - 1)
+    diaries_have_first_held(schedule, request, count - 1)
+    one_more_holder(schedule.diaries, request, holders, count - 1)
   }
 }
 

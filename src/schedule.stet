@@ -1,8 +1,8 @@
-// The blocks that are booked so far. Work in the usual blocks is held by a Matching, which moves it
-// freely. A block that starts between them is cut into its assistant's diary, and the usual blocks
-// that it overlaps are closed for good. Work that has begun is counted in `held`, but is in
-// neither, so that no search can touch it.
-part lemmas/bookings
+// The blocks that each request holds so far. Work in the usual blocks is held by a Matching, which
+// moves it freely. A block that starts between them is cut into its assistant's diary, and the
+// usual blocks that it overlaps are closed for good. Work that has begun is counted in `held`, but
+// is in neither, so that no search can touch it.
+part lemmas/schedule
 
 import ./cover
 import ./diary { Block, Diary, Use, spans_held, times_used }
@@ -12,7 +12,7 @@ import ./spans { Span }
 import ./timetable { Stretch, Timetable }
 import ./week { Request }
 
-pub type Bookings {
+pub type Schedule {
   pub readonly table: Frozen<Timetable>,
   // After the week's requests it has a closer for each block, which can use just that one. So
   // closing a block moves the work in it elsewhere, or is refused.
@@ -63,11 +63,11 @@ spec fn is_closer(holder: Size?, requests: Int) -> Bool {
   holder is some(number) and number >= requests
 }
 
-pub spec fn Bookings.is_closed(self, block: Size) -> Bool {
+pub spec fn Schedule.is_closed(self, block: Size) -> Bool {
   block < @matching.holders.size and is_closer(@matching.holders[block], @held.size)
 }
 
-pub fn Bookings.new(take table: Timetable) -> Bookings {
+pub fn Schedule.new(take table: Timetable) -> Schedule {
   claim result.table.value == table and result.held == table.agreed.begun_counts
 
   var options = table.openings.map(opening => opening.blocks)
@@ -77,7 +77,7 @@ pub fn Bookings.new(take table: Timetable) -> Bookings {
     is_call: table.calls.map(call => call is not none),
   }
 
-  Bookings {
+  Schedule {
     matching: Matching(options, table.blocks.size, calls),
     diaries: table.diaries,
     held: table.agreed.begun_counts,
@@ -86,10 +86,10 @@ pub fn Bookings.new(take table: Timetable) -> Bookings {
 }
 
 // Returns the same week with only the work that has begun, and every usual block open.
-pub fn Bookings.cleared(self) -> Bookings {
+pub fn Schedule.cleared(self) -> Schedule {
   claim result.table == @table
 
-  Bookings {
+  Schedule {
     table: @table,
     matching: @matching.cleared(),
     diaries: copy @table.diaries,
@@ -97,15 +97,15 @@ pub fn Bookings.cleared(self) -> Bookings {
   }
 }
 
-fn Bookings.closer(self, block: Size) -> Size { @held.size + block }
+fn Schedule.closer(self, block: Size) -> Size { @held.size + block }
 
-pub fn Bookings.request_in(self, block: Block) -> Size? {
+pub fn Schedule.request_in(self, block: Block) -> Size? {
   holder = try block.holder(@matching.holders)
   if holder < @held.size { holder } else { none }
 }
 
 // The assistant's diary for the whole week, with the work that has begun.
-pub fn Bookings.whole_diary(self, assistant: Size) -> Diary {
+pub fn Schedule.whole_diary(self, assistant: Size) -> Diary {
   proved require @offers_only_free_time() and assistant < @diaries.size
   claim every request in 0..@held.size {
     spans_held(result.blocks, request, @matching.holders) == @all_blocks_for(request, assistant)
@@ -133,7 +133,7 @@ pub fn Bookings.whole_diary(self, assistant: Size) -> Diary {
   begun.followed_by(@diaries[assistant])
 }
 
-pub spec fn Bookings.offers_only_free_time(self) -> Bool {
+pub spec fn Schedule.offers_only_free_time(self) -> Bool {
   every opening in @table.openings {
     every assistant: Size {
       every span: Span {
@@ -146,7 +146,7 @@ pub spec fn Bookings.offers_only_free_time(self) -> Bool {
 }
 
 // Gives the request one more of the usual blocks, if others can move over among those.
-pub fn Bookings.add_usual(edit self, request: Size) -> Bool {
+pub fn Schedule.add_usual(edit self, request: Size) -> Bool {
   claim @table == old @table
   claim every other, count in @held {
     count == (old @held)[other] + Int(result and other == request)
@@ -165,12 +165,12 @@ pub fn Bookings.add_usual(edit self, request: Size) -> Bool {
   true
 }
 
-fn Bookings.usual_blocks_of(self, request: Size) -> List<Size> {
+fn Schedule.usual_blocks_of(self, request: Size) -> List<Size> {
   @table.openings[request].blocks.filter(number => @matching.holders[number] == request)
 }
 
 // Closes a usual block, if any work in it can move to another.
-pub fn Bookings.close(edit self, block: Size) -> Bool {
+pub fn Schedule.close(edit self, block: Size) -> Bool {
   claim @only_closes(old self) and @held == old @held
   claim if result { @is_closed(block) }
 
@@ -181,7 +181,7 @@ pub fn Bookings.close(edit self, block: Size) -> Bool {
 }
 
 // Closes a block that `close` has refused, if that's possible with one fewer for the giver.
-pub fn Bookings.close_at_cost(edit self, block: Size, giver: Size) -> Bool {
+pub fn Schedule.close_at_cost(edit self, block: Size, giver: Size) -> Bool {
   require giver < @held.size
   claim @only_closes(old self)
   claim every other, count in @held { count == (old @held)[other] - Int(result and other == giver) }
@@ -196,14 +196,14 @@ pub fn Bookings.close_at_cost(edit self, block: Size, giver: Size) -> Bool {
 }
 
 // Nothing has been cut, and no block has been opened again.
-pub spec fn Bookings.only_closes(self, before: Bookings) -> Bool {
+pub spec fn Schedule.only_closes(self, before: Schedule) -> Bool {
   @table == before.table and @diaries == before.diaries and every block: Size {
     if before.is_closed(block) { @is_closed(block) }
   }
 }
 
 // How many blocks the request would lose to a cut of the span.
-pub spec fn Bookings.count_in(self, assistant: Size, span: Span, request: Size) -> Int {
+pub spec fn Schedule.count_in(self, assistant: Size, span: Span, request: Size) -> Int {
   if assistant < @diaries.size {
     @diaries[assistant].count_in(span, request, @matching.holders)
   } else {
@@ -212,7 +212,7 @@ pub spec fn Bookings.count_in(self, assistant: Size, span: Span, request: Size) 
 }
 
 // Returns the request in each block that overlaps the span.
-pub fn Bookings.requests_in(self, assistant: Size, span: Span) -> List<Size> {
+pub fn Schedule.requests_in(self, assistant: Size, span: Span) -> List<Size> {
   claim every request in result { request < @held.size }
   claim every request in 0..@held.size {
     result.count(each => each == request) == @count_in(assistant, span, request)
@@ -233,7 +233,7 @@ pub fn Bookings.requests_in(self, assistant: Size, span: Span) -> List<Size> {
 }
 
 // Gives the request the blocks that fit in the span. Whoever had a block there loses it.
-pub fn Bookings.cut(edit self, request: Size, assistant: Size, span: Span) {
+pub fn Schedule.cut(edit self, request: Size, assistant: Size, span: Span) {
   proved require @table.has_stretch(request, assistant, span)
   claim has_cut(self, old self, request, assistant, span)
 
@@ -242,8 +242,8 @@ pub fn Bookings.cut(edit self, request: Size, assistant: Size, span: Span) {
 }
 
 pub spec fn has_cut(
-  after: Bookings,
-  before: Bookings,
+  after: Schedule,
+  before: Schedule,
   request: Size,
   assistant: Size,
   span: Span,
@@ -261,7 +261,7 @@ pub spec fn has_cut(
 }
 
 // Cuts a call's usual blocks where they are, so that none can be moved to a time that it has.
-pub fn Bookings.fix_call(edit self, request: Size) {
+pub fn Schedule.fix_call(edit self, request: Size) {
   claim @table == old @table and @held == old @held
 
   if @table.calls[request] is none or @usual_blocks_of(request).is_empty() { return }
@@ -273,7 +273,7 @@ pub fn Bookings.fix_call(edit self, request: Size) {
   if @held != counts { panic("each block was replaced by itself") }
 }
 
-fn Bookings.replace_blocks(edit self, request: Size, assistant: Size, span: Span) {
+fn Schedule.replace_blocks(edit self, request: Size, assistant: Size, span: Span) {
   proved require @table.has_stretch(request, assistant, span)
   claim has_cut(self, old self, request, assistant, span)
 
@@ -331,7 +331,7 @@ fn Bookings.replace_blocks(edit self, request: Size, assistant: Size, span: Span
 
 // Gives the request just this block, where `add_usual` can't move it. Whoever had a block there
 // loses it.
-pub fn Bookings.pin(edit self, request: Size, place: Stretch) {
+pub fn Schedule.pin(edit self, request: Size, place: Stretch) {
   require @table.is_open_to(request, place)
   claim @table == old @table
 
@@ -342,7 +342,7 @@ pub fn Bookings.pin(edit self, request: Size, place: Stretch) {
 pub data Held { request: Size, place: Stretch }
 
 // Lists the blocks that haven't begun.
-pub fn Bookings.all_held(self) -> List<Held> {
+pub fn Schedule.all_held(self) -> List<Held> {
   var found = List<Held>()
   for assistant, diary in @diaries {
     for block in diary.blocks {
@@ -355,19 +355,19 @@ pub fn Bookings.all_held(self) -> List<Held> {
 }
 
 // Lists the blocks that overlap the place.
-pub fn Bookings.held_in(self, place: Stretch) -> List<Held> {
+pub fn Schedule.held_in(self, place: Stretch) -> List<Held> {
   @diaries[place.assistant].blocks_in(place.span).filter_map(block => {
     Held { request: try @request_in(block), place: Stretch { ..place, span: block.span } }
   })
 }
 
 // True if the request had this very block in the last plan.
-pub fn Bookings.is_as_booked(self, block: Held) -> Bool {
+pub fn Schedule.is_as_booked(self, block: Held) -> Bool {
   @table.agreed.is_booked(block.request, block.place)
 }
 
 // Takes back one of the blocks that `all_held` lists.
-pub fn Bookings.release(edit self, block: Held) {
+pub fn Schedule.release(edit self, block: Held) {
   claim @table == old @table
   claim every other, count in @held { count == (old @held)[other] - Int(other == block.request) }
 
@@ -385,7 +385,7 @@ pub fn Bookings.release(edit self, block: Held) {
 }
 
 // Takes blocks back, cut ones first, until each request has no more than its count.
-pub fn Bookings.keep_only(edit self, counts: [Size]) {
+pub fn Schedule.keep_only(edit self, counts: [Size]) {
   require counts.size == @held.size
   require every request, count in counts { count >= @table.agreed.begun_counts[request] }
   claim @table == old @table
@@ -411,7 +411,7 @@ pub fn Bookings.keep_only(edit self, counts: [Size]) {
   @held = List.filled_by(counts.size, request => @held[request] - spare[request])
 }
 
-fn Bookings.drop_spare_cuts(edit self, assistant: Size, counts: [Size]) {
+fn Schedule.drop_spare_cuts(edit self, assistant: Size, counts: [Size]) {
   require counts.size == @held.size, assistant < @diaries.size
   claim @table == old @table
   claim every other, diary in @diaries { other == assistant or diary == (old @diaries)[other] }
@@ -438,7 +438,7 @@ fn Bookings.drop_spare_cuts(edit self, assistant: Size, counts: [Size]) {
 }
 
 // Rearranges the usual blocks, so that each request's are in a row where they can be.
-pub fn Bookings.lay_out(edit self, requests: [Request]) {
+pub fn Schedule.lay_out(edit self, requests: [Request]) {
   require requests.size == @held.size
   claim @table == old @table and @held == old @held
 
@@ -447,11 +447,11 @@ pub fn Bookings.lay_out(edit self, requests: [Request]) {
 }
 
 // The request's blocks with the assistant of this number: those that have begun, and the others.
-pub spec fn Bookings.all_blocks_for(self, request: Size, assistant: Size) -> [Span] {
+pub spec fn Schedule.all_blocks_for(self, request: Size, assistant: Size) -> [Span] {
   @begun_for(request, assistant) + @blocks_for(request, assistant)
 }
 
-pub spec fn Bookings.begun_for(self, request: Size, assistant: Size) -> [Span] {
+pub spec fn Schedule.begun_for(self, request: Size, assistant: Size) -> [Span] {
   if assistant < @diaries.size {
     spans_held(@table.agreed.begun[assistant].blocks, request, @matching.holders)
   } else {
@@ -459,7 +459,7 @@ pub spec fn Bookings.begun_for(self, request: Size, assistant: Size) -> [Span] {
   }
 }
 
-pub spec fn Bookings.blocks_for(self, request: Size, assistant: Size) -> [Span] {
+pub spec fn Schedule.blocks_for(self, request: Size, assistant: Size) -> [Span] {
   if assistant < @diaries.size {
     spans_held(@diaries[assistant].blocks, request, @matching.holders)
   } else {
@@ -468,36 +468,38 @@ pub spec fn Bookings.blocks_for(self, request: Size, assistant: Size) -> [Span] 
 }
 
 // Every block is whole, and is in time that the timetable offers to the request that has it.
-pub proof fn blocks_are_offered(booked: Bookings, assistant: Size) {
-  require assistant < booked.diaries.size
-  claim every block in booked.diaries[assistant].blocks {
-    block.span.length() == booked.table.block_length
+pub proof fn blocks_are_offered(schedule: Schedule, assistant: Size) {
+  require assistant < schedule.diaries.size
+  claim every block in schedule.diaries[assistant].blocks {
+    block.span.length() == schedule.table.block_length
   }
 
-  claim every request, opening in booked.table.openings {
-    every span in booked.blocks_for(request, assistant) {
-      opening.offers(assistant, span, booked.table.diaries)
+  claim every request, opening in schedule.table.openings {
+    every span in schedule.blocks_for(request, assistant) {
+      opening.offers(assistant, span, schedule.table.diaries)
     }
   }
 
-  prove every request, opening in booked.table.openings {
-    every block in booked.diaries[assistant].blocks {
-      if block.is_held_by(request, booked.matching.holders) {
-        opening.offers(assistant, block.span, booked.table.diaries)
+  prove every request, opening in schedule.table.openings {
+    every block in schedule.diaries[assistant].blocks {
+      if block.is_held_by(request, schedule.matching.holders) {
+        opening.offers(assistant, block.span, schedule.table.diaries)
       }
     }
   }
 }
 
 // The diaries have just as many blocks for a request as `held` says.
-pub proof fn diaries_have_all_held(booked: Bookings, request: Size) {
-  require request < booked.held.size
-  claim booked.diaries.sum(each => spans_held(each.blocks, request, booked.matching.holders).size)
-      + booked.table.agreed.begun.sum(
-        each => spans_held(each.blocks, request, booked.matching.holders).size
+pub proof fn diaries_have_all_held(schedule: Schedule, request: Size) {
+  require request < schedule.held.size
+  claim schedule.diaries.sum(
+    each => spans_held(each.blocks, request, schedule.matching.holders).size
+  )
+      + schedule.table.agreed.begun.sum(
+        each => spans_held(each.blocks, request, schedule.matching.holders).size
       )
-    == booked.held[request]
+    == schedule.held[request]
 
-  holders = booked.matching.holders
-  diaries_have_first_held(booked, request, holders.size)
+  holders = schedule.matching.holders
+  diaries_have_first_held(schedule, request, holders.size)
 }
