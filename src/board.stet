@@ -1,64 +1,32 @@
-// Searches for room for one more block, among the usual ones or between them. Schedule keeps the
-// record of what it finds.
+// The search for room between the usual blocks, in a week that has nothing booked.
 part lemmas/board
 
-import ./schedule { Schedule }
 import ./cover
 import ./diary { Block, Use, counts_in_slice }
 import ./matching { Matching }
+import ./schedule { Schedule }
 import ./spans { Span }
 import ./timetable { Stretch, Timetable }
 
-pub type Board {
-  pub schedule: Schedule,
-  pub readonly cut_count: Int = 0,
-  // Every stretch starts with a usual block, so any work that fits between them also fits in them.
-  pub readonly is_aligned: Bool,
+pub type FreshSearch {
+  pub readonly has_cut: Bool = false,
 
-  // The rest is what failed searches have shown in this round, which keeps a crowded week fast.
+  // The rest is what failed trials have shown, which keeps a crowded week fast. It holds only until
+  // somebody gives up a block, so each round begins a new search.
+
   // Two usual blocks with the same number here can't both be closed.
   rivalries: List<Size?>,
   is_scarce: List<Bool>,  // For each usual block, whether its work was left no move in some trial.
   is_boxed_in: List<Bool>,  // For each request, whether it has found no other time to move to.
 }
 
-// Every request starts with the blocks that are booked for it.
-pub fn Board.new(take table: Timetable) -> Board {
-  claim result.schedule.table.value == table
-
-  var board = Board {
-    is_aligned: is_aligned(table),
+pub fn FreshSearch.new(table: Timetable) -> FreshSearch {
+  FreshSearch {
     rivalries: List<Size?>.filled(table.blocks.size, none),
     is_scarce: List.filled(table.blocks.size, false),
     is_boxed_in: List.filled(table.openings.size, false),
-    schedule: Schedule(table),
   }
-
-  for request, blocks in copy board.schedule.table.agreed.booked {
-    for block in blocks { board.schedule.pin(request, block) }
-  }
-
-  board
 }
-
-// A call's stretches also have to be in step with its dates, or it hasn't all of their usual
-// blocks.
-fn is_aligned(table: Timetable) -> Bool {
-  for request, opening in table.openings {
-    for stretch in opening.stretches {
-      start = stretch.span.start
-      origin = table.calls[request]?.dates.start else start
-      if not table.diaries[stretch.assistant].has_start(start)
-          or not spans.are_in_step(origin, start, table.block_length) {
-        return false
-      }
-    }
-  }
-
-  true
-}
-
-fn Board.block_length(self) -> Duration { @schedule.table.block_length }
 
 // After a success the request has more blocks, and nobody has fewer. After a failure, whatever was
 // tried and undone, everybody has just as many as before.
@@ -76,30 +44,35 @@ pub spec fn has_gained(after: Schedule, before: Schedule, request: Size, is_succ
 
 // Gives one more block to a request that `add_usual` has refused, and takes none from anybody else.
 // Its own blocks may shift, and so may one block of another request if nothing else makes room.
-pub fn Board.add_between(edit self, request: Size) -> Bool {
-  claim has_gained(@schedule, old @schedule, request, result)
+pub fn FreshSearch.add(edit self, edit schedule: Schedule, request: Size) -> Bool {
+  claim has_gained(schedule, old schedule, request, result)
 
-  @add_cut(request, [:plain, :displacing])
+  is_added = @add_cut(edit schedule, request, [:plain, :displacing])
+  if is_added { @has_cut = true }
+  is_added
 }
 
-// Tries each of the searches in turn.
-fn Board.add_cut(edit self, request: Size, searches: [Search]) -> Bool {
-  claim has_gained(@schedule, old @schedule, request, result)
+// Tries each of the modes in turn.
+fn FreshSearch.add_cut(edit self, edit schedule: Schedule, request: Size, modes: [Mode]) -> Bool {
+  claim has_gained(schedule, old schedule, request, result)
 
-  if cover.blocks_of(@schedule, request).is_empty() { return @add_by(none, request, searches) }
+  if cover.blocks_of(schedule, request).is_empty() {
+    return @add_by(edit schedule, none, request, modes)
+  }
 
-  before = copy @schedule
-  cut_count = @cut_count
-  @schedule.fix_call(request)
-  if @add_by(none, request, searches) or @place_again(request, searches) { return true }
-  trial = @undo(before)
-  @cut_count = cut_count
+  before = copy schedule
+  schedule.fix_call(request)
+  if @add_by(edit schedule, none, request, modes) or @place_again(edit schedule, request, modes) {
+    return true
+  }
+
+  trial = @undo(edit schedule, before)
 
   // Without this, each call would find out again that the week is full.
   for block, holder in trial.matching.holders {
     is_work = holder is some(other) and other < trial.held.size
-    if is_work and trial.matching.is_tight(block) and not @schedule.matching.is_tight(block) {
-      @learn_from(trial, block)
+    if is_work and trial.matching.is_tight(block) and not schedule.matching.is_tight(block) {
+      @learn_from(edit schedule, trial, block)
       break
     }
   }
@@ -108,29 +81,40 @@ fn Board.add_cut(edit self, request: Size, searches: [Search]) -> Bool {
 }
 
 // Places all of a call's blocks again, with one more. If that fails, it's left with fewer.
-fn Board.place_again(edit self, request: Size, searches: [Search]) -> Bool {
-  claim if result { has_gained(@schedule, old @schedule, request, true) }
+fn FreshSearch.place_again(
+  edit self,
+  edit schedule: Schedule,
+  request: Size,
+  modes: [Mode],
+) -> Bool {
+  claim if result { has_gained(schedule, old schedule, request, true) }
 
-  ends = cover.start_over(edit @schedule, request) else return false
-  spec emptied = @schedule
+  ends = cover.start_over(edit schedule, request) else return false
+  spec emptied = schedule
   for placed, until in ends {
-    invariant @schedule.table == emptied.table and every other, count in @schedule.held {
+    invariant schedule.table == emptied.table and every other, count in schedule.held {
       count >= emptied.held[other] + if other == request { placed } else { 0 }
     }
 
-    if not @add_by(until, request, searches) { return false }
+    if not @add_by(edit schedule, until, request, modes) { return false }
   }
 
   true
 }
 
-fn Board.add_by(edit self, until: Moment?, request: Size, searches: [Search]) -> Bool {
-  claim has_gained(@schedule, old @schedule, request, result)
+fn FreshSearch.add_by(
+  edit self,
+  edit schedule: Schedule,
+  until: Moment?,
+  request: Size,
+  modes: [Mode],
+) -> Bool {
+  claim has_gained(schedule, old schedule, request, result)
 
-  for search in searches {
-    invariant has_gained(@schedule, old @schedule, request, false)
+  for mode in modes {
+    invariant has_gained(schedule, old schedule, request, false)
 
-    if @add_run(request, search, until) { return true }
+    if @add_run(edit schedule, request, mode, until) { return true }
   }
 
   false
@@ -146,19 +130,26 @@ type Run {
   displaced: Size?,  // The position in the diary of a block whose work has to find other time.
 }
 
-// A `relocating` search is for displaced work, and is part of a trial that may yet be undone.
-type Search = plain | displacing | relocating
+// A `plain` run moves other work only to other usual blocks, and a `displacing` one may send one
+// block to any time. `relocating` finds that time, as part of a trial that may yet be undone.
+type Mode = plain | displacing | relocating
 
-fn Board.add_run(edit self, request: Size, search: Search, until: Moment?) -> Bool {
-  claim has_gained(@schedule, old @schedule, request, result)
+fn FreshSearch.add_run(
+  edit self,
+  edit schedule: Schedule,
+  request: Size,
+  mode: Mode,
+  until: Moment?,
+) -> Bool {
+  claim has_gained(schedule, old schedule, request, result)
 
-  for stretch in cover.time_left(@schedule, request, until) {
-    invariant has_gained(@schedule, old @schedule, request, false)
+  for stretch in cover.time_left(schedule, request, until) {
+    invariant has_gained(schedule, old schedule, request, false)
 
-    if not @has_give(stretch, search) { continue }
-    for place in @places_in(stretch) {
-      run = @run_from(request, stretch, place.start, search) else continue
-      if @is_worth_trying(run) and @try_run(run, search) { return true }
+    if not @has_give(schedule, stretch, mode) { continue }
+    for place in places_in(schedule, stretch) {
+      run = @run_from(schedule, request, stretch, place.start, mode) else continue
+      if @is_worth_trying(schedule, run) and @try_run(edit schedule, run, mode) { return true }
     }
   }
 
@@ -166,15 +157,15 @@ fn Board.add_run(edit self, request: Size, search: Search, until: Moment?) -> Bo
 }
 
 // False if the stretch is known to be solid with work that stays put, as most of a crowded week is.
-fn Board.has_give(self, stretch: Stretch, search: Search) -> Bool {
-  blocks = @schedule.diaries[stretch.assistant].blocks
-  var at = @schedule.diaries[stretch.assistant].first_after(stretch.span.start)
+fn FreshSearch.has_give(self, schedule: Schedule, stretch: Stretch, mode: Mode) -> Bool {
+  blocks = schedule.diaries[stretch.assistant].blocks
+  var at = schedule.diaries[stretch.assistant].first_after(stretch.span.start)
   var solid_to = stretch.span.start
   while solid_to < stretch.span.end {
     if at == blocks.size or blocks[at].span.start > solid_to { return true }
-    holder = @obstacle(blocks[at].use, search) else return true
+    holder = @obstacle(schedule, blocks[at].use, mode) else return true
     is_at_edge = not stretch.span.covers(blocks[at].span)
-    if search is :displacing and (is_at_edge or not @is_boxed_in[holder]) { return true }
+    if mode is :displacing and (is_at_edge or not @is_boxed_in[holder]) { return true }
     solid_to = blocks[at].span.end
     at += 1
   }
@@ -182,56 +173,63 @@ fn Board.has_give(self, stretch: Stretch, search: Search) -> Bool {
   false
 }
 
-fn Board.places_in(self, stretch: Stretch) -> List<Span> {
-  @schedule.diaries[stretch.assistant].places_in(stretch.span, @block_length())
+fn places_in(schedule: Schedule, stretch: Stretch) -> List<Span> {
+  schedule.diaries[stretch.assistant].places_in(stretch.span, schedule.table.block_length)
 }
 
 // Returns the shortest run from this start, unless something is known to be in its way.
-fn Board.run_from(self, request: Size, stretch: Stretch, start: Moment, search: Search) -> Run? {
+fn FreshSearch.run_from(
+  self,
+  schedule: Schedule,
+  request: Size,
+  stretch: Stretch,
+  start: Moment,
+  mode: Mode,
+) -> Run? {
   claim if result is some(run) {
     run.request == request
       and if stretch.span.start <= start
-          and @schedule.table.has_stretch(request, stretch.assistant, stretch.span) {
-            run.is_fair(@schedule)
+          and schedule.table.has_stretch(request, stretch.assistant, stretch.span) {
+            run.is_fair(schedule)
           }
   }
 
   assistant = stretch.assistant
-  blocks = @schedule.diaries[assistant].blocks
-  first = @schedule.diaries[assistant].first_after(start)
+  blocks = schedule.diaries[assistant].blocks
+  first = schedule.diaries[assistant].first_after(start)
   var at = first, end = start, gained = 0, given_up = 0, displaced: Size? = none
   while gained <= given_up {
-    invariant at_stake(blocks, first, at, displaced, @schedule.matching) <= given_up
+    invariant at_stake(blocks, first, at, displaced, schedule.matching) <= given_up
     invariant every passed in first..at { blocks[passed].span.start < end }
     invariant gained >= 0
       and given_up >= 0
-      and end.micros() == start.micros() + gained * @schedule.table.block_length.micros()
+      and end.micros() == start.micros() + gained * schedule.table.block_length.micros()
     invariant gained == 0
       or end <= stretch.span.end and (at == blocks.size or blocks[at].span.start >= end)
 
-    if stretch.span.end - end < @block_length() { return none }
+    if stretch.span.end - end < schedule.table.block_length { return none }
     gained += 1
-    end += @block_length()
+    end += schedule.table.block_length
     while at < blocks.size and blocks[at].span.start < end {
       invariant spares_others(blocks, first, at, request, displaced)
-      invariant at_stake(blocks, first, at, displaced, @schedule.matching) <= given_up
+      invariant at_stake(blocks, first, at, displaced, schedule.matching) <= given_up
 
-      if @obstacle(blocks[at].use, search) is some(holder) {
-        if search is :displacing and displaced is none and holder != request {
+      if @obstacle(schedule, blocks[at].use, mode) is some(holder) {
+        if mode is :displacing and displaced is none and holder != request {
           displaced = at
         } else {
           // Other work in a usual block may be able to move into one that the request gives up.
           // Nothing is gained by starting in such a block.
           given_up += 1
           may_give_up = holder == request
-            or blocks[at].use is :usual(block) and @schedule.matching.is_tight(block)
+            or blocks[at].use is :usual(block) and schedule.matching.is_tight(block)
           if not may_give_up
-              or given_up > @schedule.held[request]
+              or given_up > schedule.held[request]
               or blocks[at].span.start <= start {
             return none
           }
         }
-      } else if search is :plain and at > first and @are_rivals(blocks[first].use, blocks[at].use) {
+      } else if mode is :plain and at > first and @are_rivals(blocks[first].use, blocks[at].use) {
         return none
       }
 
@@ -243,40 +241,40 @@ fn Board.run_from(self, request: Size, stretch: Stretch, start: Moment, search: 
 }
 
 // Returns the request in the block, if the search doesn't expect it to move to another usual block.
-fn Board.obstacle(self, use: Use, search: Search) -> Size? {
+fn FreshSearch.obstacle(self, schedule: Schedule, use: Use, mode: Mode) -> Size? {
   match use {
-    :usual(block) if @schedule.matching.is_tight(block) or search != :plain and @is_scarce[block] =>
-      @schedule.matching.holders[block]
+    :usual(block) if schedule.matching.is_tight(block) or mode != :plain and @is_scarce[block] =>
+      schedule.matching.holders[block]
     :usual(_) => none
     :cut(request) => request
   }
 }
 
-fn Board.are_rivals(self, one: Use, other: Use) -> Bool {
+fn FreshSearch.are_rivals(self, one: Use, other: Use) -> Bool {
   (:usual(first), :usual(second)) = (one, other) else return false
   @rivalries[first] is not none and @rivalries[first] == @rivalries[second]
 }
 
 // A trial is slow, so work is displaced only if it seems to have room elsewhere, or beside the run.
-fn Board.is_worth_trying(edit self, run: Run) -> Bool {
-  claim @schedule == old @schedule
-
+fn FreshSearch.is_worth_trying(edit self, schedule: Schedule, run: Run) -> Bool {
   at = run.displaced else return true
-  diary = @schedule.diaries[run.assistant]
-  mover = @obstacle(diary.blocks[at].use, :displacing) else panic("an obstacle was displaced")
-  stretches = @schedule.table.openings[mover].stretches
+  diary = schedule.diaries[run.assistant]
+  mover =
+    @obstacle(schedule, diary.blocks[at].use, :displacing) else panic("an obstacle was displaced")
+  stretches = schedule.table.openings[mover].stretches
   @is_boxed_in[mover] = @is_boxed_in[mover] or not stretches.any(stretch => {
-    @has_give(stretch, :relocating)
-      and @places_in(stretch)
-        .any(place => @run_from(mover, stretch, place.start, :relocating) is not none)
+    @has_give(schedule, stretch, :relocating)
+      and places_in(schedule, stretch)
+        .any(place => @run_from(schedule, mover, stretch, place.start, :relocating) is not none)
   })
 
   if not @is_boxed_in[mover] { return true }
-  [run.span.start - @block_length(), run.span.end].any(start => {
-    beside = Span { start, end: start + @block_length() }
+  [run.span.start - schedule.table.block_length, run.span.end].any(start => {
+    beside = Span { start, end: start + schedule.table.block_length }
     if beside.shared_with(diary.blocks[at].span) is none { return false }
     (from, to) = diary.overlapping(beside)
-    diary.blocks[from..to].count(block => @obstacle(block.use, :relocating) is not none) == 1
+    diary.blocks[from..to].count(block => @obstacle(schedule, block.use, :relocating) is not none)
+        == 1
       and stretches.any(
         stretch => stretch.assistant == run.assistant and stretch.span.covers(beside)
       )
@@ -285,20 +283,20 @@ fn Board.is_worth_trying(edit self, run: Run) -> Bool {
 
 // Cuts the run, and other time for any work that it displaces. If it can't, every block stays as
 // it was.
-fn Board.try_run(edit self, run: Run, search: Search) -> Bool {
-  proved require run.is_fair(@schedule)
-  claim has_gained(@schedule, old @schedule, run.request, result)
+fn FreshSearch.try_run(edit self, edit schedule: Schedule, run: Run, mode: Mode) -> Bool {
+  proved require run.is_fair(schedule)
+  claim has_gained(schedule, old schedule, run.request, result)
 
-  before = copy @schedule
+  before = copy schedule
   diary = before.diaries[run.assistant]
   for at in run.from..run.to {
     invariant every done in run.from..at {
       if diary.blocks[done].use is :usual(block) and run.displaced != done {
-        @schedule.is_closed(block)
+        schedule.is_closed(block)
       }
     }
 
-    invariant every request, count in @schedule.held {
+    invariant every request, count in schedule.held {
       is_displaced =
         run.displaced is some(moved) and moved < at and diary.blocks[moved].use == :cut(request)
       count - diary.blocks[run.from..at].count(done => done.use == :cut(request))
@@ -311,80 +309,84 @@ fn Board.try_run(edit self, run: Run, search: Search) -> Bool {
     }
 
     :usual(block) = diary.blocks[at].use else continue
-    if run.displaced == at or @schedule.close(block) { continue }
-    if before.matching.is_tight(block) and @schedule.close_at_cost(block, run.request) { continue }
-    trial = @undo(before)
-    if search is :plain { @learn_from(trial, block) }
+    if run.displaced == at or schedule.close(block) { continue }
+    if before.matching.is_tight(block) and schedule.close_at_cost(block, run.request) { continue }
+    trial = @undo(edit schedule, before)
+    if mode is :plain { @learn_from(edit schedule, trial, block) }
     return false
   }
 
-  mover = if run.displaced is some(at) { @displace(diary.blocks[at].use) } else { none }
-  prove every request in 0..@schedule.held.size {
-    @schedule.count_in(run.assistant, run.span, request)
+  mover = if run.displaced is some(at) {
+    @displace(edit schedule, diary.blocks[at].use)
+  } else {
+    none
+  }
+
+  prove every request in 0..schedule.held.size {
+    schedule.count_in(run.assistant, run.span, request)
       == diary.blocks[run.from..run.to].count(done => done.use == :cut(request))
   } by {
-    only_cuts_are_lost(@schedule, run, request)
+    only_cuts_are_lost(schedule, run, request)
   }
 
-  @schedule.cut(run.request, run.assistant, run.span)
-  if mover is some(request) and not @relocate(request) {
-    _ = @undo(before)
+  schedule.cut(run.request, run.assistant, run.span)
+  if mover is some(request) and not @relocate(edit schedule, request) {
+    _ = @undo(edit schedule, before)
     return false
   }
 
-  @cut_count += 1
   true
 }
 
 // Clears a block, and returns the request that's left short by that, if any is.
-fn Board.displace(edit self, use: Use) -> Size? {
-  claim @schedule.only_closes(old @schedule) and @schedule.held.size == old @schedule.held.size
+fn FreshSearch.displace(self, edit schedule: Schedule, use: Use) -> Size? {
+  claim schedule.only_closes(old schedule) and schedule.held.size == old schedule.held.size
   claim match use {
-    :usual(block) => @schedule.is_closed(block)
+    :usual(block) => schedule.is_closed(block)
     :cut(request) => result == request
   }
 
-  claim every request, count in @schedule.held {
-    count == (old @schedule).held[request] - Int(use is :usual(_) and result == request)
+  claim every request, count in schedule.held {
+    count == (old schedule).held[request] - Int(use is :usual(_) and result == request)
   }
 
-  :usual(block) = use else return @obstacle(use, :displacing)
-  if @schedule.close(block) { return none }
-  holder = @schedule.matching.holders[block] else panic("a free block can be closed")
-  if not @schedule.close_at_cost(block, holder) { panic("it holds the closer's one option") }
+  :usual(block) = use else return @obstacle(schedule, use, :displacing)
+  if schedule.close(block) { return none }
+  holder = schedule.matching.holders[block] else panic("a free block can be closed")
+  if not schedule.close_at_cost(block, holder) { panic("it holds the closer's one option") }
   holder
 }
 
 // Finds other time for a request that has just lost a block.
-fn Board.relocate(edit self, request: Size) -> Bool {
-  claim has_gained(@schedule, old @schedule, request, result)
+fn FreshSearch.relocate(edit self, edit schedule: Schedule, request: Size) -> Bool {
+  claim has_gained(schedule, old schedule, request, result)
 
-  if @schedule.add_usual(request) or @add_cut(request, [:relocating]) { return true }
+  if schedule.add_usual(request) or @add_cut(edit schedule, request, [:relocating]) { return true }
 
   // Another of a call's blocks may still have somewhere to go.
-  if @schedule.table.calls[request] is none { @is_boxed_in[request] = true }
+  if schedule.table.calls[request] is none { @is_boxed_in[request] = true }
   false
 }
 
 // Puts the schedule back as it was before a trial, and returns the trial's.
-fn Board.undo(edit self, take before: Schedule) -> Schedule {
-  claim @schedule == old before
+fn FreshSearch.undo(edit self, edit schedule: Schedule, take before: Schedule) -> Schedule {
+  claim schedule == old before
 
-  for block, holder in @schedule.matching.holders {
-    is_work = holder is some(request) and request < @schedule.held.size
-    if is_work and @schedule.matching.is_tight(block) { @is_scarce[block] = true }
+  for block, holder in schedule.matching.holders {
+    is_work = holder is some(request) and request < schedule.held.size
+    if is_work and schedule.matching.is_tight(block) { @is_scarce[block] = true }
   }
 
-  replace(edit @schedule, before)
+  replace(edit schedule, before)
 }
 
 // Records why a block couldn't be closed in a trial, so that it isn't searched for again.
-fn Board.learn_from(edit self, trial: Schedule, block: Size) {
-  claim @schedule.table == old @schedule.table and @schedule.held == old @schedule.held
+fn FreshSearch.learn_from(edit self, edit schedule: Schedule, trial: Schedule, block: Size) {
+  claim schedule.table == old schedule.table and schedule.held == old schedule.held
 
-  var alone = copy @schedule
+  var alone = copy schedule
   if not alone.close(block) {
-    @schedule = alone
+    schedule = alone
     return
   }
 
@@ -393,40 +395,5 @@ fn Board.learn_from(edit self, trial: Schedule, block: Size) {
       @rivalries[other] = block
       @is_scarce[other] = true
     }
-  }
-}
-
-pub fn Board.keep_only(edit self, counts: [Size]) {
-  claim @schedule.table == old @schedule.table and counts.size == @schedule.held.size
-  claim every request, count in @schedule.held {
-    count == min((old @schedule).held[request], counts[request])
-  }
-
-  drop_around_booked(edit @schedule, counts)
-  @schedule.keep_only(counts)
-
-  // There may be room now where searches found none.
-  @rivalries.fill(none)
-  @is_scarce.fill(false)
-  @is_boxed_in.fill(false)
-}
-
-// A request that has booked blocks gives up its others first, and then its latest.
-pub fn drop_around_booked(edit schedule: Schedule, counts: [Size]) {
-  require counts.size == schedule.held.size
-  claim schedule.table == old schedule.table
-  claim every request, count in schedule.held {
-    min((old schedule.held)[request], counts[request]) <= count <= (old schedule.held)[request]
-  }
-
-  var spare = schedule.all_held()
-  spare.retain(block => {
-    schedule.held[block.request] > counts[block.request]
-      and not schedule.table.agreed.booked[block.request].is_empty()
-  })
-
-  spare.sort_by(block => (not schedule.is_as_booked(block), block.place.span.start))
-  for block in reverse spare {
-    if schedule.held[block.request] > counts[block.request] { schedule.release(block) }
   }
 }

@@ -2,7 +2,6 @@
 part lemmas/planner
 
 import json { Json }
-import ./board { Board }
 import ./schedule { Schedule, blocks_are_offered, diaries_have_all_held }
 import ./changes { Change }
 import ./charges { Charges, total_for }
@@ -161,10 +160,10 @@ fn shared_out(week: Week) -> (Charges, Schedule) {
 
   var unhurried = Set<Size>()
   loop {
-    var board = Board(Timetable(week, unhurried))
-    charges = sharing.share(week, edit board)
-    short = rushes.gone_short(charges, board.schedule.table.deadlines)
-    if short.is_empty() { return (charges, take board.schedule) }
+    var schedule = Schedule.as_booked(Timetable(week, unhurried))
+    charges = sharing.share(week, edit schedule)
+    short = rushes.gone_short(charges, schedule.table.deadlines)
+    if short.is_empty() { return (charges, schedule) }
     unhurried.extend(rushes.to_unhurry(short, week))
   }
 }

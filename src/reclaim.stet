@@ -1,6 +1,6 @@
 // The last word on the order of the tiers. A request's blocks are alike, so once a lower tier has
 // given it another, it may no longer need the one for which somebody was refused. This search looks
-// at the finished week for such time. Unlike the Board's, it skips nothing that has failed before.
+// at the finished week for such time. Unlike the others, it skips nothing that has failed before.
 part moves
 
 import ./schedule { Schedule }

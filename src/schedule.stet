@@ -85,6 +85,18 @@ pub fn Schedule.new(take table: Timetable) -> Schedule {
   }
 }
 
+// Every request starts with the blocks that are booked for it.
+pub fn Schedule.as_booked(take table: Timetable) -> Schedule {
+  claim result.table.value == table
+
+  var schedule = Schedule(table)
+  for request, places in copy schedule.table.agreed.booked {
+    for place in places { schedule.pin(request, place) }
+  }
+
+  schedule
+}
+
 // Returns the same week with only the work that has begun, and every usual block open.
 pub fn Schedule.cleared(self) -> Schedule {
   claim result.table == @table
@@ -384,13 +396,15 @@ pub fn Schedule.release(edit self, block: Held) {
   }
 }
 
-// Takes blocks back, cut ones first, until each request has no more than its count.
+// Takes blocks back until each request has no more than its count. One that has nothing booked
+// gives up its cut blocks first.
 pub fn Schedule.keep_only(edit self, counts: [Size]) {
   require counts.size == @held.size
   require every request, count in counts { count >= @table.agreed.begun_counts[request] }
   claim @table == old @table
   claim every request, count in @held { count == min((old @held)[request], counts[request]) }
 
+  @drop_around_booked(counts)
   for assistant in 0..@diaries.size {
     invariant every request, count in @held {
       min((old @held)[request], counts[request]) <= count <= (old @held)[request]
@@ -409,6 +423,27 @@ pub fn Schedule.keep_only(edit self, counts: [Size]) {
   @matching.take_back(spare)
   proof closers_stay(before, @matching, @table)
   @held = List.filled_by(counts.size, request => @held[request] - spare[request])
+}
+
+// The same, for just the requests that have booked blocks. Each gives up its others first, and then
+// its latest.
+pub fn Schedule.drop_around_booked(edit self, counts: [Size]) {
+  require counts.size == @held.size
+  claim @table == old @table
+  claim every request, count in @held {
+    min((old @held)[request], counts[request]) <= count <= (old @held)[request]
+  }
+
+  var spare = @all_held()
+  spare.retain(block => {
+    @held[block.request] > counts[block.request]
+      and not @table.agreed.booked[block.request].is_empty()
+  })
+
+  spare.sort_by(block => (not @is_as_booked(block), block.place.span.start))
+  for block in reverse spare {
+    if @held[block.request] > counts[block.request] { @release(block) }
+  }
 }
 
 fn Schedule.drop_spare_cuts(edit self, assistant: Size, counts: [Size]) {

@@ -4,56 +4,54 @@
 part turns
 
 import ./agreed { Agreed }
-import ./board { Board }
+import ./board { FreshSearch }
 import ./schedule { Schedule }
 import ./charges { Charges }
 import ./cover
 import ./reclaim { has_no_room, reclaim }
 import ./room { Room, Stake }
+import ./search { Search }
 import ./tidy { tidy }
 import ./tiers { Tier }
 import ./timetable { Timetable }
 import ./week { Request, Week }
 
-// Returns the minutes that each request is served. `board` ends up with the blocks for them.
-pub fn share(week: Week, edit board: Board) -> Charges {
-  proved require week.has_distinct_names() and board.schedule.held.size == week.requests.size
+// Returns the minutes that each request is served. `schedule` ends up with the blocks for them.
+pub fn share(week: Week, edit schedule: Schedule) -> Charges {
+  proved require week.has_distinct_names() and schedule.held.size == week.requests.size
   claim if succeeds {
     result.week == week and week.term() returns term and result.term == term
   }
 
   claim if week.term() succeeds and week.span() succeeds { succeeds }
-  claim board.schedule.table == old board.schedule.table
-  claim if succeeds {
-    agree(result, board.schedule) and is_full(result, board.schedule)
-  }
+  claim schedule.table == old schedule.table
+  claim if succeeds { agree(result, schedule) and is_full(result, schedule) }
 
-  order = most_urgent_first(week, board.schedule.table.deadlines)
+  order = most_urgent_first(week, schedule.table.deadlines)
   term = week.term()
-  table = copy board.schedule.table
+  table = copy schedule.table
   var charges = Charges(week, term), highest = Tier.guaranteed
-  pay_for_begun(edit charges, board.schedule, order)
+  pay_for_begun(edit charges, schedule, order)
 
   // Each pass after the first keeps all that the higher tiers have. In its own it has another
   // block, or has swapped a topped-up one for one with a better claim.
   loop {
-    invariant board.schedule.table == old board.schedule.table
-      and charges.fit_in(board.schedule.held, :extra)
+    invariant schedule.table == old schedule.table and charges.fit_in(schedule.held, :extra)
 
     var shares = Shares { queues: client_queues(charges, table, order, highest), charges }
-    shares.drop_unwanted(edit board)
-    for tier in Tier.all[Int(highest)..] { shares.serve_tier(tier, edit board) }
+    shares.drop_unwanted(edit schedule)
+    for tier in Tier.all[Int(highest)..] { shares.serve_tier(tier, edit schedule) }
     charges = take shares.charges
-    drop_unpaid(charges, edit board)
-    if table.agreed.has_booked() { tidy(edit board.schedule, charges) }
-    board.schedule.lay_out(week.requests)
+    drop_unpaid(charges, edit schedule)
+    if table.agreed.has_booked() { tidy(edit schedule, charges) }
+    schedule.lay_out(week.requests)
 
     claimants =
       order.sorted_by(request => Int(next_want(charges, table.agreed, request).standing(week)))
-    highest = reclaim_highest(edit charges, edit board.schedule, claimants) else return charges
+    highest = reclaim_highest(edit charges, edit schedule, claimants) else return charges
     charges.refund_below(highest)
-    charges.refund_unheld(board.schedule.held)
-    pay_for_begun(edit charges, board.schedule, order)
+    charges.refund_unheld(schedule.held)
+    pay_for_begun(edit charges, schedule, order)
   }
 }
 
@@ -81,11 +79,11 @@ fn pay_for_begun(edit charges: Charges, schedule: Schedule, order: [Size]) {
   }
 }
 
-fn drop_unpaid(charges: Charges, edit board: Board) {
-  proved require charges.fit_in(board.schedule.held, :extra)
-  claim board.schedule.table == old board.schedule.table and agree(charges, board.schedule)
+fn drop_unpaid(charges: Charges, edit schedule: Schedule) {
+  proved require charges.fit_in(schedule.held, :extra)
+  claim schedule.table == old schedule.table and agree(charges, schedule)
 
-  board.keep_only(charges.blocks_paid_for())
+  schedule.keep_only(charges.blocks_paid_for())
 }
 
 // Returns the highest tier that had any time to reclaim.
@@ -133,31 +131,32 @@ spec fn carries_on(
     and charges.fit_in(schedule.held, :extra)
 }
 
-fn Shares.serve_tier(edit self, tier: Tier, edit board: Board) {
-  proved require @charges.fit_in(board.schedule.held, :extra)
-  claim carries_on(@charges, board.schedule, old @charges, old board.schedule)
+fn Shares.serve_tier(edit self, tier: Tier, edit schedule: Schedule) {
+  proved require @charges.fit_in(schedule.held, :extra)
+  claim carries_on(@charges, schedule, old @charges, old schedule)
 
   // If no cut could help anybody, there's nothing to rehearse or to try again.
-  if board.is_aligned and @charges.week.replan is none {
-    _ = @take_turns(Round { tier, standing: :rest }, edit board, may_cut: false)
+  if schedule.table.is_aligned and @charges.week.replan is none {
+    var usual = Search.usual_only
+    _ = @take_turns(Round { tier, standing: :rest }, edit schedule, edit usual)
     return
   }
 
-  if not @may_have_booked_below(tier, board.schedule.table.agreed) {
-    _ = @play_rounds(tier, edit board)
+  if not @may_have_booked_below(tier, schedule.table.agreed) {
+    _ = @play_rounds(tier, edit schedule)
     return
   }
 
   // A search among the lower tiers' booked work can miss room that it would find without it. So if
   // anybody is refused, the tier is shared again with that work cleared. The better share stands.
-  var alone = Shares { ..self, lowest_booked: tier }, cleared = copy board
-  if not @play_rounds(tier, edit board) { return }
+  var alone = Shares { ..self, lowest_booked: tier }, cleared = copy schedule
+  if not @play_rounds(tier, edit schedule) { return }
   alone.drop_unwanted(edit cleared)
   _ = alone.play_rounds(tier, edit cleared)
   if alone.worth(tier) <= @worth(tier) { return }
   self = Shares { ..alone, lowest_booked: :extra }
-  board = cleared
-  @restore_booked(edit board)
+  schedule = cleared
+  @restore_booked(edit schedule)
 }
 
 // True if any client who has booked work could pay for it in a lower tier.
@@ -184,39 +183,36 @@ fn Shares.worth(self, tier: Tier) -> (Int, Int) {
 }
 
 // Gives the work whose turn hasn't come its booked blocks again, wherever they're still idle.
-fn Shares.restore_booked(self, edit board: Board) {
-  proved require @charges.fit_in(board.schedule.held, :extra)
-  claim board.schedule.table == old board.schedule.table
-    and @charges.fit_in(board.schedule.held, :extra)
+fn Shares.restore_booked(self, edit schedule: Schedule) {
+  proved require @charges.fit_in(schedule.held, :extra)
+  claim schedule.table == old schedule.table and @charges.fit_in(schedule.held, :extra)
 
-  table = copy board.schedule.table
+  table = copy schedule.table
   for request, places in table.agreed.booked {
     for place in places {
-      if board.schedule.held[request] < table.agreed.count_for(request)
-          and board.schedule.held_in(place).is_empty()
-          and cover.in_the_way(board.schedule, request, place).is_empty() {
-        board.schedule.pin(request, place)
+      if schedule.held[request] < table.agreed.count_for(request)
+          and schedule.held_in(place).is_empty()
+          and cover.in_the_way(schedule, request, place).is_empty() {
+        schedule.pin(request, place)
       }
     }
   }
 
-  if not @charges.have_blocks(board.schedule.held) {
-    panic("taking idle time costs nobody a block")
-  }
+  if not @charges.have_blocks(schedule.held) { panic("taking idle time costs nobody a block") }
 
-  @drop_unwanted(edit board)
+  @drop_unwanted(edit schedule)
 }
 
 // Plays the tier's rounds, and returns true if anybody was refused in them.
-fn Shares.play_rounds(edit self, tier: Tier, edit board: Board) -> Bool {
-  proved require @charges.fit_in(board.schedule.held, :extra)
-  claim carries_on(@charges, board.schedule, old @charges, old board.schedule)
+fn Shares.play_rounds(edit self, tier: Tier, edit schedule: Schedule) -> Bool {
+  proved require @charges.fit_in(schedule.held, :extra)
+  claim carries_on(@charges, schedule, old @charges, old schedule)
 
   for standing in Standing.all {
     if @charges.week.replan is none and standing != :rest { continue }
 
     // A cut can leave room for a request that was refused before it, so those try again.
-    while @play_round(Round { tier, standing }, edit board) {
+    while @play_round(Round { tier, standing }, edit schedule) {
       for edit queue in @queues {
         while queue.refused.pop() is some(want) { queue.wants.push_front(want) }
       }
@@ -232,42 +228,46 @@ fn Shares.play_rounds(edit self, tier: Tier, edit board: Board) -> Bool {
 // The turns of a tier, as far as those of this standing.
 data Round { tier: Tier, standing: Standing }
 
-// Serves as much of the round as has room. Returns true if that cut a block between the usual ones.
-fn Shares.play_round(edit self, round: Round, edit board: Board) -> Bool {
-  proved require @charges.fit_in(board.schedule.held, :extra)
-  claim carries_on(@charges, board.schedule, old @charges, old board.schedule)
+// Serves as much of the round as has room. Returns true if it's worth playing again.
+fn Shares.play_round(edit self, round: Round, edit schedule: Schedule) -> Bool {
+  proved require @charges.fit_in(schedule.held, :extra)
+  claim carries_on(@charges, schedule, old @charges, old schedule)
 
   // A rehearsal takes what the usual blocks give this tier, so that no cut can take that time. The
   // exception is a few guaranteed minutes topped up with extras, which mustn't keep out a call.
-  var rehearsal = copy self
-  topped_up = rehearsal.take_turns(round, edit board, may_cut: false)
+  var rehearsal = copy self, usual = Search.usual_only
+  topped_up = rehearsal.take_turns(round, edit schedule, edit usual)
   var protected = rehearsal.charges.blocks_paid_for()
   for request in topped_up { protected[request] -= 1 }
 
   // Whatever the rehearsal did, the blocks that are already paid for or booked stay.
-  paid = @with_booked(board.schedule).blocks_paid_for()
+  paid = @with_booked(schedule).blocks_paid_for()
   prove @charges.fit_in(paid, :extra)
   counts = List<Size>.filled_by(paid.size, at => max(protected[at], paid[at]))
   prove @charges.fit_in(counts, :extra)
-  prove @charges.fit_in(board.schedule.held, :extra)
-  board.keep_only(counts)
+  prove @charges.fit_in(schedule.held, :extra)
+  schedule.keep_only(counts)
 
-  earlier_cuts = board.cut_count
-  _ = @take_turns(round, edit board, may_cut: true)
+  var search = @search_for(round, schedule)
+  _ = @take_turns(round, edit schedule, edit search)
 
   // A client's call may have used the minutes that the rehearsal spent on their less urgent work.
-  @drop_unwanted(edit board)
-  board.cut_count > earlier_cuts
+  @drop_unwanted(edit schedule)
+  search.is_worth_repeating()
+}
+
+fn Shares.search_for(self, round: Round, schedule: Schedule) -> Search {
+  if not schedule.table.agreed.has_booked() { return :fresh(FreshSearch(schedule.table)) }
+  :booked(Room(@stakes(schedule), round.tier))
 }
 
 // Drops the blocks that aren't paid for, apart from booked ones that their clients can still pay
 // for.
-fn Shares.drop_unwanted(self, edit board: Board) {
-  proved require @charges.fit_in(board.schedule.held, :extra)
-  claim board.schedule.table == old board.schedule.table
-    and @charges.fit_in(board.schedule.held, :extra)
+fn Shares.drop_unwanted(self, edit schedule: Schedule) {
+  proved require @charges.fit_in(schedule.held, :extra)
+  claim schedule.table == old schedule.table and @charges.fit_in(schedule.held, :extra)
 
-  board.keep_only(@with_booked(board.schedule).blocks_paid_for())
+  schedule.keep_only(@with_booked(schedule).blocks_paid_for())
 }
 
 // Returns the charges as they'd be if the booked work that still has its blocks had its turns now.
@@ -313,16 +313,17 @@ fn Shares.stakes(self, schedule: Schedule) -> List<List<Stake>> {
 
 // Takes all of the round's turns, and returns the requests whose guarantee was topped up with
 // extras.
-fn Shares.take_turns(edit self, round: Round, edit board: Board, may_cut: Bool) -> List<Size> {
-  proved require @charges.fit_in(board.schedule.held, :extra)
-  claim carries_on(@charges, board.schedule, old @charges, old board.schedule)
+fn Shares.take_turns(
+  edit self,
+  round: Round,
+  edit schedule: Schedule,
+  edit search: Search,
+) -> List<Size> {
+  proved require @charges.fit_in(schedule.held, :extra)
+  claim carries_on(@charges, schedule, old @charges, old schedule)
   claim @charges.has_at_least(old @charges)
 
-  var turns = Heap<Turn>(), topped_up = List<Size>(), room: Room? = none
-  if may_cut and board.schedule.table.agreed.has_booked() {
-    room = Room(@stakes(board.schedule), round.tier)
-  }
-
+  var turns = Heap<Turn>(), topped_up = List<Size>()
   for at in 0..@queues.size {
     if @queues[at].next_turn(@charges, at) is some(turn) { turns.push(turn, comes_first) }
   }
@@ -330,18 +331,14 @@ fn Shares.take_turns(edit self, round: Round, edit board: Board, may_cut: Bool) 
   while turns.pop(comes_first) is some(turn)
       and turn.tier == Int(round.tier)
       and turn.standing <= Int(round.standing) {
-    invariant carries_on(@charges, board.schedule, old @charges, old board.schedule)
+    invariant carries_on(@charges, schedule, old @charges, old schedule)
     invariant @charges.has_at_least(old @charges)
 
     edit queue = @queues[turn.client]
     block_minutes = @charges.week.block_minutes
     so_far = @charges.served[turn.request].total()
-    has_block = so_far < board.schedule.held[turn.request] * block_minutes
-      or board.schedule.add_usual(turn.request)
-      or may_cut and match edit room {
-        some(around_booked) => around_booked.make(edit board.schedule, @charges, turn.request)
-        none => board.add_between(turn.request)
-      }
+    has_block = so_far < schedule.held[turn.request] * block_minutes
+      or search.add_block(edit schedule, @charges, turn.request)
 
     if has_block {
       // A refund can leave a block part filled.

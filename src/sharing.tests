@@ -8,8 +8,8 @@ import ./week { Client }
 fn share_hours(count: Int, clients: List<Client>, requests: List<Request>) -> List<Served> {
   ann = assistant("ann", 9, 9 + count, clients.map(each_client => each_client.name))
   week = week_of([ann], clients, requests)
-  var board = Board(Timetable(week))
-  share(week, edit board).served
+  var schedule = Schedule.as_booked(Timetable(week))
+  share(week, edit schedule).served
 }
 
 fn totals(served: [Served]) -> List<Int> { served.map(minutes => minutes.total()) }

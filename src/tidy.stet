@@ -1,6 +1,5 @@
 // Turns are taken one at a time, so booked work can be moved for a reason that later goes away.
 // This puts it back, and lets new work be laid out in a row. Every request keeps as many blocks.
-import ./board { drop_around_booked }
 import ./schedule { Schedule, Held }
 import ./charges { Charges }
 import ./cover
@@ -54,7 +53,7 @@ fn with_put_back(block: Held, before: Schedule, take room: Room, charges: Charge
     }
   }
 
-  drop_around_booked(edit schedule, charges.blocks_paid_for())
+  schedule.drop_around_booked(charges.blocks_paid_for())
   schedule
 }
 

@@ -46,6 +46,8 @@ pub type Timetable {
   // For each request, the `due` that rushes.stet has given it. Its opening ends there.
   pub readonly deadlines: List<Moment?>,
   pub readonly agreed: Agreed,
+  // Every stretch starts with a usual block, so any work that fits between them also fits in them.
+  pub readonly is_aligned: Bool,
 }
   claim @block_length > 0s and are_numbered(@diaries, @blocks, @block_length)
   claim @agreed.begun.size == @diaries.size and @agreed.begun_counts.size == @openings.size
@@ -208,16 +210,37 @@ pub fn Timetable.new(week: Week, unhurried: Set<Size> = Set()) -> Timetable {
     openings.push(opening)
   }
 
+  calls: List<Call?> = week.requests.map(request => {
+    Call { dates: try week.call_dates(request), team: trained.get(request.client) else [] }
+  })
+
   Timetable {
+    is_aligned: are_aligned(openings, calls, staff),
     block_length: week.block_length(),
     at_work: staff.at_work,
     diaries: staff.diaries,
     blocks: staff.blocks,
     openings,
-    calls: week.requests.map(request => {
-      Call { dates: try week.call_dates(request), team: trained.get(request.client) else [] }
-    }),
+    calls,
     deadlines,
     agreed,
   }
+}
+
+// A call's stretches also have to be in step with its dates, or it hasn't all of their usual
+// blocks.
+fn are_aligned(openings: [Opening], calls: [Call?], staff: Staff) -> Bool {
+  length = staff.week.block_length()
+  for request, opening in openings {
+    for stretch in opening.stretches {
+      start = stretch.span.start
+      origin = calls[request]?.dates.start else start
+      if not staff.diaries[stretch.assistant].has_start(start)
+          or not spans.are_in_step(origin, start, length) {
+        return false
+      }
+    }
+  }
+
+  true
 }
