@@ -161,9 +161,9 @@ pub fn Matching.is_tight(self, block: Size) -> Bool { @tight[block] }
 // In a search, `request` could give `block` to the request of the step at `parent`. The first step
 // is the request that asked, and has no use for the other fields. What a call may take depends on
 // what it gives, so it has a step for each of its blocks that the search reaches.
-type Step { request: Size, block: Size = 0, parent: Size = 0 }
+type Handover { request: Size, block: Size = 0, parent: Size = 0 }
 
-spec fn is_search(steps: [Step], holders: [Size?], options: [List<Size>]) -> Bool {
+spec fn is_search(steps: [Handover], holders: [Size?], options: [List<Size>]) -> Bool {
   steps.size > 0
     and (every at in 0..steps.size { steps[at].request < options.size })
     and (every at in 1..steps.size {
@@ -178,7 +178,7 @@ spec fn is_search(steps: [Step], holders: [Size?], options: [List<Size>]) -> Boo
 }
 
 // `seen` marks just the stuck requests and those that the search has reached.
-spec fn marks_search(seen: [Bool], steps: [Step], is_stuck: [Bool]) -> Bool {
+spec fn marks_search(seen: [Bool], steps: [Handover], is_stuck: [Bool]) -> Bool {
   seen.size == is_stuck.size
     and (every step in steps { step.request < seen.size and seen[step.request] })
     and every other in 0..seen.size {
@@ -189,7 +189,7 @@ spec fn marks_search(seen: [Bool], steps: [Step], is_stuck: [Bool]) -> Bool {
 }
 
 // `reached` marks the tight blocks, and the blocks of the steps, which aren't tight.
-spec fn marks_blocks(reached: [Bool], steps: [Step], tight: [Bool]) -> Bool {
+spec fn marks_blocks(reached: [Bool], steps: [Handover], tight: [Bool]) -> Bool {
   reached.size == tight.size
     and (every block in 0..tight.size { reached[block] or not tight[block] })
     and every at in 1..steps.size {
@@ -211,7 +211,7 @@ pub fn Matching.add(edit self, request: Size, preferred: Size? = none) -> Size? 
   claim if result is none { @is_stuck[request] and @holders == old @holders }
 
   if @is_stuck[request] { return none }
-  var steps: List<Step> = [Step { request }]
+  var steps: List<Handover> = [Handover { request }]
   if preferred is some(wish)
       and @holders[wish] is none
       and @options[request].has(wish)
@@ -246,7 +246,7 @@ pub fn Matching.add(edit self, request: Size, preferred: Size? = none) -> Size? 
       reached[block] = true
       if seen[holder] and not @calls.has(holder) { continue }
       seen[holder] = true
-      steps.push(Step { request: holder, block, parent })
+      steps.push(Handover { request: holder, block, parent })
       if @free_option(steps) is some(free) { return @move_along(steps, free) }
     }
 
@@ -259,7 +259,7 @@ pub fn Matching.add(edit self, request: Size, preferred: Size? = none) -> Size? 
 }
 
 // If the step at `at` is a call's, returns the starts of the blocks that it doesn't give up.
-fn Matching.times_kept(self, steps: [Step], at: Size) -> Set<Moment> {
+fn Matching.times_kept(self, steps: [Handover], at: Size) -> Set<Moment> {
   claim @calls.has(steps[at].request) or result.is_empty()
 
   step = steps[at]
@@ -290,7 +290,7 @@ pub fn Matching.take_from(edit self, request: Size, giver: Size) -> Bool {
         - (if result and other == giver { 1 } else { 0 })
   }
 
-  var steps: List<Step> = [Step { request }]
+  var steps: List<Handover> = [Handover { request }]
   var seen = List.filled(@options.size, false)
   var reached = List.filled(@holders.size, false)
   var parent = 0
@@ -314,7 +314,7 @@ pub fn Matching.take_from(edit self, request: Size, giver: Size) -> Bool {
       reached[block] = true
       if seen[holder] and not @calls.has(holder) { continue }
       seen[holder] = true
-      steps.push(Step { request: holder, block, parent })
+      steps.push(Handover { request: holder, block, parent })
     }
 
     parent += 1
@@ -325,7 +325,7 @@ pub fn Matching.take_from(edit self, request: Size, giver: Size) -> Bool {
 
 // Returns a free block that the last step could take. A block that's taken stays so until searches
 // are forgotten, so each scan goes on from where the last one stopped.
-fn Matching.free_option(edit self, steps: [Step]) -> Size? {
+fn Matching.free_option(edit self, steps: [Handover]) -> Size? {
   require steps.size > 0
   claim identical(self, Matching { ..old self, scanned: @scanned })
   claim if result is some(block) {
@@ -353,7 +353,7 @@ fn Matching.free_option(edit self, steps: [Step]) -> Size? {
 
 // The last step's request takes the `last` block and gives one to its parent, and so on back to the
 // first step. Returns the block that the first step gets.
-fn Matching.move_along(edit self, steps: [Step], last: Size) -> Size {
+fn Matching.move_along(edit self, steps: [Handover], last: Size) -> Size {
   proved require is_search(steps, @holders, @options)
   proved require last < @holders.size and @options[steps[steps.size - 1].request].has(last)
 

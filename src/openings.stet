@@ -81,7 +81,7 @@ spec fn lists_trained(numbers: [Size], client: Text, assistants: [Assistant]) ->
 }
 
 // What a client's requests have in common.
-type Account { open: List<Span>, blocks: List<Size>, stretches: List<Stretch> }
+type ClientTime { open: List<Span>, blocks: List<Size>, stretches: List<Stretch> }
 
 spec fn Staff.could_help(self, assistant: Size, client: Text, open: [Span], span: Span) -> Bool {
   any_covers(open, span) and is_available(assistant, client, span, @week, @calendar)
@@ -111,13 +111,13 @@ spec fn Staff.are_stretches_for(self, stretches: [Stretch], client: Text, open: 
   }
 }
 
-spec fn Account.is_for(self, client: Text, staff: Staff) -> Bool {
+spec fn ClientTime.is_for(self, client: Text, staff: Staff) -> Bool {
   staff.calendar.open.get(client) == @open
     and staff.are_blocks_for(@blocks, client, @open)
     and staff.are_stretches_for(@stretches, client, @open)
 }
 
-fn Account.new(client: Text, trained: [Size], staff: Staff) -> Account {
+fn ClientTime.new(client: Text, trained: [Size], staff: Staff) -> ClientTime {
   proved require lists_trained(trained, client, staff.week.assistants)
   claim result.is_for(client, staff)
 
@@ -170,7 +170,7 @@ fn Account.new(client: Text, trained: [Size], staff: Staff) -> Account {
     }
   }
 
-  Account { open, blocks, stretches }
+  ClientTime { open, blocks, stretches }
 }
 
 proof fn has_one_owner(
@@ -218,7 +218,7 @@ spec fn are_shared(stretches: [Stretch], assistant: Size, at_work: [Span], open:
   }
 }
 
-fn Account.opening_for(self, request: Request, staff: Staff) -> Opening {
+fn ClientTime.opening_for(self, request: Request, staff: Staff) -> Opening {
   proved require @is_for(request.client, staff)
   claim result.is_for(request, staff.diaries, staff.week, staff.calendar)
 
@@ -236,7 +236,7 @@ fn Account.opening_for(self, request: Request, staff: Staff) -> Opening {
   }
 }
 
-fn Account.stretches_in(self, window: Span, block_length: Duration) -> List<Stretch> {
+fn ClientTime.stretches_in(self, window: Span, block_length: Duration) -> List<Stretch> {
   claim every assistant: Size {
     every span: Span {
       if is_in_stretch(result, assistant, span) {

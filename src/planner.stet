@@ -9,7 +9,7 @@ import ./cover
 import ./diary { spans_held }
 import ./ledger { Statement, Term }
 import ./promises
-import ./reclaim { has_no_room }
+import ./search/finished_week { has_no_room }
 import ./rota { Rota }
 import ./rushes
 import ./sharing

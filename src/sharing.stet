@@ -4,12 +4,12 @@
 part turns
 
 import ./agreed { Agreed }
-import ./board { FreshSearch }
+import ./search/fresh_week { FreshSearch }
 import ./schedule { Schedule }
 import ./charges { Charges }
 import ./cover
-import ./reclaim { has_no_room, reclaim }
-import ./room { Room, Stake }
+import ./search/finished_week { has_no_room, reclaim }
+import ./search/booked_week { BookedSearch, Stake }
 import ./search { Search }
 import ./tidy { tidy }
 import ./tiers { Tier }
@@ -258,7 +258,7 @@ fn Shares.play_round(edit self, round: Round, edit schedule: Schedule) -> Bool {
 
 fn Shares.search_for(self, round: Round, schedule: Schedule) -> Search {
   if not schedule.table.agreed.has_booked() { return :fresh(FreshSearch(schedule.table)) }
-  :booked(Room(@stakes(schedule), round.tier))
+  :booked(BookedSearch(@stakes(schedule), round.tier))
 }
 
 // Drops the blocks that aren't paid for, apart from booked ones that their clients can still pay

@@ -3,7 +3,7 @@
 import ./schedule { Schedule, Held }
 import ./charges { Charges }
 import ./cover
-import ./room { Room }
+import ./search/booked_week { BookedSearch }
 
 pub fn tidy(edit schedule: Schedule, charges: Charges) {
   claim schedule.table == old schedule.table and schedule.held == old schedule.held
@@ -19,14 +19,15 @@ fn put_back_some(edit schedule: Schedule, charges: Charges) -> Bool {
   claim schedule.table == old schedule.table
 
   table = copy schedule.table
-  room = Room.for_new_work(schedule.held.size)
+  search = BookedSearch.for_new_work(schedule.held.size)
   var has_changed = false
   for request, places in table.agreed.booked {
     missing = places.filter(place => not schedule.held_in(place).has(Held { request, place }))
     var elsewhere = schedule.held[request] - (table.agreed.count_for(request) - missing.size)
     for place in missing {
       if elsewhere == 0 { break }
-      schedule = with_put_back(Held { request, place }, schedule, copy room, charges) else continue
+      schedule =
+        with_put_back(Held { request, place }, schedule, copy search, charges) else continue
       elsewhere -= 1
       has_changed = true
     }
@@ -36,7 +37,12 @@ fn put_back_some(edit schedule: Schedule, charges: Charges) -> Bool {
 }
 
 // Returns none unless the work that's there now has other room, without moving any booked block.
-fn with_put_back(block: Held, before: Schedule, take room: Room, charges: Charges) -> Schedule? {
+fn with_put_back(
+  block: Held,
+  before: Schedule,
+  take search: BookedSearch,
+  charges: Charges,
+) -> Schedule? {
   claim if result is some(after) { after.table == before.table }
 
   var schedule = copy before
@@ -48,7 +54,8 @@ fn with_put_back(block: Held, before: Schedule, take room: Room, charges: Charge
 
   schedule.pin(block.request, block.place)
   for loser in losers {
-    if schedule.held[loser] < before.held[loser] and not room.place(edit schedule, charges, loser) {
+    if schedule.held[loser] < before.held[loser]
+        and not search.place(edit schedule, charges, loser) {
       return none
     }
   }

@@ -183,10 +183,10 @@ pub fn Timetable.new(week: Week, unhurried: Set<Size> = Set()) -> Timetable {
   agreed.drop_overdue(deadlines)
   is_free = free_blocks(staff, agreed)
   trained = trained_by_client(week)
-  var accounts = Map<Text, Account>(), openings = List<Opening>()
+  var times = Map<Text, ClientTime>(), openings = List<Opening>()
   for number, request in week.requests {
     invariant every name: Text {
-      if accounts.get(name) is some(account) { account.is_for(name, staff) }
+      if times.get(name) is some(time) { time.is_for(name, staff) }
     }
 
     invariant every at, opening in openings {
@@ -194,11 +194,11 @@ pub fn Timetable.new(week: Week, unhurried: Set<Size> = Set()) -> Timetable {
     }
 
     client = request.client
-    if not accounts.has(client) {
-      accounts[client] = Account(client, trained.get(client) else [], staff)
+    if not times.has(client) {
+      times[client] = ClientTime(client, trained.get(client) else [], staff)
     }
 
-    whole = accounts[client].opening_for(request, staff)
+    whole = times[client].opening_for(request, staff)
     var opening = if week.replan is none {
       whole
     } else {

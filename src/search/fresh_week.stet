@@ -1,12 +1,13 @@
-// The search for room between the usual blocks, in a week that has nothing booked.
-part lemmas/board
+// The search for room between the usual blocks in a week that has nothing booked, in that week's
+// turns (see search.stet). It takes the first time that has room, and costs nobody a block.
+part fresh_lemmas
 
-import ./cover
-import ./diary { Block, Use, counts_in_slice }
-import ./matching { Matching }
-import ./schedule { Schedule }
-import ./spans { Span }
-import ./timetable { Stretch, Timetable }
+import ../cover
+import ../diary { Block, Use, counts_in_slice }
+import ../matching { Matching }
+import ../schedule { Schedule }
+import ../spans { Span }
+import ../timetable { Stretch, Timetable }
 
 pub type FreshSearch {
   pub readonly has_cut: Bool = false,

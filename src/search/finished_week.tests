@@ -1,6 +1,6 @@
-import ./samples { assistant, client, hour, lot, request, span_of, week_of }
-import ./timetable { Timetable }
-import ./week { Request }
+import ../samples { assistant, client, hour, lot, request, span_of, week_of }
+import ../timetable { Timetable }
+import ../week { Request }
 
 // Ann's three hours go to Birch, Acme and Birch, and Acme wants the two from 09:30.
 test "a request's own block shifts, but only if the other can spare both of those beside it" {

@@ -1,5 +1,5 @@
 // What the search shows of a run, so that trying it can cost nobody a block.
-part of board
+part of fresh_week
 
 // The run is in time that suits its request, and replaces no other's cut block but the displaced
 // one.

@@ -1,5 +1,5 @@
 // Finds a block whose move, to any other time that suits it, would leave room for a claimant.
-part of reclaim
+part of finished_week
 
 // Where blocks could move to, as a tier's search begins. Once that has changed the week this may
 // miss a move, which the next pass then finds.

@@ -1,9 +1,9 @@
 // Who moves, and who loses a block, when work needs time that's booked.
 import time
-import ./mornings { again, changed, extras, guaranteed, listed, rollover, rush, wants, works }
-import ./planner { plan }
-import ./samples { client, lot, on_monday }
-import ./week { Assistant, Client }
+import ../mornings { again, changed, extras, guaranteed, listed, rollover, rush, wants, works }
+import ../planner { plan }
+import ../samples { client, lot, on_monday }
+import ../week { Assistant, Client }
 
 fn ann(to: Int) -> List<Assistant> { [works("ann", 900, to)] }
 

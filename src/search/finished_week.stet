@@ -1,14 +1,15 @@
-// The last word on the order of the tiers. A request's blocks are alike, so once a lower tier has
-// given it another, it may no longer need the one for which somebody was refused. This search looks
-// at the finished week for such time. Unlike the others, it skips nothing that has failed before.
-part moves
+// The search of the finished week, after all the turns (see search.stet). It's the last word on the
+// order of the tiers. A request's blocks are alike, so once a lower tier has given it another, it
+// may no longer need the one for which somebody was refused. This search reclaims such time. Unlike
+// the other two, it skips nothing that has failed before.
+part finished_moves
 
-import ./schedule { Schedule }
-import ./charges { Charges }
-import ./cover { is_covered }
-import ./spans { Span }
-import ./tiers { Tier }
-import ./timetable { Stretch, Timetable, is_in_stretch }
+import ../schedule { Schedule }
+import ../charges { Charges }
+import ../cover { is_covered }
+import ../spans { Span }
+import ../tiers { Tier }
+import ../timetable { Stretch, Timetable, is_in_stretch }
 
 // Gives a block to each request that's short in this tier, if there's time that is idle or that
 // only lower tiers need. Returns true if any got one, and the lower tiers then have to be redone.

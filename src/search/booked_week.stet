@@ -1,0 +1,203 @@
+// The search for room in a week that has booked work, in that week's turns (see search.stet). It
+// uses idle time if it can, then moves as few booked blocks as it can, and only then takes a block
+// whose turn hasn't come.
+part booked_chains, booked_takeovers
+
+import ../charges { Charges }
+import ../cover
+import ../schedule { Held, Schedule }
+import ../spans { Span }
+import ../tiers { Tier }
+import ../timetable { Stretch }
+
+// What it would cost to take a block that isn't paid for yet. A search at one level may take any
+// block of that level or a lower one, and prefers the least.
+pub data Stake { level: Int = free, urgency: Int = 0 }
+
+pub Stake is Ordered
+
+// A search at this level costs nobody a block.
+const free = 0
+
+// The level of a block that a rehearsal has given to new work. Only the whole of it can be taken,
+// as the usual blocks are shared before any calls.
+const rehearsed = 100
+
+pub type BookedSearch {
+  stakes: Frozen<List<List<Stake>>>,             // For each request's blocks.
+  unlisted: Stake = Stake { level: rehearsed },  // For any more blocks than those.
+  moves_booked: Bool = true,
+  is_for_extras: Bool = false,
+  levels: List<Int>,  // Those that are worth a search, lowest first.
+  asker: Size? = none,  // A trial mustn't take back the block that it has just given this request.
+  until: Moment? = none,  // When the asker's block has to end, while a call's are placed again.
+
+  // The highest level at which a search has failed from each request, and each particular swap.
+  // Remembering them keeps a crowded week fast.
+  stuck: List<Int>,
+  stuck_swaps: Map<Swap, Int> = Map(),
+}
+
+pub fn BookedSearch.new(take stakes: List<List<Stake>>, tier: Tier) -> BookedSearch {
+  var levels = Set.of([free, rehearsed])
+  for theirs in stakes {
+    for stake in theirs { levels.add(stake.level) }
+  }
+
+  BookedSearch {
+    is_for_extras: tier is :extra,
+    levels: levels.keys().sorted(),
+    stuck: List.filled(stakes.size, free - 1),
+    stakes: Frozen.of(stakes),
+  }
+}
+
+// This takes any block that's neither booked nor paid for, as if it were idle. It moves a booked
+// block only to another that was booked for the same request.
+pub fn BookedSearch.for_new_work(request_count: Size) -> BookedSearch {
+  BookedSearch {
+    stakes: Frozen.of(List.filled(request_count, List<Stake>())),
+    unlisted: Stake {},
+    moves_booked: false,
+    levels: [free],
+    stuck: List.filled(request_count, free - 1),
+  }
+}
+
+// Gives the request one more block. Others may move, but keep as many as they've paid for.
+pub fn BookedSearch.add(
+  edit self,
+  edit schedule: Schedule,
+  charges: Charges,
+  request: Size,
+) -> Bool {
+  claim schedule.table == old schedule.table
+  claim if result {
+    request < schedule.held.size
+      and schedule.held[request] > (old schedule.held)[request]
+      and charges.fit_in(schedule.held, :extra)
+  } else {
+    schedule == old schedule
+  }
+
+  had = schedule.held[request]
+  if not @place(edit schedule, charges, request) { return false }
+  if schedule.held[request] <= had or not charges.have_blocks(schedule.held) {
+    panic("a search takes only blocks that aren't paid for")
+  }
+
+  true
+}
+
+// The same, for a schedule in which others may be short of a block too.
+pub fn BookedSearch.place(
+  edit self,
+  edit schedule: Schedule,
+  charges: Charges,
+  request: Size,
+) -> Bool {
+  claim schedule.table == old schedule.table and (result or schedule == old schedule)
+
+  @asker = request
+  if schedule.table.calls[request] is none or not @moves_booked {
+    return @take_cheapest(edit schedule, charges, request) is not none
+  }
+
+  var added = copy schedule
+  cost = @take_cheapest(edit added, charges, request)
+  if cost != Cost {}
+      and @placed_again(schedule, charges, request) is some((tried, other_cost))
+      and (cost is not some(to_beat) or other_cost < to_beat) {
+    schedule = tried
+    return true
+  }
+
+  schedule = added
+  cost is not none
+}
+
+// Returns the schedule with all of a call's blocks placed again, and one more, and what that costs.
+fn BookedSearch.placed_again(
+  self,
+  before: Schedule,
+  charges: Charges,
+  request: Size,
+) -> (Schedule, Cost)? {
+  claim if result is some((tried, _)) { tried.table == before.table }
+
+  var schedule = copy before, trial = copy self, cost = Cost {}
+  for until in try cover.start_over(edit schedule, request) {
+    trial.until = until
+    cost = cost.plus(try trial.take_cheapest(edit schedule, charges, request))
+  }
+
+  kept = cover.blocks_of(schedule, request)
+  moves = cover.blocks_of(before, request)
+    .count(place => before.is_as_booked(Held { request, place }) and not kept.has(place))
+  (schedule, cost.plus(Cost { moves }))
+}
+
+// Gives the request a block by the cheapest chain or takeover, and returns what that cost.
+fn BookedSearch.take_cheapest(
+  edit self,
+  edit schedule: Schedule,
+  charges: Charges,
+  request: Size,
+) -> Cost? {
+  claim schedule.table == old schedule.table and (result is not none or schedule == old schedule)
+
+  chain = @cheapest_chain(schedule, charges, request, rehearsed)
+  to_beat = chain?.cost else Cost { level: rehearsed }
+  if to_beat != Cost {}
+      and @cheapest_takeover(schedule, charges, request, to_beat) is some((tried, cost)) {
+    schedule = tried
+    return cost
+  }
+
+  for move in try chain?.moves { schedule.pin(move.request, move.place) }
+
+  to_beat
+}
+
+// The level of the best block that's lost, and how many are lost and how many booked ones move.
+data Cost { level: Int = free, losses: Int = 0, moves: Int = 0 }
+
+Cost is Ordered
+
+fn Cost.of_loss(level: Int) -> Cost { Cost { level, losses: Int(level > free) } }
+
+fn Cost.plus(self, more: Cost) -> Cost {
+  Cost { level: max(@level, more.level), losses: @losses + more.losses, moves: @moves + more.moves }
+}
+
+// The week as it stands, and the level of the blocks that may be taken.
+data Attempt { schedule: read Schedule, charges: read Charges, level: Int }
+
+fn BookedSearch.time_left(self, request: Size, schedule: Schedule) -> List<Stretch> {
+  cover.time_left(schedule, request, if @asker == request { @until } else { none })
+}
+
+fn BookedSearch.may_move(self, request: Size, place: Stretch, attempt: Attempt) -> Bool {
+  @moves_booked or not attempt.schedule.is_as_booked(Held { request, place })
+}
+
+// To sell extras, booked work moves only out of a usual block. Sliding whole rows of it along, for
+// a block between those, takes far longer than it's worth.
+fn BookedSearch.makes_way(self, block: Held, wanted: Stretch, attempt: Attempt) -> Bool {
+  not @is_for_extras
+    or attempt.schedule.table.diaries[wanted.assistant].has_start(wanted.span.start)
+    or not attempt.schedule.is_as_booked(block)
+}
+
+// Returns the stake in the request's last block, if the search may take a block of theirs.
+fn BookedSearch.stake_in(self, request: Size, attempt: Attempt) -> Stake? {
+  @stake_at(request, attempt.schedule.held[request] - 1, attempt)
+}
+
+// The same, for the request's block of this number, counting from 0.
+fn BookedSearch.stake_at(self, request: Size, number: Int, attempt: Attempt) -> Stake? {
+  is_paid = attempt.charges.served[request].total() > number * attempt.charges.week.block_minutes
+  if is_paid or @asker == request { return none }
+  stake = @stakes[request].get(number) else @unlisted
+  if stake.level <= attempt.level { stake } else { none }
+}
