@@ -1,6 +1,6 @@
 // Works out what each request is charged for the blocks of it that have begun.
-import ./sharing { most_urgent_first }
 import ./tiers { Allowance }
+import ./turns { most_urgent_first }
 import ./week { InvalidWeek, Week }
 
 // `counts` has each request's begun blocks. Fails if they're more than it needs or can be paid for.

@@ -1,19 +1,21 @@
 // Decides how much each request gets. Clients take turns for one block at a time, and a tier is
 // finished before the next begins. A block that was won may move, but only a higher tier can take
 // it away. Booked work holds its blocks from the start, but hasn't won them until its turn comes.
-part turns
-
 import ./agreed { Agreed }
 import ./search/fresh_week { FreshSearch }
 import ./schedule { Schedule }
 import ./charges { Charges }
 import ./cover
 import ./search/finished_week { has_no_room, reclaim }
-import ./search/booked_week { BookedSearch, Stake }
+import ./search/booked_week { BookedSearch }
 import ./search { Search }
+import ./stakes { Stakes }
 import ./tidy { tidy }
 import ./tiers { Tier }
 import ./timetable { Timetable }
+import ./turns {
+  Queue, Standing, Turn, Want, client_queues, comes_first, most_urgent_first, next_want,
+}
 import ./week { Request, Week }
 
 // Returns the minutes that each request is served. `schedule` ends up with the blocks for them.
@@ -258,7 +260,7 @@ fn Shares.play_round(edit self, round: Round, edit schedule: Schedule) -> Bool {
 
 fn Shares.search_for(self, round: Round, schedule: Schedule) -> Search {
   if not schedule.table.agreed.has_booked() { return :fresh(FreshSearch(schedule.table)) }
-  :booked(BookedSearch(@stakes(schedule), round.tier))
+  :booked(BookedSearch(Stakes(@queues, @charges, schedule), round.tier, schedule.held.size))
 }
 
 // Drops the blocks that aren't paid for, apart from booked ones that their clients can still pay
@@ -285,30 +287,6 @@ fn Shares.with_booked(self, schedule: Schedule) -> Charges {
   }
 
   charges
-}
-
-// Ranks the blocks that booked work holds, by the turns in which it would be paid for.
-fn Shares.stakes(self, schedule: Schedule) -> List<List<Stake>> {
-  block_minutes = @charges.week.block_minutes
-  var charges = copy @charges, turns = List<Turn>()
-  for client, queue in @queues {
-    for want in queue.wants {
-      while want.is_booked and want.room_in(schedule, charges) > 0 {
-        turns.push(want.next_turn(charges, client) else break)
-        so_far = charges.served[want.request].total()
-        _ = charges.serve(want.request, block_minutes - so_far % block_minutes)
-      }
-    }
-  }
-
-  // The blocks that are paid for can't be taken, so their stakes are never read.
-  var stakes = @charges.served.map(served => List.filled(served.total() / block_minutes, Stake {}))
-  for at, turn in turns.sorted() {
-    level = (Tier.all.size - turn.tier) * Standing.all.size - turn.standing
-    stakes[turn.request].push(Stake { level, urgency: -at })
-  }
-
-  stakes
 }
 
 // Takes all of the round's turns, and returns the requests whose guarantee was topped up with

@@ -1,8 +1,13 @@
 // The order in which clients bid for blocks, and in which each one's requests are served.
-part of sharing
+import ./agreed { Agreed }
+import ./charges { Charges }
+import ./schedule { Schedule }
+import ./tiers { Tier }
+import ./timetable { Timetable }
+import ./week { Request, Week }
 
 // A client's bid for one block. Turns are compared field by field, and the least goes first.
-type Turn {
+pub data Turn {
   tier: Int,
   standing: Int,
   // How far the tier's last minutes are from filling a block. Such a block may be topped up from a
@@ -18,9 +23,9 @@ type Turn {
   request: Size,
 }
 
-Turn is Ordered
+pub Turn is Ordered
 
-fn comes_first(a: Turn, b: Turn) -> Bool {
+pub fn comes_first(a: Turn, b: Turn) -> Bool {
   claim if a.tier < b.tier { result }
   claim if a.tier > b.tier { not result }
 
@@ -33,7 +38,7 @@ fn urgency_of(request: Request, week: Week) -> Urgency {
   if request.is_rush { :rush } else if week.is_in_time(request) { :in_time } else { :late }
 }
 
-type Standing = booked_rush | rush | booked | rest
+pub type Standing = booked_rush | rush | booked | rest
 
 fn standing_of(is_booked: Bool, is_rush: Bool) -> Standing {
   match (is_booked, is_rush) {
@@ -45,7 +50,7 @@ fn standing_of(is_booked: Bool, is_rush: Bool) -> Standing {
 }
 
 // A request's wish to be served this many minutes in all. Its booked work is a want of its own.
-data Want {
+pub data Want {
   request: Size,
   minutes: Int,
   is_booked: Bool,
@@ -53,17 +58,17 @@ data Want {
   may_wait: Bool = true,
 }
 
-fn Want.standing(self, week: Week) -> Standing {
+pub fn Want.standing(self, week: Week) -> Standing {
   standing_of(@is_booked, week.requests[@request].is_rush)
 }
 
 // How many more of the wanted minutes would fit in the blocks that the request already has.
-fn Want.room_in(self, schedule: Schedule, charges: Charges) -> Int {
+pub fn Want.room_in(self, schedule: Schedule, charges: Charges) -> Int {
   fits = min(@minutes, schedule.held[@request] * charges.week.block_minutes)
   max(fits - charges.served[@request].total(), 0)
 }
 
-fn next_want(charges: Charges, agreed: Agreed, request: Size) -> Want {
+pub fn next_want(charges: Charges, agreed: Agreed, request: Size) -> Want {
   asked = charges.week.requests[request].minutes
   booked = min(agreed.count_for(request) * charges.week.block_minutes, asked)
   is_booked = charges.served[request].total() < booked
@@ -71,7 +76,7 @@ fn next_want(charges: Charges, agreed: Agreed, request: Size) -> Want {
 }
 
 // A client's wants that may still get a block, most urgent first.
-type Queue { wants: Deque<Want> = Deque(), refused: List<Want> = [] }
+pub data Queue { wants: Deque<Want> = Deque(), refused: List<Want> = [] }
 
 // A request that has one of the `deadlines` counts as due then.
 pub fn most_urgent_first(week: Week, deadlines: [Moment?]) -> List<Size> {
@@ -92,7 +97,12 @@ pub fn most_urgent_first(week: Week, deadlines: [Moment?]) -> List<Size> {
 }
 
 // Queues the requests that wait in this tier or a lower one.
-fn client_queues(charges: Charges, table: Timetable, order: [Size], highest: Tier) -> List<Queue> {
+pub fn client_queues(
+  charges: Charges,
+  table: Timetable,
+  order: [Size],
+  highest: Tier,
+) -> List<Queue> {
   week = charges.week
   has_booked = table.agreed.has_booked()
   var wants = List<Want>()
@@ -118,7 +128,7 @@ fn client_queues(charges: Charges, table: Timetable, order: [Size], highest: Tie
 }
 
 // Returns none if the client has nothing more to ask for, or nothing more to pay with.
-fn Queue.next_turn(edit self, charges: Charges, client: Size) -> Turn? {
+pub fn Queue.next_turn(edit self, charges: Charges, client: Size) -> Turn? {
   while @wants.first() is some(want) and charges.served[want.request].total() >= want.minutes {
     @wants.pop_front()
   }
@@ -126,7 +136,7 @@ fn Queue.next_turn(edit self, charges: Charges, client: Size) -> Turn? {
   (try @wants.first()).next_turn(charges, client)
 }
 
-fn Want.next_turn(self, charges: Charges, client: Size) -> Turn? {
+pub fn Want.next_turn(self, charges: Charges, client: Size) -> Turn? {
   week = charges.week
   allowance = charges.allowance_for(@request)
   (tier, minutes) = try allowance.next_tier(week.block_minutes)

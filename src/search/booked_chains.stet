@@ -11,7 +11,7 @@ fn BookedSearch.cheapest_chain(
   request: Size,
   highest: Int,
 ) -> Chain? {
-  for level in copy @levels {
+  for level in copy @stakes.levels {
     if level > highest or @stuck[request] >= level { continue }
     if @chain_at(Attempt { schedule, charges, level }, request) is some(chain) { return chain }
   }

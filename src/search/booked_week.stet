@@ -7,28 +7,14 @@ import ../charges { Charges }
 import ../cover
 import ../schedule { Held, Schedule }
 import ../spans { Span }
+import ../stakes { Stake, Stakes, free, rehearsed }
 import ../tiers { Tier }
 import ../timetable { Stretch }
 
-// What it would cost to take a block that isn't paid for yet. A search at one level may take any
-// block of that level or a lower one, and prefers the least.
-pub data Stake { level: Int = free, urgency: Int = 0 }
-
-pub Stake is Ordered
-
-// A search at this level costs nobody a block.
-const free = 0
-
-// The level of a block that a rehearsal has given to new work. Only the whole of it can be taken,
-// as the usual blocks are shared before any calls.
-const rehearsed = 100
-
 pub type BookedSearch {
-  stakes: Frozen<List<List<Stake>>>,             // For each request's blocks.
-  unlisted: Stake = Stake { level: rehearsed },  // For any more blocks than those.
+  stakes: Frozen<Stakes>,
   moves_booked: Bool = true,
   is_for_extras: Bool = false,
-  levels: List<Int>,  // Those that are worth a search, lowest first.
   asker: Size? = none,  // A trial mustn't take back the block that it has just given this request.
   until: Moment? = none,  // When the asker's block has to end, while a call's are placed again.
 
@@ -38,17 +24,11 @@ pub type BookedSearch {
   stuck_swaps: Map<Swap, Int> = Map(),
 }
 
-pub fn BookedSearch.new(take stakes: List<List<Stake>>, tier: Tier) -> BookedSearch {
-  var levels = Set.of([free, rehearsed])
-  for theirs in stakes {
-    for stake in theirs { levels.add(stake.level) }
-  }
-
+pub fn BookedSearch.new(take stakes: Stakes, tier: Tier, request_count: Size) -> BookedSearch {
   BookedSearch {
-    is_for_extras: tier is :extra,
-    levels: levels.keys().sorted(),
-    stuck: List.filled(stakes.size, free - 1),
     stakes: Frozen.of(stakes),
+    is_for_extras: tier is :extra,
+    stuck: List.filled(request_count, free - 1),
   }
 }
 
@@ -56,10 +36,8 @@ pub fn BookedSearch.new(take stakes: List<List<Stake>>, tier: Tier) -> BookedSea
 // block only to another that was booked for the same request.
 pub fn BookedSearch.for_new_work(request_count: Size) -> BookedSearch {
   BookedSearch {
-    stakes: Frozen.of(List.filled(request_count, List<Stake>())),
-    unlisted: Stake {},
+    stakes: Frozen.of(Stakes.all_free(request_count)),
     moves_booked: false,
-    levels: [free],
     stuck: List.filled(request_count, free - 1),
   }
 }
@@ -198,6 +176,6 @@ fn BookedSearch.stake_in(self, request: Size, attempt: Attempt) -> Stake? {
 fn BookedSearch.stake_at(self, request: Size, number: Int, attempt: Attempt) -> Stake? {
   is_paid = attempt.charges.served[request].total() > number * attempt.charges.week.block_minutes
   if is_paid or @asker == request { return none }
-  stake = @stakes[request].get(number) else @unlisted
+  stake = @stakes.in_block(request, number)
   if stake.level <= attempt.level { stake } else { none }
 }
