@@ -19,7 +19,7 @@ fn put_back_some(edit schedule: Schedule, charges: Charges) -> Bool {
   claim schedule.table == old schedule.table
 
   table = copy schedule.table
-  search = BookedSearch.for_new_work(schedule.held.size)
+  search = BookedSearch.for_tidying(schedule.held.size)
   var has_changed = false
   for request, places in table.agreed.booked {
     missing = places.filter(place => not schedule.held_in(place).has(Held { request, place }))
@@ -55,7 +55,7 @@ fn with_put_back(
   schedule.pin(block.request, block.place)
   for loser in losers {
     if schedule.held[loser] < before.held[loser]
-        and not search.place(edit schedule, charges, loser) {
+        and not search.relocate(edit schedule, charges, loser) {
       return none
     }
   }

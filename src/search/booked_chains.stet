@@ -4,16 +4,11 @@ part of booked_week
 // Each move but the last takes the block of the next one's request.
 data Chain { moves: List<Held>, cost: Cost }
 
-fn BookedSearch.cheapest_chain(
-  edit self,
-  schedule: Schedule,
-  charges: Charges,
-  request: Size,
-  highest: Int,
-) -> Chain? {
+// Returns a chain that gives the request a block, at the lowest level that has one.
+fn BookedSearch.cheapest_chain(edit self, request: Size, attempt: Attempt) -> Chain? {
   for level in copy @stakes.levels {
-    if level > highest or @stuck[request] >= level { continue }
-    if @chain_at(Attempt { schedule, charges, level }, request) is some(chain) { return chain }
+    if level > attempt.level or @stuck[request] >= level { continue }
+    if @chain_at(Attempt { ..attempt, level }, request) is some(chain) { return chain }
   }
 
   none
@@ -137,10 +132,11 @@ fn BookedSearch.try_step(self, at: Size, edit trail: Trail, attempt: Attempt) ->
         lost = Stretch { ..stretch, span: piece.span }
         swap = Swap { place, lost, hole, is_from_call: table.calls[holder] is not none }
         if swap.is_shift() and attempt.level == rehearsed { continue }
+        block = Held { request: holder, place: lost }
         if @stake_in(holder, attempt) is some(stake) {
-          if not @may_move(holder, swap.lost, attempt) { continue }
+          if not @purpose.may_move(block, attempt.schedule) { continue }
           if least is not some((best, _)) or stake < best { least = (stake, place) }
-        } else if @makes_way(Held { request: holder, place: swap.lost }, place, attempt)
+        } else if @purpose.makes_way(block, place, attempt.schedule)
             and not @is_stuck(holder, swap, attempt.level) {
           trail.displace(holder, Cause { parent: at, swap }, attempt)
         }
@@ -162,8 +158,8 @@ fn BookedSearch.stretches_for(
   table = attempt.schedule.table
   request = trail.steps[at].request
   stretches = table.openings[request].stretches
-  swap = trail.steps[at].cause?.swap else return @time_left(request, attempt.schedule)
-  if not @may_move(request, swap.lost, attempt) {
+  swap = trail.steps[at].cause?.swap else return attempt.time_left(request)
+  if not @purpose.may_move(Held { request, place: swap.lost }, attempt.schedule) {
     return cover.uncovered(table.agreed.booked[request], trail.call_blocks(at, attempt.schedule))
   }
 

@@ -13,10 +13,7 @@ import ../timetable { Stretch }
 
 pub type BookedSearch {
   stakes: Frozen<Stakes>,
-  moves_booked: Bool = true,
-  is_for_extras: Bool = false,
-  asker: Size? = none,  // A trial mustn't take back the block that it has just given this request.
-  until: Moment? = none,  // When the asker's block has to end, while a call's are placed again.
+  purpose: Purpose,
 
   // The highest level at which a search has failed from each request, and each particular swap.
   // Remembering them keeps a crowded week fast.
@@ -24,20 +21,35 @@ pub type BookedSearch {
   stuck_swaps: Map<Swap, Int> = Map(),
 }
 
+// What room is being made for, which decides how far booked work has to give way.
+type Purpose = prepaid | extras | tidying
+
+// Tidying moves a booked block only to another that was booked for the same request.
+fn Purpose.may_move(self, block: Held, schedule: Schedule) -> Bool {
+  self is not :tidying or not schedule.is_as_booked(block)
+}
+
+// To sell extras, booked work moves only out of a usual block. Sliding whole rows of it along, for
+// a block between those, takes far longer than it's worth.
+fn Purpose.makes_way(self, block: Held, wanted: Stretch, schedule: Schedule) -> Bool {
+  self is not :extras
+    or schedule.table.diaries[wanted.assistant].has_start(wanted.span.start)
+    or not schedule.is_as_booked(block)
+}
+
 pub fn BookedSearch.new(take stakes: Stakes, tier: Tier, request_count: Size) -> BookedSearch {
   BookedSearch {
     stakes: Frozen.of(stakes),
-    is_for_extras: tier is :extra,
+    purpose: if tier is :extra { :extras } else { :prepaid },
     stuck: List.filled(request_count, free - 1),
   }
 }
 
-// This takes any block that's neither booked nor paid for, as if it were idle. It moves a booked
-// block only to another that was booked for the same request.
-pub fn BookedSearch.for_new_work(request_count: Size) -> BookedSearch {
+// This takes any block that's neither booked nor paid for, as if it were idle.
+pub fn BookedSearch.for_tidying(request_count: Size) -> BookedSearch {
   BookedSearch {
     stakes: Frozen.of(Stakes.all_free(request_count)),
-    moves_booked: false,
+    purpose: :tidying,
     stuck: List.filled(request_count, free - 1),
   }
 }
@@ -67,8 +79,8 @@ pub fn BookedSearch.add(
   true
 }
 
-// The same, for a schedule in which others may be short of a block too.
-pub fn BookedSearch.place(
+// Finds other time for a request that has just lost a block. Others may still be short of one too.
+pub fn BookedSearch.relocate(
   edit self,
   edit schedule: Schedule,
   charges: Charges,
@@ -76,13 +88,19 @@ pub fn BookedSearch.place(
 ) -> Bool {
   claim schedule.table == old schedule.table and (result or schedule == old schedule)
 
-  @asker = request
-  if schedule.table.calls[request] is none or not @moves_booked {
-    return @take_cheapest(edit schedule, charges, request) is not none
+  @take_cheapest(edit schedule, charges, Asker { request }) is not none
+}
+
+// Adds a block to those that the request has, or places them all again if that costs less.
+fn BookedSearch.place(edit self, edit schedule: Schedule, charges: Charges, request: Size) -> Bool {
+  claim schedule.table == old schedule.table and (result or schedule == old schedule)
+
+  if schedule.table.calls[request] is none {
+    return @take_cheapest(edit schedule, charges, Asker { request }) is not none
   }
 
   var added = copy schedule
-  cost = @take_cheapest(edit added, charges, request)
+  cost = @take_cheapest(edit added, charges, Asker { request })
   if cost != Cost {}
       and @placed_again(schedule, charges, request) is some((tried, other_cost))
       and (cost is not some(to_beat) or other_cost < to_beat) {
@@ -105,8 +123,7 @@ fn BookedSearch.placed_again(
 
   var schedule = copy before, trial = copy self, cost = Cost {}
   for until in try cover.start_over(edit schedule, request) {
-    trial.until = until
-    cost = cost.plus(try trial.take_cheapest(edit schedule, charges, request))
+    cost = cost.plus(try trial.take_cheapest(edit schedule, charges, Asker { request, until }))
   }
 
   kept = cover.blocks_of(schedule, request)
@@ -115,19 +132,19 @@ fn BookedSearch.placed_again(
   (schedule, cost.plus(Cost { moves }))
 }
 
-// Gives the request a block by the cheapest chain or takeover, and returns what that cost.
+// Gives the asker a block by the cheapest chain or takeover, and returns what that cost.
 fn BookedSearch.take_cheapest(
   edit self,
   edit schedule: Schedule,
   charges: Charges,
-  request: Size,
+  asker: Asker,
 ) -> Cost? {
   claim schedule.table == old schedule.table and (result is not none or schedule == old schedule)
 
-  chain = @cheapest_chain(schedule, charges, request, rehearsed)
+  attempt = Attempt { schedule, charges, asker, level: rehearsed }
+  chain = @cheapest_chain(asker.request, attempt)
   to_beat = chain?.cost else Cost { level: rehearsed }
-  if to_beat != Cost {}
-      and @cheapest_takeover(schedule, charges, request, to_beat) is some((tried, cost)) {
+  if to_beat != Cost {} and @cheapest_takeover(attempt, to_beat) is some((tried, cost)) {
     schedule = tried
     return cost
   }
@@ -148,23 +165,15 @@ fn Cost.plus(self, more: Cost) -> Cost {
   Cost { level: max(@level, more.level), losses: @losses + more.losses, moves: @moves + more.moves }
 }
 
-// The week as it stands, and the level of the blocks that may be taken.
-data Attempt { schedule: read Schedule, charges: read Charges, level: Int }
+// The request that room is being made for. While a call is placed again, its block has to end by
+// `until`.
+data Asker { request: Size, until: Moment? = none }
 
-fn BookedSearch.time_left(self, request: Size, schedule: Schedule) -> List<Stretch> {
-  cover.time_left(schedule, request, if @asker == request { @until } else { none })
-}
+// The week as it stands, who is asking, and the highest level of the blocks that may be taken.
+data Attempt { schedule: read Schedule, charges: read Charges, asker: Asker, level: Int }
 
-fn BookedSearch.may_move(self, request: Size, place: Stretch, attempt: Attempt) -> Bool {
-  @moves_booked or not attempt.schedule.is_as_booked(Held { request, place })
-}
-
-// To sell extras, booked work moves only out of a usual block. Sliding whole rows of it along, for
-// a block between those, takes far longer than it's worth.
-fn BookedSearch.makes_way(self, block: Held, wanted: Stretch, attempt: Attempt) -> Bool {
-  not @is_for_extras
-    or attempt.schedule.table.diaries[wanted.assistant].has_start(wanted.span.start)
-    or not attempt.schedule.is_as_booked(block)
+fn Attempt.time_left(self, request: Size) -> List<Stretch> {
+  cover.time_left(@schedule, request, if request == @asker.request { @asker.until } else { none })
 }
 
 // Returns the stake in the request's last block, if the search may take a block of theirs.
@@ -175,7 +184,9 @@ fn BookedSearch.stake_in(self, request: Size, attempt: Attempt) -> Stake? {
 // The same, for the request's block of this number, counting from 0.
 fn BookedSearch.stake_at(self, request: Size, number: Int, attempt: Attempt) -> Stake? {
   is_paid = attempt.charges.served[request].total() > number * attempt.charges.week.block_minutes
-  if is_paid or @asker == request { return none }
+
+  // A trial mustn't take back the block that it has just given the asker.
+  if is_paid or attempt.asker.request == request { return none }
   stake = @stakes.in_block(request, number)
   if stake.level <= attempt.level { stake } else { none }
 }
