@@ -1,5 +1,6 @@
 // What still stands of the last plan. A week with no `replan` has nothing agreed.
 import ./begun
+import ./cover
 import ./diary { Block, Diary, times_used }
 import ./promises { could_serve, was_worked }
 import ./replan { are_given }
@@ -332,23 +333,11 @@ fn Reading.booked_of(
 
   for at, request in @week.requests {
     booked[at].sort_by(block => block.span.start)
-    if request.fills_its_dates() { booked[at] = one_at_a_time(booked[at], begun_until[at]) }
+    booked[at] = cover.bookable(request, replace(edit booked[at], []), begun_until[at])
     booked[at].truncate(request.minutes.ceil_div(@week.block_minutes) - counts[at])
   }
 
   booked
-}
-
-// Leaves out each block that starts before `from`, or before the last one that's kept has ended.
-fn one_at_a_time(blocks: [Stretch], from: Moment) -> List<Stretch> {
-  claim every block in result { blocks.has(block) }
-
-  var kept = List<Stretch>()
-  for block in blocks {
-    if block.span.start >= (kept.last()?.span.end else from) { kept.push(block) }
-  }
-
-  kept
 }
 
 // Returns the assignment's blocks that haven't begun, and are within the week.

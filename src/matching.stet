@@ -1,8 +1,6 @@
 // Gives blocks to requests, both known only by number. A request that finds all of its blocks taken
 // still gets one if the others can move over, so an early choice never costs a later request.
-
-// When each block starts, and which requests are calls. A call never has two that start together.
-pub data Calls { starts: List<Moment> = [], is_call: List<Bool> = [] }
+import ./cover { Calls }
 
 pub type Matching {
   // The blocks that each request can use, best first. Copies of a Matching share them.
@@ -24,11 +22,11 @@ pub type Matching {
   }
   // Stuck requests already hold, between them, every block that any of them but a call can use.
   claim every request in 0..@options.size {
-    if @is_stuck[request] and not @calls.has(request) { are_marked(@options[request], @tight) }
+    if @is_stuck[request] and not @calls.blocks_interfere(request) {
+      are_marked(@options[request], @tight)
+    }
   }
   claim are_held_by(@is_stuck, @tight, @holders)
-
-pub fn Calls.has(self, request: Size) -> Bool { @is_call.get(request) == true }
 
 spec fn are_marked(blocks: [Size], marks: [Bool]) -> Bool {
   every block in blocks { block < marks.size and marks[block] }
@@ -66,7 +64,7 @@ pub spec fn count_held(holders: [Size?], request: Size) -> Int {
 pub fn Matching.new(
   take options: List<List<Size>>,
   block_count: Size,
-  take calls: Calls = Calls {},
+  take calls: Frozen<Calls> = Frozen.of(Calls.empty()),
 ) -> Matching {
   holders = List<Size?>.filled(block_count, none)
   scanned = List<Size>.filled(options.size, 0)
@@ -74,7 +72,7 @@ pub fn Matching.new(
   Matching {
     options: Frozen.of(options),
     holders,
-    calls: Frozen.of(calls),
+    calls,
     scanned,
     is_stuck,
     tight: List.filled(block_count, false),
@@ -215,7 +213,7 @@ pub fn Matching.add(edit self, request: Size, preferred: Size? = none) -> Size? 
   if preferred is some(wish)
       and @holders[wish] is none
       and @options[request].has(wish)
-      and not @is_at(@times_kept(steps, 0), wish) {
+      and not @calls.starts_at(wish, @times_kept(steps, 0)) {
     return @move_along(steps, wish)
   }
 
@@ -230,7 +228,8 @@ pub fn Matching.add(edit self, request: Size, preferred: Size? = none) -> Size? 
     invariant marks_search(seen, steps, @is_stuck) and marks_blocks(reached, steps, @tight)
     invariant are_held_by(seen, reached, @holders)
     invariant every done in 0..parent {
-      @calls.has(steps[done].request) or are_marked(@options[steps[done].request], reached)
+      @calls.blocks_interfere(steps[done].request)
+        or are_marked(@options[steps[done].request], reached)
     }
 
     asker = steps[parent].request
@@ -238,13 +237,14 @@ pub fn Matching.add(edit self, request: Size, preferred: Size? = none) -> Size? 
     for at in 0..@options[asker].size {
       invariant is_search(steps, @holders, @options) and steps[0].request == request
       invariant marks_search(seen, steps, @is_stuck) and marks_blocks(reached, steps, @tight)
-      invariant @calls.has(asker) or every done in 0..at { reached[@options[asker][done]] }
+      invariant @calls.blocks_interfere(asker)
+        or every done in 0..at { reached[@options[asker][done]] }
 
       block = @options[asker][at]
-      if reached[block] or @is_at(kept, block) { continue }
+      if reached[block] or @calls.starts_at(block, kept) { continue }
       holder = @holders[block] else panic("a step with a free option ends the search")
       reached[block] = true
-      if seen[holder] and not @calls.has(holder) { continue }
+      if seen[holder] and not @calls.blocks_interfere(holder) { continue }
       seen[holder] = true
       steps.push(Handover { request: holder, block, parent })
       if @free_option(steps) is some(free) { return @move_along(steps, free) }
@@ -258,24 +258,13 @@ pub fn Matching.add(edit self, request: Size, preferred: Size? = none) -> Size? 
   none
 }
 
-// If the step at `at` is a call's, returns the starts of the blocks that it doesn't give up.
+// Returns the starts at which the step at `at` may take no block, as it keeps one of its own there.
 fn Matching.times_kept(self, steps: [Handover], at: Size) -> Set<Moment> {
-  claim @calls.has(steps[at].request) or result.is_empty()
+  claim @calls.blocks_interfere(steps[at].request) or result.is_empty()
 
   step = steps[at]
-  var kept = Set<Moment>()
-  if not @calls.has(step.request) { return kept }
-  for block in @options[step.request] {
-    if @holders[block] == step.request and (at == 0 or block != step.block) {
-      kept.add(@calls.starts[block])
-    }
-  }
-
-  kept
-}
-
-fn Matching.is_at(self, times: Set<Moment>, block: Size) -> Bool {
-  not times.is_empty() and times.has(@calls.starts[block])
+  giving = if at == 0 { none } else { some(step.block) }
+  @calls.starts_kept(step.request, @options[step.request], @holders, giving)
 }
 
 // Gives a stuck request one more block, and the giver one fewer. Others may be moved, but keep as
@@ -303,7 +292,7 @@ pub fn Matching.take_from(edit self, request: Size, giver: Size) -> Bool {
     asker = steps[parent].request
     kept = @times_kept(steps, parent)
     for block in @options[asker] {
-      if reached[block] or not @tight[block] or @is_at(kept, block) { continue }
+      if reached[block] or not @tight[block] or @calls.starts_at(block, kept) { continue }
       holder = @holders[block] else panic("stuck requests hold all of the tight blocks")
       if holder == giver {
         steps.truncate(parent + 1)
@@ -312,7 +301,7 @@ pub fn Matching.take_from(edit self, request: Size, giver: Size) -> Bool {
       }
 
       reached[block] = true
-      if seen[holder] and not @calls.has(holder) { continue }
+      if seen[holder] and not @calls.blocks_interfere(holder) { continue }
       seen[holder] = true
       steps.push(Handover { request: holder, block, parent })
     }
@@ -336,10 +325,10 @@ fn Matching.free_option(edit self, steps: [Handover]) -> Size? {
   }
 
   request = steps[steps.size - 1].request
-  if @calls.has(request) {
+  if @calls.blocks_interfere(request) {
     kept = @times_kept(steps, steps.size - 1)
     return @options[request].first_where(
-      block => @holders[block] is none and not @is_at(kept, block)
+      block => @holders[block] is none and not @calls.starts_at(block, kept)
     )
   }
 

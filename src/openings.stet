@@ -263,24 +263,6 @@ fn ClientTime.stretches_in(self, window: Span, block_length: Duration) -> List<S
   })
 }
 
-// Leaves a call only usual blocks that start together or don't overlap at all, so that the Matching
-// can tell them apart. Those in step with its dates go first. It can still cut any other time.
-fn Opening.keep_apart(edit self, dates: Span, staff: Staff) {
-  claim identical(self, Opening { ..old self, blocks: @blocks })
-  claim every number in @blocks { (old @blocks).has(number) }
-
-  length = staff.week.block_length()
-  var times =
-    @blocks.map(number => staff.blocks[number]).filter(span => span.whole_minutes() == span)
-  times.dedup()
-  var kept = Set.of(times.filter(span => spans.are_in_step(dates.start, span.start, length)))
-  for span in times {
-    if not kept.has(span) and not kept.any(other => other.overlaps(span)) { kept.add(span) }
-  }
-
-  @blocks.retain(number => kept.has(staff.blocks[number]))
-}
-
 // Leaves out the time after the deadline.
 fn Opening.end_by(edit self, deadline: Moment, staff: Staff) {
   claim @is_feasible == old @is_feasible

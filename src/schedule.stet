@@ -6,7 +6,7 @@ part lemmas/schedule
 
 import ./cover
 import ./diary { Block, Diary, Use, spans_held, times_used }
-import ./matching { Calls, Matching, count_held }
+import ./matching { Matching, count_held }
 import ./rota
 import ./spans { Span }
 import ./timetable { Stretch, Timetable }
@@ -72,13 +72,9 @@ pub fn Schedule.new(take table: Timetable) -> Schedule {
 
   var options = table.openings.map(opening => opening.blocks)
   for block in 0..table.blocks.size { options.push([block]) }
-  calls = Calls {
-    starts: table.blocks.map(block => block.start),
-    is_call: table.calls.map(call => call is not none),
-  }
 
   Schedule {
-    matching: Matching(options, table.blocks.size, calls),
+    matching: Matching(options, table.blocks.size, table.calls),
     diaries: table.diaries,
     held: table.agreed.begun_counts,
     table: Frozen.of(table),
@@ -164,21 +160,13 @@ pub fn Schedule.add_usual(edit self, request: Size) -> Bool {
     count == (old @held)[other] + Int(result and other == request)
   }
 
-  claim result or @matching.is_beyond_help(request) or @table.calls[request] is not none
+  claim result or @matching.is_beyond_help(request) or @table.calls.blocks_interfere(request)
 
-  // The Matching knows nothing of a call's other blocks, so one that has any keeps out of it.
-  if @table.calls[request] is not none and @usual_blocks_of(request).size < @held[request] {
-    return false
-  }
-
+  if not cover.may_take_usual(self, request) { return false }
   if @matching.add(request) is none { return false }
   proof closers_stay(old @matching, @matching, @table)
   @held[request] += 1
   true
-}
-
-fn Schedule.usual_blocks_of(self, request: Size) -> List<Size> {
-  @table.openings[request].blocks.filter(number => @matching.holders[number] == request)
 }
 
 // Closes a usual block, if any work in it can move to another.
@@ -276,9 +264,10 @@ pub spec fn has_cut(
 pub fn Schedule.fix_call(edit self, request: Size) {
   claim @table == old @table and @held == old @held
 
-  if @table.calls[request] is none or @usual_blocks_of(request).is_empty() { return }
+  places = cover.blocks_to_fix(self, request)
+  if places.is_empty() { return }
   counts = copy @held
-  for place in cover.blocks_of(self, request) {
+  for place in places {
     if @table.is_open_to(request, place) { @replace_blocks(request, place.assistant, place.span) }
   }
 

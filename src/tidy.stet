@@ -64,23 +64,11 @@ fn with_put_back(
   schedule
 }
 
-// True if it's a usual block and not a booked one. A call's blocks are all loose, or none of them.
+// True if it's a usual block that the Matching may move again.
 fn is_loose(block: Held, schedule: Schedule) -> Bool {
-  table = schedule.table
-  if table.calls[block.request] is none {
-    return table.diaries[block.place.assistant].has_start(block.place.span.start)
-      and not schedule.is_as_booked(block)
-  }
-
-  table.agreed.begun_counts[block.request] == 0
-    and cover.blocks_of(schedule, block.request).all(place => {
-      usual = table.diaries[place.assistant].blocks_in(place.span)
-      usual is [only]
-        and only.span == place.span
-        and only.use is :usual(number)
-        and table.openings[block.request].blocks.has(number)
-        and not schedule.is_as_booked(Held { ..block, place })
-    })
+  schedule.table.diaries[block.place.assistant].has_start(block.place.span.start)
+    and not schedule.is_as_booked(block)
+    and cover.may_loosen(schedule, block.request)
 }
 
 // Making room pins each block that it moves. This fills the same week again, with the usual blocks

@@ -2,6 +2,7 @@
 part openings
 
 import ./agreed { Agreed }
+import ./cover { Calls }
 import ./diary { Block, Diary, times_used }
 import ./promises { could_serve, is_available, suits }
 import ./rushes
@@ -32,9 +33,6 @@ pub data Opening {
   is_staffed: Bool,
 }
 
-// A request of several blocks that fills its dates, and the assistants who are trained for it.
-pub data Call { dates: Span, team: List<Size> }
-
 // Blocks are numbered from 0 through all of the diaries, in order.
 pub type Timetable {
   pub readonly block_length: Duration,
@@ -42,7 +40,7 @@ pub type Timetable {
   pub readonly diaries: List<Frozen<Diary>>,
   pub readonly blocks: List<Span>,
   pub readonly openings: List<Opening>,
-  pub readonly calls: List<Call?>,  // For each request.
+  pub readonly calls: Frozen<Calls>,
   // For each request, the `due` that rushes.stet has given it. Its opening ends there.
   pub readonly deadlines: List<Moment?>,
   pub readonly agreed: Agreed,
@@ -51,7 +49,7 @@ pub type Timetable {
 }
   claim @block_length > 0s and are_numbered(@diaries, @blocks, @block_length)
   claim @agreed.begun.size == @diaries.size and @agreed.begun_counts.size == @openings.size
-  claim @calls.size == @openings.size and @deadlines.size == @openings.size
+  claim @deadlines.size == @openings.size
 
 // The diaries have each of the usual blocks once, and nothing else.
 spec fn are_numbered(diaries: [Frozen<Diary>], usual: [Span], length: Duration) -> Bool {
@@ -162,7 +160,7 @@ pub spec fn Timetable.is_for(self, week: Week, calendar: Calendar) -> Bool {
     and @openings.size == week.requests.size
     and @agreed.is_for(week, calendar)
     and @agreed.has_the_past(week)
-    and (every at, call in @calls { call is none or week.requests[at].fills_its_dates() })
+    and @calls.is_for(week)
     and every at, opening in @openings {
       opening.is_left_for(week.requests[at], @deadlines[at], @diaries, @agreed, week, calendar)
     }
@@ -183,6 +181,7 @@ pub fn Timetable.new(week: Week, unhurried: Set<Size> = Set()) -> Timetable {
   agreed.drop_overdue(deadlines)
   is_free = free_blocks(staff, agreed)
   trained = trained_by_client(week)
+  calls = Calls(week, trained, staff.blocks)
   var times = Map<Text, ClientTime>(), openings = List<Opening>()
   for number, request in week.requests {
     invariant every name: Text {
@@ -205,14 +204,10 @@ pub fn Timetable.new(week: Week, unhurried: Set<Size> = Set()) -> Timetable {
       whole.still_open(number, is_free, agreed, staff)
     }
 
-    if week.call_dates(request) is some(dates) { opening.keep_apart(dates, staff) }
+    calls.keep_apart(number, edit opening.blocks, staff.blocks, week.block_length())
     if deadlines[number] is some(due) { opening.end_by(due, staff) }
     openings.push(opening)
   }
-
-  calls: List<Call?> = week.requests.map(request => {
-    Call { dates: try week.call_dates(request), team: trained.get(request.client) else [] }
-  })
 
   Timetable {
     is_aligned: are_aligned(openings, calls, staff),
@@ -221,22 +216,19 @@ pub fn Timetable.new(week: Week, unhurried: Set<Size> = Set()) -> Timetable {
     diaries: staff.diaries,
     blocks: staff.blocks,
     openings,
-    calls,
+    calls: Frozen.of(calls),
     deadlines,
     agreed,
   }
 }
 
-// A call's stretches also have to be in step with its dates, or it hasn't all of their usual
-// blocks.
-fn are_aligned(openings: [Opening], calls: [Call?], staff: Staff) -> Bool {
+fn are_aligned(openings: [Opening], calls: Calls, staff: Staff) -> Bool {
   length = staff.week.block_length()
   for request, opening in openings {
     for stretch in opening.stretches {
       start = stretch.span.start
-      origin = calls[request]?.dates.start else start
       if not staff.diaries[stretch.assistant].has_start(start)
-          or not spans.are_in_step(origin, start, length) {
+          or not calls.keeps_row_from(request, start, length) {
         return false
       }
     }

@@ -232,18 +232,4 @@ pub fn Request.window(self, week: Span) -> Span? {
   spans.between(max(opens, week.start), min(@due else week.end, week.end))
 }
 
-// Such a request wants somebody throughout, so two assistants at once are no use to it.
-pub fn Request.fills_its_dates(self) -> Bool {
-  (some(from), some(to)) = (@not_before, @due) else return false
-  to - from == @minutes * 1m
-}
-
-// Returns the dates of a request that fills them, if it takes more than one block.
-pub fn Week.call_dates(self, request: Request) -> Span? {
-  claim result is none or request.fills_its_dates()
-
-  if not request.fills_its_dates() or request.minutes <= @block_minutes { return none }
-  spans.between(try request.not_before, try request.due)
-}
-
 pub fn find_zone(name: Str) -> Zone { tzdata.load(name) else fail InvalidWeek.unknown_zone(name) }

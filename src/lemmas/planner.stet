@@ -89,7 +89,7 @@ proof fn rotas_never_double_up(week: Week, schedule: Schedule, rotas: [Rota], ca
       }
     }
   } by {
-    prove request.fills_its_dates() and cover.has_another(schedule, at, assistant, span)
+    prove cover.fills_its_dates(request) and cover.has_another(schedule, at, assistant, span)
     prove schedule.begun_for(at, assistant).has(span)
   }
 }

@@ -16,13 +16,14 @@ fn BookedSearch.cheapest_chain(edit self, request: Size, attempt: Attempt) -> Ch
 
 // A new block, and the only one that it displaces. What's left for that one depends on the time
 // between its neighbors, which earlier moves may have changed.
-data Swap { place: Stretch, lost: Stretch, hole: Span, is_from_call: Bool }
+data Swap { place: Stretch, lost: Stretch, hole: Span, does_interfere: Bool }
 
 // A block that's displaced only in part may slide along, though its request has room nowhere else.
 fn Swap.is_shift(self) -> Bool { @place != @lost }
 
-// What's open to such a block, or to a call's, isn't open to the request's other blocks.
-fn Swap.is_particular(self) -> Bool { @is_shift() or @is_from_call }
+// What's open to such a block, or to one that interferes with its request's others, isn't open to
+// those others.
+fn Swap.is_particular(self) -> Bool { @is_shift() or @does_interfere }
 
 // The request of the step at `parent` makes this swap.
 data Cause { parent: Size, swap: Swap }
@@ -106,7 +107,7 @@ fn BookedSearch.chain_at(edit self, attempt: Attempt, request: Size) -> Chain? {
   }
 
   for step in trail.steps {
-    if attempt.schedule.table.calls[step.request] is not none { continue }
+    if attempt.schedule.table.calls.blocks_interfere(step.request) { continue }
     @stuck[step.request] = max(@stuck[step.request], attempt.level)
   }
 
@@ -130,7 +131,7 @@ fn BookedSearch.try_step(self, at: Size, edit trail: Trail, attempt: Attempt) ->
         start = found else continue
         place = Stretch { ..stretch, span: Span { start, end: start + table.block_length } }
         lost = Stretch { ..stretch, span: piece.span }
-        swap = Swap { place, lost, hole, is_from_call: table.calls[holder] is not none }
+        swap = Swap { place, lost, hole, does_interfere: table.calls.blocks_interfere(holder) }
         if swap.is_shift() and attempt.level == rehearsed { continue }
         block = Held { request: holder, place: lost }
         if @stake_in(holder, attempt) is some(stake) {
@@ -160,11 +161,13 @@ fn BookedSearch.stretches_for(
   stretches = table.openings[request].stretches
   swap = trail.steps[at].cause?.swap else return attempt.time_left(request)
   if not @purpose.may_move(Held { request, place: swap.lost }, attempt.schedule) {
-    return cover.uncovered(table.agreed.booked[request], trail.call_blocks(at, attempt.schedule))
+    booked = table.agreed.booked[request]
+    return cover.time_left_after(attempt.schedule, request, trail.moves_of(at), booked)
   }
 
-  if swap.is_from_call {
-    return trail.unscanned(cover.uncovered(stretches, trail.call_blocks(at, attempt.schedule)), at)
+  if swap.does_interfere {
+    left = cover.time_left_after(attempt.schedule, request, trail.moves_of(at), stretches)
+    return trail.unscanned(left, at)
   }
 
   if not replace(edit trail.is_searched[request], true) and @stuck[request] < attempt.level {
@@ -180,18 +183,17 @@ fn BookedSearch.stretches_for(
   })
 }
 
-// If the step at `last` is a call's, returns its blocks after the moves that lead there.
-fn Trail.call_blocks(self, last: Size, schedule: Schedule) -> List<Stretch> {
+// Returns what the moves that lead to the step at `last` do to its request's blocks.
+fn Trail.moves_of(self, last: Size) -> cover.Moves {
   request = @steps[last].request
-  if schedule.table.calls[request] is none { return [] }
-  var blocks = cover.blocks_of(schedule, request), at = last
+  var moves = cover.Moves {}, at = last
   while @steps[at].cause is some(cause) {
-    if @steps[at].request == request { blocks.retain(block => block != cause.swap.lost) }
+    if @steps[at].request == request { moves.lost.push(cause.swap.lost) }
     at = cause.parent
-    if @steps[at].request == request { blocks.push(cause.swap.place) }
+    if @steps[at].request == request { moves.gained.push(cause.swap.place) }
   }
 
-  blocks
+  moves
 }
 
 fn BookedSearch.is_stuck(self, request: Size, swap: Swap, level: Int) -> Bool {

@@ -80,8 +80,8 @@ fn BookedSearch.needs_other_time(self, block: Held, wanted: Stretch, attempt: At
 fn BookedSearch.is_worth_trying(edit self, takeover: Takeover, attempt: Attempt) -> Bool {
   if takeover.displaced.any(block => @stays_put(block, takeover.place, attempt)) { return false }
   takeover.displaced.all(block => {
-    // A call's block may have no chain until its time is given up, so it's left to the trial.
-    attempt.schedule.table.calls[block.request] is not none
+    // A block that's in its own request's way may have no chain until the trial has taken it.
+    attempt.schedule.table.calls.blocks_interfere(block.request)
       or not @needs_other_time(block, takeover.place, attempt)
       or @cheapest_chain(block.request, attempt) is not none
   })

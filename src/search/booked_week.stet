@@ -95,7 +95,7 @@ pub fn BookedSearch.relocate(
 fn BookedSearch.place(edit self, edit schedule: Schedule, charges: Charges, request: Size) -> Bool {
   claim schedule.table == old schedule.table and (result or schedule == old schedule)
 
-  if schedule.table.calls[request] is none {
+  if not cover.may_be_in_own_way(schedule, request) {
     return @take_cheapest(edit schedule, charges, Asker { request }) is not none
   }
 

@@ -114,8 +114,11 @@ fn Claimant.find_move(self, edit leeway: Leeway) -> (Size, Stretch, Stretch)? {
         for place in leeway.places_for(mover, @schedule) {
           // A call's own block goes first to where it overlaps itself, which uncovers the other
           // time.
-          (moved, room) = if @is_own_call(mover) { (wanted, place) } else { (place, wanted) }
-          if @has_room_for_both(room, mover, moved) and not @doubles_up(wanted, mover, place) {
+          is_own = mover == @request and @schedule.table.calls.blocks_interfere(mover)
+          (moved, room) = if is_own { (wanted, place) } else { (place, wanted) }
+          added = Held { request: @request, place: wanted }
+          if @has_room_for_both(room, mover, moved)
+              and not cover.would_double_up(@schedule, added, Held { request: mover, place }) {
             return (mover, moved, room)
           }
         }
@@ -148,17 +151,6 @@ fn Claimant.has_room_for_both(self, wanted: Stretch, mover: Size, place: Stretch
   }
 
   @can_lose(losers, mover)
-}
-
-// True if the move would leave a call with two assistants at once.
-fn Claimant.doubles_up(self, wanted: Stretch, mover: Size, place: Stretch) -> Bool {
-  @is_own_call(mover) and place.span.overlaps(wanted.span)
-    or cover.in_the_way(@schedule, mover, place)
-      .any(block => not wanted.overlaps(block.assistant, block.span))
-}
-
-fn Claimant.is_own_call(self, mover: Size) -> Bool {
-  mover == @request and @schedule.table.calls[mover] is not none
 }
 
 // `losers` has the request in each block that would go. The mover gets one back, but is asked even

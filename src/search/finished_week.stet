@@ -4,9 +4,9 @@
 // the other two, it skips nothing that has failed before.
 part finished_moves
 
-import ../schedule { Schedule }
 import ../charges { Charges }
 import ../cover { is_covered }
+import ../schedule { Held, Schedule }
 import ../spans { Span }
 import ../tiers { Tier }
 import ../timetable { Stretch, Timetable, is_in_stretch }
@@ -63,7 +63,8 @@ fn make_room(
 
   // A call may have moved to another assistant at the same time, so it has to lose that very block.
   after = Claimant { charges, schedule, request, tier }
-  room = if schedule.table.calls[mover] is none { after.find_room() } else { after.room_at(wanted) }
+  is_particular = schedule.table.calls.blocks_interfere(mover)
+  room = if is_particular { after.room_at(wanted) } else { after.find_room() }
   room else panic("the move was to leave room")
 }
 

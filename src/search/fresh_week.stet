@@ -57,7 +57,7 @@ pub fn FreshSearch.add(edit self, edit schedule: Schedule, request: Size) -> Boo
 fn FreshSearch.add_cut(edit self, edit schedule: Schedule, request: Size, modes: [Mode]) -> Bool {
   claim has_gained(schedule, old schedule, request, result)
 
-  if cover.blocks_of(schedule, request).is_empty() {
+  if not cover.may_be_in_own_way(schedule, request) {
     return @add_by(edit schedule, none, request, modes)
   }
 
@@ -364,8 +364,7 @@ fn FreshSearch.relocate(edit self, edit schedule: Schedule, request: Size) -> Bo
 
   if schedule.add_usual(request) or @add_cut(edit schedule, request, [:relocating]) { return true }
 
-  // Another of a call's blocks may still have somewhere to go.
-  if schedule.table.calls[request] is none { @is_boxed_in[request] = true }
+  if not schedule.table.calls.blocks_interfere(request) { @is_boxed_in[request] = true }
   false
 }
 
