@@ -319,25 +319,41 @@ pub fn may_be_in_own_way(schedule: Schedule, request: Size) -> Bool {
   not blocks_of(schedule, request).is_empty()
 }
 
-// A call's blocks can be in its own way, as one at 09:30 is for the hour from 09:15. This takes
-// back those that haven't begun, to be placed again with one more. It returns the moment by which
-// each has to end, so as to leave time for the rest. It returns none if that couldn't help.
-pub fn start_over(edit schedule: Schedule, request: Size) -> List<Moment>? {
-  claim schedule.table == old schedule.table
-  claim every other, count in schedule.held {
-    count
-      == (old schedule.held)[other]
-        - if other == request and result is some(ends) { ends.size - 1 } else { 0 }
+// A call's blocks can be in its own way, as one at 09:30 is for the hour from 09:15. This places
+// those that haven't begun again, with one more. `add` is the caller's search for a block that ends
+// by a moment. If that fails the call may be left with fewer, so the caller has to keep a copy.
+pub fn place_again(
+  edit schedule: Schedule,
+  request: Size,
+  add: fn(edit Schedule, Moment) -> Bool,
+) -> Bool {
+  dates = schedule.table.calls.by_request[request]?.dates else return false
+  length = schedule.table.block_length
+  had = schedule.held[request]
+  if (had + 1) * length > dates.length() or not release_later(edit schedule, request) {
+    return false
   }
 
-  dates = try schedule.table.calls.by_request[request]?.dates
-  length = schedule.table.block_length
+  // Each block has to leave time for the rest.
+  while schedule.held[request] <= had {
+    if not add(edit schedule, dates.end - (had - schedule.held[request]) * length) { return false }
+  }
+
+  true
+}
+
+// Takes back the call's blocks that haven't begun, and returns true if it had any.
+fn release_later(edit schedule: Schedule, request: Size) -> Bool {
+  claim schedule.table == old schedule.table
+  claim every other, count in schedule.held {
+    other == request or count == (old schedule.held)[other]
+  }
+
   later =
     blocks_of(schedule, request).filter(block => block.span.start >= schedule.table.agreed.now)
-  if later.is_empty() or (schedule.held[request] + 1) * length > dates.length() { return none }
   for place in later { schedule.release(Held { request, place }) }
 
-  List.filled_by(later.size + 1, at => dates.end - (later.size - at) * length)
+  not later.is_empty()
 }
 
 // If the request fills its dates, only blocks that have begun share their time with another of its.

@@ -31,11 +31,10 @@ pub fn Search.add_block(
   charges: Charges,
   request: Size,
 ) -> Bool {
+  require request < schedule.held.size
   proved require charges.fit_in(schedule.held, :extra)
   claim schedule.table == old schedule.table and charges.fit_in(schedule.held, :extra)
-  claim if result {
-    request < schedule.held.size and schedule.held[request] > (old schedule.held)[request]
-  }
+  claim if result { schedule.held[request] > (old schedule.held)[request] }
 
   if schedule.add_usual(request) { return true }
   match edit self {

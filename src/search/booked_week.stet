@@ -122,10 +122,13 @@ fn BookedSearch.placed_again(
   claim if result is some((tried, _)) { tried.table == before.table }
 
   var schedule = copy before, trial = copy self, cost = Cost {}
-  for until in try cover.start_over(edit schedule, request) {
-    cost = cost.plus(try trial.take_cheapest(edit schedule, charges, Asker { request, until }))
-  }
+  is_placed = cover.place_again(edit schedule, request, (edit tried, until) => {
+    more = trial.take_cheapest(edit tried, charges, Asker { request, until }) else return false
+    cost = cost.plus(more)
+    true
+  })
 
+  if not is_placed { return none }
   kept = cover.blocks_of(schedule, request)
   moves = cover.blocks_of(before, request)
     .count(place => before.is_as_booked(Held { request, place }) and not kept.has(place))

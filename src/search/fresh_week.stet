@@ -63,10 +63,15 @@ fn FreshSearch.add_cut(edit self, edit schedule: Schedule, request: Size, modes:
 
   before = copy schedule
   schedule.fix_call(request)
-  if @add_by(edit schedule, none, request, modes) or @place_again(edit schedule, request, modes) {
-    return true
-  }
+  if @add_by(edit schedule, none, request, modes) { return true }
+  is_placed = cover.place_again(edit schedule, request, (edit tried, until) => {
+    invariant schedule.table == before.table
+      and every other, count in schedule.held { other == request or count >= before.held[other] }
 
+    @add_by(edit tried, until, request, modes)
+  })
+
+  if is_placed { return true }
   trial = @undo(edit schedule, before)
 
   // Without this, each call would find out again that the week is full.
@@ -79,28 +84,6 @@ fn FreshSearch.add_cut(edit self, edit schedule: Schedule, request: Size, modes:
   }
 
   false
-}
-
-// Places all of a call's blocks again, with one more. If that fails, it's left with fewer.
-fn FreshSearch.place_again(
-  edit self,
-  edit schedule: Schedule,
-  request: Size,
-  modes: [Mode],
-) -> Bool {
-  claim if result { has_gained(schedule, old schedule, request, true) }
-
-  ends = cover.start_over(edit schedule, request) else return false
-  spec emptied = schedule
-  for placed, until in ends {
-    invariant schedule.table == emptied.table and every other, count in schedule.held {
-      count >= emptied.held[other] + if other == request { placed } else { 0 }
-    }
-
-    if not @add_by(edit schedule, until, request, modes) { return false }
-  }
-
-  true
 }
 
 fn FreshSearch.add_by(
