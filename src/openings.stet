@@ -332,15 +332,38 @@ fn Opening.still_open(
     staff.calendar,
   )
 
-  var stretches = still_free(@stretches, agreed, staff.week.block_length())
+  Opening {
+    ..self,
+    blocks: @blocks.filter(number => is_free.get(number) == true),
+    stretches: still_free(@stretches, agreed, staff.week.block_length()),
+  }
+}
 
-  // A block that starts between two whole minutes can be outside all of those.
+// Stretches are whole minutes, so a booked block that starts between two can be outside them all.
+// This adds any such block. It has to come last, after all that narrows the opening.
+fn Opening.admit_booked(edit self, request: Size, deadline: Moment?, agreed: Agreed, staff: Staff) {
+  spec week = staff.week
+
+  proved require agreed.is_for(week, staff.calendar) and request < week.requests.size
+  proved require @is_left_for(
+    week.requests[request],
+    deadline,
+    staff.diaries,
+    agreed,
+    week,
+    staff.calendar,
+  )
+  claim @is_left_for(week.requests[request], deadline, staff.diaries, agreed, week, staff.calendar)
+  claim @has_all(agreed.booked[request])
+
   for block in agreed.booked[request] {
     if block.span.start < agreed.free_from(block.assistant) { panic("given work doesn't overlap") }
-    if not stretches.any(stretch => stretch.covers(block)) { stretches.push(block) }
+    if not @stretches.any(stretch => stretch.covers(block)) { @stretches.push(block) }
   }
+}
 
-  Opening { ..self, blocks: @blocks.filter(number => is_free.get(number) == true), stretches }
+spec fn Opening.has_all(self, places: [Stretch]) -> Bool {
+  every place in places { is_in_stretch(@stretches, place.assistant, place.span) }
 }
 
 // Returns the whole minutes of each stretch that are still free, if they're enough for a block.

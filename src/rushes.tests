@@ -98,6 +98,13 @@ test "in midweek a new rush counts from now, but one that's booked and past its 
   expect changed(week_with(starts, [undated("a", 60)], wed + 900, ["ann 11000-11100 a"])) == []
 }
 
+test "a booked block that starts between whole minutes is kept, if it ends just within the hours" {
+  var given = week_with([tue + 900, tue + 1000], [undated("a", 60)])
+  given.assistants[0].time_off.push(Span { start: at(tue + 900), end: at(tue + 900) + 30s })
+  given.replan = Replan(at(1000) + each(29s, 30s, 45s, 60s), plan(given).rotas)
+  expect changed(given) == []
+}
+
 type Hour = Int where 0 <= it < 40  // The week's business hours, in order.
 type Few = Int where 1 <= it <= 3
 

@@ -50,6 +50,10 @@ pub type Timetable {
   claim @block_length > 0s and are_numbered(@diaries, @blocks, @block_length)
   claim @agreed.begun.size == @diaries.size and @agreed.begun_counts.size == @openings.size
   claim @deadlines.size == @openings.size
+  // A request can always have its booked blocks.
+  claim every request, places in @agreed.booked {
+    every place in places { @has_stretch(request, place.assistant, place.span) }
+  }
 
 // The diaries have each of the usual blocks once, and nothing else.
 spec fn are_numbered(diaries: [Frozen<Diary>], usual: [Span], length: Duration) -> Bool {
@@ -192,6 +196,8 @@ pub fn Timetable.new(week: Week, unhurried: Set<Size> = Set()) -> Timetable {
       opening.is_left_for(week.requests[at], deadlines[at], staff.diaries, agreed, week, calendar)
     }
 
+    invariant every at, opening in openings { opening.has_all(agreed.booked[at]) }
+
     client = request.client
     if not times.has(client) {
       times[client] = ClientTime(client, trained.get(client) else [], staff)
@@ -206,6 +212,7 @@ pub fn Timetable.new(week: Week, unhurried: Set<Size> = Set()) -> Timetable {
 
     calls.keep_apart(number, edit opening.blocks, staff.blocks, week.block_length())
     if deadlines[number] is some(due) { opening.end_by(due, staff) }
+    opening.admit_booked(number, deadlines[number], agreed, staff)
     openings.push(opening)
   }
 
