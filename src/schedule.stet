@@ -87,7 +87,7 @@ pub fn Schedule.as_booked(take table: Timetable) -> Schedule {
 
   var schedule = Schedule(table)
   for request, places in copy schedule.table.agreed.booked {
-    for place in places { schedule.pin(request, place) }
+    for place in places { schedule.cut(request, place) }
   }
 
   schedule
@@ -232,12 +232,14 @@ pub fn Schedule.requests_in(self, assistant: Size, span: Span) -> List<Size> {
   requests
 }
 
-// Gives the request the blocks that fit in the span. Whoever had a block there loses it.
-pub fn Schedule.cut(edit self, request: Size, assistant: Size, span: Span) {
-  proved require @table.has_stretch(request, assistant, span)
-  claim has_cut(self, old self, request, assistant, span)
+// Gives the request the blocks that fit in the place, where the Matching can't move them. Whoever
+// had a block there loses it. If the request is a call, its usual blocks are then cut where they
+// are too, by `fix_call`.
+pub fn Schedule.cut(edit self, request: Size, place: Stretch) {
+  proved require @table.has_stretch(request, place.assistant, place.span)
+  claim has_cut(self, old self, request, place.assistant, place.span)
 
-  @replace_blocks(request, assistant, span)
+  @replace_blocks(request, place.assistant, place.span)
   @fix_call(request)
 }
 
@@ -328,15 +330,6 @@ fn Schedule.replace_blocks(edit self, request: Size, assistant: Size, span: Span
         - replaced.count(done => done.use == use)
         + if use == :cut(request) { gained } else { 0 }
   }
-}
-
-// Gives the request just this block, where `add_usual` can't move it. Whoever had a block there
-// loses it.
-pub fn Schedule.pin(edit self, request: Size, place: Stretch) {
-  require @table.is_open_to(request, place)
-  claim @table == old @table
-
-  @cut(request, place.assistant, place.span)
 }
 
 // A block that a request has.

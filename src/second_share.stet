@@ -51,7 +51,7 @@ fn Shares.restore_booked(self, edit schedule: Schedule) {
       if schedule.held[request] < table.agreed.count_for(request)
           and schedule.held_in(place).is_empty()
           and cover.in_the_way(schedule, request, place).is_empty() {
-        schedule.pin(request, place)
+        schedule.cut(request, place)
       }
     }
   }

@@ -10,7 +10,7 @@ pub fn tidy(edit schedule: Schedule, charges: Charges) {
 
   counts = copy schedule.held
   while put_back_some(edit schedule, charges) {}
-  schedule = with_only_booked_pinned(schedule)
+  schedule = with_loose_blocks_freed(schedule)
   if schedule.held != counts { panic("tidying costs nobody a block") }
 }
 
@@ -43,6 +43,7 @@ fn with_put_back(
   take search: BookedSearch,
   charges: Charges,
 ) -> Schedule? {
+  proved require before.table.has_stretch(block.request, block.place.assistant, block.place.span)
   claim if result is some(after) { after.table == before.table }
 
   var schedule = copy before
@@ -52,7 +53,7 @@ fn with_put_back(
     losers.push(block.request)
   }
 
-  schedule.pin(block.request, block.place)
+  schedule.cut(block.request, block.place)
   for loser in losers {
     if schedule.held[loser] < before.held[loser]
         and not search.relocate(edit schedule, charges, loser) {
@@ -71,17 +72,19 @@ fn is_loose(block: Held, schedule: Schedule) -> Bool {
     and cover.may_loosen(schedule, block.request)
 }
 
-// Making room pins each block that it moves. This fills the same week again, with the usual blocks
+// Making room cuts each block that it moves. This fills the same week again, with the usual blocks
 // that aren't booked ones free to move.
-fn with_only_booked_pinned(before: Schedule) -> Schedule {
+fn with_loose_blocks_freed(before: Schedule) -> Schedule {
   claim result.table == before.table
 
   var schedule = before.cleared(), loose = List<Size>()
   for block in before.all_held() {
     if is_loose(block, before) {
       loose.push(block.request)
+    } else if schedule.table.is_open_to(block.request, block.place) {
+      schedule.cut(block.request, block.place)
     } else {
-      schedule.pin(block.request, block.place)
+      panic("only a loose block can be outside its request's stretches")
     }
   }
 

@@ -4,6 +4,19 @@ part of booked_week
 // Each move but the last takes the block of the next one's request.
 data Chain { moves: List<Held>, cost: Cost }
 
+// Nothing proves that a chain's places suit their requests, so that's checked as it's made.
+fn Chain.make(self, edit schedule: Schedule) {
+  claim schedule.table == old schedule.table
+
+  for move in @moves {
+    if not schedule.table.is_open_to(move.request, move.place) {
+      panic("each move is to open time")
+    }
+
+    schedule.cut(move.request, move.place)
+  }
+}
+
 // Returns a chain that gives the request a block, at the lowest level that has one.
 fn BookedSearch.cheapest_chain(edit self, request: Size, attempt: Attempt) -> Chain? {
   for level in copy @stakes.levels {

@@ -34,6 +34,8 @@ fn BookedSearch.cheapest_takeover(edit self, attempt: Attempt, to_beat: Cost) ->
 // Returns the shortest takeover that begins with this block, unless a chain would have found it or
 // work that's known to stay put is in its way.
 fn BookedSearch.takeover_from(self, first: Span, stretch: Stretch, attempt: Attempt) -> Takeover? {
+  claim if result is some(takeover) { stretch.covers(takeover.place) }
+
   length = attempt.schedule.table.block_length
   diary = attempt.schedule.diaries[stretch.assistant]
   if diary.blocks_in(first).size < 2 and diary.has_start(first.start) { return none }
@@ -50,6 +52,10 @@ fn BookedSearch.takeover_from(self, first: Span, stretch: Stretch, attempt: Atte
   }
 
   none
+}
+
+spec fn Attempt.is_open(self, place: Stretch) -> Bool {
+  @schedule.table.has_stretch(@asker.request, place.assistant, place.span)
 }
 
 fn Attempt.is_askers(self, block: Held) -> Bool { block.request == @asker.request }
@@ -89,11 +95,12 @@ fn BookedSearch.is_worth_trying(edit self, takeover: Takeover, attempt: Attempt)
 
 // Returns the schedule after the takeover, and what it costs to find room for the displaced work.
 fn BookedSearch.try_takeover(self, takeover: Takeover, attempt: Attempt) -> (Schedule, Cost)? {
+  proved require attempt.is_open(takeover.place)
   claim if result is some((tried, _)) { tried.table == attempt.schedule.table }
 
   asker = attempt.asker.request
   var schedule = copy attempt.schedule, trial = copy self, cost = Cost {}
-  schedule.pin(asker, takeover.place)
+  schedule.cut(asker, takeover.place)
   losers = takeover.displaced.map(block => block.request).filter(loser => loser != asker)
   for done, loser in losers {
     // The takeover may have left idle time beside it, so what has failed before is tried again.
@@ -102,7 +109,7 @@ fn BookedSearch.try_takeover(self, takeover: Takeover, attempt: Attempt) -> (Sch
     stake = @stake_at(loser, last, attempt)
     level = if stake is some(own) { own.level - 1 } else { attempt.level }
     if trial.cheapest_chain(loser, Attempt { ..attempt, schedule, level }) is some(chain) {
-      for move in chain.moves { schedule.pin(move.request, move.place) }
+      chain.make(edit schedule)
       cost = cost.plus(chain.cost)
     } else {
       cost = cost.plus(Cost.of_loss((try stake).level))

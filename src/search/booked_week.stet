@@ -152,8 +152,7 @@ fn BookedSearch.take_cheapest(
     return cost
   }
 
-  for move in try chain?.moves { schedule.pin(move.request, move.place) }
-
+  (try chain).make(edit schedule)
   to_beat
 }
 

@@ -28,7 +28,7 @@ pub fn reclaim(edit charges: Charges, edit schedule: Schedule, tier: Tier, order
     if charges.waits_in(request) != tier { continue }
     room = make_room(charges, edit schedule, edit leeway, request, tier) else continue
     spec before = schedule
-    schedule.cut(request, room.assistant, room.span)
+    schedule.cut(request, room)
     prove schedule.held[request] > before.held[request]
     prove charges.fit_but_for_top_ups(schedule.held, tier)
     _ = charges.serve(request, charges.week.block_minutes)
@@ -58,7 +58,7 @@ fn make_room(
   claimant = Claimant { charges, schedule, request, tier }
   if claimant.find_room() is some(room) { return room }
   (mover, place, wanted) = try claimant.find_move(edit leeway)
-  schedule.cut(mover, place.assistant, place.span)
+  schedule.cut(mover, place)
   prove charges.fit_but_for_top_ups(schedule.held, tier)
 
   // A call may have moved to another assistant at the same time, so it has to lose that very block.

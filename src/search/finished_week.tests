@@ -14,7 +14,7 @@ test "a request's own block shifts, but only if the other can spare both of thos
     week_of([assistant("ann", 9, 12, ["acme", "birch"])], clients, [call, request("birch", 120)])
   var charges = Charges(given, given.term()), schedule = Schedule(Timetable(given))
   for at, holder in [1, 0, 1] {
-    schedule.cut(holder, 0, span_of(9 + at, 10 + at))
+    schedule.cut(holder, Stretch { assistant: 0, span: span_of(9 + at, 10 + at) })
     _ = charges.serve(holder, 60)
   }
 
@@ -37,7 +37,7 @@ test "a request that has just lost its topped-up block isn't moved for a smaller
   ]
   given = week_of([assistant("ann", 9, 12, ["acme", "birch", "cedar"])], clients, requests)
   var charges = Charges(given, given.term()), schedule = Schedule(Timetable(given))
-  schedule.cut(1, 0, span_of(9, 11))
+  schedule.cut(1, Stretch { assistant: 0, span: span_of(9, 11) })
   _ = charges.serve(1, 120)
 
   expect reclaim(edit charges, edit schedule, :guaranteed, [0, 1, 2])

@@ -313,7 +313,7 @@ fn FreshSearch.try_run(edit self, edit schedule: Schedule, run: Run, mode: Mode)
     only_cuts_are_lost(schedule, run, request)
   }
 
-  schedule.cut(run.request, run.assistant, run.span)
+  schedule.cut(run.request, Stretch { assistant: run.assistant, span: run.span })
   if mover is some(request) and not @relocate(edit schedule, request) {
     _ = @undo(edit schedule, before)
     return false
