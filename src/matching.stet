@@ -156,9 +156,9 @@ pub spec fn Matching.is_beyond_help(self, request: Size) -> Bool {
 // True if a search has already shown that no moves can free the block.
 pub fn Matching.is_tight(self, block: Size) -> Bool { @tight[block] }
 
-// In a search, `request` could give `block` to the request of the step at `parent`. The first step
-// is the request that asked, and has no use for the other fields. What a call may take depends on
-// what it gives, so it has a step for each of its blocks that the search reaches.
+// One step of a walk: `request` could give `block` to the request of the step at `parent`. The
+// first step is the request that asked, and has no use for the other fields. What a call may take
+// depends on what it gives, so it has a step for each of its blocks that the search reaches.
 type Handover { request: Size, block: Size = 0, parent: Size = 0 }
 
 spec fn is_search(steps: [Handover], holders: [Size?], options: [List<Size>]) -> Bool {
@@ -195,6 +195,23 @@ spec fn marks_blocks(reached: [Bool], steps: [Handover], tight: [Bool]) -> Bool 
     }
 }
 
+// The steps are all stuck requests' and none is the giver's, and only tight blocks are left to
+// reach.
+spec fn stays_stuck(
+  steps: [Handover],
+  reached: [Bool],
+  giver: Size,
+  is_stuck: [Bool],
+  tight: [Bool],
+) -> Bool {
+  reached.size == tight.size
+    and (every block in 0..tight.size { reached[block] or tight[block] })
+    and (every at in 1..steps.size { steps[at].block < reached.size and reached[steps[at].block] })
+    and every step in steps {
+      step.request < is_stuck.size and is_stuck[step.request] and step.request != giver
+    }
+}
+
 // Gives the request one more block, and returns it. Others may be moved, but keep as many as they
 // had. Returns none if no moves make room. `preferred` is chosen if it's a free option.
 pub fn Matching.add(edit self, request: Size, preferred: Size? = none) -> Size? {
@@ -209,62 +226,16 @@ pub fn Matching.add(edit self, request: Size, preferred: Size? = none) -> Size? 
   claim if result is none { @is_stuck[request] and @holders == old @holders }
 
   if @is_stuck[request] { return none }
-  var steps: List<Handover> = [Handover { request }]
+  first: List<Handover> = [Handover { request }]
   if preferred is some(wish)
       and @holders[wish] is none
       and @options[request].has(wish)
-      and not @calls.starts_at(wish, @times_kept(steps, 0)) {
-    return @move_along(steps, wish)
+      and not @calls.starts_at(wish, @times_kept(first, 0)) {
+    return @move_along(first, wish)
   }
 
-  if @free_option(steps) is some(free) { return @move_along(steps, free) }
-
-  // The search is breadth first, so that as few blocks as possible change hands.
-  var seen = copy @is_stuck, reached = copy @tight, parent = 0
-  seen[request] = true
-  while parent < steps.size {
-    // If the search fails, these are why `seen` and `reached` can be kept as stuck and tight.
-    invariant is_search(steps, @holders, @options) and steps[0].request == request
-    invariant marks_search(seen, steps, @is_stuck) and marks_blocks(reached, steps, @tight)
-    invariant are_held_by(seen, reached, @holders)
-    invariant every done in 0..parent {
-      @calls.blocks_interfere(steps[done].request)
-        or are_marked(@options[steps[done].request], reached)
-    }
-
-    asker = steps[parent].request
-    kept = @times_kept(steps, parent)
-    for at in 0..@options[asker].size {
-      invariant is_search(steps, @holders, @options) and steps[0].request == request
-      invariant marks_search(seen, steps, @is_stuck) and marks_blocks(reached, steps, @tight)
-      invariant @calls.blocks_interfere(asker)
-        or every done in 0..at { reached[@options[asker][done]] }
-
-      block = @options[asker][at]
-      if reached[block] or @calls.starts_at(block, kept) { continue }
-      holder = @holders[block] else panic("a step with a free option ends the search")
-      reached[block] = true
-      if seen[holder] and not @calls.blocks_interfere(holder) { continue }
-      seen[holder] = true
-      steps.push(Handover { request: holder, block, parent })
-      if @free_option(steps) is some(free) { return @move_along(steps, free) }
-    }
-
-    parent += 1
-  }
-
-  @is_stuck = seen
-  @tight = reached
-  none
-}
-
-// Returns the starts at which the step at `at` may take no block, as it keeps one of its own there.
-fn Matching.times_kept(self, steps: [Handover], at: Size) -> Set<Moment> {
-  claim @calls.blocks_interfere(steps[at].request) or result.is_empty()
-
-  step = steps[at]
-  giving = if at == 0 { none } else { some(step.block) }
-  @calls.starts_kept(step.request, @options[step.request], @holders, giving)
+  if @free_option(first) is some(free) { return @move_along(first, free) }
+  @walk(request, none)
 }
 
 // Gives a stuck request one more block, and the giver one fewer. Others may be moved, but keep as
@@ -279,37 +250,92 @@ pub fn Matching.take_from(edit self, request: Size, giver: Size) -> Bool {
         - (if result and other == giver { 1 } else { 0 })
   }
 
+  @walk(request, giver) is not none
+}
+
+// Gives the request a block by a row of handovers, which ends at one of the giver's blocks, or with
+// no giver at a free one. It's breadth first, so that as few blocks as possible change hands.
+fn Matching.walk(edit self, request: Size, giver: Size?) -> Size? {
+  proved require request < @options.size and giver != request
+  proved require @is_stuck[request] == (giver is not none)
+  claim @options == old @options and @holders.size == old @holders.size
+  claim every other in 0..@options.size {
+    count_held(@holders, other)
+      == count_held(old @holders, other)
+        + (if result is not none and other == request { 1 } else { 0 })
+        - (if result is not none and giver == other { 1 } else { 0 })
+  }
+
+  claim if result is none { @is_stuck[request] and @holders == old @holders }
+
+  // No free block lies beyond a tight one, and a stuck request can reach only those that are.
+  var seen = if giver is none { copy @is_stuck } else { List.filled(@options.size, false) }
+  var reached = if giver is none { copy @tight } else { @tight.map(is_tight => not is_tight) }
   var steps: List<Handover> = [Handover { request }]
-  var seen = List.filled(@options.size, false)
-  var reached = List.filled(@holders.size, false)
   var parent = 0
   seen[request] = true
   while parent < steps.size {
     invariant is_search(steps, @holders, @options) and steps[0].request == request
-    invariant every step in steps { @is_stuck[step.request] and step.request != giver }
-    invariant every at in 1..steps.size { reached[steps[at].block] }
+    invariant if giver is some(other) {
+      stays_stuck(steps, reached, other, @is_stuck, @tight)
+    } else {
+      // If the walk fails, these are why `seen` and `reached` can be kept as stuck and tight.
+      marks_search(seen, steps, @is_stuck)
+        and marks_blocks(reached, steps, @tight)
+        and are_held_by(seen, reached, @holders)
+    }
+
+    invariant giver is not none or every done in 0..parent {
+      @calls.blocks_interfere(steps[done].request)
+        or are_marked(@options[steps[done].request], reached)
+    }
 
     asker = steps[parent].request
     kept = @times_kept(steps, parent)
-    for block in @options[asker] {
-      if reached[block] or not @tight[block] or @calls.starts_at(block, kept) { continue }
-      holder = @holders[block] else panic("stuck requests hold all of the tight blocks")
-      if holder == giver {
+    for at in 0..@options[asker].size {
+      invariant is_search(steps, @holders, @options) and steps[0].request == request
+      invariant if giver is some(other) {
+        stays_stuck(steps, reached, other, @is_stuck, @tight)
+      } else {
+        marks_search(seen, steps, @is_stuck) and marks_blocks(reached, steps, @tight)
+      }
+
+      invariant @calls.blocks_interfere(asker)
+        or every done in 0..at { reached[@options[asker][done]] }
+
+      block = @options[asker][at]
+      if reached[block] or @calls.starts_at(block, kept) { continue }
+      holder = @holders[block] else panic("a walk ends before it reaches a free block")
+      if giver == holder {
         steps.truncate(parent + 1)
-        _ = @move_along(steps, block)
-        return true
+        return @move_along(steps, block)
       }
 
       reached[block] = true
       if seen[holder] and not @calls.blocks_interfere(holder) { continue }
       seen[holder] = true
       steps.push(Handover { request: holder, block, parent })
+      if giver is none and @free_option(steps) is some(free) { return @move_along(steps, free) }
     }
 
     parent += 1
   }
 
-  false
+  if giver is none {
+    @is_stuck = seen
+    @tight = reached
+  }
+
+  none
+}
+
+// Returns the starts at which the step at `at` may take no block, as it keeps one of its own there.
+fn Matching.times_kept(self, steps: [Handover], at: Size) -> Set<Moment> {
+  claim @calls.blocks_interfere(steps[at].request) or result.is_empty()
+
+  step = steps[at]
+  giving = if at == 0 { none } else { some(step.block) }
+  @calls.starts_kept(step.request, @options[step.request], @holders, giving)
 }
 
 // Returns a free block that the last step could take. A block that's taken stays so until searches
