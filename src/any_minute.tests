@@ -62,8 +62,8 @@ fn Worker.may_serve(self, ask: Ask, tick: Int) -> Bool {
     and max(ask.from, 2) <= tick < ask.from + ask.length
 }
 
-// A call fills its dates exactly, and has one worker at a time.
-fn Ask.is_call(self) -> Bool { 10 * @length == 15 + 15 * @quarters }
+// Such an ask has one worker at a time.
+fn Ask.fills_its_dates(self) -> Bool { 10 * @length == 15 + 15 * @quarters }
 
 // The most whole blocks that fit into the ticks that are usable.
 fn count_blocks(is_usable: fn(Int) -> Bool) -> Int {
@@ -139,7 +139,7 @@ fn World.is_passed_over(self, made: Plan, days: [List<Int?>], number: Int, tier:
       room = count_blocks(tick => {
         worker.may_serve(ask, tick)
           and (day[tick] is none or day[tick] == number)
-          and not (ask.is_call() and days[1 - at][tick] == number)
+          and not (ask.fills_its_dates() and days[1 - at][tick] == number)
       })
 
       if 3 * room != had { return true }
@@ -209,7 +209,7 @@ fn World.fits_after_a_move(self, made: Plan, pieces: [Piece], number: Int, tier:
 
         after = kept + [moved, wanted]
         is_doubled = after.any(one => {
-          @asks[one.ask].is_call()
+          @asks[one.ask].fills_its_dates()
             and after.any(
               other => other.ask == one.ask
                 and Piece { ..other, worker: 1 - other.worker }.overlaps(one)

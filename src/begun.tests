@@ -20,9 +20,9 @@ test "a block that has begun stays whatever its tier, and nothing else starts be
 }
 
 test "blocks are counted from their assignment's start, and work may follow at once" {
-  requests = [wants("acme", 60), wants("acme/call", 30, 900, 1050)]
+  requests = [wants("acme", 60), wants("acme/phone", 30, 900, 1050)]
   expect changed(again(ann(), [guaranteed("acme")], requests, 950, ["ann 915-1015 acme"]))
-    == ["+ann 1015-1045 acme/call"]
+    == ["+ann 1015-1045 acme/phone"]
 }
 
 test "a block that overlaps time off is dropped and not charged, even if its request is gone" {

@@ -15,8 +15,8 @@ data Ask { id: Int, who: Int, size: Int, from: Int, to: Int, is_rush: Bool }
 data World { workers: List<Shift>, buyers: List<Buyer>, asks: List<Ask>, now: Int = 0 }
 
 // Every time and amount that's drawn is a multiple of `step`.
-// With `has_calls`, half of the asks fill their dates exactly.
-type Dice { rng: random.Rng, step: Int, has_calls: Bool = false }
+// With `has_exact_dates`, half of the asks fill their dates exactly.
+type Dice { rng: random.Rng, step: Int, has_exact_dates: Bool = false }
 
 fn Dice.ticks(edit self, least: Int, most: Int) -> Int {
   least + @step * @rng.below((most - least) / @step + 1)
@@ -28,11 +28,11 @@ fn Dice.ask(edit self, id: Int, rush_odds: Int) -> Ask {
   from = if @one_in(3) { 0 } else { @ticks(0, 12) }
   size = @ticks(@step, 9)
   who = @rng.below(4)
-  length = if @has_calls and @one_in(2) { size } else { @ticks(3, 15) }
+  length = if @has_exact_dates and @one_in(2) { size } else { @ticks(3, 15) }
   Ask { id, who, size, from, to: from + length, is_rush: @one_in(rush_odds) }
 }
 
-fn Ask.is_call(self) -> Bool { @to - @from == @size }
+fn Ask.fills_its_dates(self) -> Bool { @to - @from == @size }
 
 fn Dice.buyer(edit self) -> Buyer {
   Buyer { guaranteed: @ticks(0, 12), rollover: @ticks(0, 3), buys_extras: @one_in(2) }
@@ -103,9 +103,10 @@ fn pieces_in(made: Plan) -> List<Piece> {
 
 fn count_for(ask: Ask, pieces: [Piece]) -> Int { pieces.count(piece => piece.ask == ask.id) }
 
-// True if the place is for a call that has another assistant for some of that time.
+// True if the place is for an ask that fills its dates, and has another assistant for some of that
+// time.
 fn World.doubles_up(self, place: Piece, pieces: [Piece]) -> Bool {
-  @asks.any(ask => ask.id == place.ask and ask.is_call()) and pieces.any(piece => {
+  @asks.any(ask => ask.id == place.ask and ask.fills_its_dates()) and pieces.any(piece => {
     piece.ask == place.ask
       and piece.worker != place.worker
       and (piece.start - place.start).abs() < 3
@@ -142,8 +143,8 @@ fn World.places_for(self, ask: Ask, step: Int) -> List<Piece> {
 data Story { world: World, begun: List<Piece>, booked: List<Piece>, given: List<Piece>, made: Plan }
 
 // Returns none if the week is refused, which it expects only for begun work that the edits undid.
-fn story(seed: Int, step: Int, has_calls: Bool) -> Story? {
-  var dice = Dice { rng: random.new(seed), step, has_calls }
+fn story(seed: Int, step: Int, has_exact_dates: Bool) -> Story? {
+  var dice = Dice { rng: random.new(seed), step, has_exact_dates }
   first = dice.world()
   printed = plan(first.week())
   world = dice.edited(first)
@@ -236,8 +237,8 @@ fn Story.expect_old_rules(self) {
   }
 }
 
-fn expect_rules(seed: Int, has_calls: Bool) {
-  told = story(seed, 1, has_calls) else return
+fn expect_rules(seed: Int, has_exact_dates: Bool) {
+  told = story(seed, 1, has_exact_dates) else return
   expect pieces_in(told.made).filter(piece => piece.start < told.world.now) == told.begun
   told.expect_true_changes()
   told.expect_old_rules()
@@ -249,15 +250,15 @@ fn expect_rules(seed: Int, has_calls: Bool) {
 
 test "a new plan keeps begun work and every old rule, and lists just what changed" (
   seed: u32,
-  has_calls: Bool,
+  has_exact_dates: Bool,
 ) {
-  expect_rules(seed, has_calls)
+  expect_rules(seed, has_exact_dates)
 }
 
 test "so do those of three thousand edited mornings" {
   set_time_limit(120s)
-  has_calls = each(false, true)
-  for seed in 0..3_000 { expect_rules(seed, has_calls) }
+  has_exact_dates = each(false, true)
+  for seed in 0..3_000 { expect_rules(seed, has_exact_dates) }
 }
 
 // Tries every way to give each entry of `wanted` one of its places, beside those that are taken.
@@ -268,10 +269,11 @@ fn World.can_fit(self, wanted: [List<Piece>], taken: [Piece]) -> Bool {
     )
   })
 
-  // Only a call's places depend on one another, so the rest are left to a matching.
+  // An ask's places depend on one another only if it fills its dates. A matching seats the rest.
   if not can_seat(open) { return false }
-  at = open.find_where(places => @asks.any(ask => ask.id == places[0].ask and ask.is_call()))
-    else return true
+  at = open.find_where(
+    places => @asks.any(ask => ask.id == places[0].ask and ask.fills_its_dates())
+  ) else return true
   open[at].any(place => @can_fit(open[..at] + open[at + 1..], taken + [place]))
 }
 
@@ -340,8 +342,8 @@ fn Story.slow_turns(self) -> List<Ask> {
   }
 }
 
-fn expect_order_and_no_needless_move(seed: Int, has_calls: Bool) {
-  told = story(seed, 3, has_calls) else return
+fn expect_order_and_no_needless_move(seed: Int, has_exact_dates: Bool) {
+  told = story(seed, 3, has_exact_dates) else return
   pieces = pieces_in(told.made)
   given = told.slow_turns()
   for ask in told.world.asks {
@@ -367,8 +369,8 @@ fn expect_order_and_no_needless_move(seed: Int, has_calls: Bool) {
 
 test "on the usual blocks, time goes in the ticket's order and no block moves needlessly" {
   set_time_limit(120s)
-  has_calls = each(false, true)
-  for seed in 0..5_000 { expect_order_and_no_needless_move(seed, has_calls) }
+  has_exact_dates = each(false, true)
+  for seed in 0..5_000 { expect_order_and_no_needless_move(seed, has_exact_dates) }
 }
 
 fn guaranteed_in(made: Plan) -> Int { made.outcomes.sum(outcome => outcome.served.guaranteed) }

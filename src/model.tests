@@ -83,9 +83,10 @@ fn World.slots_for(self, ask: Ask) -> List<Slot> {
 
 // True if the slot is taken, or the ask fills its dates and already has that hour.
 fn World.is_barred(self, number: Int, slot: Slot, taken: [(Int, Slot)]) -> Bool {
-  is_call = 60 * @asks[number].hours == @asks[number].amount.minutes
+  fills_its_dates = 60 * @asks[number].hours == @asks[number].amount.minutes
   taken.any(
-    ((holder, other)) => other == slot or is_call and holder == number and other.at == slot.at
+    ((holder, other)) => other == slot
+      or fills_its_dates and holder == number and other.at == slot.at
   )
 }
 

@@ -69,8 +69,8 @@ type Units = Int where 1 <= it <= 9  // A unit is 25 minutes, so most amounts en
 
 data Sale { kind: Kind, units: Units, lasts: Days }
 
-// A call has just a block's length of time, which starts that many quarters of an hour after 09:00.
-data Ask { who: Who, units: Units, call_at: Units?, is_rush: Bool }
+// With `fixed_at`, an ask has just one block's time, that many quarters of an hour after 09:00.
+data Ask { who: Who, units: Units, fixed_at: Units?, is_rush: Bool }
 data Crowd { sales: [[Sale; 2]; 3], asks: [Ask; 6], staffed: [Staffing; 2] }
 
 fn Crowd.week(self, number: Int, clients: List<Client>) -> Week {
@@ -80,7 +80,7 @@ fn Crowd.week(self, number: Int, clients: List<Client>) -> Week {
   ]
   requests = List.filled_by(6, at => {
     ask = @asks[at]
-    opens = ask.call_at.map(quarters => hour(168 * number + 9) + quarters * 15m)
+    opens = ask.fixed_at.map(quarters => hour(168 * number + 9) + quarters * 15m)
     Request {
       ..request("{ask.who}", 25 * ask.units),
       id: "{at}",

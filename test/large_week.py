@@ -2,7 +2,7 @@
 """Plans large, crowded weeks with the built program, and checks the spec's three rules on them.
 
 One keeps to the usual blocks. In the second, dates fall on any minute, and a tenth of the requests
-are calls with no time to spare. In the third, a thousand calls have to take time back from extras.
+fill their dates. In the third, a thousand requests have to take time back from extras.
 The first two are also edited on Wednesday and planned again. Last, the crowded week is planned
 with rollover that outlasts it, with and without caps.
 
@@ -42,7 +42,7 @@ def starts_in(time):
     return time
 
 
-def make_week(has_calls, assistant_count, client_count, request_count, trained_per_client):
+def make_week(is_any_minute, assistant_count, client_count, request_count, trained_per_client):
     rng = random.Random(1)
     zones = list(ZONES)
     assistants = [
@@ -70,7 +70,7 @@ def make_week(has_calls, assistant_count, client_count, request_count, trained_p
     zone_of = {client["name"]: client["zone"] for client in clients}
     for n, request in enumerate(requests):
         opens, due = minute_of(request["not_before"]), minute_of(request["due"])
-        if not has_calls:
+        if not is_any_minute:
             opens, due = opens + -opens % BLOCK, due - due % BLOCK
         elif n % 10 == 0:
             request["minutes"] = rng.choice([30, 60, 90])
@@ -82,7 +82,7 @@ def make_week(has_calls, assistant_count, client_count, request_count, trained_p
 
 
 def make_reclaimed_week(count):
-    """Returns copies of a morning in which extras get a block after a guaranteed call was refused."""
+    """Returns copies of a morning in which extras get a block after guaranteed work was refused."""
     week = make_week(True, 0, 0, 0, 0)
     for n in range(count):
         for name, to in ("ann", "10:20"), ("bo", "10:00"):
@@ -140,7 +140,7 @@ def check_changes(week, plan, now):
         assert sorted(listed) == sorted(blocks), change
 
 
-def check(week, plan, has_calls, now=0):
+def check(week, plan, is_any_minute, now=0):
     requests = {request["id"]: request for request in week["requests"]}
     outcomes = {outcome["request"]: outcome for outcome in plan["outcomes"]}
     is_open = {client["name"]: office_hours(client["zone"]) for client in week["clients"]}
@@ -164,7 +164,7 @@ def check(week, plan, has_calls, now=0):
             assert assistant in trained[each["client"]], each
             for at in range(minute_of(each["start"]), minute_of(each["end"]), BLOCK):
                 block = minutes(at, at + BLOCK)
-                assert at + BLOCK <= minute_of(each["end"]) and (has_calls or at % BLOCK == 0), each
+                assert at + BLOCK <= minute_of(each["end"]) and (is_any_minute or at % BLOCK == 0), each
                 assert block & at_work[assistant] & allowed[each["request"]] == block, each
                 assert not block & busy[assistant], each
                 busy[assistant] |= block
@@ -215,7 +215,7 @@ def check(week, plan, has_calls, now=0):
 
     # With only the usual blocks, no chain of moves leads it to such a block either.
     reached = set(waiting)
-    while waiting and not has_calls:
+    while waiting and not is_any_minute:
         name = waiting.pop()
         assert held[name] == -(-outcomes[name]["served"]["guaranteed"] // BLOCK), name
         for assistant in trained[requests[name]["client"]]:
@@ -258,15 +258,15 @@ def check_caps(week):
             assert total(after, key) == total(before, key) + change, after
 
 
-for has_calls in False, True:
-    week = make_week(has_calls, *([int(word) for word in sys.argv[1:]] or [200, 2000, 10000, 5]))
+for is_any_minute in False, True:
+    week = make_week(is_any_minute, *([int(word) for word in sys.argv[1:]] or [200, 2000, 10000, 5]))
     plan = run(week)
-    check(week, plan, has_calls)
+    check(week, plan, is_any_minute)
 
     wednesday = 2 * 1440 + 720
     week = edit_week(week, plan, wednesday)
     plan = run(week)
-    check(week, plan, has_calls, wednesday)
+    check(week, plan, is_any_minute, wednesday)
     check_changes(week, plan, wednesday)
 
 served = [outcome["served"] for outcome in run(make_reclaimed_week(1000))["outcomes"]]

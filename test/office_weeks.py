@@ -9,7 +9,7 @@ SECONDS_ALLOWED = 30
 
 
 def make_office_week(assistant_count, team):
-    """Returns a crowded week of hour-long jobs and short calls, with `team` trained on each account."""
+    """Returns a crowded week of hour-long jobs and fixed half hours, with `team` trained on each account."""
     clients, requests = [], []
     for n in range(3 * assistant_count):
         clients.append({"name": f"c{n}", "zone": "UTC", "hours": HOURS, "buys_extras": True,
@@ -18,7 +18,7 @@ def make_office_week(assistant_count, team):
         requests += [dict(theirs, id=f"job{n}-{k}", minutes=60) for k in range(14)]
         for k in range(2):
             opens = (n + k) % 5 * 1440 + 540 + 5 * ((7 * n + 31 * k) % 84)
-            requests.append(dict(theirs, id=f"call{n}-{k}", minutes=30, not_before=moment(opens),
+            requests.append(dict(theirs, id=f"fixed{n}-{k}", minutes=30, not_before=moment(opens),
                                  due=moment(opens + 30)))
     assistants = [
         {"name": f"a{at}", "zone": "UTC", "hours": HOURS,

@@ -83,7 +83,7 @@ test "a booked block that's topped up with extras gives way only to more guarant
   expect found.is_empty() == (left == 10)
 }
 
-test "a call between the usual blocks moves both of those that it overlaps" {
+test "a block between the usual ones moves both of those that it overlaps" {
   requests = [wants("a", 60), wants("b", 30, 915, 945)]
   expect changed(again(ann(1045), retained(), requests, 800, ["ann 900-1000 a"]))
     == ["-ann 900-1000 a", "+ann 915-945 b", "+ann 945-1045 a"]
@@ -107,7 +107,7 @@ test "an hour's rush between the usual blocks takes three, but an ordinary call 
   ) == []
 }
 
-test "a call takes two blocks of extras before one of a higher tier" {
+test "a block between the usual ones takes two of extras before one of a higher tier" {
   staff = [works("ann", 915, 945), works("bo", 900, 1000)]
   clients = [rollover("a"), extras("b"), guaranteed("c")]
   requests = [wants("a", 30, 915, 945), wants("b", 60), wants("c", 30, 915, 945)]
@@ -115,7 +115,7 @@ test "a call takes two blocks of extras before one of a higher tier" {
     == ["-bo 900-1000 b", "+bo 915-945 c"]
 }
 
-test "a call goes where fewest blocks are lost" {
+test "a block between the usual ones goes where fewest are lost" {
   staff = [works("ann", 900, 1000), works("bo", 900, 1015)]
   clients = [extras("a"), extras("b"), guaranteed("c")]
   requests = [wants("a", 60, 900, 1000), wants("b", 60), wants("c", 30, 915, 945)]
@@ -145,7 +145,7 @@ test "a rush waits for whole blocks even if its client's last minutes were booke
 }
 
 // The next two are the owner's own cases.
-test "booked extras give way to a standup that has to move for a guaranteed call" {
+test "booked extras give way to a standup that has to move for other guaranteed work" {
   clients = [
     guaranteed("acme", 30),
     extras("birch"),
@@ -170,7 +170,7 @@ test "booked extras give way to a standup that has to move for a guaranteed call
   ]
 }
 
-test "booked extras give way to a rush that has to change assistants for a guaranteed call" {
+test "booked extras give way to a rush that has to change assistants for other guaranteed work" {
   clients = [extras("b"), guaranteed("c", 90), extras("d"), guaranteed("e", 30)]
   requests = [
     wants("b", 60),

@@ -10,7 +10,7 @@ fn planned(assistants: List<Assistant>, others: List<Client>, requests: List<Req
   planner.plan(fresh(assistants, others + [extras("birch")], requests))
 }
 
-test "a guaranteed call gets time that extras would have had" {
+test "guaranteed work gets time that extras would have had" {
   clients = [guaranteed("acme", 30), client("cedar")]
   requests = [wants("acme", 30, 1100, 1130), request("birch", 120)]
   made = planned([works("ann", 910, 1130)], clients, requests)
@@ -39,7 +39,7 @@ test "work of the same tier that can't move keeps its minutes" {
     == ["ann 900-930 cedar", "ann 930-1000 acme", "ann 1000-1030 cedar"]
 }
 
-test "a call that an assistant could serve, but for a higher tier's work, finds the agency full" {
+test "work that an assistant could serve, but for a higher tier's, finds the agency full" {
   clients = [client("acme"), guaranteed("cedar", 60)]
   requests = [rush("birch", 30, 915, 945), request("cedar", 60)]
   made = planned([works("ann", 900, 1000)], clients, requests)
@@ -54,14 +54,14 @@ test "even a rush doesn't take time that the usual blocks give to its own tier" 
   expect made.outcomes[0].unserved == 30 and made.accounts[1].statement.balance.is_empty()
 }
 
-test "a few guaranteed minutes don't carry extras past somebody's guaranteed call" {
+test "a few guaranteed minutes don't carry extras past somebody's guaranteed half hour" {
   clients = [guaranteed("acme", 30), client("cedar", [lot(:guaranteed, 5)], true)]
   requests = [wants("acme", 30, 915, 945), request("cedar", 60)]
   expect listed(planned([works("ann", 900, 1000)], clients, requests)) == ["ann 915-945 acme"]
 }
 
-// Cedar's guarantee would have filled the block from 10:15, but their earlier call uses most of it.
-test "a block that turns out to be mostly extras gives way to a guaranteed call" {
+// Cedar's guarantee would have filled the block from 10:15, but their earlier work uses most of it.
+test "a block that turns out to be mostly extras gives way to guaranteed work" {
   clients = [guaranteed("acme", 60), client("cedar", [lot(:guaranteed, 35)], true)]
   requests = [
     wants("acme", 30, 1000, 1030),
@@ -93,20 +93,20 @@ test "last guaranteed minutes that are topped up with rollover keep their block"
   expect listed(planned([works("ann", 900, 1000)], clients, requests)) == ["ann 900-930 cedar"]
 }
 
-test "work that shifted for its own client's call is dropped if the call used up the balance" {
+test "work that shifted for its client's other request is dropped if that used up the balance" {
   clients = [guaranteed("acme", 30), client("cedar")]
   requests = [wants("acme", 30, 915, 945), Request { ..wants("acme", 30, 915, 1015), id: "later" }]
   expect listed(planned([works("ann", 900, 1100)], clients, requests)) == ["ann 915-945 acme"]
 }
 
-test "calls follow each other with no gap" {
+test "blocks between the usual ones follow each other with no gap" {
   clients = [guaranteed("acme", 30), guaranteed("cedar", 30)]
   requests = [wants("acme", 30, 945, 1015), wants("cedar", 30, 915, 945)]
   expect listed(planned([works("ann", 900, 1030)], clients, requests))
     == ["ann 915-945 cedar", "ann 945-1015 acme"]
 }
 
-test "a client's urgent call is served before their other work, whose block goes to the same tier" {
+test "a client's rush is served before their other work, whose block goes to the same tier" {
   clients = [guaranteed("acme", 30), guaranteed("cedar", 30)]
   requests = [
     rush("acme", 30, 1015, 1045),
@@ -136,7 +136,7 @@ test "a call swaps assistants with other work, to get the one who has the whole 
     == ["ann 915-1015 acme", "bo 930-1000 cedar"]
 }
 
-test "other work shifts either way for a call, if that's the only room for both" {
+test "other work shifts either way for a fixed half hour, if that's the only room for both" {
   ann = works("ann", 900, 1100)
   clients = [guaranteed("acme", 30), guaranteed("cedar", 30)]
   later = [wants("acme", 30, 915, 945), wants("cedar", 30, 915, 1015), request("birch", 120)]
@@ -146,7 +146,7 @@ test "other work shifts either way for a call, if that's the only room for both"
   expect listed(planned([ann], clients, earlier)) == ["ann 915-945 cedar", "ann 950-1020 acme"]
 }
 
-test "a call moves to another assistant, for work that only the first can do" {
+test "a fixed half hour moves to another assistant, for work that only the first can do" {
   bo = Assistant { ..works("bo", 900, 1000), trained_on: ["acme"] }
   clients = [guaranteed("acme", 30), client("cedar", [lot(:rollover, 60)])]
   requests = [wants("acme", 30, 915, 945), request("cedar", 60)]
@@ -154,22 +154,22 @@ test "a call moves to another assistant, for work that only the first can do" {
     == ["ann 900-1000 cedar", "bo 915-945 acme"]
 }
 
-test "work moves into the end of a shift, when a call needs both of its blocks" {
+test "work moves into the end of a shift, when a fixed half hour needs both of its blocks" {
   clients = [guaranteed("acme", 30), guaranteed("cedar", 30)]
   requests = [wants("acme", 30, 910, 940), request("cedar", 30)]
   expect listed(planned([works("ann", 900, 1010)], clients, requests))
     == ["ann 910-940 acme", "ann 940-1010 cedar"]
 }
 
-test "work that went short itself still shifts for a lower tier's call" {
+test "work that went short itself still shifts for a lower tier's fixed half hour" {
   clients = [guaranteed("acme", 60), client("cedar")]
   requests = [wants("acme", 60, 1030, 1115), wants("birch", 30, 1100, 1130)]
   expect listed(planned([works("ann", 915, 1145)], clients, requests))
     == ["ann 1030-1100 acme", "ann 1100-1130 birch"]
 }
 
-// The call overlaps two of Cedar's blocks with Bo, and their guarantee can spare only one.
-test "extras give way to a guaranteed call for which one other block has to move" {
+// Acme's block overlaps two of Cedar's blocks with Bo, and their guarantee can spare only one.
+test "extras give way to guaranteed work for which one other block has to move" {
   assistants: List<Assistant> = [works("ann", 910, 950), works("bo", 910, 1150)]
   clients = [guaranteed("acme", 60), client("cedar", [lot(:guaranteed, 90)], true)]
   made =
@@ -177,8 +177,8 @@ test "extras give way to a guaranteed call for which one other block has to move
   expect made.outcomes.map(outcome => outcome.served.guaranteed) == [90, 15]
 }
 
-// The last call needs both of the others to shift at once, which only Acme's extras bring about.
-test "time that extras win by shifting guaranteed work goes to a call that was refused" {
+// The last request needs both of the others to shift at once, which only Acme's extras bring about.
+test "time that extras win by shifting guaranteed work goes to a request that was refused" {
   clients = [client("acme", [lot(:guaranteed, 30)], true), guaranteed("cedar", 60)]
   requests = [
     wants("acme", 60, 915, 1015),
@@ -190,7 +190,7 @@ test "time that extras win by shifting guaranteed work goes to a call that was r
 }
 
 // Cedar's extra block is with Bo, which leaves Cedar's guarantee with no need of the one with Ann.
-test "a request that has both guaranteed and extra blocks gives up the one that a call needs" {
+test "a request that has both guaranteed and extra blocks gives up the one that another needs" {
   assistants: List<Assistant> = [works("ann", 850, 1020), works("bo", 850, 1000)]
   clients = [guaranteed("acme", 45), client("cedar", [lot(:guaranteed, 30)], true)]
   requests = [
@@ -203,7 +203,7 @@ test "a request that has both guaranteed and extra blocks gives up the one that 
   expect made.accounts[1].extra_minutes == 0
 }
 
-test "rollover whose block a guaranteed call takes back is extended, and not spent" {
+test "rollover whose block guaranteed work takes back is extended, and not spent" {
   assistants: List<Assistant> = [works("ann", 900, 1040), works("bo", 910, 1050)]
   clients = [guaranteed("acme", 90), client("cedar", [lot(:guaranteed, 30), lot(:rollover, 30)])]
   requests = [
@@ -218,7 +218,7 @@ test "rollover whose block a guaranteed call takes back is extended, and not spe
   expect made.accounts[1].statement.extended.map(kept => Int(kept.minutes)) == [30]
 }
 
-test "a call that has one block gets its second from another request's extras" {
+test "a request that has one block gets its second from another's extras" {
   ann = Assistant { ..works("ann", 850, 1040), trained_on: ["cedar", "dune"] }
   bo = Assistant { ..works("bo", 900, 1100), trained_on: ["acme", "cedar", "dune"] }
   clients = [
@@ -236,7 +236,7 @@ test "a call that has one block gets its second from another request's extras" {
 }
 
 // Dune and Elm compete for the afternoon in the next tier down. Fir's guarantee can't be served.
-test "after a call takes time back, the lower tiers are shared again in their turns" {
+test "after a request takes time back, the lower tiers are shared again in their turns" {
   kind = each(ledger.Kind.all)
   lower: List<ledger.Lot> = if kind is :guaranteed { [lot(:rollover, 90)] } else { [] }
   cy = Assistant { ..works("cy", 1400, 1600), trained_on: ["dune", "elm"] }
