@@ -14,8 +14,11 @@ pub fn minutes_for(counts: [Int], week: Week) -> List<Int> {
     minutes.push(min(counts[at] * week.block_minutes, request.minutes))
   }
 
+  // No rush is hurried here. Its deadline depends on the work that has begun and changes from one
+  // try to the next, and neither a refusal nor the amounts for that work may depend on it.
+  no_deadlines = List<Moment?>.filled(counts.size, none)
   var by_client = Map<Text, List<Size>>()
-  for at in most_urgent_first(week, List<Moment?>.filled(counts.size, none)) {
+  for at in most_urgent_first(week, no_deadlines) {
     if counts[at] > 0 {
       by_client.get_or_insert(week.requests[at].client, []).push(at)
     }

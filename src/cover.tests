@@ -10,7 +10,6 @@ fn first_plan(staff: List<Assistant>, requests: List<Request>) -> Plan {
   plan(fresh(staff, retained(), requests))
 }
 
-// The first two are the owner's own cases.
 test "an hour's call has somebody throughout" {
   var staff: List<Assistant> = [works("ann", 900, 1700), works("bo", 930, 1000)]
   if each(false, true) { staff.reverse() }

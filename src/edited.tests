@@ -309,7 +309,9 @@ fn seat(
   false
 }
 
-// Plays the ticket's order a block at a time, and returns an entry for each block that's given.
+// Plays the turns a block at a time, and returns an entry for each block that's given. They go by
+// tier, then booked rushes, other rushes, other booked work and the rest, and then by who has had
+// least.
 fn Story.slow_turns(self) -> List<Ask> {
   var given = @world.asks.flat_map(ask => List.filled(count_for(ask, @begun), ask))
   var wanted = List<List<Piece>>(), waiting = copy @world.asks, bumped = List<Ask>()
@@ -367,7 +369,7 @@ fn expect_order_and_no_needless_move(seed: Int, has_exact_dates: Bool) {
   }
 }
 
-test "on the usual blocks, time goes in the ticket's order and no block moves needlessly" {
+test "on the usual blocks, time goes in the order of the turns and no block moves needlessly" {
   set_time_limit(120s)
   has_exact_dates = each(false, true)
   for seed in 0..5_000 { expect_order_and_no_needless_move(seed, has_exact_dates) }

@@ -7,7 +7,8 @@ pub type Minutes = Int where 0 <= it < 1 << 32
 
 pub type Kind = guaranteed | rollover
 
-// Prepaid minutes that share a last day. `is_extended` marks those that an earlier week extended.
+// Prepaid minutes that share a last day. `is_extended` marks those that a week has extended, and
+// under a cap also those that have taken their place (see `pass_on_extensions`).
 pub data Lot { kind: Kind, minutes: Minutes, expires: Date, is_extended: Bool = false }
 
 pub Lot is Json
@@ -115,7 +116,7 @@ pub fn settle(lots: [Lot], used: Int, owed: Int, term: Term) -> Statement {
     }
   }
 
-  // What a cap goes by. Only an extension marks minutes as extended, and they keep that mark.
+  // What a cap goes by. Here only an extension marks minutes as extended, and they keep that mark.
   claim is_carried(result.balance, term)
   claim total_extended_to(result.balance, term.extended_until) >= total(result.extended)
   claim total_extended(result.expired) + total_extended(result.balance)
@@ -190,9 +191,12 @@ pub fn Statement.pass_on_extensions(edit self, opening: [Lot], term: Term) {
   claim total_extended(@balance)
     == min(total_extended(opening) + total(@extended) - total_extended(@expired), total(@balance))
 
-  still_marked =
-    extended_in(@expired) + extended_in(@balance) - @extended.sum(lot => Int(lot.minutes))
-  @balance = in_paying_order(with_marked(@balance, extended_in(opening) - still_marked, term))
+  // Each marked minute that has expired or is left either was extended this week, or came in marked
+  // and was left alone. The others that came in marked are just those spent or extended again.
+  marked_now = extended_in(@expired) + extended_in(@balance)
+  left_alone = marked_now - @extended.sum(lot => Int(lot.minutes))
+  used_up = extended_in(opening) - left_alone
+  @balance = in_paying_order(with_marked(@balance, used_up, term))
 }
 
 fn extended_in(lots: [Lot]) -> Int {
@@ -337,7 +341,7 @@ pub spec fn Statement.moves_only_bankable(
     }
 }
 
-// Extended minutes weren't left unused: the client asked for them, and the agency was full.
+// Extended minutes weren't left unused: they stand for work that the agency was too full to do.
 fn Lot.unused_rollover(self) -> Int {
   if @kind is :rollover and not @is_extended { @minutes } else { 0 }
 }

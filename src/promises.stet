@@ -118,7 +118,8 @@ pub spec fn keeps_to_cap(client: Client, account: Account, term: Term) -> Bool {
 }
 
 // The harm that a cap could do: a client who was refused, this week or earlier, finds that those
-// minutes are no longer set apart from it. Nor may other minutes escape it by passing as extended.
+// minutes are no longer set apart from it. Other minutes may be marked in their place, but no more
+// are marked in all than came in so or were extended this week.
 pub spec fn keeps_extensions(client: Client, account: Account, term: Term) -> Bool {
   statement = account.statement
   earlier = ledger.total_extended(client.balance)

@@ -28,7 +28,7 @@ test "assignments may be in any order, but mustn't overlap" {
   ])) fails InvalidWeek.overlapping_work("ann", "acme", "acme")
 }
 
-// The rest are the owner's own cases. Another is examples/midweek.json.
+// The rest are the edits that an agency makes most often. Another is in examples/midweek.json.
 
 fn extended(made: Plan) -> List<Int> {
   made.accounts.map(account => account.statement.extended.sum(kept => Int(kept.minutes)))

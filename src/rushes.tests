@@ -41,7 +41,6 @@ fn week_with(starts: [Int], requests: List<Request>, now: Int? = none, lines: [S
   again([ann], clients, requests, clock, lines)
 }
 
-// The first three are the owner's own cases.
 test "a rush gets Monday, ahead of extras that are due on Thursday" {
   expect listed(plan(week_with([900, fri + 1400], [undated("a", 60), filing(60)])))
     == ["ann 900-1000 a"]

@@ -1,7 +1,8 @@
 // The blocks that each request holds so far. Work in the usual blocks is held by a Matching, which
-// moves it freely. A block that starts between them is cut into its assistant's diary, and the
-// usual blocks that it overlaps are closed for good. Work that has begun is counted in `held`, but
-// is in neither, so that no search can touch it.
+// moves it freely. Any other block is cut into its assistant's diary: one that starts between the
+// usual ones, and also a usual one that mustn't move, such as a booked one. The usual blocks that a
+// cut overlaps are closed for good. Work that has begun is counted in `held`, but is in neither, so
+// that no search can touch it.
 part lemmas/schedule
 
 import ./cover

@@ -44,5 +44,5 @@ pub fn Search.add_block(
   }
 }
 
-// True if a request that was refused may have room by now. Only a fresh search's cuts count.
+// True if a fresh search has cut a block, which can leave room for a request that it had refused.
 pub fn Search.is_worth_repeating(self) -> Bool { self is :fresh(search) and search.has_cut }

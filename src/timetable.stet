@@ -9,7 +9,8 @@ import ./rushes
 import ./spans { Span, any_covers }
 import ./week { Assistant, Calendar, Request, Week }
 
-// Unbroken time in which the assistant of this number could serve a request.
+// A span of the time of the assistant of this number. In an Opening it's time that a request could
+// use. Where it's named a `place` or a `block`, it's just one block, or a few in a row.
 pub data Stretch { assistant: Size, span: Span }
 
 pub fn Stretch.overlaps(self, assistant: Size, span: Span) -> Bool {

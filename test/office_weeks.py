@@ -54,7 +54,7 @@ def check_undated_rushes():
                for work in rota["assignments"] if work["request"].startswith("rush"))
 
 
-# These are the weeks that the owner named.
+# Each has its assistants, how many are trained on an account, `now`, and whether a rush is added.
 for shape in (100, 20, 480, False), (100, 20, 600, True), (200, 5, 600, True), (200, 10, 600, True), \
         (200, 20, 2 * 1440 + 600, True), (200, 20, 480, False):
     check_office_week(*shape)

@@ -144,7 +144,6 @@ test "a rush waits for whole blocks even if its client's last minutes were booke
   expect changed(again(ann(1000), clients, requests, 800, ["ann 900-930 a"])) == ["+ann 930-1000 b"]
 }
 
-// The next two are the owner's own cases.
 test "booked extras give way to a standup that has to move for other guaranteed work" {
   clients = [
     guaranteed("acme", 30),

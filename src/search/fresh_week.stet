@@ -53,7 +53,7 @@ pub fn FreshSearch.add(edit self, edit schedule: Schedule, request: Size) -> Boo
   is_added
 }
 
-// Tries each of the modes in turn.
+// Tries each of the modes in turn, and then for a call tries placing all of its blocks again.
 fn FreshSearch.add_cut(edit self, edit schedule: Schedule, request: Size, modes: [Mode]) -> Bool {
   claim has_gained(schedule, old schedule, request, result)
 
