@@ -292,7 +292,8 @@ fn Matching.walk(edit self, request: Size, giver: Size?) -> Size? {
 
     asker = steps[parent].request
     kept = @times_kept(steps, parent)
-    for at in 0..@options[asker].size {
+    var at = 0
+    while next_unreached(@options[asker], at, reached) is some(next) {
       invariant is_search(steps, @holders, @options) and steps[0].request == request
       invariant if giver is some(other) {
         stays_stuck(steps, reached, other, @is_stuck, @tight)
@@ -300,11 +301,12 @@ fn Matching.walk(edit self, request: Size, giver: Size?) -> Size? {
         marks_search(seen, steps, @is_stuck) and marks_blocks(reached, steps, @tight)
       }
 
-      invariant @calls.blocks_interfere(asker)
-        or every done in 0..at { reached[@options[asker][done]] }
+      invariant 0 <= at <= @options[asker].size
+      invariant @calls.blocks_interfere(asker) or are_marked(@options[asker][..at], reached)
 
-      block = @options[asker][at]
-      if reached[block] or @calls.starts_at(block, kept) { continue }
+      block = @options[asker][next]
+      at = next + 1
+      if @calls.starts_at(block, kept) { continue }
       holder = @holders[block] else panic("a walk ends before it reaches a free block")
       if giver == holder {
         steps.truncate(parent + 1)
@@ -324,6 +326,24 @@ fn Matching.walk(edit self, request: Size, giver: Size?) -> Size? {
   if giver is none {
     @is_stuck = seen
     @tight = reached
+  }
+
+  none
+}
+
+// Returns the position of the first block from `from` on that hasn't been reached. A crowded week
+// spends much of its time in this loop.
+fn next_unreached(blocks: [Size], from: Size, reached: [Bool]) -> Size? {
+  claim every at in from..(result else blocks.size) {
+    at < blocks.size and blocks[at] < reached.size and reached[blocks[at]]
+  }
+
+  claim if result is some(at) {
+    from <= at < blocks.size and blocks[at] < reached.size and not reached[blocks[at]]
+  }
+
+  for at in from..blocks.size {
+    if not reached[blocks[at]] { return at }
   }
 
   none

@@ -140,14 +140,16 @@ fn BookedSearch.try_step(self, at: Size, edit trail: Trail, attempt: Attempt) ->
     for number, piece in pieces {
       holder = piece.holder else continue
       hole = attempt.between(number - 1, number + 1, pieces, stretch) else continue
+      lost = Stretch { ..stretch, span: piece.span }
+      block = Held { request: holder, place: lost }
+      does_interfere = table.calls.blocks_interfere(holder)
+      at_stake = @stake_in(holder, attempt)
       for found in starts_over(piece.span, hole) {
         start = found else continue
         place = Stretch { ..stretch, span: Span { start, end: start + table.block_length } }
-        lost = Stretch { ..stretch, span: piece.span }
-        swap = Swap { place, lost, hole, does_interfere: table.calls.blocks_interfere(holder) }
+        swap = Swap { place, lost, hole, does_interfere }
         if swap.is_shift() and attempt.level == rehearsed { continue }
-        block = Held { request: holder, place: lost }
-        if @stake_in(holder, attempt) is some(stake) {
+        if at_stake is some(stake) {
           if not @purpose.may_move(block, attempt.schedule) { continue }
           if least is not some((best, _)) or stake < best { least = (stake, place) }
         } else if @purpose.makes_way(block, place, attempt.schedule)
