@@ -2,6 +2,8 @@
 import server/scenarios { CommandResult, run_command, start_command }
 import ./planner { Plan }
 
+const readme: Str = embed "../README.md"
+const small_week: Str = embed "../examples/small-week.json"
 const example: Str = embed "../examples/crowded-week.json"
 const example_report: Str = embed "../examples/crowded-week.txt"
 const midweek: Str = embed "../examples/midweek.json"
@@ -19,6 +21,13 @@ test "the example is planned from a file or from standard input" with scenarios 
   with_tool(() => {
     expect run_command("week.json") == CommandResult { stdout: example_report }
     expect run_command("", input: example) == CommandResult { stdout: example_report }
+  })
+}
+
+test "README.md shows the small week, and just what's printed for it" with scenarios {
+  with_tool(() => {
+    expect readme.contains("```json\n{small_week}```")
+    expect readme.contains("```text\n{run_command("", input: small_week).stdout}```")
   })
 }
 
