@@ -106,7 +106,7 @@ pub spec fn keeps_kinds_and_dates(client: Client, account: Account, term: Term) 
     }
 }
 
-// Rule 11. No more is banked than the cap, and if it takes anything it leaves just that much. What
+// Rule 7. No more is banked than the cap, and if it takes anything it leaves just that much. What
 // it takes would have run out soonest.
 pub spec fn keeps_to_cap(client: Client, account: Account, term: Term) -> Bool {
   cap = client.rollover_cap else return true
@@ -128,7 +128,7 @@ pub spec fn keeps_extensions(client: Client, account: Account, term: Term) -> Bo
     and ledger.total_extended(statement.balance) <= earlier + total(statement.extended)
 }
 
-// Rule 7 under a cap. Each minute that was ever extended stands for one that endless staff would
+// Rule 3 under a cap. Each minute that was ever extended stands for one that endless staff would
 // have spent. So until it runs out, it or another in its place is set apart, or no others are left.
 pub spec fn keeps_what_is_owed(client: Client, account: Account, term: Term) -> Bool {
   statement = account.statement
@@ -214,7 +214,7 @@ pub spec fn has_somebody_else(
     }
 }
 
-// Rule 13. Such a request has two assistants at once only in blocks that have both begun.
+// Rule 11. Such a request has two assistants at once only in blocks that have both begun.
 pub spec fn never_doubles_up(week: Week, rotas: [Rota]) -> Bool {
   every assistant, each in rotas {
     every request in week.requests {

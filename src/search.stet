@@ -7,7 +7,7 @@
 // - search/booked_week is for a week that has booked work. It moves as little of that as it can,
 //   and may take a block whose turn hasn't come.
 // - search/finished_week is for every week. It takes back time that only lower tiers need, and
-//   those are then shared again. This is the search that rule 2 is proved of.
+//   those are then shared again. Rule 2 in NOTES.md is proved of this search.
 //
 // Each of these words has one meaning throughout the program.
 // - The *usual* blocks are counted from the start of each stretch of an assistant's work. The
