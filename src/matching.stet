@@ -275,6 +275,7 @@ fn Matching.walk(edit self, request: Size, giver: Size?) -> Size? {
   var parent = 0
   seen[request] = true
   while parent < steps.size {
+    // The steps are a tree of handovers that all lead back to the request.
     invariant is_search(steps, @holders, @options) and steps[0].request == request
     invariant if giver is some(other) {
       stays_stuck(steps, reached, other, @is_stuck, @tight)
@@ -301,7 +302,6 @@ fn Matching.walk(edit self, request: Size, giver: Size?) -> Size? {
         marks_search(seen, steps, @is_stuck) and marks_blocks(reached, steps, @tight)
       }
 
-      invariant 0 <= at <= @options[asker].size
       invariant @calls.blocks_interfere(asker) or are_marked(@options[asker][..at], reached)
 
       block = @options[asker][next]

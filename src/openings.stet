@@ -290,9 +290,7 @@ fn free_blocks(staff: Staff, agreed: Agreed) -> List<Bool> {
   var is_free = List.filled(staff.blocks.size, true)
   for assistant, diary in staff.diaries {
     free_from = agreed.free_from(assistant)
-    for at, block in diary.blocks {
-      invariant every done in diary.blocks[..at] { is_marked(done, is_free, assistant, agreed) }
-
+    for block in diary.blocks {
       if block.use is :usual(number) and block.span.start < free_from { is_free[number] = false }
     }
   }

@@ -135,7 +135,6 @@ fn Shares.take_turns(
       and turn.tier == Int(round.tier)
       and turn.standing <= Int(round.standing) {
     invariant carries_on(@charges, schedule, old @charges, old schedule)
-    invariant @charges.has_at_least(old @charges)
 
     edit queue = @queues[turn.client]
     block_minutes = @charges.week.block_minutes
