@@ -2,16 +2,16 @@
 part lemmas/planner
 
 import json { Json }
-import ./schedule { Schedule, blocks_are_offered, diaries_have_all_held }
 import ./changes { Change }
 import ./charges { Charges, total_for }
 import ./cover
 import ./diary { spans_held }
 import ./ledger { Statement, Term }
 import ./promises
-import ./search/finished_week { has_no_room }
 import ./rota { Rota }
 import ./rushes
+import ./schedule { Schedule, blocks_are_offered, diaries_have_all_held }
+import ./search/finished_week { has_no_room }
 import ./sharing
 import ./spans { Span }
 import ./tiers { Allowance, Served, Tier }

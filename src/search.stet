@@ -16,10 +16,10 @@
 // - A request *holds* the blocks that it has in the Schedule now, usual or cut.
 // - A *booked* block is one that the last plan gave, that hasn't begun and that still fits.
 // - A *call* is a request of several blocks that fills its dates (cover.stet).
-import ./search/fresh_week { FreshSearch }
 import ./charges { Charges }
-import ./search/booked_week { BookedSearch }
 import ./schedule { Schedule }
+import ./search/booked_week { BookedSearch }
+import ./search/fresh_week { FreshSearch }
 
 // Where a round's turns may look, if the usual blocks have no room.
 pub type Search = usual_only | fresh(FreshSearch) | booked(BookedSearch)

@@ -1,8 +1,8 @@
 // Turns are taken one at a time, so booked work can be moved for a reason that later goes away.
 // This puts it back, and lets new work be laid out in a row. Every request keeps as many blocks.
-import ./schedule { Schedule, Held }
 import ./charges { Charges }
 import ./cover
+import ./schedule { Held, Schedule }
 import ./search/booked_week { BookedSearch }
 
 pub fn tidy(edit schedule: Schedule, charges: Charges) {
